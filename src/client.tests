@@ -1,0 +1,45 @@
+// A client for the scenes in main.tests. It's written from PROTOCOL.md, and shares no code with the
+// server's parser or its messages.
+import cursor { Cursor }
+import server/scenarios { write_bytes }
+
+pub type Message = done | refused(code: Int) | closed
+
+pub fn frame(kind: u8, fields: [List<u8>]) -> List<u8> {
+  body = concat([[kind], fields.join([])])
+  concat([u32(body.size).be_bytes(), body])
+}
+
+pub fn int32(n: Int) -> List<u8> { copy u32(n).be_bytes()[..] }
+
+pub fn text(words: Str) -> List<u8> { concat([[u8(words.size)], words]) }
+
+pub fn name_task(task: Int, name: Str) -> List<u8> { frame('N', [int32(task), text(name)]) }
+
+// Sends bytes on the named connection, which stays open, and returns what arrives in a second.
+pub fn send(connection: Str, bytes: [u8]) -> List<Message> {
+  reply = write_bytes(connection, bytes, 1s)
+  var messages = read_messages(reply.bytes()) catch _ { panic("the server sent part of a frame") }
+  if reply.is_closed() { messages.push(:closed) }
+  messages
+}
+
+fn read_messages(received: [u8]) -> List<Message> {
+  var input = cursor.new(received), messages = List<Message>()
+  while not input.is_at_end() {
+    size = input.be32()
+    var body = cursor.new(input.bytes(size))
+    messages.push(read_message(edit body))
+    expect body.is_at_end()
+  }
+
+  messages
+}
+
+fn read_message(edit body: Cursor) -> Message {
+  match body.u8() {
+    'k' => :done
+    'e' => :refused(body.u8())
+    else => panic("the server sent an unknown kind of message")
+  }
+}

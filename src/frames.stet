@@ -1,0 +1,47 @@
+// The framing of the protocol, and the fields that its messages are made of. A frame is a four-byte
+// size and then a body, whose first byte says what kind of message it is.
+import cursor { Cursor }
+import server/listener
+import ./records { TaskId }
+import ./refusal { Refusal }
+
+// Returns the next frame's body.
+pub fn read(edit connection: listener.Connection, max_size: Size) -> List<u8> {
+  size = connection.read_exact(4).be32(0) else panic("four bytes were read")
+  if size > max_size { fail listener.EndReason.too_long }
+  connection.read_exact(size)
+}
+
+pub fn build(kind: u8, write_fields: fn(edit List<u8>)) -> List<u8> {
+  var frame: List<u8> = [0, 0, 0, 0, kind]
+  write_fields(edit frame)
+  size = u32(frame.size - 4)
+  frame[..4].copy_from(size.be_bytes())
+  frame
+}
+
+// Reads a body with `read_fields`, which has to use all of it.
+pub fn parse<T: Owned>(
+  body: [u8],
+  read_fields: fn(u8, edit Cursor) -> T fails Refusal | cursor.Error,
+) -> T fails Refusal {
+  var input = cursor.new(body)
+  message = {
+    kind = input.u8()
+    read_fields(kind, edit input)
+  } catch cursor.Error(_) {
+    fail Refusal.malformed
+  }
+
+  if not input.is_at_end() { fail Refusal.malformed }
+  message
+}
+
+pub fn read_task(edit input: Cursor) -> TaskId {
+  TaskId.of(input.be32()) else fail Refusal.malformed
+}
+
+pub fn read_text(edit input: Cursor) -> Text {
+  size = input.u8()
+  input.bytes(size).utf8() else fail Refusal.malformed
+}

@@ -1,0 +1,37 @@
+// timeline --listen HOST:PORT [--data DIR]
+//
+// Mirrors a scheduler trace from a test rig to its viewers. PROTOCOL.md has the messages.
+import cli
+import net
+import system
+import tasks
+import server/listener
+import server/saved_state
+import ./state { database }
+import ./talk
+
+data Options is cli.Cli {
+  listen: net.Address,  // where the rig and the viewers connect
+  data: cli.File?,      // the folder that holds the trace and its markers (data by default)
+}
+
+fn run_listener(address: net.Address) {
+  has_listened = listener.serve(
+    address.host,
+    address.port,
+    talk.options,
+    port => Console.line("listening on {address.line_with_port(port)}"),
+    connection => talk.handle_connection(edit connection),
+    talk.send_goodbye,
+  )
+  if not has_listened { tasks.quit(1) }
+}
+
+fn main() {
+  system.private_file_modes()
+  options = cli.read<Options>("timeline")
+  data: Path = options.data?.path() else "data"
+  with saved_state.Store = database.open_in(data, saved_state.Options {}) {
+    database.upkeep().run(() => run_listener(options.listen))
+  }
+}

@@ -1,0 +1,29 @@
+// Serves a test rig. Each request gets one reply, once what it sent is on disk.
+import server/listener
+import ./frames
+import ./messages
+import ./requests { RigRequest }
+import ./state
+
+pub fn serve(edit connection: listener.Connection) {
+  loop {
+    connection.mark_idle()
+    body = frames.read(edit connection, requests.max_rig_request_size)
+
+    // The client may be speaking another protocol, so nothing after a malformed frame is run.
+    request = requests.parse_rig_request(body) catch refusal {
+      return connection.send(messages.refused(refusal))
+    }
+
+    connection.send(respond(request) catch refusal { messages.refused(refusal) })
+  }
+}
+
+fn respond(request: RigRequest) -> List<u8> {
+  match request {
+    :name_task(task, name) => {
+      state.change(draft => draft.name_task(task, name))
+      messages.done()
+    }
+  }
+}
