@@ -15,7 +15,11 @@ Any request may be answered by `e`, with a `u8` code.
 |-|-|-|
 | 1 | malformed | It isn't a request, or a field is out of range. The server closes the connection. |
 | 2 | full | A quota has been reached, or the server is out of memory, disk or connections. |
-| 3 | unavailable | The change may or may not have been saved. |
+| 3 | unavailable | Try again later. A change may or may not have been saved. |
+| 4 | denied | The token isn't one for that role. The server closes the connection. |
+
+## Hello
+A connection begins with `H`: a `u8` version, which is 1, a `u8` role, which is `R` for a rig, and the token as `text`. The reply is `k`.
 
 ## The rig
 | Request | Fields | Reply |

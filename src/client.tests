@@ -14,6 +14,8 @@ pub fn int32(n: Int) -> List<u8> { copy u32(n).be_bytes()[..] }
 
 pub fn text(words: Str) -> List<u8> { concat([[u8(words.size)], words]) }
 
+pub fn hello(role: u8, token: Str) -> List<u8> { frame('H', [[1, role], text(token)]) }
+
 pub fn name_task(task: Int, name: Str) -> List<u8> { frame('N', [int32(task), text(name)]) }
 
 // Sends bytes on the named connection, which stays open, and returns what arrives in a second.

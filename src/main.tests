@@ -1,11 +1,42 @@
 // These tests run the real main on a simulated network, disk and clock.
 import server/scenarios
-import ./client { frame, int32, name_task, send }
+import ./client { frame, hello, int32, name_task, send }
 
 with scenarios
 
 fn with_server(scenario: fn()) {
-  scenarios.run(main, settings: ["--listen", "127.0.0.1:8090"], scenario)
+  settings = ["--listen", "127.0.0.1:8090", "RIG_TOKENS=rig:{token_of("rig")}"]
+  scenarios.run(main, settings: settings, () => {
+    connect_rig("rig")
+    scenario()
+  })
+}
+
+fn token_of(name: Str) -> Text { "the-test-token-of-{name}" }
+
+fn connect_rig(connection: Str) {
+  expect send(connection, hello('R', token_of("rig"))) == [:done]
+}
+
+test "nothing is run for a client without the right token" {
+  with_server(() => {
+    request = name_task(7, "ui")
+    expect send("a", concat([hello('R', "a guess"), request])) == [:refused(4), :closed]
+    expect send("b", request) == [:refused(1), :closed]
+    expect send("c", frame('H', [[2, 'R'], client.text(token_of("rig"))])) == [:refused(1), :closed]
+  })
+}
+
+test "a quiet rig stays connected, but doesn't hold up a shutdown" {
+  with_server(() => {
+    scenarios.wait(1h, jumps: 10)
+    expect send("rig", name_task(7, "ui")) == [:done]
+
+    since = scenarios.checkpoint()
+    scenarios.send_sigterm()
+    expect since.exit_codes() == [0]
+    expect scenarios.checkpoint().at - since.at < 1_000
+  })
 }
 
 test "a frame is handled once it's whole" {

@@ -4,4 +4,5 @@ pub table Refusal | code: u8 {
   malformed       | 1  // It isn't a request, or a field is out of range.
   full            | 2  // A quota has been reached, or the server has no room.
   unavailable     | 3  // The change couldn't be confirmed, and may or may not have been saved.
+  denied          | 4  // The token isn't one for that role.
 }

@@ -1,7 +1,11 @@
 // The start and the end of a connection.
 import net
+import server/auth_throttle
+import server/config
 import server/listener
+import ./frames
 import ./messages
+import ./requests
 import ./rig
 
 pub const options: listener.Options = listener.Options {
@@ -10,7 +14,31 @@ pub const options: listener.Options = listener.Options {
   files_per_connection: 0,
 }
 
-pub fn handle_connection(edit connection: listener.Connection) { rig.serve(edit connection) }
+pub data Tokens { rigs: config.Tokens }
+
+pub fn handle_connection(edit connection: listener.Connection, tokens: Tokens) {
+  connection.mark_idle()
+  body = frames.read(edit connection, requests.max_hello_size)
+  hello = requests.parse_hello(body) catch refusal {
+    return connection.send(messages.refused(refusal))
+  }
+
+  allowed = match hello.role {
+    :rig => tokens.rigs
+  }
+
+  match auth_throttle.verify_token_text(connection.socket, hello.token, allowed) {
+    :valid(_) => {}
+    :invalid => return connection.send(messages.refused(:denied))
+    :try_later => return connection.send(messages.refused(:unavailable))
+  }
+
+  connection.send(messages.done())
+  connection.idle_timeout = forever  // A phone may be quiet. TCP keepalive drops a dead client.
+  match hello.role {
+    :rig => rig.serve(edit connection)
+  }
+}
 
 pub fn send_goodbye(socket: net.Conn, reason: listener.EndReason) {
   match reason {
