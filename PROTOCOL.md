@@ -5,6 +5,7 @@ Both sides send frames over TCP. A frame is a `u32` size and then that many byte
 - Numbers are unsigned and big-endian.
 - `text` is a `u8` size and then UTF-8, with no control characters.
 - `task` is a `u32` from 1 up, such as a thread id.
+- `time` is a `u64` of nanoseconds, and `number` is a `u64` that numbers a record. Neither may be over 2^61.
 
 Each request gets exactly one reply, in order. A reply to a change is sent once it's on disk.
 
@@ -17,6 +18,8 @@ Any request may be answered by `e`, with a `u8` code.
 | 2 | full | A quota has been reached, or the server is out of memory, disk or connections. |
 | 3 | unavailable | Try again later. A change may or may not have been saved. |
 | 4 | denied | The token isn't one for that role. The server closes the connection. |
+| 5 | out of order | A record's time is before that of a record with a lower number. |
+| 6 | conflict | A different record already has that number. |
 
 ## Hello
 A connection begins with `H`: a `u8` version, which is 1, a `u8` role, which is `R` for a rig, and the token as `text`. The reply is `k`.
@@ -24,4 +27,19 @@ A connection begins with `H`: a `u8` version, which is 1, a `u8` role, which is 
 ## The rig
 | Request | Fields | Reply |
 |-|-|-|
+| `R` records | The first one's `number`, and 1 to 16,384 records with consecutive numbers. | `a`: a `u32` count of those that were new, and the `number` up to which none is missing |
+| `G` gaps | A `number`. | `g`: the highest `number` so far, and up to 1,000 gaps that end after the given one |
 | `N` name a task | `task`, `text` of 1 to 64 bytes. It replaces any earlier name. | `k` done |
+
+A record is a `time`, a `task`, a `u8` event and a `u32` waker. The waker is 0 except in a wake by a task.
+
+| Event | The task |
+|-|-|
+| `W` | was woken, by the waker or else by an interrupt |
+| `R` | got a processor |
+| `S` | went to sleep or exited |
+| `P` | was preempted, and is still ready to run |
+
+Number the records from 1, in order of time, across all processors. Leave numbers free for records that are lost or late. Batches may come in any order and may overlap, so after `unavailable` or a lost connection, just send them again. A batch is accepted or refused whole.
+
+A gap is the `number`s of its first and last missing records, and the `time`s of the records on either side.

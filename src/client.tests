@@ -3,7 +3,12 @@
 import cursor { Cursor }
 import server/scenarios { write_bytes }
 
-pub type Message = done | refused(code: Int) | closed
+pub type Message =
+  | done
+  | refused(code: Int)
+  | accepted(added: Int, complete_through: Int)
+  | gaps(highest: Int, gaps: List<(Int, Int, Int, Int)>)
+  | closed
 
 pub fn frame(kind: u8, fields: [List<u8>]) -> List<u8> {
   body = concat([[kind], fields.join([])])
@@ -12,9 +17,21 @@ pub fn frame(kind: u8, fields: [List<u8>]) -> List<u8> {
 
 pub fn int32(n: Int) -> List<u8> { copy u32(n).be_bytes()[..] }
 
+pub fn int64(n: Int) -> List<u8> { copy u64(n).be_bytes()[..] }
+
 pub fn text(words: Str) -> List<u8> { concat([[u8(words.size)], words]) }
 
 pub fn hello(role: u8, token: Str) -> List<u8> { frame('H', [[1, role], text(token)]) }
+
+pub fn record(time: Int, task: Int, event: u8, waker: Int = 0) -> List<u8> {
+  concat([int64(time), int32(task), [event], int32(waker)])
+}
+
+pub fn add_records(first: Int, records: [List<u8>]) -> List<u8> {
+  frame('R', [int64(first), records.join([])])
+}
+
+pub fn list_gaps(after: Int) -> List<u8> { frame('G', [int64(after)]) }
 
 pub fn name_task(task: Int, name: Str) -> List<u8> { frame('N', [int32(task), text(name)]) }
 
@@ -42,6 +59,24 @@ fn read_message(edit body: Cursor) -> Message {
   match body.u8() {
     'k' => :done
     'e' => :refused(body.u8())
+    'a' => :accepted(body.be32(), read_int(edit body))
+    'g' => :gaps(
+      read_int(edit body),
+      read_rest(edit body, item => {
+        (read_int(edit item), read_int(edit item), read_int(edit item), read_int(edit item))
+      }),
+    )
     else => panic("the server sent an unknown kind of message")
   }
+}
+
+fn read_int(edit body: Cursor) -> Int { Int(body.be64()) }
+
+fn read_rest<T: Owned>(
+  edit body: Cursor,
+  read_item: fn(edit Cursor) -> T fails cursor.Error,
+) -> List<T> {
+  var items = List<T>()
+  while not body.is_at_end() { items.push(read_item(edit body)) }
+  items
 }

@@ -2,7 +2,7 @@
 // size and then a body, whose first byte says what kind of message it is.
 import cursor { Cursor }
 import server/listener
-import ./records { TaskId }
+import ./records { Number, TaskId, Time }
 import ./refusal { Refusal }
 
 // Returns the next frame's body.
@@ -35,6 +35,12 @@ pub fn parse<T: Owned>(
 
   if not input.is_at_end() { fail Refusal.malformed }
   message
+}
+
+pub fn read_time(edit input: Cursor) -> Time { Time.of(input.be64()) else fail Refusal.malformed }
+
+pub fn read_number(edit input: Cursor) -> Number {
+  Number.of(input.be64()) else fail Refusal.malformed
 }
 
 pub fn read_task(edit input: Cursor) -> TaskId {

@@ -1,6 +1,7 @@
 // These tests run the real main on a simulated network, disk and clock.
+import tasks
 import server/scenarios
-import ./client { frame, hello, int32, name_task, send }
+import ./client { add_records, frame, hello, int32, list_gaps, name_task, record, send }
 
 with scenarios
 
@@ -55,11 +56,40 @@ test "a malformed frame closes the connection, and the frames after it aren't ru
     frame('N', [int32(7)]),
     frame('N', [int32(7), [1, 'a', 'b']]),
     frame('N', [int32(7), [1, 0xff]]),
+    add_records(1, []),
+    add_records(0, [record(5, 7, 'R')]),
+    add_records(1 << 61, [record(5, 7, 'R'), record(6, 7, 'S')]),
+    add_records(1, [record((1 << 61) + 1, 7, 'R')]),
+    add_records(1, [record(5, 7, 'X')]),
+    add_records(1, [record(5, 7, 'R', waker: 8)]),
     name_task(0, "idle"),
     name_task(7, ""),
     name_task(7, "\x1b[2J"),
   )
   with_server(() => {
     expect send("rig", concat([malformed, name_task(7, "ui")])) == [:refused(1), :closed]
+  })
+}
+
+test "the rig is told what's missing, and may send a record again but not change it" {
+  with_server(() => {
+    (first, second, third) = (record(10, 7, 'W'), record(20, 7, 'R'), record(30, 7, 'S'))
+    expect send("rig", add_records(1, [first])) == [:accepted(1, 1)]
+    expect send("rig", add_records(3, [third])) == [:accepted(1, 1)]
+    expect send("rig", list_gaps(0)) == [:gaps(3, [(2, 2, 10, 30)])]
+
+    expect send("rig", add_records(2, [record(31, 7, 'R')])) == [:refused(5)]
+    expect send("rig", add_records(2, [second, record(30, 7, 'P')])) == [:refused(6)]
+    expect send("rig", add_records(1, [first, second, third])) == [:accepted(1, 3)]
+    expect send("rig", list_gaps(0)) == [:gaps(3, [])]
+  })
+}
+
+test "when two rigs send the same records at once, they count once" {
+  with_server(() => {
+    connect_rig("spare")
+    batch = add_records(1, [record(10, 7, 'R'), record(20, 7, 'S')])
+    replies = simulate(only: [], () => tasks.map(["rig", "spare"], rig => send(rig, batch)))
+    expect replies.has([:accepted(2, 2)]) and replies.has([:accepted(0, 2)])
   })
 }

@@ -5,4 +5,6 @@ pub table Refusal | code: u8 {
   full            | 2  // A quota has been reached, or the server has no room.
   unavailable     | 3  // The change couldn't be confirmed, and may or may not have been saved.
   denied          | 4  // The token isn't one for that role.
+  out_of_order    | 5  // A record's time is before that of a record with a lower number.
+  conflict        | 6  // A different record already has that number.
 }

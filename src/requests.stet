@@ -1,13 +1,14 @@
 // Parses what clients send. PROTOCOL.md has the layout of each request.
 import cursor { Cursor }
-import ./frames { read_task, read_text }
-import ./records { TaskId, TaskName }
+import ./frames { read_number, read_task, read_text, read_time }
+import ./records { Batch, Event, Number, Record, TaskId, TaskName }
 import ./refusal { Refusal }
 
 const protocol_version = 1
+const record_size = 17
 
 pub const max_hello_size = 512
-pub const max_rig_request_size = 1_024
+pub const max_rig_request_size = 9 + record_size * records.max_batch_size
 
 pub type Role = rig
 pub data Hello { role: Role, token: Text }
@@ -24,13 +25,44 @@ pub fn parse_hello(body: [u8]) -> Hello {
   })
 }
 
-pub type RigRequest = name_task(task: TaskId, name: TaskName)
+pub type RigRequest =
+  | add_records(batch: Batch)
+  | list_gaps(after: Number)
+  | name_task(task: TaskId, name: TaskName)
 
 pub fn parse_rig_request(body: [u8]) -> RigRequest {
   frames.parse(body, (kind, input) => match kind {
+    'R' => RigRequest.add_records(read_batch(edit input))
+    'G' => RigRequest.list_gaps(read_number(edit input))
     'N' => RigRequest.name_task(read_task(edit input), read_task_name(edit input))
     else => fail Refusal.malformed
   })
+}
+
+fn read_batch(edit input: Cursor) -> Batch {
+  first = read_number(edit input)
+  var batch = List<Record>()
+  while not input.is_at_end() {
+    time = read_time(edit input)
+    task = read_task(edit input)
+    batch.push(Record { time, task, event: read_event(edit input) })
+  }
+
+  if first == 0 or batch.is_empty() or first + batch.size - 1 > records.max_number {
+    fail Refusal.malformed
+  }
+
+  Batch { first, records: batch }
+}
+
+fn read_event(edit input: Cursor) -> Event {
+  match (input.u8(), input.be32()) {
+    ('W', waker) => :wake(TaskId.of(waker))
+    ('R', 0) => :run
+    ('S', 0) => :sleep
+    ('P', 0) => :preempt
+    else => fail Refusal.malformed
+  }
 }
 
 fn read_task_name(edit input: Cursor) -> TaskName {

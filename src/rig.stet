@@ -3,7 +3,9 @@ import server/listener
 import ./frames
 import ./messages
 import ./requests { RigRequest }
-import ./state
+import ./state { database }
+
+const gaps_per_page = 1_000
 
 pub fn serve(edit connection: listener.Connection) {
   loop {
@@ -21,6 +23,15 @@ pub fn serve(edit connection: listener.Connection) {
 
 fn respond(request: RigRequest) -> List<u8> {
   match request {
+    :add_records(batch) => state.change(draft => {
+      added = draft.archive.add(batch)
+      messages.accepted(added, draft.archive.complete_through())
+    })
+    :list_gaps(after) => {
+      saved = database.state()
+      highest = saved.archive.last_stretch().last
+      messages.gaps(highest, saved.archive.gaps_after(after, gaps_per_page))
+    }
     :name_task(task, name) => {
       state.change(draft => draft.name_task(task, name))
       messages.done()

@@ -3,6 +3,7 @@ import error
 import server/rules
 import server/saved_state
 import server/store
+import ./archive { Archive }
 import ./records { TaskId, TaskName }
 import ./refusal { Refusal }
 
@@ -10,7 +11,10 @@ const max_names = 65_536
 
 data NamedTask { name: TaskName }
 
-pub type State { names: store.Table<TaskId, NamedTask> = store.Table(max_rows: max_names) }
+pub type State {
+  pub archive: Archive = Archive(),
+  names: store.Table<TaskId, NamedTask> = store.Table(max_rows: max_names),
+}
 
 pub State is store.Tables
 

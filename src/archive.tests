@@ -1,0 +1,53 @@
+// In these tests, record n is at time 10 * n unless it says otherwise.
+fn record_at(time: Int) -> Record { Record { time, task: 1, event: :run } }
+
+fn numbered(first: Int, last: Int) -> Batch {
+  Batch { first, records: List.filled_by(last - first + 1, i => record_at(10 * (first + i))) }
+}
+
+type Small = Int where 1 <= it <= 12
+
+test "the archive holds each record that was sent once, and lists the rest as gaps" (
+  batches: List<(Small, Small)>,
+  after: Small,
+) {
+  var archive = Archive(), sent = Set<Int>()
+  for (first, size) in batches {
+    count_before = sent.size
+    for number in 3 * first - 2..3 * first - 2 + size { sent.add(number) }
+    expect archive.add(numbered(3 * first - 2, 3 * first - 3 + size)) == sent.size - count_before
+  }
+
+  highest = sent.keys().max() else 0
+  missing = List.filled_by(highest, i => i + 1).filter(number => not sent.has(number))
+  gaps = archive.gaps_after(0, 100)
+  expect gaps.flat_map(gap => List.filled_by(gap.last - gap.first + 1, i => gap.first + i))
+    == missing
+  expect gaps.all(gap => gap.start == 10 * (gap.first - 1) and gap.end == 10 * (gap.last + 1))
+  expect archive.gaps_after(after, 2) == gaps.filter(gap => gap.last > after).first_items(2)
+  expect archive.complete_through() == (missing.first() else highest + 1) - 1
+  expect archive.record_count == sent.size
+
+  held = archive.blocks.all().values().flat_map(block => block.records)
+  expect held == sent.keys().sorted().map(number => record_at(10 * number))
+}
+
+test "a batch that contradicts the archive is refused" {
+  var archive = Archive()
+  for batch in [numbered(1, 3), numbered(6, 7)] { _ = archive.add(batch) }
+
+  expect archive.add(Batch { first: 4, records: [record_at(29)] }) fails :out_of_order
+  expect archive.add(Batch { first: 4, records: [record_at(61)] }) fails :out_of_order
+  expect archive.add(Batch { first: 9, records: [record_at(69)] }) fails :out_of_order
+  expect archive.add(Batch {
+    first: 8,
+    records: [record_at(81), record_at(80)],
+  }) fails :out_of_order
+
+  expect archive.add(Batch { first: 3, records: [record_at(31), record_at(40)] }) fails :conflict
+  expect archive.add(Batch { first: 5, records: [record_at(50), record_at(59)] }) fails :conflict
+  expect archive.record_count == 5
+
+  // Records may share a time.
+  expect archive.add(Batch { first: 4, records: [record_at(30), record_at(60)] }) == 2
+}
