@@ -1,0 +1,53 @@
+// A span is a stretch of time that one task spent in one state, and a summary adds spans up.
+import ./records { Event, Number, Time }
+
+pub type Activity = running | waiting | asleep
+
+pub table activity_after(event: Event) -> Activity {
+  :run                 => :running
+  :wake(_) or :preempt => :waiting
+  :sleep               => :asleep
+}
+
+// A span begins with the record that has this number and event. It includes `from` but not `to`,
+// and is empty if the task's next record has the same time.
+pub data Span { number: Number, event: Event, from: Time, to: Time }
+
+pub fn Span.activity(self) -> Activity { activity_after(@event) }
+
+// The `to` of a span that hasn't ended yet. It then grows with the trace without being edited.
+pub const open_end: Time = records.max_time
+
+// The time to summarize, and the end of the trace, where open spans are cut off.
+pub data Window { from: Time, to: Time, trace_end: Time } where from <= to <= trace_end
+
+pub fn Window.new(from: Time, to: Time, trace_end: Time) -> Window {
+  require from <= to
+
+  Window { from: min(from, trace_end), to: min(to, trace_end), trace_end }
+}
+
+pub const all_time = Window { from: 0, to: open_end, trace_end: open_end }
+
+// The time that a window has in each state. `longest_wait` is the whole length of the longest wait
+// that reaches into it, so that a stall isn't missed for being split among columns.
+pub data Summary { running: Int = 0, waiting: Int = 0, asleep: Int = 0, longest_wait: Int = 0 }
+
+pub fn Summary.plus(self, other: Summary) -> Summary {
+  Summary {
+    running: @running + other.running,
+    waiting: @waiting + other.waiting,
+    asleep: @asleep + other.asleep,
+    longest_wait: max(@longest_wait, other.longest_wait),
+  }
+}
+
+pub fn Span.summary(self, window: Window) -> Summary {
+  overlap = min(@to, window.to) - max(@from, window.from)
+  if overlap <= 0 { return Summary {} }
+  match @activity() {
+    :running => Summary { running: overlap }
+    :waiting => Summary { waiting: overlap, longest_wait: min(@to, window.trace_end) - @from }
+    :asleep => Summary { asleep: overlap }
+  }
+}
