@@ -38,6 +38,13 @@ pub fn Archive.last_stretch(self) -> Stretch { @stretch_at(records.max_number) }
 // Every record up to this one has arrived.
 pub fn Archive.complete_through(self) -> Number { @stretch_at(0).last }
 
+// Returns the first records that were saved together and begin at or after this number.
+pub fn Archive.batch_from(self, number: Int) -> Batch? {
+  var later = @blocks.all().from(number)
+  row = try later.next()
+  Batch { first: row.key(), records: row.value().records }
+}
+
 // Returns the first gaps that end after this record.
 pub fn Archive.gaps_after(self, number: Number, limit: Size) -> List<Gap> {
   var before = @stretch_at(number), gaps = List<Gap>()

@@ -35,6 +35,7 @@ fn main() {
   tokens = talk.Tokens { rigs: config.tokens_from_env("RIG_TOKENS") }
   data: Path = options.data?.path() else "data"
   with saved_state.Store = database.open_in(data, saved_state.Options {}) {
+    state.rebuild_unsaved()
     database.upkeep().run(() => run_listener(options.listen, tokens))
   }
 }

@@ -24,13 +24,13 @@ pub fn serve(edit connection: listener.Connection) {
 fn respond(request: RigRequest) -> List<u8> {
   match request {
     :add_records(batch) => state.change(draft => {
-      added = draft.archive.add(batch)
-      messages.accepted(added, draft.archive.complete_through())
+      added = draft.trace.add(batch)
+      messages.accepted(added, draft.trace.archive.complete_through())
     })
     :list_gaps(after) => {
       saved = database.state()
-      highest = saved.archive.last_stretch().last
-      messages.gaps(highest, saved.archive.gaps_after(after, gaps_per_page))
+      highest = saved.trace.archive.last_stretch().last
+      messages.gaps(highest, saved.trace.archive.gaps_after(after, gaps_per_page))
     }
     :name_task(task, name) => {
       state.change(draft => draft.name_task(task, name))

@@ -3,16 +3,17 @@ import error
 import server/rules
 import server/saved_state
 import server/store
-import ./archive { Archive }
-import ./records { TaskId, TaskName }
+import ./records { Number, TaskId, TaskName }
 import ./refusal { Refusal }
+import ./trace { Trace }
 
 const max_names = 65_536
+const records_per_rebuild = 50_000  // Few enough to keep each change short.
 
 data NamedTask { name: TaskName }
 
 pub type State {
-  pub archive: Archive = Archive(),
+  pub trace: Trace = Trace(),
   names: store.Table<TaskId, NamedTask> = store.Table(max_rows: max_names),
 }
 
@@ -23,6 +24,17 @@ pub State is saved_state.Stored {
 }
 
 pub const database = saved_state.Database<State>.new()
+
+// Call this once the store is open, before anything reads the trace.
+pub fn rebuild_unsaved() {
+  var done_through: Number = 0
+  while done_through < database.state().trace.archive.last_stretch().last {
+    done_through = database.change(rules.no_caller(), (state, tx) => {
+      tx.allow_when_full()  // A trace that filled the server's memory still has to open.
+      state.trace.rebuild_lanes(done_through, records_per_rebuild)
+    })
+  }
+}
 
 // Returns once the change is on disk. If `apply` refuses, none of its edits are kept.
 pub fn change<T: Copy + Owned>(apply: pure fn(edit State) -> T fails Refusal) -> T fails Refusal {

@@ -1,0 +1,72 @@
+// A slow, plain model of the trace, written from README.md. It calls none of the server's logic.
+import random
+import ./records { Batch, Event, Record }
+
+pub type Instant = unknown | running | asleep | waiting(length: Int)
+
+// Record n is `records[n - 1]`, or none if it hasn't arrived.
+pub data Model { records: List<Record?> }
+
+pub fn Model.new(size: Size) -> Model { Model { records: List<Record?>.filled(size, none) } }
+
+pub fn Model.add(edit self, batch: Batch) {
+  for i, record in batch.records { @records[batch.first + i - 1] = record }
+}
+
+type Known = unknown | running | asleep | waiting(since_record: Size)
+
+// Returns what the task is doing in each nanosecond before `end`.
+pub fn Model.instants(self, task: Int, end: Size) -> List<Instant> {
+  var known = Known.asleep, history = List<Known>()
+  for index, held in @records {
+    record = held else {
+      known = :unknown
+      continue
+    }
+
+    history.grow_to(record.time, known)
+    if record.task != task { continue }
+    known = match (record.event, known) {
+      (:wake(_), :running | :waiting(_)) => known
+      (:wake(_) | :preempt, _) => :waiting(index)
+      (:run, _) => :running
+      (:sleep, _) => :asleep
+    }
+  }
+
+  history.grow_to(end, :unknown)
+  history.first_items(end).map(instant => match instant {
+    :unknown => Instant.unknown
+    :running => :running
+    :asleep => :asleep
+    :waiting(_) => :waiting(history.count(other => other == instant))
+  })
+}
+
+pub const task_count = 3
+
+// Makes up a trace with ties in time, and with events in any order, even those no kernel would
+// give.
+pub fn random_records(edit rng: random.Rng, size: Size) -> List<Record> {
+  var made = List<Record>(), time = 0
+  for _ in 0..size {
+    time += rng.below(4)
+    wake = Event.wake(records.TaskId.of(rng.below(task_count + 2)))
+    events = [wake, wake, Event.run, Event.run, Event.sleep, Event.preempt]
+    made.push(Record { time, task: u32(1 + rng.below(task_count)), event: events[rng.below(6)] })
+  }
+
+  made
+}
+
+// Cuts a trace into batches that overlap and come in any order. The last one fills every gap.
+pub fn random_batches(edit rng: random.Rng, all: [Record]) -> List<Batch> {
+  var batches = List<Batch>(), next = 0
+  for _ in 0..14 {
+    first = if rng.below(2) == 0 and next < all.size { next } else { rng.below(all.size) }
+    next = min(first + 1 + rng.below(1 << rng.below(5)), all.size)
+    batches.push(Batch { first: first + 1, records: all[first..next] })
+  }
+
+  batches + [Batch { first: 1, records: all }]
+}

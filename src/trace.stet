@@ -1,0 +1,88 @@
+// The trace: the saved records, and a lane for each task that's worked out from them.
+import server/store
+import ./archive { Archive }
+import ./lanes { Lane }
+import ./records { Batch, Number, Time }
+import ./refusal { Refusal }
+import ./weaving { Placement }
+
+pub const max_tasks = 65_536
+
+// The key of the lane that stands for every task without records. It shows just the gaps, and a
+// task's own lane starts as a copy of it.
+const unseen_task: u32 = 0
+
+pub type Trace {
+  pub readonly archive: Archive = Archive(),
+  lanes: store.Table<u32, Lane, store.Unsaved> = store.Table(),
+}
+
+pub Trace is store.Tables
+
+pub fn Trace.new() -> Trace { Trace {} }
+
+// The time of the last record. Everything after it is unknown.
+pub fn Trace.end(self) -> Time { @archive.last_stretch().end }
+
+pub fn Trace.lane(self, task: u32) -> Lane {
+  @lanes.get(task) else @lanes.get(unseen_task) else weaving.blank_lane()
+}
+
+fn Trace.task_count(self) -> Int { @lanes.size() - Int(@lanes.has(unseen_task)) }
+
+// Adds the batch's new records, and returns how many there were. If this fails, discard the trace.
+pub fn Trace.add(edit self, batch: Batch) -> Int {
+  old_last = @archive.last_stretch()
+  added = @archive.add(batch)
+  if added == 0 { return 0 }
+
+  stretch = @archive.stretch_at(batch.first)
+  placement = Placement {
+    first: batch.first,
+    last: batch.last(),
+    stretch,
+    is_at_end: stretch.last >= old_last.last,
+    old_trace_end: old_last.end,
+  }
+
+  is_late = batch.first < old_last.first
+  @update_lanes(batch, placement, moves_gap: is_late or stretch.first > old_last.last)
+  if @task_count() > max_tasks { fail Refusal.full }
+  added
+}
+
+// Lanes aren't saved, so after a start they're worked out again, in order. This does that for about
+// `count` more records, and returns the last one that's done. Begin with 0.
+pub fn Trace.rebuild_lanes(edit self, done_through: Number, count: Size) -> Number {
+  var last = done_through, left: Int = count
+  while left > 0 and @archive.batch_from(last + 1) is some(batch) {
+    placement = Placement {
+      first: batch.first,
+      last: batch.last(),
+      stretch: @archive.stretch_at(batch.first),
+      is_at_end: true,
+      old_trace_end: @archive.stretch_at(last).end,
+    }
+
+    @update_lanes(batch, placement, moves_gap: batch.first > last + 1)
+    last = batch.last()
+    left -= batch.records.size
+  }
+
+  last
+}
+
+// A batch that opens, narrows or fills a gap can change any lane. One that only continues the trace
+// leaves the other tasks' open spans as they are.
+fn Trace.update_lanes(edit self, batch: Batch, placement: Placement, moves_gap: Bool) {
+  arrived = weaving.spans_by_task(batch, placement)
+  for task in [unseen_task][..] + arrived.keys() {
+    if not @lanes.has(task) { @lanes.insert(task, @lane(task)) }
+  }
+
+  for task in if moves_gap { @lanes.all().keys() } else { arrived.keys() } {
+    if weaving.weave(@lane(task), placement, arrived.get(task) else []) is some(lane) {
+      @lanes.put(task, lane)
+    }
+  }
+}

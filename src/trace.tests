@@ -1,0 +1,88 @@
+import random
+import ./model { Instant, Model }
+import ./records { Event, Record }
+import ./spans { Summary, Window }
+
+fn Trace.instants(self, task: u32, end: Size) -> List<Instant> {
+  lane = @lane(task)
+  List.filled_by(end, time => {
+    summary = lane.summary(Window(time, time + 1, @end()))
+    match (summary.running, summary.waiting, summary.asleep) {
+      (0, 0, 0) => Instant.unknown
+      (1, 0, 0) => :running
+      (0, 1, 0) => :waiting(summary.longest_wait)
+      (0, 0, 1) => :asleep
+      else => panic("a task is in two states at once")
+    }
+  })
+}
+
+// Shows each nanosecond as running (#), waiting (w), asleep (.) or unknown (?).
+fn Trace.picture(self, task: u32, end: Size) -> Text {
+  @instants(task, end)
+    .map(instant => match instant {
+      :running => "#"
+      :waiting(_) => "w"
+      :asleep => "."
+      :unknown => "?"
+    })
+    .join("")
+}
+
+fn Trace.send(edit self, first: Int, sent: [(Int, u32, Event)]) {
+  batch = sent.map(((time, task, event)) => Record { time, task, event })
+  expect @add(Batch { first, records: batch }) == sent.size
+}
+
+test "after missing records, a task is unknown until its next record or until they arrive" {
+  var trace = Trace()
+  trace.send(1, [(1, 1, :wake(none)), (2, 1, :run), (4, 2, :wake(1))])
+  expect trace.picture(1, 12) == ".w##????????"
+
+  trace.send(5, [(7, 2, :run), (9, 1, :wake(2)), (11, 2, :sleep)])
+  expect trace.picture(1, 12) == ".w##?????ww?"
+  expect trace.picture(2, 12) == "....???####?"
+  expect trace.picture(3, 12) == "....????????"
+
+  trace.send(4, [(5, 1, :sleep)])
+  expect trace.picture(1, 12) == ".w###....ww?"
+  expect trace.picture(2, 12) == "....www####?"
+  expect trace.picture(3, 12) == "...........?"
+}
+
+test "waking a task that's awake neither ends its run nor splits its wait" {
+  var trace = Trace()
+  trace.send(1, [(0, 1, :wake(none)), (1, 1, :wake(2)), (2, 1, :run), (3, 1, :wake(2))])
+  trace.send(5, [(4, 1, :sleep)])
+  expect trace.instants(1, 4) == [:waiting(2), :waiting(2), :running, :running]
+}
+
+test "the lanes agree with the model after each batch, and after a restart" (seed: u64) {
+  var rng = random.new(seed)
+  all = model.random_records(edit rng, 40)
+  var trace = Trace(), expected = Model(all.size)
+  for batch in model.random_batches(edit rng, all) {
+    _ = trace.add(batch)
+    expected.add(batch)
+    var restarted = Trace { archive: copy trace.archive }
+    _ = restarted.rebuild_lanes(restarted.rebuild_lanes(0, rng.below(all.size)), all.size)
+    for task in 1..=model.task_count + 1 {
+      instants = expected.instants(task, 80)
+      expect trace.instants(u32(task), 80) == instants
+      expect restarted.instants(u32(task), 80) == instants
+    }
+
+    if rng.below(8) == 0 { trace = restarted }
+  }
+}
+
+test "a trace has room for 65,536 tasks" {
+  var trace = Trace()
+  for first in 1..=65_536 by 16_384 {
+    trace.send(first, List.filled_by(16_384, i => (0, u32(first + i), Event.run)))
+  }
+
+  trace.send(65_537, [(1, 65_536, :sleep)])
+  extra = Batch { first: 65_538, records: [Record { time: 1, task: 65_537, event: :run }] }
+  expect trace.add(extra) fails :full
+}
