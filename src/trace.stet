@@ -14,6 +14,7 @@ const unseen_task: u32 = 0
 
 pub type Trace {
   pub readonly archive: Archive = Archive(),
+  pub readonly late_batches: Int = 0,  // While this stays the same, the trace has only grown.
   lanes: store.Table<u32, Lane, store.Unsaved> = store.Table(),
 }
 
@@ -46,6 +47,7 @@ pub fn Trace.add(edit self, batch: Batch) -> Int {
   }
 
   is_late = batch.first < old_last.first
+  if is_late { @late_batches += 1 }
   @update_lanes(batch, placement, moves_gap: is_late or stretch.first > old_last.last)
   if @task_count() > max_tasks { fail Refusal.full }
   added
