@@ -22,7 +22,7 @@ Any request may be answered by `e`, with a `u8` code.
 | 6 | conflict | A different record already has that number. |
 
 ## Hello
-A connection begins with `H`: a `u8` version, which is 1, a `u8` role, which is `R` for a rig, and the token as `text`. The reply is `k`.
+A connection begins with `H`: a `u8` version, which is 1, a `u8` role, which is `R` for a rig or `V` for a viewer, and the token as `text`. The reply is `k`.
 
 ## The rig
 | Request | Fields | Reply |
@@ -43,3 +43,20 @@ A record is a `time`, a `task`, a `u8` event and a `u32` waker. The waker is 0 e
 Number the records from 1, in order of time, across all processors. Leave numbers free for records that are lost or late. Batches may come in any order and may overlap, so after `unavailable` or a lost connection, just send them again. A batch is accepted or refused whole.
 
 A gap is the `number`s of its first and last missing records, and the `time`s of the records on either side.
+
+## A viewer
+| Request | Fields | Reply |
+|-|-|-|
+| `V` view | A `u16` width from 1 to 4,096, the `time`s from and to, a `time` for the stall limit, and up to 64 `task`s, one for each row. From has to be before to. | `k` |
+
+Updates come between the replies, and their letters are different from any reply's.
+
+| Update | Fields |
+|-|-|
+| `v` view | As in `V`. Drop all your columns, since every one of the new view follows. |
+| `c` columns | A `u8` row, counted from 0, and each of its columns that changed. |
+| `s` status | The `time`s of the first and last records, and `u64` counts of the records that have arrived and that are missing. |
+
+`s` comes on arrival and after each round of `c`, and then your picture is that of the trace at one moment. A viewer that reads slowly gets fewer rounds.
+
+Column `i` begins at `from + (to - from) * i / width`, rounded down, and ends where the next begins. It's sent as a `u16` `i`, the nanoseconds that the task was running, waiting and unknown as three `u64`s, and a `u8` that's 1 if a stall reaches into it. The task was asleep for the rest.

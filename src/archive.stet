@@ -21,6 +21,7 @@ pub type Archive {
   blocks: store.Table<Int, Block> = store.Table(),
   stretches: store.Table<Int, Stretch> = store.Table(),
   pub readonly record_count: Int = 0,
+  pub readonly start: Time = 0,  // The time of the earliest record that has arrived.
 }
 
 pub Archive is store.Tables
@@ -86,6 +87,7 @@ pub fn Archive.add(edit self, batch: Batch) -> Int {
 
   added += @add_block(batch, next, batch.last() + 1)
   @stretches.insert(joined.first, joined)
+  @start = if @record_count == 0 { batch.start() } else { min(@start, batch.start()) }
   @record_count += added
   added
 }

@@ -3,17 +3,25 @@
 import cursor { Cursor }
 import server/scenarios { write_bytes }
 
+// A column's time running, waiting and unknown, and whether it's flagged.
+pub type Cell = (Int, Int, Int, Bool)
+
 pub type Message =
   | done
   | refused(code: Int)
   | accepted(added: Int, complete_through: Int)
   | gaps(highest: Int, gaps: List<(Int, Int, Int, Int)>)
+  | status(start: Int, end: Int, records: Int, missing: Int)
+  | view(width: Int, from: Int, to: Int, limit: Int, tasks: List<Int>)
+  | row(row: Int, cells: List<(Int, Cell)>)
   | closed
 
 pub fn frame(kind: u8, fields: [List<u8>]) -> List<u8> {
   body = concat([[kind], fields.join([])])
   concat([u32(body.size).be_bytes(), body])
 }
+
+pub fn int16(n: Int) -> List<u8> { copy u16(n).be_bytes()[..] }
 
 pub fn int32(n: Int) -> List<u8> { copy u32(n).be_bytes()[..] }
 
@@ -34,6 +42,12 @@ pub fn add_records(first: Int, records: [List<u8>]) -> List<u8> {
 pub fn list_gaps(after: Int) -> List<u8> { frame('G', [int64(after)]) }
 
 pub fn name_task(task: Int, name: Str) -> List<u8> { frame('N', [int32(task), text(name)]) }
+
+pub fn look(width: Int, from: Int, to: Int, limit: Int, tasks: [Int]) -> List<u8> {
+  frame('V', [int16(width), int64(from), int64(to), int64(limit), tasks.flat_map(int32)])
+}
+
+pub fn receive(connection: Str) -> List<Message> { send(connection, []) }
 
 // Sends bytes on the named connection, which stays open, and returns what arrives in a second.
 pub fn send(connection: Str, bytes: [u8]) -> List<Message> {
@@ -66,11 +80,29 @@ fn read_message(edit body: Cursor) -> Message {
         (read_int(edit item), read_int(edit item), read_int(edit item), read_int(edit item))
       }),
     )
+    's' => :status(
+      read_int(edit body),
+      read_int(edit body),
+      read_int(edit body),
+      read_int(edit body),
+    )
+    'v' => :view(
+      body.be16(),
+      read_int(edit body),
+      read_int(edit body),
+      read_int(edit body),
+      read_rest(edit body, item => Int(item.be32())),
+    )
+    'c' => :row(body.u8(), read_rest(edit body, item => (Int(item.be16()), read_cell(edit item))))
     else => panic("the server sent an unknown kind of message")
   }
 }
 
 fn read_int(edit body: Cursor) -> Int { Int(body.be64()) }
+
+fn read_cell(edit body: Cursor) -> Cell {
+  (read_int(edit body), read_int(edit body), read_int(edit body), body.u8() == 1)
+}
 
 fn read_rest<T: Owned>(
   edit body: Cursor,

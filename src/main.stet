@@ -1,7 +1,8 @@
 // timeline --listen HOST:PORT [--data DIR]
 //
 // Mirrors a scheduler trace from a test rig to its viewers. PROTOCOL.md has the messages.
-// RIG_TOKENS holds the `name:token` pairs that may send records.
+// RIG_TOKENS holds the `name:token` pairs that may send records, and VIEWER_TOKENS those that
+// may view them.
 import cli
 import net
 import system
@@ -9,6 +10,7 @@ import tasks
 import server/config
 import server/listener
 import server/saved_state
+import ./room
 import ./state { database }
 import ./talk
 
@@ -25,6 +27,7 @@ fn run_listener(address: net.Address, tokens: talk.Tokens) {
     port => Console.line("listening on {address.line_with_port(port)}"),
     connection => talk.handle_connection(edit connection, tokens),
     talk.send_goodbye,
+    background: room.announce_saved_changes,
   )
   if not has_listened { tasks.quit(1) }
 }
@@ -32,9 +35,14 @@ fn run_listener(address: net.Address, tokens: talk.Tokens) {
 fn main() {
   system.private_file_modes()
   options = cli.read<Options>("timeline")
-  tokens = talk.Tokens { rigs: config.tokens_from_env("RIG_TOKENS") }
+  tokens = talk.Tokens {
+    rigs: config.tokens_from_env("RIG_TOKENS"),
+    viewers: config.tokens_from_env("VIEWER_TOKENS"),
+  }
+
   data: Path = options.data?.path() else "data"
-  with saved_state.Store = database.open_in(data, saved_state.Options {}) {
+  with saved_state.Store = database.open_in(data, saved_state.Options {}),
+      room.Shared = room.new() {
     state.rebuild_unsaved()
     database.upkeep().run(() => run_listener(options.listen, tokens))
   }

@@ -1,12 +1,20 @@
 // These tests run the real main on a simulated network, disk and clock.
 import tasks
 import server/scenarios
-import ./client { add_records, frame, hello, int32, list_gaps, name_task, record, send }
+import ./client {
+  add_records, frame, hello, int32, list_gaps, look, name_task, receive, record, send,
+}
 
 with scenarios
 
 fn with_server(scenario: fn()) {
-  settings = ["--listen", "127.0.0.1:8090", "RIG_TOKENS=rig:{token_of("rig")}"]
+  viewers = ["ann", "bo", "cy"].map(name => "{name}:{token_of(name)}").join(",")
+  settings = [
+    "--listen",
+    "127.0.0.1:8090",
+    "RIG_TOKENS=rig:{token_of("rig")}",
+    "VIEWER_TOKENS={viewers}",
+  ]
   scenarios.run(main, settings: settings, () => {
     connect_rig("rig")
     scenario()
@@ -19,18 +27,33 @@ fn connect_rig(connection: Str) {
   expect send(connection, hello('R', token_of("rig"))) == [:done]
 }
 
+// Returns what the viewer is sent on arrival.
+fn connect_viewer(name: Str) -> List<client.Message> {
+  messages = send(name, hello('V', token_of(name)))
+  expect messages.first() == :done
+  messages[1..]
+}
+
+fn rig_sends(first: Int, records: [List<u8>]) {
+  expect send("rig", add_records(first, records))[..] is [:accepted(_, _)]
+}
+
 test "nothing is run for a client without the right token" {
   with_server(() => {
     request = name_task(7, "ui")
     expect send("a", concat([hello('R', "a guess"), request])) == [:refused(4), :closed]
+    expect send("ann", concat([hello('R', token_of("ann")), request])) == [:refused(4), :closed]
+    expect send("d", hello('V', token_of("rig"))) == [:refused(4), :closed]
     expect send("b", request) == [:refused(1), :closed]
     expect send("c", frame('H', [[2, 'R'], client.text(token_of("rig"))])) == [:refused(1), :closed]
   })
 }
 
-test "a quiet rig stays connected, but doesn't hold up a shutdown" {
+test "quiet clients stay connected, but don't hold up a shutdown" {
   with_server(() => {
+    _ = connect_viewer("ann")
     scenarios.wait(1h, jumps: 10)
+    expect receive("ann").is_empty()
     expect send("rig", name_task(7, "ui")) == [:done]
 
     since = scenarios.checkpoint()
@@ -91,5 +114,67 @@ test "when two rigs send the same records at once, they count once" {
     batch = add_records(1, [record(10, 7, 'R'), record(20, 7, 'S')])
     replies = simulate(only: [], () => tasks.map(["rig", "spare"], rig => send(rig, batch)))
     expect replies.has([:accepted(2, 2)]) and replies.has([:accepted(0, 2)])
+  })
+}
+
+test "a viewer gets a whole picture, and then only the columns that new and late records change" {
+  with_server(() => {
+    expect connect_viewer("ann") == [:status(0, 0, 0, 0)]
+    unknown = (0, 0, 10, false)
+    expect send("ann", look(4, 0, 40, 5, [7])) == [
+      :done,
+      :view(4, 0, 40, 5, [7]),
+      :row(0, [(0, unknown), (1, unknown), (2, unknown), (3, unknown)]),
+      :status(0, 0, 0, 0),
+    ]
+
+    rig_sends(1, [record(2, 7, 'R'), record(8, 7, 'P'), record(12, 8, 'R')])
+    expect receive("ann")
+      == [:row(0, [(0, (6, 2, 0, false)), (1, (0, 2, 8, false))]), :status(2, 12, 3, 0)]
+
+    // The wait goes over the limit, which also flags the column that it began in.
+    rig_sends(4, [record(20, 7, 'R')])
+    expect receive("ann")
+      == [:row(0, [(0, (6, 2, 0, true)), (1, (0, 10, 0, true))]), :status(2, 20, 4, 0)]
+
+    rig_sends(6, [record(30, 7, 'R'), record(99, 7, 'S')])
+    expect receive("ann") == [:row(0, [(3, (10, 0, 0, false))]), :status(2, 99, 6, 1)]
+
+    rig_sends(5, [record(24, 7, 'S')])
+    expect receive("ann") == [:row(0, [(2, (4, 0, 0, false))]), :status(2, 99, 7, 0)]
+
+    rig_sends(5, [record(24, 7, 'S')])
+    expect send("ann", look(4, 0, 40, 5, [7])) == [:done]
+  })
+}
+
+test "a viewer's malformed request closes its connection" {
+  malformed = each(
+    look(0, 0, 40, 5, [7]),
+    look(4_097, 0, 40, 5, [7]),
+    look(4, 40, 40, 5, [7]),
+    look(4, 0, 40, 5, [0]),
+    look(4, 0, 40, 5, List.filled(65, 7)),
+    add_records(1, [record(5, 7, 'R')]),
+  )
+  with_server(() => {
+    _ = connect_viewer("ann")
+    expect send("ann", malformed) == [:refused(1), :closed]
+  })
+}
+
+test "a viewer that stops reading holds nobody up, and then skips ahead" {
+  with_server(() => {
+    for name in ["ann", "bo"] { _ = connect_viewer(name) }
+    _ = send("bo", look(1, 0, 40_960, 5, [7]))
+    _ = send("ann", look(4_096, 0, 40_960, 5, [7]))
+    for i in 1..=10 {
+      rig_sends(i, [record(4_096 * i, 7, 'R')])
+      expect receive("bo").last() == :status(4_096, 4_096 * i, i, 0)
+    }
+
+    backlog = receive("ann")
+    expect backlog.last() == :status(4_096, 40_960, 10, 0)
+    expect backlog.count(message => message is :status(..)) < 10
   })
 }

@@ -1,8 +1,10 @@
 // Builds the frames that the server sends. PROTOCOL.md has the layout of each.
 import ./archive { Gap }
+import ./columns { Change, View, Width }
 import ./frames
 import ./records { Number }
 import ./refusal { Refusal }
+import ./trace { Status }
 
 pub fn done() -> List<u8> {
   frames.build('k', _ => {})
@@ -21,7 +23,37 @@ pub fn gaps(highest: Number, found: [Gap]) -> List<u8> {
   frames.build('g', out => {
     out.put_be64(u64(highest))
     for gap in found {
-      for field in [gap.first, gap.last, gap.start, gap.end] { out.put_be64(u64(field)) }
+      put_numbers(edit out, [gap.first, gap.last, gap.start, gap.end])
     }
   })
+}
+
+pub fn status(trace: Status) -> List<u8> {
+  frames.build('s', out => {
+    put_numbers(edit out, [trace.start, trace.end, trace.record_count, trace.missing_count])
+  })
+}
+
+pub fn view(shown: View, width: Width) -> List<u8> {
+  frames.build('v', out => {
+    out.put_be16(u16(width))
+    put_numbers(edit out, [shown.from, shown.to, shown.stall_limit])
+    for task in shown.tasks { out.put_be32(task) }
+  })
+}
+
+pub fn row(index: Size, changes: [Change]) -> List<u8> {
+  frames.build('c', out => {
+    out.push(u8(index))
+    for change in changes {
+      column = change.column
+      out.put_be16(u16(change.index))
+      put_numbers(edit out, [column.running, column.waiting, column.unknown])
+      out.push(u8(column.has_stall))
+    }
+  })
+}
+
+fn put_numbers(edit out: List<u8>, numbers: [Int]) {
+  for number in numbers { out.put_be64(u64(number)) }
 }

@@ -1,5 +1,6 @@
 // Parses what clients send. PROTOCOL.md has the layout of each request.
 import cursor { Cursor }
+import ./columns { View, Width }
 import ./frames { read_number, read_task, read_text, read_time }
 import ./records { Batch, Event, Number, Record, TaskId, TaskName }
 import ./refusal { Refusal }
@@ -9,8 +10,9 @@ const record_size = 17
 
 pub const max_hello_size = 512
 pub const max_rig_request_size = 9 + record_size * records.max_batch_size
+pub const max_viewer_request_size = 512
 
-pub type Role = rig
+pub type Role = rig | viewer
 pub data Hello { role: Role, token: Text }
 
 pub fn parse_hello(body: [u8]) -> Hello {
@@ -18,6 +20,7 @@ pub fn parse_hello(body: [u8]) -> Hello {
     if kind != 'H' or input.u8() != protocol_version { fail Refusal.malformed }
     role = match input.u8() {
       'R' => Role.rig
+      'V' => Role.viewer
       else => fail Refusal.malformed
     }
 
@@ -67,4 +70,29 @@ fn read_event(edit input: Cursor) -> Event {
 
 fn read_task_name(edit input: Cursor) -> TaskName {
   TaskName.of(read_text(edit input)) else fail Refusal.malformed
+}
+
+pub type ViewerRequest = look(view: View, width: Width)
+
+pub fn parse_viewer_request(body: [u8]) -> ViewerRequest {
+  frames.parse(body, (kind, input) => match kind {
+    'V' => {
+      width = read_width(edit input)
+      ViewerRequest.look(read_view(edit input), width)
+    }
+    else => fail Refusal.malformed
+  })
+}
+
+fn read_width(edit input: Cursor) -> Width { Width.of(input.be16()) else fail Refusal.malformed }
+
+fn read_view(edit input: Cursor) -> View {
+  from = read_time(edit input)
+  to = read_time(edit input)
+  stall_limit = read_time(edit input)
+  var tasks = List<TaskId>()
+  while not input.is_at_end() { tasks.push(read_task(edit input)) }
+
+  if from >= to or tasks.size > columns.max_rows { fail Refusal.malformed }
+  View { from, to, stall_limit, tasks }
 }

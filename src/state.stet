@@ -44,6 +44,9 @@ pub fn change<T: Copy + Owned>(apply: pure fn(edit State) -> T fails Refusal) ->
   }
 }
 
+// This goes up with each change that viewers have to hear of.
+pub fn State.revision(self) -> Int { @trace.archive.record_count }
+
 pub fn State.name_task(edit self, task: TaskId, name: TaskName) {
   if @names.size() >= max_names and not @names.has(task) { fail Refusal.full }
   @names.put(task, NamedTask { name })

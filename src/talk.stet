@@ -7,14 +7,16 @@ import ./frames
 import ./messages
 import ./requests
 import ./rig
+import ./viewer
 
 pub const options: listener.Options = listener.Options {
   request_read_timeout: 30s,
   shutdown_timeout: 4s,
   files_per_connection: 0,
+  memory_per_connection: 12 << 20,  // The picture of the largest view.
 }
 
-pub data Tokens { rigs: config.Tokens }
+pub data Tokens { rigs: config.Tokens, viewers: config.Tokens }
 
 pub fn handle_connection(edit connection: listener.Connection, tokens: Tokens) {
   connection.mark_idle()
@@ -25,6 +27,7 @@ pub fn handle_connection(edit connection: listener.Connection, tokens: Tokens) {
 
   allowed = match hello.role {
     :rig => tokens.rigs
+    :viewer => tokens.viewers
   }
 
   match auth_throttle.verify_token_text(connection.socket, hello.token, allowed) {
@@ -37,6 +40,7 @@ pub fn handle_connection(edit connection: listener.Connection, tokens: Tokens) {
   connection.idle_timeout = forever  // A phone may be quiet. TCP keepalive drops a dead client.
   match hello.role {
     :rig => rig.serve(edit connection)
+    :viewer => viewer.serve(edit connection)
   }
 }
 

@@ -25,6 +25,18 @@ pub fn Trace.new() -> Trace { Trace {} }
 // The time of the last record. Everything after it is unknown.
 pub fn Trace.end(self) -> Time { @archive.last_stretch().end }
 
+pub data Status { start: Time, end: Time, record_count: Int, missing_count: Int, late_batches: Int }
+
+pub fn Trace.status(self) -> Status {
+  Status {
+    start: @archive.start,
+    end: @end(),
+    record_count: @archive.record_count,
+    missing_count: @archive.last_stretch().last - @archive.record_count,
+    late_batches: @late_batches,
+  }
+}
+
 pub fn Trace.lane(self, task: u32) -> Lane {
   @lanes.get(task) else @lanes.get(unseen_task) else weaving.blank_lane()
 }

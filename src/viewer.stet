@@ -1,0 +1,52 @@
+// Serves a viewer. Each request gets one reply, and updates are pushed between the replies.
+import server/listener
+import ./columns { View, Width }
+import ./frames
+import ./messages
+import ./picture { Picture }
+import ./requests { ViewerRequest }
+import ./room
+import ./state { database }
+
+type Focus = nothing | own(view: View, width: Width)
+
+type Session { focus: Focus = :nothing, picture: Picture = Picture() }
+
+pub fn serve(edit connection: listener.Connection) {
+  var session = Session {}
+  loop {
+    version = room.version()
+    session.send_updates(edit connection)
+
+    connection.mark_idle()
+    if listener.is_draining() { fail listener.EndReason.draining }
+    event = connection.wait_for_input_or(room.news, forever, () => room.version() != version)
+    if event is not :input { continue }
+
+    body = frames.read(edit connection, requests.max_viewer_request_size)
+    request = requests.parse_viewer_request(body) catch refusal {
+      return connection.send(messages.refused(refusal))
+    }
+
+    connection.send(session.respond(request))
+  }
+}
+
+fn Session.respond(edit self, request: ViewerRequest) -> List<u8> {
+  match request {
+    :look(view, width) => {
+      @focus = :own(view, width)
+      messages.done()
+    }
+  }
+}
+
+fn Session.send_updates(edit self, edit connection: listener.Connection) {
+  match @focus {
+    :nothing => {}
+    :own(view, width) => @picture.set_view(edit connection, view, width)
+  }
+
+  snapshot = @picture.snapshot(database.state().trace)
+  @picture.update(edit connection, snapshot)
+}
