@@ -3,7 +3,7 @@
 // level. Nodes never change, and an edit shares all but one path with the lane before it. That
 // makes a late record as cheap as a new one, and lets a viewer draw while records arrive.
 import ./records { Number, Time }
-import ./spans { all_time, Span, Summary, Window }
+import ./spans { all_time, End, Span, Summary, Window }
 
 const max_spans_per_node = 64
 const max_parts_per_node = 16
@@ -11,7 +11,14 @@ const max_parts_per_node = 16
 type Content = spans(List<Span>) | parts(List<Lane>)
 
 // No lane is empty. Its first span has the number `first`, and all lie between `from` and `to`.
-pub type Lane { first: Number, from: Time, to: Time, whole: Summary, content: Frozen<Content> }
+pub type Lane {
+  first: Number,
+  from: Time,
+  to: End,
+  whole: Summary,
+  has_wake_or_sleep: Bool,
+  content: Frozen<Content>,
+}
 
 pub fn Lane.new(span: Span) -> Lane { of_spans([span]) }
 
@@ -23,7 +30,9 @@ fn of_spans(spans: [Span]) -> Lane {
     whole = whole.plus(span.summary(all_time))
   }
 
-  Lane { first: spans[0].number, from, to, whole, content: Frozen.of(Content.spans(spans)) }
+  has_wake_or_sleep = spans.any(span => span.is_wake_or_sleep())
+  content = Frozen.of(Content.spans(spans))
+  Lane { first: spans[0].number, from, to, whole, has_wake_or_sleep, content }
 }
 
 fn of_parts(parts: [Lane]) -> Lane {
@@ -34,7 +43,9 @@ fn of_parts(parts: [Lane]) -> Lane {
     whole = whole.plus(part.whole)
   }
 
-  Lane { first: parts[0].first, from, to, whole, content: Frozen.of(Content.parts(parts)) }
+  has_wake_or_sleep = parts.any(part => part.has_wake_or_sleep)
+  content = Frozen.of(Content.parts(parts))
+  Lane { first: parts[0].first, from, to, whole, has_wake_or_sleep, content }
 }
 
 // ## Reading
@@ -50,6 +61,34 @@ pub fn Lane.summary(self, window: Window) -> Summary {
   }
 
   total
+}
+
+// Returns the first of the longest waits that reach into the window.
+pub fn Lane.longest_wait(self, window: Window) -> Span? {
+  length = @summary(window).longest_wait
+  if length == 0 { return none }
+  match @content {
+    :spans(spans) => spans.first_where(span => span.summary(window).longest_wait == length)
+    :parts(parts) => {
+      part = try parts.first_where(part => part.summary(window).longest_wait == length)
+      part.longest_wait(window)
+    }
+  }
+}
+
+// Returns the last span that began with a wake or a sleep, and whose number is lower than this one.
+pub fn Lane.wake_or_sleep_before(self, number: Int) -> Span? {
+  if @first >= number or not @has_wake_or_sleep { return none }
+  match @content {
+    :spans(spans) => spans.last_where(span => span.number < number and span.is_wake_or_sleep())
+    :parts(parts) => {
+      for part in reverse parts {
+        if part.wake_or_sleep_before(number) is some(span) { return span }
+      }
+
+      none
+    }
+  }
 }
 
 // Returns the last span whose number is lower than this one.

@@ -60,6 +60,8 @@ test "a lane of several levels agrees with a plain list, through edits anywhere 
 
     held = model.filter_map(span => span)
     expect lane.span_before(number) == held.last_where(span => span.number < number)
+    expect lane.wake_or_sleep_before(number)
+      == held.last_where(span => span.number < number and span.event is :wake(_) | :sleep)
     expect lane.span_after(number) == held.first_where(span => span.number > number)
 
     (from, trace_end) = (rng.below(10 * size), rng.below(10 * size))

@@ -15,8 +15,7 @@ pub fn Model.add(edit self, batch: Batch) {
 
 type Known = unknown | running | asleep | waiting(since_record: Size)
 
-// Returns what the task is doing in each nanosecond before `end`.
-pub fn Model.instants(self, task: Int, end: Size) -> List<Instant> {
+fn Model.history(self, task: Int) -> List<Known> {
   var known = Known.asleep, history = List<Known>()
   for index, held in @records {
     record = held else {
@@ -34,6 +33,12 @@ pub fn Model.instants(self, task: Int, end: Size) -> List<Instant> {
     }
   }
 
+  history
+}
+
+// Returns what the task is doing in each nanosecond before `end`.
+pub fn Model.instants(self, task: Int, end: Size) -> List<Instant> {
+  var history = @history(task)
   history.grow_to(end, :unknown)
   history.first_items(end).map(instant => match instant {
     :unknown => Instant.unknown
@@ -41,6 +46,43 @@ pub fn Model.instants(self, task: Int, end: Size) -> List<Instant> {
     :asleep => :asleep
     :waiting(_) => :waiting(history.count(other => other == instant))
   })
+}
+
+// Each link is a time, the woken task, and its waker or 0.
+pub data Explanation { from: Int, to: Int, links: List<(Int, Int, Int)>, end: Text }
+
+// Finds the task's longest wait in this time, and the chain that led to it.
+pub fn Model.explain(self, task: Int, from: Size, to: Size) -> Explanation? {
+  history = @history(task)
+  waits = history.first_items(to)[min(from, history.size)..].filter(known => known is :waiting(_))
+  longest = try waits.map(wait => history.count(known => known == wait)).max()
+  wait = try waits.first_where(wait => history.count(known => known == wait) == longest)
+  :waiting(since_record) = wait else panic("only waits were kept")
+  start = try history.find(wait)
+
+  var found = Explanation { from: start, to: start + longest, links: [], end: "no_wake" }
+  var woken = task
+  for index in reverse 0..since_record + 1 {
+    record = @records[index] else return Explanation { ..found, end: "missing_records" }
+    if record.task != woken { continue }
+    if record.event is :sleep { break }
+    if record.event is :wake(waker) and not @is_known_awake(woken, index) {
+      found.links.push((record.time, woken, waker else 0))
+      woken = waker else return Explanation { ..found, end: "interrupt" }
+    }
+  }
+
+  found
+}
+
+// Whether the task is known to be awake just before `records[index]`.
+fn Model.is_known_awake(self, task: Int, index: Size) -> Bool {
+  for held in reverse @records[..index] {
+    record = held else return false
+    if record.task == task { return record.event is not :sleep }
+  }
+
+  false
 }
 
 pub const task_count = 3

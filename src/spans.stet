@@ -9,17 +9,21 @@ pub table activity_after(event: Event) -> Activity {
   :sleep               => :asleep
 }
 
+// The end of a span that hasn't ended yet. It then grows with the trace without being edited.
+pub const open_end = records.max_time + 1
+
+pub type End = Int where 0 <= it <= open_end
+
 // A span begins with the record that has this number and event. It includes `from` but not `to`,
 // and is empty if the task's next record has the same time.
-pub data Span { number: Number, event: Event, from: Time, to: Time }
+pub data Span { number: Number, event: Event, from: Time, to: End }
 
 pub fn Span.activity(self) -> Activity { activity_after(@event) }
 
-// The `to` of a span that hasn't ended yet. It then grows with the trace without being edited.
-pub const open_end: Time = records.max_time
+pub fn Span.is_wake_or_sleep(self) -> Bool { @event is :wake(_) | :sleep }
 
 // The time to summarize, and the end of the trace, where open spans are cut off.
-pub data Window { from: Time, to: Time, trace_end: Time } where from <= to <= trace_end
+pub data Window { from: Time, to: End, trace_end: End } where from <= to <= trace_end
 
 pub fn Window.new(from: Time, to: Time, trace_end: Time) -> Window {
   require from <= to

@@ -6,7 +6,7 @@
 import ./archive { Stretch }
 import ./lanes { Lane }
 import ./records { Batch, Number, Time }
-import ./spans { open_end, Span }
+import ./spans { open_end, End, Span }
 
 // Where a batch has landed in the trace.
 pub data Placement {
@@ -18,7 +18,7 @@ pub data Placement {
 }
 
 // Where a span of this stretch ends if the task has no later record in it.
-fn Placement.known_until(self) -> Time {
+fn Placement.known_until(self) -> End {
   if @is_at_end { open_end } else { @stretch.end }
 }
 
