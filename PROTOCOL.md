@@ -20,6 +20,7 @@ Any request may be answered by `e`, with a `u8` code.
 | 4 | denied | The token isn't one for that role. The server closes the connection. |
 | 5 | out of order | A record's time is before that of a record with a lower number. |
 | 6 | conflict | A different record already has that number. |
+| 7 | not found | There's no such marker, or the task has no known wait in the time that was marked. |
 
 ## Hello
 A connection begins with `H`: a `u8` version, which is 1, a `u8` role, which is `R` for a rig or `V` for a viewer, and the token as `text`. The reply is `k`.
@@ -48,6 +49,8 @@ A gap is the `number`s of its first and last missing records, and the `time`s of
 | Request | Fields | Reply |
 |-|-|-|
 | `V` view | A `u16` width from 1 to 4,096, the `time`s from and to, a `time` for the stall limit, and up to 64 `task`s, one for each row. From has to be before to. | `k` |
+| `M` mark | A `task`, the `time`s from and to, and a note as `text`. It marks the task's longest wait that reaches into that time, so you can send a flagged column's edges. | `i`: the marker's `u64` id |
+| `U` unmark | A marker's `u64` id. | `k` |
 
 Updates come between the replies, and their letters are different from any reply's.
 
@@ -56,7 +59,14 @@ Updates come between the replies, and their letters are different from any reply
 | `v` view | As in `V`. Drop all your columns, since every one of the new view follows. |
 | `c` columns | A `u8` row, counted from 0, and each of its columns that changed. |
 | `s` status | The `time`s of the first and last records, and `u64` counts of the records that have arrived and that are missing. |
+| `m` marker | Its `u64` id, the `time` that it's pinned to, the `task`, its author and note as `text`s, and its stall. It replaces any marker with that id. |
+| `u` unmarked | The `u64` id of a marker that's gone. |
 
 `s` comes on arrival and after each round of `c`, and then your picture is that of the trace at one moment. A viewer that reads slowly gets fewer rounds.
 
 Column `i` begins at `from + (to - from) * i / width`, rounded down, and ends where the next begins. It's sent as a `u16` `i`, the nanoseconds that the task was running, waiting and unknown as three `u64`s, and a `u8` that's 1 if a stall reaches into it. The task was asleep for the rest.
+
+A viewer gets every marker on arrival, and again whenever records change it. A marker's stall is left out if late records have shown that the task wasn't waiting. Otherwise it's:
+- the `time`s when the wait began and ended. The end is 0 while the task is still waiting, and the start of the gap if missing records cut it short.
+- a `u8` for why the chain goes no further: 0 for an interrupt, 1 if the trace has no earlier wake, 2 for missing records, and 3 if it has reached 64 links.
+- the links, each a `time`, the `task` that was woken, and its waker as a `u32`. The first is the stalled task's own wake, and each of the rest woke the waker before it.

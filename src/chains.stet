@@ -10,11 +10,12 @@ const max_links = 64
 pub data Link { time: Time, woken: TaskId, waker: TaskId? }
 
 // Why a chain goes no further back.
-pub type ChainEnd =
-  | interrupt        // The last link has no waker.
-  | no_wake          // The trace has no wake of that task since it last slept.
-  | missing_records  // Late records may make the chain longer.
-  | too_long
+pub table ChainEnd | code: u8 {
+  interrupt        | 0  // The last link has no waker.
+  no_wake          | 1  // The trace has no wake of that task since it last slept.
+  missing_records  | 2  // Late records may make the chain longer.
+  too_long         | 3
+}
 
 // The first link is the stalled task's own wake, and each of the rest woke the waker before it.
 pub data Chain { links: List<Link>, end: ChainEnd }

@@ -6,6 +6,9 @@ import server/scenarios { write_bytes }
 // A column's time running, waiting and unknown, and whether it's flagged.
 pub type Cell = (Int, Int, Int, Bool)
 
+// A marker's wait. Each link is a time, the woken task and its waker.
+pub data Stall { from: Int, to: Int, chain_end: Int, links: List<(Int, Int, Int)> }
+
 pub type Message =
   | done
   | refused(code: Int)
@@ -14,6 +17,9 @@ pub type Message =
   | status(start: Int, end: Int, records: Int, missing: Int)
   | view(width: Int, from: Int, to: Int, limit: Int, tasks: List<Int>)
   | row(row: Int, cells: List<(Int, Cell)>)
+  | marked(id: Int)
+  | marker(id: Int, at: Int, task: Int, author: Text, note: Text, stall: Stall?)
+  | unmarked(id: Int)
   | closed
 
 pub fn frame(kind: u8, fields: [List<u8>]) -> List<u8> {
@@ -46,6 +52,12 @@ pub fn name_task(task: Int, name: Str) -> List<u8> { frame('N', [int32(task), te
 pub fn look(width: Int, from: Int, to: Int, limit: Int, tasks: [Int]) -> List<u8> {
   frame('V', [int16(width), int64(from), int64(to), int64(limit), tasks.flat_map(int32)])
 }
+
+pub fn mark(task: Int, from: Int, to: Int, note: Str) -> List<u8> {
+  frame('M', [int32(task), int64(from), int64(to), text(note)])
+}
+
+pub fn unmark(id: Int) -> List<u8> { frame('U', [int64(id)]) }
 
 pub fn receive(connection: Str) -> List<Message> { send(connection, []) }
 
@@ -94,6 +106,16 @@ fn read_message(edit body: Cursor) -> Message {
       read_rest(edit body, item => Int(item.be32())),
     )
     'c' => :row(body.u8(), read_rest(edit body, item => (Int(item.be16()), read_cell(edit item))))
+    'i' => :marked(read_int(edit body))
+    'm' => :marker(
+      read_int(edit body),
+      read_int(edit body),
+      body.be32(),
+      read_text(edit body),
+      read_text(edit body),
+      if body.is_at_end() { none } else { read_stall(edit body) },
+    )
+    'u' => :unmarked(read_int(edit body))
     else => panic("the server sent an unknown kind of message")
   }
 }
@@ -102,6 +124,20 @@ fn read_int(edit body: Cursor) -> Int { Int(body.be64()) }
 
 fn read_cell(edit body: Cursor) -> Cell {
   (read_int(edit body), read_int(edit body), read_int(edit body), body.u8() == 1)
+}
+
+fn read_text(edit body: Cursor) -> Text {
+  size = body.u8()
+  body.bytes(size).utf8_lossy()
+}
+
+fn read_stall(edit body: Cursor) -> Stall {
+  Stall {
+    from: read_int(edit body),
+    to: read_int(edit body),
+    chain_end: body.u8(),
+    links: read_rest(edit body, item => (read_int(edit item), Int(item.be32()), Int(item.be32()))),
+  }
 }
 
 fn read_rest<T: Owned>(

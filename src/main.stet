@@ -7,7 +7,6 @@ import cli
 import net
 import system
 import tasks
-import server/config
 import server/listener
 import server/saved_state
 import ./room
@@ -35,11 +34,7 @@ fn run_listener(address: net.Address, tokens: talk.Tokens) {
 fn main() {
   system.private_file_modes()
   options = cli.read<Options>("timeline")
-  tokens = talk.Tokens {
-    rigs: config.tokens_from_env("RIG_TOKENS"),
-    viewers: config.tokens_from_env("VIEWER_TOKENS"),
-  }
-
+  tokens = talk.read_tokens()
   data: Path = options.data?.path() else "data"
   with saved_state.Store = database.open_in(data, saved_state.Options {}),
       room.Shared = room.new() {

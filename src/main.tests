@@ -2,7 +2,8 @@
 import tasks
 import server/scenarios
 import ./client {
-  add_records, frame, hello, int32, list_gaps, look, name_task, receive, record, send,
+  add_records, frame, hello, int32, list_gaps, look, mark, unmark, Message, Stall, name_task,
+  receive, record, send,
 }
 
 with scenarios
@@ -28,7 +29,7 @@ fn connect_rig(connection: Str) {
 }
 
 // Returns what the viewer is sent on arrival.
-fn connect_viewer(name: Str) -> List<client.Message> {
+fn connect_viewer(name: Str) -> List<Message> {
   messages = send(name, hello('V', token_of(name)))
   expect messages.first() == :done
   messages[1..]
@@ -154,6 +155,8 @@ test "a viewer's malformed request closes its connection" {
     look(4_097, 0, 40, 5, [7]),
     look(4, 40, 40, 5, [7]),
     look(4, 0, 40, 5, [0]),
+    mark(7, 40, 40, ""),
+    mark(7, 0, 40, "\x1b[2J"),
     look(4, 0, 40, 5, List.filled(65, 7)),
     add_records(1, [record(5, 7, 'R')]),
   )
@@ -177,4 +180,74 @@ test "a viewer that stops reading holds nobody up, and then skips ahead" {
     expect backlog.last() == :status(4_096, 40_960, 10, 0)
     expect backlog.count(message => message is :status(..)) < 10
   })
+}
+
+test "everybody sees a marker, and its chain as records complete it" {
+  with_server(() => {
+    rig_sends(2, [record(20, 8, 'R'), record(30, 7, 'W', waker: 8), record(40, 8, 'S')])
+    for name in ["ann", "bo"] { _ = connect_viewer(name) }
+    expect send("ann", mark(8, 0, 99, "jank")) == [:refused(7)]
+
+    var stall = Stall { from: 30, to: 0, chain_end: 2, links: [(30, 7, 8)] }
+    expect send("ann", mark(7, 0, 99, "jank"))
+      == [:marked(1), :marker(1, 30, 7, "ann", "jank", stall)]
+    expect receive("bo") == [:marker(1, 30, 7, "ann", "jank", stall)]
+
+    rig_sends(5, [record(50, 7, 'R')])
+    stall.to = 50
+    expect receive("bo") == [:marker(1, 30, 7, "ann", "jank", stall), :status(20, 50, 4, 1)]
+
+    rig_sends(1, [record(10, 8, 'W')])
+    stall = Stall { ..stall, chain_end: 0, links: [(30, 7, 8), (10, 8, 0)] }
+    repaired = [Message.marker(1, 30, 7, "ann", "jank", stall), :status(10, 50, 5, 0)]
+    expect receive("bo") == repaired
+    expect connect_viewer("cy") == repaired
+
+    expect send("bo", unmark(1)) == [:done, :unmarked(1)]
+    expect receive("cy") == [:unmarked(1)]
+    expect send("cy", unmark(1)) == [:refused(7)]
+  })
+}
+
+test "a marker stays, without a stall, if late records show that the task was running" {
+  with_server(() => {
+    rig_sends(2, [record(20, 7, 'W'), record(30, 7, 'S')])
+    _ = connect_viewer("ann")
+    expect send("ann", mark(7, 25, 26, "")).first() == :marked(1)
+    rig_sends(1, [record(10, 7, 'R')])
+    expect receive("ann").first() == :marker(1, 25, 7, "ann", "", none)
+  })
+}
+
+test "viewers that mark at once, as a late record arrives, all end up with the same markers" {
+  with_server(() => {
+    rig_sends(2, [record(20, 7, 'P'), record(30, 7, 'R')])
+    names = ["ann", "bo"]
+    for name in names { _ = connect_viewer(name) }
+    (replies, _) = simulate(
+      only: [],
+      () => tasks.all(
+        () => tasks.map(names, name => send(name, mark(7, 20, 99, "")) + receive(name)),
+        () => rig_sends(1, [record(10, 7, 'W')]),
+      ),
+    )
+
+    expected = last_markers(connect_viewer("cy"))
+    stall = Stall { from: 20, to: 30, chain_end: 0, links: [(10, 7, 0)] }
+    expect expected.size == 2
+    expect replies.all(messages => last_markers(messages) == expected)
+    for i, name in names {
+      id = if replies[i].has(:marked(1)) { 1 } else { 2 }
+      expect expected.get(id) == :marker(id, 20, 7, name, "", stall)
+    }
+  })
+}
+
+fn last_markers(messages: [Message]) -> Map<Int, Message> {
+  var found = Map<Int, Message>()
+  for message in messages {
+    if message is :marker(id, ..) { found[id] = message }
+  }
+
+  found
 }

@@ -2,6 +2,7 @@
 import ./archive { Gap }
 import ./columns { Change, View, Width }
 import ./frames
+import ./markers { Marker, MarkerId, News }
 import ./records { Number }
 import ./refusal { Refusal }
 import ./trace { Status }
@@ -52,6 +53,36 @@ pub fn row(index: Size, changes: [Change]) -> List<u8> {
       out.push(u8(column.has_stall))
     }
   })
+}
+
+pub fn marked(id: MarkerId) -> List<u8> { frames.build('i', out => put_numbers(edit out, [id])) }
+
+pub fn marker_news(news: News) -> List<u8> {
+  match news {
+    :changed(id, marker) => frames.build('m', out => put_marker(edit out, id, marker))
+    :removed(id) => frames.build('u', out => put_numbers(edit out, [id]))
+  }
+}
+
+fn put_marker(edit out: List<u8>, id: MarkerId, marker: Marker) {
+  put_numbers(edit out, [id, marker.at])
+  out.put_be32(marker.task)
+  put_text(edit out, marker.author)
+  put_text(edit out, marker.note)
+
+  stall = marker.stall else return
+  put_numbers(edit out, [stall.from, stall.to else 0])
+  out.push(stall.chain.end.code)
+  for link in stall.chain.links {
+    put_numbers(edit out, [link.time])
+    out.put_be32(link.woken)
+    out.put_be32(link.waker else 0)
+  }
+}
+
+fn put_text(edit out: List<u8>, text: Str) {
+  out.push(u8(text.size))
+  out.extend(text)
 }
 
 fn put_numbers(edit out: List<u8>, numbers: [Int]) {

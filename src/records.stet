@@ -14,7 +14,8 @@ pub type Number = Int where 0 <= it <= max_number
 // A task's id, such as a kernel's thread id.
 pub type TaskId = u32 where it >= 1
 
-pub type TaskName = Text where 1 <= it.size <= 64 and is_printable(it)
+// The name of a task or a viewer.
+pub type Name = Text where 1 <= it.size <= 64 and is_printable(it)
 
 pub type Event =
   | wake(by: TaskId?)  // It became ready to run. An interrupt's wake has no task.

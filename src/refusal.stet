@@ -7,4 +7,5 @@ pub table Refusal | code: u8 {
   denied          | 4  // The token isn't one for that role.
   out_of_order    | 5  // A record's time is before that of a record with a lower number.
   conflict        | 6  // A different record already has that number.
+  not_found       | 7  // There's no such marker, or no wait to mark.
 }

@@ -2,7 +2,8 @@
 import cursor { Cursor }
 import ./columns { View, Width }
 import ./frames { read_number, read_task, read_text, read_time }
-import ./records { Batch, Event, Number, Record, TaskId, TaskName }
+import ./markers { Mark, MarkerId, Note }
+import ./records { Batch, Event, Number, Record, TaskId, Name }
 import ./refusal { Refusal }
 
 const protocol_version = 1
@@ -31,7 +32,7 @@ pub fn parse_hello(body: [u8]) -> Hello {
 pub type RigRequest =
   | add_records(batch: Batch)
   | list_gaps(after: Number)
-  | name_task(task: TaskId, name: TaskName)
+  | name_task(task: TaskId, name: Name)
 
 pub fn parse_rig_request(body: [u8]) -> RigRequest {
   frames.parse(body, (kind, input) => match kind {
@@ -68,11 +69,11 @@ fn read_event(edit input: Cursor) -> Event {
   }
 }
 
-fn read_task_name(edit input: Cursor) -> TaskName {
-  TaskName.of(read_text(edit input)) else fail Refusal.malformed
+fn read_task_name(edit input: Cursor) -> Name {
+  Name.of(read_text(edit input)) else fail Refusal.malformed
 }
 
-pub type ViewerRequest = look(view: View, width: Width)
+pub type ViewerRequest = look(view: View, width: Width) | mark(Mark) | unmark(MarkerId)
 
 pub fn parse_viewer_request(body: [u8]) -> ViewerRequest {
   frames.parse(body, (kind, input) => match kind {
@@ -80,6 +81,8 @@ pub fn parse_viewer_request(body: [u8]) -> ViewerRequest {
       width = read_width(edit input)
       ViewerRequest.look(read_view(edit input), width)
     }
+    'M' => ViewerRequest.mark(read_mark(edit input))
+    'U' => ViewerRequest.unmark(read_number(edit input))
     else => fail Refusal.malformed
   })
 }
@@ -95,4 +98,13 @@ fn read_view(edit input: Cursor) -> View {
 
   if from >= to or tasks.size > columns.max_rows { fail Refusal.malformed }
   View { from, to, stall_limit, tasks }
+}
+
+fn read_mark(edit input: Cursor) -> Mark {
+  task = read_task(edit input)
+  from = read_time(edit input)
+  to = read_time(edit input)
+  note = Note.of(read_text(edit input)) else fail Refusal.malformed
+  if from >= to { fail Refusal.malformed }
+  Mark { task, from, to, note }
 }

@@ -24,7 +24,7 @@ pub fn serve(edit connection: listener.Connection) {
 fn respond(request: RigRequest) -> List<u8> {
   match request {
     :add_records(batch) => state.change(draft => {
-      added = draft.trace.add(batch)
+      added = draft.add_records(batch)
       messages.accepted(added, draft.trace.archive.complete_through())
     })
     :list_gaps(after) => {

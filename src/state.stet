@@ -3,17 +3,19 @@ import error
 import server/rules
 import server/saved_state
 import server/store
-import ./records { Number, TaskId, TaskName }
+import ./markers { Board, Mark, MarkerId }
+import ./records { Batch, Number, TaskId, Name }
 import ./refusal { Refusal }
 import ./trace { Trace }
 
 const max_names = 65_536
 const records_per_rebuild = 50_000  // Few enough to keep each change short.
 
-data NamedTask { name: TaskName }
+data NamedTask { name: Name }
 
 pub type State {
   pub trace: Trace = Trace(),
+  pub board: Board = Board(),
   names: store.Table<TaskId, NamedTask> = store.Table(max_rows: max_names),
 }
 
@@ -22,6 +24,8 @@ pub State is store.Tables
 pub State is saved_state.Stored {
   fn rules(_before: State, _after: State, edit _tx: saved_state.Tx) {}
 }
+
+pub fn State.new() -> State { State {} }
 
 pub const database = saved_state.Database<State>.new()
 
@@ -45,9 +49,21 @@ pub fn change<T: Copy + Owned>(apply: pure fn(edit State) -> T fails Refusal) ->
 }
 
 // This goes up with each change that viewers have to hear of.
-pub fn State.revision(self) -> Int { @trace.archive.record_count }
+pub fn State.revision(self) -> Int { @trace.archive.record_count + @board.revision }
 
-pub fn State.name_task(edit self, task: TaskId, name: TaskName) {
+// Returns how many of the records were new.
+pub fn State.add_records(edit self, batch: Batch) -> Int {
+  late_batches = @trace.late_batches
+  added = @trace.add(batch)
+  @board.refresh(@trace, were_late: @trace.late_batches != late_batches)
+  added
+}
+
+pub fn State.mark(edit self, author: Name, mark: Mark) -> MarkerId {
+  @board.add(@trace, author, mark)
+}
+
+pub fn State.name_task(edit self, task: TaskId, name: Name) {
   if @names.size() >= max_names and not @names.has(task) { fail Refusal.full }
   @names.put(task, NamedTask { name })
 }

@@ -5,6 +5,7 @@ import server/config
 import server/listener
 import ./frames
 import ./messages
+import ./records { Name }
 import ./requests
 import ./rig
 import ./viewer
@@ -18,6 +19,16 @@ pub const options: listener.Options = listener.Options {
 
 pub data Tokens { rigs: config.Tokens, viewers: config.Tokens }
 
+pub fn read_tokens() -> Tokens {
+  rigs = config.tokens_from_env("RIG_TOKENS")
+  viewers = config.tokens_from_env("VIEWER_TOKENS")
+  if viewers.names().any(name => Name.of(name) is none) {
+    fail config.exit_error(2, "each name in VIEWER_TOKENS has to be 1 to 64 printable bytes")
+  }
+
+  Tokens { rigs, viewers }
+}
+
 pub fn handle_connection(edit connection: listener.Connection, tokens: Tokens) {
   connection.mark_idle()
   body = frames.read(edit connection, requests.max_hello_size)
@@ -30,8 +41,8 @@ pub fn handle_connection(edit connection: listener.Connection, tokens: Tokens) {
     :viewer => tokens.viewers
   }
 
-  match auth_throttle.verify_token_text(connection.socket, hello.token, allowed) {
-    :valid(_) => {}
+  name = match auth_throttle.verify_token_text(connection.socket, hello.token, allowed) {
+    :valid(owner) => owner
     :invalid => return connection.send(messages.refused(:denied))
     :try_later => return connection.send(messages.refused(:unavailable))
   }
@@ -40,7 +51,7 @@ pub fn handle_connection(edit connection: listener.Connection, tokens: Tokens) {
   connection.idle_timeout = forever  // A phone may be quiet. TCP keepalive drops a dead client.
   match hello.role {
     :rig => rig.serve(edit connection)
-    :viewer => viewer.serve(edit connection)
+    :viewer => viewer.serve(edit connection, name)
   }
 }
 

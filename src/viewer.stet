@@ -2,18 +2,25 @@
 import server/listener
 import ./columns { View, Width }
 import ./frames
+import ./markers { Seen }
 import ./messages
 import ./picture { Picture }
+import ./records { Name }
 import ./requests { ViewerRequest }
 import ./room
 import ./state { database }
 
 type Focus = nothing | own(view: View, width: Width)
 
-type Session { focus: Focus = :nothing, picture: Picture = Picture() }
+type Session {
+  name: Name,
+  focus: Focus = :nothing,
+  picture: Picture = Picture(),
+  markers: Seen = Seen(),
+}
 
-pub fn serve(edit connection: listener.Connection) {
-  var session = Session {}
+pub fn serve(edit connection: listener.Connection, name: Name) {
+  var session = Session { name }
   loop {
     version = room.version()
     session.send_updates(edit connection)
@@ -28,7 +35,7 @@ pub fn serve(edit connection: listener.Connection) {
       return connection.send(messages.refused(refusal))
     }
 
-    connection.send(session.respond(request))
+    connection.send(session.respond(request) catch refusal { messages.refused(refusal) })
   }
 }
 
@@ -36,6 +43,11 @@ fn Session.respond(edit self, request: ViewerRequest) -> List<u8> {
   match request {
     :look(view, width) => {
       @focus = :own(view, width)
+      messages.done()
+    }
+    :mark(mark) => messages.marked(state.change(draft => draft.mark(@name, mark)))
+    :unmark(id) => {
+      state.change(draft => draft.board.remove(id))
       messages.done()
     }
   }
@@ -47,6 +59,12 @@ fn Session.send_updates(edit self, edit connection: listener.Connection) {
     :own(view, width) => @picture.set_view(edit connection, view, width)
   }
 
-  snapshot = @picture.snapshot(database.state().trace)
+  // Take what's needed and let the state go, since a send may wait a long time.
+  (snapshot, marker_news) = {
+    saved = database.state()
+    (@picture.snapshot(saved.trace), @markers.catch_up(saved.board))
+  }
+
+  for news in marker_news { connection.send(messages.marker_news(news)) }
   @picture.update(edit connection, snapshot)
 }
