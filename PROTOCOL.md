@@ -49,6 +49,9 @@ A gap is the `number`s of its first and last missing records, and the `time`s of
 | Request | Fields | Reply |
 |-|-|-|
 | `V` view | A `u16` width from 1 to 4,096, the `time`s from and to, a `time` for the stall limit, and up to 64 `task`s, one for each row. From has to be before to. | `k` |
+| `L` lead | As in `V`. It also takes the lead, from anyone. While you have it, each `V` moves your followers too. | `k` |
+| `D` step down | None. It does nothing unless you lead. | `k` |
+| `F` follow | A `u16` width. Until your next `V` or `L`, you see the time, limit and tasks of whoever leads, or led last. If you lead, you step down. | `k` |
 | `M` mark | A `task`, the `time`s from and to, and a note as `text`. It marks the task's longest wait that reaches into that time, so you can send a flagged column's edges. | `i`: the marker's `u64` id |
 | `U` unmark | A marker's `u64` id. | `k` |
 
@@ -59,6 +62,7 @@ Updates come between the replies, and their letters are different from any reply
 | `v` view | As in `V`. Drop all your columns, since every one of the new view follows. |
 | `c` columns | A `u8` row, counted from 0, and each of its columns that changed. |
 | `s` status | The `time`s of the first and last records, and `u64` counts of the records that have arrived and that are missing. |
+| `l` leader | None if nobody leads. Otherwise a `u8` that's 1 if it's this connection, and the leader's name as `text`. |
 | `m` marker | Its `u64` id, the `time` that it's pinned to, the `task`, its author and note as `text`s, and its stall. It replaces any marker with that id. |
 | `u` unmarked | The `u64` id of a marker that's gone. |
 

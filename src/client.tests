@@ -20,6 +20,8 @@ pub type Message =
   | marked(id: Int)
   | marker(id: Int, at: Int, task: Int, author: Text, note: Text, stall: Stall?)
   | unmarked(id: Int)
+  | leader(name: Text, is_you: Bool)
+  | no_leader
   | closed
 
 pub fn frame(kind: u8, fields: [List<u8>]) -> List<u8> {
@@ -50,8 +52,20 @@ pub fn list_gaps(after: Int) -> List<u8> { frame('G', [int64(after)]) }
 pub fn name_task(task: Int, name: Str) -> List<u8> { frame('N', [int32(task), text(name)]) }
 
 pub fn look(width: Int, from: Int, to: Int, limit: Int, tasks: [Int]) -> List<u8> {
-  frame('V', [int16(width), int64(from), int64(to), int64(limit), tasks.flat_map(int32)])
+  frame('V', view_fields(width, from, to, limit, tasks))
 }
+
+pub fn lead(width: Int, from: Int, to: Int, limit: Int, tasks: [Int]) -> List<u8> {
+  frame('L', view_fields(width, from, to, limit, tasks))
+}
+
+fn view_fields(width: Int, from: Int, to: Int, limit: Int, tasks: [Int]) -> List<List<u8>> {
+  [int16(width), int64(from), int64(to), int64(limit), tasks.flat_map(int32)]
+}
+
+pub fn step_down() -> List<u8> { frame('D', []) }
+
+pub fn follow(width: Int) -> List<u8> { frame('F', [int16(width)]) }
 
 pub fn mark(task: Int, from: Int, to: Int, note: Str) -> List<u8> {
   frame('M', [int32(task), int64(from), int64(to), text(note)])
@@ -116,6 +130,11 @@ fn read_message(edit body: Cursor) -> Message {
       if body.is_at_end() { none } else { read_stall(edit body) },
     )
     'u' => :unmarked(read_int(edit body))
+    'l' if body.is_at_end() => :no_leader
+    'l' => {
+      is_you = body.u8() == 1
+      :leader(read_text(edit body), is_you)
+    }
     else => panic("the server sent an unknown kind of message")
   }
 }

@@ -5,6 +5,7 @@ import ./frames
 import ./markers { Marker, MarkerId, News }
 import ./records { Number }
 import ./refusal { Refusal }
+import ./room { Leader, SeatId }
 import ./trace { Status }
 
 pub fn done() -> List<u8> {
@@ -52,6 +53,14 @@ pub fn row(index: Size, changes: [Change]) -> List<u8> {
       put_numbers(edit out, [column.running, column.waiting, column.unknown])
       out.push(u8(column.has_stall))
     }
+  })
+}
+
+pub fn leader(current: Leader?, receiver: SeatId) -> List<u8> {
+  frames.build('l', out => {
+    Leader { seat, name } = current else return
+    out.push(u8(seat == receiver))
+    put_text(edit out, name)
   })
 }
 

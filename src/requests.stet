@@ -73,14 +73,20 @@ fn read_task_name(edit input: Cursor) -> Name {
   Name.of(read_text(edit input)) else fail Refusal.malformed
 }
 
-pub type ViewerRequest = look(view: View, width: Width) | mark(Mark) | unmark(MarkerId)
+pub type ViewerRequest =
+  | look(width: Width, view: View)
+  | lead(width: Width, view: View)
+  | step_down
+  | follow(Width)
+  | mark(Mark)
+  | unmark(MarkerId)
 
 pub fn parse_viewer_request(body: [u8]) -> ViewerRequest {
   frames.parse(body, (kind, input) => match kind {
-    'V' => {
-      width = read_width(edit input)
-      ViewerRequest.look(read_view(edit input), width)
-    }
+    'V' => ViewerRequest.look(read_width(edit input), read_view(edit input))
+    'L' => ViewerRequest.lead(read_width(edit input), read_view(edit input))
+    'D' => ViewerRequest.step_down
+    'F' => ViewerRequest.follow(read_width(edit input))
     'M' => ViewerRequest.mark(read_mark(edit input))
     'U' => ViewerRequest.unmark(read_number(edit input))
     else => fail Refusal.malformed

@@ -1,6 +1,8 @@
-// What the viewers share that isn't saved, and how they hear that something has changed.
+// Who leads the viewers, and how they hear that something has changed. None of it is saved.
 import shared_state { SharedState, Tx }
 import tasks
+import ./columns { View }
+import ./records { Name }
 import ./state { database }
 
 // Viewers hear of saved changes no more often than this, however fast the rig sends.
@@ -10,12 +12,63 @@ pub const news = tasks.Notify.new()
 
 pub shared port Shared = SharedState<Room>
 
-// `version` goes up whenever a viewer may have something new to be sent.
-pub type Room { version: Int = 0 }
+// A seat stands for one connection, since the same person may have several.
+pub type SeatId = distinct Int
+
+pub data Leader { seat: SeatId, name: Name }
+
+pub type Room {
+  pub readonly version: Int = 0,  // This goes up whenever a viewer may have something to be sent.
+  pub readonly leader: Leader? = none,
+  pub readonly view: View? = none,  // What followers see. It stays when its leader goes.
+  seat_count: Int = 0,
+}
 
 pub fn new() -> SharedState<Room> { shared_state.new(Room {}) }
 
 pub fn version() -> Int { shared_state.read(Shared, room => room.version) }
+
+pub fn current() -> Room { shared_state.read(Shared, room => copy room) }
+
+// However a connection ends, its seat is dropped, and it's no longer the leader.
+pub unique type Seat { pub readonly id: SeatId } cleanup step_down(id)
+
+pub fn take_seat() -> Seat {
+  id = shared_state.change(Shared, (room, _) => {
+    room.seat_count += 1
+    SeatId(room.seat_count)
+  })
+
+  Seat { id }
+}
+
+// Anyone may take the lead, so a leader who has walked away can't hold on to it.
+pub fn lead(leader: Leader, view: View) {
+  shared_state.change(Shared, (room, tx) => {
+    room.leader = leader
+    room.move_view(edit tx, leader.seat, view)
+  })
+}
+
+pub fn move_view(seat: SeatId, view: View) {
+  shared_state.change(Shared, (room, tx) => room.move_view(edit tx, seat, view))
+}
+
+pub fn step_down(seat: SeatId) {
+  shared_state.change(Shared, (room, tx) => room.step_down(edit tx, seat))
+}
+
+fn Room.move_view(edit self, edit tx: Tx, seat: SeatId, view: View) {
+  if @leader?.seat != seat { return }
+  @view = view
+  @announce(edit tx)
+}
+
+fn Room.step_down(edit self, edit tx: Tx, seat: SeatId) {
+  if @leader?.seat != seat { return }
+  @leader = none
+  @announce(edit tx)
+}
 
 fn Room.announce(edit self, edit tx: Tx) {
   @version += 1

@@ -7,20 +7,22 @@ import ./messages
 import ./picture { Picture }
 import ./records { Name }
 import ./requests { ViewerRequest }
-import ./room
+import ./room { Leader, Seat }
 import ./state { database }
 
-type Focus = nothing | own(view: View, width: Width)
+type Focus = nothing | own(view: View, width: Width) | following(Width)
 
 type Session {
   name: Name,
+  seat: Seat,
   focus: Focus = :nothing,
   picture: Picture = Picture(),
   markers: Seen = Seen(),
+  leader: Leader? = none,  // The leader that the viewer was last told of.
 }
 
 pub fn serve(edit connection: listener.Connection, name: Name) {
-  var session = Session { name }
+  var session = Session { name, seat: room.take_seat() }
   loop {
     version = room.version()
     session.send_updates(edit connection)
@@ -41,22 +43,39 @@ pub fn serve(edit connection: listener.Connection, name: Name) {
 
 fn Session.respond(edit self, request: ViewerRequest) -> List<u8> {
   match request {
-    :look(view, width) => {
+    :look(width, view) => {
       @focus = :own(view, width)
-      messages.done()
+      room.move_view(@seat.id, view)
     }
-    :mark(mark) => messages.marked(state.change(draft => draft.mark(@name, mark)))
-    :unmark(id) => {
-      state.change(draft => draft.board.remove(id))
-      messages.done()
+    :lead(width, view) => {
+      @focus = :own(view, width)
+      room.lead(Leader { seat: @seat.id, name: @name }, view)
     }
+    :step_down => room.step_down(@seat.id)
+    :follow(width) => {
+      @focus = :following(width)
+      room.step_down(@seat.id)
+    }
+    :mark(mark) => return messages.marked(state.change(draft => draft.mark(@name, mark)))
+    :unmark(id) => state.change(draft => draft.board.remove(id))
   }
+
+  messages.done()
 }
 
 fn Session.send_updates(edit self, edit connection: listener.Connection) {
+  group = room.current()
+  if group.leader != @leader {
+    @leader = group.leader
+    connection.send(messages.leader(@leader, @seat.id))
+  }
+
   match @focus {
     :nothing => {}
     :own(view, width) => @picture.set_view(edit connection, view, width)
+    :following(width) => if group.view is some(view) {
+      @picture.set_view(edit connection, view, width)
+    }
   }
 
   // Take what's needed and let the state go, since a send may wait a long time.
