@@ -48,6 +48,7 @@ A gap is the `number`s of its first and last missing records, and the `time`s of
 ## A viewer
 | Request | Fields | Reply |
 |-|-|-|
+| `T` tasks | A `u32` task, or 0 for the first page. | `t`: up to 1,000 later tasks that have records. Each is a `task`, its total running `time`, and its name as `text`, which is empty if it has none. |
 | `V` view | A `u16` width from 1 to 4,096, the `time`s from and to, a `time` for the stall limit, and up to 64 `task`s, one for each row. From has to be before to. | `k` |
 | `L` lead | As in `V`. It also takes the lead, from anyone. While you have it, each `V` moves your followers too. | `k` |
 | `D` step down | None. It does nothing unless you lead. | `k` |

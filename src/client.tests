@@ -22,6 +22,7 @@ pub type Message =
   | unmarked(id: Int)
   | leader(name: Text, is_you: Bool)
   | no_leader
+  | tasks(List<(Int, Int, Text)>)
   | closed
 
 pub fn frame(kind: u8, fields: [List<u8>]) -> List<u8> {
@@ -50,6 +51,8 @@ pub fn add_records(first: Int, records: [List<u8>]) -> List<u8> {
 pub fn list_gaps(after: Int) -> List<u8> { frame('G', [int64(after)]) }
 
 pub fn name_task(task: Int, name: Str) -> List<u8> { frame('N', [int32(task), text(name)]) }
+
+pub fn list_tasks(after: Int) -> List<u8> { frame('T', [int32(after)]) }
 
 pub fn look(width: Int, from: Int, to: Int, limit: Int, tasks: [Int]) -> List<u8> {
   frame('V', view_fields(width, from, to, limit, tasks))
@@ -135,6 +138,9 @@ fn read_message(edit body: Cursor) -> Message {
       is_you = body.u8() == 1
       :leader(read_text(edit body), is_you)
     }
+    't' => :tasks(
+      read_rest(edit body, item => (Int(item.be32()), read_int(edit item), read_text(edit item)))
+    )
     else => panic("the server sent an unknown kind of message")
   }
 }

@@ -2,8 +2,8 @@
 import tasks
 import server/scenarios
 import ./client {
-  add_records, follow, frame, hello, int32, lead, list_gaps, look, mark, name_task, receive, record,
-  send, step_down, unmark, Message, Stall,
+  add_records, follow, frame, hello, int32, lead, list_gaps, list_tasks, look, mark, name_task,
+  receive, record, send, step_down, unmark, Message, Stall,
 }
 
 with scenarios
@@ -314,5 +314,22 @@ test "when two viewers take the lead at once, everybody agrees on the leader and
     expect leaders[1 - winner] == :leader(rivals[winner], false)
     expect steering(receive("cy")).last_items(2)
       == [:leader(rivals[winner], false), :view(2, winner, 40, 5, [7])]
+  })
+}
+
+test "tasks with records are listed with their names and running times, 1,000 at a time" {
+  with_server(() => {
+    _ = send("rig", concat([
+      name_task(1, "zygote"),
+      name_task(1, "ui"),
+      name_task(5_000, "unseen"),
+    ]))
+    rig_sends(1, List.filled_by(1_001, i => record(i, i + 1, 'R')))
+    _ = connect_viewer("ann")
+
+    [:tasks(page)] = send("ann", list_tasks(0))[..] else panic("there's one reply")
+    expect page.size == 1_000 and page[..2] == [(1, 1_000, "ui"), (2, 999, "")]
+    expect send("ann", list_tasks(1_000)) == [:tasks([(1_001, 0, "")])]
+    expect send("ann", list_tasks(1_001)) == [:tasks([])]
   })
 }

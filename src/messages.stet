@@ -6,6 +6,7 @@ import ./markers { Marker, MarkerId, News }
 import ./records { Number }
 import ./refusal { Refusal }
 import ./room { Leader, SeatId }
+import ./state { TaskListing }
 import ./trace { Status }
 
 pub fn done() -> List<u8> {
@@ -26,6 +27,16 @@ pub fn gaps(highest: Number, found: [Gap]) -> List<u8> {
     out.put_be64(u64(highest))
     for gap in found {
       put_numbers(edit out, [gap.first, gap.last, gap.start, gap.end])
+    }
+  })
+}
+
+pub fn task_list(listings: [TaskListing]) -> List<u8> {
+  frames.build('t', out => {
+    for listing in listings {
+      out.put_be32(listing.task)
+      put_numbers(edit out, [listing.running_time])
+      put_text(edit out, listing.name else "")
     }
   })
 }

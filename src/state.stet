@@ -67,3 +67,13 @@ pub fn State.name_task(edit self, task: TaskId, name: Name) {
   if @names.size() >= max_names and not @names.has(task) { fail Refusal.full }
   @names.put(task, NamedTask { name })
 }
+
+pub data TaskListing { task: u32, name: Name?, running_time: Int }
+
+pub fn State.list_tasks(self, after: u32, limit: Size) -> List<TaskListing> {
+  @trace.tasks_after(after, limit).map(task => TaskListing {
+    task,
+    name: @names.get(task)?.name,
+    running_time: @trace.running_time(task),
+  })
+}

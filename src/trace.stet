@@ -4,6 +4,7 @@ import ./archive { Archive }
 import ./lanes { Lane }
 import ./records { Batch, Number, Time }
 import ./refusal { Refusal }
+import ./spans { Window }
 import ./weaving { Placement }
 
 pub const max_tasks = 65_536
@@ -42,6 +43,15 @@ pub fn Trace.lane(self, task: u32) -> Lane {
 }
 
 fn Trace.task_count(self) -> Int { @lanes.size() - Int(@lanes.has(unseen_task)) }
+
+// Returns the first tasks after this one that have records.
+pub fn Trace.tasks_after(self, task: u32, limit: Size) -> List<u32> {
+  @lanes.all().after(task).limit(limit).keys()
+}
+
+pub fn Trace.running_time(self, task: u32) -> Int {
+  @lane(task).summary(Window(0, @end(), @end())).running
+}
 
 // Adds the batch's new records, and returns how many there were. If this fails, discard the trace.
 pub fn Trace.add(edit self, batch: Batch) -> Int {

@@ -1,7 +1,7 @@
 import random
 import ./model { Instant, Model }
 import ./records { Event, Record }
-import ./spans { Summary, Window }
+import ./spans { Summary }
 
 fn Trace.instants(self, task: u32, end: Size) -> List<Instant> {
   lane = @lane(task)

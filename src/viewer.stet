@@ -10,6 +10,8 @@ import ./requests { ViewerRequest }
 import ./room { Leader, Seat }
 import ./state { database }
 
+const tasks_per_page = 1_000
+
 type Focus = nothing | own(view: View, width: Width) | following(Width)
 
 type Session {
@@ -43,6 +45,8 @@ pub fn serve(edit connection: listener.Connection, name: Name) {
 
 fn Session.respond(edit self, request: ViewerRequest) -> List<u8> {
   match request {
+    :list_tasks(after) =>
+      return messages.task_list(database.state().list_tasks(after, tasks_per_page))
     :look(width, view) => {
       @focus = :own(view, width)
       room.move_view(@seat.id, view)
