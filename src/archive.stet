@@ -64,6 +64,10 @@ pub fn Archive.gaps_after(self, number: Number, limit: Size) -> List<Gap> {
   gaps
 }
 
+pub fn Archive.keeps_records_of(self, earlier: Archive) -> Bool {
+  @blocks.all_old_rows(earlier.blocks, _ => false)
+}
+
 // Adds the batch's new records, and returns how many there were. A batch that contradicts the
 // archive is refused whole.
 pub fn Archive.add(edit self, batch: Batch) -> Int {

@@ -51,3 +51,14 @@ test "a batch that contradicts the archive is refused" {
   // Records may share a time.
   expect archive.add(Batch { first: 4, records: [record_at(30), record_at(60)] }) == 2
 }
+
+test "the store's rule allows new records, but not a change to old ones" {
+  var before = Archive()
+  _ = before.add(numbered(1, 3))
+  var after = copy before
+  _ = after.add(numbered(2, 5))
+  expect after.keeps_records_of(before)
+
+  after.blocks.put(1, Block { records: numbered(1, 2).records })
+  expect not after.keeps_records_of(before)
+}

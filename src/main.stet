@@ -36,9 +36,9 @@ fn main() {
   options = cli.read<Options>("timeline")
   tokens = talk.read_tokens()
   data: Path = options.data?.path() else "data"
-  with saved_state.Store = database.open_in(data, saved_state.Options {}),
-      room.Shared = room.new() {
-    state.rebuild_unsaved()
-    database.upkeep().run(() => run_listener(options.listen, tokens))
+  with saved_state.Store = database.open_in(data, saved_state.Options {}) {
+    with state.Startup = state.rebuild(), room.Shared = room.new() {
+      database.upkeep().run(() => run_listener(options.listen, tokens))
+    }
   }
 }

@@ -333,3 +333,69 @@ test "tasks with records are listed with their names and running times, 1,000 at
     expect send("ann", list_tasks(1_001)) == [:tasks([])]
   })
 }
+
+// Returns all that a new viewer can learn.
+fn everything(name: Str) -> List<Message> {
+  connect_viewer(name) + send(name, concat([look(4, 0, 40, 5, [7, 8, 9]), list_tasks(0)]))
+}
+
+test "records, gaps, names and markers survive a power failure, and repairs go on after it" {
+  with_server(() => {
+    rig_sends(4, [record(20, 7, 'W', waker: 8), record(30, 7, 'R'), record(35, 8, 'S')])
+    rig_sends(1, [record(1, 8, 'W'), record(5, 8, 'R')])
+    _ = send("rig", name_task(7, "ui"))
+    _ = connect_viewer("ann")
+    expect send("ann", mark(7, 0, 40, "jank")).first() == :marked(1)
+    before = everything("bo")
+
+    scenarios.power_loss()
+    scenarios.start([])
+    expect everything("cy") == before
+
+    connect_rig("spare")
+    expect send("spare", add_records(3, [record(9, 9, 'S')])) == [:accepted(1, 6)]
+    stall = Stall { from: 20, to: 30, chain_end: 0, links: [(20, 7, 8), (1, 8, 0)] }
+    expect receive("cy").has(:marker(1, 20, 7, "ann", "jank", stall))
+  })
+}
+
+test "records that can't be saved aren't shown, and the trace still opens on a full disk" {
+  with_server(() => {
+    rig_sends(1, [record(10, 7, 'R')])
+    before = everything("ann")
+    scenarios.set_disk_fault(:full)
+    batch = add_records(2, [record(20, 7, 'S')])
+    expect send("rig", batch) == [:refused(2)]
+    expect receive("ann").is_empty()
+
+    scenarios.kill()
+    scenarios.start([])
+    expect everything("bo") == before
+
+    scenarios.set_disk_fault(:ok)
+    scenarios.wait(10s)  // The store stays read-only until its upkeep finds that there's room.
+    connect_rig("spare")
+    expect send("spare", batch) == [:accepted(1, 2)]
+  })
+}
+
+// This runs many times, each with a different crash or disk fault inside `simulate`.
+test "whatever fails, a confirmed batch and marker are kept, and a batch sent again counts once" {
+  with_server(() => {
+    rig_sends(3, [record(20, 7, 'P'), record(30, 7, 'R')])
+    _ = connect_viewer("ann")
+    batch = add_records(1, [record(5, 7, 'W'), record(10, 7, 'R')])
+    (to_rig, to_ann) = simulate(() => (send("rig", batch), send("ann", mark(7, 20, 30, ""))))
+
+    connect_rig("spare")
+    retry = send("spare", batch)
+    expect retry == [:accepted(0, 4)]
+      or (retry == [:accepted(2, 4)] and not to_rig.has(:accepted(2, 4)))
+
+    seen = everything("bo")
+    stall = Stall { from: 20, to: 30, chain_end: 0, links: [(5, 7, 0)] }
+    expect seen.has(:marker(1, 20, 7, "ann", "", stall))
+      or (last_markers(seen).is_empty() and not to_ann.has(:marked(1)))
+    expect seen.has(:tasks([(7, 10, "")]))
+  })
+}

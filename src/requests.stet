@@ -3,7 +3,7 @@ import cursor { Cursor }
 import ./columns { View, Width }
 import ./frames { read_number, read_task, read_text, read_time }
 import ./markers { Mark, MarkerId, Note }
-import ./records { Batch, Event, Number, Record, TaskId, Name }
+import ./records { Batch, Event, Name, Number, Record, TaskId }
 import ./refusal { Refusal }
 
 const protocol_version = 1

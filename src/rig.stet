@@ -3,7 +3,7 @@ import server/listener
 import ./frames
 import ./messages
 import ./requests { RigRequest }
-import ./state { database }
+import ./state
 
 const gaps_per_page = 1_000
 
@@ -28,7 +28,7 @@ fn respond(request: RigRequest) -> List<u8> {
       messages.accepted(added, draft.trace.archive.complete_through())
     })
     :list_gaps(after) => {
-      saved = database.state()
+      saved = state.current()
       highest = saved.trace.archive.last_stretch().last
       messages.gaps(highest, saved.trace.archive.gaps_after(after, gaps_per_page))
     }

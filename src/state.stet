@@ -4,12 +4,11 @@ import server/rules
 import server/saved_state
 import server/store
 import ./markers { Board, Mark, MarkerId }
-import ./records { Batch, Number, TaskId, Name }
+import ./records { Batch, Name, TaskId }
 import ./refusal { Refusal }
 import ./trace { Trace }
 
 const max_names = 65_536
-const records_per_rebuild = 50_000  // Few enough to keep each change short.
 
 data NamedTask { name: Name }
 
@@ -22,27 +21,42 @@ pub type State {
 pub State is store.Tables
 
 pub State is saved_state.Stored {
-  fn rules(_before: State, _after: State, edit _tx: saved_state.Tx) {}
+  fn rules(before: State, after: State, edit tx: saved_state.Tx) {
+    keeps_records = after.trace.archive.keeps_records_of(before.trace.archive)
+    tx.guard_rule("a record is never changed or removed", keeps_records)
+  }
 }
 
 pub fn State.new() -> State { State {} }
 
 pub const database = saved_state.Database<State>.new()
 
-// Call this once the store is open, before anything reads the trace.
-pub fn rebuild_unsaved() {
-  var done_through: Number = 0
-  while done_through < database.state().trace.archive.last_stretch().last {
-    done_through = database.change(rules.no_caller(), (state, tx) => {
-      tx.allow_when_full()  // A trace that filled the server's memory still has to open.
-      state.trace.rebuild_lanes(done_through, records_per_rebuild)
-    })
-  }
+// The store opens without lanes, and only a change can put them in. On a full disk that may have to
+// wait, so the ones that were rebuilt at the start are kept here, and viewers can still read.
+pub shared port Startup = Rebuilt { trace }
+
+pub type Rebuilt { at_start: Frozen<Trace> }
+
+fn Rebuilt.trace(self) -> Frozen<Trace> { @at_start }
+
+pub fn rebuild() -> Rebuilt {
+  Rebuilt { at_start: Frozen.of(database.state().trace.rebuilt()) }
+}
+
+// Returns what's saved, at one moment.
+pub fn current() -> State {
+  var state = copy database.state().value
+  if not state.trace.has_lanes() { state.trace = copy Startup.trace().value }
+  state
 }
 
 // Returns once the change is on disk. If `apply` refuses, none of its edits are kept.
 pub fn change<T: Copy + Owned>(apply: pure fn(edit State) -> T fails Refusal) -> T fails Refusal {
-  database.change(rules.no_caller(), (state, _) => apply(edit state)) catch error.Error(failure) {
+  rebuilt = Startup.trace()
+  database.change(rules.no_caller(), (state, _) => {
+    if not state.trace.has_lanes() { state.trace.restore_lanes(rebuilt) }
+    apply(edit state)
+  }) catch error.Error(failure) {
     Log.line("can't save a change: {failure}")
     fail if failure.status == 507 { Refusal.full } else { Refusal.unavailable }
   }

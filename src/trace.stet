@@ -75,11 +75,10 @@ pub fn Trace.add(edit self, batch: Batch) -> Int {
   added
 }
 
-// Lanes aren't saved, so after a start they're worked out again, in order. This does that for about
-// `count` more records, and returns the last one that's done. Begin with 0.
-pub fn Trace.rebuild_lanes(edit self, done_through: Number, count: Size) -> Number {
-  var last = done_through, left: Int = count
-  while left > 0 and @archive.batch_from(last + 1) is some(batch) {
+// Returns this trace with its lanes worked out from the records, as is needed after a start.
+pub fn Trace.rebuilt(self) -> Trace {
+  var fresh = Trace { archive: copy @archive, late_batches: @late_batches }, last: Number = 0
+  while @archive.batch_from(last + 1) is some(batch) {
     placement = Placement {
       first: batch.first,
       last: batch.last(),
@@ -88,12 +87,18 @@ pub fn Trace.rebuild_lanes(edit self, done_through: Number, count: Size) -> Numb
       old_trace_end: @archive.stretch_at(last).end,
     }
 
-    @update_lanes(batch, placement, moves_gap: batch.first > last + 1)
+    fresh.update_lanes(batch, placement, moves_gap: batch.first > last + 1)
     last = batch.last()
-    left -= batch.records.size
   }
 
-  last
+  fresh
+}
+
+pub fn Trace.has_lanes(self) -> Bool { @lanes.size() > 0 }
+
+// Copies the lanes of a trace with the same records. A change can't replace a whole table.
+pub fn Trace.restore_lanes(edit self, rebuilt: Trace) {
+  for (task, lane) in rebuilt.lanes.all().to_list() { @lanes.insert(task, lane) }
 }
 
 // A batch that opens, narrows or fills a gap can change any lane. One that only continues the trace

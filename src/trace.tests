@@ -64,8 +64,7 @@ test "the lanes agree with the model after each batch, and after a restart" (see
   for batch in model.random_batches(edit rng, all) {
     _ = trace.add(batch)
     expected.add(batch)
-    var restarted = Trace { archive: copy trace.archive }
-    _ = restarted.rebuild_lanes(restarted.rebuild_lanes(0, rng.below(all.size)), all.size)
+    restarted = trace.rebuilt()
     for task in 1..=model.task_count + 1 {
       instants = expected.instants(task, 80)
       expect trace.instants(u32(task), 80) == instants

@@ -8,7 +8,7 @@ import ./picture { Picture }
 import ./records { Name }
 import ./requests { ViewerRequest }
 import ./room { Leader, Seat }
-import ./state { database }
+import ./state
 
 const tasks_per_page = 1_000
 
@@ -46,7 +46,7 @@ pub fn serve(edit connection: listener.Connection, name: Name) {
 fn Session.respond(edit self, request: ViewerRequest) -> List<u8> {
   match request {
     :list_tasks(after) =>
-      return messages.task_list(database.state().list_tasks(after, tasks_per_page))
+      return messages.task_list(state.current().list_tasks(after, tasks_per_page))
     :look(width, view) => {
       @focus = :own(view, width)
       room.move_view(@seat.id, view)
@@ -84,7 +84,7 @@ fn Session.send_updates(edit self, edit connection: listener.Connection) {
 
   // Take what's needed and let the state go, since a send may wait a long time.
   (snapshot, marker_news) = {
-    saved = database.state()
+    saved = state.current()
     (@picture.snapshot(saved.trace), @markers.catch_up(saved.board))
   }
 
