@@ -1,7 +1,7 @@
 // Draws a lane as a row of columns, and finds the columns that a viewer has to be sent.
 import ./lanes { Lane }
 import ./records { TaskId, Time }
-import ./spans { Window }
+import ./spans { time_in, time_splits, Span, Window }
 
 pub const max_width = 4_096
 pub const max_rows = 64
@@ -15,6 +15,7 @@ pub data View { from: Time, to: Time, stall_limit: Time, tasks: List<TaskId> }
 // Column i runs from edge i to edge i + 1. Neighbors share an edge, so rounding loses no time.
 pub fn View.edge(self, width: Width, index: Int) -> Time {
   require 0 <= index <= width
+  claim result == @from + (@to - @from) * index / width
 
   @from + Int(i128(@to - @from) * index / width)
 }
@@ -22,8 +23,18 @@ pub fn View.edge(self, width: Width, index: Int) -> Time {
 // Whatever time is left over was spent asleep.
 pub data Column { running: Int, waiting: Int, unknown: Int, has_stall: Bool }
 
+// Whether the column is right for this time, by a plain look at each of the task's spans.
+spec fn Column.shows(self, spans: [Span], trace_end: Int, from: Int, to: Int, limit: Int) -> Bool {
+  (start, end) = (min(from, trace_end), min(to, trace_end))
+  @running == time_in(spans, :running, start, end)
+    and @waiting == time_in(spans, :waiting, start, end)
+    and @unknown == to - from - spans.sum(span => span.overlap(start, end))
+    and @has_stall == any span in spans { span.wait_reaching(start, end, trace_end) > limit }
+}
+
 fn draw_column(lane: Lane, trace_end: Time, from: Time, to: Time, stall_limit: Time) -> Column {
   require from <= to
+  claim result.shows(lane.spans(), trace_end, from, to, stall_limit)
 
   summary = lane.summary(Window(from, to, trace_end))
   Column {
@@ -37,10 +48,47 @@ fn draw_column(lane: Lane, trace_end: Time, from: Time, to: Time, stall_limit: T
 // Returns a row's columns from `first` on.
 pub fn draw(lane: Lane, trace_end: Time, view: View, width: Width, first: Size) -> List<Column> {
   require first <= width
+  claim result.size == width - first
+  claim every index in first..width {
+    result[index - first].shows(
+      lane.spans(),
+      trace_end,
+      view.edge(width, index),
+      view.edge(width, index + 1),
+      view.stall_limit,
+    )
+  }
+
+  // **Zooming.** A whole row's running time doesn't depend on its width.
+  claim if first == 0 {
+    result.sum(column => column.running)
+      == time_in(lane.spans(), :running, min(view.from, trace_end), min(view.to, trace_end))
+  }
+
+  // **Stalls.** No width hides a stall that's in view.
+  claim if first == 0 {
+    every span in lane.spans() {
+      if span.wait_reaching(min(view.from, trace_end), min(view.to, trace_end), trace_end)
+          > view.stall_limit {
+        any column in result { column.has_stall }
+      }
+    }
+  }
 
   var columns = List<Column>()
+  spec start = min(view.edge(width, first), trace_end)
   for index in first..width {
+    invariant columns.sum(column => column.running)
+      == time_in(lane.spans(), :running, start, min(view.edge(width, index), trace_end))
+    invariant every span in lane.spans() {
+      if span.wait_reaching(start, min(view.edge(width, index), trace_end), trace_end)
+          > view.stall_limit {
+        any column in columns { column.has_stall }
+      }
+    }
+
     (from, to) = (view.edge(width, index), view.edge(width, index + 1))
+    proof time_splits(lane.spans(), :running, start, min(from, trace_end), min(to, trace_end))
     columns.push(draw_column(lane, trace_end, from, to, view.stall_limit))
   }
 
@@ -61,6 +109,19 @@ pub data Change { index: Size, column: Column }
 // Brings what a viewer has of a row up to date from column `first` on, and returns what to send.
 pub fn update(edit shown: List<Column?>, first: Size, fresh: [Column]) -> List<Change> {
   require first + fresh.size == shown.size
+  claim shown.size == old shown.size and shown[..first] == (old shown)[..first]
+  claim every offset, column in fresh { shown[first + offset] == column }
+
+  // **Updates.** Each column that's sent has changed, and each that has changed is sent.
+  claim every change in result {
+    first <= change.index < shown.size
+      and shown[change.index] == change.column
+      and (old shown)[change.index] != change.column
+  }
+
+  claim every index, column in shown {
+    column == (old shown)[index] or any change in result { change.index == index }
+  }
 
   var changes = List<Change>()
   for offset, column in fresh {

@@ -19,6 +19,17 @@ pub type Lane {
   has_wake_or_sleep: Bool,
   content: Frozen<Content>,
 }
+  claim @whole.is_of(@content.all_spans(), all_time)
+  claim every span in @content.all_spans() { @from <= span.from and span.to <= @to }
+
+spec fn Content.all_spans(self) -> [Span] {
+  match self {
+    :spans(spans) => spans
+    :parts(parts) => parts.flat_map(part => part.content.all_spans())
+  }
+}
+
+pub spec fn Lane.spans(self) -> [Span] { @content.all_spans() }
 
 pub fn Lane.new(span: Span) -> Lane { of_spans([span]) }
 
@@ -51,13 +62,20 @@ fn of_parts(parts: [Lane]) -> Lane {
 // ## Reading
 
 pub fn Lane.summary(self, window: Window) -> Summary {
+  // The summaries at every scale give just what adding up each span would.
+  claim result.is_of(@spans(), window)
+
   if @to <= window.from or @from >= window.to { return Summary {} }
   if window.from <= @from and @to <= window.to { return @whole }
 
   var total = Summary {}
   match @content {
     :spans(spans) => for span in spans { total = total.plus(span.summary(window)) }
-    :parts(parts) => for part in parts { total = total.plus(part.summary(window)) }
+    :parts(parts) => for at, part in parts {
+      invariant total.is_of(parts[..at].flat_map(done => done.content.all_spans()), window)
+
+      total = total.plus(part.summary(window))
+    }
   }
 
   total

@@ -1,4 +1,6 @@
 // Parses what clients send. PROTOCOL.md has the layout of each request.
+must only panic explicitly
+
 import cursor { Cursor }
 import ./columns { View, Width }
 import ./frames { read_number, read_task, read_text, read_time }

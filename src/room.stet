@@ -59,6 +59,13 @@ pub fn step_down(seat: SeatId) {
 }
 
 fn Room.move_view(edit self, edit tx: Tx, seat: SeatId, view: View) {
+  // Followers go wherever the leader looks, and nobody else can move them.
+  claim if old @leader is some(leader) and leader.seat == seat {
+    @view == view
+  } else {
+    @view == old @view
+  }
+
   if @leader?.seat != seat { return }
   @view = view
   @announce(edit tx)

@@ -47,6 +47,8 @@ pub fn Summary.plus(self, other: Summary) -> Summary {
 }
 
 pub fn Span.summary(self, window: Window) -> Summary {
+  claim result.is_of([self], window)
+
   overlap = min(@to, window.to) - max(@from, window.from)
   if overlap <= 0 { return Summary {} }
   match @activity() {
@@ -54,4 +56,35 @@ pub fn Span.summary(self, window: Window) -> Summary {
     :waiting => Summary { waiting: overlap, longest_wait: min(@to, window.trace_end) - @from }
     :asleep => Summary { asleep: overlap }
   }
+}
+
+// ## What a summary has to say, in terms of a plain list of spans
+
+pub spec fn Span.overlap(self, from: Int, to: Int) -> Int {
+  max(min(@to, to) - max(@from, from), 0)
+}
+
+pub spec fn time_in(spans: [Span], activity: Activity, from: Int, to: Int) -> Int {
+  spans.sum(span => if span.activity() == activity { span.overlap(from, to) } else { 0 })
+}
+
+// The span's whole length so far, if it's a wait that reaches into this time, or else 0.
+pub spec fn Span.wait_reaching(self, from: Int, to: Int, trace_end: Int) -> Int {
+  if @activity() is :waiting and @overlap(from, to) > 0 { min(@to, trace_end) - @from } else { 0 }
+}
+
+pub spec fn Summary.is_of(self, spans: [Span], window: Window) -> Bool {
+  Window { from, to, trace_end } = window
+  @running == time_in(spans, :running, from, to)
+    and @waiting == time_in(spans, :waiting, from, to)
+    and @asleep == time_in(spans, :asleep, from, to)
+    and (every span in spans { span.wait_reaching(from, to, trace_end) <= @longest_wait })
+    and (@longest_wait == 0
+      or any span in spans { span.wait_reaching(from, to, trace_end) == @longest_wait })
+}
+
+pub proof fn time_splits(spans: [Span], activity: Activity, from: Int, middle: Int, to: Int) {
+  require from <= middle <= to
+  claim time_in(spans, activity, from, to)
+    == time_in(spans, activity, from, middle) + time_in(spans, activity, middle, to)
 }

@@ -82,7 +82,7 @@ pub fn State.name_task(edit self, task: TaskId, name: Name) {
   @names.put(task, NamedTask { name })
 }
 
-pub data TaskListing { task: u32, name: Name?, running_time: Int }
+pub data TaskListing { task: TaskId, name: Name?, running_time: Int }
 
 pub fn State.list_tasks(self, after: u32, limit: Size) -> List<TaskListing> {
   @trace.tasks_after(after, limit).map(task => TaskListing {

@@ -2,7 +2,7 @@
 import server/store
 import ./archive { Archive }
 import ./lanes { Lane }
-import ./records { Batch, Number, Time }
+import ./records { Batch, Number, TaskId, Time }
 import ./refusal { Refusal }
 import ./spans { Window }
 import ./weaving { Placement }
@@ -45,8 +45,8 @@ pub fn Trace.lane(self, task: u32) -> Lane {
 fn Trace.task_count(self) -> Int { @lanes.size() - Int(@lanes.has(unseen_task)) }
 
 // Returns the first tasks after this one that have records.
-pub fn Trace.tasks_after(self, task: u32, limit: Size) -> List<u32> {
-  @lanes.all().after(task).limit(limit).keys()
+pub fn Trace.tasks_after(self, task: u32, limit: Size) -> List<TaskId> {
+  @lanes.all().after(task).limit(limit).keys().map(key => TaskId(key))
 }
 
 pub fn Trace.running_time(self, task: u32) -> Int {
