@@ -1,5 +1,5 @@
 import random
-import ./model { Instant, Model }
+import ./model { Model }
 import ./records { Batch, Event, Record }
 import ./trace { Trace }
 
@@ -12,19 +12,6 @@ fn trace_of(sent: [(Int, Event)]) -> Trace {
 
 fn row(from: Trace, view: View, width: Width) -> List<Column> {
   draw(from.lane(view.tasks[0]), from.end(), view, width, 0)
-}
-
-fn plain_row(instants: [Instant], view: View, width: Width) -> List<Column> {
-  List.filled_by(width, i => {
-    size = view.to - view.from
-    inside = instants[view.from + size * i / width..view.from + size * (i + 1) / width]
-    Column {
-      running: inside.count(instant => instant is :running),
-      waiting: inside.count(instant => instant is :waiting(_)),
-      unknown: inside.count(instant => instant is :unknown),
-      has_stall: inside.any(instant => instant is :waiting(length) and length > view.stall_limit),
-    }
-  })
 }
 
 test "a stall is flagged when it's narrower than a column, or split among columns" {
@@ -65,7 +52,7 @@ test "rows agree with the model, and a growing trace leaves the settled columns 
     expected.add(batch)
 
     after = row(recorded, view, width)
-    expect after == plain_row(expected.instants(1, 80), view, width)
+    expect after == expected.row(1, view, width)
     if recorded.late_batches == late_batches { expect after[..settled] == before[..settled] }
   }
 }

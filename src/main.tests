@@ -1,10 +1,14 @@
 // These tests run the real main on a simulated network, disk and clock.
+import random
 import tasks
 import server/scenarios
 import ./client {
   add_records, follow, frame, hello, int32, lead, list_gaps, list_tasks, look, mark, name_task,
   receive, record, send, step_down, unmark, Message, Stall,
 }
+import ./columns { Column, View }
+import ./model { Model }
+import ./records { Record }
 
 with scenarios
 
@@ -146,6 +150,55 @@ test "a viewer gets a whole picture, and then only the columns that new and late
 
     rig_sends(5, [record(24, 7, 'S')])
     expect send("ann", look(4, 0, 40, 5, [7])) == [:done]
+  })
+}
+
+fn encode(sent: Record) -> List<u8> {
+  match sent.event {
+    :wake(waker) => record(sent.time, sent.task, 'W', waker else 0)
+    :run => record(sent.time, sent.task, 'R')
+    :sleep => record(sent.time, sent.task, 'S')
+    :preempt => record(sent.time, sent.task, 'P')
+  }
+}
+
+// Applies the updates as a viewer would, and fails the test if one changes nothing.
+fn apply_columns(edit rows: List<List<Column?>>, messages: [Message]) {
+  for message in messages {
+    :row(row, cells) = message else continue
+    for (index, (running, waiting, unknown, has_stall)) in cells {
+      column = Column { running, waiting, unknown, has_stall }
+      expect rows[row][index] != column
+      rows[row][index] = column
+    }
+  }
+}
+
+test "a viewer that applies each update has the model's picture, however the records arrive" {
+  var rng = random.new(u64(each(0..25)))
+  all = model.random_records(edit rng, 40)
+  view = View {
+    from: rng.below(10),
+    to: 50 + rng.below(30),
+    stall_limit: rng.below(8),
+    tasks: [1, 2, 3, 4],
+  }
+
+  width = 1 + rng.below(40)
+  with_server(() => {
+    var expected = Model(all.size), rows = view.tasks.map(_ => List<Column?>.filled(width, none))
+    _ = connect_viewer("ann")
+    apply_columns(edit rows, send("ann", look(width, view.from, view.to, view.stall_limit, [
+      1, 2, 3, 4,
+    ])))
+    for batch in model.random_batches(edit rng, all) {
+      rig_sends(batch.first, batch.records.map(encode))
+      expected.add(batch)
+      apply_columns(edit rows, receive("ann"))
+      for row, task in view.tasks {
+        expect rows[row].filter_map(column => column) == expected.row(task, view, width)
+      }
+    }
   })
 }
 

@@ -1,5 +1,6 @@
 // A slow, plain model of the trace, written from README.md. It calls none of the server's logic.
 import random
+import ./columns { Column, View }
 import ./records { Batch, Event, Record }
 
 pub type Instant = unknown | running | asleep | waiting(length: Int)
@@ -45,6 +46,20 @@ pub fn Model.instants(self, task: Int, end: Size) -> List<Instant> {
     :running => :running
     :asleep => :asleep
     :waiting(_) => :waiting(history.count(other => other == instant))
+  })
+}
+
+pub fn Model.row(self, task: Int, view: View, width: Size) -> List<Column> {
+  instants = @instants(task, view.to)
+  List.filled_by(width, i => {
+    size = view.to - view.from
+    inside = instants[view.from + size * i / width..view.from + size * (i + 1) / width]
+    Column {
+      running: inside.count(instant => instant is :running),
+      waiting: inside.count(instant => instant is :waiting(_)),
+      unknown: inside.count(instant => instant is :unknown),
+      has_stall: inside.any(instant => instant is :waiting(length) and length > view.stall_limit),
+    }
   })
 }
 
