@@ -15,3 +15,15 @@
 5. Everybody sees the same markers, and each link in a marker's chain is a wake that the rig recorded.
 6. While I follow, I see the stretch and the tasks that the leader sees.
 7. A record or a marker that the server confirmed isn't lost in a crash, and a record that's sent twice counts once.
+
+## Other rules
+- A task counts as asleep before its first record, unless records are missing before that. So a rig should begin with a run record for each task that's already on a processor.
+- If a task's first record after a gap is a wake, it counts as waiting from there. Late records may show that it was running, and then that wait goes away.
+- Apart from a wake of a task that's awake, a record is believed whatever came before it. So a preempt always begins a new wait.
+- A wait that reaches a gap is measured only up to the gap, until that's filled.
+- Any wait can be marked, even one under its author's limit, and it can be marked more than once. Of equal waits in the marked time, the earliest is taken.
+- The chain of a preempted task begins with its last wake. It doesn't say who took the processor.
+- Any viewer can remove any marker. A marker's author is the name that goes with the viewer's token.
+- The leader and the followers' view aren't saved, so nobody leads after a restart.
+- Viewers hear of new records at most 20 times a second. New tasks and names aren't pushed, so a viewer lists them again.
+- The quotas are 65,536 tasks with records, 65,536 names and 1,000 markers. A batch that would go over is refused whole.
