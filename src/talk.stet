@@ -51,7 +51,7 @@ pub fn handle_connection(edit connection: listener.Connection, tokens: Tokens) {
   connection.idle_timeout = forever  // A phone may be quiet. TCP keepalive drops a dead client.
   match hello.role {
     :rig => rig.serve(edit connection)
-    :viewer => viewer.serve(edit connection, name)
+    :viewer => viewer.serve(edit connection, Name.of(name) else panic("`read_tokens` checked it"))
   }
 }
 
