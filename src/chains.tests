@@ -53,14 +53,22 @@ test "a chain of tasks that take turns is cut off, even if every time ties" {
 }
 
 test "stalls and their chains agree with the model" (seed: u64) {
+  compare_stalls_with_model(seed, scale: 1)
+}
+
+test "stalls and their chains agree with the model in lanes of many nodes" {
+  compare_stalls_with_model(u64(each(0..8)), scale: 25)
+}
+
+fn compare_stalls_with_model(seed: u64, scale: Size) {
   var rng = random.new(seed)
-  all = model.random_records(edit rng, 40)
+  all = model.random_records(edit rng, 40 * scale)
   var source = Trace(), expected = Model(all.size)
-  for batch in model.random_batches(edit rng, all) {
+  for batch in model.random_batches(edit rng, all, scale) {
     _ = source.add(batch)
     expected.add(batch)
-    (task, from) = (u32(1 + rng.below(model.task_count)), rng.below(60))
-    to = from + rng.below(20)
+    (task, from) = (u32(1 + rng.below(model.task_count)), rng.below(60 * scale))
+    to = from + rng.below(20 * scale)
     found = find_stall(source, task, from, to).map(stall => model.Explanation {
       from: stall.from,
       to: stall.to else source.end(),

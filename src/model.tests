@@ -40,13 +40,24 @@ fn Model.history(self, task: Int) -> List<Known> {
 // Returns what the task is doing in each nanosecond before `end`.
 pub fn Model.instants(self, task: Int, end: Size) -> List<Instant> {
   var history = @history(task)
+  lengths = wait_lengths(history)
   history.grow_to(end, :unknown)
   history.first_items(end).map(instant => match instant {
     :unknown => Instant.unknown
     :running => :running
     :asleep => :asleep
-    :waiting(_) => :waiting(history.count(other => other == instant))
+    :waiting(since_record) => :waiting(lengths[since_record])
   })
+}
+
+// Returns the length of each wait, by the record that began it.
+fn wait_lengths(history: [Known]) -> Map<Int, Int> {
+  var lengths = Map<Int, Int>()
+  for known in history {
+    if known is :waiting(since_record) { lengths.increment(since_record) }
+  }
+
+  lengths
 }
 
 pub fn Model.row(self, task: Int, view: View, width: Size) -> List<Column> {
@@ -117,11 +128,12 @@ pub fn random_records(edit rng: random.Rng, size: Size) -> List<Record> {
 }
 
 // Cuts a trace into batches that overlap and come in any order. The last one fills every gap.
-pub fn random_batches(edit rng: random.Rng, all: [Record]) -> List<Batch> {
+// The others have up to 16 records, times `scale`.
+pub fn random_batches(edit rng: random.Rng, all: [Record], scale: Size = 1) -> List<Batch> {
   var batches = List<Batch>(), next = 0
   for _ in 0..14 {
     first = if rng.below(2) == 0 and next < all.size { next } else { rng.below(all.size) }
-    next = min(first + 1 + rng.below(1 << rng.below(5)), all.size)
+    next = min(first + 1 + rng.below(scale << rng.below(5)), all.size)
     batches.push(Batch { first: first + 1, records: all[first..next] })
   }
 

@@ -58,17 +58,28 @@ test "waking a task that's awake neither ends its run nor splits its wait" {
 }
 
 test "the lanes agree with the model after each batch, and after a restart" (seed: u64) {
+  compare_lanes_with_model(seed, scale: 1)
+}
+
+// A lane of over 1,024 spans has at least three levels, and these get about 1,200.
+test "lanes of many nodes agree with the model as late records repair them" {
+  set_time_limit(120s)
+  compare_lanes_with_model(u64(each(0..3)), scale: 120)
+}
+
+fn compare_lanes_with_model(seed: u64, scale: Size) {
   var rng = random.new(seed)
-  all = model.random_records(edit rng, 40)
+  all = model.random_records(edit rng, 40 * scale)
+  end = 80 * scale
   var trace = Trace(), expected = Model(all.size)
-  for batch in model.random_batches(edit rng, all) {
+  for batch in model.random_batches(edit rng, all, scale) {
     _ = trace.add(batch)
     expected.add(batch)
     restarted = trace.rebuilt()
     for task in 1..=model.task_count + 1 {
-      instants = expected.instants(task, 80)
-      expect trace.instants(u32(task), 80) == instants
-      expect restarted.instants(u32(task), 80) == instants
+      instants = expected.instants(task, end)
+      expect trace.instants(u32(task), end) == instants
+      expect restarted.instants(u32(task), end) == instants
     }
 
     if rng.below(8) == 0 { trace = restarted }
