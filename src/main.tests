@@ -49,6 +49,7 @@ test "nothing is run for a client without the right token" {
     expect send("a", concat([hello('R', "a guess"), request])) == [:refused(4), :closed]
     expect send("ann", concat([hello('R', token_of("ann")), request])) == [:refused(4), :closed]
     expect send("d", hello('V', token_of("rig"))) == [:refused(4), :closed]
+    expect send("e", hello('X', token_of("rig"))) == [:refused(1), :closed]
     expect send("b", request) == [:refused(1), :closed]
     expect send("c", frame('H', [[2, 'R'], client.text(token_of("rig"))])) == [:refused(1), :closed]
   })
@@ -82,6 +83,7 @@ test "a malformed frame closes the connection, and the frames after it aren't ru
     int32(1 << 30),
     frame('?', []),
     frame('N', [int32(7)]),
+    list_gaps((1 << 61) + 1),
     frame('N', [int32(7), [1, 'a', 'b']]),
     frame('N', [int32(7), [1, 0xff]]),
     add_records(1, []),
@@ -110,6 +112,22 @@ test "the rig is told what's missing, and may send a record again but not change
     expect send("rig", add_records(2, [second, record(30, 7, 'P')])) == [:refused(6)]
     expect send("rig", add_records(1, [first, second, third])) == [:accepted(1, 3)]
     expect send("rig", list_gaps(0)) == [:gaps(3, [])]
+  })
+}
+
+test "gaps are listed 1,000 at a time" {
+  with_server(() => {
+    // Records 2, 4, 6 and so on arrive, and record n is at time 10 * n.
+    batches = List.filled_by(1_002, i => add_records(2 * i + 2, [record(20 * i + 20, 7, 'R')]))
+    for group in batches.chunks(50) {
+      expect send("rig", group.join([])) == group.map(_ => Message.accepted(1, 0))
+    }
+
+    gaps = List.filled_by(1_002, i => (2 * i + 1, 2 * i + 1, 20 * i, 20 * i + 20))
+    for after in [0, 1, 2, 1_998, 1_999, 2_000, 2_003] {
+      page = gaps.filter(gap => gap.1 > after).first_items(1_000)
+      expect send("rig", list_gaps(after)) == [:gaps(2_004, page)]
+    }
   })
 }
 
