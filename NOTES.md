@@ -24,6 +24,6 @@
 - Any wait can be marked, even one under its author's limit, and it can be marked more than once. Of equal waits in the marked time, the earliest is taken.
 - The chain of a preempted task begins with its last wake. It doesn't say who took the processor.
 - Any viewer can remove any marker. A marker's author is the name that goes with the viewer's token.
-- The leader and the followers' view aren't saved, so nobody leads after a restart.
+- The leader and the followers' view aren't saved, so nobody leads after a restart. Until somebody has led, a follower keeps the view that it had.
 - Viewers hear of new records at most 20 times a second. New tasks and names aren't pushed, so a viewer lists them again.
 - The quotas are 65,536 tasks with records, 65,536 names and 1,000 markers. A batch that would go over is refused whole.

@@ -71,7 +71,7 @@ fn compare_stalls_with_model(seed: u64, scale: Size) {
     to = from + rng.below(20 * scale)
     found = find_stall(source, task, from, to).map(stall => model.Explanation {
       from: stall.from,
-      to: stall.to else source.end(),
+      to: stall.to.map(time => Int(time)),
       links: stall.chain.links.map(
         link => (Int(link.time), Int(link.woken), Int(link.waker else 0))
       ),

@@ -6,9 +6,11 @@ import ./client {
   add_records, follow, frame, hello, int32, lead, list_gaps, list_tasks, look, mark, name_task,
   receive, record, send, step_down, unmark, Message, Stall,
 }
-import ./columns { Column, View }
+import ./columns { View }
+import ./meeting { Meeting }
 import ./model { Model }
-import ./records { Record }
+import ./records { Record, TaskId }
+import ./screen { Screen }
 
 with scenarios
 
@@ -180,18 +182,6 @@ fn encode(sent: Record) -> List<u8> {
   }
 }
 
-// Applies the updates as a viewer would, and fails the test if one changes nothing.
-fn apply_columns(edit rows: List<List<Column?>>, messages: [Message]) {
-  for message in messages {
-    :row(row, cells) = message else continue
-    for (index, (running, waiting, unknown, has_stall)) in cells {
-      column = Column { running, waiting, unknown, has_stall }
-      expect rows[row][index] != column
-      rows[row][index] = column
-    }
-  }
-}
-
 test "a viewer that applies each update has the model's picture, however the records arrive" {
   var rng = random.new(u64(each(0..25)))
   all = model.random_records(edit rng, 40)
@@ -204,20 +194,122 @@ test "a viewer that applies each update has the model's picture, however the rec
 
   width = 1 + rng.below(40)
   with_server(() => {
-    var expected = Model(all.size), rows = view.tasks.map(_ => List<Column?>.filled(width, none))
+    var expected = Model(all.size), shown = Screen {}
     _ = connect_viewer("ann")
-    apply_columns(edit rows, send("ann", look(width, view.from, view.to, view.stall_limit, [
-      1, 2, 3, 4,
-    ])))
+    _ = shown.apply(send("ann", look(width, view.from, view.to, view.stall_limit, [1, 2, 3, 4])))
     for batch in model.random_batches(edit rng, all) {
       rig_sends(batch.first, batch.records.map(encode))
       expected.add(batch)
-      apply_columns(edit rows, receive("ann"))
+      _ = shown.apply(receive("ann"))
       for row, task in view.tasks {
-        expect rows[row].filter_map(column => column) == expected.row(task, view, width)
+        expect shown.rows[row].filter_map(column => column) == expected.row(task, view, width)
       }
     }
   })
+}
+
+type Action = send_records | look | lead | step_down | follow | mark | unmark | reconnect | restart
+
+// How often each action is drawn.
+table weight(action: Action) -> Size {
+  :send_records                       => 5
+  :look or :mark                      => 3
+  :lead or :follow                    => 2
+  :step_down or :unmark or :reconnect => 1
+  :restart                            => 1
+}
+
+const viewer_names: List<Text> = ["ann", "bo", "cy"]
+
+test "three viewers agree with the model as they lead, follow and mark, and across restarts" (
+  seed: u64,
+) {
+  set_time_limit(120s)
+  var rng = random.new(seed)
+  batches = model.random_batches(edit rng, model.random_records(edit rng, 40))
+  actions = Action.all.flat_map(action => List.filled(weight(action), action))
+  with_server(() => {
+    var expected = Meeting(40), screens = Map<Text, Screen>(), sent = 0
+    for name in viewer_names { join(name, edit expected, edit screens) }
+    while sent < batches.size {
+      name = viewer_names[rng.below(viewer_names.size)]
+      match actions[rng.below(actions.size)] {
+        :send_records => {
+          batch = batches[sent]
+          sent += 1
+          expect send("rig", add_records(batch.first, batch.records.map(encode)))
+            == [expected.add_records(batch)]
+        }
+        :reconnect => {
+          scenarios.close(name)
+          join(name, edit expected, edit screens)
+        }
+        :restart => {
+          if rng.below(2) == 0 { scenarios.kill() } else { scenarios.power_loss() }
+          for connection in viewer_names + ["rig"] { scenarios.close(connection) }
+          scenarios.start([])
+          expected.restart()
+          connect_rig("rig")
+          for viewer in viewer_names { join(viewer, edit expected, edit screens) }
+        }
+        action => {
+          (request, reply) = draw_request(action, name, edit expected, edit rng)
+          expect screens[name].apply(send(name, request)) == [reply]
+        }
+      }
+
+      for viewer in viewer_names {
+        expect screens[viewer].apply(receive(viewer)).is_empty()
+        expect screens[viewer] == expected.screen_of(viewer)
+      }
+    }
+  })
+}
+
+fn join(name: Str, edit expected: Meeting, edit screens: Map<Text, Screen>) {
+  expected.connect(name)
+  screens[name] = Screen {}
+  expect screens[name].apply(connect_viewer(name)).is_empty()
+}
+
+// Makes up a viewer's request and runs it on the model. Returns it with the model's reply.
+fn draw_request(
+  action: Action,
+  name: Str,
+  edit expected: Meeting,
+  edit rng: random.Rng,
+) -> (List<u8>, Message) {
+  (from, width, limit) = (rng.below(50), 1 + rng.below(20), rng.below(8))
+  to = from + 1 + rng.below(50)
+  shown = List.filled_by(rng.below(4), _ => 1 + rng.below(model.task_count + 1))
+  view = View { from, to, stall_limit: limit, tasks: shown.map(task => TaskId(task)) }
+  match action {
+    :look => {
+      expected.look(name, view, width)
+      (look(width, from, to, limit, shown), :done)
+    }
+    :lead => {
+      expected.lead(name, view, width)
+      (lead(width, from, to, limit, shown), :done)
+    }
+    :step_down => {
+      expected.step_down(name)
+      (step_down(), :done)
+    }
+    :follow => {
+      expected.follow(name, width)
+      (follow(width), :done)
+    }
+    :mark => {
+      task = 1 + rng.below(model.task_count)
+      (mark(task, from, to, ""), expected.mark(name, task, from, to))
+    }
+    :unmark => {
+      id = rng.below(4)
+      (unmark(id), expected.unmark(id))
+    }
+    :send_records | :reconnect | :restart => panic("that isn't a viewer's request")
+  }
 }
 
 test "a viewer's malformed request closes its connection" {

@@ -14,11 +14,28 @@ pub fn Model.add(edit self, batch: Batch) {
   for i, record in batch.records { @records[batch.first + i - 1] = record }
 }
 
+pub fn Model.count(self) -> Int { @records.count(held => held is not none) }
+
+fn Model.highest(self) -> Size {
+  (@records.find_last_where(held => held is not none) else -1) + 1
+}
+
+pub fn Model.complete_through(self) -> Int {
+  @records.find_where(held => held is none) else @records.size
+}
+
+// The times of the first and last records, and how many have arrived and are missing.
+pub fn Model.status(self) -> (Int, Int, Int, Int) {
+  times = @records.filter_map(held => held?.time)
+  (times.first() else 0, times.last() else 0, times.size, @highest() - times.size)
+}
+
 type Known = unknown | running | asleep | waiting(since_record: Size)
 
-fn Model.history(self, task: Int) -> List<Known> {
+// Returns the task's state in each nanosecond up to the last record, and its state after that.
+fn Model.history(self, task: Int) -> (List<Known>, Known) {
   var known = Known.asleep, history = List<Known>()
-  for index, held in @records {
+  for index, held in @records[..@highest()] {
     record = held else {
       known = :unknown
       continue
@@ -34,12 +51,12 @@ fn Model.history(self, task: Int) -> List<Known> {
     }
   }
 
-  history
+  (history, known)
 }
 
 // Returns what the task is doing in each nanosecond before `end`.
 pub fn Model.instants(self, task: Int, end: Size) -> List<Instant> {
-  var history = @history(task)
+  var history = @history(task).0
   lengths = wait_lengths(history)
   history.grow_to(end, :unknown)
   history.first_items(end).map(instant => match instant {
@@ -74,19 +91,21 @@ pub fn Model.row(self, task: Int, view: View, width: Size) -> List<Column> {
   })
 }
 
-// Each link is a time, the woken task, and its waker or 0.
-pub data Explanation { from: Int, to: Int, links: List<(Int, Int, Int)>, end: Text }
+// `to` is none while the task is still waiting. Each link is a time, the woken task, and its waker
+// or 0.
+pub data Explanation { from: Int, to: Int?, links: List<(Int, Int, Int)>, end: Text }
 
 // Finds the task's longest wait in this time, and the chain that led to it.
 pub fn Model.explain(self, task: Int, from: Size, to: Size) -> Explanation? {
-  history = @history(task)
+  (history, latest) = @history(task)
   waits = history.first_items(to)[min(from, history.size)..].filter(known => known is :waiting(_))
   longest = try waits.map(wait => history.count(known => known == wait)).max()
   wait = try waits.first_where(wait => history.count(known => known == wait) == longest)
   :waiting(since_record) = wait else panic("only waits were kept")
   start = try history.find(wait)
 
-  var found = Explanation { from: start, to: start + longest, links: [], end: "no_wake" }
+  end: Int? = if wait == latest { none } else { start + longest }
+  var found = Explanation { from: start, to: end, links: [], end: "no_wake" }
   var woken = task
   for index in reverse 0..since_record + 1 {
     record = @records[index] else return Explanation { ..found, end: "missing_records" }

@@ -1,0 +1,106 @@
+// A plain model of the whole server, written from PROTOCOL.md and NOTES.md. It says what each
+// request's reply is, and what each viewer should then have on its screen.
+import ./client { Message, Stall }
+import ./columns { Column, View }
+import ./model { Model }
+import ./records { Batch }
+import ./screen { Screen }
+
+data Viewer { view: View? = none, width: Size = 0, following_at: Size? = none }
+data Pin { author: Text, task: Int, at: Size }
+
+pub type Meeting {
+  trace: Model,
+  pins: Map<Int, Pin> = Map(),
+  pin_count: Int = 0,
+  viewers: Map<Text, Viewer> = Map(),
+  leader: Text? = none,
+  leaders_view: View? = none,
+}
+
+pub fn Meeting.new(record_count: Size) -> Meeting { Meeting { trace: Model(record_count) } }
+
+pub fn Meeting.add_records(edit self, batch: Batch) -> Message {
+  count_before = @trace.count()
+  @trace.add(batch)
+  :accepted(@trace.count() - count_before, @trace.complete_through())
+}
+
+// A viewer that was already connected has dropped its old connection.
+pub fn Meeting.connect(edit self, name: Str) {
+  @step_down(name)
+  @viewers[name] = Viewer {}
+}
+
+pub fn Meeting.restart(edit self) {
+  @viewers.clear()
+  @leader = none
+  @leaders_view = none
+}
+
+pub fn Meeting.look(edit self, name: Str, view: View, width: Size) {
+  @viewers[name] = Viewer { view, width }
+  if @leader == name { @leaders_view = view }
+  @move_followers()
+}
+
+pub fn Meeting.lead(edit self, name: Str, view: View, width: Size) {
+  @leader = name
+  @look(name, view, width)
+}
+
+pub fn Meeting.step_down(edit self, name: Str) {
+  if @leader == name { @leader = none }
+}
+
+pub fn Meeting.follow(edit self, name: Str, width: Size) {
+  @step_down(name)
+  @viewers[name].following_at = width
+  @move_followers()
+}
+
+fn Meeting.move_followers(edit self) {
+  view = @leaders_view else return
+  for name in @viewers.keys() {
+    width = @viewers[name].following_at else continue
+    @viewers[name] = Viewer { view, width, following_at: width }
+  }
+}
+
+pub fn Meeting.mark(edit self, author: Str, task: Int, from: Size, to: Size) -> Message {
+  wait = @trace.explain(task, from, to) else return :refused(7)
+  @pin_count += 1
+  @pins[@pin_count] = Pin { author, task, at: max(wait.from, from) }
+  :marked(@pin_count)
+}
+
+pub fn Meeting.unmark(edit self, id: Int) -> Message {
+  if @pins.swap_remove(id) is none { :refused(7) } else { :done }
+}
+
+pub fn Meeting.screen_of(self, name: Str) -> Screen {
+  (start, end, arrived, missing) = @trace.status()
+  var expected = Screen { status: Message.status(start, end, arrived, missing) }
+  if @leader is some(leader) { expected.leader = :leader(leader, leader == name) }
+  for id, pin in @pins {
+    expected.markers[id] = :marker(id, pin.at, pin.task, pin.author, "", @stall_at(pin))
+  }
+
+  viewer = @viewers[name]
+  if viewer.view is some(view) {
+    tasks = view.tasks.map(task => Int(task))
+    expected.view = Message.view(viewer.width, view.from, view.to, view.stall_limit, tasks)
+    expected.rows =
+      tasks.map(task => @trace.row(task, view, viewer.width).map(column => some(column)))
+  }
+
+  expected
+}
+
+const chain_ends: List<Text> = ["interrupt", "no_wake", "missing_records"]
+
+fn Meeting.stall_at(self, pin: Pin) -> Stall? {
+  wait = try @trace.explain(pin.task, pin.at, pin.at + 1)
+  chain_end = chain_ends.find(wait.end) else panic("the model's chains end in those ways")
+  Stall { from: wait.from, to: wait.to else 0, chain_end, links: wait.links }
+}
