@@ -23,7 +23,13 @@ pub fn Picture.snapshot(self, source: Trace) -> Snapshot {
   Snapshot { status: source.status(), lanes }
 }
 
+pub spec fn Picture.is_of(self, view: View, width: Width) -> Bool {
+  @grid is some(grid) and grid.view == view and grid.width == width
+}
+
 pub fn Picture.set_view(edit self, edit connection: listener.Connection, view: View, width: Width) {
+  claim @is_of(view, width)
+
   if @grid is some(grid) and grid.view == view and grid.width == width { return }
   @grid = Grid { view, width, rows: view.tasks.map(_ => List<Column?>.filled(width, none)) }
   @status = none

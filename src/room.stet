@@ -23,6 +23,12 @@ pub type Room {
   pub readonly view: View? = none,  // What followers see. It stays when its leader goes.
   seat_count: Int = 0,
 }
+  // Whoever leads has a view to follow.
+  claim if @leader is not none { @view is not none }
+  // Viewers hear of every change of the leader or the view.
+  claim every method {
+    if @leader != old @leader or @view != old @view { @version > old @version }
+  }
 
 pub fn new() -> SharedState<Room> { shared_state.new(Room {}) }
 
@@ -42,12 +48,8 @@ pub fn take_seat() -> Seat {
   Seat { id }
 }
 
-// Anyone may take the lead, so a leader who has walked away can't hold on to it.
 pub fn lead(leader: Leader, view: View) {
-  shared_state.change(Shared, (room, tx) => {
-    room.leader = leader
-    room.move_view(edit tx, leader.seat, view)
-  })
+  shared_state.change(Shared, (room, tx) => room.lead(edit tx, leader, view))
 }
 
 pub fn move_view(seat: SeatId, view: View) {
@@ -58,6 +60,15 @@ pub fn step_down(seat: SeatId) {
   shared_state.change(Shared, (room, tx) => room.step_down(edit tx, seat))
 }
 
+fn Room.lead(edit self, edit tx: Tx, leader: Leader, view: View) {
+  // Anyone may take the lead, so a leader who has walked away can't hold on to it.
+  claim @leader == leader and @view == view
+
+  @leader = leader
+  @view = view
+  @announce(edit tx)
+}
+
 fn Room.move_view(edit self, edit tx: Tx, seat: SeatId, view: View) {
   // Followers go wherever the leader looks, and nobody else can move them.
   claim if old @leader is some(leader) and leader.seat == seat {
@@ -66,12 +77,23 @@ fn Room.move_view(edit self, edit tx: Tx, seat: SeatId, view: View) {
     @view == old @view
   }
 
+  claim @leader == old @leader
+
   if @leader?.seat != seat { return }
   @view = view
   @announce(edit tx)
 }
 
 fn Room.step_down(edit self, edit tx: Tx, seat: SeatId) {
+  // Only the leader can step down, and its followers stay where they are.
+  claim if old @leader is some(leader) and leader.seat == seat {
+    @leader is none
+  } else {
+    @leader == old @leader
+  }
+
+  claim @view == old @view
+
   if @leader?.seat != seat { return }
   @leader = none
   @announce(edit tx)

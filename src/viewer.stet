@@ -44,6 +44,17 @@ pub fn serve(edit connection: listener.Connection, name: Name) {
 }
 
 fn Session.respond(edit self, request: ViewerRequest) -> List<u8> {
+  // The room is told of each view that a viewer takes up, so a leader's is the one that's followed.
+  claim if @focus is :own(view, _) and @focus != old @focus {
+    room.move_view(@seat.id, view) called
+      or room.lead(Leader { seat: @seat.id, name: @name }, view) called
+  }
+
+  // A viewer that starts to follow gives up the lead.
+  claim if request is :follow(width) {
+    @focus == :following(width) and room.step_down(@seat.id) called
+  }
+
   match request {
     :list_tasks(after) =>
       return messages.task_list(state.current().list_tasks(after, tasks_per_page))
@@ -68,6 +79,11 @@ fn Session.respond(edit self, request: ViewerRequest) -> List<u8> {
 }
 
 fn Session.send_updates(edit self, edit connection: listener.Connection) {
+  // **Following.** A follower is shown the room's view, at its own width.
+  claim if succeeds and @focus is :following(width) {
+    last room.current returned group and if group.view is some(view) { @picture.is_of(view, width) }
+  }
+
   group = room.current()
   if group.leader != @leader {
     @leader = group.leader
