@@ -58,6 +58,13 @@ pub fn Span.summary(self, window: Window) -> Summary {
   }
 }
 
+// Whether the spans are in the order of their records, with no record twice.
+pub spec fn in_order(spans: [Span]) -> Bool {
+  every j in 0..spans.size {
+    every i in 0..j { spans[i].number < spans[j].number }
+  }
+}
+
 // ## What a summary has to say, in terms of a plain list of spans
 
 pub spec fn Span.overlap(self, from: Int, to: Int) -> Int {
@@ -71,6 +78,10 @@ pub spec fn time_in(spans: [Span], activity: Activity, from: Int, to: Int) -> In
 // The span's whole length so far, if it's a wait that reaches into this time, or else 0.
 pub spec fn Span.wait_reaching(self, from: Int, to: Int, trace_end: Int) -> Int {
   if @activity() is :waiting and @overlap(from, to) > 0 { min(@to, trace_end) - @from } else { 0 }
+}
+
+pub spec fn Span.wait_in(self, window: Window) -> Int {
+  @wait_reaching(window.from, window.to, window.trace_end)
 }
 
 pub spec fn Summary.is_of(self, spans: [Span], window: Window) -> Bool {

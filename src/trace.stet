@@ -104,6 +104,8 @@ pub fn Trace.restore_lanes(edit self, rebuilt: Trace) {
 // A batch that opens, narrows or fills a gap can change any lane. One that only continues the trace
 // leaves the other tasks' open spans as they are.
 fn Trace.update_lanes(edit self, batch: Batch, placement: Placement, moves_gap: Bool) {
+  proved require placement.first == batch.first and placement.last == batch.last()
+
   arrived = weaving.spans_by_task(batch, placement)
   for task in [unseen_task][..] + arrived.keys() {
     if not @lanes.has(task) { @lanes.insert(task, @lane(task)) }

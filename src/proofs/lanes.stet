@@ -1,0 +1,80 @@
+// Lemmas about how a lane's spans are shared among its parts.
+part of lanes
+
+proof fn split_at(parts: [Lane], at: Int) {
+  require 0 <= at < parts.size
+  claim spans_of(parts) == spans_of(parts[..at]) + parts[at].spans() + spans_of(parts[at + 1..])
+
+  prove parts == parts[..at] + [parts[at]] + parts[at + 1..]
+}
+
+proof fn both_in_order(left: [Span], right: [Span]) {
+  claim in_order(left + right)
+    == (in_order(left) and in_order(right) and every a in left {
+      every b in right { a.number < b.number }
+    })
+
+  prove every i in 0..left.size { left[i] == (left + right)[i] }
+  prove every j in 0..right.size { right[j] == (left + right)[left.size + j] }
+}
+
+proof fn run_of_parts(parts: [Lane], from: Int, to: Int) {
+  require 0 <= from <= to <= parts.size and in_order(spans_of(parts))
+  claim in_order(spans_of(parts[from..to]))
+  claim spans_of(parts[..to]) == spans_of(parts[..from]) + spans_of(parts[from..to])
+
+  prove parts[..to] == parts[..from] + parts[from..to]
+  prove parts == parts[..to] + parts[to..]
+  prove spans_of(parts) == spans_of(parts[..to]) + spans_of(parts[to..])
+
+  both_in_order(spans_of(parts[..to]), spans_of(parts[to..]))
+  both_in_order(spans_of(parts[..from]), spans_of(parts[from..to]))
+}
+
+// The spans of one part come after those of the parts before it, and before those of the rest.
+proof fn around_part(parts: [Lane], at: Int) {
+  require 0 <= at < parts.size and in_order(spans_of(parts))
+  claim every a in spans_of(parts[..at]) { a.number < parts[at].first }
+  claim every a in parts[at].spans() {
+    every b in spans_of(parts[at + 1..]) { a.number < b.number }
+  }
+
+  split_at(parts, at)
+  both_in_order(spans_of(parts[..at]) + parts[at].spans(), spans_of(parts[at + 1..]))
+  both_in_order(spans_of(parts[..at]), parts[at].spans())
+}
+
+// Only the last part that begins at or before a number can have a span with that number.
+proof fn finds_part(parts: [Lane], at: Int, number: Int) {
+  require 0 <= at < parts.size and in_order(spans_of(parts))
+  require parts[at].first <= number and every later in parts[at + 1..] { later.first > number }
+  claim every span in spans_of(parts[..at]) { span.number < number }
+  claim every span in spans_of(parts[at + 1..]) { span.number > number }
+
+  around_part(parts, at)
+}
+
+proof fn replacing_keeps_order(spans: [Span], number: Int, replacement: [Span]) {
+  require in_order(spans) and fits(spans, number, replacement)
+  claim in_order(replacing(spans, number, replacement))
+
+  before = spans.filter(span => span.number < number)
+  after = spans.filter(span => span.number > number)
+  prove in_order(before)
+  prove in_order(after)
+  both_in_order(before, replacement)
+  both_in_order(before + replacement, after)
+}
+
+proof fn replacing_inside(
+  left: [Span],
+  middle: [Span],
+  right: [Span],
+  number: Int,
+  replacement: [Span],
+) {
+  require every span in left { span.number < number }
+  require every span in right { span.number > number }
+  claim replacing(left + middle + right, number, replacement)
+    == left + replacing(middle, number, replacement) + right
+}
