@@ -1,11 +1,23 @@
 // The records that have arrived, and which are missing. A record is never changed or removed.
+part proofs/archive
+
 import server/store
-import ./records { Batch, Number, Record, Time }
+import ./history { History }
+import ./records { max_number, Batch, Number, Record, Time }
 import ./refusal { Refusal }
 
 // A run of records with none missing, which is as long as it can be. `start` and `end` are the
 // times of its first and last records.
 pub data Stretch { first: Number, last: Number, start: Time, end: Time }
+
+pub spec fn Stretch.is_in(self, history: History) -> Bool {
+  @first <= @last
+    and history.has_all(@first, @last)
+    and not history.has(@first - 1)
+    and not history.has(@last + 1)
+    and @start == history.time(@first)
+    and @end == history.time(@last)
+}
 
 // A run of missing records. `start` and `end` are the times of the records on either side.
 pub data Gap { first: Number, last: Number, start: Time, end: Time }
@@ -15,6 +27,9 @@ pub data Gap { first: Number, last: Number, start: Time, end: Time }
 const origin = Stretch { first: 0, last: 0, start: 0, end: 0 }
 
 data Block { records: List<Record> }
+
+type Blocks = store.Table<Int, Block>
+type Stretches = store.Table<Int, Stretch>
 
 // Both tables are keyed by the number of their first record.
 pub type Archive {
@@ -28,16 +43,58 @@ pub Archive is store.Tables
 
 pub fn Archive.new() -> Archive { Archive {} }
 
-// Returns the last stretch that begins at or before this record.
-pub fn Archive.stretch_at(self, number: Number) -> Stretch {
-  var earlier = @stretches.all().through(number).reversed()
-  earlier.next()?.value() else origin
+pub spec fn Archive.history(self) -> History { history_of(@blocks) }
+
+// No record is held twice, and the stretches and the count are those of the records.
+pub spec fn Archive.is_valid(self) -> Bool {
+  are_apart(@blocks)
+    and are_stretches_of(@stretches, @history())
+    and @history().is_in_time_order()
+    and @record_count == @history().count(1, max_number + 1)
 }
 
-pub fn Archive.last_stretch(self) -> Stretch { @stretch_at(records.max_number) }
+pub proof fn starts_empty() {
+  claim Archive().is_valid() and Archive().history().has_none(1, max_number)
+
+  history.count_of_run(Archive().history(), 1, max_number + 1)
+}
+
+// Returns the last stretch that begins at or before this record.
+pub fn Archive.stretch_at(self, number: Number) -> Stretch {
+  claim if @is_valid() {
+    result.is_in(@history())
+      and result.first <= number
+      and @history().has_none(result.last + 1, number)
+  }
+
+  var earlier = @stretches.all().through(number).reversed()
+  row = earlier.next()
+  key = row?.key() else 0
+  stretch = row?.value() else origin
+  prove every later in key + 1..number + 1 { @stretches.row(later) is none }
+  proof if @is_valid() {
+    no_records_between(@stretches, @history(), stretch.last + 1, number)
+  }
+
+  stretch
+}
+
+pub fn Archive.last_stretch(self) -> Stretch {
+  claim if @is_valid() {
+    result.is_in(@history()) and result.last == @history().highest()
+  }
+
+  @stretch_at(max_number)
+}
 
 // Every record up to this one has arrived.
-pub fn Archive.complete_through(self) -> Number { @stretch_at(0).last }
+pub fn Archive.complete_through(self) -> Number {
+  claim if @is_valid() {
+    @history().has_all(1, result) and not @history().has(result + 1)
+  }
+
+  @stretch_at(0).last
+}
 
 // Returns the first records that were saved together and begin at or after this number.
 pub fn Archive.batch_from(self, number: Int) -> Batch? {
@@ -71,8 +128,140 @@ pub fn Archive.keeps_records_of(self, earlier: Archive) -> Bool {
 // Adds the batch's new records, and returns how many there were. A batch that contradicts the
 // archive is refused whole.
 pub fn Archive.add(edit self, batch: Batch) -> Int {
+  spec was = old @history()
+  claim if old @is_valid() {
+    succeeds == (was.agrees_with(batch) and was.has_time_for(batch))
+  }
+
+  claim if fails { identical(self, old self) }
+
+  // **Records.** None is lost or changed, and one that's sent twice counts once.
+  claim if old @is_valid() and succeeds {
+    @is_valid()
+      and @history().adds(batch, was)
+      and result == batch.records.size - was.count(batch.first, batch.last() + 1)
+  }
+
+  spec is_valid = @is_valid()
   @check_order(batch)
   @check_repeats(batch)
+
+  touching = @stretches_touching(batch)
+  added = fill_in(edit @blocks, batch, touching)
+  join_up(edit @stretches, batch, touching, proof_only(was), proof_only(@history()))
+  @start = if @record_count == 0 { batch.start() } else { min(@start, batch.start()) }
+  @record_count += added
+  proof if is_valid {
+    history.adding_keeps_time_order(@history(), batch, was)
+    history.count_after_adding(@history(), batch, was)
+  }
+
+  added
+}
+
+// Returns the stretches that overlap the batch or are right beside it.
+fn Archive.stretches_touching(self, batch: Batch) -> List<Stretch> {
+  claim if @is_valid() { are_touching(result, batch, @history()) }
+
+  before = @stretch_at(batch.first)
+  later = stretches_between(@stretches, batch.first, batch.last() + 1)
+  proof if @is_valid() { touching_found(before, later, batch, @history()) }
+  if before.last + 1 >= batch.first { [before] + later } else { later }
+}
+
+// Returns the stretches that begin after one record, and no later than another.
+fn stretches_between(stretches: Stretches, after: Int, through: Int) -> List<Stretch> {
+  claim if are_keyed(stretches) {
+    (every j in 0..result.size {
+      every i in 0..j { result[i].first < result[j].first }
+    })
+      and (every found in result {
+        after < found.first <= through and stretches.row(found.first) == found
+      })
+      and every key in after + 1..through + 1 {
+        if stretches.row(key) is some(stretch) { result.has(stretch) }
+      }
+  }
+
+  rows = stretches.all().after(after).through(through).to_list()
+  prove every (key, stretch) in rows { after < key <= through and stretches.row(key) == stretch }
+  prove every key: Int {
+    if after < key <= through and stretches.row(key) is some(stretch) { rows.has((key, stretch)) }
+  }
+
+  prove every j in 0..rows.size {
+    every i in 0..j { rows[i].0 < rows[j].0 }
+  }
+
+  rows.map(row => row.1)
+}
+
+// Saves the batch's records that are in none of these stretches, and returns their count.
+fn fill_in(edit blocks: Blocks, batch: Batch, touching: [Stretch]) -> Int {
+  spec was = history_of(old blocks)
+  spec is_sound =
+    are_apart(old blocks) and are_touching(touching, batch, was) and was.agrees_with(batch)
+  claim if is_sound {
+    are_apart(blocks)
+      and history_of(blocks).adds(batch, was)
+      and result == batch.records.size - was.count(batch.first, batch.last() + 1)
+  }
+
+  var next: Int = batch.first, added = 0
+  for at, stretch in touching {
+    invariant next == if at == 0 { batch.first } else { touching[at - 1].last + 1 }
+    invariant if is_sound {
+      next >= batch.first
+        and are_apart(blocks)
+        and is_filled_to(history_of(blocks), next, batch, was)
+    }
+
+    invariant if is_sound { added == missing_before(was, batch, next) }
+
+    proof if is_sound { gap_before(touching, at, batch, was) }
+    added += add_block(edit blocks, batch, next, stretch.first)
+    next = stretch.last + 1
+  }
+
+  proof if is_sound { gap_at_end(touching, batch, was) }
+  added + add_block(edit blocks, batch, next, batch.last() + 1)
+}
+
+// Saves the batch's records from `first` up to `end`, if there are any, and returns their count.
+fn add_block(edit blocks: Blocks, batch: Batch, first: Int, end: Int) -> Int {
+  spec was = history_of(old blocks)
+  claim result == max(end - first, 0)
+  claim if are_apart(old blocks) and was.has_none(first, end - 1) {
+    are_apart(blocks) and every number: Int {
+      history_of(blocks).record(number)
+        == if first <= number < end { batch.record(number) } else { was.record(number) }
+    }
+  }
+
+  if first >= end { return 0 }
+  block = Block { records: batch.records[first - batch.first..end - batch.first] }
+  spec added = block
+  blocks.insert(first, block)
+  proof if are_apart(old blocks) and was.has_none(first, end - 1) {
+    block_added(old blocks, blocks, first, added)
+  }
+
+  end - first
+}
+
+// Puts one stretch in the place of the batch and those that touch it.
+fn join_up(
+  edit stretches: Stretches,
+  batch: Batch,
+  touching: [Stretch],
+  was: ProofOnly<History>,
+  now: ProofOnly<History>,
+) {
+  spec is_sound = are_stretches_of(old stretches, was)
+    and are_touching(touching, batch, was)
+    and now.adds(batch, was)
+    and now.is_in_time_order()
+  claim if is_sound { are_stretches_of(stretches, now) }
 
   var joined = Stretch {
     first: batch.first,
@@ -81,19 +270,46 @@ pub fn Archive.add(edit self, batch: Batch) -> Int {
     end: batch.end(),
   }
 
-  var next: Int = batch.first, added = 0
-  for stretch in @stretches_touching(batch) {
-    added += @add_block(batch, next, stretch.first)
-    next = stretch.last + 1
+  for at, stretch in touching {
+    invariant joined.first <= batch.first and joined.last >= batch.last()
+    invariant every done in touching[..at] {
+      joined.first <= done.first and done.last <= joined.last
+    }
+
+    invariant joined.first == batch.first
+      or any done in touching[..at] { done.first == joined.first }
+    invariant joined.last == batch.last() or any done in touching[..at] { done.last == joined.last }
+    invariant if is_sound {
+      joined.start == now.time(joined.first) and joined.end == now.time(joined.last)
+    }
+
+    invariant every key: Int {
+      stretches.row(key)
+        == if any done in touching[..at] { done.first == key } {
+          none
+        } else {
+          (old stretches).row(key)
+        }
+    }
+
+    prove if is_sound {
+      now.has(joined.first)
+        and now.has(joined.last)
+        and now.has(stretch.first)
+        and now.has(stretch.last)
+        and stretch.start == now.time(stretch.first)
+        and stretch.end == now.time(stretch.last)
+    }
+
     joined = join(joined, stretch)
-    @stretches.remove(stretch.first)
+    stretches.remove(stretch.first)
   }
 
-  added += @add_block(batch, next, batch.last() + 1)
-  @stretches.insert(joined.first, joined)
-  @start = if @record_count == 0 { batch.start() } else { min(@start, batch.start()) }
-  @record_count += added
-  added
+  proof if is_sound { joined_is_stretch(joined, touching, batch, was, now) }
+  stretches.insert(joined.first, joined)
+  proof if is_sound {
+    stretches_joined(old stretches, stretches, joined, touching, batch, was, now)
+  }
 }
 
 fn join(a: Stretch, b: Stretch) -> Stretch {
@@ -105,21 +321,11 @@ fn join(a: Stretch, b: Stretch) -> Stretch {
   }
 }
 
-// Returns the stretches that overlap the batch or are right beside it.
-fn Archive.stretches_touching(self, batch: Batch) -> List<Stretch> {
-  before = @stretch_at(batch.first)
-  later = @stretches.all().after(batch.first).through(batch.last() + 1).values()
-  if before.last + 1 >= batch.first { [before] + later } else { later }
-}
-
-// Saves the batch's records from `first` up to `end`, if there are any, and returns their count.
-fn Archive.add_block(edit self, batch: Batch, first: Int, end: Int) -> Int {
-  if first >= end { return 0 }
-  @blocks.insert(first, Block { records: batch.records[first - batch.first..end - batch.first] })
-  end - first
-}
-
 fn Archive.check_order(self, batch: Batch) {
+  claim if @is_valid() and @history().agrees_with(batch) {
+    succeeds == @history().has_time_for(batch)
+  }
+
   if not batch.records.map(record => record.time).is_sorted() { fail Refusal.out_of_order }
 
   // A stretch that overlaps the batch shares a record with it, which `check_repeats` compares.
@@ -127,18 +333,52 @@ fn Archive.check_order(self, batch: Batch) {
   if before.last < batch.first and before.end > batch.start() { fail Refusal.out_of_order }
 
   var later = @stretches.all().after(batch.last())
-  if later.next() is some(row) and row.value().start < batch.end() { fail Refusal.out_of_order }
+  row = later.next()
+  spec key = row?.key() else max_number + 1
+  prove if row is some(found) { key > batch.last() and @stretches.row(key) == found.value() }
+  prove every other in batch.last() + 1..key { @stretches.row(other) is none }
+  proof if @is_valid() and not @history().has(batch.last()) {
+    no_records_between(@stretches, @history(), batch.last(), key - 1)
+  }
+
+  if row?.value() is some(after) and after.start < batch.end() { fail Refusal.out_of_order }
 }
 
 fn Archive.check_repeats(self, batch: Batch) {
+  claim if @is_valid() { succeeds == @history().agrees_with(batch) }
+
   if batch.first > @last_stretch().last { return }
-  earlier = @blocks.all().before(batch.first).reversed().limit(1).to_list()
-  inside = @blocks.all().from(batch.first).through(batch.last()).to_list()
-  for (first, block) in earlier + inside {
-    for number in max(first, batch.first)..min(first + block.records.size, batch.last() + 1) {
-      if block.records[number - first] != batch.records[number - batch.first] {
-        fail Refusal.conflict
-      }
+  for (first, block) in blocks_touching(@blocks, batch) {
+    proof if @is_valid() { block_is_held(@blocks, first, block) }
+    block.check_repeats(first, batch)
+  }
+}
+
+// Returns every block that shares a number with the batch, and perhaps the one before.
+fn blocks_touching(blocks: Blocks, batch: Batch) -> List<(Int, Block)> {
+  claim every (first, block) in result { blocks.row(first) == block }
+  claim every number in batch.first..batch.last() + 1 {
+    if blocks.row(block_start(blocks, number)) is some(block) {
+      result.has((block_start(blocks, number), block))
     }
+  }
+
+  var earlier = blocks.all().through(batch.first).reversed()
+  from = earlier.next()?.key() else batch.first
+  prove from <= batch.first
+  prove blocks.row(from) is not none or every key in 0..from + 1 { blocks.row(key) is none }
+  rows = blocks.all().from(from).through(batch.last()).to_list()
+  prove every key: Int {
+    if from <= key <= batch.last() and blocks.row(key) is some(block) { rows.has((key, block)) }
+  }
+
+  rows
+}
+
+fn Block.check_repeats(self, first: Int, batch: Batch) {
+  claim succeeds == @agrees_with(first, batch)
+
+  for number in max(first, batch.first)..min(first + @records.size, batch.last() + 1) {
+    if @records[number - first] != batch.records[number - batch.first] { fail Refusal.conflict }
   }
 }

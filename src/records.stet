@@ -33,5 +33,9 @@ pub fn Batch.last(self) -> Number { @first + @records.size - 1 }
 pub fn Batch.start(self) -> Time { @records[0].time }
 pub fn Batch.end(self) -> Time { @records[@records.size - 1].time }
 
+pub spec fn Batch.record(self, number: Int) -> Record? {
+  if @first <= number <= @last() { @records[number - @first] } else { none }
+}
+
 // Whether text from one client is safe to show on another's screen.
 pub fn is_printable(text: Str) -> Bool { text.char_list().all(c => not c.is_unsafe_to_print()) }

@@ -1,0 +1,341 @@
+// What the archive's tables stand for, and why adding a batch keeps them right.
+part of archive
+
+// ## Blocks
+
+// The key of the last block that begins at or before this record, or 0.
+spec fn block_start(blocks: Blocks, number: Number) -> Number {
+  claim result <= number and (result == 0 or blocks.row(result) is not none)
+  claim every key in result + 1..number + 1 { blocks.row(key) is none }
+
+  if number == 0 or blocks.row(number) is not none {
+    number
+  } else {
+    block_start(blocks, number - 1)
+  }
+}
+
+spec fn record_in(blocks: Blocks, number: Int) -> Record? {
+  if number < 1 or number > max_number { return none }
+  first = block_start(blocks, number)
+  block = try blocks.row(first)
+  if number - first < block.records.size { block.records[number - first] } else { none }
+}
+
+spec fn history_of(blocks: Blocks) -> History {
+  opaque
+
+  claim every number: Int { result.record(number) == record_in(blocks, number) }
+
+  History { records: range_list(1, max_number + 1).map(number => record_in(blocks, number)) }
+}
+
+spec fn are_apart(blocks: Blocks) -> Bool {
+  every first: Int {
+    if blocks.row(first) is some(block) {
+      1 <= first < first + block.records.size <= max_number + 1
+        and every key in first + 1..first + block.records.size { blocks.row(key) is none }
+    }
+  }
+}
+
+spec fn Block.agrees_with(self, first: Int, batch: Batch) -> Bool {
+  every number in max(first, batch.first)..min(first + @records.size, batch.last() + 1) {
+    @records[number - first] == batch.records[number - batch.first]
+  }
+}
+
+proof fn block_is_held(blocks: Blocks, first: Number, block: Block) {
+  require are_apart(blocks) and blocks.row(first) == block
+  claim every number in first..first + block.records.size {
+    history_of(blocks).record(number) == block.records[number - first]
+  }
+
+  prove every number in first..first + block.records.size { block_start(blocks, number) == first }
+}
+
+proof fn block_added(before: Blocks, after: Blocks, first: Number, block: Block) {
+  require are_apart(before) and 1 <= first < first + block.records.size <= max_number + 1
+  require history_of(before).has_none(first, first + block.records.size - 1)
+  require every key: Int {
+    after.row(key) == if key == first { some(block) } else { before.row(key) }
+  }
+
+  claim are_apart(after)
+  claim every number: Int {
+    history_of(after).record(number)
+      == if first <= number < first + block.records.size {
+        some(block.records[number - first])
+      } else {
+        history_of(before).record(number)
+      }
+  }
+
+  prove every key: Number {
+    if before.row(key) is some(other) {
+      key + other.records.size <= first or key >= first + block.records.size
+    }
+  } by {
+    if before.row(key) is some(held) {
+      block_is_held(before, key, held)
+      prove history_of(before).has(key)
+      prove if key <= first < key + held.records.size { history_of(before).has(first) }
+    }
+  }
+
+  prove are_apart(after)
+
+  block_is_held(after, first, block)
+  prove every number: Number {
+    if number < first or number >= first + block.records.size {
+      record_in(after, number) == record_in(before, number)
+    }
+  } by {
+    prove block_start(after, number) == block_start(before, number)
+      or (block_start(after, number) == first and block_start(before, number) < first)
+  }
+}
+
+// ## Stretches
+
+spec fn are_keyed(stretches: Stretches) -> Bool {
+  every key: Int {
+    if stretches.row(key) is some(stretch) { stretch.first == key }
+  }
+}
+
+// Each row is a stretch, and each stretch has a row, unless it's just record 0.
+spec fn are_stretches_of(stretches: Stretches, history: History) -> Bool {
+  (every key: Int {
+    if stretches.row(key) is some(stretch) { stretch.first == key and stretch.is_in(history) }
+  })
+    and (stretches.row(0) is not none or not history.has(1))
+    and every key in 1..max_number + 1 {
+      if history.has(key) and not history.has(key - 1) { stretches.row(key) is not none }
+    }
+}
+
+// From a missing record on, there are none until a stretch begins.
+proof fn no_records_between(stretches: Stretches, history: History, first: Int, last: Int) {
+  require are_stretches_of(stretches, history)
+    and 1 <= first
+    and last <= max_number
+    and not history.has(first)
+  require every key in first + 1..last + 1 { stretches.row(key) is none }
+  claim history.has_none(first, last)
+  decreases last - first
+
+  if first < last { no_records_between(stretches, history, first, last - 1) }
+}
+
+// Whether these are the stretches that overlap the batch or are right beside it, in order.
+spec fn are_touching(touching: [Stretch], batch: Batch, history: History) -> Bool {
+  (every stretch in touching {
+    stretch.is_in(history) and stretch.first <= batch.last() + 1 and stretch.last + 1 >= batch.first
+  })
+    and (every j in 0..touching.size {
+      every i in 0..j { touching[i].last < touching[j].first }
+    })
+    and every number in batch.first - 1..batch.last() + 2 {
+      if history.has(number) {
+        any stretch in touching { stretch.first <= number <= stretch.last }
+      }
+    }
+}
+
+// The first record of the stretch that has this one.
+spec fn run_start(history: History, number: Int) -> Int {
+  claim if history.has(number) {
+    0 <= result <= number and history.has_all(result, number) and not history.has(result - 1)
+  }
+
+  if number > 0 and history.has(number - 1) { run_start(history, number - 1) } else { number }
+}
+
+proof fn are_separate(a: Stretch, b: Stretch, history: History) {
+  require a.is_in(history) and b.is_in(history)
+  claim a == b or a.last + 1 < b.first or b.last + 1 < a.first
+}
+
+proof fn touching_found(before: Stretch, later: [Stretch], batch: Batch, history: History) {
+  require before.is_in(history)
+    and before.first <= batch.first
+    and history.has_none(before.last + 1, batch.first)
+  require every j in 0..later.size {
+    every i in 0..j { later[i].first < later[j].first }
+  }
+
+  require every s in later {
+    s.is_in(history) and batch.first < s.first <= batch.last() + 1
+  }
+
+  require every n in batch.first + 1..batch.last() + 2 {
+    if history.has(n) and not history.has(n - 1) {
+      any s in later { s.first == n }
+    }
+  }
+
+  claim are_touching(
+    if before.last + 1 >= batch.first { [before] + later } else { later },
+    batch,
+    history,
+  )
+
+  prove every s in later { before.last < s.first } by { are_separate(before, s, history) }
+  prove every j in 0..later.size {
+    every i in 0..j { later[i].last < later[j].first }
+  }
+
+  prove every number in batch.first - 1..batch.last() + 2 {
+    if history.has(number) {
+      before.first <= number <= before.last or any s in later { s.first <= number <= s.last }
+    }
+  } by {
+    start = run_start(history, number)
+    prove history.has(start) and not history.has(start - 1)
+    prove if start > batch.first {
+      any s in later { s.first == start }
+    }
+  }
+}
+
+spec fn is_filled_to(now: History, next: Int, batch: Batch, was: History) -> Bool {
+  every number: Int {
+    now.record(number)
+      == if number < next {
+        batch.record(number) else was.record(number)
+      } else {
+        was.record(number)
+      }
+  }
+}
+
+// How many of the batch's records before this number are new.
+spec fn missing_before(was: History, batch: Batch, next: Int) -> Int {
+  end = min(next, batch.last() + 1)
+  end - batch.first - was.count(batch.first, end)
+}
+
+proof fn gap_before(touching: [Stretch], at: Int, batch: Batch, was: History) {
+  require are_touching(touching, batch, was) and 0 <= at < touching.size
+
+  spec next = if at == 0 { batch.first } else { touching[at - 1].last + 1 }
+  spec stretch = touching[at]
+  claim was.has_none(next, stretch.first - 1)
+  claim missing_before(was, batch, stretch.last + 1)
+    == missing_before(was, batch, next) + max(stretch.first - next, 0)
+
+  (start, end) = (max(stretch.first, next), min(stretch.last + 1, batch.last() + 1))
+  prove was.has_none(next, stretch.first - 1)
+  history.count_splits(was, batch.first, next, end)
+  history.count_splits(was, next, start, end)
+  history.count_of_run(was, next, start)
+  history.count_of_run(was, start, end)
+}
+
+proof fn gap_at_end(touching: [Stretch], batch: Batch, was: History) {
+  require are_touching(touching, batch, was)
+
+  spec next = if touching.size == 0 { batch.first } else { touching[touching.size - 1].last + 1 }
+  claim was.has_none(next, batch.last())
+  claim missing_before(was, batch, batch.last() + 1)
+    == missing_before(was, batch, next) + max(batch.last() + 1 - next, 0)
+
+  prove was.has_none(next, batch.last())
+  if next <= batch.last() {
+    history.count_splits(was, batch.first, next, batch.last() + 1)
+    history.count_of_run(was, next, batch.last() + 1)
+  }
+}
+
+// Whether `joined` reaches just as far as the batch and the stretches that touch it.
+spec fn is_join(joined: Stretch, touching: [Stretch], batch: Batch) -> Bool {
+  joined.first <= batch.first
+    and joined.last >= batch.last()
+    and (every s in touching { joined.first <= s.first and s.last <= joined.last })
+    and (joined.first == batch.first or any s in touching { s.first == joined.first })
+    and (joined.last == batch.last() or any s in touching { s.last == joined.last })
+}
+
+proof fn joined_is_stretch(
+  joined: Stretch,
+  touching: [Stretch],
+  batch: Batch,
+  was: History,
+  now: History,
+) {
+  require are_touching(touching, batch, was)
+    and now.adds(batch, was)
+    and is_join(joined, touching, batch)
+  require joined.start == now.time(joined.first) and joined.end == now.time(joined.last)
+  claim joined.is_in(now)
+
+  prove every number in joined.first..batch.first { was.has(number) }
+  prove every number in batch.last() + 1..joined.last + 1 { was.has(number) }
+  prove not was.has(joined.first - 1)
+  prove not was.has(joined.last + 1)
+}
+
+proof fn stretches_joined(
+  before: Stretches,
+  after: Stretches,
+  joined: Stretch,
+  touching: [Stretch],
+  batch: Batch,
+  was: History,
+  now: History,
+) {
+  require are_stretches_of(before, was)
+    and are_touching(touching, batch, was)
+    and now.adds(batch, was)
+  require is_join(joined, touching, batch) and joined.is_in(now)
+  require every key: Int {
+    after.row(key)
+      == if key == joined.first {
+        some(joined)
+      } else if any s in touching { s.first == key } {
+        none
+      } else {
+        before.row(key)
+      }
+  }
+
+  claim are_stretches_of(after, now)
+
+  prove every key: Int {
+    if after.row(key) is some(stretch) { stretch.first == key and stretch.is_in(now) }
+  } by {
+    if key != joined.first and after.row(key) is some(kept) {
+      untouched_stays(kept, touching, batch, was, now)
+    }
+  }
+
+  prove every key in 1..max_number + 1 {
+    if now.has(key) and not now.has(key - 1) { after.row(key) is not none }
+  } by {
+    prove key <= joined.first or key > joined.last
+    prove if key != joined.first { was.has(key) and not was.has(key - 1) }
+  }
+
+  prove if joined.first != 0 { now.has(1) == was.has(1) } by { prove now.has(0) }
+}
+
+proof fn untouched_stays(
+  kept: Stretch,
+  touching: [Stretch],
+  batch: Batch,
+  was: History,
+  now: History,
+) {
+  require are_touching(touching, batch, was) and now.adds(batch, was) and kept.is_in(was)
+  require every s in touching { s.first != kept.first }
+  claim kept.is_in(now)
+
+  prove every s in touching { kept.last + 1 < s.first or s.last + 1 < kept.first } by {
+    are_separate(kept, s, was)
+  }
+
+  shared = max(kept.first, batch.first - 1)
+  prove if shared <= kept.last { was.has(shared) }
+  prove kept.last + 1 < batch.first or kept.first > batch.last() + 1
+}
