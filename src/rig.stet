@@ -1,5 +1,6 @@
 // Serves a test rig. Each request gets one reply, once what it sent is on disk.
 import server/listener
+import server/saved_state
 import ./frames
 import ./messages
 import ./requests { RigRequest }
@@ -22,6 +23,9 @@ pub fn serve(edit connection: listener.Connection) {
 }
 
 fn respond(request: RigRequest) -> List<u8> {
+  // Records and names are confirmed only once the store has said that they're on disk.
+  claim if succeeds and request is not :list_gaps(_) { saved_state.Database.change returned _ }
+
   match request {
     :add_records(batch) => state.change(draft => {
       added = draft.add_records(batch)

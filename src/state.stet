@@ -23,7 +23,8 @@ pub State is store.Tables
 pub State is saved_state.Stored {
   fn rules(before: State, after: State, edit tx: saved_state.Tx) {
     keeps_records = after.trace.archive.keeps_records_of(before.trace.archive)
-    tx.guard_rule("a record is never changed or removed", keeps_records)
+    kept = tx.keeps_rule("a record is never changed or removed", keeps_records)
+    proved require kept
   }
 }
 

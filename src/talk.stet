@@ -30,6 +30,17 @@ pub fn read_tokens() -> Tokens {
 }
 
 pub fn handle_connection(edit connection: listener.Connection, tokens: Tokens) {
+  // Nobody is served without a token for that role, since records can't be taken back.
+  claim before rig.serve(_) {
+    last auth_throttle.verify_token_text(_, _, checked) returned :valid(_)
+      and identical(checked, tokens.rigs)
+  }
+
+  claim before viewer.serve(_, _) {
+    last auth_throttle.verify_token_text(_, _, checked) returned :valid(_)
+      and identical(checked, tokens.viewers)
+  }
+
   connection.mark_idle()
   body = frames.read(edit connection, requests.max_hello_size)
   hello = requests.parse_hello(body) catch refusal {

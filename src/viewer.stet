@@ -1,5 +1,6 @@
 // Serves a viewer. Each request gets one reply, and updates are pushed between the replies.
 import server/listener
+import server/saved_state
 import ./columns { View, Width }
 import ./frames
 import ./markers { Seen }
@@ -54,6 +55,9 @@ fn Session.respond(edit self, request: ViewerRequest) -> List<u8> {
   claim if request is :follow(width) {
     @focus == :following(width) and room.step_down(@seat.id) called
   }
+
+  // A marker is confirmed only once the store has said that it's on disk.
+  claim if succeeds and request is :mark(_) | :unmark(_) { saved_state.Database.change returned _ }
 
   match request {
     :list_tasks(after) =>
