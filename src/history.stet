@@ -66,6 +66,34 @@ pub spec fn History.is_in_time_order(self) -> Bool {
   }
 }
 
+// ## One history and a later one
+
+pub spec fn History.is_same_through(self, was: History, last: Int) -> Bool {
+  every number: Int {
+    if number <= last { @record(number) == was.record(number) }
+  }
+}
+
+pub spec fn History.is_same_from(self, was: History, first: Int) -> Bool {
+  every number: Int {
+    if number >= first { @record(number) == was.record(number) }
+  }
+}
+
+pub spec fn History.includes(self, was: History) -> Bool {
+  every number: Int {
+    if was.has(number) { @record(number) == was.record(number) }
+  }
+}
+
+// Whether the trace has only grown, with no late record.
+pub spec fn History.extends(self, was: History) -> Bool { @is_same_through(was, was.highest()) }
+
+// Whether it has only grown, and has no new gap.
+pub spec fn History.continues(self, was: History) -> Bool {
+  @extends(was) and @has_all(was.highest(), @highest())
+}
+
 // ## Batches
 
 // Whether none of the batch's numbers already belongs to a different record.

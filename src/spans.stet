@@ -65,6 +65,12 @@ pub spec fn in_order(spans: [Span]) -> Bool {
   }
 }
 
+pub spec fn never_overlap(spans: [Span]) -> Bool {
+  every j in 0..spans.size {
+    spans[j].from <= spans[j].to and every i in 0..j { spans[i].to <= spans[j].from }
+  }
+}
+
 // ## What a summary has to say, in terms of a plain list of spans
 
 pub spec fn Span.overlap(self, from: Int, to: Int) -> Int {
