@@ -1,5 +1,5 @@
 // The records that have arrived, as claims see them: a plain list with holes. None of this is run.
-import ./records { max_number, Batch, Record, Time }
+import ./records { Number, max_number, Batch, Record, Time }
 
 // Record n is `records[n - 1]`, or none if it hasn't arrived.
 pub spec data History { records: List<Record?> }
@@ -64,6 +64,25 @@ pub spec fn History.is_in_time_order(self) -> Bool {
       if @has(earlier) and @has(later) { @time(earlier) <= @time(later) }
     }
   }
+}
+
+// Leaves out the records after this one.
+pub spec fn History.through(self, last: Number) -> History {
+  opaque
+
+  claim every number: Int {
+    result.record(number) == if number <= last { @record(number) } else { none }
+  }
+
+  cut = History { records: @records[..min(last, @records.size)] }
+  prove every number: Int {
+    cut.record(number) == if number <= last { @record(number) } else { none }
+  } by {
+    unfold cut.record(number)
+    unfold @record(number)
+  }
+
+  cut
 }
 
 // ## One history and a later one

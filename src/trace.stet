@@ -56,6 +56,7 @@ pub fn Trace.running_time(self, task: u32) -> Int {
 // Adds the batch's new records, and returns how many there were. If this fails, discard the trace.
 pub fn Trace.add(edit self, batch: Batch) -> Int {
   old_last = @archive.last_stretch()
+  spec was = @archive.history()
   added = @archive.add(batch)
   if added == 0 { return 0 }
 
@@ -66,6 +67,8 @@ pub fn Trace.add(edit self, batch: Batch) -> Int {
     stretch,
     is_at_end: stretch.last >= old_last.last,
     old_trace_end: old_last.end,
+    was: proof_only(was),
+    now: proof_only(@archive.history()),
   }
 
   is_late = batch.first < old_last.first
@@ -85,6 +88,8 @@ pub fn Trace.rebuilt(self) -> Trace {
       stretch: @archive.stretch_at(batch.first),
       is_at_end: true,
       old_trace_end: @archive.stretch_at(last).end,
+      was: proof_only(@archive.history().through(last)),
+      now: proof_only(@archive.history().through(batch.last())),
     }
 
     fresh.update_lanes(batch, placement, moves_gap: batch.first > last + 1)
@@ -112,7 +117,7 @@ fn Trace.update_lanes(edit self, batch: Batch, placement: Placement, moves_gap: 
   }
 
   for task in if moves_gap { @lanes.all().keys() } else { arrived.keys() } {
-    if weaving.weave(@lane(task), placement, arrived.get(task) else []) is some(lane) {
+    if weaving.weave(@lane(task), task, placement, arrived.get(task) else []) is some(lane) {
       @lanes.put(task, lane)
     }
   }
