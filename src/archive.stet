@@ -96,10 +96,34 @@ pub fn Archive.complete_through(self) -> Number {
   @stretch_at(0).last
 }
 
-// Returns the first records that were saved together and begin at or after this number.
-pub fn Archive.batch_from(self, number: Int) -> Batch? {
-  var later = @blocks.all().from(number)
-  row = try later.next()
+// Whether the records on either side of this point were saved apart.
+pub spec fn Archive.splits_after(self, number: Number) -> Bool {
+  @blocks.row(number + 1) is not none or not @history().has(number + 1)
+}
+
+// Returns the first records that were saved together and begin after this number.
+pub fn Archive.batch_after(self, number: Number) -> Batch? {
+  claim if @is_valid() and @splits_after(number) {
+    if result is some(batch) {
+      batch.first > number
+        and @splits_after(batch.last())
+        and @history().has_none(number + 1, batch.first - 1)
+        and every held in batch.first..batch.last() + 1 {
+          @history().record(held) == batch.record(held)
+        }
+    } else {
+      @history().has_none(number + 1, max_number)
+    }
+  }
+
+  var later = @blocks.all().after(number)
+  next = later.next()
+  spec key = next?.key() else max_number + 1
+  prove if next is some(found) { key > number and @blocks.row(key) == found.value() }
+  prove every other in number + 1..key { @blocks.row(other) is none }
+  proof if @is_valid() and @splits_after(number) { no_blocks_between(@blocks, number, key) }
+  row = try next
+  proof if @is_valid() { block_is_held(@blocks, key, row.value()) }
   Batch { first: row.key(), records: row.value().records }
 }
 

@@ -19,23 +19,24 @@ pub type Lane {
   whole: Summary,
   has_wake_or_sleep: Bool,
   content: Frozen<Content>,
-}
-  claim in_order(@content.all_spans())
-  claim @content.all_spans().size > 0 and @content.all_spans()[0].number == @first
-  claim @has_wake_or_sleep == any span in @content.all_spans() { span.is_wake_or_sleep() }
-  claim @whole.is_of(@content.all_spans(), all_time)
-  claim every span in @content.all_spans() { @from <= span.from and span.to <= @to }
 
-spec fn Content.all_spans(self) -> [Span] {
-  match self {
+  // Every span below this node. A spec function that recursed to find them would be simpler, but
+  // Stet 55 then can't prove anything about reading a lane from a store.Table.
+  held: ProofOnly<List<Span>>,
+}
+  claim @held == match @content {
     :spans(spans) => spans
-    :parts(parts) => parts.flat_map(part => part.content.all_spans())
+    :parts(parts) => spans_of(parts)
   }
-}
+  claim in_order(@held)
+  claim @held.size > 0 and @held[0].number == @first
+  claim @has_wake_or_sleep == any span in @held { span.is_wake_or_sleep() }
+  claim @whole.is_of(@held, all_time)
+  claim every span in @held { @from <= span.from and span.to <= @to }
 
-pub spec fn Lane.spans(self) -> [Span] { @content.all_spans() }
+pub spec fn Lane.spans(self) -> [Span] { @held }
 
-spec fn spans_of(parts: [Lane]) -> [Span] { parts.flat_map(part => part.content.all_spans()) }
+spec fn spans_of(parts: [Lane]) -> [Span] { parts.flat_map(part => part.held) }
 
 pub fn Lane.new(span: Span) -> Lane {
   claim result.spans() == [span]
@@ -56,7 +57,8 @@ fn of_spans(spans: [Span]) -> Lane {
 
   has_wake_or_sleep = spans.any(span => span.is_wake_or_sleep())
   content = Frozen.of(Content.spans(spans))
-  Lane { first: spans[0].number, from, to, whole, has_wake_or_sleep, content }
+  held: ProofOnly<List<Span>> = proof_only(spans)
+  Lane { first: spans[0].number, from, to, whole, has_wake_or_sleep, content, held }
 }
 
 fn of_parts(parts: [Lane]) -> Lane {
@@ -64,7 +66,9 @@ fn of_parts(parts: [Lane]) -> Lane {
   claim result.spans() == spans_of(parts)
 
   var from = parts[0].from, to = parts[0].to, whole = Summary {}
-  for part in parts {
+  for at, part in parts {
+    invariant whole.is_of(spans_of(parts[..at]), all_time)
+
     from = min(from, part.from)
     to = max(to, part.to)
     whole = whole.plus(part.whole)
@@ -73,7 +77,8 @@ fn of_parts(parts: [Lane]) -> Lane {
   proof split_at(parts, 0)
   has_wake_or_sleep = parts.any(part => part.has_wake_or_sleep)
   content = Frozen.of(Content.parts(parts))
-  Lane { first: parts[0].first, from, to, whole, has_wake_or_sleep, content }
+  held: ProofOnly<List<Span>> = proof_only(spans_of(parts))
+  Lane { first: parts[0].first, from, to, whole, has_wake_or_sleep, content, held }
 }
 
 // ## Reading

@@ -1,11 +1,15 @@
 // The trace: the saved records, and a lane for each task that's worked out from them.
+part proofs/trace
+
 import server/store
-import ./archive { Archive }
+import ./archive { Archive, Stretch }
+import ./history { History }
 import ./lanes { Lane }
-import ./records { Batch, Number, TaskId, Time }
+import ./records { max_number, Batch, Number, TaskId, Time }
 import ./refusal { Refusal }
-import ./spans { Window }
-import ./weaving { Placement }
+import ./spans { Span, Window }
+import ./timeline { Timeline }
+import ./weaving { are_arrivals, arrivals_are_right, blank_span, Placement }
 
 pub const max_tasks = 65_536
 
@@ -23,8 +27,28 @@ pub Trace is store.Tables
 
 pub fn Trace.new() -> Trace { Trace {} }
 
+pub spec fn Trace.history(self) -> History { @archive.history() }
+
+pub spec fn Trace.timeline(self, task: u32) -> Timeline { Timeline { history: @history(), task } }
+
+// Every task's lane has just the spans that the records call for.
+pub spec fn Trace.is_valid(self) -> Bool {
+  @archive.is_valid() and are_lanes_of(@lanes, @history())
+}
+
+pub proof fn starts_valid() {
+  claim Trace().is_valid()
+
+  archive.starts_empty()
+  no_lanes_yet(Trace().lanes, Trace().history())
+}
+
 // The time of the last record. Everything after it is unknown.
-pub fn Trace.end(self) -> Time { @archive.last_stretch().end }
+pub fn Trace.end(self) -> Time {
+  claim if @is_valid() { result == @history().end() }
+
+  @archive.last_stretch().end
+}
 
 pub data Status { start: Time, end: Time, record_count: Int, missing_count: Int, late_batches: Int }
 
@@ -39,6 +63,9 @@ pub fn Trace.status(self) -> Status {
 }
 
 pub fn Trace.lane(self, task: u32) -> Lane {
+  claim result.spans() == spans_in(@lanes, task)
+  claim if @is_valid() { @timeline(task).matches(result.spans()) }
+
   @lanes.get(task) else @lanes.get(unseen_task) else weaving.blank_lane()
 }
 
@@ -55,10 +82,36 @@ pub fn Trace.running_time(self, task: u32) -> Int {
 
 // Adds the batch's new records, and returns how many there were. If this fails, discard the trace.
 pub fn Trace.add(edit self, batch: Batch) -> Int {
+  spec was = old @history()
+
+  // **Late records.** The lanes are right after any batch, wherever it lands.
+  claim if old @is_valid() and succeeds { @is_valid() and @history().adds(batch, was) }
+  claim if old @is_valid() and succeeds {
+    result == batch.records.size - was.count(batch.first, batch.last() + 1)
+  }
+
+  // Viewers count on this to know which columns can have changed.
+  claim @late_batches >= old @late_batches
+  claim if old @is_valid() and succeeds and @late_batches == old @late_batches {
+    @history().extends(was)
+  }
+
+  // Only the quota can refuse a batch that fits the other records.
+  claim if old @is_valid() and was.agrees_with(batch) and was.has_time_for(batch) {
+    succeeds or @task_count() > max_tasks
+  }
+
+  spec is_valid = @is_valid()
   old_last = @archive.last_stretch()
-  spec was = @archive.history()
   added = @archive.add(batch)
-  if added == 0 { return 0 }
+  if added == 0 {
+    proof if is_valid {
+      history.count_of_run(was, batch.first, batch.last() + 1)
+      same_records(@lanes, was, @history())
+    }
+
+    return 0
+  }
 
   stretch = @archive.stretch_at(batch.first)
   placement = Placement {
@@ -68,11 +121,12 @@ pub fn Trace.add(edit self, batch: Batch) -> Int {
     is_at_end: stretch.last >= old_last.last,
     old_trace_end: old_last.end,
     was: proof_only(was),
-    now: proof_only(@archive.history()),
+    now: proof_only(@history()),
   }
 
   is_late = batch.first < old_last.first
   if is_late { @late_batches += 1 }
+  proof if is_valid { placed_right(placement, batch, old_last) }
   @update_lanes(batch, placement, moves_gap: is_late or stretch.first > old_last.last)
   if @task_count() > max_tasks { fail Refusal.full }
   added
@@ -80,20 +134,39 @@ pub fn Trace.add(edit self, batch: Batch) -> Int {
 
 // Returns this trace with its lanes worked out from the records, as is needed after a start.
 pub fn Trace.rebuilt(self) -> Trace {
-  var fresh = Trace { archive: copy @archive, late_batches: @late_batches }, last: Number = 0
-  while @archive.batch_from(last + 1) is some(batch) {
+  claim identical(result.archive, @archive) and result.late_batches == @late_batches
+  claim if @archive.is_valid() { result.is_valid() }
+
+  var fresh = Trace { archive: copy @archive, late_batches: @late_batches }
+  var last: Number = 0, end: Time = 0
+  proof no_lanes_yet(fresh.lanes, @history().through(0))
+  while @archive.batch_after(last) is some(batch) {
+    invariant identical(fresh.archive, @archive) and fresh.late_batches == @late_batches
+    invariant if @archive.is_valid() {
+      @archive.splits_after(last)
+        and @history().has(last)
+        and end == @history().time(last)
+        and are_lanes_of(fresh.lanes, @history().through(last))
+    }
+
+    whole = @archive.stretch_at(batch.first)
     placement = Placement {
       first: batch.first,
       last: batch.last(),
-      stretch: @archive.stretch_at(batch.first),
+      stretch: Stretch { ..whole, last: batch.last(), end: batch.end() },
       is_at_end: true,
-      old_trace_end: @archive.stretch_at(last).end,
-      was: proof_only(@archive.history().through(last)),
-      now: proof_only(@archive.history().through(batch.last())),
+      old_trace_end: end,
+      was: proof_only(@history().through(last)),
+      now: proof_only(@history().through(batch.last())),
     }
 
+    proof if @archive.is_valid() { replayed_right(placement, batch, @history(), whole, last) }
     fresh.update_lanes(batch, placement, moves_gap: batch.first > last + 1)
-    last = batch.last()
+    (last, end) = (batch.last(), batch.end())
+  }
+
+  proof if @archive.is_valid() {
+    same_records(fresh.lanes, @history().through(last), @history())
   }
 
   fresh
@@ -103,22 +176,91 @@ pub fn Trace.has_lanes(self) -> Bool { @lanes.size() > 0 }
 
 // Copies the lanes of a trace with the same records. A change can't replace a whole table.
 pub fn Trace.restore_lanes(edit self, rebuilt: Trace) {
-  for (task, lane) in rebuilt.lanes.all().to_list() { @lanes.insert(task, lane) }
+  claim identical(@archive, old @archive) and @late_batches == old @late_batches
+  claim if not old @has_lanes() and rebuilt.is_valid() and identical(rebuilt.archive, @archive) {
+    @is_valid()
+  }
+
+  rows = rebuilt.lanes.all().to_list()
+  for at, row in rows {
+    invariant if not old @has_lanes() {
+      every task: u32 {
+        identical(
+          @lanes.row(task),
+          if any done in rows[..at] { done.0 == task } { rebuilt.lanes.row(task) } else { none },
+        )
+      }
+    }
+
+    @lanes.insert(row.0, row.1)
+  }
+
+  prove if not old @has_lanes() {
+    every task: u32 { identical(@lanes.row(task), rebuilt.lanes.row(task)) }
+  }
 }
 
 // A batch that opens, narrows or fills a gap can change any lane. One that only continues the trace
 // leaves the other tasks' open spans as they are.
 fn Trace.update_lanes(edit self, batch: Batch, placement: Placement, moves_gap: Bool) {
   proved require placement.first == batch.first and placement.last == batch.last()
+  spec is_sound = are_lanes_of(old @lanes, placement.was)
+    and placement.is_right()
+    and placement.now.adds(batch, placement.was)
+    and (moves_gap or placement.now.continues(placement.was))
+  claim identical(@archive, old @archive) and @late_batches == old @late_batches
+  claim if is_sound { are_lanes_of(@lanes, placement.now) }
 
   arrived = weaving.spans_by_task(batch, placement)
-  for task in [unseen_task][..] + arrived.keys() {
-    if not @lanes.has(task) { @lanes.insert(task, @lane(task)) }
+  @add_lanes([unseen_task][..] + arrived.keys())
+  spec prepared = @lanes
+  tasks = if moves_gap { @lanes.all().keys() } else { arrived.keys() }
+  prove every j in 0..tasks.size {
+    every i in 0..j { tasks[i] != tasks[j] }
   }
 
-  for task in if moves_gap { @lanes.all().keys() } else { arrived.keys() } {
+  prove every task in tasks { prepared.row(task) is not none }
+  for at, task in tasks {
+    invariant every other: u32 {
+      if tasks[..at].has(other) {
+        @lanes.row(other) is some(woven)
+          and if is_sound { placement.after(other).matches(woven.spans()) }
+      } else {
+        identical(@lanes.row(other), prepared.row(other))
+      }
+    }
+
+    prove not tasks[..at].has(task)
+    proof if is_sound { arrivals_are_right(arrived, task, batch, placement) }
+    prove if is_sound { placement.before(task).matches(spans_in(@lanes, task)) } by {
+      prove spans_in(@lanes, task) == spans_in(prepared, task)
+    }
+
     if weaving.weave(@lane(task), task, placement, arrived.get(task) else []) is some(lane) {
       @lanes.put(task, lane)
     }
+  }
+
+  proof if is_sound {
+    all_lanes_are_right(old @lanes, prepared, @lanes, tasks, arrived, batch, placement, moves_gap)
+  }
+}
+
+// Gives each of these tasks a lane of its own, if it has none.
+fn Trace.add_lanes(edit self, tasks: [u32]) {
+  claim identical(@archive, old @archive) and @late_batches == old @late_batches
+  claim every task: u32 {
+    spans_in(@lanes, task) == spans_in(old @lanes, task)
+      and (@lanes.row(task) is not none) == ((old @lanes).row(task) is not none or tasks.has(task))
+  }
+
+  for at, task in tasks {
+    invariant every other: u32 {
+      spans_in(@lanes, other) == spans_in(old @lanes, other)
+        and (@lanes.row(other) is not none)
+          == ((old @lanes).row(other) is not none or tasks[..at].has(other))
+    }
+
+    if not @lanes.has(task) { @lanes.insert(task, @lane(task)) }
   }
 }

@@ -77,13 +77,7 @@ pub spec fn is_run_of(spans: [Span], first: Int, last: Int) -> Bool {
 // Returns each task's records, as spans that no later record has ended yet.
 pub fn spans_by_task(batch: Batch, placement: Placement) -> Map<u32, List<Span>> {
   claim every _, spans in result { is_run_of(spans, batch.first, batch.last()) }
-  claim every task, spans in result {
-    every span in spans { is_arrival(span, task, batch, placement) }
-  }
-
-  claim every i, record in batch.records {
-    result.get(record.task) is some(spans) and any span in spans { span.number == batch.first + i }
-  }
+  claim are_arrivals(result, batch, placement)
 
   var by_task = Map<u32, List<Span>>()
   for i, record in batch.records {

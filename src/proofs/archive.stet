@@ -54,6 +54,17 @@ proof fn block_is_held(blocks: Blocks, first: Number, block: Block) {
   prove every number in first..first + block.records.size { block_start(blocks, number) == first }
 }
 
+proof fn no_blocks_between(blocks: Blocks, after: Number, before: Int) {
+  require are_apart(blocks) and before <= max_number + 1
+  require blocks.row(after + 1) is not none or not history_of(blocks).has(after + 1)
+  require every key in after + 1..before { blocks.row(key) is none }
+  claim history_of(blocks).has_none(after + 1, before - 1)
+
+  prove every number in after + 1..before {
+    block_start(blocks, number) == block_start(blocks, after + 1)
+  }
+}
+
 proof fn block_added(before: Blocks, after: Blocks, first: Number, block: Block) {
   require are_apart(before) and 1 <= first < first + block.records.size <= max_number + 1
   require history_of(before).has_none(first, first + block.records.size - 1)

@@ -1,12 +1,41 @@
 // Why weaving gives each task the spans that timeline.stet describes.
 part of weaving
 
-pub spec fn is_arrival(span: Span, task: u32, batch: Batch, placement: Placement) -> Bool {
+spec fn is_arrival(span: Span, task: u32, batch: Batch, placement: Placement) -> Bool {
   batch.record(span.number) is some(record)
     and record.task == task
     and record.time == span.from
     and record.event == span.event
     and span.to == placement.known_until()
+}
+
+pub spec fn are_arrivals(
+  arrived: Map<u32, List<Span>>,
+  batch: Batch,
+  placement: Placement,
+) -> Bool {
+  (every task, spans in arrived {
+    every span in spans { is_arrival(span, task, batch, placement) }
+  })
+    and every i, record in batch.records {
+      arrived.get(record.task) is some(spans)
+        and any span in spans { span.number == batch.first + i }
+    }
+}
+
+pub proof fn arrivals_are_right(
+  arrived: Map<u32, List<Span>>,
+  task: u32,
+  batch: Batch,
+  placement: Placement,
+) {
+  require are_arrivals(arrived, batch, placement) and placement.now.adds(batch, placement.was)
+  require placement.first == batch.first and placement.last == batch.last()
+  claim placement.brings(task, arrived.get(task) else [])
+
+  prove every number in batch.first..batch.last() + 1 {
+    placement.now.record(number) == batch.records[number - batch.first]
+  }
 }
 
 // ## The affected spans
