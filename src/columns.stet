@@ -1,7 +1,12 @@
 // Draws a lane as a row of columns, and finds the columns that a viewer has to be sent.
+part proofs/columns
+
 import ./lanes { Lane }
-import ./records { TaskId, Time }
-import ./spans { time_in, time_splits, Span, Window }
+import ./records { Number, TaskId, Time }
+import ./spans {
+  known_time, known_time_fits, known_time_splits, time_in, time_splits, Span, Window,
+}
+import ./timeline { Timeline }
 
 pub const max_width = 4_096
 pub const max_rows = 64
@@ -28,8 +33,77 @@ spec fn Column.shows(self, spans: [Span], trace_end: Int, from: Int, to: Int, li
   (start, end) = (min(from, trace_end), min(to, trace_end))
   @running == time_in(spans, :running, start, end)
     and @waiting == time_in(spans, :waiting, start, end)
-    and @unknown == to - from - spans.sum(span => span.overlap(start, end))
+    and @unknown == to - from - known_time(spans, start, end)
     and @has_stall == any span in spans { span.wait_reaching(start, end, trace_end) > limit }
+}
+
+// Whether the column is right for this time, by the records that have arrived.
+spec fn Column.is_of(self, line: Timeline, from: Int, to: Int, limit: Int) -> Bool {
+  @shows(line.spans(), line.history.end(), from, to, limit)
+}
+
+// **Unknown time.** It's never below zero, and no time is counted twice.
+pub proof fn times_fit(column: Column, line: Timeline, from: Time, to: Time, limit: Time) {
+  require column.is_of(line, from, to, limit) and from <= to and line.history.is_in_time_order()
+  claim column.running >= 0 and column.waiting >= 0 and column.unknown >= 0
+  claim column.running + column.waiting + column.unknown <= to - from
+
+  (start, end) = (min(from, line.history.end()), min(to, line.history.end()))
+  timeline.spans_never_overlap(line, line.spans())
+  known_time_fits(line.spans(), start, end)
+  prove time_in(line.spans(), :running, start, end) + time_in(line.spans(), :waiting, start, end)
+    <= known_time(line.spans(), start, end)
+}
+
+// All of a column's time is unknown from the start of a gap until the task's next record.
+pub proof fn gaps_are_unknown(
+  column: Column,
+  line: Timeline,
+  from: Time,
+  to: Time,
+  limit: Time,
+  before: Number,
+  after: Number,
+) {
+  require column.is_of(line, from, to, limit) and from <= to and line.history.is_in_time_order()
+  require line.is_lost_between(before, after)
+
+  spec lost_from = max(from, line.history.time(before))
+  spec lost_to = min(to, line.history.time(after))
+  claim column.unknown >= lost_to - lost_from
+
+  (spans, end) = (line.spans(), min(to, line.history.end()))
+  times_fit(column, line, from, to, limit)
+  if lost_from < lost_to {
+    timeline.spans_never_overlap(line, spans)
+    timeline.no_span_covers_a_gap(line, spans, before, after)
+    known_time_splits(spans, from, lost_from, end)
+    known_time_splits(spans, lost_from, lost_to, end)
+    known_time_fits(spans, from, lost_from)
+    known_time_fits(spans, lost_to, end)
+    prove known_time(spans, lost_from, lost_to) == 0
+  }
+}
+
+// None of it is unknown if no record is missing since the task's last one, or since the start.
+pub proof fn the_rest_is_known(
+  column: Column,
+  line: Timeline,
+  from: Time,
+  to: Time,
+  limit: Time,
+  first: Number,
+  last: Number,
+) {
+  require column.is_of(line, from, to, limit) and line.history.is_in_time_order()
+  require line.is_followed_between(first, last)
+  require line.history.time(first) <= from <= to <= line.history.time(last)
+  claim column.unknown == 0
+
+  prove line.history.has(last)
+
+  times_fit(column, line, from, to, limit)
+  all_known(line, from, to, first, last)
 }
 
 fn draw_column(lane: Lane, trace_end: Time, from: Time, to: Time, stall_limit: Time) -> Column {

@@ -18,7 +18,11 @@ pub type End = Int where 0 <= it <= open_end
 // and is empty if the task's next record has the same time.
 pub data Span { number: Number, event: Event, from: Time, to: End }
 
-pub fn Span.activity(self) -> Activity { activity_after(@event) }
+pub fn Span.activity(self) -> Activity {
+  claim (result is :running) == (@event is :run) and (result is :asleep) == (@event is :sleep)
+
+  activity_after(@event)
+}
 
 pub fn Span.is_wake_or_sleep(self) -> Bool { @event is :wake(_) | :sleep }
 
@@ -81,6 +85,11 @@ pub spec fn time_in(spans: [Span], activity: Activity, from: Int, to: Int) -> In
   spans.sum(span => if span.activity() == activity { span.overlap(from, to) } else { 0 })
 }
 
+// The time in which the task's state is known.
+pub spec fn known_time(spans: [Span], from: Int, to: Int) -> Int {
+  spans.sum(span => span.overlap(from, to))
+}
+
 // The span's whole length so far, if it's a wait that reaches into this time, or else 0.
 pub spec fn Span.wait_reaching(self, from: Int, to: Int, trace_end: Int) -> Int {
   if @activity() is :waiting and @overlap(from, to) > 0 { min(@to, trace_end) - @from } else { 0 }
@@ -104,4 +113,23 @@ pub proof fn time_splits(spans: [Span], activity: Activity, from: Int, middle: I
   require from <= middle <= to
   claim time_in(spans, activity, from, to)
     == time_in(spans, activity, from, middle) + time_in(spans, activity, middle, to)
+}
+
+pub proof fn known_time_splits(spans: [Span], from: Int, middle: Int, to: Int) {
+  require from <= middle <= to
+  claim known_time(spans, from, to)
+    == known_time(spans, from, middle) + known_time(spans, middle, to)
+}
+
+pub proof fn known_time_fits(spans: [Span], from: Int, to: Int) {
+  require never_overlap(spans)
+  claim known_time(spans, from, to) <= max(to - from, 0)
+  decreases spans.size
+
+  if spans.last() is some(last) {
+    earlier = spans[..spans.size - 1]
+    known_time_fits(earlier, from, min(to, last.from))
+    prove known_time(earlier, from, to) == known_time(earlier, from, min(to, last.from))
+    prove spans == earlier + [last]
+  }
 }

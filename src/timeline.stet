@@ -34,6 +34,7 @@ pub spec fn Timeline.begins_span(self, number: Int) -> Bool {
 // A span that lasts past this record ends where the next begins, or at the last record before a
 // gap.
 pub spec fn Timeline.end_after(self, number: Int) -> Int {
+  claim 0 <= result <= open_end
   decreases @history.highest() - number
 
   if number >= @history.highest() { return open_end }
@@ -49,6 +50,29 @@ pub spec fn Timeline.has_start_of(self, span: Span) -> Bool {
 
 pub spec fn Timeline.has_span(self, span: Span) -> Bool {
   @has_start_of(span) and span.to == @end_after(span.number)
+}
+
+// The task's spans that begin with records up to this one.
+pub spec fn Timeline.spans_through(self, number: Number) -> [Span] {
+  claim in_order(result) and every span in result { span.number <= number and @has_span(span) }
+  claim every start in 0..number + 1 {
+    if @begins_span(start) {
+      any span in result { span.number == start }
+    }
+  }
+
+  earlier = if number == 0 { [] } else { @spans_through(number - 1) }
+  if not @begins_span(number) { return earlier }
+  earlier
+    + [Span { number, event: @event(number), from: @history.time(number), to: @end_after(number) }]
+}
+
+pub spec fn Timeline.spans(self) -> [Span] {
+  opaque
+
+  claim @matches(result)
+
+  @spans_through(records.max_number)
 }
 
 // Whether these are all of the task's spans, and no others.

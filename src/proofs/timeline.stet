@@ -70,7 +70,7 @@ spec fn span_start(line: Timeline, number: Int) -> Int {
   if number <= 0 or line.begins_span(number) { number } else { span_start(line, number - 1) }
 }
 
-proof fn same_spans(line: Timeline, a: [Span], b: [Span]) {
+pub proof fn same_spans(line: Timeline, a: [Span], b: [Span]) {
   require line.matches(a) and line.matches(b)
   claim a == b
 
