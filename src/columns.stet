@@ -173,9 +173,71 @@ pub fn draw(lane: Lane, trace_end: Time, view: View, width: Width, first: Size) 
 // can. Only a late record changes those before it. New records add time after the old end, and may
 // take a wait that's still open over the limit, which flags it back to where it began.
 pub fn View.first_unsettled(self, width: Width, trace_end: Time) -> Size {
+  claim result <= width
+  claim every index in 0..result { @edge(width, index + 1) <= trace_end - @stall_limit }
+
   var settled: Size = 0
   while settled < width and @edge(width, settled + 1) <= trace_end - @stall_limit { settled += 1 }
   settled
+}
+
+// Whether a viewer has each of a row's columns before `end`, and each is right by the records.
+pub spec fn View.is_drawn_in(self, row: [Column?], width: Width, line: Timeline, end: Int) -> Bool {
+  row.size == width and every index in 0..min(end, width) {
+    row[index] is some(column)
+      and column.is_of(line, @edge(width, index), @edge(width, index + 1), @stall_limit)
+  }
+}
+
+// **Growth.** The columns that aren't redrawn are still right.
+pub proof fn settled_columns_stay(
+  view: View,
+  row: [Column?],
+  width: Width,
+  was: Timeline,
+  now: Timeline,
+  settled: Size,
+) {
+  require view.is_drawn_in(row, width, was, width) and settled <= width
+  require was.task == now.task
+    and now.history.extends(was.history)
+    and now.history.is_in_time_order()
+  require every index in 0..settled {
+    view.edge(width, index + 1) <= was.history.end() - view.stall_limit
+  }
+
+  claim view.is_drawn_in(row, width, now, settled)
+
+  prove every index in 0..settled {
+    row[index] is some(column)
+      and column.is_of(now, view.edge(width, index), view.edge(width, index + 1), view.stall_limit)
+  } by {
+    if row[index] is some(held) {
+      settled_column_stays(
+        held,
+        was,
+        now,
+        view.edge(width, index),
+        view.edge(width, index + 1),
+        view.stall_limit,
+      )
+    }
+  }
+}
+
+// **Zooming and stalls,** for a row that a viewer has, however many updates it's made of.
+pub proof fn whole_row_is_right(view: View, row: [Column?], width: Width, line: Timeline) {
+  require view.is_drawn_in(row, width, line, width)
+
+  spec end = line.history.end()
+  spec from = min(view.from, end)
+  spec to = min(view.to, end)
+  claim row.sum(column => column?.running else 0) == time_in(line.spans(), :running, from, to)
+  claim (any column in row { column?.has_stall == true })
+    == any span in line.spans() { span.wait_reaching(from, to, end) > view.stall_limit }
+
+  row_so_far(view, row, width, line, width)
+  prove row[..width] == row
 }
 
 pub data Change { index: Size, column: Column }

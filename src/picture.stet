@@ -1,34 +1,76 @@
 // What one viewer has been sent of the trace. There's no queue of updates: each one is the
 // difference between this and the trace as it is now, so a slow viewer just skips ahead.
+part proofs/picture
+
 import cores
 import server/listener
 import ./columns { Column, View, Width }
+import ./history { History }
 import ./lanes { Lane }
 import ./messages
+import ./timeline { Timeline }
 import ./trace { Status, Trace }
 
 // A view and its width, and the columns that the viewer has for each of its tasks.
 type Grid { view: View, width: Width, rows: List<List<Column?>> }
+
+// Whether this row's columns before `end` are right for these records.
+spec fn Grid.has_row(self, row: Int, history: History, end: Int) -> Bool {
+  0 <= row < @rows.size
+    and row < @view.tasks.size
+    and @view.is_drawn_in(@rows[row], @width, Timeline { history, task: @view.tasks[row] }, end)
+}
+
+spec fn Grid.shows(self, history: History, end: Int) -> Bool {
+  every row in 0..@view.tasks.size { @has_row(row, history, end) }
+}
 
 // `status` is the trace as it was last drawn, or none if the view is new.
 pub type Picture { grid: Grid? = none, status: Status? = none }
 
 pub fn Picture.new() -> Picture { Picture {} }
 
-// All that an update needs of the trace, from one moment.
-pub data Snapshot { status: Status, lanes: List<Lane> }
-
-pub fn Picture.snapshot(self, source: Trace) -> Snapshot {
-  lanes = if @grid is some(grid) { grid.view.tasks.map(task => source.lane(task)) } else { [] }
-  Snapshot { status: source.status(), lanes }
-}
-
 pub spec fn Picture.is_of(self, view: View, width: Width) -> Bool {
   @grid is some(grid) and grid.view == view and grid.width == width
 }
 
+// Whether every column that the viewer has is right for these records. A new view has none yet.
+pub spec fn Picture.shows(self, history: History) -> Bool {
+  (if @status is some(drawn) { drawn.is_of(history) })
+    and if @grid is some(grid) {
+      grid.shows(history, if @status is none { 0 } else { grid.width })
+    }
+}
+
+// All that an update needs of the trace, from one moment.
+pub data Snapshot { status: Status, lanes: List<Lane>, history: ProofOnly<History> }
+
+spec fn Snapshot.has_lanes_for(self, view: View) -> Bool {
+  @lanes.size == view.tasks.size and every row, task in view.tasks {
+    Timeline { history: @history, task }.matches(@lanes[row].spans())
+  }
+}
+
+pub spec fn Snapshot.is_for(self, picture: Picture) -> Bool {
+  @status.is_of(@history)
+    and @history.is_in_time_order()
+    and if picture.grid is some(grid) { @has_lanes_for(grid.view) }
+}
+
+pub fn Picture.snapshot(self, source: Trace) -> Snapshot {
+  claim identical(result.history, source.history())
+    and result.status.late_batches == source.late_batches
+  claim if source.is_valid() { result.is_for(self) }
+
+  lanes = if @grid is some(grid) { grid.view.tasks.map(task => source.lane(task)) } else { [] }
+  Snapshot { status: source.status(), lanes, history: proof_only(source.history()) }
+}
+
 pub fn Picture.set_view(edit self, edit connection: listener.Connection, view: View, width: Width) {
   claim @is_of(view, width)
+  claim every history: History {
+    if (old self).shows(history) { @shows(history) }
+  }
 
   if @grid is some(grid) and grid.view == view and grid.width == width { return }
   @grid = Grid { view, width, rows: view.tasks.map(_ => List<Column?>.filled(width, none)) }
@@ -36,14 +78,49 @@ pub fn Picture.set_view(edit self, edit connection: listener.Connection, view: V
   connection.send(messages.view(view, width))
 }
 
+// Whether the trace has only grown since the picture was drawn, or else has counted a late batch.
+pub spec fn Snapshot.follows(self, picture: Picture, was: History) -> Bool {
+  if picture.status is some(drawn) and drawn.late_batches == @status.late_batches {
+    @history.extends(was)
+  }
+}
+
 // Sends the columns that have changed, and then the status, which tells the viewer that's all.
 pub fn Picture.update(edit self, edit connection: listener.Connection, now: Snapshot) {
-  if @status == now.status { return }
+  // **Updates.** Afterward every column is right, including those that weren't redrawn.
+  claim every was: History {
+    if succeeds and (old self).shows(was) and now.is_for(old self) and now.follows(old self, was) {
+      @status == now.status and @shows(now.history)
+    }
+  }
+
+  if @status == now.status {
+    prove every was: History {
+      if @shows(was) and now.follows(self, was) and now.is_for(self) { @shows(now.history) }
+    } by {
+      if @grid is some(same) { nothing_is_new(same, was, now.history) }
+    }
+
+    return
+  }
+
   if edit @grid is some(grid) {
     first = if @status is some(drawn) and drawn.late_batches == now.status.late_batches {
       grid.view.first_unsettled(grid.width, drawn.end)
     } else {
       0
+    }
+
+    prove every was: History {
+      if (old self).shows(was) and now.is_for(old self) and now.follows(old self, was) {
+        grid.shows(now.history, first)
+      }
+    } by {
+      if first > 0 {
+        settled_rows_stay(grid, was, now.history, first)
+      } else {
+        no_columns(grid, was, now.history, if old @status is none { 0 } else { grid.width })
+      }
     }
 
     if first < grid.width { grid.redraw(edit connection, now, first) }
@@ -54,11 +131,39 @@ pub fn Picture.update(edit self, edit connection: listener.Connection, now: Snap
 }
 
 fn Grid.redraw(edit self, edit connection: listener.Connection, now: Snapshot, first: Size) {
+  spec is_sound = (old self).shows(now.history, first)
+    and now.has_lanes_for(old @view)
+    and now.status.is_of(now.history)
+  claim @view == old @view and @width == old @width
+  claim if is_sound and succeeds { @shows(now.history, @width) }
+
   for row, lane in now.lanes {
+    invariant if is_sound {
+      every other in 0..@view.tasks.size {
+        @has_row(other, now.history, if other < row { @width } else { first })
+      }
+    }
+
     // A large view takes a while, and mustn't hold up the rig or the other viewers.
     fresh = cores.compute(() => columns.draw(lane, now.status.end, @view, @width, first))
       else fail listener.EndReason.aborted
+    spec before = @rows
+    prove fresh.size == @width - first
+    prove if is_sound { @has_row(row, now.history, first) }
     changes = columns.update(edit @rows[row], first, fresh)
+    proof if is_sound {
+      columns.row_is_redrawn(
+        @view,
+        before[row],
+        @rows[row],
+        @width,
+        Timeline { history: now.history, task: @view.tasks[row] },
+        lane.spans(),
+        first,
+        fresh,
+      )
+    }
+
     if not changes.is_empty() { connection.send(messages.row(row, changes)) }
   }
 }

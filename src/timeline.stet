@@ -52,6 +52,10 @@ pub spec fn Timeline.has_span(self, span: Span) -> Bool {
   @has_start_of(span) and span.to == @end_after(span.number)
 }
 
+pub spec fn Timeline.span_at(self, number: Number) -> Span {
+  Span { number, event: @event(number), from: @history.time(number), to: @end_after(number) }
+}
+
 // The task's spans that begin with records up to this one.
 pub spec fn Timeline.spans_through(self, number: Number) -> [Span] {
   claim in_order(result) and every span in result { span.number <= number and @has_span(span) }
@@ -62,9 +66,7 @@ pub spec fn Timeline.spans_through(self, number: Number) -> [Span] {
   }
 
   earlier = if number == 0 { [] } else { @spans_through(number - 1) }
-  if not @begins_span(number) { return earlier }
-  earlier
-    + [Span { number, event: @event(number), from: @history.time(number), to: @end_after(number) }]
+  if @begins_span(number) { earlier + [@span_at(number)] } else { earlier }
 }
 
 pub spec fn Timeline.spans(self) -> [Span] {

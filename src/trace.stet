@@ -52,7 +52,16 @@ pub fn Trace.end(self) -> Time {
 
 pub data Status { start: Time, end: Time, record_count: Int, missing_count: Int, late_batches: Int }
 
+pub spec fn Status.is_of(self, history: History) -> Bool {
+  @end == history.end()
+    and @record_count == history.count(1, max_number + 1)
+    and @record_count + @missing_count == history.highest()
+}
+
 pub fn Trace.status(self) -> Status {
+  claim result.late_batches == @late_batches
+  claim if @is_valid() { result.is_of(@history()) }
+
   Status {
     start: @archive.start,
     end: @end(),

@@ -14,3 +14,130 @@ proof fn all_known(line: Timeline, from: Time, to: Time, first: Number, last: Nu
     prove known_time(line.spans(), to - 1, to) >= 1
   }
 }
+
+pub proof fn row_is_redrawn(
+  view: View,
+  before: [Column?],
+  after: [Column?],
+  width: Width,
+  line: Timeline,
+  spans: [Span],
+  first: Size,
+  fresh: [Column],
+) {
+  require view.is_drawn_in(before, width, line, first) and line.matches(spans)
+  require first + fresh.size == width and after.size == width and after[..first] == before[..first]
+  require every offset, column in fresh { after[first + offset] == column }
+  require every index in first..width {
+    fresh[index - first].shows(
+      spans,
+      line.history.end(),
+      view.edge(width, index),
+      view.edge(width, index + 1),
+      view.stall_limit,
+    )
+  }
+
+  claim view.is_drawn_in(after, width, line, width)
+
+  timeline.same_spans(line, spans, line.spans())
+  prove every index in 0..first { after[index] == before[index] }
+  prove every index in first..width { after[index] == fresh[index - first] }
+}
+
+proof fn edges_rise(view: View, width: Width, index: Int) {
+  require 0 <= index < width
+  claim view.from <= view.edge(width, index) <= view.edge(width, index + 1)
+}
+
+proof fn row_so_far(view: View, row: [Column?], width: Width, line: Timeline, count: Size) {
+  require view.is_drawn_in(row, width, line, width) and count <= width
+
+  spec end = line.history.end()
+  spec from = min(view.from, end)
+  spec to = min(view.edge(width, count), end)
+  claim row[..count].sum(column => column?.running else 0)
+    == time_in(line.spans(), :running, from, to)
+  claim (any column in row[..count] { column?.has_stall == true })
+    == any span in line.spans() { span.wait_reaching(from, to, end) > view.stall_limit }
+
+  decreases count
+
+  if count > 0 {
+    middle = min(view.edge(width, count - 1), end)
+    edges_rise(view, width, count - 1)
+    row_so_far(view, row, width, line, count - 1)
+    time_splits(line.spans(), :running, from, middle, to)
+    prove row[..count] == row[..count - 1] + [row[count - 1]]
+    prove every span in line.spans() {
+      (span.wait_reaching(from, to, end) > view.stall_limit)
+        == (span.wait_reaching(from, middle, end) > view.stall_limit
+          or span.wait_reaching(middle, to, end) > view.stall_limit)
+    }
+  }
+}
+
+proof fn settled_column_stays(
+  column: Column,
+  was: Timeline,
+  now: Timeline,
+  from: Time,
+  to: Time,
+  limit: Time,
+) {
+  require was.task == now.task
+    and now.history.extends(was.history)
+    and now.history.is_in_time_order()
+  require column.is_of(was, from, to, limit) and from <= to <= was.history.end() - limit
+  claim column.is_of(now, from, to, limit)
+
+  prove now.history.has(was.history.highest())
+  prove was.history.end() <= now.history.end()
+
+  settled_spans_stay(was, now, from, to, limit, records.max_number)
+  timeline.same_spans(was, was.spans(), was.spans_through(records.max_number))
+  timeline.same_spans(now, now.spans(), now.spans_through(records.max_number))
+}
+
+proof fn settled_spans_stay(
+  was: Timeline,
+  now: Timeline,
+  from: Time,
+  to: Time,
+  limit: Time,
+  number: Number,
+) {
+  require was.task == now.task
+    and now.history.extends(was.history)
+    and now.history.is_in_time_order()
+  require from <= to <= was.history.end() - limit
+
+  spec earlier = was.spans_through(number)
+  spec later = now.spans_through(number)
+  claim time_in(earlier, :running, from, to) == time_in(later, :running, from, to)
+  claim time_in(earlier, :waiting, from, to) == time_in(later, :waiting, from, to)
+  claim known_time(earlier, from, to) == known_time(later, from, to)
+  claim (any span in earlier { span.wait_reaching(from, to, was.history.end()) > limit })
+    == any span in later { span.wait_reaching(from, to, now.history.end()) > limit }
+
+  decreases number
+
+  if number > 0 { settled_spans_stay(was, now, from, to, limit, number - 1) }
+  prove now.history.has(was.history.highest())
+  prove was.history.end() == now.history.time(was.history.highest()) <= now.history.end()
+  if number <= was.history.highest() {
+    timeline.same_start(was, now, number)
+    if was.begins_span(number) {
+      timeline.end_after_growth(was, now, number)
+      timeline.end_is_later(now, was.history.highest())
+      a = was.span_at(number)
+      b = now.span_at(number)
+      prove a.overlap(from, to) == b.overlap(from, to) and a.event == b.event
+      prove (a.wait_reaching(from, to, was.history.end()) > limit)
+        == (b.wait_reaching(from, to, now.history.end()) > limit)
+    }
+  } else {
+    prove not was.begins_span(number)
+    prove if now.begins_span(number) { now.span_at(number).overlap(from, to) == 0 }
+  }
+}
