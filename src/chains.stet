@@ -1,6 +1,8 @@
 // Explains a stall by the chain of tasks that woke one another before it.
-import ./records { Number, TaskId, Time }
-import ./spans { open_end, Window }
+import ./history { History }
+import ./records { Number, Record, TaskId, Time }
+import ./spans { open_end, Span, Window }
+import ./timeline
 import ./trace { Trace }
 
 // Two tasks that take turns make a chain as long as the trace.
@@ -8,6 +10,10 @@ const max_links = 64
 
 // An interrupt's wake has no waker.
 pub data Link { time: Time, woken: TaskId, waker: TaskId? }
+
+spec fn Link.is_record(self, history: History, number: Int) -> Bool {
+  history.record(number) == Record { time: @time, task: @woken, event: :wake(@waker) }
+}
 
 // Why a chain goes no further back.
 pub table ChainEnd | code: u8 {
@@ -20,14 +26,72 @@ pub table ChainEnd | code: u8 {
 // The first link is the stalled task's own wake, and each of the rest woke the waker before it.
 pub data Chain { links: List<Link>, end: ChainEnd }
 
+// Whether each link is a wake that the rig recorded, and they lead back from this task and time.
+spec fn lead_back(links: [Link], history: History, task: TaskId, time: Time) -> Bool {
+  (every link in links {
+    any number: Number { link.is_record(history, number) }
+  })
+    and (if links.first() is some(own) { own.woken == task and own.time <= time })
+    and every i in 1..links.size {
+      links[i - 1].waker == links[i].woken and links[i].time <= links[i - 1].time
+    }
+}
+
 // `to` is none while the task is still waiting.
 pub data Stall { from: Time, to: Time?, chain: Chain }
+
+pub spec fn Stall.is_recorded(self, history: History, task: TaskId) -> Bool {
+  lead_back(@chain.links, history, task, @from)
+}
+
+pub proof fn stays_recorded(stall: Stall, task: TaskId, was: History, now: History) {
+  require stall.is_recorded(was, task) and now.includes(was)
+  claim stall.is_recorded(now, task)
+
+  prove every link in stall.chain.links {
+    every number: Number {
+      if link.is_record(was, number) { link.is_record(now, number) }
+    }
+  }
+}
+
+spec fn Stall.is_of(self, span: Span) -> Bool {
+  @from == span.from
+    and (@to else open_end) == span.to
+    and if span.event is :wake(waker) {
+      @chain.links.first() is some(own) and own.time == span.from and own.waker == waker
+    }
+}
 
 // Returns the task's longest wait that reaches into this time, or the earliest of those that tie.
 pub fn find_stall(source: Trace, task: TaskId, from: Time, to: Time) -> Stall? {
   require from <= to
+  spec spans = source.timeline(task).spans()
+  spec window = Window(from, to, source.history().end())
 
-  span = try source.lane(task).longest_wait(Window(from, to, source.end()))
+  // Any wait can be found, and one that began with a wake has that as its first link.
+  claim if source.is_valid() {
+    if result is some(stall) {
+      any wait in spans {
+        stall.is_of(wait)
+          and wait.wait_in(window) > 0
+          and every other in spans { other.wait_in(window) <= wait.wait_in(window) }
+      }
+    } else {
+      every span in spans { span.wait_in(window) <= 0 }
+    }
+  }
+
+  // **Chains.** Each link is a recorded wake, and woke the waker of the link before it.
+  claim if source.is_valid() and result is some(stall) { stall.is_recorded(source.history(), task) }
+
+  lane = source.lane(task)
+  proof if source.is_valid() {
+    timeline.same_spans(source.timeline(task), lane.spans(), spans)
+  }
+
+  span = try lane.longest_wait(Window(from, to, source.end()))
+  prove if source.is_valid() { spans.has(span) and source.timeline(task).has_span(span) }
   Stall {
     from: span.from,
     to: if span.to == open_end { none } else { span.to },
@@ -37,14 +101,51 @@ pub fn find_stall(source: Trace, task: TaskId, from: Time, to: Time) -> Stall? {
 
 // Goes by the records' numbers and not their times, which can tie.
 fn follow_wakes(source: Trace, stalled: TaskId, stall_record: Number) -> Chain {
+  spec history = source.history()
+  spec is_sound = source.is_valid() and source.timeline(stalled).begins_span(stall_record)
+  spec began_with_wake = source.timeline(stalled).event(stall_record) is :wake(_)
+  claim if is_sound {
+    lead_back(result.links, history, stalled, history.time(stall_record))
+  }
+
+  claim if is_sound and began_with_wake {
+    result.links.size > 0 and result.links[0].is_record(history, stall_record)
+  }
+
+  claim (result.end is :interrupt) == (result.links.last() is some(link) and link.waker is none)
+
   stretch = source.archive.stretch_at(stall_record)
   var links = List<Link>(), woken = stalled, before: Int = stall_record + 1
   while links.size < max_links {
+    invariant if links.last() is some(link) {
+      link.waker == woken
+    } else {
+      woken == stalled and before == stall_record + 1
+    }
+
+    invariant if is_sound and links.last() is some(link) { link.is_record(history, before) }
+    invariant if is_sound {
+      lead_back(links, history, stalled, history.time(stall_record))
+    }
+
+    invariant if is_sound and began_with_wake and links.size > 0 {
+      links[0].is_record(history, stall_record)
+    }
+
     span = source.lane(woken).wake_or_sleep_before(before) else panic("record 0 counts as a sleep")
+    prove if is_sound {
+      source.timeline(woken).has_span(span)
+        and history.has(span.number)
+        and history.has(stall_record)
+    }
+
+    prove if is_sound and began_with_wake and links.size == 0 { span.number == stall_record }
     if span.number < stretch.first { return Chain { links, end: :missing_records } }
     :wake(waker) = span.event else return Chain { links, end: :no_wake }
 
-    links.push(Link { time: span.from, woken, waker })
+    link = Link { time: span.from, woken, waker }
+    prove if is_sound { link.is_record(history, span.number) }
+    links.push(link)
     woken = waker else return Chain { links, end: :interrupt }
     before = span.number
   }
