@@ -1,6 +1,7 @@
 // The stalls that viewers have marked. The server keeps each one's chain in step with the trace.
 import server/store
 import ./chains { Stall }
+import ./history { History }
 import ./records { Name, TaskId, Time }
 import ./refusal { Refusal }
 import ./trace { Trace }
@@ -29,10 +30,61 @@ pub Board is store.Tables
 
 pub fn Board.new() -> Board { Board {} }
 
+pub spec fn Board.marker(self, id: Int) -> Marker? { @rows.row(id)?.marker }
+
+// No marker has an id that's still to be given out, and each link is one of these records.
+pub spec fn Board.is_valid(self, history: History) -> Bool {
+  every id: Int {
+    if @rows.row(id) is some(row) {
+      0 <= id <= @last_id
+        and if row.marker.stall is some(stall) { stall.is_recorded(history, row.marker.task) }
+    }
+  }
+}
+
+pub proof fn stays_valid(board: Board, was: History, now: History) {
+  require board.is_valid(was) and now.includes(was)
+  claim board.is_valid(now)
+
+  prove every id: Int {
+    if board.rows.row(id) is some(row) and row.marker.stall is some(stall) {
+      stall.is_recorded(now, row.marker.task)
+    }
+  } by {
+    if board.marker(id) is some(marker) and marker.stall is some(stall) {
+      chains.stays_recorded(stall, marker.task, was, now)
+    }
+  }
+}
+
+// Whether the revisions give away every change since the earlier board.
+pub spec fn Board.follows(self, earlier: Board) -> Bool {
+  @revision >= earlier.revision and every id: Int {
+    @rows.row(id) == earlier.rows.row(id)
+      or (@revision > earlier.revision
+        and if @rows.row(id) is some(row) { row.revision > earlier.revision })
+  }
+}
+
 // A viewer marks a stretch, such as a flagged column, since it can't see exactly where a stall is.
 pub data Mark { task: TaskId, from: Time, to: Time, note: Note } where from < to
 
 pub fn Board.add(edit self, source: Trace, author: Name, mark: Mark) -> MarkerId {
+  claim @follows(old self)
+  claim if source.is_valid() and (old self).is_valid(source.history()) {
+    @is_valid(source.history())
+  }
+
+  // The marker is as its author asked, and takes no other's place.
+  claim if succeeds {
+    @marker(result) is some(added)
+      and added.author == author
+      and added.note == mark.note
+      and added.task == mark.task
+      and (every id: Int { id == result or @marker(id) == (old self).marker(id) })
+      and result > old @last_id
+  }
+
   stall = chains.find_stall(source, mark.task, mark.from, mark.to) else fail Refusal.not_found
   if @rows.size() >= max_markers { fail Refusal.full }
 
@@ -43,6 +95,12 @@ pub fn Board.add(edit self, source: Trace, author: Name, mark: Mark) -> MarkerId
 }
 
 pub fn Board.remove(edit self, id: MarkerId) {
+  claim @follows(old self) and @last_id == old @last_id
+  claim succeeds == ((old self).marker(id) is not none)
+  claim every other: Int {
+    @rows.row(other) == if other == id { none } else { (old @rows).row(other) }
+  }
+
   if not @rows.has(id) { fail Refusal.not_found }
   @rows.remove(id)
   @revision += 1
@@ -50,13 +108,34 @@ pub fn Board.remove(edit self, id: MarkerId) {
 
 // Call this after records are added. Unless they were late, they can only end a wait that's open.
 pub fn Board.refresh(edit self, source: Trace, were_late: Bool) {
+  spec is_sound = source.is_valid() and (old self).is_valid(source.history())
+  claim @follows(old self)
+  claim if is_sound { @is_valid(source.history()) }
+
+  // Only stalls change.
+  claim @has_pins_of(old self)
+
   for (id, row) in @rows.all().to_list() {
+    invariant @follows(old self) and @has_pins_of(old self) and @last_id == old @last_id
+    invariant if is_sound { @is_valid(source.history()) }
+
+    prove (old @rows).row(id) == row
     marker = row.marker
     is_open = marker.stall is some(wait) and wait.to is none
     if not (were_late or is_open) { continue }
 
     stall = chains.find_stall(source, marker.task, marker.at, marker.at + 1)
     if stall != marker.stall { @put(id, Marker { ..marker, stall }) }
+  }
+}
+
+spec fn Board.has_pins_of(self, earlier: Board) -> Bool {
+  every id: Int {
+    if earlier.marker(id) is some(was) {
+      @marker(id) is some(now) and now == Marker { ..was, stall: now.stall }
+    } else {
+      @marker(id) is none
+    }
   }
 }
 
@@ -72,15 +151,59 @@ pub fn Seen.new() -> Seen { Seen {} }
 
 pub type News = changed(id: MarkerId, marker: Marker) | removed(id: MarkerId)
 
+pub spec fn Seen.is_of(self, board: Board) -> Bool {
+  @revision == board.revision
+    and every id: MarkerId { @ids.has(id) == (board.marker(id) is not none) }
+}
+
+spec fn News.is_true_of(self, board: Board) -> Bool {
+  match self {
+    :changed(id, marker) => board.marker(id) == marker
+    :removed(id) => board.marker(id) is none
+  }
+}
+
+spec fn tells_of(news: [News], board: Board, id: MarkerId) -> Bool {
+  news.has(
+    if board.marker(id) is some(marker) { News.changed(id, marker) } else { News.removed(id) }
+  )
+}
+
 // Returns what the viewer has to be sent, and takes it as sent.
 pub fn Seen.catch_up(edit self, board: Board) -> List<News> {
+  // **Markers.** A viewer that had an earlier board is told of every difference, and nothing false.
+  claim every item in result { item.is_true_of(board) }
+  claim every earlier: Board {
+    if (old self).is_of(earlier) and board.follows(earlier) {
+      @is_of(board) and every id: MarkerId {
+        board.marker(id) == earlier.marker(id) or tells_of(result, board, id)
+      }
+    }
+  }
+
   if @revision == board.revision { return [] }
 
   var news = @ids.filter(id => not board.rows.has(id)).map(id => News.removed(id))
   @ids.clear()
-  for (id, row) in board.rows.all().to_list() {
+  rows = board.rows.all().to_list()
+  for at, entry in rows {
+    invariant every item in news { item.is_true_of(board) }
+    invariant every id in old @ids { board.marker(id) is not none or news.has(:removed(id)) }
+    invariant every id: MarkerId {
+      @ids.has(id) == any done in rows[..at] { done.0 == id }
+    }
+
+    invariant every (id, row) in rows[..at] {
+      id >= 0 and (row.revision <= @revision or news.has(:changed(id, row.marker)))
+    }
+
+    (id, row) = entry
     @ids.push(id)
     if row.revision > @revision { news.push(:changed(id, row.marker)) }
+  }
+
+  prove every id: MarkerId {
+    if board.rows.row(id) is some(row) { rows.has((id, row)) }
   }
 
   @revision = board.revision

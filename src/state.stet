@@ -25,7 +25,22 @@ pub State is saved_state.Stored {
     keeps_records = after.trace.archive.keeps_records_of(before.trace.archive)
     kept = tx.keeps_rule("a record is never changed or removed", keeps_records)
     proved require kept
+
+    // Nothing checks these as the server runs. The first change after a start is left out of the
+    // second, because it takes its lanes from `Startup`, and no proof follows them there.
+    proved require after.board.follows(before.board)
+    proved require if before.is_valid() and before.trace.has_lanes() {
+      after.is_valid() and after.trace.follows(before.trace)
+    }
   }
+}
+
+pub spec fn State.is_valid(self) -> Bool { @trace.is_valid() and @board.is_valid(@trace.history()) }
+
+pub proof fn starts_valid() {
+  claim State.new().is_valid()
+
+  trace.starts_valid()
 }
 
 pub fn State.new() -> State { State {} }
@@ -68,8 +83,15 @@ pub fn State.revision(self) -> Int { @trace.archive.record_count + @board.revisi
 
 // Returns how many of the records were new.
 pub fn State.add_records(edit self, batch: Batch) -> Int {
+  claim @board.follows(old @board)
+  claim if old @is_valid() and succeeds { @is_valid() and @trace.follows(old @trace) }
+
   late_batches = @trace.late_batches
   added = @trace.add(batch)
+  proof if old @is_valid() {
+    markers.stays_valid(@board, (old @trace).history(), @trace.history())
+  }
+
   @board.refresh(@trace, were_late: @trace.late_batches != late_batches)
   added
 }

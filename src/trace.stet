@@ -36,6 +36,14 @@ pub spec fn Trace.is_valid(self) -> Bool {
   @archive.is_valid() and are_lanes_of(@lanes, @history())
 }
 
+// No record has been lost, and any late batch has been counted. Viewers rely on that count to know
+// which columns can have changed.
+pub spec fn Trace.follows(self, earlier: Trace) -> Bool {
+  @history().includes(earlier.history())
+    and @late_batches >= earlier.late_batches
+    and (@late_batches > earlier.late_batches or @history().extends(earlier.history()))
+}
+
 pub proof fn starts_valid() {
   claim Trace().is_valid()
 
@@ -99,11 +107,7 @@ pub fn Trace.add(edit self, batch: Batch) -> Int {
     result == batch.records.size - was.count(batch.first, batch.last() + 1)
   }
 
-  // Viewers count on this to know which columns can have changed.
-  claim @late_batches >= old @late_batches
-  claim if old @is_valid() and succeeds and @late_batches == old @late_batches {
-    @history().extends(was)
-  }
+  claim if old @is_valid() and succeeds { @follows(old self) }
 
   // Only the quota can refuse a batch that fits the other records.
   claim if old @is_valid() and was.agrees_with(batch) and was.has_time_for(batch) {
