@@ -69,7 +69,7 @@ pub fn Archive.stretch_at(self, number: Number) -> Stretch {
 
   var earlier = @stretches.all().through(number).reversed()
   row = earlier.next()
-  key = row?.key() else 0
+  spec key = row?.key() else 0
   stretch = row?.value() else origin
   prove every later in key + 1..number + 1 { @stretches.row(later) is none }
   proof if @is_valid() {
@@ -295,18 +295,6 @@ fn join_up(
   }
 
   for at, stretch in touching {
-    invariant joined.first <= batch.first and joined.last >= batch.last()
-    invariant every done in touching[..at] {
-      joined.first <= done.first and done.last <= joined.last
-    }
-
-    invariant joined.first == batch.first
-      or any done in touching[..at] { done.first == joined.first }
-    invariant joined.last == batch.last() or any done in touching[..at] { done.last == joined.last }
-    invariant if is_sound {
-      joined.start == now.time(joined.first) and joined.end == now.time(joined.last)
-    }
-
     invariant every key: Int {
       stretches.row(key)
         == if any done in touching[..at] { done.first == key } {
@@ -372,10 +360,7 @@ fn Archive.check_repeats(self, batch: Batch) {
   claim if @is_valid() { succeeds == @history().agrees_with(batch) }
 
   if batch.first > @last_stretch().last { return }
-  for (first, block) in blocks_touching(@blocks, batch) {
-    proof if @is_valid() { block_is_held(@blocks, first, block) }
-    block.check_repeats(first, batch)
-  }
+  for (first, block) in blocks_touching(@blocks, batch) { block.check_repeats(first, batch) }
 }
 
 // Returns every block that shares a number with the batch, and perhaps the one before.

@@ -47,12 +47,6 @@ pub spec fn Stall.is_recorded(self, history: History, task: TaskId) -> Bool {
 pub proof fn stays_recorded(stall: Stall, task: TaskId, was: History, now: History) {
   require stall.is_recorded(was, task) and now.includes(was)
   claim stall.is_recorded(now, task)
-
-  prove every link in stall.chain.links {
-    every number: Number {
-      if link.is_record(was, number) { link.is_record(now, number) }
-    }
-  }
 }
 
 spec fn Stall.is_of(self, span: Span) -> Bool {
@@ -139,7 +133,6 @@ fn follow_wakes(source: Trace, stalled: TaskId, stall_record: Number) -> Chain {
         and history.has(stall_record)
     }
 
-    prove if is_sound and began_with_wake and links.size == 0 { span.number == stall_record }
     if span.number < stretch.first { return Chain { links, end: :missing_records } }
     :wake(waker) = span.event else return Chain { links, end: :no_wake }
 

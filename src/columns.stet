@@ -100,8 +100,6 @@ pub proof fn the_rest_is_known(
   require line.history.time(first) <= from <= to <= line.history.time(last)
   claim column.unknown == 0
 
-  prove line.history.has(last)
-
   times_fit(column, line, from, to, limit)
   all_known(line, from, to, first, last)
 }
@@ -237,7 +235,6 @@ pub proof fn whole_row_is_right(view: View, row: [Column?], width: Width, line: 
     == any span in line.spans() { span.wait_reaching(from, to, end) > view.stall_limit }
 
   row_so_far(view, row, width, line, width)
-  prove row[..width] == row
 }
 
 pub data Change { index: Size, column: Column }

@@ -171,7 +171,6 @@ pub proof fn count_after_adding(now: History, batch: Batch, was: History) {
   count_splits(now, first, end, max_number + 1)
   count_splits(was, 1, first, max_number + 1)
   count_splits(was, first, end, max_number + 1)
-  same_count(now, was, 1, first)
   same_count(now, was, end, max_number + 1)
   count_of_run(now, first, end)
 }
@@ -179,8 +178,4 @@ pub proof fn count_after_adding(now: History, batch: Batch, was: History) {
 pub proof fn adding_keeps_time_order(now: History, batch: Batch, was: History) {
   require now.adds(batch, was) and was.is_in_time_order() and was.has_time_for(batch)
   claim now.is_in_time_order()
-
-  prove every number in batch.first..batch.last() + 1 {
-    batch.start() <= now.time(number) <= batch.end()
-  }
 }

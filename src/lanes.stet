@@ -121,7 +121,6 @@ pub fn Lane.longest_wait(self, window: Window) -> Span? {
         invariant every span in spans_of(parts[..at]) { span.wait_in(window) < length }
 
         proof split_at(parts, at)
-        prove every span in part.spans() { span.wait_in(window) <= length }
         if part.summary(window).longest_wait == length { return part.longest_wait(window) }
       }
 
@@ -152,7 +151,6 @@ pub fn Lane.wake_or_sleep_before(self, number: Int) -> Span? {
         }
 
         proof split_at(parts, at)
-        proof around_part(parts, at)
         if part.wake_or_sleep_before(number) is some(span) { return span }
       }
 
@@ -173,7 +171,6 @@ pub fn Lane.span_before(self, number: Int) -> Span? {
     :parts(parts) => {
       at = try parts.find_last_where(part => part.first < number)
       proof split_at(parts, at)
-      proof around_part(parts, at)
       proof finds_part(parts, at, number - 1)
       parts[at].span_before(number)
     }
@@ -193,10 +190,7 @@ pub fn Lane.span_after(self, number: Int) -> Span? {
       start = parts.find_last_where(part => part.first <= number) else 0
       proof split_at(parts, start)
       proof around_part(parts, start)
-      proof if start + 1 < parts.size {
-        split_at(parts, start + 1)
-        around_part(parts, start + 1)
-      }
+      proof if start + 1 < parts.size { split_at(parts, start + 1) }
 
       parts[start].span_after(number) else (try parts.get(start + 1)).span_after(number)
     }
@@ -250,13 +244,11 @@ fn Lane.replaced(self, number: Number, replacement: [Span]) -> List<Lane> {
     :spans(spans) => {
       at = spans.find_where(span => span.number == number) else panic("the lane has that span")
       proof replacing_inside(spans[..at], [spans[at]], spans[at + 1..], number, replacement)
-      prove spans == spans[..at] + [spans[at]] + spans[at + 1..]
       pack_spans(spliced(spans, at, replacement))
     }
     :parts(parts) => {
       at = parts.find_last_where(part => part.first <= number) else panic("the lane has that span")
       proof split_at(parts, at)
-      proof finds_part(parts, at, number)
       proof replacing_inside(
         spans_of(parts[..at]),
         parts[at].spans(),
@@ -289,8 +281,6 @@ fn pack_spans(spans: [Span]) -> List<Lane> {
 
   var nodes = List<Lane>(), done: Size = 0
   while done < spans.size {
-    invariant done <= spans.size and spans_of(nodes) == spans[..done]
-
     end = done + even_share(spans.size - done, max_spans_per_node)
     nodes.push(of_spans(spans[done..end]))
     done = end

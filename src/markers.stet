@@ -46,13 +46,14 @@ pub proof fn stays_valid(board: Board, was: History, now: History) {
   require board.is_valid(was) and now.includes(was)
   claim board.is_valid(now)
 
+  // A record is never changed, so a link that was one still is.
   prove every id: Int {
-    if board.rows.row(id) is some(row) and row.marker.stall is some(stall) {
-      stall.is_recorded(now, row.marker.task)
+    if board.marker(id) is some(marker) and marker.stall is some(stall) {
+      stall.is_recorded(now, marker.task)
     }
   } by {
-    if board.marker(id) is some(marker) and marker.stall is some(stall) {
-      chains.stays_recorded(stall, marker.task, was, now)
+    if board.marker(id) is some(held) and held.stall is some(wait) {
+      chains.stays_recorded(wait, held.task, was, now)
     }
   }
 }
@@ -116,10 +117,6 @@ pub fn Board.refresh(edit self, source: Trace, were_late: Bool) {
   claim @has_pins_of(old self)
 
   for (id, row) in @rows.all().to_list() {
-    invariant @follows(old self) and @has_pins_of(old self) and @last_id == old @last_id
-    invariant if is_sound { @is_valid(source.history()) }
-
-    prove (old @rows).row(id) == row
     marker = row.marker
     is_open = marker.stall is some(wait) and wait.to is none
     if not (were_late or is_open) { continue }
@@ -187,7 +184,6 @@ pub fn Seen.catch_up(edit self, board: Board) -> List<News> {
   @ids.clear()
   rows = board.rows.all().to_list()
   for at, entry in rows {
-    invariant every item in news { item.is_true_of(board) }
     invariant every id in old @ids { board.marker(id) is not none or news.has(:removed(id)) }
     invariant every id: MarkerId {
       @ids.has(id) == any done in rows[..at] { done.0 == id }

@@ -116,11 +116,7 @@ pub fn Picture.update(edit self, edit connection: listener.Connection, now: Snap
         grid.shows(now.history, first)
       }
     } by {
-      if first > 0 {
-        settled_rows_stay(grid, was, now.history, first)
-      } else {
-        no_columns(grid, was, now.history, if old @status is none { 0 } else { grid.width })
-      }
+      if first > 0 { settled_rows_stay(grid, was, now.history, first) }
     }
 
     if first < grid.width { grid.redraw(edit connection, now, first) }
@@ -149,7 +145,6 @@ fn Grid.redraw(edit self, edit connection: listener.Connection, now: Snapshot, f
       else fail listener.EndReason.aborted
     spec before = @rows
     prove fresh.size == @width - first
-    prove if is_sound { @has_row(row, now.history, first) }
     changes = columns.update(edit @rows[row], first, fresh)
     proof if is_sound {
       columns.row_is_redrawn(

@@ -129,7 +129,5 @@ pub proof fn known_time_fits(spans: [Span], from: Int, to: Int) {
   if spans.last() is some(last) {
     earlier = spans[..spans.size - 1]
     known_time_fits(earlier, from, min(to, last.from))
-    prove known_time(earlier, from, to) == known_time(earlier, from, min(to, last.from))
-    prove spans == earlier + [last]
   }
 }

@@ -110,6 +110,7 @@ pub proof fn no_span_covers_a_gap(line: Timeline, spans: [Span], before: Int, af
     span.to <= line.history.time(before) or span.from >= line.history.time(after)
   }
 
+  // Spans that begin before the gap are cut off by it, and the rest begin at `after` or later.
   prove every span in spans {
     if span.number <= before { span.to <= line.history.time(before) }
   } by {
@@ -143,8 +144,6 @@ pub proof fn spans_cover_the_rest(
   if start < first { awake_carries(line, start, first) }
   end_carries(line, start, number)
   end_is_later(line, number + 1)
-  prove line.end_after(number) > instant
-  prove any span in spans { span.number == start }
 }
 
 pub spec fn Timeline.is_followed_between(self, first: Int, last: Int) -> Bool {

@@ -154,7 +154,6 @@ pub fn Trace.rebuilt(self) -> Trace {
   var last: Number = 0, end: Time = 0
   proof no_lanes_yet(fresh.lanes, @history().through(0))
   while @archive.batch_after(last) is some(batch) {
-    invariant identical(fresh.archive, @archive) and fresh.late_batches == @late_batches
     invariant if @archive.is_valid() {
       @archive.splits_after(last)
         and @history().has(last)
@@ -228,9 +227,6 @@ fn Trace.update_lanes(edit self, batch: Batch, placement: Placement, moves_gap: 
   @add_lanes([unseen_task][..] + arrived.keys())
   spec prepared = @lanes
   tasks = if moves_gap { @lanes.all().keys() } else { arrived.keys() }
-  prove every j in 0..tasks.size {
-    every i in 0..j { tasks[i] != tasks[j] }
-  }
 
   prove every task in tasks { prepared.row(task) is not none }
   for at, task in tasks {

@@ -144,14 +144,10 @@ fn affected_spans(lane: Lane, placement: Placement) -> List<Span> {
   var span = lane.span_before(placement.first) else panic("every lane begins with record 0")
   var affected: List<Span> = [span]
   while span.number <= placement.last {
-    invariant placement.borders(affected)
     invariant is_cut_from(lane.spans(), affected, min(span.number, placement.stretch.last))
     invariant span == affected[affected.size - 1]
       or (span.number > placement.stretch.last
         and affected[affected.size - 1].number <= placement.last)
-    invariant every other in lane.spans() {
-      other.number <= span.number or other.number >= placement.first
-    }
 
     span = lane.span_after(span.number) else break
     if span.number <= placement.stretch.last { affected.push(span) }
@@ -190,7 +186,6 @@ fn woven_spans(affected: [Span], task: u32, placement: Placement, arrived: [Span
         and placement.leaves_open(task, woven[woven.size - 1])
     }
 
-    proof if is_sound { nothing_between(arrived, at, before.number, task, placement) }
     spec earlier = woven
     append(edit woven, span, placement.stretch)
     proof if is_sound {
@@ -198,10 +193,6 @@ fn woven_spans(affected: [Span], task: u32, placement: Placement, arrived: [Span
     }
 
     spec through = span.number
-  }
-
-  proof if is_sound {
-    nothing_between(arrived, arrived.size, before.number, task, placement)
   }
 
   if affected.last() is some(after) and after.number > placement.last {

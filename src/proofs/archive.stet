@@ -50,8 +50,6 @@ proof fn block_is_held(blocks: Blocks, first: Number, block: Block) {
   claim every number in first..first + block.records.size {
     history_of(blocks).record(number) == block.records[number - first]
   }
-
-  prove every number in first..first + block.records.size { block_start(blocks, number) == first }
 }
 
 proof fn no_blocks_between(blocks: Blocks, after: Number, before: Int) {
@@ -59,10 +57,6 @@ proof fn no_blocks_between(blocks: Blocks, after: Number, before: Int) {
   require blocks.row(after + 1) is not none or not history_of(blocks).has(after + 1)
   require every key in after + 1..before { blocks.row(key) is none }
   claim history_of(blocks).has_none(after + 1, before - 1)
-
-  prove every number in after + 1..before {
-    block_start(blocks, number) == block_start(blocks, after + 1)
-  }
 }
 
 proof fn block_added(before: Blocks, after: Blocks, first: Number, block: Block) {
@@ -88,23 +82,11 @@ proof fn block_added(before: Blocks, after: Blocks, first: Number, block: Block)
     }
   } by {
     if before.row(key) is some(held) {
-      block_is_held(before, key, held)
-      prove history_of(before).has(key)
       prove if key <= first < key + held.records.size { history_of(before).has(first) }
     }
   }
 
-  prove are_apart(after)
-
   block_is_held(after, first, block)
-  prove every number: Number {
-    if number < first or number >= first + block.records.size {
-      record_in(after, number) == record_in(before, number)
-    }
-  } by {
-    prove block_start(after, number) == block_start(before, number)
-      or (block_start(after, number) == first and block_start(before, number) < first)
-  }
 }
 
 // ## Stretches
@@ -154,20 +136,6 @@ spec fn are_touching(touching: [Stretch], batch: Batch, history: History) -> Boo
     }
 }
 
-// The first record of the stretch that has this one.
-spec fn run_start(history: History, number: Int) -> Int {
-  claim if history.has(number) {
-    0 <= result <= number and history.has_all(result, number) and not history.has(result - 1)
-  }
-
-  if number > 0 and history.has(number - 1) { run_start(history, number - 1) } else { number }
-}
-
-proof fn are_separate(a: Stretch, b: Stretch, history: History) {
-  require a.is_in(history) and b.is_in(history)
-  claim a == b or a.last + 1 < b.first or b.last + 1 < a.first
-}
-
 proof fn touching_found(before: Stretch, later: [Stretch], batch: Batch, history: History) {
   require before.is_in(history)
     and before.first <= batch.first
@@ -192,20 +160,9 @@ proof fn touching_found(before: Stretch, later: [Stretch], batch: Batch, history
     history,
   )
 
-  prove every s in later { before.last < s.first } by { are_separate(before, s, history) }
-  prove every j in 0..later.size {
-    every i in 0..j { later[i].last < later[j].first }
-  }
-
   prove every number in batch.first - 1..batch.last() + 2 {
     if history.has(number) {
       before.first <= number <= before.last or any s in later { s.first <= number <= s.last }
-    }
-  } by {
-    start = run_start(history, number)
-    prove history.has(start) and not history.has(start - 1)
-    prove if start > batch.first {
-      any s in later { s.first == start }
     }
   }
 }
@@ -237,10 +194,6 @@ proof fn gap_before(touching: [Stretch], at: Int, batch: Batch, was: History) {
     == missing_before(was, batch, next) + max(stretch.first - next, 0)
 
   (start, end) = (max(stretch.first, next), min(stretch.last + 1, batch.last() + 1))
-  prove was.has_none(next, stretch.first - 1)
-  history.count_splits(was, batch.first, next, end)
-  history.count_splits(was, next, start, end)
-  history.count_of_run(was, next, start)
   history.count_of_run(was, start, end)
 }
 
@@ -251,12 +204,6 @@ proof fn gap_at_end(touching: [Stretch], batch: Batch, was: History) {
   claim was.has_none(next, batch.last())
   claim missing_before(was, batch, batch.last() + 1)
     == missing_before(was, batch, next) + max(batch.last() + 1 - next, 0)
-
-  prove was.has_none(next, batch.last())
-  if next <= batch.last() {
-    history.count_splits(was, batch.first, next, batch.last() + 1)
-    history.count_of_run(was, next, batch.last() + 1)
-  }
 }
 
 // Whether `joined` reaches just as far as the batch and the stretches that touch it.
@@ -280,11 +227,6 @@ proof fn joined_is_stretch(
     and is_join(joined, touching, batch)
   require joined.start == now.time(joined.first) and joined.end == now.time(joined.last)
   claim joined.is_in(now)
-
-  prove every number in joined.first..batch.first { was.has(number) }
-  prove every number in batch.last() + 1..joined.last + 1 { was.has(number) }
-  prove not was.has(joined.first - 1)
-  prove not was.has(joined.last + 1)
 }
 
 proof fn stretches_joined(
@@ -315,38 +257,5 @@ proof fn stretches_joined(
 
   prove every key: Int {
     if after.row(key) is some(stretch) { stretch.first == key and stretch.is_in(now) }
-  } by {
-    if key != joined.first and after.row(key) is some(kept) {
-      untouched_stays(kept, touching, batch, was, now)
-    }
   }
-
-  prove every key in 1..max_number + 1 {
-    if now.has(key) and not now.has(key - 1) { after.row(key) is not none }
-  } by {
-    prove key <= joined.first or key > joined.last
-    prove if key != joined.first { was.has(key) and not was.has(key - 1) }
-  }
-
-  prove if joined.first != 0 { now.has(1) == was.has(1) } by { prove now.has(0) }
-}
-
-proof fn untouched_stays(
-  kept: Stretch,
-  touching: [Stretch],
-  batch: Batch,
-  was: History,
-  now: History,
-) {
-  require are_touching(touching, batch, was) and now.adds(batch, was) and kept.is_in(was)
-  require every s in touching { s.first != kept.first }
-  claim kept.is_in(now)
-
-  prove every s in touching { kept.last + 1 < s.first or s.last + 1 < kept.first } by {
-    are_separate(kept, s, was)
-  }
-
-  shared = max(kept.first, batch.first - 1)
-  prove if shared <= kept.last { was.has(shared) }
-  prove kept.last + 1 < batch.first or kept.first > batch.last() + 1
 }

@@ -41,13 +41,6 @@ pub proof fn row_is_redrawn(
   claim view.is_drawn_in(after, width, line, width)
 
   timeline.same_spans(line, spans, line.spans())
-  prove every index in 0..first { after[index] == before[index] }
-  prove every index in first..width { after[index] == fresh[index - first] }
-}
-
-proof fn edges_rise(view: View, width: Width, index: Int) {
-  require 0 <= index < width
-  claim view.from <= view.edge(width, index) <= view.edge(width, index + 1)
 }
 
 proof fn row_so_far(view: View, row: [Column?], width: Width, line: Timeline, count: Size) {
@@ -65,10 +58,8 @@ proof fn row_so_far(view: View, row: [Column?], width: Width, line: Timeline, co
 
   if count > 0 {
     middle = min(view.edge(width, count - 1), end)
-    edges_rise(view, width, count - 1)
     row_so_far(view, row, width, line, count - 1)
     time_splits(line.spans(), :running, from, middle, to)
-    prove row[..count] == row[..count - 1] + [row[count - 1]]
     prove every span in line.spans() {
       (span.wait_reaching(from, to, end) > view.stall_limit)
         == (span.wait_reaching(from, middle, end) > view.stall_limit
@@ -91,12 +82,9 @@ proof fn settled_column_stays(
   require column.is_of(was, from, to, limit) and from <= to <= was.history.end() - limit
   claim column.is_of(now, from, to, limit)
 
-  prove now.history.has(was.history.highest())
   prove was.history.end() <= now.history.end()
 
   settled_spans_stay(was, now, from, to, limit, records.max_number)
-  timeline.same_spans(was, was.spans(), was.spans_through(records.max_number))
-  timeline.same_spans(now, now.spans(), now.spans_through(records.max_number))
 }
 
 proof fn settled_spans_stay(

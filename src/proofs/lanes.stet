@@ -4,18 +4,6 @@ part of lanes
 proof fn split_at(parts: [Lane], at: Int) {
   require 0 <= at < parts.size
   claim spans_of(parts) == spans_of(parts[..at]) + parts[at].spans() + spans_of(parts[at + 1..])
-
-  prove parts == parts[..at] + [parts[at]] + parts[at + 1..]
-}
-
-proof fn both_in_order(left: [Span], right: [Span]) {
-  claim in_order(left + right)
-    == (in_order(left) and in_order(right) and every a in left {
-      every b in right { a.number < b.number }
-    })
-
-  prove every i in 0..left.size { left[i] == (left + right)[i] }
-  prove every j in 0..right.size { right[j] == (left + right)[left.size + j] }
 }
 
 proof fn run_of_parts(parts: [Lane], from: Int, to: Int) {
@@ -23,12 +11,7 @@ proof fn run_of_parts(parts: [Lane], from: Int, to: Int) {
   claim in_order(spans_of(parts[from..to]))
   claim spans_of(parts[..to]) == spans_of(parts[..from]) + spans_of(parts[from..to])
 
-  prove parts[..to] == parts[..from] + parts[from..to]
   prove parts == parts[..to] + parts[to..]
-  prove spans_of(parts) == spans_of(parts[..to]) + spans_of(parts[to..])
-
-  both_in_order(spans_of(parts[..to]), spans_of(parts[to..]))
-  both_in_order(spans_of(parts[..from]), spans_of(parts[from..to]))
 }
 
 // The spans of one part come after those of the parts before it, and before those of the rest.
@@ -38,10 +21,6 @@ proof fn around_part(parts: [Lane], at: Int) {
   claim every a in parts[at].spans() {
     every b in spans_of(parts[at + 1..]) { a.number < b.number }
   }
-
-  split_at(parts, at)
-  both_in_order(spans_of(parts[..at]) + parts[at].spans(), spans_of(parts[at + 1..]))
-  both_in_order(spans_of(parts[..at]), parts[at].spans())
 }
 
 // Only the last part that begins at or before a number can have a span with that number.
@@ -50,20 +29,11 @@ proof fn finds_part(parts: [Lane], at: Int, number: Int) {
   require parts[at].first <= number and every later in parts[at + 1..] { later.first > number }
   claim every span in spans_of(parts[..at]) { span.number < number }
   claim every span in spans_of(parts[at + 1..]) { span.number > number }
-
-  around_part(parts, at)
 }
 
 proof fn replacing_keeps_order(spans: [Span], number: Int, replacement: [Span]) {
   require in_order(spans) and fits(spans, number, replacement)
   claim in_order(replacing(spans, number, replacement))
-
-  before = spans.filter(span => span.number < number)
-  after = spans.filter(span => span.number > number)
-  prove in_order(before)
-  prove in_order(after)
-  both_in_order(before, replacement)
-  both_in_order(before + replacement, after)
 }
 
 proof fn replacing_inside(

@@ -14,7 +14,6 @@ proof fn settled_rows_stay(grid: Grid, was: History, now: History, settled: Size
 
   prove every row in 0..grid.view.tasks.size { grid.has_row(row, now, settled) } by {
     task = grid.view.tasks[row]
-    prove grid.has_row(row, was, grid.width)
     columns.settled_columns_stay(
       grid.view,
       grid.rows[row],
@@ -26,27 +25,13 @@ proof fn settled_rows_stay(grid: Grid, was: History, now: History, settled: Size
   }
 }
 
-proof fn no_columns(grid: Grid, was: History, now: History, end: Int) {
-  require grid.shows(was, end)
-  claim grid.shows(now, 0)
-
-  prove every row in 0..grid.view.tasks.size { grid.has_row(row, now, 0) } by {
-    prove grid.has_row(row, was, end)
-  }
-}
-
 proof fn nothing_is_new(grid: Grid, was: History, now: History) {
   require grid.shows(was, grid.width) and now.extends(was) and now.highest() == was.highest()
   claim grid.shows(now, grid.width)
 
-  prove every number: Int { now.record(number) == was.record(number) } by {
-    prove if number > was.highest() { not now.has(number) and not was.has(number) }
-  }
-
   prove every row in 0..grid.view.tasks.size { grid.has_row(row, now, grid.width) } by {
     a = Timeline { history: was, task: grid.view.tasks[row] }
     b = Timeline { history: now, task: grid.view.tasks[row] }
-    prove grid.has_row(row, was, grid.width)
     timeline.order_of_arrival_is_ignored(a, a.spans(), b, b.spans())
   }
 }

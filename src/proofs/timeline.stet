@@ -73,16 +73,6 @@ spec fn span_start(line: Timeline, number: Int) -> Int {
 pub proof fn same_spans(line: Timeline, a: [Span], b: [Span]) {
   require line.matches(a) and line.matches(b)
   claim a == b
-
-  prove every span in a { b.has(span) } by {
-    prove any other in b { other.number == span.number }
-  }
-
-  prove every span in b { a.has(span) } by {
-    prove any other in a { other.number == span.number }
-  }
-
-  same_members(a, b)
 }
 
 pub proof fn same_members(a: [Span], b: [Span]) {
@@ -91,14 +81,7 @@ pub proof fn same_members(a: [Span], b: [Span]) {
   claim a == b
   decreases a.size
 
-  if a.size > 0 {
-    prove b.has(a[0]) and b.size > 0 and a.has(b[0])
-    prove a[0] == b[0]
-    same_members(a[1..], b[1..])
-    prove a == [a[0]] + a[1..] and b == [b[0]] + b[1..]
-  } else {
-    prove if b.size > 0 { a.has(b[0]) }
-  }
+  if a.size > 0 { same_members(a[1..], b[1..]) }
 }
 
 // ## Earlier records
@@ -118,8 +101,6 @@ pub proof fn same_end(was: Timeline, now: Timeline, number: Int, next: Int) {
   require 0 <= number < next and was.begins_span(next)
   claim now.end_after(number) == was.end_after(number)
   decreases next - number
-
-  prove was.history.has(next) and now.history.has(next)
 
   same_start(was, now, number + 1)
   if number + 1 < next { same_end(was, now, number + 1, next) }
@@ -148,8 +129,6 @@ pub proof fn end_after_growth(was: Timeline, now: Timeline, number: Int) {
     }
 
   decreases was.history.highest() - number
-
-  prove now.history.has(was.history.highest())
 
   if number < was.history.highest() {
     same_start(was, now, number + 1)
@@ -189,9 +168,6 @@ pub proof fn same_later_end(was: Timeline, now: Timeline, fresh: Int, number: In
   claim now.end_after(number) == was.end_after(number)
   decreases was.history.highest() - number
 
-  prove now.history.has(number) and now.history.has(was.history.highest())
-  prove was.history.has(now.history.highest())
-
   if number < was.history.highest() {
     same_later_start(was, now, fresh, number + 1)
     if was.history.has(number + 1) { same_later_end(was, now, fresh, number + 1) }
@@ -209,13 +185,9 @@ pub proof fn quiet_task(was: Timeline, now: Timeline, spans: [Span]) {
 
   claim now.matches(spans)
 
-  prove now.history.has(was.history.highest())
-  prove every number: Number { now.begins_span(number) == was.begins_span(number) } by {
-    if number <= was.history.highest() { same_start(was, now, number) }
-  }
+  prove every number: Number { now.begins_span(number) == was.begins_span(number) }
 
   end_carries(now, was.history.highest(), now.history.highest())
-  prove every span in spans { now.has_span(span) } by { end_after_growth(was, now, span.number) }
 }
 
 pub spec fn Timeline.is_blank(self) -> Bool {

@@ -23,12 +23,6 @@ spec fn is_lane_of(lanes: Lanes, line: Timeline) -> Bool {
 proof fn no_lanes_yet(lanes: Lanes, history: History) {
   require history.has_none(1, max_number) and every task: u32 { lanes.row(task) is none }
   claim are_lanes_of(lanes, history)
-
-  prove history.highest() == 0
-  prove every task: u32 { is_lane_of(lanes, Timeline { history, task }) } by {
-    prove Timeline { history, task }.has_span(blank_span)
-    prove spans_in(lanes, task)[0].number == 0
-  }
 }
 
 proof fn same_records(lanes: Lanes, was: History, now: History) {
@@ -36,9 +30,7 @@ proof fn same_records(lanes: Lanes, was: History, now: History) {
     and every number: Int { now.record(number) == was.record(number) }
   claim are_lanes_of(lanes, now)
 
-  prove now.has(was.highest()) and was.has(now.highest())
   prove every task: u32 { is_lane_of(lanes, Timeline { history: now, task }) } by {
-    prove is_lane_of(lanes, Timeline { history: was, task })
     timeline.quiet_task(
       Timeline { history: was, task },
       Timeline { history: now, task },
@@ -64,9 +56,6 @@ proof fn placed_right(placement: Placement, batch: Batch, old_last: Stretch) {
   claim placement.is_right()
   claim if batch.first >= old_last.first { now.extends(was) }
   claim if batch.first >= old_last.first and stretch.first <= old_last.last { now.continues(was) }
-
-  prove now.has(was.highest()) and now.has(batch.last()) and now.has(stretch.last)
-  prove now.highest() == max(was.highest(), batch.last())
 }
 
 proof fn replayed_right(
@@ -91,11 +80,6 @@ proof fn replayed_right(
 
   claim placement.is_right() and now.adds(batch, was)
   claim if batch.first == last + 1 { now.continues(was) }
-
-  prove was.has(last) and now.has(batch.last()) and all.has(batch.first)
-  prove was.highest() == last and now.highest() == batch.last()
-  prove was.is_in_time_order()
-  prove placement.stretch.is_in(now)
 }
 
 proof fn all_lanes_are_right(
@@ -135,35 +119,17 @@ proof fn all_lanes_are_right(
     if prepared.row(task) is not none { is_lane_of(after, placement.after(task)) }
   } by {
     if not tasks.has(task) {
-      prove is_lane_of(before, placement.before(task))
-      no_arrivals(arrived, task, batch, placement)
       timeline.quiet_task(placement.before(task), placement.after(task), spans_in(before, task))
     }
   }
 
   prove every task: u32 { is_lane_of(after, placement.after(task)) } by {
     if prepared.row(task) is none {
-      prove is_lane_of(before, placement.before(task))
-      prove is_lane_of(after, placement.after(unseen_task))
-      no_arrivals(arrived, task, batch, placement)
       timeline.blank_tasks(
         placement.after(unseen_task),
         placement.after(task),
         spans_in(after, unseen_task),
       )
     }
-  }
-}
-
-proof fn no_arrivals(arrived: Map<u32, List<Span>>, task: u32, batch: Batch, placement: Placement) {
-  require are_arrivals(arrived, batch, placement)
-    and placement.now.adds(batch, placement.was)
-    and not arrived.has(task)
-  claim every number: Int {
-    placement.after(task).has_record(number) == placement.before(task).has_record(number)
-  }
-
-  prove every number in batch.first..batch.last() + 1 {
-    batch.records[number - batch.first].task != task
   }
 }

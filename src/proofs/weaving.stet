@@ -32,10 +32,6 @@ pub proof fn arrivals_are_right(
   require are_arrivals(arrived, batch, placement) and placement.now.adds(batch, placement.was)
   require placement.first == batch.first and placement.last == batch.last()
   claim placement.brings(task, arrived.get(task) else [])
-
-  prove every number in batch.first..batch.last() + 1 {
-    placement.now.record(number) == batch.records[number - batch.first]
-  }
 }
 
 // ## The affected spans
@@ -110,44 +106,20 @@ proof fn borders_are_right(spans: [Span], affected: [Span], task: u32, placement
     timeline.same_start(was, now, number)
   }
 
-  prove every number in before.number + 1..placement.first { not was.begins_span(number) } by {
-    is_affected(spans, affected, task, placement, number)
-  }
+  prove every number in before.number + 1..placement.first { not was.begins_span(number) }
 
   prove every number in placement.last + 1..placement.stretch.last + 1 {
     if now.begins_span(number) { after.number > placement.last and number >= after.number }
   } by {
     timeline.stays_awake(was, now, number)
-    prove was.begins_span(number)
-    prove any span in spans { span.number == number }
-    is_affected(spans, affected, task, placement, number)
   }
 
   if before.number < placement.stretch.first {
-    prove now.history.has(before.number) and now.history.has(placement.stretch.first)
     timeline.end_before_gap(was, now, before.number, placement.stretch.first - 1)
   }
 
   if after.number > placement.last {
     timeline.same_later_end(was, now, after.number, after.number)
-  }
-}
-
-proof fn is_affected(
-  spans: [Span],
-  affected: [Span],
-  task: u32,
-  placement: Placement,
-  number: Number,
-) {
-  require placement.before(task).matches(spans) and placement.affects(spans, affected)
-  claim if placement.before(task).begins_span(number)
-      and affected[0].number <= number <= placement.reach(affected) {
-    any span in affected { span.number == number }
-  }
-
-  prove if placement.before(task).begins_span(number) {
-    any span in spans { span.number == number }
   }
 }
 
@@ -179,18 +151,6 @@ spec fn Placement.leaves_open(self, task: u32, span: Span) -> Bool {
     } else {
       @after(task).end_after(span.number)
     }
-}
-
-proof fn nothing_between(arrived: [Span], at: Int, before: Int, task: u32, placement: Placement) {
-  require 0 <= at <= arrived.size
-    and placement.brings(task, arrived)
-    and is_run_of(arrived, placement.first, placement.last)
-  require 0 <= before < placement.first
-    and placement.after(task).begins_none(before + 1, placement.first - 1)
-  claim placement.after(task).begins_none(
-    if at == 0 { before + 1 } else { arrived[at - 1].number + 1 },
-    if at == arrived.size { placement.last } else { arrived[at].number - 1 },
-  )
 }
 
 spec fn is_appended(earlier: [Span], woven: [Span], span: Span, stretch: Stretch) -> Bool {
@@ -231,26 +191,13 @@ proof fn append_is_right(
     and last.to == span.to
     and line.end_after(last.number) == line.end_after(span.number)
 
-  prove line.begins_span(previous.number)
-  prove line.begins_none(previous.number + 1, span.number - 1)
   timeline.awake_carries(line, previous.number, span.number)
-  prove every i in 0..earlier.size {
-    woven[i].number == earlier[i].number
-      and woven[i].from == earlier[i].from
-      and woven[i].event == earlier[i].event
-  }
 
-  if previous.number < stretch.first {
-    prove not line.history.has(stretch.first - 1)
-    prove line.begins_span(span.number)
-  } else if span.event is :wake(_) and previous.event is not :sleep {
-    prove not line.begins_span(span.number)
+  if previous.number < stretch.first {} else if span.event is :wake(_)
+      and previous.event is not :sleep {
     timeline.end_carries(line, previous.number, span.number)
   } else {
-    prove line.begins_span(span.number)
     timeline.end_carries(line, previous.number, span.number - 1)
-    prove line.history.has(span.number)
-    prove line.end_after(previous.number) == span.from
   }
 }
 
@@ -266,8 +213,6 @@ proof fn open_to_the_end(woven: [Span], first: Int, through: Int, task: u32, pla
   claim is_part_of(line, woven, first, placement.last)
 
   last = woven[woven.size - 1]
-  prove line.begins_none(last.number + 1, placement.stretch.last)
-  prove line.history.has(placement.stretch.last)
   if last.number >= placement.stretch.first {
     timeline.end_carries(line, last.number, placement.stretch.last)
   }
@@ -311,11 +256,6 @@ proof fn exchange_is_right(
   claim placement.after(task).matches(edited)
 
   (was, now) = (placement.before(task), placement.after(task))
-  prove every number: Number {
-    if number < first or number > through { now.begins_span(number) == was.begins_span(number) }
-  } by {
-    others_stay(spans, affected, task, placement, number)
-  }
 
   prove every span in spans {
     if span.number < first or span.number > through { now.has_span(span) }
@@ -329,10 +269,8 @@ proof fn exchange_is_right(
     }
   } by {
     if first <= number <= through {
-      prove any span in woven { span.number == number }
       if woven.first_where(span => span.number == number) is some(found) { prove edited.has(found) }
     } else {
-      prove any span in spans { span.number == number }
       if spans.first_where(span => span.number == number) is some(found) { prove edited.has(found) }
     }
   }
@@ -356,17 +294,11 @@ proof fn others_stay(
   claim if was.begins_span(number) { now.end_after(number) == was.end_after(number) }
 
   (before, after) = (affected[0], affected[affected.size - 1])
-  prove was.has_span(before) and was.has_span(after)
   if number < before.number {
     timeline.same_start(was, now, number)
     timeline.same_end(was, now, number, before.number)
   } else if after.number <= placement.last and number <= placement.stretch.last + 1 {
     timeline.stays_awake(was, now, number)
-    prove if was.begins_span(number) {
-      any span in spans { span.number == number }
-    }
-
-    prove not was.begins_span(number)
   } else {
     fresh = if after.number > placement.last { after.number } else { placement.stretch.last + 1 }
     timeline.same_later_start(was, now, fresh, number)
