@@ -71,6 +71,8 @@ pub fn Archive.stretch_at(self, number: Number) -> Stretch {
   row = earlier.next()
   spec key = row?.key() else 0
   stretch = row?.value() else origin
+  prove if row is not none { key <= number and @stretches.row(key) == stretch }
+  prove if row is none { @stretches.row(0) is none }
   prove every later in key + 1..number + 1 { @stretches.row(later) is none }
   proof if @is_valid() {
     no_records_between(@stretches, @history(), stretch.last + 1, number)

@@ -76,6 +76,11 @@ pub fn Board.add(edit self, source: Trace, author: Name, mark: Mark) -> MarkerId
     @is_valid(source.history())
   }
 
+  // Any wait can be marked while there's room.
+  claim if chains.find_stall(source, mark.task, mark.from, mark.to) returns found {
+    succeeds == (found is not none and (old @rows).size() < max_markers)
+  }
+
   // The marker is as its author asked, and takes no other's place.
   claim if succeeds {
     @marker(result) is some(added)

@@ -7,7 +7,7 @@ import ./history { History }
 import ./lanes { Lane }
 import ./records { max_number, Batch, Number, TaskId, Time }
 import ./refusal { Refusal }
-import ./spans { Span, Window }
+import ./spans { time_in, Span, Window }
 import ./timeline { Timeline }
 import ./weaving { are_arrivals, arrivals_are_right, blank_span, Placement }
 
@@ -94,6 +94,14 @@ pub fn Trace.tasks_after(self, task: u32, limit: Size) -> List<TaskId> {
 }
 
 pub fn Trace.running_time(self, task: u32) -> Int {
+  claim if @is_valid() {
+    result == time_in(@timeline(task).spans(), :running, 0, @history().end())
+  }
+
+  proof if @is_valid() {
+    timeline.same_spans(@timeline(task), spans_in(@lanes, task), @timeline(task).spans())
+  }
+
   @lane(task).summary(Window(0, @end(), @end())).running
 }
 
