@@ -35,18 +35,50 @@ The trace is kept in memory too, at about 65 bytes a record. One rig can send se
 - Time after the last record is **unknown**. Where records are missing, each task is unknown from the start of the gap until its own next record, since any of them could have been about it.
 
 ## What's proved
-The server turns each task's records into spans of running, waiting and sleeping. Given those spans:
-- A row's running times add up to exactly the task's running time in that view, at any width.
-- A column is flagged exactly when a stall reaches into it, and no width hides a stall that's in view.
-- Each column's running, waiting and unknown times are what adding up the spans one by one would give, whichever scales of summary it was drawn from.
+The server turns each task's records into spans of running, waiting and sleeping. src/timeline.stet says what those spans have to be for any set of records, and the claims are judged against it. The numbers here are those of the rules in NOTES.md.
 
-Two more are proved of the functions that decide them:
+**Records (7)**
+- A batch that contradicts another record, or whose times are out of order, is refused. Any other is accepted, unless it's over the quota of tasks or the store can't save it.
+- Accepting it adds just its records. One that's sent twice counts once, in the count of new records and in the status.
+- No request changes or removes a record. That's also checked at every save.
+- Records, names and markers are confirmed only after the store has said that they're saved.
+
+**Spans and unknown time (3)**
+- After any batch, however late or repeated, every task has exactly the spans that the records call for. So the order of arrival makes no difference. The same goes for the spans that are rebuilt at a start.
+- A task's spans are in order and never overlap, and an edit keeps the others.
+- A column's times are never below zero, and never add up to more than its length.
+- A task is unknown from the start of a gap until its own next record. It isn't unknown from the start of the trace, or from a record of its own, until the next gap or the last record.
+
+**A viewer's picture (1, 2 and 4)**
+- Each column's running, waiting and unknown times are what adding up the spans one by one would give, and it's flagged exactly when a stall reaches into it.
+- After each update that's true of every column that the server keeps for the viewer, including those that weren't redrawn.
+- So a row's running times add up to exactly the task's running time in that view, at any width, and no width hides a stall. The running time in the list of tasks is that of the same spans.
 - Of the columns that are redrawn, those that differ from what the viewer has are chosen to be sent, and no others.
-- A viewer that moves its view moves the followers' if it's the leader, and otherwise doesn't.
+
+**Markers (5)**
+- Any wait can be marked while there's room, and the wait that's found is a longest one in the marked time.
+- Each link of a saved chain is a wake that the rig recorded. The first woke the stalled task, and each of the rest woke the waker before it, no later than that link.
+- If a wait began with a wake, the chain that's found for it begins with that wake.
+- Adding or removing a marker leaves the others alone, and bringing markers up to date changes only their stalls.
+- The news that's worked out for a viewer has every marker that changed or went since it last heard, and nothing false.
+
+**Leading and following (6)**
+- Taking the lead sets the leader and the followers' view. Only the leader can move that view or step down, and stepping down leaves the view.
+- Each new view that a viewer takes up is passed on, in case it leads, and a viewer that starts to follow steps down.
+- Each update of a follower is for the followers' view as it was just read, at the follower's own width.
+
+A connection is served as a rig or a viewer only after a token for that role has been accepted.
+
+### Where the proofs stop
+- They start from a parsed request, and end before anything is turned into bytes and sent.
+- They take the word of Stet's store for what its tables hold, and for what survives a crash.
+- Most rest on the saved data being valid. A new data folder is proved to be, and every request is proved to keep it so, except for the first change after a start. That one takes over the rebuilt spans. Rebuilding and copying them are each proved, but that the server hands over the right ones is only tested. Nothing checks a data folder's records as it's opened.
+- Updates are proved one at a time, given that each is drawn from a valid trace that's no older than the last. That a viewer's connection feeds them so, and wakes up for each change, is only tested.
+- They're about calls that return, so they don't rule out a panic.
 
 ## What's only tested
-- Against a slow model, with records late, repeated and missing: turning records into spans and repairing them, which columns need redrawing, the picture that a viewer ends up with, and the stalls and chains of markers.
-- On a simulated network and disk: the bytes of the protocol, tokens, following and changes of leader, clients that act at once or stop reading, and that confirmed records and markers survive crashes and power failures.
+- Against a slow model, with records late, repeated and missing: that a chain has the latest wake at each step and stops for the right reason, and that the earliest of equal waits is taken. The model also checks the spans again, in traces of up to 4,800 records, in case src/timeline.stet has the wrong rule.
+- Against a model of the whole server, as three viewers look, lead, follow, mark, reconnect and go through restarts: each reply, and everything that each viewer has after every step. This is what checks that markers are brought up to date when records change them.
+- On a simulated network and disk: the bytes of the protocol, tokens, pages of gaps and of tasks, a leader that disconnects, clients that act at once or stop reading, and that confirmed records and markers survive crashes and power failures.
+- The quotas of tasks, names and markers.
 - On the built server: a million records, the largest batch and view, and 1,000 markers.
-
-That a saved record is never changed or removed is checked at every save.
