@@ -3,7 +3,6 @@
 longest chains, and a restart after a kill. Set BATCHES for a longer trace."""
 import os
 import random
-import subprocess
 import sys
 import time
 from collections import Counter
@@ -12,28 +11,14 @@ from contextlib import contextmanager
 
 sys.dont_write_bytecode = True
 sys.path.insert(0, os.path.join(os.path.dirname(__file__), "..", "demo"))
+from built import ADDRESS, RIG_TOKEN, VIEWER_TOKEN, running_server
 from client import Rig, View, Viewer
 
-ADDRESS = ("127.0.0.1", int(os.environ["PORT"]))
-RIG_TOKEN, VIEWER_TOKEN = "the-rigs-test-token", "anns-own-test-token"
 BATCH_SIZE, BATCHES = 16_384, int(os.environ.get("BATCHES", 64))
 RECORDS = BATCH_SIZE * BATCHES
 TASKS, ROWS = 3_000, tuple(range(1, 65))
 STEP = 10_000  # Nanoseconds between records.
 END, STALL_LIMIT = (RECORDS - 1) * STEP, 4_000 * STEP
-
-
-@contextmanager
-def running_server():
-    tokens = {"RIG_TOKENS": f"rig:{RIG_TOKEN}", "VIEWER_TOKENS": f"ann:{VIEWER_TOKEN}"}
-    command = [os.environ["PROGRAM"], "--listen", "%s:%d" % ADDRESS]
-    with subprocess.Popen(command, env={**os.environ, **tokens}, stdout=subprocess.PIPE) as server:
-        try:
-            with timed("starting"):
-                assert server.stdout.readline().startswith(b"listening")
-            yield
-        finally:
-            server.kill()
 
 
 @contextmanager
@@ -116,7 +101,7 @@ def main():
             check_picture(viewer, running, stalls)
         assert sum(len(each.stall.links) == 64 for each in marker.markers.values()) > 900
 
-    with running_server():
+    with timed("starting again and checking"), running_server():
         with timed("the largest view"):
             viewer = open_view(4_096)
         assert viewer.rows == viewers[-1].rows
