@@ -3,6 +3,7 @@
 order, however many quiet tasks the trace has. It compares processor times, so that a slow or busy
 machine makes no difference."""
 import os
+import random
 import resource
 import sys
 import tempfile
@@ -57,12 +58,39 @@ def cost_of(batches):
     return processor_time() - start
 
 
+def orders():
+    """Returns the orders in which a rig might send the batches, by name."""
+    rng, indexes = random.Random(1), range(BATCHES)
+
+    def delayed(delay):
+        return sorted(indexes, key=lambda index: index + delay(index))
+
+    return {
+        "each gap filled at once": delayed(lambda index: 1.5 * (index % 2)),
+        "each gap filled after 50 batches": delayed(lambda index: 50 * (index % 2)),
+        "gaps filled afterward": [*indexes[::2], *indexes[1::2]],
+        "gaps filled afterward, backward": [*indexes[::2], *reversed(indexes[1::2])],
+        "gaps never filled": indexes[::2],
+        "one processor after another": sorted(indexes, key=lambda index: index % 8),
+        "backward": indexes[::-1],
+        "shuffled a little": delayed(lambda _: rng.uniform(0, 8)),
+        "shuffled a little, and some lost": [
+            index for index in delayed(lambda _: rng.uniform(0, 8)) if index % 100 != 3
+        ],
+        "shuffled": rng.sample(indexes, BATCHES),
+    }
+
+
 def main():
-    indexes = list(range(BATCHES))
-    batches = batches_in(indexes[::2] + indexes[1::2])
-    usual, cost = cost_of(sorted(batches)), cost_of(batches)
-    print(f"in order: {usual:.2f} s, with gaps that are filled afterward: {cost:.2f} s")
-    assert cost <= MAX_SLOWDOWN * usual
+    usual = cost_of(sorted(batches_in(range(BATCHES))))
+    print(f"in order: {usual:.2f} s")
+    slow = []
+    for name, order in orders().items():
+        cost = cost_of(batches_in(order))
+        print(f"{name}: {cost:.2f} s")
+        if cost > MAX_SLOWDOWN * usual:
+            slow.append(name)
+    assert not slow, f"too slow: {slow}"
 
 
 main()
