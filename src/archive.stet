@@ -3,7 +3,7 @@ part proofs/archive
 
 import server/store
 import ./history { History }
-import ./records { max_number, Batch, Number, Record, Time }
+import ./records { max_number, Batch, Number, Record, TaskId, Time }
 import ./refusal { Refusal }
 
 // A run of records with none missing, which is as long as it can be. `start` and `end` are the
@@ -127,6 +127,22 @@ pub fn Archive.batch_after(self, number: Number) -> Batch? {
   row = try next
   proof if @is_valid() { block_is_held(@blocks, key, row.value()) }
   Batch { first: row.key(), records: row.value().records }
+}
+
+// Returns the task of each record from `first` through `last`.
+pub fn Archive.tasks_between(self, first: Number, last: Number) -> List<TaskId> {
+  claim every number in first..last + 1 {
+    if @history().record(number) is some(record) { result.has(record.task) }
+  }
+
+  var tasks = List<TaskId>()
+  for (key, block) in blocks_touching(@blocks, first, last) {
+    for number in max(key, first)..min(key + block.records.size, last + 1) {
+      tasks.push(block.records[number - key].task)
+    }
+  }
+
+  tasks
 }
 
 // Returns the first gaps that end after this record.
@@ -362,25 +378,27 @@ fn Archive.check_repeats(self, batch: Batch) {
   claim if @is_valid() { succeeds == @history().agrees_with(batch) }
 
   if batch.first > @last_stretch().last { return }
-  for (first, block) in blocks_touching(@blocks, batch) { block.check_repeats(first, batch) }
+  for (first, block) in blocks_touching(@blocks, batch.first, batch.last()) {
+    block.check_repeats(first, batch)
+  }
 }
 
-// Returns every block that shares a number with the batch, and perhaps the one before.
-fn blocks_touching(blocks: Blocks, batch: Batch) -> List<(Int, Block)> {
-  claim every (first, block) in result { blocks.row(first) == block }
-  claim every number in batch.first..batch.last() + 1 {
+// Returns every block that has a record from `first` through `last`, and perhaps the one before.
+fn blocks_touching(blocks: Blocks, first: Number, last: Number) -> List<(Int, Block)> {
+  claim every (key, block) in result { blocks.row(key) == block }
+  claim every number in first..last + 1 {
     if blocks.row(block_start(blocks, number)) is some(block) {
       result.has((block_start(blocks, number), block))
     }
   }
 
-  var earlier = blocks.all().through(batch.first).reversed()
-  from = earlier.next()?.key() else batch.first
-  prove from <= batch.first
+  var earlier = blocks.all().through(first).reversed()
+  from = earlier.next()?.key() else first
+  prove from <= first
   prove blocks.row(from) is not none or every key in 0..from + 1 { blocks.row(key) is none }
-  rows = blocks.all().from(from).through(batch.last()).to_list()
+  rows = blocks.all().from(from).through(last).to_list()
   prove every key: Int {
-    if from <= key <= batch.last() and blocks.row(key) is some(block) { rows.has((key, block)) }
+    if from <= key <= last and blocks.row(key) is some(block) { rows.has((key, block)) }
   }
 
   rows

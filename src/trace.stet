@@ -7,6 +7,7 @@ import ./history { History }
 import ./lanes { Lane }
 import ./records { max_number, Batch, Number, TaskId, Time }
 import ./refusal { Refusal }
+import ./repairs { no_run, Run }
 import ./spans { time_in, Span, Window }
 import ./timeline { Timeline }
 import ./weaving { are_arrivals, arrivals_are_right, blank_span, Placement }
@@ -145,10 +146,9 @@ pub fn Trace.add(edit self, batch: Batch) -> Int {
     now: proof_only(@history()),
   }
 
-  is_late = batch.first < old_last.first
-  if is_late { @late_batches += 1 }
+  if batch.first < old_last.first { @late_batches += 1 }
   proof if is_valid { placed_right(placement, batch, old_last) }
-  @update_lanes(batch, placement, moves_gap: is_late or stretch.first > old_last.last)
+  @update_lanes(batch, placement, @tasks_in(repairs.run_before_gap(placement, old_last)))
   if @task_count() > max_tasks { fail Refusal.full }
   added
 }
@@ -181,7 +181,13 @@ pub fn Trace.rebuilt(self) -> Trace {
     }
 
     proof if @archive.is_valid() { replayed_right(placement, batch, @history(), whole, last) }
-    fresh.update_lanes(batch, placement, moves_gap: batch.first > last + 1)
+    before_gap = if batch.first > last + 1 {
+      Run { first: @archive.stretch_at(last).first, last }
+    } else {
+      no_run
+    }
+
+    fresh.update_lanes(batch, placement, fresh.tasks_in(before_gap))
     (last, end) = (batch.last(), batch.end())
   }
 
@@ -220,21 +226,31 @@ pub fn Trace.restore_lanes(edit self, rebuilt: Trace) {
   }
 }
 
-// A batch that opens, narrows or fills a gap can change any lane. One that only continues the trace
-// leaves the other tasks' open spans as they are.
-fn Trace.update_lanes(edit self, batch: Batch, placement: Placement, moves_gap: Bool) {
+// About how many steps it takes to visit the tasks that have a span in this run.
+fn Trace.cost_of(self, run: Run) -> Int {
+  if run.first == 0 { @lanes.size() } else { min(run.size(), @lanes.size()) }
+}
+
+// Returns every task that has a span in this run, and perhaps others.
+fn Trace.tasks_in(self, run: Run) -> List<u32> {
+  if run.size() == 0 { return [] }
+  if @cost_of(run) == @lanes.size() { return @lanes.all().keys() }
+  @archive.tasks_between(run.first, run.last).map(task => u32(task))
+}
+
+// Weaves the batch into the lanes of its own tasks, and of these others.
+fn Trace.update_lanes(edit self, batch: Batch, placement: Placement, others: [u32]) {
   proved require placement.first == batch.first and placement.last == batch.last()
   spec is_sound = are_lanes_of(old @lanes, placement.was)
     and placement.is_right()
     and placement.now.adds(batch, placement.was)
-    and (moves_gap or placement.now.continues(placement.was))
   claim identical(@archive, old @archive) and @late_batches == old @late_batches
   claim if is_sound { are_lanes_of(@lanes, placement.now) }
 
   arrived = weaving.spans_by_task(batch, placement)
-  @add_lanes([unseen_task][..] + arrived.keys())
+  tasks = Set.of([unseen_task][..] + arrived.keys() + others).keys()
+  @add_lanes(tasks)
   spec prepared = @lanes
-  tasks = if moves_gap { @lanes.all().keys() } else { arrived.keys() }
 
   prove every task in tasks { prepared.row(task) is not none }
   for at, task in tasks {
@@ -259,7 +275,7 @@ fn Trace.update_lanes(edit self, batch: Batch, placement: Placement, moves_gap: 
   }
 
   proof if is_sound {
-    all_lanes_are_right(old @lanes, prepared, @lanes, tasks, arrived, batch, placement, moves_gap)
+    all_lanes_are_right(old @lanes, prepared, @lanes, tasks, arrived, batch, placement, true)
   }
 }
 
