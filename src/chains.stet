@@ -126,9 +126,9 @@ fn follow_wakes(source: Trace, stalled: TaskId, stall_record: Number) -> Chain {
       links[0].is_record(history, stall_record)
     }
 
-    span = source.lane(woken).wake_or_sleep_before(before) else panic("record 0 counts as a sleep")
+    span = source.wake_or_sleep_before(woken, before)
     prove if is_sound {
-      source.timeline(woken).has_span(span)
+      source.timeline(woken).has_start_of(span)
         and history.has(span.number)
         and history.has(stall_record)
     }

@@ -1,7 +1,14 @@
-// Finds the lanes that a batch can change, besides those of its own tasks. Visiting every lane
-// would be simpler, but a trace may have thousands of gaps and thousands of quiet tasks.
+// Keeps a batch from visiting the lanes of tasks that have no part in it. A trace may have
+// thousands of gaps, and thousands of quiet tasks.
+//
+// Each task in a stretch has a span that ends where the next gap begins. When that gap moves, a
+// short stretch's spans are simply edited. But a rig that fills gaps in order moves the end of one
+// long stretch again and again. So one stretch has a loose end: its tasks' last spans are left as
+// they were, and each is tied to the stretch's end as its lane is read.
 import ./archive { Stretch }
+import ./lanes { Lane }
 import ./records { Number }
+import ./spans { End, Span }
 import ./weaving { Placement }
 
 // The records from `first` through `last`, if there are any. Every task has a span at record 0.
@@ -11,8 +18,25 @@ pub const no_run = Run { first: 1, last: 0 }
 
 pub fn Run.size(self) -> Int { max(@last - @first + 1, 0) }
 
-// Returns the records before the gap that the batch opens, moves or fills. Each of their tasks has
-// a span that ends where that gap begins.
+pub fn Run.covers(self, other: Run) -> Bool {
+  other.size() == 0 or (@first <= other.first and other.last <= @last)
+}
+
+// Each task's last span in this stretch ends at `to`, whatever the table of lanes has.
+pub data LooseEnd { stretch: Run, to: End }
+
+pub const no_loose_end = LooseEnd { stretch: no_run, to: 0 }
+
+pub fn LooseEnd.tie(self, take lane: Lane) -> Lane {
+  span = lane.span_before(@stretch.last + 1) else panic("every lane begins with record 0")
+  if span.number >= @stretch.first and span.to != @to {
+    lane.replace(span.number, [Span { ..span, to: @to }])
+  }
+
+  lane
+}
+
+// Returns the records before the gap that the batch opens, moves or fills.
 pub fn run_before_gap(placement: Placement, old_last: Stretch) -> Run {
   if placement.stretch.first > old_last.last {
     Run { first: old_last.first, last: old_last.last }
@@ -21,4 +45,13 @@ pub fn run_before_gap(placement: Placement, old_last: Stretch) -> Run {
   } else {
     no_run
   }
+}
+
+// A batch that fills a gap joins up the spans of each task that's on both sides of it. Either side
+// has all of those tasks, so this returns the shorter one.
+pub fn run_beside_join(placement: Placement) -> Run {
+  if placement.last == placement.stretch.last { return no_run }
+  before = Run { first: placement.stretch.first, last: placement.first - 1 }
+  after = Run { first: placement.last + 1, last: placement.stretch.last }
+  if before.first > 0 and before.size() < after.size() { before } else { after }
 }

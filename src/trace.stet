@@ -7,8 +7,8 @@ import ./history { History }
 import ./lanes { Lane }
 import ./records { max_number, Batch, Number, TaskId, Time }
 import ./refusal { Refusal }
-import ./repairs { no_run, Run }
-import ./spans { time_in, Span, Window }
+import ./repairs { no_loose_end, no_run, LooseEnd, Run }
+import ./spans { open_end, time_in, Span, Window }
 import ./timeline { Timeline }
 import ./weaving { are_arrivals, arrivals_are_right, blank_span, Placement }
 
@@ -18,10 +18,16 @@ pub const max_tasks = 65_536
 // task's own lane starts as a copy of it.
 const unseen_task: u32 = 0
 
+// A record of the stretch that has the loose end, and what editing other stretches has cost since
+// it moved there.
+data Slack { record: Number = 0, cost: Int = 0 }
+
 pub type Trace {
   pub readonly archive: Archive = Archive(),
   pub readonly late_batches: Int = 0,  // While this stays the same, the trace has only grown.
   lanes: store.Table<u32, Lane, store.Unsaved> = store.Table(),
+  // A plain field would be saved.
+  slack_row: store.Table<u8, Slack, store.Unsaved> = store.Table(),
 }
 
 pub Trace is store.Tables
@@ -81,10 +87,41 @@ pub fn Trace.status(self) -> Status {
 }
 
 pub fn Trace.lane(self, task: u32) -> Lane {
-  claim result.spans() == spans_in(@lanes, task)
   claim if @is_valid() { @timeline(task).matches(result.spans()) }
 
+  @loose_end().tie(@loose_lane(task))
+}
+
+// Returns the task's last span before this record that began with a wake or a sleep. Only its start
+// can be relied on, which saves tying a lane for each link of a chain.
+pub fn Trace.wake_or_sleep_before(self, task: u32, number: Int) -> Span {
+  require number > 0
+  spec line = @timeline(task)
+  claim result.number < number and result.is_wake_or_sleep()
+  claim if @is_valid() { line.has_start_of(result) }
+  claim if @is_valid() {
+    every later in result.number + 1..number {
+      not (line.begins_span(later) and line.event(later) is :wake(_) | :sleep)
+    }
+  }
+
+  @loose_lane(task).wake_or_sleep_before(number) else panic("record 0 counts as a sleep")
+}
+
+fn Trace.loose_lane(self, task: u32) -> Lane {
+  claim result.spans() == spans_in(@lanes, task)
+
   @lanes.get(task) else @lanes.get(unseen_task) else weaving.blank_lane()
+}
+
+fn Trace.slack(self) -> Slack { @slack_row.get(0) else Slack {} }
+
+fn Trace.loose_end(self) -> LooseEnd {
+  stretch = @archive.stretch_at(@slack().record)
+  LooseEnd {
+    stretch: Run { first: stretch.first, last: stretch.last },
+    to: if stretch.last == @archive.last_stretch().last { open_end } else { stretch.end },
+  }
 }
 
 fn Trace.task_count(self) -> Int { @lanes.size() - Int(@lanes.has(unseen_task)) }
@@ -125,6 +162,7 @@ pub fn Trace.add(edit self, batch: Batch) -> Int {
 
   spec is_valid = @is_valid()
   old_last = @archive.last_stretch()
+  loose = @loose_end()
   added = @archive.add(batch)
   if added == 0 {
     proof if is_valid {
@@ -148,7 +186,9 @@ pub fn Trace.add(edit self, batch: Batch) -> Int {
 
   if batch.first < old_last.first { @late_batches += 1 }
   proof if is_valid { placed_right(placement, batch, old_last) }
-  @update_lanes(batch, placement, @tasks_in(repairs.run_before_gap(placement, old_last)))
+  to_edit = @choose_run_to_edit(repairs.run_before_gap(placement, old_last), loose)
+  others = @tasks_in(to_edit) + @tasks_in(repairs.run_beside_join(placement))
+  @update_lanes(batch, placement, loose, others)
   if @task_count() > max_tasks { fail Refusal.full }
   added
 }
@@ -187,7 +227,7 @@ pub fn Trace.rebuilt(self) -> Trace {
       no_run
     }
 
-    fresh.update_lanes(batch, placement, fresh.tasks_in(before_gap))
+    fresh.update_lanes(batch, placement, no_loose_end, fresh.tasks_in(before_gap))
     (last, end) = (batch.last(), batch.end())
   }
 
@@ -207,6 +247,7 @@ pub fn Trace.restore_lanes(edit self, rebuilt: Trace) {
     @is_valid()
   }
 
+  @slack_row.put(0, rebuilt.slack())
   rows = rebuilt.lanes.all().to_list()
   for at, row in rows {
     invariant if not old @has_lanes() {
@@ -226,6 +267,22 @@ pub fn Trace.restore_lanes(edit self, rebuilt: Trace) {
   }
 }
 
+// Either the spans before the gap have to be edited, or the loose end has to move there, and then
+// those of its old stretch do. It moves once leaving it has cost as much as moving it would, so the
+// moves never cost more than the edits that led to them.
+fn Trace.choose_run_to_edit(edit self, before_gap: Run, loose: LooseEnd) -> Run {
+  if @loose_end().stretch.covers(before_gap) { return no_run }
+
+  cost = @slack().cost + @cost_of(before_gap)
+  if cost < @cost_of(loose.stretch) {
+    @slack_row.put(0, Slack { ..@slack(), cost })
+    before_gap
+  } else {
+    @slack_row.put(0, Slack { record: before_gap.first })
+    loose.stretch
+  }
+}
+
 // About how many steps it takes to visit the tasks that have a span in this run.
 fn Trace.cost_of(self, run: Run) -> Int {
   if run.first == 0 { @lanes.size() } else { min(run.size(), @lanes.size()) }
@@ -238,8 +295,15 @@ fn Trace.tasks_in(self, run: Run) -> List<u32> {
   @archive.tasks_between(run.first, run.last).map(task => u32(task))
 }
 
-// Weaves the batch into the lanes of its own tasks, and of these others.
-fn Trace.update_lanes(edit self, batch: Batch, placement: Placement, others: [u32]) {
+// Weaves the batch into the lanes of its own tasks, and of these others. `loose` is the loose end
+// as it was before the batch.
+fn Trace.update_lanes(
+  edit self,
+  batch: Batch,
+  placement: Placement,
+  loose: LooseEnd,
+  others: [u32],
+) {
   proved require placement.first == batch.first and placement.last == batch.last()
   spec is_sound = are_lanes_of(old @lanes, placement.was)
     and placement.is_right()
@@ -269,9 +333,8 @@ fn Trace.update_lanes(edit self, batch: Batch, placement: Placement, others: [u3
       prove spans_in(@lanes, task) == spans_in(prepared, task)
     }
 
-    if weaving.weave(@lane(task), task, placement, arrived.get(task) else []) is some(lane) {
-      @lanes.put(task, lane)
-    }
+    lane = loose.tie(@loose_lane(task))
+    @lanes.put(task, weaving.weave(lane, task, placement, arrived.get(task) else []) else lane)
   }
 
   proof if is_sound {
@@ -294,6 +357,6 @@ fn Trace.add_lanes(edit self, tasks: [u32]) {
           == ((old @lanes).row(other) is not none or tasks[..at].has(other))
     }
 
-    if not @lanes.has(task) { @lanes.insert(task, @lane(task)) }
+    if not @lanes.has(task) { @lanes.insert(task, @loose_lane(task)) }
   }
 }

@@ -86,6 +86,27 @@ fn compare_lanes_with_model(seed: u64, scale: Size) {
   }
 }
 
+// With few records for each task, most batches leave most lanes unvisited, and the loose end moves.
+test "the lanes of quiet tasks agree with the model after each batch" (seed: u64) {
+  set_time_limit(120s)
+  var rng = random.new(seed)
+  task_count = 2 + rng.below(14)
+  all = model.random_records(edit rng, 40)
+    .map(record => { Record { ..record, task: u32(1 + rng.below(task_count)) } })
+
+  var trace = Trace(), expected = Model(all.size), first = 0
+  for _ in 0..40 {
+    first = if rng.below(3) == 0 { rng.below(all.size) } else { (first + rng.below(4)) % all.size }
+    batch = Batch { first: first + 1, records: all[first..].first_items(1 + rng.below(3)) }
+    _ = trace.add(batch)
+    expected.add(batch)
+    if rng.below(20) == 0 { trace = trace.rebuilt() }
+    for task in 1..=task_count + 1 {
+      expect trace.instants(u32(task), 80) == expected.instants(task, 80)
+    }
+  }
+}
+
 test "a trace has room for 65,536 tasks" {
   var trace = Trace()
   for first in 1..=65_536 by 16_384 {
