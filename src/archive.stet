@@ -136,10 +136,25 @@ pub fn Archive.tasks_between(self, first: Number, last: Number) -> List<TaskId> 
   }
 
   var tasks = List<TaskId>()
-  for (key, block) in blocks_touching(@blocks, first, last) {
-    for number in max(key, first)..min(key + block.records.size, last + 1) {
-      tasks.push(block.records[number - key].task)
-    }
+  rows = blocks_touching(@blocks, first, last)
+  for at, row in rows {
+    invariant every (key, block) in rows[..at] { block.has_tasks_among(tasks, key, first, last) }
+
+    tasks.extend(row.1.tasks_between(row.0, first, last))
+  }
+
+  tasks
+}
+
+fn Block.tasks_between(self, key: Int, first: Number, last: Number) -> List<TaskId> {
+  claim @has_tasks_among(result, key, first, last)
+
+  var tasks = List<TaskId>()
+  start = max(key, first)
+  for number in start..min(key + @records.size, last + 1) {
+    invariant every done in start..number { tasks.has(@records[done - key].task) }
+
+    tasks.push(@records[number - key].task)
   }
 
   tasks

@@ -5,10 +5,14 @@
 // short stretch's spans are simply edited. But a rig that fills gaps in order moves the end of one
 // long stretch again and again. So one stretch has a loose end: its tasks' last spans are left as
 // they were, and each is tied to the stretch's end as its lane is read.
+part proofs/repairs
+
 import ./archive { Stretch }
+import ./history { History }
 import ./lanes { Lane }
 import ./records { Number }
-import ./spans { End, Span }
+import ./spans { in_order, open_end, End, Span }
+import ./timeline { Timeline }
 import ./weaving { Placement }
 
 // The records from `first` through `last`, if there are any. Every task has a span at record 0.
@@ -27,13 +31,29 @@ pub data LooseEnd { stretch: Run, to: End }
 
 pub const no_loose_end = LooseEnd { stretch: no_run, to: 0 }
 
-pub fn LooseEnd.tie(self, take lane: Lane) -> Lane {
-  span = lane.span_before(@stretch.last + 1) else panic("every lane begins with record 0")
-  if span.number >= @stretch.first and span.to != @to {
-    lane.replace(span.number, [Span { ..span, to: @to }])
+pub fn LooseEnd.tie(self, lane: Lane) -> Lane {
+  claim every line: Timeline {
+    if @is_in(line.history) and nearly_matches(line, lane.spans(), @stretch) {
+      line.matches(result.spans())
+    }
   }
 
-  lane
+  last = lane.span_before(@stretch.last + 1) else panic("every lane begins with record 0")
+  var tied = lane
+  if last.number >= @stretch.first and last.to != @to {
+    tied.replace(last.number, [Span { ..last, to: @to }])
+  }
+
+  prove @ties(lane.spans(), last, tied.spans())
+  prove every line: Timeline {
+    if @is_in(line.history) and nearly_matches(line, lane.spans(), @stretch) {
+      line.matches(tied.spans())
+    }
+  } by {
+    tying_is_right(line, lane.spans(), self, last, tied.spans())
+  }
+
+  tied
 }
 
 // Returns the records before the gap that the batch opens, moves or fills.
@@ -50,6 +70,13 @@ pub fn run_before_gap(placement: Placement, old_last: Stretch) -> Run {
 // A batch that fills a gap joins up the spans of each task that's on both sides of it. Either side
 // has all of those tasks, so this returns the shorter one.
 pub fn run_beside_join(placement: Placement) -> Run {
+  claim every task: u32 {
+    line = placement.after(task)
+    if result.misses(line) and Run { first: placement.first, last: placement.last }.misses(line) {
+      is_on_one_side(placement, task)
+    }
+  }
+
   if placement.last == placement.stretch.last { return no_run }
   before = Run { first: placement.stretch.first, last: placement.first - 1 }
   after = Run { first: placement.last + 1, last: placement.stretch.last }

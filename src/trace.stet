@@ -7,7 +7,7 @@ import ./history { History }
 import ./lanes { Lane }
 import ./records { max_number, Batch, Number, TaskId, Time }
 import ./refusal { Refusal }
-import ./repairs { no_loose_end, no_run, LooseEnd, Run }
+import ./repairs { nearly_matches, no_loose_end, no_run, LooseEnd, Run }
 import ./spans { open_end, time_in, Span, Window }
 import ./timeline { Timeline }
 import ./weaving { are_arrivals, arrivals_are_right, blank_span, Placement }
@@ -38,10 +38,16 @@ pub spec fn Trace.history(self) -> History { @archive.history() }
 
 pub spec fn Trace.timeline(self, task: u32) -> Timeline { Timeline { history: @history(), task } }
 
-// Every task's lane has just the spans that the records call for.
+// Every task's lane has just the spans that the records call for, once it's tied.
 pub spec fn Trace.is_valid(self) -> Bool {
-  @archive.is_valid() and are_lanes_of(@lanes, @history())
+  @archive.is_valid()
+    and @history().has(@loose_record())
+    and are_lanes_of(@lanes, @history(), @loose_stretch())
 }
+
+spec fn Trace.loose_record(self) -> Number { @slack_row.row(0)?.record else 0 }
+
+spec fn Trace.loose_stretch(self) -> Run { repairs.stretch_around(@history(), @loose_record()) }
 
 // No record has been lost, and any late batch has been counted. Viewers rely on that count to know
 // which columns can have changed.
@@ -55,7 +61,7 @@ pub proof fn starts_valid() {
   claim Trace().is_valid()
 
   archive.starts_empty()
-  no_lanes_yet(Trace().lanes, Trace().history())
+  no_lanes_yet(Trace().lanes, Trace().history(), Trace().loose_stretch())
 }
 
 // The time of the last record. Everything after it is unknown.
@@ -117,6 +123,10 @@ fn Trace.loose_lane(self, task: u32) -> Lane {
 fn Trace.slack(self) -> Slack { @slack_row.get(0) else Slack {} }
 
 fn Trace.loose_end(self) -> LooseEnd {
+  claim if @archive.is_valid() and @history().has(@loose_record()) {
+    result.stretch == @loose_stretch() and result.is_in(@history())
+  }
+
   stretch = @archive.stretch_at(@slack().record)
   LooseEnd {
     stretch: Run { first: stretch.first, last: stretch.last },
@@ -136,11 +146,12 @@ pub fn Trace.running_time(self, task: u32) -> Int {
     result == time_in(@timeline(task).spans(), :running, 0, @history().end())
   }
 
+  lane = @lane(task)
   proof if @is_valid() {
-    timeline.same_spans(@timeline(task), spans_in(@lanes, task), @timeline(task).spans())
+    timeline.same_spans(@timeline(task), lane.spans(), @timeline(task).spans())
   }
 
-  @lane(task).summary(Window(0, @end(), @end())).running
+  lane.summary(Window(0, @end(), @end())).running
 }
 
 // Adds the batch's new records, and returns how many there were. If this fails, discard the trace.
@@ -167,7 +178,8 @@ pub fn Trace.add(edit self, batch: Batch) -> Int {
   if added == 0 {
     proof if is_valid {
       history.count_of_run(was, batch.first, batch.last() + 1)
-      same_records(@lanes, was, @history())
+      same_records(@lanes, was, @history(), loose.stretch)
+      prove @loose_stretch() == loose.stretch
     }
 
     return 0
@@ -186,9 +198,27 @@ pub fn Trace.add(edit self, batch: Batch) -> Int {
 
   if batch.first < old_last.first { @late_batches += 1 }
   proof if is_valid { placed_right(placement, batch, old_last) }
-  to_edit = @choose_run_to_edit(repairs.run_before_gap(placement, old_last), loose)
+  before_gap = repairs.run_before_gap(placement, old_last)
+  prove if is_valid {
+    @history().has_all(before_gap.first, before_gap.last) and @loose_stretch().covers(loose.stretch)
+  }
+
+  to_edit = @choose_run_to_edit(before_gap, loose)
   others = @tasks_in(to_edit) + @tasks_in(repairs.run_beside_join(placement))
+  prove if is_valid { before_gap.is_before_gap(placement) }
   @update_lanes(batch, placement, loose, others)
+  proof if is_valid {
+    all_lanes_are_right(
+      old @lanes,
+      @lanes,
+      others,
+      placement,
+      before_gap,
+      loose.stretch,
+      @loose_stretch(),
+    )
+  }
+
   if @task_count() > max_tasks { fail Refusal.full }
   added
 }
@@ -200,13 +230,13 @@ pub fn Trace.rebuilt(self) -> Trace {
 
   var fresh = Trace { archive: copy @archive, late_batches: @late_batches }
   var last: Number = 0, end: Time = 0
-  proof no_lanes_yet(fresh.lanes, @history().through(0))
+  proof no_lanes_yet(fresh.lanes, @history().through(0), no_run)
   while @archive.batch_after(last) is some(batch) {
     invariant if @archive.is_valid() {
       @archive.splits_after(last)
         and @history().has(last)
         and end == @history().time(last)
-        and are_lanes_of(fresh.lanes, @history().through(last))
+        and are_lanes_of(fresh.lanes, @history().through(last), no_run)
     }
 
     whole = @archive.stretch_at(batch.first)
@@ -227,12 +257,20 @@ pub fn Trace.rebuilt(self) -> Trace {
       no_run
     }
 
-    fresh.update_lanes(batch, placement, no_loose_end, fresh.tasks_in(before_gap))
+    others = fresh.tasks_in(before_gap)
+    spec before = fresh.lanes
+    prove if @archive.is_valid() { before_gap.is_before_gap(placement) }
+    fresh.update_lanes(batch, placement, no_loose_end, others)
+    proof if @archive.is_valid() {
+      all_lanes_are_right(before, fresh.lanes, others, placement, before_gap, no_run, no_run)
+    }
+
     (last, end) = (batch.last(), batch.end())
   }
 
   proof if @archive.is_valid() {
-    same_records(fresh.lanes, @history().through(last), @history())
+    same_records(fresh.lanes, @history().through(last), @history(), no_run)
+    any_end_may_be_loose(fresh.lanes, @history(), fresh.loose_stretch())
   }
 
   fresh
@@ -271,6 +309,16 @@ pub fn Trace.restore_lanes(edit self, rebuilt: Trace) {
 // those of its old stretch do. It moves once leaving it has cost as much as moving it would, so the
 // moves never cost more than the edits that led to them.
 fn Trace.choose_run_to_edit(edit self, before_gap: Run, loose: LooseEnd) -> Run {
+  claim identical(self, Trace { ..old self, slack_row: @slack_row })
+  claim if @archive.is_valid()
+      and @history().has(old @loose_record())
+      and @history().has_all(before_gap.first, before_gap.last)
+      and (old @loose_stretch()).covers(loose.stretch) {
+    @history().has(@loose_record())
+      and (@loose_stretch().covers(before_gap) or result == before_gap)
+      and (@loose_stretch().covers(loose.stretch) or result == loose.stretch)
+  }
+
   if @loose_end().stretch.covers(before_gap) { return no_run }
 
   cost = @slack().cost + @cost_of(before_gap)
@@ -290,6 +338,8 @@ fn Trace.cost_of(self, run: Run) -> Int {
 
 // Returns every task that has a span in this run, and perhaps others.
 fn Trace.tasks_in(self, run: Run) -> List<u32> {
+  claim has_tasks_in(result, run, @lanes, @history())
+
   if run.size() == 0 { return [] }
   if @cost_of(run) == @lanes.size() { return @lanes.all().keys() }
   @archive.tasks_between(run.first, run.last).map(task => u32(task))
@@ -305,11 +355,12 @@ fn Trace.update_lanes(
   others: [u32],
 ) {
   proved require placement.first == batch.first and placement.last == batch.last()
-  spec is_sound = are_lanes_of(old @lanes, placement.was)
+  spec is_sound = are_lanes_of(old @lanes, placement.was, loose.stretch)
+    and loose.is_in(placement.was)
     and placement.is_right()
     and placement.now.adds(batch, placement.was)
-  claim identical(@archive, old @archive) and @late_batches == old @late_batches
-  claim if is_sound { are_lanes_of(@lanes, placement.now) }
+  claim identical(self, Trace { ..old self, lanes: @lanes })
+  claim if is_sound { are_updated(old @lanes, @lanes, others, placement) }
 
   arrived = weaving.spans_by_task(batch, placement)
   tasks = Set.of([unseen_task][..] + arrived.keys() + others).keys()
@@ -329,32 +380,46 @@ fn Trace.update_lanes(
 
     prove not tasks[..at].has(task)
     proof if is_sound { arrivals_are_right(arrived, task, batch, placement) }
-    prove if is_sound { placement.before(task).matches(spans_in(@lanes, task)) } by {
+    prove if is_sound {
+      nearly_matches(placement.before(task), spans_in(@lanes, task), loose.stretch)
+    } by {
       prove spans_in(@lanes, task) == spans_in(prepared, task)
     }
 
     lane = loose.tie(@loose_lane(task))
+    prove if is_sound { placement.before(task).matches(lane.spans()) }
     @lanes.put(task, weaving.weave(lane, task, placement, arrived.get(task) else []) else lane)
   }
 
-  proof if is_sound {
-    all_lanes_are_right(old @lanes, prepared, @lanes, tasks, arrived, batch, placement, true)
+  prove every task: u32 {
+    if is_sound and not arrived.has(task) {
+      Run { first: placement.first, last: placement.last }.misses(placement.after(task))
+    }
+  } by {
+    arrivals_are_right(arrived, task, batch, placement)
   }
 }
 
 // Gives each of these tasks a lane of its own, if it has none.
 fn Trace.add_lanes(edit self, tasks: [u32]) {
-  claim identical(@archive, old @archive) and @late_batches == old @late_batches
+  claim identical(self, Trace { ..old self, lanes: @lanes })
   claim every task: u32 {
     spans_in(@lanes, task) == spans_in(old @lanes, task)
-      and (@lanes.row(task) is not none) == ((old @lanes).row(task) is not none or tasks.has(task))
+      and if tasks.has(task) {
+        @lanes.row(task) is not none
+      } else {
+        identical(@lanes.row(task), (old @lanes).row(task))
+      }
   }
 
   for at, task in tasks {
     invariant every other: u32 {
       spans_in(@lanes, other) == spans_in(old @lanes, other)
-        and (@lanes.row(other) is not none)
-          == ((old @lanes).row(other) is not none or tasks[..at].has(other))
+        and if tasks[..at].has(other) {
+          @lanes.row(other) is not none
+        } else {
+          identical(@lanes.row(other), (old @lanes).row(other))
+        }
     }
 
     if not @lanes.has(task) { @lanes.insert(task, @loose_lane(task)) }

@@ -45,6 +45,12 @@ spec fn Block.agrees_with(self, first: Int, batch: Batch) -> Bool {
   }
 }
 
+spec fn Block.has_tasks_among(self, tasks: [TaskId], key: Int, first: Int, last: Int) -> Bool {
+  every number in max(key, first)..min(key + @records.size, last + 1) {
+    tasks.has(@records[number - key].task)
+  }
+}
+
 proof fn block_is_held(blocks: Blocks, first: Number, block: Block) {
   require are_apart(blocks) and blocks.row(first) == block
   claim every number in first..first + block.records.size {

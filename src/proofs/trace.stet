@@ -11,31 +11,42 @@ spec fn spans_in(lanes: Lanes, task: u32) -> [Span] {
   }
 }
 
-// Each task's spans are right, and each task with a record has a lane of its own.
-spec fn are_lanes_of(lanes: Lanes, history: History) -> Bool {
-  every task: u32 { is_lane_of(lanes, Timeline { history, task }) }
+// Each task's spans are right once they're tied, and each task with a record has a lane of its own.
+spec fn are_lanes_of(lanes: Lanes, history: History, loose: Run) -> Bool {
+  every task: u32 { is_lane_of(lanes, Timeline { history, task }, loose) }
 }
 
-spec fn is_lane_of(lanes: Lanes, line: Timeline) -> Bool {
-  line.matches(spans_in(lanes, line.task)) and (lanes.row(line.task) is not none or line.is_blank())
+spec fn is_lane_of(lanes: Lanes, line: Timeline, loose: Run) -> Bool {
+  nearly_matches(line, spans_in(lanes, line.task), loose)
+    and (lanes.row(line.task) is not none or line.is_blank())
 }
 
-proof fn no_lanes_yet(lanes: Lanes, history: History) {
+proof fn no_lanes_yet(lanes: Lanes, history: History, loose: Run) {
   require history.has_none(1, max_number) and every task: u32 { lanes.row(task) is none }
-  claim are_lanes_of(lanes, history)
+  claim are_lanes_of(lanes, history, loose)
 }
 
-proof fn same_records(lanes: Lanes, was: History, now: History) {
-  require are_lanes_of(lanes, was)
+proof fn same_records(lanes: Lanes, was: History, now: History, loose: Run) {
+  require are_lanes_of(lanes, was, loose)
     and every number: Int { now.record(number) == was.record(number) }
-  claim are_lanes_of(lanes, now)
+  claim are_lanes_of(lanes, now, loose)
 
-  prove every task: u32 { is_lane_of(lanes, Timeline { history: now, task }) } by {
-    timeline.quiet_task(
+  prove every task: u32 { is_lane_of(lanes, Timeline { history: now, task }, loose) } by {
+    repairs.same_records(
       Timeline { history: was, task },
       Timeline { history: now, task },
       spans_in(lanes, task),
+      loose,
     )
+  }
+}
+
+proof fn any_end_may_be_loose(lanes: Lanes, history: History, loose: Run) {
+  require are_lanes_of(lanes, history, no_run)
+  claim are_lanes_of(lanes, history, loose)
+
+  prove every task: u32 { is_lane_of(lanes, Timeline { history, task }, loose) } by {
+    prove is_lane_of(lanes, Timeline { history, task }, no_run)
   }
 }
 
@@ -82,53 +93,63 @@ proof fn replayed_right(
   claim if batch.first == last + 1 { now.continues(was) }
 }
 
+// Whether each lane is either right, or untouched and that of a task that had no call to be
+// visited.
+spec fn are_updated(before: Lanes, after: Lanes, others: [u32], placement: Placement) -> Bool {
+  every task: u32 {
+    (after.row(task) is some(woven) and placement.after(task).matches(woven.spans()))
+      or (identical(after.row(task), before.row(task))
+        and task != unseen_task
+        and not others.has(task)
+        and Run { first: placement.first, last: placement.last }.misses(placement.after(task)))
+  }
+}
+
+// Whether these include each task that has a lane, and a span in the run.
+spec fn has_tasks_in(tasks: [u32], run: Run, lanes: Lanes, history: History) -> Bool {
+  every task: u32 {
+    lanes.row(task) is none or tasks.has(task) or run.misses(Timeline { history, task })
+  }
+}
+
 proof fn all_lanes_are_right(
   before: Lanes,
-  prepared: Lanes,
   after: Lanes,
-  tasks: [u32],
-  arrived: Map<u32, List<Span>>,
-  batch: Batch,
+  others: [u32],
   placement: Placement,
-  moves_gap: Bool,
+  before_gap: Run,
+  was_loose: Run,
+  loose: Run,
 ) {
-  require are_lanes_of(before, placement.was) and placement.now.adds(batch, placement.was)
-  require are_arrivals(arrived, batch, placement)
-    and (moves_gap or placement.now.continues(placement.was))
-  require prepared.row(unseen_task) is not none
+  require placement.is_right() and are_lanes_of(before, placement.was, was_loose)
+  require are_updated(before, after, others, placement)
   require every task: u32 {
-    spans_in(prepared, task) == spans_in(before, task)
-      and (prepared.row(task) is not none or (before.row(task) is none and not arrived.has(task)))
-  }
-
-  require every task: u32 {
-    tasks.has(task) == if moves_gap { prepared.row(task) is not none } else { arrived.has(task) }
-  }
-
-  require every task: u32 {
-    if tasks.has(task) {
-      after.row(task) is some(woven) and placement.after(task).matches(woven.spans())
-    } else {
-      identical(after.row(task), prepared.row(task))
+    if before.row(task) is not none
+        and not others.has(task)
+        and Run { first: placement.first, last: placement.last }.misses(placement.after(task)) {
+      repairs.is_spared(placement, task, before_gap, was_loose, loose)
     }
   }
 
-  claim are_lanes_of(after, placement.now)
+  claim are_lanes_of(after, placement.now, loose)
 
-  prove every task: u32 {
-    if prepared.row(task) is not none { is_lane_of(after, placement.after(task)) }
-  } by {
-    if not tasks.has(task) {
-      timeline.quiet_task(placement.before(task), placement.after(task), spans_in(before, task))
-    }
-  }
-
-  prove every task: u32 { is_lane_of(after, placement.after(task)) } by {
-    if prepared.row(task) is none {
+  prove every task: u32 { is_lane_of(after, placement.after(task), loose) } by {
+    prove is_lane_of(before, placement.before(task), was_loose)
+    if after.row(task) is none {
+      prove placement.after(task).is_blank()
       timeline.blank_tasks(
         placement.after(unseen_task),
         placement.after(task),
         spans_in(after, unseen_task),
+      )
+    } else if not placement.after(task).matches(spans_in(after, task)) {
+      repairs.spared_lane_stays(
+        placement,
+        task,
+        before_gap,
+        was_loose,
+        loose,
+        spans_in(after, task),
       )
     }
   }
