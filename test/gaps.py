@@ -1,37 +1,49 @@
 #!/usr/bin/env python3
 """Checks that late and missing records cost the built server about as much as those that come in
-order, however many quiet tasks the trace has. It compares processor times, so that a slow or busy
-machine makes no difference."""
+order, however many quiet tasks and markers they have no bearing on. It compares processor times, so
+that a slow or busy machine makes no difference."""
 import os
 import random
 import resource
+import socket
 import sys
 import tempfile
 
 sys.dont_write_bytecode = True
 sys.path.insert(0, os.path.join(os.path.dirname(__file__), "..", "demo"))
-from built import ADDRESS, RIG_TOKEN, running_server
-from client import Rig
+from built import ADDRESS, RIG_TOKEN, VIEWER_TOKEN, running_server
+from client import Rig, Viewer
 
 BUSY_TASKS, QUIET_TASKS = 7, 16_000
+QUIET_SIZE = QUIET_TASKS + 240
 BATCH_SIZE, BATCHES = 20, 1_000
 MAX_SLOWDOWN = 4
 
 
-def make_records(first, tasks, events):
+def numbered(first, events):
     """Record n is at time 10 * n."""
-    return first, [(10 * (first + i), *fields, 0) for i, fields in enumerate(zip(tasks, events))]
+    return first, [(10 * (first + i), *event) for i, event in enumerate(events)]
 
 
 def quiet_batch(first):
-    return make_records(first, range(100, 100 + QUIET_TASKS), [b"S"] * QUIET_TASKS)
+    """It ends with two tasks that wake each other in turn, which makes the longest chain."""
+    events = [(100 + i, b"S", 0) for i in range(QUIET_TASKS)]
+    for task, other in [(98, 99), (99, 98)] * 40:
+        events += [(task, b"R", 0), (other, b"W", task), (task, b"S", 0)]
+    return numbered(first, events)
 
 
 def busy_batch(index):
     steps = range(index * BATCH_SIZE, (index + 1) * BATCH_SIZE)
-    tasks = [1 + step % BUSY_TASKS for step in steps]
-    events = [[b"W", b"R", b"S"][step % 3] for step in steps]
-    return make_records(QUIET_TASKS + 1 + steps[0], tasks, events)
+    events = [(1 + step % BUSY_TASKS, [b"W", b"R", b"S"][step % 3], 0) for step in steps]
+    return numbered(QUIET_SIZE + 1 + steps[0], events)
+
+
+def mark_last_turn(records, count):
+    viewer, woken_at = Viewer(ADDRESS, VIEWER_TOKEN), records[-5][0]
+    for _ in range(count):
+        viewer.mark(99, woken_at, woken_at + 1, "")
+    viewer.socket.shutdown(socket.SHUT_RDWR)
 
 
 def processor_time():
@@ -43,18 +55,21 @@ def batches_in(order):
     """The quiet tasks have records at each end of the trace, and none in between. The far end
     arrives halfway, so the batches after that are all late."""
     busy, half = [busy_batch(index) for index in order], len(order) // 2
-    far_end = quiet_batch(QUIET_TASKS + 1 + BATCHES * BATCH_SIZE)
+    far_end = quiet_batch(QUIET_SIZE + 1 + BATCHES * BATCH_SIZE)
     return [quiet_batch(1), *busy[:half], far_end, *busy[half:]]
 
 
-def cost_of(batches):
-    """Returns the seconds that the server takes for these batches, with a restart halfway."""
+def cost_of(batches, markers):
+    """Returns the seconds that the server takes for these batches, with a restart halfway. Half of
+    the markers go at each end of the trace."""
     data, start, half = tempfile.mkdtemp(dir="."), processor_time(), len(batches) // 2
     for part in [batches[:half], batches[half:]]:
         with running_server(data):
             rig = Rig(ADDRESS, RIG_TOKEN)
             for first, records in part:
                 assert rig.send(first, records)[0] == len(records)
+                if len(records) == QUIET_SIZE:
+                    mark_last_turn(records, markers // 2)
     return processor_time() - start
 
 
@@ -81,16 +96,17 @@ def orders():
     }
 
 
-def main():
-    usual = cost_of(sorted(batches_in(range(BATCHES))))
-    print(f"in order: {usual:.2f} s")
+def check(names, markers):
+    usual = cost_of(sorted(batches_in(range(BATCHES))), markers)
+    print(f"in order, with {markers} markers: {usual:.2f} s")
     slow = []
-    for name, order in orders().items():
-        cost = cost_of(batches_in(order))
-        print(f"{name}: {cost:.2f} s")
+    for name in names:
+        cost = cost_of(batches_in(orders()[name]), markers)
+        print(f"  {name}: {cost:.2f} s")
         if cost > MAX_SLOWDOWN * usual:
             slow.append(name)
     assert not slow, f"too slow: {slow}"
 
 
-main()
+check(orders(), markers=0)
+check(["gaps filled afterward", "shuffled a little", "shuffled"], markers=1_000)
