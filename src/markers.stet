@@ -112,8 +112,9 @@ pub fn Board.remove(edit self, id: MarkerId) {
   @revision += 1
 }
 
-// Call this after records are added. Unless they were late, they can only end a wait that's open.
-pub fn Board.refresh(edit self, source: Trace, were_late: Bool) {
+// Call this after records are added, with the times between which they can have changed the trace.
+// A chain only leads back, and never across a gap, so markers outside those times stay as they are.
+pub fn Board.refresh(edit self, source: Trace, from: Time, to: Time) {
   spec is_sound = source.is_valid() and (old self).is_valid(source.history())
   claim @follows(old self)
   claim if is_sound { @is_valid(source.history()) }
@@ -123,8 +124,8 @@ pub fn Board.refresh(edit self, source: Trace, were_late: Bool) {
 
   for (id, row) in @rows.all().to_list() {
     marker = row.marker
-    is_open = marker.stall is some(wait) and wait.to is none
-    if not (were_late or is_open) { continue }
+    ended_earlier = (marker.stall?.to else from) < from
+    if ended_earlier or marker.at >= to { continue }
 
     stall = chains.find_stall(source, marker.task, marker.at, marker.at + 1)
     if stall != marker.stall { @put(id, Marker { ..marker, stall }) }

@@ -86,13 +86,14 @@ pub fn State.add_records(edit self, batch: Batch) -> Int {
   claim @board.follows(old @board)
   claim if old @is_valid() and succeeds { @is_valid() and @trace.follows(old @trace) }
 
-  late_batches = @trace.late_batches
+  // The batch can change the time from the start of its gap until the start of the next.
+  known_until = @trace.archive.stretch_at(batch.first).end
   added = @trace.add(batch)
   proof if old @is_valid() {
     markers.stays_valid(@board, (old @trace).history(), @trace.history())
   }
 
-  @board.refresh(@trace, were_late: @trace.late_batches != late_batches)
+  @board.refresh(@trace, known_until, @trace.archive.stretch_at(batch.first).end)
   added
 }
 
