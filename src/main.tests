@@ -562,3 +562,37 @@ test "whatever fails, a confirmed batch and marker are kept, and a batch sent ag
     expect seen.has(:tasks([(7, 10, "")]))
   })
 }
+
+// The first change after a start takes over the rebuilt lanes, unless it's refused or fails.
+test "whatever fails after a start, the trace is what it would be after another" {
+  (waits, runs) = (record(20, 7, 'P'), record(30, 7, 'R'))
+  opening = each(
+    [],
+    add_records(3, [waits]),  // It's accepted, but there's nothing to save.
+    add_records(3, [runs]),   // It's refused.
+    name_task(7, "ui"),
+  )
+  with_server(() => {
+    rig_sends(3, [waits, runs, record(35, 8, 'R')])
+    scenarios.kill()
+    scenarios.start([])
+    connect_rig("second")
+    _ = send("second", opening)
+
+    batch = add_records(1, [record(5, 7, 'W'), record(10, 7, 'R')])
+    scenarios.set_disk_fault(:full)
+    expect send("second", batch) == [:refused(2)]
+    scenarios.set_disk_fault(:ok)
+    scenarios.wait(10s)
+    _ = simulate(() => send("second", batch))
+
+    connect_rig("third")
+    expect send("third", batch)[..] is [:accepted(_, 5)]
+    seen = everything("ann")
+    expect seen.last() is some(:tasks(listed)) and listed.map(task => task.1) == [15, 0]
+
+    scenarios.kill()
+    scenarios.start([])
+    expect everything("bo") == seen
+  })
+}

@@ -49,11 +49,14 @@ pub const database = saved_state.Database<State>.new()
 
 // The store opens without lanes, and only a change can put them in. On a full disk that may have to
 // wait, so the ones that were rebuilt at the start are kept here, and viewers can still read.
-pub shared port Startup = Rebuilt { trace }
+// They're released once the store has them, or every span that's edited would be held twice.
+pub shared port Startup = Rebuilt { trace, release }
 
-pub type Rebuilt { at_start: Frozen<Trace> }
+pub type Rebuilt { at_start: Frozen<Trace>? }
 
-fn Rebuilt.trace(self) -> Frozen<Trace> { @at_start }
+fn Rebuilt.trace(self) -> Frozen<Trace>? { @at_start }
+
+fn Rebuilt.release(edit self) { @at_start = none }
 
 pub fn rebuild() -> Rebuilt {
   Rebuilt { at_start: Frozen.of(database.state().trace.rebuilt()) }
@@ -62,20 +65,30 @@ pub fn rebuild() -> Rebuilt {
 // Returns what's saved, at one moment.
 pub fn current() -> State {
   var state = copy database.state().value
-  if not state.trace.has_lanes() { state.trace = copy Startup.trace().value }
+  if not state.trace.has_lanes() {
+    rebuilt = Startup.trace() else panic("the store keeps its lanes once it has them")
+    state.trace = copy rebuilt.value
+  }
+
   state
 }
 
 // Returns once the change is on disk. If `apply` refuses, none of its edits are kept.
 pub fn change<T: Copy + Owned>(apply: pure fn(edit State) -> T fails Refusal) -> T fails Refusal {
   rebuilt = Startup.trace()
-  database.change(rules.no_caller(), (state, _) => {
-    if not state.trace.has_lanes() { state.trace.restore_lanes(rebuilt) }
+  outcome = database.change(rules.no_caller(), (state, _) => {
+    if not state.trace.has_lanes() {
+      state.trace.restore_lanes(rebuilt else panic("the store keeps its lanes once it has them"))
+    }
+
     apply(edit state)
   }) catch error.Error(failure) {
     Log.line("can't save a change: {failure}")
     fail if failure.status == 507 { Refusal.full } else { Refusal.unavailable }
   }
+
+  if database.state().trace.has_lanes() { Startup.release() }
+  outcome
 }
 
 // This goes up with each change that viewers have to hear of.
