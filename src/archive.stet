@@ -152,8 +152,6 @@ fn Block.tasks_between(self, key: Int, first: Number, last: Number) -> List<Task
   var tasks = List<TaskId>()
   start = max(key, first)
   for number in start..min(key + @records.size, last + 1) {
-    invariant every done in start..number { tasks.has(@records[done - key].task) }
-
     tasks.push(@records[number - key].task)
   }
 

@@ -205,7 +205,6 @@ pub fn Trace.add(edit self, batch: Batch) -> Int {
 
   to_edit = @choose_run_to_edit(before_gap, loose)
   others = @tasks_in(to_edit) + @tasks_in(repairs.run_beside_join(placement))
-  prove if is_valid { before_gap.is_before_gap(placement) }
   @update_lanes(batch, placement, loose, others)
   proof if is_valid {
     all_lanes_are_right(

@@ -92,22 +92,9 @@ proof fn tying_is_right(line: Timeline, spans: [Span], loose: LooseEnd, last: Sp
   require loose.ties(spans, last, tied)
   claim line.matches(tied)
 
-  prove line.begins_none(last.number + 1, loose.stretch.last)
-
   if last.number >= loose.stretch.first {
     timeline.end_carries(line, last.number, loose.stretch.last)
     prove tied.has(Span { ..last, to: loose.to })
-  }
-
-  prove every span in tied { line.has_span(span) } by { prove tied.has(span) }
-  prove every number: Number {
-    if line.begins_span(number) {
-      any span in tied { span.number == number }
-    }
-  } by {
-    if number != last.number or number < loose.stretch.first {
-      if spans.first_where(span => span.number == number) is some(found) { prove tied.has(found) }
-    }
   }
 }
 
@@ -116,24 +103,7 @@ pub proof fn same_records(was: Timeline, now: Timeline, spans: [Span], loose: Ru
   require every number: Int { now.history.record(number) == was.history.record(number) }
   claim nearly_matches(now, spans, loose)
 
-  prove every number: Int { now.begins_span(number) == was.begins_span(number) } by {
-    timeline.same_start(was, now, number)
-  }
-
-  prove now.history.highest() == was.history.highest()
-  prove every span in spans { now.end_after(span.number) == was.end_after(span.number) } by {
-    same_end(was, now, span.number)
-  }
-}
-
-proof fn same_end(was: Timeline, now: Timeline, number: Int) {
-  require every other: Int { now.history.record(other) == was.history.record(other) }
-  require every other: Int { now.begins_span(other) == was.begins_span(other) }
-  require now.history.highest() == was.history.highest()
-  claim now.end_after(number) == was.end_after(number)
-  decreases was.history.highest() - number
-
-  if number < was.history.highest() { same_end(was, now, number + 1) }
+  prove every number: Int { now.begins_span(number) == was.begins_span(number) }
 }
 
 // ## Tasks that a batch doesn't visit
@@ -264,12 +234,9 @@ proof fn end_stays(
 
     prove now.begins_none(number + 1, grown)
     timeline.end_carries(was, number, last)
-    timeline.end_carries(now, number, grown)
-    if loose.first <= number <= loose.last {
-      prove loose.last == grown
-    } else {
+    if not (loose.first <= number <= loose.last) {
       prove not (before_gap.first <= number <= before_gap.last)
-      prove now.end_after(grown) == was.end_after(last) by { cases grown > last }
+      prove now.end_after(grown) == was.end_after(last)
     }
   }
 }
@@ -281,8 +248,6 @@ proof fn closed_end_stays(was: Timeline, now: Timeline, number: Int, last: Int) 
   require not was.begins_none(number + 1, last)
   claim now.end_after(number) == was.end_after(number)
   decreases last - number
-
-  prove was.history.has(number + 1) and now.history.has(number + 1)
 
   if not was.begins_span(number + 1) { closed_end_stays(was, now, number + 1, last) }
 }

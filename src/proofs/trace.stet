@@ -44,10 +44,6 @@ proof fn same_records(lanes: Lanes, was: History, now: History, loose: Run) {
 proof fn any_end_may_be_loose(lanes: Lanes, history: History, loose: Run) {
   require are_lanes_of(lanes, history, no_run)
   claim are_lanes_of(lanes, history, loose)
-
-  prove every task: u32 { is_lane_of(lanes, Timeline { history, task }, loose) } by {
-    prove is_lane_of(lanes, Timeline { history, task }, no_run)
-  }
 }
 
 proof fn placed_right(placement: Placement, batch: Batch, old_last: Stretch) {
@@ -134,9 +130,7 @@ proof fn all_lanes_are_right(
   claim are_lanes_of(after, placement.now, loose)
 
   prove every task: u32 { is_lane_of(after, placement.after(task), loose) } by {
-    prove is_lane_of(before, placement.before(task), was_loose)
     if after.row(task) is none {
-      prove placement.after(task).is_blank()
       timeline.blank_tasks(
         placement.after(unseen_task),
         placement.after(task),
