@@ -4,6 +4,10 @@
 - **What is a stall?** Here it's one unbroken wait for a processor, from a task's wake or preemption until it runs. A long sleep, as on a lock, isn't flagged, since the records can't tell it from idling. The chain of the wait that follows shows who ended that sleep.
 - **Who chooses the limit?** Each viewer does, as part of the view. A follower gets the leader's.
 - **How is a record known to be missing?** The rig numbers its records 1, 2, 3 and so on, in order of time, across all processors. A number that's skipped is a missing record.
+- **Should a wake just after a gap be believed?** If it's the task's first record after the gap, the task counts as waiting from there. If it was really running, viewers see a stall that never happened, with nothing to say that it's a guess, until the gap is filled. The alternative is to show "unknown" until its next run, sleep or preempt, which would hide real stalls.
+- **What if a record is lost for good?** Its gap stays. Every quiet task is then unknown until its own next record, and a wait that reaches the gap is measured only up to there, so one lost record can leave a long stall unflagged. The alternative is to let the rig say which tasks its lost records were about.
+- **What was a task doing before its first record?** It counts as asleep from time 0, unless records are missing before that, even if that record is a sleep or a preempt. So a rig should begin with a run record for each task that's already on a processor. The alternative is "unknown".
+- **Should a connection be kept for the rig?** Rigs and viewers share the connections that fit in memory, which is 12 with a limit of 300 MB. If viewers hold them all, a rig that reconnects is refused as full.
 - **Who may connect?** The spec doesn't say. Records can't be taken back, so the rig and the viewers have separate tokens.
 - **How many traces?** One for each data folder. It's saved, along with the markers.
 
@@ -17,10 +21,7 @@
 7. A record or a marker that the server confirmed isn't lost in a crash, and a record that's sent twice counts once.
 
 ## Other rules
-- A task counts as asleep before its first record, unless records are missing before that. So a rig should begin with a run record for each task that's already on a processor.
-- If a task's first record after a gap is a wake, it counts as waiting from there. Late records may show that it was running, and then that wait goes away.
 - Apart from a wake of a task that's awake, a record is believed whatever came before it. So a preempt always begins a new wait.
-- A wait that reaches a gap is measured only up to the gap, until that's filled.
 - Any wait can be marked, even one under its author's limit, and it can be marked more than once. Of equal waits in the marked time, the earliest is taken.
 - The chain of a preempted task begins with its last wake. It doesn't say who took the processor.
 - Any viewer can remove any marker. A marker's author is the name that goes with the viewer's token.

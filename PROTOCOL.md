@@ -3,7 +3,7 @@
 Both sides send frames over TCP. A frame is a `u32` size and then that many bytes, of which the first is a letter that gives its kind. Clients send capitals, and the server sends small letters.
 
 - Numbers are unsigned and big-endian.
-- `text` is a `u8` size and then UTF-8, with no control characters.
+- `text` is a `u8` size and then UTF-8, with no control characters, line or paragraph separators, or marks that change the direction of text.
 - `task` is a `u32` from 1 up, such as a thread id.
 - `time` is a `u64` of nanoseconds, and `number` is a `u64` that numbers a record. Neither may be over 2^61.
 

@@ -27,7 +27,9 @@ It begins like this, and demo/stutter.txt has the rest:
 
 A data folder holds one trace and its markers, so use a new one for each test run. Use random tokens for real work. Nothing is encrypted, so keep the server on a network that you trust.
 
-The trace is kept in memory too, at about 65 bytes a record. One rig can send several hundred thousand records a second, and a start takes under a second for each million. The server refuses new records when its memory or disk is full, and viewers carry on.
+The trace is kept in memory too, at about 65 bytes a record. In full batches, one rig can send several hundred thousand records a second, and a start takes under a second for each million. In batches of 100, sending takes about eight times as long, and a start three to five times. The server refuses new records, names and markers when its memory or disk is full, and viewers can still look.
+
+Late and missing records cost about as much as those that come in order, with two exceptions. Taking turns between gaps that each follow a long run of records costs about 3 ms a batch for each 1,000 tasks. And a late batch costs up to 17 ms more if a full board of markers lies between it and the next gap.
 
 ## What the columns mean
 - A task is **running** from when it gets a processor, **waiting** from when it's woken or preempted, and otherwise asleep. Waking a task that's already awake changes nothing.
@@ -72,13 +74,13 @@ A connection is served as a rig or a viewer only after a token for that role has
 ### Where the proofs stop
 - They start from a parsed request, and end before anything is turned into bytes and sent.
 - They take the word of Stet's store for what its tables hold, and for what survives a crash.
-- Most rest on the saved data being valid. A new data folder is proved to be, and every request is proved to keep it so, except for the first change after a start. That one takes over the rebuilt spans. Rebuilding and copying them are each proved, but that the server hands over the right ones is only tested. Nothing checks a data folder's records as it's opened.
+- Most rest on the saved data being valid. A new data folder is proved to be, and every request is proved to keep it so, except for the first change after a start. That one takes over the rebuilt spans. Rebuilding and copying them are each proved, but that the server hands over the right ones is only tested. As a data folder is opened, the store refuses damaged bytes, but nothing checks the records themselves. A file that was cut short opens without its last changes, and only the log says so.
 - Updates are proved one at a time, given that each is drawn from a valid trace that's no older than the last. That a viewer's connection feeds them so, and wakes up for each change, is only tested.
 - They're about calls that return, so they don't rule out a panic.
 
 ## What's only tested
 - Against a slow model, with records late, repeated and missing: that a chain has the latest wake at each step and stops for the right reason, and that the earliest of equal waits is taken. The model also checks the spans again, in traces of up to 4,800 records, in case src/timeline.stet has the wrong rule.
-- Against a model of the whole server, as three viewers look, lead, follow, mark, reconnect and go through restarts: each reply, and everything that each viewer has after every step. This is what checks that markers are brought up to date when records change them.
+- Against a model of the whole server, as three viewers look, lead, follow, mark, reconnect and go through restarts: each reply, and everything that each viewer has after every step. This is what checks that a marker holds the wait that was found for it, and is brought up to date when records change that.
 - On a simulated network and disk: the bytes of the protocol, tokens, pages of gaps and of tasks, a leader that disconnects, clients that act at once or stop reading, and that confirmed records and markers survive crashes and power failures.
 - The quotas of tasks, names and markers.
-- On the built server: a million records, the largest batch and view, and 1,000 markers.
+- On the built server: a million records, the largest batch and view, 1,000 markers, what ten orders of arrival cost, and filling gaps near the memory limit after a restart.

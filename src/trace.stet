@@ -26,7 +26,7 @@ pub type Trace {
   pub readonly archive: Archive = Archive(),
   pub readonly late_batches: Int = 0,  // While this stays the same, the trace has only grown.
   lanes: store.Table<u32, Lane, store.Unsaved> = store.Table(),
-  // A plain field would be saved.
+  // It has one row at most. Only a table can be left unsaved, as the lanes are.
   slack_row: store.Table<u8, Slack, store.Unsaved> = store.Table(),
 }
 
