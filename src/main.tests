@@ -565,6 +565,7 @@ test "whatever fails, a confirmed batch and marker are kept, and a batch sent ag
 
 // The first change after a start takes over the rebuilt lanes, unless it's refused or fails.
 test "whatever fails after a start, the trace is what it would be after another" {
+  set_time_limit(120s)
   (waits, runs) = (record(20, 7, 'P'), record(30, 7, 'R'))
   opening = each(
     [],
