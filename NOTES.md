@@ -1,15 +1,8 @@
 # Notes
 
 ## Open questions about the spec
-- **What is a stall?** Here it's one unbroken wait for a processor, from a task's wake or preemption until it runs. A long sleep, as on a lock, isn't flagged, since the records can't tell it from idling. The chain of the wait that follows shows who ended that sleep.
-- **Who chooses the limit?** Each viewer does, as part of the view. A follower gets the leader's.
-- **How is a record known to be missing?** The rig numbers its records 1, 2, 3 and so on, in order of time, across all processors. A number that's skipped is a missing record.
-- **Should a wake just after a gap be believed?** If it's the task's first record after the gap, the task counts as waiting from there. If it was really running, viewers see a stall that never happened, with nothing to say that it's a guess, until the gap is filled. The alternative is to show "unknown" until its next run, sleep or preempt, which would hide real stalls.
-- **What if a record is lost for good?** Its gap stays. Every quiet task is then unknown until its own next record, and a wait that reaches the gap is measured only up to there, so one lost record can leave a long stall unflagged. The alternative is to let the rig say which tasks its lost records were about.
 - **What was a task doing before its first record?** It counts as asleep from time 0, unless records are missing before that, even if that record is a sleep or a preempt. So a rig should begin with a run record for each task that's already on a processor. The alternative is "unknown".
 - **Should a connection be kept for the rig?** Rigs and viewers share the connections that fit in memory, which is 12 with a limit of 300 MB. If viewers hold them all, a rig that reconnects is refused as full.
-- **Who may connect?** The spec doesn't say. Records can't be taken back, so the rig and the viewers have separate tokens.
-- **How many traces?** One for each data folder. It's saved, along with the markers.
 
 ## Rules that must always hold
 1. A task's total running time is exactly the same at every zoom.
@@ -21,9 +14,15 @@
 7. A record or a marker that the server confirmed isn't lost in a crash, and a record that's sent twice counts once.
 
 ## Other rules
+- A stall is one unbroken wait for a processor, from a task's wake or preemption until it runs. A long sleep, as on a lock, isn't flagged, since the records can't tell it from idling. The chain of the wait that follows shows who ended that sleep.
+- Each viewer chooses the limit, as part of the view. A follower gets the leader's.
+- The rig numbers its records 1, 2, 3 and so on, in order of time, across all processors. A number that's skipped is a missing record, and if it's lost for good, its gap stays.
+- A wake that's a task's first record, or its first after a gap, begins a wait.
 - Apart from a wake of a task that's awake, a record is believed whatever came before it. So a preempt always begins a new wait.
 - Any wait can be marked, even one under its author's limit, and it can be marked more than once. Of equal waits in the marked time, the earliest is taken.
 - The chain of a preempted task begins with its last wake. It doesn't say who took the processor.
+- The rig and the viewers have separate tokens, since records can't be taken back.
+- A data folder holds one trace, which is saved along with its markers.
 - Any viewer can remove any marker. A marker's author is the name that goes with the viewer's token.
 - The leader and the followers' view aren't saved, so nobody leads after a restart. Until somebody has led, a follower keeps the view that it had.
 - Viewers hear of new records at most 20 times a second. New tasks and names aren't pushed, so a viewer lists them again.

@@ -36,6 +36,10 @@ Late and missing records cost about as much as those that come in order, with tw
 - A **stall** is one unbroken wait that's longer than the viewer's limit, even if it hasn't ended yet.
 - Time after the last record is **unknown**. Where records are missing, each task is unknown from the start of the gap until its own next record, since any of them could have been about it.
 
+Two limits follow:
+- A wake that's a task's first record, or its first after a gap, is believed. If the task was really running, viewers see a stall that never happened.
+- A record that's lost for good leaves each task unknown until its own next record. A wait that reaches the gap is measured only up to there, so a long stall can go unflagged.
+
 ## What's proved
 The server turns each task's records into spans of running, waiting and sleeping. src/timeline.stet says what those spans have to be for any set of records, and the claims are judged against it. The numbers here are those of the rules in NOTES.md.
 
