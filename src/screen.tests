@@ -40,3 +40,22 @@ pub fn Screen.apply(edit self, messages: [Message]) -> List<Message> {
 
   replies
 }
+
+// Shows each column as all unknown (?), running (#), asleep (.), waiting (w) or waiting and flagged
+// (!), or else as a mixture (~).
+pub fn Screen.signs(self) -> List<Text> {
+  some(:view(width, from, to, ..)) = @view else panic("the viewer has a view")
+  size = (to - from) / width
+  @rows.map(row => row.map(column => sign(column else panic("each was sent"), size)).join(""))
+}
+
+fn sign(column: Column, size: Int) -> Text {
+  match (column.running, column.waiting, column.unknown, column.has_stall) {
+    (0, 0, 0, false) => "."
+    (0, 0, unknown, false) if unknown == size => "?"
+    (running, 0, 0, false) if running == size => "#"
+    (0, waiting, 0, false) if waiting == size => "w"
+    (0, waiting, 0, true) if waiting == size => "!"
+    else => "~"
+  }
+}
