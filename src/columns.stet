@@ -55,6 +55,34 @@ pub proof fn times_fit(column: Column, line: Timeline, from: Time, to: Time, lim
     <= known_time(line.spans(), start, end)
 }
 
+// **The start.** All of a column's time is unknown until the task's first record, if it has any.
+pub proof fn the_start_is_unknown(
+  column: Column,
+  line: Timeline,
+  from: Time,
+  to: Time,
+  limit: Time,
+  instant: Int,
+) {
+  require column.is_of(line, from, to, limit) and from <= to and line.history.is_in_time_order()
+  require every number: Int {
+    if line.has_record(number) { line.history.time(number) >= instant }
+  }
+
+  claim column.unknown >= min(to, instant) - from
+
+  (spans, end) = (line.spans(), min(to, line.history.end()))
+  times_fit(column, line, from, to, limit)
+  if from < min(end, instant) {
+    middle = min(end, instant)
+    timeline.spans_never_overlap(line, spans)
+    known_time_splits(spans, from, middle, end)
+    known_time_fits(spans, middle, end)
+    prove every span in spans { span.overlap(from, middle) == 0 }
+    prove known_time(spans, from, middle) == 0
+  }
+}
+
 // All of a column's time is unknown from the start of a gap until the task's next record.
 pub proof fn gaps_are_unknown(
   column: Column,

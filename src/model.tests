@@ -34,7 +34,7 @@ type Known = unknown | running | asleep | waiting(since_record: Size)
 
 // Returns the task's state in each nanosecond up to the last record, and its state after that.
 fn Model.history(self, task: Int) -> (List<Known>, Known) {
-  var known = Known.asleep, history = List<Known>()
+  var known = Known.unknown, history = List<Known>()
   for index, held in @records[..@highest()] {
     record = held else {
       known = :unknown
