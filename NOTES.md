@@ -1,7 +1,6 @@
 # Notes
 
 ## Open questions about the spec
-- **What was a task doing before its first record?** It counts as asleep from time 0, unless records are missing before that, even if that record is a sleep or a preempt. So a rig should begin with a run record for each task that's already on a processor. The alternative is "unknown".
 - **Should a connection be kept for the rig?** Rigs and viewers share the connections that fit in memory, which is 12 with a limit of 300 MB. If viewers hold them all, a rig that reconnects is refused as full.
 
 ## Rules that must always hold
@@ -12,6 +11,7 @@
 5. Everybody sees the same markers, and each link in a marker's chain is a wake that the rig recorded.
 6. While I follow, I see the stretch and the tasks that the leader sees.
 7. A record or a marker that the server confirmed isn't lost in a crash, and a record that's sent twice counts once.
+8. I'm never told that a task was running, waiting or asleep before its first record.
 
 ## Other rules
 - A stall is one unbroken wait for a processor, from a task's wake or preemption until it runs. A long sleep, as on a lock, isn't flagged, since the records can't tell it from idling. The chain of the wait that follows shows who ended that sleep.

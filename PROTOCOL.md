@@ -43,6 +43,8 @@ A record is a `time`, a `task`, a `u8` event and a `u32` waker. The waker is 0 e
 
 Number the records from 1, in order of time, across all processors. Leave numbers free for records that are lost or late. Batches may come in any order and may overlap, so after `unavailable` or a lost connection, just send them again. A batch is accepted or refused whole.
 
+Every task is unknown from time 0 until its own first record, whatever that record's event is, and a task with no records is unknown throughout. That isn't a gap. To settle the start, begin with an `R`, `P` or `S` record for each task that exists.
+
 A gap is the `number`s of its first and last missing records, and the `time`s of the records on either side.
 
 ## A viewer

@@ -32,9 +32,10 @@ The trace is kept in memory too, at about 65 bytes a record. In full batches, on
 Late and missing records cost about as much as those that come in order, with two exceptions. Taking turns between gaps that each follow a long run of records costs about 3 ms a batch for each 1,000 tasks. And a late batch costs up to 17 ms more if a full board of markers lies between it and the next gap.
 
 ## What the columns mean
-- A task is **running** from when it gets a processor, **waiting** from when it's woken or preempted, and otherwise asleep. Waking a task that's already awake changes nothing.
+- A task is **running** from when it gets a processor, **waiting** from when it's woken or preempted, and asleep from when it sleeps. Waking a task that's already awake changes nothing.
 - A **stall** is one unbroken wait that's longer than the viewer's limit, even if it hasn't ended yet.
-- Time after the last record is **unknown**. Where records are missing, each task is unknown from the start of the gap until its own next record, since any of them could have been about it.
+- Every task is **unknown** from time 0 until its own first record, whatever that record is, and a task with no records is unknown throughout. That isn't a gap. A rig can settle the start by beginning with a run, preempt or sleep record for each task that exists.
+- Time after the last record is unknown too. Where records are missing, each task is unknown from the start of the gap until its own next record, since any of them could have been about it.
 
 Two limits follow:
 - A wake that's a task's first record, or its first after a gap, is believed. If the task was really running, viewers see a stall that never happened.
@@ -49,11 +50,11 @@ The server turns each task's records into spans of running, waiting and sleeping
 - No request changes or removes a record. That's also checked at every save.
 - Records, names and markers are confirmed only after the store has said that they're saved.
 
-**Spans and unknown time (3)**
+**Spans and unknown time (3 and 8)**
 - After any batch, however late or repeated, every task has exactly the spans that the records call for. So the order of arrival makes no difference. The same goes for the spans that are rebuilt at a start.
 - A task's spans are in order and never overlap, and an edit keeps the others.
 - A column's times are never below zero, and never add up to more than its length.
-- A task is unknown from the start of a gap until its own next record. It isn't unknown from the start of the trace, or from a record of its own, until the next gap or the last record.
+- A task is unknown until its first record, and from the start of a gap until its own next record. It isn't unknown from a record of its own until the next gap or the last record.
 
 **A viewer's picture (1, 2 and 4)**
 - Each column's running, waiting and unknown times are what adding up the spans one by one would give, and it's flagged exactly when a stall reaches into it.

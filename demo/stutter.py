@@ -14,7 +14,7 @@ NAMES = {TOUCH: "InputReader", UI: "ui", RENDER: "RenderThread", GC: "HeapTaskDa
 
 def record_frames():
     """Twelve frames. In the eighth, the collector keeps the render thread from its processor."""
-    records = []
+    records = [(0, task, b"S", 0) for task in NAMES]  # This settles how each task began.
 
     def work(task, waker, woken_at, runs_at, sleeps_at):
         for at, event in [(woken_at, b"W"), (runs_at, b"R"), (sleeps_at, b"S")]:
@@ -27,7 +27,7 @@ def record_frames():
         work(UI, TOUCH, at + 0.9, at + 1, at + 5)
         work(RENDER, UI, at + 4.8, at + 4.8 + delay, at + 9.5 + delay)
     work(GC, UI, 114, 114.1, 122.8)
-    return sorted(records)
+    return sorted(records, key=lambda record: record[0])
 
 
 def symbol(column, size):
@@ -65,15 +65,15 @@ def main(host, port, rig_token, leader_token, follower_token):
     print("# busy   + ran a little   . didn't run   ! stall   ? unknown")
 
     records = record_frames()
-    rig.send(1, records[:45])
-    rig.send(67, records[66:])
+    rig.send(1, records[:49])
+    rig.send(71, records[70:])
     leader.wait_for_records(len(records) - 21)
     leader.look(View(60, 0, 180 * MS, 4 * MS, tuple(NAMES)), lead=True)
     marker_id = leader.mark(RENDER, 0, 180 * MS, "dropped frame")
     leader.wait_until(lambda: marker_id in leader.markers)
     show("The leader, while 21 records are missing", leader)
 
-    rig.send(46, records[45:66])
+    rig.send(50, records[49:70])
     leader.wait_for_records(len(records))
     show("The leader, once they've arrived", leader)
 

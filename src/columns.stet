@@ -113,7 +113,7 @@ pub proof fn gaps_are_unknown(
   }
 }
 
-// None of it is unknown if no record is missing since the task's last one, or since the start.
+// None of it is unknown if no record is missing since the task's last one.
 pub proof fn the_rest_is_known(
   column: Column,
   line: Timeline,

@@ -155,12 +155,12 @@ test "a viewer gets a whole picture, and then only the columns that new and late
 
     rig_sends(1, [record(2, 7, 'R'), record(8, 7, 'P'), record(12, 8, 'R')])
     expect receive("ann")
-      == [:row(0, [(0, (6, 2, 0, false)), (1, (0, 2, 8, false))]), :status(2, 12, 3, 0)]
+      == [:row(0, [(0, (6, 2, 2, false)), (1, (0, 2, 8, false))]), :status(2, 12, 3, 0)]
 
     // The wait goes over the limit, which also flags the column that it began in.
     rig_sends(4, [record(20, 7, 'R')])
     expect receive("ann")
-      == [:row(0, [(0, (6, 2, 0, true)), (1, (0, 10, 0, true))]), :status(2, 20, 4, 0)]
+      == [:row(0, [(0, (6, 2, 2, true)), (1, (0, 10, 0, true))]), :status(2, 20, 4, 0)]
 
     rig_sends(6, [record(30, 7, 'R'), record(99, 7, 'S')])
     expect receive("ann") == [:row(0, [(3, (10, 0, 0, false))]), :status(2, 99, 6, 1)]

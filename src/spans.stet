@@ -26,6 +26,9 @@ pub fn Span.activity(self) -> Activity {
 
 pub fn Span.is_wake_or_sleep(self) -> Bool { @event is :wake(_) | :sleep }
 
+// Whether a real record began the span, and not one before `first`. Record 0's span never grows.
+pub fn Span.began_since(self, first: Number) -> Bool { @number >= max(first, 1) }
+
 // The time to summarize, and the end of the trace, where open spans are cut off.
 pub data Window { from: Time, to: End, trace_end: End } where from <= to <= trace_end
 

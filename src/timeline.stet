@@ -12,7 +12,7 @@ pub spec fn Timeline.has_record(self, number: Int) -> Bool {
   @history.record(number) is some(record) and record.task == @task
 }
 
-// Record 0 counts as every task going to sleep.
+// Record 0 counts as a sleep that takes no time, so a task's first record always begins a span.
 pub spec fn Timeline.event(self, number: Int) -> Event {
   @history.record(number)?.event else :sleep
 }
@@ -32,11 +32,12 @@ pub spec fn Timeline.begins_span(self, number: Int) -> Bool {
 }
 
 // A span that lasts past this record ends where the next begins, or at the last record before a
-// gap.
+// gap. Record 0 says nothing about any task, so no span lasts past it.
 pub spec fn Timeline.end_after(self, number: Int) -> Int {
   claim 0 <= result <= open_end
   decreases @history.highest() - number
 
+  if number == 0 { return 0 }
   if number >= @history.highest() { return open_end }
   if not @history.has(number + 1) { return @history.time(number) }
   if @begins_span(number + 1) { @history.time(number + 1) } else { @end_after(number + 1) }
@@ -126,7 +127,7 @@ pub spec fn Timeline.is_lost_between(self, before: Int, after: Int) -> Bool {
     and every number in before + 1..after { not @has_record(number) }
 }
 
-// From the start, or from any record of the task, spans cover all the time until the next gap.
+// From any record of the task, spans cover all the time until the next gap.
 pub proof fn spans_cover_the_rest(
   line: Timeline,
   spans: [Span],
@@ -147,7 +148,7 @@ pub proof fn spans_cover_the_rest(
 }
 
 pub spec fn Timeline.is_followed_between(self, first: Int, last: Int) -> Bool {
-  first <= last and (first == 0 or @has_record(first)) and @history.has_all(first, last)
+  first <= last and @has_record(first) and @history.has_all(first, last)
 }
 
 // The same records give the same spans, however they arrived.

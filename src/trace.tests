@@ -37,17 +37,17 @@ fn Trace.send(edit self, first: Int, sent: [(Int, u32, Event)]) {
 test "after missing records, a task is unknown until its next record or until they arrive" {
   var trace = Trace()
   trace.send(1, [(1, 1, :wake(none)), (2, 1, :run), (4, 2, :wake(1))])
-  expect trace.picture(1, 12) == ".w##????????"
+  expect trace.picture(1, 12) == "?w##????????"
 
   trace.send(5, [(7, 2, :run), (9, 1, :wake(2)), (11, 2, :sleep)])
-  expect trace.picture(1, 12) == ".w##?????ww?"
-  expect trace.picture(2, 12) == "....???####?"
-  expect trace.picture(3, 12) == "....????????"
+  expect trace.picture(1, 12) == "?w##?????ww?"
+  expect trace.picture(2, 12) == "???????####?"
+  expect trace.picture(3, 12) == "????????????"
 
   trace.send(4, [(5, 1, :sleep)])
-  expect trace.picture(1, 12) == ".w###....ww?"
-  expect trace.picture(2, 12) == "....www####?"
-  expect trace.picture(3, 12) == "...........?"
+  expect trace.picture(1, 12) == "?w###....ww?"
+  expect trace.picture(2, 12) == "????www####?"
+  expect trace.picture(3, 12) == "????????????"
 }
 
 test "waking a task that's awake neither ends its run nor splits its wait" {

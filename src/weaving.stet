@@ -2,7 +2,8 @@
 //
 // A span runs from a task's record to its next one, unless records are missing in between. Any of
 // those could be the task's own, so the span stops where the gap begins, and no span covers the
-// time from there to the task's next record. That time is what viewers see as unknown.
+// time from there to the task's next record. Nor does any cover the time before its first record.
+// That time is what viewers see as unknown.
 part proofs/weaving
 
 import ./archive { Stretch }
@@ -61,14 +62,14 @@ fn Placement.known_until(self) -> End {
   if @is_at_end { open_end } else { @stretch.end }
 }
 
-// The lane of a task with no records. Record 0 counts as every task going to sleep.
+// The lane of a task with no records. Its one span is empty, and gives the others one to follow.
 pub fn blank_lane() -> Lane {
   claim result.spans() == [blank_span]
 
   Lane(blank_span)
 }
 
-pub const blank_span = Span { number: 0, event: :sleep, from: 0, to: open_end }
+pub const blank_span = Span { number: 0, event: :sleep, from: 0, to: 0 }
 
 pub spec fn is_run_of(spans: [Span], first: Int, last: Int) -> Bool {
   in_order(spans) and every span in spans { first <= span.number <= last }
@@ -170,7 +171,7 @@ fn woven_spans(affected: [Span], task: u32, placement: Placement, arrived: [Span
   }
 
   var before = affected[0]
-  before.to = if before.number >= placement.stretch.first {
+  before.to = if before.began_since(placement.stretch.first) {
     placement.known_until()
   } else {
     min(before.to, placement.old_trace_end)
@@ -234,7 +235,7 @@ fn append(edit woven: List<Span>, span: Span, stretch: Stretch) {
   claim is_appended(old woven, woven, span, stretch)
 
   edit previous = woven[woven.size - 1]
-  if previous.number >= stretch.first {
+  if previous.began_since(stretch.first) {
     // A kernel may wake a task that's already awake. That mustn't end a run, or split a stall into
     // two waits that are both under the limit.
     if span.event is :wake(_) and previous.activity() is not :asleep {

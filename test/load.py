@@ -52,12 +52,13 @@ def make_trace():
     return records, running, stalls
 
 
-def check_picture(viewer, running, stalls):
+def check_picture(viewer, starts, running, stalls):
     width = viewer.view.width
     edges = [END * i // width for i in range(width + 1)]
     for task, row in zip(ROWS, viewer.rows):
         assert sum(column.running for column in row) == running[task]
-        assert not any(column.unknown for column in row)
+        unknown = [max(min(edges[i + 1], starts[task]) - edges[i], 0) for i in range(width)]
+        assert [column.unknown for column in row] == unknown
         flagged = {
             i
             for stalled, start, end in stalls if stalled == task
@@ -79,6 +80,7 @@ def send_batches(rig, records, batches):
 
 def main():
     records, running, stalls = make_trace()
+    starts = {task: now for now, task, _, _ in reversed(records)}
     assert any(task in ROWS for task, _, _ in stalls)
     late = range(BATCHES - 3, 0, -4)
 
@@ -98,7 +100,7 @@ def main():
         for done in watching:
             done.result()
         for viewer in viewers:
-            check_picture(viewer, running, stalls)
+            check_picture(viewer, starts, running, stalls)
         assert sum(len(each.stall.links) == 64 for each in marker.markers.values()) > 900
 
     with timed("starting again and checking"), running_server():
