@@ -15,7 +15,7 @@ import ./spans { in_order, open_end, End, Span }
 import ./timeline { Timeline }
 import ./weaving { Placement }
 
-// The records from `first` through `last`, if there are any. Every task has a span at record 0.
+// The records from `first` through `last`, if there are any.
 pub data Run { first: Number, last: Number }
 
 pub const no_run = Run { first: 1, last: 0 }
@@ -80,5 +80,5 @@ pub fn run_beside_join(placement: Placement) -> Run {
   if placement.last == placement.stretch.last { return no_run }
   before = Run { first: placement.stretch.first, last: placement.first - 1 }
   after = Run { first: placement.last + 1, last: placement.stretch.last }
-  if before.first > 0 and before.size() < after.size() { before } else { after }
+  if before.size() < after.size() { before } else { after }
 }

@@ -14,10 +14,6 @@ import ./weaving { are_arrivals, arrivals_are_right, blank_span, Placement }
 
 pub const max_tasks = 65_536
 
-// The key of the lane that stands for every task without records. It shows just the gaps, and a
-// task's own lane starts as a copy of it.
-const unseen_task: u32 = 0
-
 // A record of the stretch that has the loose end, and what editing other stretches has cost since
 // it moved there.
 data Slack { record: Number = 0, cost: Int = 0 }
@@ -117,7 +113,7 @@ pub fn Trace.wake_or_sleep_before(self, task: u32, number: Int) -> Span {
 fn Trace.loose_lane(self, task: u32) -> Lane {
   claim result.spans() == spans_in(@lanes, task)
 
-  @lanes.get(task) else @lanes.get(unseen_task) else weaving.blank_lane()
+  @lanes.get(task) else weaving.blank_lane()
 }
 
 fn Trace.slack(self) -> Slack { @slack_row.get(0) else Slack {} }
@@ -133,8 +129,6 @@ fn Trace.loose_end(self) -> LooseEnd {
     to: if stretch.last == @archive.last_stretch().last { open_end } else { stretch.end },
   }
 }
-
-fn Trace.task_count(self) -> Int { @lanes.size() - Int(@lanes.has(unseen_task)) }
 
 // Returns the first tasks after this one that have records.
 pub fn Trace.tasks_after(self, task: u32, limit: Size) -> List<TaskId> {
@@ -168,7 +162,7 @@ pub fn Trace.add(edit self, batch: Batch) -> Int {
 
   // Only the quota can refuse a batch that fits the other records.
   claim if old @is_valid() and was.agrees_with(batch) and was.has_time_for(batch) {
-    succeeds or @task_count() > max_tasks
+    succeeds or @lanes.size() > max_tasks
   }
 
   spec is_valid = @is_valid()
@@ -218,7 +212,7 @@ pub fn Trace.add(edit self, batch: Batch) -> Int {
     )
   }
 
-  if @task_count() > max_tasks { fail Refusal.full }
+  if @lanes.size() > max_tasks { fail Refusal.full }
   added
 }
 
@@ -330,12 +324,10 @@ fn Trace.choose_run_to_edit(edit self, before_gap: Run, loose: LooseEnd) -> Run 
   }
 }
 
-// About how many steps it takes to visit the tasks that have a span in this run.
-fn Trace.cost_of(self, run: Run) -> Int {
-  if run.first == 0 { @lanes.size() } else { min(run.size(), @lanes.size()) }
-}
+// About how many steps it takes to visit the tasks that have a record in this run.
+fn Trace.cost_of(self, run: Run) -> Int { min(run.size(), @lanes.size()) }
 
-// Returns every task that has a span in this run, and perhaps others.
+// Returns every task that has a record in this run, and perhaps others.
 fn Trace.tasks_in(self, run: Run) -> List<u32> {
   claim has_tasks_in(result, run, @lanes, @history())
 
@@ -362,18 +354,14 @@ fn Trace.update_lanes(
   claim if is_sound { are_updated(old @lanes, @lanes, others, placement) }
 
   arrived = weaving.spans_by_task(batch, placement)
-  tasks = Set.of([unseen_task][..] + arrived.keys() + others).keys()
-  @add_lanes(tasks)
-  spec prepared = @lanes
-
-  prove every task in tasks { prepared.row(task) is not none }
+  tasks = Set.of(arrived.keys() + others).keys()
   for at, task in tasks {
     invariant every other: u32 {
       if tasks[..at].has(other) {
         @lanes.row(other) is some(woven)
           and if is_sound { placement.after(other).matches(woven.spans()) }
       } else {
-        identical(@lanes.row(other), prepared.row(other))
+        identical(@lanes.row(other), (old @lanes).row(other))
       }
     }
 
@@ -382,7 +370,7 @@ fn Trace.update_lanes(
     prove if is_sound {
       nearly_matches(placement.before(task), spans_in(@lanes, task), loose.stretch)
     } by {
-      prove spans_in(@lanes, task) == spans_in(prepared, task)
+      prove spans_in(@lanes, task) == spans_in(old @lanes, task)
     }
 
     lane = loose.tie(@loose_lane(task))
@@ -396,31 +384,5 @@ fn Trace.update_lanes(
     }
   } by {
     arrivals_are_right(arrived, task, batch, placement)
-  }
-}
-
-// Gives each of these tasks a lane of its own, if it has none.
-fn Trace.add_lanes(edit self, tasks: [u32]) {
-  claim identical(self, Trace { ..old self, lanes: @lanes })
-  claim every task: u32 {
-    spans_in(@lanes, task) == spans_in(old @lanes, task)
-      and if tasks.has(task) {
-        @lanes.row(task) is not none
-      } else {
-        identical(@lanes.row(task), (old @lanes).row(task))
-      }
-  }
-
-  for at, task in tasks {
-    invariant every other: u32 {
-      spans_in(@lanes, other) == spans_in(old @lanes, other)
-        and if tasks[..at].has(other) {
-          @lanes.row(other) is not none
-        } else {
-          identical(@lanes.row(other), (old @lanes).row(other))
-        }
-    }
-
-    if not @lanes.has(task) { @lanes.insert(task, @loose_lane(task)) }
   }
 }

@@ -48,7 +48,7 @@ pub spec fn LooseEnd.is_in(self, history: History) -> Bool {
 
 // Whether the task has no record in this run.
 pub spec fn Run.misses(self, line: Timeline) -> Bool {
-  every number in @first..@last + 1 { number != 0 and not line.has_record(number) }
+  every number in @first..@last + 1 { not line.has_record(number) }
 }
 
 // Whether the span that begins with this record is the task's last in the run.

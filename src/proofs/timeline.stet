@@ -193,19 +193,3 @@ pub proof fn quiet_task(was: Timeline, now: Timeline, spans: [Span]) {
 pub spec fn Timeline.is_blank(self) -> Bool {
   every number: Int { not @has_record(number) }
 }
-
-// All the tasks that have no records have the same spans.
-pub proof fn blank_tasks(a: Timeline, b: Timeline, spans: [Span]) {
-  require identical(a.history, b.history) and a.is_blank() and b.is_blank() and a.matches(spans)
-  claim b.matches(spans)
-
-  blank_end(a, b, 0)
-}
-
-proof fn blank_end(a: Timeline, b: Timeline, number: Int) {
-  require identical(a.history, b.history) and a.is_blank() and b.is_blank() and number >= 0
-  claim a.end_after(number) == b.end_after(number)
-  decreases a.history.highest() - number
-
-  if number < a.history.highest() { blank_end(a, b, number + 1) }
-}

@@ -4,11 +4,7 @@ part of trace
 type Lanes = store.Table<u32, Lane, store.Unsaved>
 
 spec fn spans_in(lanes: Lanes, task: u32) -> [Span] {
-  if (lanes.row(task) else lanes.row(unseen_task)) is some(lane) {
-    lane.spans()
-  } else {
-    [blank_span]
-  }
+  if lanes.row(task) is some(lane) { lane.spans() } else { [blank_span] }
 }
 
 // Each task's spans are right once they're tied, and each task with a record has a lane of its own.
@@ -95,13 +91,12 @@ spec fn are_updated(before: Lanes, after: Lanes, others: [u32], placement: Place
   every task: u32 {
     (after.row(task) is some(woven) and placement.after(task).matches(woven.spans()))
       or (identical(after.row(task), before.row(task))
-        and task != unseen_task
         and not others.has(task)
         and Run { first: placement.first, last: placement.last }.misses(placement.after(task)))
   }
 }
 
-// Whether these include each task that has a lane, and a span in the run.
+// Whether these include each task that has a lane, and a record in the run.
 spec fn has_tasks_in(tasks: [u32], run: Run, lanes: Lanes, history: History) -> Bool {
   every task: u32 {
     lanes.row(task) is none or tasks.has(task) or run.misses(Timeline { history, task })
@@ -130,13 +125,7 @@ proof fn all_lanes_are_right(
   claim are_lanes_of(after, placement.now, loose)
 
   prove every task: u32 { is_lane_of(after, placement.after(task), loose) } by {
-    if after.row(task) is none {
-      timeline.blank_tasks(
-        placement.after(unseen_task),
-        placement.after(task),
-        spans_in(after, unseen_task),
-      )
-    } else if not placement.after(task).matches(spans_in(after, task)) {
+    if after.row(task) is not none and not placement.after(task).matches(spans_in(after, task)) {
       repairs.spared_lane_stays(
         placement,
         task,
