@@ -53,7 +53,7 @@ pub spec fn Run.misses(self, line: Timeline) -> Bool {
 
 // Whether the span that begins with this record is the task's last in the run.
 spec fn Run.ends_with(self, line: Timeline, number: Int) -> Bool {
-  @first <= number <= @last and line.begins_none(number + 1, @last)
+  max(@first, 1) <= number <= @last and line.begins_none(number + 1, @last)
 }
 
 // Whether these are the task's spans, except that its last in the loose stretch may end anywhere.
@@ -79,7 +79,7 @@ spec fn LooseEnd.ties(self, spans: [Span], last: Span, tied: [Span]) -> Bool {
     and in_order(tied)
     and every span: Span {
       tied.has(span)
-        == if span.number == last.number and last.number >= @stretch.first {
+        == if span.number == last.number and last.began_since(@stretch.first) {
           span == Span { ..last, to: @to }
         } else {
           spans.has(span)
@@ -92,7 +92,7 @@ proof fn tying_is_right(line: Timeline, spans: [Span], loose: LooseEnd, last: Sp
   require loose.ties(spans, last, tied)
   claim line.matches(tied)
 
-  if last.number >= loose.stretch.first {
+  if last.began_since(loose.stretch.first) {
     timeline.end_carries(line, last.number, loose.stretch.last)
     prove tied.has(Span { ..last, to: loose.to })
   }
@@ -218,6 +218,7 @@ proof fn end_stays(
   claim loose.ends_with(now, number)
     or (now.end_after(number) == was.end_after(number) and not was_loose.ends_with(was, number))
 
+  if number == 0 { return }
   last = stretch_end(was.history, number)
   prove if was_loose.ends_with(was, number) { was_loose.last == last }
   if not was.begins_none(number + 1, last) {

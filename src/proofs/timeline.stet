@@ -16,7 +16,7 @@ pub proof fn awake_carries(line: Timeline, start: Int, number: Int) {
 }
 
 pub proof fn end_carries(line: Timeline, start: Int, number: Int) {
-  require start <= number
+  require 0 < start <= number
     and line.history.has_all(start, number)
     and line.begins_none(start + 1, number)
   claim line.end_after(start) == line.end_after(number)
@@ -187,7 +187,9 @@ pub proof fn quiet_task(was: Timeline, now: Timeline, spans: [Span]) {
 
   prove every number: Number { now.begins_span(number) == was.begins_span(number) }
 
-  end_carries(now, was.history.highest(), now.history.highest())
+  if was.history.highest() > 0 {
+    end_carries(now, was.history.highest(), now.history.highest())
+  }
 }
 
 pub spec fn Timeline.is_blank(self) -> Bool {

@@ -74,7 +74,7 @@ spec fn Placement.has_right_borders(self, task: u32, affected: [Span]) -> Bool {
   after = affected[affected.size - 1]
   line.has_start_of(before)
     and line.begins_none(before.number + 1, @first - 1)
-    and (before.number >= @stretch.first
+    and (before.began_since(@stretch.first)
       or min(before.to, @old_trace_end) == line.end_after(before.number))
     and if after.number > @last {
       is_record(line, after)
@@ -146,7 +146,7 @@ spec fn is_part_of(line: Timeline, woven: [Span], first: Int, through: Int) -> B
 // The last span so far runs to the end of the batch's stretch, unless it's from an earlier one.
 spec fn Placement.leaves_open(self, task: u32, span: Span) -> Bool {
   span.to
-    == if span.number >= @stretch.first {
+    == if span.began_since(@stretch.first) {
       @known_until()
     } else {
       @after(task).end_after(span.number)
@@ -157,7 +157,7 @@ spec fn is_appended(earlier: [Span], woven: [Span], span: Span, stretch: Stretch
   previous = earlier.last() else return false
   kept = earlier[..earlier.size - 1]
   woven
-    == if previous.number < stretch.first {
+    == if not previous.began_since(stretch.first) {
       earlier + [span]
     } else if span.event is :wake(_) and previous.event is not :sleep {
       kept + [Span { ..previous, to: span.to }]
@@ -183,17 +183,17 @@ proof fn append_is_right(
 
   spec previous = earlier[earlier.size - 1]
 
-  require previous.number >= stretch.first or previous.to == line.end_after(previous.number)
+  require previous.began_since(stretch.first) or previous.to == line.end_after(previous.number)
 
   claim is_woven(line, woven, first, span.number)
   spec last = woven[woven.size - 1]
-  claim last.number >= stretch.first
+  claim last.began_since(stretch.first)
     and last.to == span.to
     and line.end_after(last.number) == line.end_after(span.number)
 
   timeline.awake_carries(line, previous.number, span.number)
 
-  if previous.number < stretch.first {} else if span.event is :wake(_)
+  if not previous.began_since(stretch.first) {} else if span.event is :wake(_)
       and previous.event is not :sleep {
     timeline.end_carries(line, previous.number, span.number)
   } else {
@@ -213,7 +213,7 @@ proof fn open_to_the_end(woven: [Span], first: Int, through: Int, task: u32, pla
   claim is_part_of(line, woven, first, placement.last)
 
   last = woven[woven.size - 1]
-  if last.number >= placement.stretch.first {
+  if last.began_since(placement.stretch.first) {
     timeline.end_carries(line, last.number, placement.stretch.last)
   }
 }
