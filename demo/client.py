@@ -32,6 +32,10 @@ class Connection:
         self.input = self.socket.makefile("rb")
         self.request(b"H\x01" + role + pack_text(token))
 
+    def close(self):
+        self.input.close()
+        self.socket.close()
+
     def read_frame(self):
         (size,) = struct.unpack(">I", self.input.read(4))
         body = self.input.read(size)

@@ -1,0 +1,131 @@
+#!/usr/bin/env python3
+"""Checks that viewers can't shut the rig out. Only the built server has a memory limit to fill."""
+import os
+import socket
+import struct
+import sys
+import tempfile
+import threading
+import time
+from concurrent.futures import ThreadPoolExecutor
+
+sys.dont_write_bytecode = True
+sys.path.insert(0, os.path.join(os.path.dirname(__file__), "..", "demo"))
+import opening
+from built import ADDRESS, RIG_TOKEN, VIEWER_TOKEN, running_server
+from client import Refused, Rig, View, Viewer, pack_text
+
+MALFORMED, FULL, DENIED = 1, 2, 4
+
+
+def new_server(megabytes):
+    return running_server(tempfile.mkdtemp(dir="."), STET_MEMORY=f"{megabytes}M")
+
+
+def frame(body):
+    return struct.pack(">I", len(body)) + body
+
+
+def hello(role, token):
+    return frame(b"H\x01" + role + pack_text(token))
+
+
+def refusal(code):
+    return frame(b"e" + bytes([code]))
+
+
+def connect(sent=b""):
+    connection = socket.create_connection(ADDRESS, timeout=60)
+    connection.sendall(sent)
+    return connection
+
+
+def all_sent_for(request):
+    """Returns once the server has closed the connection."""
+    with connect(request) as connection, connection.makefile("rb") as replies:
+        return replies.read()
+
+
+def join(kind, patience=0):
+    """Returns a new Rig or Viewer, or none if it's refused as full for that many seconds."""
+    deadline = time.monotonic() + patience
+    while True:
+        try:
+            return kind(ADDRESS, RIG_TOKEN if kind is Rig else VIEWER_TOKEN)
+        except Refused as refused:
+            assert refused.args == (FULL,)
+        if time.monotonic() >= deadline:
+            return None
+        time.sleep(0.02)
+
+
+def fill_with_viewers():
+    viewers = list(iter(lambda: join(Viewer), None))
+    assert len(viewers) >= 10
+    return viewers
+
+
+def reset_while_leading(viewer):
+    viewer.look(View(1, 0, 1, 0, ()), lead=True)
+    viewer.socket.setsockopt(socket.SOL_SOCKET, socket.SO_LINGER, struct.pack("ii", 1, 0))
+    viewer.close()
+
+
+def send_malformed(client):
+    """Returns the client, which hasn't closed its own end."""
+    client.socket.sendall(frame(b"?"))
+    assert client.input.read().endswith(refusal(MALFORMED))
+    return client
+
+
+def two_rigs_fit_beside_all_the_viewers():
+    viewers = fill_with_viewers()
+    first, second = Rig(ADDRESS, RIG_TOKEN), Rig(ADDRESS, RIG_TOKEN)
+    assert all_sent_for(hello(b"V", VIEWER_TOKEN)) == refusal(FULL)
+    assert all_sent_for(hello(b"V", RIG_TOKEN)) == refusal(DENIED)
+    assert first.send(1, opening.RECORDS[:3]) == (3, 3)
+    assert second.send(4, opening.RECORDS[3:]) == (4, 7)
+    for viewer in viewers:
+        opening.check_view(viewer)
+
+
+def viewers_that_keep_trying_do_no_harm():
+    viewers, is_over = fill_with_viewers(), threading.Event()
+
+    def keep_trying():
+        while not is_over.wait(0.1):
+            assert join(Viewer) is None
+
+    with ThreadPoolExecutor(5) as pool:
+        trying = [pool.submit(keep_trying) for _ in range(5)]
+        try:
+            for number in range(1, 21):
+                rig = Rig(ADDRESS, RIG_TOKEN)
+                assert rig.send(number, [(number, 1, b"R", 0)]) == (1, number)
+                rig.close()
+                time.sleep(0.1)
+        finally:
+            is_over.set()
+    for tries in trying:
+        tries.result()
+    for viewer in viewers:
+        viewer.wait_for_records(20)
+
+
+def a_viewer_that_leaves_frees_its_place():
+    viewers, gone = fill_with_viewers(), []
+    for leave in [Viewer.close, reset_while_leading, send_malformed]:
+        gone.append(leave(viewers.pop(0)))
+        viewers.append(join(Viewer, patience=5))
+        assert viewers[-1] and join(Viewer) is None
+    rigs = [join(Rig), join(Rig)]
+    assert all(rigs)
+
+
+for check in [
+    two_rigs_fit_beside_all_the_viewers,
+    viewers_that_keep_trying_do_no_harm,
+    a_viewer_that_leaves_frees_its_place,
+]:
+    with new_server(300):
+        check()
