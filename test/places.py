@@ -1,6 +1,7 @@
 #!/usr/bin/env python3
 """Checks that viewers can't shut the rig out. Only the built server has a memory limit to fill."""
 import os
+import random
 import socket
 import struct
 import sys
@@ -65,10 +66,14 @@ def fill_with_viewers():
     return viewers
 
 
+def reset(client):
+    client.socket.setsockopt(socket.SOL_SOCKET, socket.SO_LINGER, struct.pack("ii", 1, 0))
+    client.close()
+
+
 def reset_while_leading(viewer):
     viewer.look(View(1, 0, 1, 0, ()), lead=True)
-    viewer.socket.setsockopt(socket.SOL_SOCKET, socket.SO_LINGER, struct.pack("ii", 1, 0))
-    viewer.close()
+    reset(viewer)
 
 
 def send_malformed(client):
@@ -122,6 +127,62 @@ def a_viewer_that_leaves_frees_its_place():
     assert all(rigs)
 
 
+def hang_up(client):
+    """Returns once the server has closed its end too."""
+    client.socket.shutdown(socket.SHUT_WR)
+    client.input.read()
+    client.close()
+
+
+def hang_up_in_a_frame(client):
+    client.socket.sendall(frame(b"G" + bytes(8))[:6])
+    hang_up(client)
+
+
+def reset_in_an_update(viewer):
+    viewer.request(b"V" + struct.pack(">HQQQ64I", 4_096, 0, 4_096, 0, *range(1, 65)))
+    reset(viewer)
+
+
+def any_crowd_is_let_in_by_the_rule(places, seed):
+    """Rigs and viewers come and go in any order, among connections that never get in. README.md
+    says who is let in, and nobody who's in is dropped."""
+    rng, inside, outside = random.Random(seed), {Rig: [], Viewer: []}, []
+    closes = [hang_up, hang_up_in_a_frame, send_malformed]
+    ways_to_leave = {Rig: closes, Viewer: [*closes, reset_while_leading, reset_in_an_update]}
+
+    def arrive(kind):
+        rigs, viewers = len(inside[Rig]), len(inside[Viewer])
+        fits = rigs + viewers < places and (kind is Rig or viewers < places - 2)
+        is_kept = kind is Rig and rigs < 2  # Others may have to wait for a reset to be noticed.
+        client = join(kind, patience=5 if fits and not is_kept else 0)
+        assert bool(client) == fits, f"{kind.__name__}, with {rigs} rigs and {viewers} viewers in"
+        if client:
+            inside[kind].append(client)
+        return fits
+
+    for number in range(1, 41):
+        for kind in rng.choices([Rig, Viewer], k=rng.randrange(4)):
+            if inside[kind]:
+                client = inside[kind].pop(rng.randrange(len(inside[kind])))
+                outside.append(rng.choice(ways_to_leave[kind])(client))
+        opener = rng.choice([b"", hello(b"V", VIEWER_TOKEN)[:9], hello(b"R", VIEWER_TOKEN)])
+        outside += [connect(opener) for _ in range(rng.randrange(3))]
+        if rng.random() < 0.5:
+            while arrive(Viewer):
+                pass
+            outside.append(connect(hello(b"V", VIEWER_TOKEN)))
+            assert outside[-1].recv(6, socket.MSG_WAITALL) == refusal(FULL)
+        for kind in rng.choices([Rig, Viewer], k=rng.randrange(5)):
+            arrive(kind)
+
+        assert all_sent_for(hello(b"V", RIG_TOKEN)) == refusal(DENIED)
+        for rig in inside[Rig]:
+            rig.send(number, [(number, 1, b"R", 0)])
+        for viewer in inside[Viewer]:
+            viewer.tasks()
+
+
 for check in [
     two_rigs_fit_beside_all_the_viewers,
     viewers_that_keep_trying_do_no_harm,
@@ -129,3 +190,8 @@ for check in [
 ]:
     with new_server(300):
         check()
+
+for megabytes, places in [(72, 3), (119, 4), (300, 12), (1_024, 42)]:
+    for seed in range(3):
+        with new_server(megabytes):
+            any_crowd_is_let_in_by_the_rule(places, seed)
