@@ -1,7 +1,7 @@
 # Notes
 
 ## Open questions about the spec
-- **Should a connection be kept for the rig?** Rigs and viewers share the connections that fit in memory, which is 12 with a limit of 300 MB. If viewers hold them all, a rig that reconnects is refused as full.
+None.
 
 ## Rules that must always hold
 1. A task's total running time is exactly the same at every zoom.
@@ -12,6 +12,7 @@
 6. While I follow, I see the stretch and the tasks that the leader sees.
 7. A record or a marker that the server confirmed isn't lost in a crash, and a record that's sent twice counts once.
 8. I'm never told that a task was running, waiting or asleep before its first record.
+9. However many viewers are connected, the rig can connect and send.
 
 ## Other rules
 - A stall is one unbroken wait for a processor, from a task's wake or preemption until it runs. A long sleep, as on a lock, isn't flagged, since the records can't tell it from idling. The chain of the wait that follows shows who ended that sleep.

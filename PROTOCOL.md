@@ -25,6 +25,8 @@ Any request may be answered by `e`, with a `u8` code.
 ## Hello
 A connection begins with `H`: a `u8` version, which is 1, a `u8` role, which is `R` for a rig or `V` for a viewer, and the token as `text`. The reply is `k`.
 
+If the token is right but the server has no place for that role, the reply is `full`, and the server closes the connection. It's fine to keep trying. Two places are kept for rigs, however many viewers there are.
+
 ## The rig
 | Request | Fields | Reply |
 |-|-|-|

@@ -29,6 +29,14 @@ A data folder holds one trace and its markers, so use a new one for each test ru
 
 The trace is kept in memory too, at about 65 bytes a record. In full batches, one rig can send several hundred thousand records a second, and a start takes under a second for each million. In batches of 100, sending takes about eight times as long, and a start three to five times. The server refuses new records, names and markers when its memory or disk is full, and viewers can still look.
 
+Set the memory limit with `STET_MEMORY`, as in `STET_MEMORY=300M`. Otherwise it's the container's or the machine's. The server has one place for each 24 MB of it, and keeps two of them for rigs, since a rig's old connection may linger after its link has dropped. A viewer that would take one of those is refused as full, and nobody is dropped to make room. Further rigs may use any place that's free.
+
+| Memory limit | 72M | 300M | 1G | 4G |
+|-|-|-|-|-|
+| Viewers | 1 | 10 | 40 | 168 |
+
+72 MB is the least for which all this holds, and below that only rigs get in. Allow three open files for each place, and 100 more, or fewer may fit.
+
 Late and missing records cost about as much as those that come in order, with two exceptions. Taking turns between gaps that each follow a long run of records costs about 3 ms a batch for each 1,000 tasks. And a late batch costs up to 17 ms more if a full board of markers lies between it and the next gap.
 
 ## What the columns mean
@@ -74,7 +82,10 @@ The server turns each task's records into spans of running, waiting and sleeping
 - Each new view that a viewer takes up is passed on, in case it leads, and a viewer that starts to follow steps down.
 - Each update of a follower is for the followers' view as it was just read, at the follower's own width.
 
-A connection is served as a rig or a viewer only after a token for that role has been accepted.
+**Who gets in (9)**
+- A connection is served as a rig or a viewer only after a token for that role has been accepted, and it has been given a place.
+- A rig is given a place whenever fewer than two rigs have one. Anybody else is given one exactly when one is free, except that viewers never hold the last two.
+- Giving out a place takes nobody else's, and giving one back frees just that one.
 
 ### Where the proofs stop
 - They start from a parsed request, and end before anything is turned into bytes and sent.
@@ -87,5 +98,6 @@ A connection is served as a rig or a viewer only after a token for that role has
 - Against a slow model, with records late, repeated and missing: that a chain has the latest wake at each step and stops for the right reason, and that the earliest of equal waits is taken. The model also checks the spans again, in traces of up to 4,800 records, in case src/timeline.stet has the wrong rule.
 - Against a model of the whole server, as three viewers look, lead, follow, mark, reconnect and go through restarts: each reply, and everything that each viewer has after every step. This is what checks that a marker holds the wait that was found for it, and is brought up to date when records change that.
 - On a simulated network and disk: the bytes of the protocol, tokens, pages of gaps and of tasks, a leader that disconnects, clients that act at once or stop reading, and that confirmed records and markers survive crashes and power failures.
+- On the built server, with crowds that come and go: how many places fit in memory, that a place is held until its connection ends and no longer, and that connections without one don't keep a rig's hello from being heard.
 - The quotas of tasks, names and markers.
-- On the built server: a million records, the largest batch and view, 1,000 markers, what ten orders of arrival cost, and filling gaps near the memory limit after a restart.
+- On the built server: a million records, the largest batch and view, 1,000 markers, what ten orders of arrival cost, a data folder from an earlier build, and filling gaps near the memory limit after a restart.

@@ -9,6 +9,7 @@ import system
 import tasks
 import server/listener
 import server/saved_state
+import ./places { Occupancy, Places }
 import ./room
 import ./state { database }
 import ./talk
@@ -36,8 +37,9 @@ fn main() {
   options = cli.read<Options>("timeline")
   tokens = talk.read_tokens()
   data: Path = options.data?.path() else "data"
+  occupancy = Occupancy(talk.place_count())
   with saved_state.Store = database.open_in(data, saved_state.Options {}) {
-    with state.Startup = state.rebuild(), room.Shared = room.new() {
+    with state.Startup = state.rebuild(), room.Shared = room.new(), Places = occupancy {
       database.upkeep().run(() => run_listener(options.listen, tokens))
     }
   }

@@ -8,6 +8,7 @@ import sys
 import tempfile
 import threading
 import time
+from collections import Counter
 from concurrent.futures import ThreadPoolExecutor
 
 sys.dont_write_bytecode = True
@@ -127,6 +128,13 @@ def a_viewer_that_leaves_frees_its_place():
     assert all(rigs)
 
 
+def a_rush_fills_just_the_places():
+    kinds = [Viewer] * 50 + [Rig] + [Viewer] * 50 + [Rig]
+    with ThreadPoolExecutor(len(kinds)) as pool:
+        clients = list(pool.map(join, kinds))
+    assert Counter(type(client) for client in clients if client) == {Viewer: 10, Rig: 2}
+
+
 def hang_up(client):
     """Returns once the server has closed its end too."""
     client.socket.shutdown(socket.SHUT_WR)
@@ -187,6 +195,7 @@ for check in [
     two_rigs_fit_beside_all_the_viewers,
     viewers_that_keep_trying_do_no_harm,
     a_viewer_that_leaves_frees_its_place,
+    a_rush_fills_just_the_places,
 ]:
     with new_server(300):
         check()
