@@ -135,6 +135,19 @@ def a_rush_fills_just_the_places():
     assert Counter(type(client) for client in clients if client) == {Viewer: 10, Rig: 2}
 
 
+def unfinished_hellos_give_way_to_the_rig():
+    """There are more of them than the listener has slots."""
+    viewers, first = fill_with_viewers(), Rig(ADDRESS, RIG_TOKEN)
+    stalled = [connect(hello(b"V", VIEWER_TOKEN)[:9]) for _ in range(700)]
+    time.sleep(0.2)
+    assert Rig(ADDRESS, RIG_TOKEN).send(1, opening.RECORDS[:3]) == (3, 3)
+    assert first.send(4, opening.RECORDS[3:]) == (4, 7)
+    for viewer in viewers:
+        opening.check_view(viewer)
+    for connection in stalled:
+        connection.close()
+
+
 def hang_up(client):
     """Returns once the server has closed its end too."""
     client.socket.shutdown(socket.SHUT_WR)
@@ -196,6 +209,7 @@ for check in [
     viewers_that_keep_trying_do_no_harm,
     a_viewer_that_leaves_frees_its_place,
     a_rush_fills_just_the_places,
+    unfinished_hellos_give_way_to_the_rig,
 ]:
     with new_server(300):
         check()
