@@ -12,6 +12,14 @@ pub fn read(edit connection: listener.Connection, max_size: Size) -> List<u8> {
   connection.read_exact(size)
 }
 
+// Reads a connection's first frame, but takes none of it until it's whole. A full listener only
+// makes room by evicting a connection from which nothing has been taken.
+pub fn read_first(edit connection: listener.Connection, max_size: Size) -> List<u8> {
+  size = connection.peek(4).be32(0) else panic("four bytes have arrived")
+  if size <= max_size { _ = connection.peek(4 + size) }
+  read(edit connection, max_size)
+}
+
 pub fn build(kind: u8, write_fields: fn(edit List<u8>)) -> List<u8> {
   var frame: List<u8> = [0, 0, 0, 0, kind]
   write_fields(edit frame)

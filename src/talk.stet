@@ -63,7 +63,7 @@ pub fn handle_connection(edit connection: listener.Connection, tokens: Tokens) {
   }
 
   connection.mark_idle()
-  body = frames.read(edit connection, requests.max_hello_size)
+  body = frames.read_first(edit connection, requests.max_hello_size)
   hello = requests.parse_hello(body) catch refusal {
     return connection.send(messages.refused(refusal))
   }
