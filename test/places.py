@@ -148,6 +148,16 @@ def unfinished_hellos_give_way_to_the_rig():
         connection.close()
 
 
+def the_least_memory_holds_the_largest_view():
+    """The trace fills most of the rest. The view's last task has no records."""
+    viewer, rigs = Viewer(ADDRESS, VIEWER_TOKEN), [join(Rig), join(Rig)]
+    viewer.look(View(4_096, 0, 10_000_000, 5, tuple(range(1, 65))))
+    for batch in range(48):
+        numbers = range(16_384 * batch + 1, 16_384 * (batch + 1) + 1)
+        rigs[batch % 2].send(numbers[0], [(n, 1 + n % 63, [b"R", b"S"][n % 2], 0) for n in numbers])
+        viewer.wait_for_records(numbers[-1])
+
+
 def hang_up(client):
     """Returns once the server has closed its end too."""
     client.socket.shutdown(socket.SHUT_WR)
@@ -213,6 +223,9 @@ for check in [
 ]:
     with new_server(300):
         check()
+
+with new_server(72):
+    the_least_memory_holds_the_largest_view()
 
 for megabytes, places in [(72, 3), (119, 4), (300, 12), (1_024, 42)]:
     for seed in range(3):
