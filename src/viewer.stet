@@ -1,15 +1,17 @@
 // Serves a viewer. Each request gets one reply, and updates are pushed between the replies.
+import tasks
 import server/listener
 import server/saved_state
 import ./columns { View, Width }
 import ./frames
 import ./markers { Seen }
 import ./messages
-import ./picture { Picture }
+import ./picture { Picture, Snapshot }
 import ./records { Name }
 import ./requests { ViewerRequest }
 import ./room { Leader, Seat }
 import ./state
+import ./trace { Trace }
 
 const tasks_per_page = 1_000
 
@@ -105,9 +107,17 @@ fn Session.send_updates(edit self, edit connection: listener.Connection) {
   // Take what's needed and let the state go, since a send may wait a long time.
   (snapshot, marker_news) = {
     saved = state.current()
-    (@picture.snapshot(saved.trace), @markers.catch_up(saved.board))
+    (take_snapshot(@picture, saved.trace), @markers.catch_up(saved.board))
   }
 
   for news in marker_news { connection.send(messages.marker_news(news)) }
   @picture.update(edit connection, snapshot)
+}
+
+// Reading a lane may build a node. If the viewer's own task did that, the runtime would now and
+// then copy all of the task's memory, picture and all, and stop it if there's no room for the copy.
+fn take_snapshot(shown: Picture, source: Trace) -> Snapshot {
+  tasks.isolated(() => shown.snapshot(source)) catch tasks.StopReport(_) {
+    fail listener.EndReason.aborted
+  }
 }

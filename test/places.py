@@ -149,13 +149,15 @@ def unfinished_hellos_give_way_to_the_rig():
 
 
 def the_least_memory_holds_the_largest_view():
-    """The trace fills most of the rest. The view's last task has no records."""
+    """The trace fills over half of it. Reading a lane has to build one if its task has no records,
+    as the last has, or if a record is missing."""
     viewer, rigs = Viewer(ADDRESS, VIEWER_TOKEN), [join(Rig), join(Rig)]
     viewer.look(View(4_096, 0, 10_000_000, 5, tuple(range(1, 65))))
-    for batch in range(48):
-        numbers = range(16_384 * batch + 1, 16_384 * (batch + 1) + 1)
-        rigs[batch % 2].send(numbers[0], [(n, 1 + n % 63, [b"R", b"S"][n % 2], 0) for n in numbers])
-        viewer.wait_for_records(numbers[-1])
+    for batch in range(40):
+        first = 16_384 * batch + (2 if batch else 1)
+        numbers = range(first, first + 16_384)
+        rigs[batch % 2].send(first, [(n, 1 + n % 63, [b"R", b"S"][n % 2], 0) for n in numbers])
+        viewer.wait_for_records(16_384 * (batch + 1))
 
 
 def hang_up(client):
