@@ -1,7 +1,7 @@
 # Notes
 
 ## Open questions about the spec
-None.
+- **Should viewers give way when memory is nearly full?** The rig's places are always kept, but the viewers' pictures share memory with the trace. With 300 MB and ten of the largest views, the rig's records are refused as full from 3.1 million, where 4.1 million would fit without them. So rule 9 holds only while there's memory for both. The alternatives are to drop viewers, which the owner has ruled out, or to allow fewer viewers or smaller views.
 
 ## Rules that must always hold
 1. A task's total running time is exactly the same at every zoom.

@@ -37,6 +37,8 @@ Set the memory limit with `STET_MEMORY`, as in `STET_MEMORY=300M`. Otherwise it'
 
 72 MB is the least for which all this holds, and below that only rigs get in. Allow three open files for each place, and 100 more, or fewer may fit.
 
+The viewers' pictures share memory with the trace. 300 MB holds about 4.1 million records with nobody looking, and 3.1 million while ten viewers each have the largest view. Past that the rig is refused as full. Once the trace has filled its memory, a viewer that asks for a very large view may be disconnected.
+
 Late and missing records cost about as much as those that come in order, with two exceptions. Taking turns between gaps that each follow a long run of records costs about 3 ms a batch for each 1,000 tasks. And a late batch costs up to 17 ms more if a full board of markers lies between it and the next gap.
 
 ## What the columns mean
@@ -84,7 +86,7 @@ The server turns each task's records into spans of running, waiting and sleeping
 
 **Who gets in (9)**
 - A connection is served as a rig or a viewer only after a token for that role has been accepted, and it has been given a place.
-- A rig is given a place whenever fewer than two rigs have one. Anybody else is given one exactly when one is free, except that viewers never hold the last two.
+- A rig is given a place whenever fewer than two rigs have one. A further rig is given one exactly when one is free. So is a viewer, unless viewers already hold all but two.
 - Giving out a place takes nobody else's, and giving one back frees just that one.
 
 ### Where the proofs stop
@@ -99,5 +101,6 @@ The server turns each task's records into spans of running, waiting and sleeping
 - Against a model of the whole server, as three viewers look, lead, follow, mark, reconnect and go through restarts: each reply, and everything that each viewer has after every step. This is what checks that a marker holds the wait that was found for it, and is brought up to date when records change that.
 - On a simulated network and disk: the bytes of the protocol, tokens, pages of gaps and of tasks, a leader that disconnects, clients that act at once or stop reading, and that confirmed records and markers survive crashes and power failures.
 - On the built server, with crowds that come and go: how many places fit in memory, that a place is held until its connection ends and no longer, and that connections without one don't keep a rig's hello from being heard.
+- That the largest view fits beside two rigs in 72 MB.
 - The quotas of tasks, names and markers.
 - On the built server: a million records, the largest batch and view, 1,000 markers, what ten orders of arrival cost, a data folder from an earlier build, and filling gaps near the memory limit after a restart.
