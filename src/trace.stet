@@ -223,7 +223,6 @@ pub fn Trace.rebuilt(self) -> Trace {
 
   var fresh = Trace { archive: copy @archive, late_batches: @late_batches }
   var last: Number = 0, end: Time = 0
-  proof no_lanes_yet(fresh.lanes, @history().through(0), no_run)
   while @archive.batch_after(last) is some(batch) {
     invariant if @archive.is_valid() {
       @archive.splits_after(last)

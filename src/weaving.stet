@@ -146,6 +146,8 @@ fn affected_spans(lane: Lane, placement: Placement) -> List<Span> {
   var affected: List<Span> = [span]
   while span.number <= placement.last {
     invariant is_cut_from(lane.spans(), affected, min(span.number, placement.stretch.last))
+
+    // The span is the last that was kept, unless it's past the stretch and was left out.
     invariant span == affected[affected.size - 1]
       or (span.number > placement.stretch.last
         and affected[affected.size - 1].number <= placement.last)

@@ -198,9 +198,6 @@ proof fn gap_before(touching: [Stretch], at: Int, batch: Batch, was: History) {
   claim was.has_none(next, stretch.first - 1)
   claim missing_before(was, batch, stretch.last + 1)
     == missing_before(was, batch, next) + max(stretch.first - next, 0)
-
-  (start, end) = (max(stretch.first, next), min(stretch.last + 1, batch.last() + 1))
-  history.count_of_run(was, start, end)
 }
 
 proof fn gap_at_end(touching: [Stretch], batch: Batch, was: History) {

@@ -10,8 +10,6 @@ proof fn run_of_parts(parts: [Lane], from: Int, to: Int) {
   require 0 <= from <= to <= parts.size and in_order(spans_of(parts))
   claim in_order(spans_of(parts[from..to]))
   claim spans_of(parts[..to]) == spans_of(parts[..from]) + spans_of(parts[from..to])
-
-  prove parts == parts[..to] + parts[to..]
 }
 
 // The spans of one part come after those of the parts before it, and before those of the rest.
