@@ -1,7 +1,7 @@
 # Notes
 
 ## Open questions about the spec
-- **Should viewers give way when memory is nearly full?** The rig's places are always kept, but the viewers' pictures share memory with the trace. With 300 MB and ten of the largest views, the rig's records are refused as full from 3.1 million, where 4.1 million would fit without them. So rule 9 holds only while there's memory for both. The alternatives are to drop viewers, which the owner has ruled out, or to allow fewer viewers or smaller views.
+None.
 
 ## Rules that must always hold
 1. A task's total running time is exactly the same at every zoom.
@@ -9,10 +9,12 @@
 3. Where records are missing I see "unknown", until they arrive. Then I see what I would have seen if they'd come in order.
 4. After the first picture I'm sent only the columns that changed, and with those my picture is the server's.
 5. Everybody sees the same markers, and each link in a marker's chain is a wake that the rig recorded.
-6. While I follow, I see the stretch and the tasks that the leader sees.
+6. While I follow, I see the stretch, the tasks and the processors that the leader sees.
 7. A record or a marker that the server confirmed isn't lost in a crash, and a record that's sent twice counts once.
 8. I'm never told that a task was running, waiting or asleep before its first record.
-9. However many viewers are connected, the rig can connect and send.
+9. However many viewers are connected, the rig can connect, and it can send while there's memory for both the trace and their pictures. Viewers don't give way.
+10. A report accounts for every nanosecond exactly once, and never blames a task for time when it wasn't running on that processor.
+11. A processor's held time is exactly the same at every zoom, and in a report of the same stretch.
 
 ## Other rules
 - A stall is one unbroken wait for a processor, from a task's wake or preemption until it runs. A long sleep, as on a lock, isn't flagged, since the records can't tell it from idling. The chain of the wait that follows shows who ended that sleep.
@@ -21,10 +23,15 @@
 - A wake that's a task's first record, or its first after a gap, begins a wait.
 - Apart from a wake of a task that's awake, a record is believed whatever came before it. So a preempt always begins a new wait.
 - Any wait can be marked, even one under its author's limit, and it can be marked more than once. Of equal waits in the marked time, the earliest is taken.
-- The chain of a preempted task begins with its last wake. It doesn't say who took the processor.
+- The chain of a preempted task begins with its last wake. It's the marker's report that says who took the processor.
+- A task holds a processor from a run record that names it, until that task's next run, sleep or preempt record, whatever that names, or until another task's run record names the processor. If nobody holds it, it's idle.
+- A processor is unknown from time 0, and from the start of each gap, until a run record names it. No other record settles it. It's also unknown after the last record.
+- A wait's processor is the one named by the record that began it. A marker reports on it for the wait's times, once the wait has ended or a gap has cut it short.
+- Processors have no bearing on tasks' rows, running times, stalls or chains. So a task still counts as running after another has taken its processor, until its own next record.
+- A record that's sent again with a different processor, or lack of one, conflicts.
 - The rig and the viewers have separate tokens, since records can't be taken back.
 - A data folder holds one trace, which is saved along with its markers.
 - Any viewer can remove any marker. A marker's author is the name that goes with the viewer's token.
 - The leader and the followers' view aren't saved, so nobody leads after a restart. Until somebody has led, a follower keeps the view that it had.
-- Viewers hear of new records at most 20 times a second. New tasks and names aren't pushed, so a viewer lists them again.
+- Viewers hear of new records at most 20 times a second. New tasks, processors and names aren't pushed, so a viewer lists them again.
 - The quotas are 65,536 tasks with records, 65,536 names and 1,000 markers. A batch that would go over is refused whole.
