@@ -19,7 +19,7 @@ Any request may be answered by `e`, with a `u8` code.
 | 3 | unavailable | Try again later. A change may or may not have been saved. |
 | 4 | denied | The token isn't one for that role. The server closes the connection. |
 | 5 | out of order | A record's time is before that of a record with a lower number. |
-| 6 | conflict | A different record already has that number. |
+| 6 | conflict | A different record already has that number. A different processor, or lack of one, is enough. |
 | 7 | not found | There's no such marker, or the task has no known wait in the time that was marked. |
 
 ## Hello
@@ -31,10 +31,11 @@ If the token is right but the server has no place for that role, the reply is `f
 | Request | Fields | Reply |
 |-|-|-|
 | `R` records | The first one's `number`, and 1 to 16,384 records with consecutive numbers. | `a`: a `u32` count of those that were new, and the `number` up to which none is missing |
+| `C` records with processors | As in `R`, but each record ends with a `u8` processor. | `a` |
 | `G` gaps | A `number`. | `g`: the highest `number` so far, and up to 1,000 gaps that end after the given one |
 | `N` name a task | `task`, `text` of 1 to 64 bytes. It replaces any earlier name. | `k` done |
 
-A record is a `time`, a `task`, a `u8` event and a `u32` waker. The waker is 0 except in a wake by a task.
+A record is a `time`, a `task`, a `u8` event and a `u32` waker. The waker is 0 except in a wake by a task. In a wake or a preempt, the processor is the one that the task now waits for. Records that are sent by `R` name none.
 
 | Event | The task |
 |-|-|

@@ -3,7 +3,7 @@ part proofs/archive
 
 import server/store
 import ./history { History }
-import ./records { max_number, Batch, Number, Record, TaskId, Time }
+import ./records { max_number, Batch, Event, Number, Processor, Record, TaskId, Time }
 import ./refusal { Refusal }
 
 // A run of records with none missing, which is as long as it can be. `start` and `end` are the
@@ -26,7 +26,38 @@ pub data Gap { first: Number, last: Number, start: Time, end: Time }
 // record, and a missing record 1 is a gap like any other.
 const origin = Stretch { first: 0, last: 0, start: 0, end: 0 }
 
-data Block { records: List<Record> }
+data BareRecord { time: Time, task: TaskId, event: Event }
+
+// `processors` is empty if no record names one. As a field of each record, it would take six more
+// bytes of memory for each, even in a trace that has no processors.
+data Block { records: List<BareRecord>, processors: List<Processor?> = [] }
+
+fn Block.new(held: [Record]) -> Block {
+  claim result.records.size == held.size
+  claim every at, record in held { result.record(at) == record }
+
+  processors = held.map(record => record.processor)
+  Block {
+    records: held.map(record => BareRecord {
+      time: record.time,
+      task: record.task,
+      event: record.event,
+    }),
+    processors: if processors.all(named => named is none) { [] } else { processors },
+  }
+}
+
+fn Block.record(self, at: Size) -> Record {
+  require at < @records.size
+
+  BareRecord { time, task, event } = @records[at]
+  Record {
+    time,
+    task,
+    event,
+    processor: if at < @processors.size { @processors[at] } else { none },
+  }
+}
 
 type Blocks = store.Table<Int, Block>
 type Stretches = store.Table<Int, Stretch>
@@ -125,8 +156,9 @@ pub fn Archive.batch_after(self, number: Number) -> Batch? {
   prove every other in number + 1..key { @blocks.row(other) is none }
   proof if @is_valid() and @splits_after(number) { no_blocks_between(@blocks, number, key) }
   row = try next
-  proof if @is_valid() { block_is_held(@blocks, key, row.value()) }
-  Batch { first: row.key(), records: row.value().records }
+  block = row.value()
+  proof if @is_valid() { block_is_held(@blocks, key, block) }
+  Batch { first: row.key(), records: List.filled_by(block.records.size, at => block.record(at)) }
 }
 
 // Returns the task of each record from `first` through `last`.
@@ -294,7 +326,7 @@ fn add_block(edit blocks: Blocks, batch: Batch, first: Int, end: Int) -> Int {
   }
 
   if first >= end { return 0 }
-  block = Block { records: batch.records[first - batch.first..end - batch.first] }
+  block = Block(batch.records[first - batch.first..end - batch.first])
   spec added = block
   blocks.insert(first, block)
   proof if are_apart(old blocks) and was.has_none(first, end - 1) {
@@ -421,6 +453,6 @@ fn Block.check_repeats(self, first: Int, batch: Batch) {
   claim succeeds == @agrees_with(first, batch)
 
   for number in max(first, batch.first)..min(first + @records.size, batch.last() + 1) {
-    if @records[number - first] != batch.records[number - batch.first] { fail Refusal.conflict }
+    if @record(number - first) != batch.records[number - batch.first] { fail Refusal.conflict }
   }
 }

@@ -28,7 +28,9 @@ test "the archive holds each record that was sent once, and lists the rest as ga
   expect archive.complete_through() == (missing.first() else highest + 1) - 1
   expect archive.record_count == sent.size
 
-  held = archive.blocks.all().values().flat_map(block => block.records)
+  held = archive.blocks.all()
+    .values()
+    .flat_map(block => List.filled_by(block.records.size, at => block.record(at)))
   expect held == sent.keys().sorted().map(number => record_at(10 * number))
 }
 
@@ -59,6 +61,6 @@ test "the store's rule allows new records, but not a change to old ones" {
   _ = after.add(numbered(2, 5))
   expect after.keeps_records_of(before)
 
-  after.blocks.put(1, Block { records: numbered(1, 2).records })
+  after.blocks.put(1, Block(numbered(1, 2).records))
   expect not after.keeps_records_of(before)
 }

@@ -48,6 +48,14 @@ pub fn add_records(first: Int, records: [List<u8>]) -> List<u8> {
   frame('R', [int64(first), records.join([])])
 }
 
+pub fn record_on(processor: Int, time: Int, task: Int, event: u8, waker: Int = 0) -> List<u8> {
+  concat([record(time, task, event, waker), [u8(processor)]])
+}
+
+pub fn add_records_on(first: Int, records: [List<u8>]) -> List<u8> {
+  frame('C', [int64(first), records.join([])])
+}
+
 pub fn list_gaps(after: Int) -> List<u8> { frame('G', [int64(after)]) }
 
 pub fn name_task(task: Int, name: Str) -> List<u8> { frame('N', [int32(task), text(name)]) }

@@ -3,8 +3,8 @@ import random
 import tasks
 import server/scenarios
 import ./client {
-  add_records, follow, frame, hello, int32, lead, list_gaps, list_tasks, look, mark, name_task,
-  receive, record, send, step_down, unmark, Message, Stall,
+  add_records, add_records_on, record_on, follow, frame, hello, int32, lead, list_gaps, list_tasks,
+  look, mark, name_task, receive, record, send, step_down, unmark, Message, Stall,
 }
 import ./columns { View }
 import ./meeting { Meeting }
@@ -94,6 +94,10 @@ test "a malformed frame closes the connection, and the frames after it aren't ru
     add_records(1, [record((1 << 61) + 1, 7, 'R')]),
     add_records(1, [record(5, 7, 'X')]),
     add_records(1, [record(5, 7, 'R', waker: 8)]),
+    add_records_on(1, []),
+    add_records_on(0, [record_on(0, 5, 7, 'R')]),
+    add_records_on(1, [record(5, 7, 'R')]),
+    add_records(1, [record_on(0, 5, 7, 'R')]),
     name_task(0, "idle"),
     name_task(7, ""),
     name_task(7, "\x1b[2J"),
@@ -692,5 +696,48 @@ test "whatever fails after a start, the trace is what it would be after another"
     scenarios.kill()
     scenarios.start([])
     expect everything("bo") == seen
+  })
+}
+
+// ## Processors
+
+fn rig_sends_on(first: Int, records: [List<u8>]) {
+  expect send("rig", add_records_on(first, records))[..] is [:accepted(_, _)]
+}
+
+// Task 3 waits for processor 0, and then runs on processor 1.
+fn two_processors() -> List<List<u8>> {
+  [
+    record_on(0, 100, 1, 'R'),
+    record_on(1, 100, 2, 'R'),
+    record_on(0, 200, 3, 'W'),
+    record_on(0, 300, 1, 'P'),
+    record_on(0, 300, 4, 'R'),
+    record_on(1, 500, 2, 'S'),
+    record_on(0, 500, 4, 'S'),
+    record_on(1, 600, 3, 'R'),
+    record_on(0, 700, 1, 'R'),
+    record_on(1, 800, 3, 'S'),
+  ]
+}
+
+fn restart() {
+  scenarios.kill()
+  scenarios.close("rig")
+  scenarios.start([])
+  connect_rig("rig")
+}
+
+test "a record that's sent again with a different processor, or lack of one, conflicts" {
+  is_restarted = each(false, true)
+  with_server(() => {
+    expect send("rig", add_records_on(1, two_processors())) == [:accepted(10, 10)]
+    rig_sends(11, [record(900, 1, 'S')])
+    if is_restarted { restart() }
+
+    expect send("rig", add_records_on(1, two_processors())) == [:accepted(0, 11)]
+    expect send("rig", add_records_on(1, [record_on(1, 100, 1, 'R')])) == [:refused(6)]
+    expect send("rig", add_records(1, [record(100, 1, 'R')])) == [:refused(6)]
+    expect send("rig", add_records_on(11, [record_on(0, 900, 1, 'S')])) == [:refused(6)]
   })
 }

@@ -14,6 +14,8 @@ pub type Number = Int where 0 <= it <= max_number
 // A task's id, such as a kernel's thread id.
 pub type TaskId = u32 where it >= 1
 
+pub type Processor = u8
+
 // The name of a task or a viewer.
 pub type Name = Text where 1 <= it.size <= 64 and is_printable(it)
 
@@ -23,7 +25,8 @@ pub type Event =
   | sleep              // It blocked or exited.
   | preempt            // It lost its processor, and is still ready to run.
 
-pub data Record { time: Time, task: TaskId, event: Event }
+// In a wake or a preempt, the processor is the one that the task now waits for.
+pub data Record { time: Time, task: TaskId, event: Event, processor: Processor? = none }
 
 // Records with consecutive numbers.
 pub data Batch { first: Number, records: List<Record> }

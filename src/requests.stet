@@ -5,14 +5,14 @@ import cursor { Cursor }
 import ./columns { View, Width }
 import ./frames { read_number, read_task, read_text, read_time }
 import ./markers { Mark, MarkerId, Note }
-import ./records { Batch, Event, Name, Number, Record, TaskId }
+import ./records { Batch, Event, Name, Number, Processor, Record, TaskId }
 import ./refusal { Refusal }
 
 const protocol_version = 1
-const record_size = 17
+const max_record_size = 18
 
 pub const max_hello_size = 512
-pub const max_rig_request_size = 9 + record_size * records.max_batch_size
+pub const max_rig_request_size = 9 + max_record_size * records.max_batch_size
 pub const max_viewer_request_size = 512
 
 pub type Role = rig | viewer
@@ -38,25 +38,26 @@ pub type RigRequest =
 
 pub fn parse_rig_request(body: [u8]) -> RigRequest {
   frames.parse(body, (kind, input) => match kind {
-    'R' => RigRequest.add_records(read_batch(edit input))
+    'R' | 'C' => RigRequest.add_records(read_batch(edit input, has_processors: kind == 'C'))
     'G' => RigRequest.list_gaps(read_number(edit input))
     'N' => RigRequest.name_task(read_task(edit input), read_task_name(edit input))
     else => fail Refusal.malformed
   })
 }
 
-fn read_batch(edit input: Cursor) -> Batch {
+fn read_batch(edit input: Cursor, has_processors: Bool) -> Batch {
   first = read_number(edit input)
   var batch = List<Record>()
   while not input.is_at_end() {
     time = read_time(edit input)
     task = read_task(edit input)
-    batch.push(Record { time, task, event: read_event(edit input) })
+    event = read_event(edit input)
+    processor: Processor? = if has_processors { input.u8() } else { none }
+    batch.push(Record { time, task, event, processor })
   }
 
-  if first == 0 or batch.is_empty() or first + batch.size - 1 > records.max_number {
-    fail Refusal.malformed
-  }
+  if not (1 <= batch.size <= records.max_batch_size) { fail Refusal.malformed }
+  if first == 0 or first + batch.size - 1 > records.max_number { fail Refusal.malformed }
 
   Batch { first, records: batch }
 }

@@ -19,7 +19,7 @@ spec fn record_in(blocks: Blocks, number: Int) -> Record? {
   if number < 1 or number > max_number { return none }
   first = block_start(blocks, number)
   block = try blocks.row(first)
-  if number - first < block.records.size { block.records[number - first] } else { none }
+  if number - first < block.records.size { block.record(number - first) } else { none }
 }
 
 spec fn history_of(blocks: Blocks) -> History {
@@ -41,7 +41,7 @@ spec fn are_apart(blocks: Blocks) -> Bool {
 
 spec fn Block.agrees_with(self, first: Int, batch: Batch) -> Bool {
   every number in max(first, batch.first)..min(first + @records.size, batch.last() + 1) {
-    @records[number - first] == batch.records[number - batch.first]
+    @record(number - first) == batch.records[number - batch.first]
   }
 }
 
@@ -54,7 +54,7 @@ spec fn Block.has_tasks_among(self, tasks: [TaskId], key: Int, first: Int, last:
 proof fn block_is_held(blocks: Blocks, first: Number, block: Block) {
   require are_apart(blocks) and blocks.row(first) == block
   claim every number in first..first + block.records.size {
-    history_of(blocks).record(number) == block.records[number - first]
+    history_of(blocks).record(number) == block.record(number - first)
   }
 }
 
@@ -76,7 +76,7 @@ proof fn block_added(before: Blocks, after: Blocks, first: Number, block: Block)
   claim every number: Int {
     history_of(after).record(number)
       == if first <= number < first + block.records.size {
-        some(block.records[number - first])
+        some(block.record(number - first))
       } else {
         history_of(before).record(number)
       }

@@ -1,0 +1,17 @@
+import ./client { add_records, add_records_on, record, record_on }
+
+fn largest_batches(extra: Int) -> [List<u8>; 2] {
+  [
+    add_records(1, List.filled(16_384 + extra, record(5, 7, 'R'))),
+    add_records_on(1, List.filled(16_384 + extra, record_on(255, 5, 7, 'R'))),
+  ]
+}
+
+test "a batch has 16,384 records at most, with processors or without" {
+  for frame in largest_batches(0) {
+    expect frame[4..].size <= max_rig_request_size
+    expect parse_rig_request(frame[4..]) is :add_records(batch) and batch.records.size == 16_384
+  }
+
+  for frame in largest_batches(1) { expect parse_rig_request(frame[4..]) fails :malformed }
+}
