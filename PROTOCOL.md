@@ -48,12 +48,15 @@ Number the records from 1, in order of time, across all processors. Leave number
 
 Every task is unknown from time 0 until its own first record, whatever that record's event is, and a task with no records is unknown throughout. That isn't a gap. To settle the start, begin with an `R`, `P` or `S` record for each task that exists.
 
+A task holds a processor from a run record that names it. The hold ends at that task's next run, sleep or preempt record, whatever that names, or when another task's run record names this processor. If nobody holds it, it's idle. A processor is unknown from time 0, and from the start of each gap, until a run record names it. It's also unknown after the last record.
+
 A gap is the `number`s of its first and last missing records, and the `time`s of the records on either side.
 
 ## A viewer
 | Request | Fields | Reply |
 |-|-|-|
 | `T` tasks | A `u32` task, or 0 for the first page. | `t`: up to 1,000 later tasks that have records. Each is a `task`, its total running `time`, and its name as `text`, which is empty if it has none. |
+| `P` processors | None. | `p`: each processor that a run record names, in order. Each is a `u8` and its total held `time`. |
 | `V` view | A `u16` width from 1 to 4,096, the `time`s from and to, a `time` for the stall limit, and up to 64 `task`s, one for each row. From has to be before to. | `k` |
 | `L` lead | As in `V`. It also takes the lead, from anyone. While you have it, each `V` moves your followers too. | `k` |
 | `D` step down | None. It does nothing unless you lead. | `k` |

@@ -161,6 +161,14 @@ pub fn Archive.batch_after(self, number: Number) -> Batch? {
   Batch { first: row.key(), records: List.filled_by(block.records.size, at => block.record(at)) }
 }
 
+// Returns a record that has arrived.
+pub fn Archive.record(self, number: Number) -> Record {
+  var earlier = @blocks.all().through(number).reversed()
+  row = earlier.next() else panic("the record has arrived")
+  at = number - row.key()
+  row.read(block => block.record(at))
+}
+
 // Returns the task of each record from `first` through `last`.
 pub fn Archive.tasks_between(self, first: Number, last: Number) -> List<TaskId> {
   claim every number in first..last + 1 {

@@ -23,6 +23,7 @@ pub type Message =
   | leader(name: Text, is_you: Bool)
   | no_leader
   | tasks(List<(Int, Int, Text)>)
+  | processors(List<(Int, Int)>)
   | closed
 
 pub fn frame(kind: u8, fields: [List<u8>]) -> List<u8> {
@@ -61,6 +62,8 @@ pub fn list_gaps(after: Int) -> List<u8> { frame('G', [int64(after)]) }
 pub fn name_task(task: Int, name: Str) -> List<u8> { frame('N', [int32(task), text(name)]) }
 
 pub fn list_tasks(after: Int) -> List<u8> { frame('T', [int32(after)]) }
+
+pub fn list_processors() -> List<u8> { frame('P', []) }
 
 pub fn look(width: Int, from: Int, to: Int, limit: Int, tasks: [Int]) -> List<u8> {
   frame('V', view_fields(width, from, to, limit, tasks))
@@ -149,6 +152,7 @@ fn read_message(edit body: Cursor) -> Message {
     't' => :tasks(
       read_rest(edit body, item => (Int(item.be32()), read_int(edit item), read_text(edit item)))
     )
+    'p' => :processors(read_rest(edit body, item => (Int(item.u8()), read_int(edit item))))
     else => panic("the server sent an unknown kind of message")
   }
 }

@@ -3,8 +3,9 @@ import random
 import tasks
 import server/scenarios
 import ./client {
-  add_records, add_records_on, record_on, follow, frame, hello, int32, lead, list_gaps, list_tasks,
-  look, mark, name_task, receive, record, send, step_down, unmark, Message, Stall,
+  add_records, add_records_on, record_on, follow, frame, hello, int32, lead, list_gaps,
+  list_processors, list_tasks, look, mark, name_task, receive, record, send, step_down, unmark,
+  Message, Stall,
 }
 import ./columns { View }
 import ./meeting { Meeting }
@@ -739,5 +740,20 @@ test "a record that's sent again with a different processor, or lack of one, con
     expect send("rig", add_records_on(1, [record_on(1, 100, 1, 'R')])) == [:refused(6)]
     expect send("rig", add_records(1, [record(100, 1, 'R')])) == [:refused(6)]
     expect send("rig", add_records_on(11, [record_on(0, 900, 1, 'S')])) == [:refused(6)]
+  })
+}
+
+test "each processor that a run record names is listed with its held time, also after a restart" {
+  with_server(() => {
+    rig_sends_on(1, two_processors() + [record_on(7, 800, 2, 'W')])
+    _ = connect_viewer("ann")
+    expect send("ann", list_processors()) == [:processors([(0, 500), (1, 600)])]
+
+    restart()
+    _ = connect_viewer("bo")
+    expect send("bo", list_processors()) == [:processors([(0, 500), (1, 600)])]
+
+    rig_sends_on(12, [record_on(255, 850, 2, 'R')])
+    expect send("bo", list_processors()).last() == :processors([(0, 550), (1, 600), (255, 0)])
   })
 }

@@ -7,7 +7,7 @@ import ./records { Number }
 import ./refusal { Refusal }
 import ./room { Leader, SeatId }
 import ./state { TaskListing }
-import ./trace { Status }
+import ./trace { HeldTime, Status }
 
 pub fn done() -> List<u8> {
   frames.build('k', _ => {})
@@ -37,6 +37,15 @@ pub fn task_list(listings: [TaskListing]) -> List<u8> {
       out.put_be32(listing.task)
       put_numbers(edit out, [listing.running_time])
       put_text(edit out, listing.name else "")
+    }
+  })
+}
+
+pub fn processor_list(held_times: [HeldTime]) -> List<u8> {
+  frames.build('p', out => {
+    for held in held_times {
+      out.push(held.processor)
+      put_numbers(edit out, [held.time])
     }
   })
 }

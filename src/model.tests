@@ -130,7 +130,36 @@ fn Model.is_known_awake(self, task: Int, index: Size) -> Bool {
   false
 }
 
+pub type Holder = unknown | idle | task(Int)
+
+// Returns who has the processor in each nanosecond before `end`.
+pub fn Model.holders(self, processor: Int, end: Size) -> List<Holder> {
+  var holder = Holder.unknown, holders = List<Holder>()
+  for held in @records[..@highest()] {
+    record = held else {
+      holder = :unknown
+      continue
+    }
+
+    holders.grow_to(record.time, holder)
+    if record.event is :run | :sleep | :preempt and holder == :task(record.task) { holder = :idle }
+    if record.event is :run and record.processor == u8(processor) { holder = :task(record.task) }
+  }
+
+  holders.grow_to(end, :unknown)
+  holders.first_items(end)
+}
+
+// Each processor that a run record names, and the time that it was held.
+pub fn Model.held_times(self) -> List<(Int, Int)> {
+  runs = @records.filter_map(held => held).filter(record => record.event is :run)
+  Set.of(runs.filter_map(run => run.processor)).keys().sorted().map(processor => {
+    (Int(processor), @holders(processor, @status().1).count(holder => holder is :task(_)))
+  })
+}
+
 pub const task_count = 3
+pub const processor_count = 2
 
 // Makes up a trace with ties in time, and with events in any order, even those no kernel would
 // give.
@@ -141,6 +170,20 @@ pub fn random_records(edit rng: random.Rng, size: Size) -> List<Record> {
     wake = Event.wake(records.TaskId.of(rng.below(task_count + 2)))
     events = [wake, wake, Event.run, Event.run, Event.sleep, Event.preempt]
     made.push(Record { time, task: u32(1 + rng.below(task_count)), event: events[rng.below(6)] })
+  }
+
+  made
+}
+
+// The same, but most runs of records name processors. In a few traces, none does.
+pub fn random_records_on(edit rng: random.Rng, size: Size) -> List<Record> {
+  var made = random_records(edit rng, size)
+  if rng.below(8) == 0 { return made }
+
+  var is_named = true
+  for edit record in made {
+    if rng.below(if is_named { 15 } else { 3 }) == 0 { is_named = not is_named }
+    if is_named { record.processor = u8(rng.below(processor_count)) }
   }
 
   made

@@ -78,6 +78,7 @@ fn read_task_name(edit input: Cursor) -> Name {
 
 pub type ViewerRequest =
   | list_tasks(after: u32)
+  | list_processors
   | look(width: Width, view: View)
   | lead(width: Width, view: View)
   | step_down
@@ -88,6 +89,7 @@ pub type ViewerRequest =
 pub fn parse_viewer_request(body: [u8]) -> ViewerRequest {
   frames.parse(body, (kind, input) => match kind {
     'T' => ViewerRequest.list_tasks(input.be32())
+    'P' => ViewerRequest.list_processors
     'V' => ViewerRequest.look(read_width(edit input), read_view(edit input))
     'L' => ViewerRequest.lead(read_width(edit input), read_view(edit input))
     'D' => ViewerRequest.step_down

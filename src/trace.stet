@@ -1,11 +1,12 @@
-// The trace: the saved records, and a lane for each task that's worked out from them.
+// The trace: the saved records, and a lane for each task and processor that's worked out from them.
 part proofs/trace
 
 import server/store
 import ./archive { Archive, Stretch }
 import ./history { History }
+import ./holds
 import ./lanes { Lane }
-import ./records { max_number, Batch, Number, TaskId, Time }
+import ./records { max_number, Batch, Number, Processor, TaskId, Time }
 import ./refusal { Refusal }
 import ./repairs { nearly_matches, no_loose_end, no_run, LooseEnd, Run }
 import ./spans { open_end, time_in, Span, Window }
@@ -22,6 +23,7 @@ pub type Trace {
   pub readonly archive: Archive = Archive(),
   pub readonly late_batches: Int = 0,  // While this stays the same, the trace has only grown.
   lanes: store.Table<u32, Lane, store.Unsaved> = store.Table(),
+  processor_lanes: store.Table<Processor, Lane, store.Unsaved> = store.Table(),
   // It has one row at most. Only a table can be left unsaved, as the lanes are.
   slack_row: store.Table<u8, Slack, store.Unsaved> = store.Table(),
 }
@@ -148,6 +150,20 @@ pub fn Trace.running_time(self, task: u32) -> Int {
   lane.summary(Window(0, @end(), @end())).running
 }
 
+pub fn Trace.processor_lane(self, processor: Processor) -> Lane {
+  @processor_lanes.get(processor) else weaving.blank_lane()
+}
+
+pub data HeldTime { processor: Processor, time: Int }
+
+// Lists each processor that a run record names, in order.
+pub fn Trace.held_times(self) -> List<HeldTime> {
+  @processor_lanes.all().keys().map(processor => HeldTime {
+    processor,
+    time: @processor_lane(processor).summary(Window(0, @end(), @end())).running,
+  })
+}
+
 // Adds the batch's new records, and returns how many there were. If this fails, discard the trace.
 pub fn Trace.add(edit self, batch: Batch) -> Int {
   spec was = old @history()
@@ -212,6 +228,7 @@ pub fn Trace.add(edit self, batch: Batch) -> Int {
     )
   }
 
+  @update_processors(batch, placement)
   if @lanes.size() > max_tasks { fail Refusal.full }
   added
 }
@@ -257,6 +274,7 @@ pub fn Trace.rebuilt(self) -> Trace {
       all_lanes_are_right(before, fresh.lanes, others, placement, before_gap, no_run, no_run)
     }
 
+    fresh.update_processors(batch, placement)
     (last, end) = (batch.last(), batch.end())
   }
 
@@ -278,6 +296,10 @@ pub fn Trace.restore_lanes(edit self, rebuilt: Trace) {
   }
 
   @slack_row.put(0, rebuilt.slack())
+  for (processor, lane) in rebuilt.processor_lanes.all().to_list() {
+    @processor_lanes.insert(processor, lane)
+  }
+
   rows = rebuilt.lanes.all().to_list()
   for at, row in rows {
     invariant if not old @has_lanes() {
@@ -383,5 +405,13 @@ fn Trace.update_lanes(
     }
   } by {
     arrivals_are_right(arrived, task, batch, placement)
+  }
+}
+
+// Any task's record may end a hold, and there are few processors, so this visits them all.
+fn Trace.update_processors(edit self, batch: Batch, placement: Placement) {
+  for processor in Set.of(@processor_lanes.all().keys() + holds.processors_taken(batch)).keys() {
+    lane = @processor_lane(processor)
+    @processor_lanes.put(processor, holds.weave(self, lane, processor, batch, placement) else lane)
   }
 }

@@ -64,6 +64,7 @@ fn Session.respond(edit self, request: ViewerRequest) -> List<u8> {
   match request {
     :list_tasks(after) =>
       return messages.task_list(state.current().list_tasks(after, tasks_per_page))
+    :list_processors => return messages.processor_list(state.current().trace.held_times())
     :look(width, view) => {
       @focus = :own(view, width)
       room.move_view(@seat.id, view)

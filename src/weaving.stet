@@ -58,7 +58,7 @@ pub spec fn Placement.brings(self, task: u32, arrived: [Span]) -> Bool {
 }
 
 // Where a span of this stretch ends if the task has no later record in it.
-fn Placement.known_until(self) -> End {
+pub fn Placement.known_until(self) -> End {
   if @is_at_end { open_end } else { @stretch.end }
 }
 
