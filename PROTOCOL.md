@@ -57,10 +57,10 @@ A gap is the `number`s of its first and last missing records, and the `time`s of
 |-|-|-|
 | `T` tasks | A `u32` task, or 0 for the first page. | `t`: up to 1,000 later tasks that have records. Each is a `task`, its total running `time`, and its name as `text`, which is empty if it has none. |
 | `P` processors | None. | `p`: each processor that a run record names, in order. Each is a `u8` and its total held `time`. |
-| `V` view | A `u16` width from 1 to 4,096, the `time`s from and to, a `time` for the stall limit, and up to 64 `task`s, one for each row. From has to be before to. | `k` |
+| `V` view | A `u16` width from 1 to 4,096, the `time`s from and to, a `time` for the stall limit, and the `task`s, one for each row. Those, if any, may be followed by a `u32` 0 and one or more processors as `u32`s from 0 to 255, whose rows follow the tasks'. There are 64 rows at most in all. From has to be before to. | `k` |
 | `L` lead | As in `V`. It also takes the lead, from anyone. While you have it, each `V` moves your followers too. | `k` |
 | `D` step down | None. It does nothing unless you lead. | `k` |
-| `F` follow | A `u16` width. Until your next `V` or `L`, you see the time, limit and tasks of whoever leads, or led last. If you lead, you step down. | `k` |
+| `F` follow | A `u16` width. Until your next `V` or `L`, you see the time, limit, tasks and processors of whoever leads, or led last. If you lead, you step down. | `k` |
 | `M` mark | A `task`, the `time`s from and to, and a note as `text`. It marks the task's longest wait that reaches into that time, so you can send a flagged column's edges. | `i`: the marker's `u64` id |
 | `U` unmark | A marker's `u64` id. | `k` |
 
@@ -77,7 +77,7 @@ Updates come between the replies, and their letters are different from any reply
 
 `s` comes on arrival and after each round of `c`, and then your picture is that of the trace at one moment. A viewer that reads slowly gets fewer rounds.
 
-Column `i` begins at `from + (to - from) * i / width`, rounded down, and ends where the next begins. It's sent as a `u16` `i`, the nanoseconds that the task was running, waiting and unknown as three `u64`s, and a `u8` that's 1 if a stall reaches into it. The task was asleep for the rest.
+Column `i` begins at `from + (to - from) * i / width`, rounded down, and ends where the next begins. It's sent as a `u16` `i`, the nanoseconds that the task was running, waiting and unknown as three `u64`s, and a `u8` that's 1 if a stall reaches into it. The task was asleep for the rest. In a processor's column, running is the time that it was held, waiting is 0, and there's no flag. It was idle for the rest.
 
 A viewer gets every marker on arrival, and again whenever records change it. A marker's stall is left out if late records have shown that the task wasn't waiting. Otherwise it's:
 - the `time`s when the wait began and ended. The end is 0 while the task is still waiting, and the start of the gap if missing records cut it short.

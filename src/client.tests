@@ -9,13 +9,14 @@ pub type Cell = (Int, Int, Int, Bool)
 // A marker's wait. Each link is a time, the woken task and its waker.
 pub data Stall { from: Int, to: Int, chain_end: Int, links: List<(Int, Int, Int)> }
 
+// A view's `rows` are its tasks, and then a 0 and its processors if it has any.
 pub type Message =
   | done
   | refused(code: Int)
   | accepted(added: Int, complete_through: Int)
   | gaps(highest: Int, gaps: List<(Int, Int, Int, Int)>)
   | status(start: Int, end: Int, records: Int, missing: Int)
-  | view(width: Int, from: Int, to: Int, limit: Int, tasks: List<Int>)
+  | view(width: Int, from: Int, to: Int, limit: Int, rows: List<Int>)
   | row(row: Int, cells: List<(Int, Cell)>)
   | marked(id: Int)
   | marker(id: Int, at: Int, task: Int, author: Text, note: Text, stall: Stall?)
@@ -65,16 +66,16 @@ pub fn list_tasks(after: Int) -> List<u8> { frame('T', [int32(after)]) }
 
 pub fn list_processors() -> List<u8> { frame('P', []) }
 
-pub fn look(width: Int, from: Int, to: Int, limit: Int, tasks: [Int]) -> List<u8> {
-  frame('V', view_fields(width, from, to, limit, tasks))
+pub fn look(width: Int, from: Int, to: Int, limit: Int, rows: [Int]) -> List<u8> {
+  frame('V', view_fields(width, from, to, limit, rows))
 }
 
-pub fn lead(width: Int, from: Int, to: Int, limit: Int, tasks: [Int]) -> List<u8> {
-  frame('L', view_fields(width, from, to, limit, tasks))
+pub fn lead(width: Int, from: Int, to: Int, limit: Int, rows: [Int]) -> List<u8> {
+  frame('L', view_fields(width, from, to, limit, rows))
 }
 
-fn view_fields(width: Int, from: Int, to: Int, limit: Int, tasks: [Int]) -> List<List<u8>> {
-  [int16(width), int64(from), int64(to), int64(limit), tasks.flat_map(int32)]
+fn view_fields(width: Int, from: Int, to: Int, limit: Int, rows: [Int]) -> List<List<u8>> {
+  [int16(width), int64(from), int64(to), int64(limit), rows.flat_map(int32)]
 }
 
 pub fn step_down() -> List<u8> { frame('D', []) }

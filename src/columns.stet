@@ -1,8 +1,10 @@
 // Draws a lane as a row of columns, and finds the columns that a viewer has to be sent.
 part proofs/columns
 
+import ./history { History }
+import ./holding { Holding }
 import ./lanes { Lane }
-import ./records { Number, TaskId, Time }
+import ./records { Number, Processor, TaskId, Time }
 import ./spans {
   known_time, known_time_fits, known_time_splits, time_in, time_splits, Span, Window,
 }
@@ -14,8 +16,21 @@ pub const max_rows = 64
 pub type Width = Int where 1 <= it <= max_width
 
 // What a viewer is looking at, apart from its width. A wait of over `stall_limit` is a stall.
-pub data View { from: Time, to: Time, stall_limit: Time, tasks: List<TaskId> }
-  where from < to and tasks.size <= max_rows
+pub data View {
+  from: Time,
+  to: Time,
+  stall_limit: Time,
+  tasks: List<TaskId>,
+  processors: List<Processor> = [],
+} where from < to and tasks.size + processors.size <= max_rows
+
+pub fn View.row_count(self) -> Size { @tasks.size + @processors.size }
+
+// What this row shows. The processors' rows follow the tasks'.
+pub spec fn View.timeline(self, row: Int, history: History) -> Timeline {
+  if 0 <= row < @tasks.size { return Timeline { history, task: @tasks[row] } }
+  Holding { history, processor: @processors.get(row - @tasks.size) else 0 }.timeline()
+}
 
 // Column i runs from edge i to edge i + 1. Neighbors share an edge, so rounding loses no time.
 pub fn View.edge(self, width: Width, index: Int) -> Time {
@@ -25,7 +40,8 @@ pub fn View.edge(self, width: Width, index: Int) -> Time {
   @from + Int(i128(@to - @from) * index / width)
 }
 
-// Whatever time is left over was spent asleep.
+// Whatever time is left over was spent asleep. A processor counts as running while it's held, and
+// as asleep while it's idle.
 pub data Column { running: Int, waiting: Int, unknown: Int, has_stall: Bool }
 
 // Whether the column is right for this time, by a plain look at each of the task's spans.

@@ -10,7 +10,7 @@ import ./client {
 import ./columns { View }
 import ./meeting { Meeting }
 import ./model { Model }
-import ./records { Record, TaskId }
+import ./records { Batch, Record, TaskId }
 import ./screen { Screen }
 
 with scenarios
@@ -284,6 +284,27 @@ fn encode(sent: Record) -> List<u8> {
   }
 }
 
+// Cuts a batch wherever its records start or stop naming processors.
+fn cut_by_kind(batch: Batch) -> List<Batch> {
+  var parts = List<Batch>(), first = batch.first
+  for run in batch.records.chunks_by(sent => sent.processor is none) {
+    parts.push(Batch { first, records: run })
+    first += run.size
+  }
+
+  parts
+}
+
+fn encode_batch(batch: Batch) -> List<u8> {
+  encoded =
+    batch.records.map(sent => encode(sent) + if sent.processor is some(on) { [on] } else { [] })
+  if batch.records[0].processor is none {
+    add_records(batch.first, encoded)
+  } else {
+    add_records_on(batch.first, encoded)
+  }
+}
+
 test "a viewer that applies each update has the model's picture, however the records arrive" {
   var rng = random.new(u64(each(0..25)))
   all = model.random_records(edit rng, 40)
@@ -310,7 +331,17 @@ test "a viewer that applies each update has the model's picture, however the rec
   })
 }
 
-type Action = send_records | look | lead | step_down | follow | mark | unmark | reconnect | restart
+type Action =
+  | send_records
+  | list_processors
+  | look
+  | lead
+  | step_down
+  | follow
+  | mark
+  | unmark
+  | reconnect
+  | restart
 
 // How often each action is drawn.
 table weight(action: Action) -> Size {
@@ -318,7 +349,7 @@ table weight(action: Action) -> Size {
   :look or :mark                      => 3
   :lead or :follow                    => 2
   :step_down or :unmark or :reconnect => 1
-  :restart                            => 1
+  :restart or :list_processors        => 1
 }
 
 const viewer_names: List<Text> = ["ann", "bo", "cy"]
@@ -328,7 +359,8 @@ test "three viewers agree with the model as they lead, follow and mark, and acro
 ) {
   set_time_limit(120s)
   var rng = random.new(seed)
-  batches = model.random_batches(edit rng, model.random_records(edit rng, 40))
+  batches =
+    model.random_batches(edit rng, model.random_records_on(edit rng, 40)).flat_map(cut_by_kind)
   actions = Action.all.flat_map(action => List.filled(weight(action), action))
   with_server(() => {
     var expected = Meeting(40), screens = Map<Text, Screen>(), sent = 0
@@ -339,8 +371,7 @@ test "three viewers agree with the model as they lead, follow and mark, and acro
         :send_records => {
           batch = batches[sent]
           sent += 1
-          expect send("rig", add_records(batch.first, batch.records.map(encode)))
-            == [expected.add_records(batch)]
+          expect send("rig", encode_batch(batch)) == [expected.add_records(batch)]
         }
         :reconnect => {
           scenarios.close(name)
@@ -383,9 +414,17 @@ fn draw_request(
 ) -> (List<u8>, Message) {
   (from, width, limit) = (rng.below(50), 1 + rng.below(20), rng.below(8))
   to = from + 1 + rng.below(50)
-  shown = List.filled_by(rng.below(4), _ => 1 + rng.below(model.task_count + 1))
-  view = View { from, to, stall_limit: limit, tasks: shown.map(task => TaskId(task)) }
+  view = View {
+    from,
+    to,
+    stall_limit: limit,
+    tasks: List.filled_by(rng.below(4), _ => TaskId(1 + rng.below(model.task_count + 1))),
+    processors: List.filled_by(rng.below(3), _ => u8(rng.below(model.processor_count + 1))),
+  }
+
+  shown = meeting.rows_of(view)
   match action {
+    :list_processors => (list_processors(), expected.list_processors())
     :look => {
       expected.look(name, view, width)
       (look(width, from, to, limit, shown), :done)
@@ -423,6 +462,9 @@ test "a viewer's malformed request closes its connection" {
     mark(7, 40, 40, ""),
     mark(7, 0, 40, "\x1b[2J"),
     look(4, 0, 40, 5, List.filled(65, 7)),
+    look(4, 0, 40, 5, [7, 0]),
+    look(4, 0, 40, 5, [7, 0, 256]),
+    look(4, 0, 40, 5, List.filled(60, 7) + [0, 0, 1, 2, 3, 4]),
     add_records(1, [record(5, 7, 'R')]),
   )
   with_server(() => {
@@ -755,5 +797,45 @@ test "each processor that a run record names is listed with its held time, also 
 
     rig_sends_on(12, [record_on(255, 850, 2, 'R')])
     expect send("bo", list_processors()).last() == :processors([(0, 550), (1, 600), (255, 0)])
+  })
+}
+
+// Task 3, and processors 0, 1 and 2.
+const processor_view: List<Int> = [3, 0, 0, 1, 2]
+const processor_rows: List<Text> = ["??!!!!##?", "?####..#?", "?####.##?", "?????????"]
+
+fn view_processors(name: Str) -> Screen {
+  var shown = Screen {}
+  _ = shown.apply(connect_viewer(name))
+  expect shown.apply(send(name, lead(9, 0, 900, 250, processor_view))) == [:done]
+  shown
+}
+
+test "processors' rows follow the tasks', and a follower gets them too" {
+  with_server(() => {
+    rig_sends_on(1, two_processors())
+    expect view_processors("ann").signs() == processor_rows
+
+    _ = connect_viewer("bo")
+    expect send("bo", follow(1)) == [
+      :done,
+      :view(1, 0, 900, 250, processor_view),
+      :row(0, [(0, (200, 400, 300, true))]),
+      :row(1, [(0, (500, 0, 200, false))]),
+      :row(2, [(0, (600, 0, 200, false))]),
+      :row(3, [(0, (0, 0, 900, false))]),
+      :status(100, 800, 10, 0),
+    ]
+  })
+}
+
+test "a view may have 64 processors and no tasks" {
+  with_server(() => {
+    var shown = Screen {}
+    _ = connect_viewer("ann")
+    rows = [0] + List.filled_by(64, i => 192 + i)
+    expect shown.apply(send("ann", look(2, 0, 900, 250, rows))) == [:done]
+    expect shown.view == :view(2, 0, 900, 250, rows)
+    expect shown.signs() == List<Text>.filled(64, "??")
   })
 }

@@ -78,6 +78,8 @@ pub fn Meeting.unmark(edit self, id: Int) -> Message {
   if @pins.swap_remove(id) is none { :refused(7) } else { :done }
 }
 
+pub fn Meeting.list_processors(self) -> Message { :processors(@trace.held_times()) }
+
 pub fn Meeting.screen_of(self, name: Str) -> Screen {
   (start, end, arrived, missing) = @trace.status()
   var expected = Screen { status: Message.status(start, end, arrived, missing) }
@@ -88,13 +90,23 @@ pub fn Meeting.screen_of(self, name: Str) -> Screen {
 
   viewer = @viewers[name]
   if viewer.view is some(view) {
-    tasks = view.tasks.map(task => Int(task))
-    expected.view = Message.view(viewer.width, view.from, view.to, view.stall_limit, tasks)
-    expected.rows =
-      tasks.map(task => @trace.row(task, view, viewer.width).map(column => some(column)))
+    expected.view = Message.view(viewer.width, view.from, view.to, view.stall_limit, rows_of(view))
+    rows = view.tasks.map(task => @trace.row(task, view, viewer.width))
+      + view.processors.map(processor => @trace.processor_row(processor, view, viewer.width))
+    expected.rows = rows.map(row => row.map(column => some(column)))
   }
 
   expected
+}
+
+// A view's tasks and processors, as they're sent.
+pub fn rows_of(view: View) -> List<Int> {
+  tasks = view.tasks.map(task => Int(task))
+  if view.processors.is_empty() {
+    tasks
+  } else {
+    tasks + [0] + view.processors.map(each => Int(each))
+  }
 }
 
 const chain_ends: List<Text> = ["interrupt", "no_wake", "missing_records"]

@@ -61,6 +61,8 @@ pub fn view(shown: View, width: Width) -> List<u8> {
     out.put_be16(u16(width))
     put_numbers(edit out, [shown.from, shown.to, shown.stall_limit])
     for task in shown.tasks { out.put_be32(task) }
+    if not shown.processors.is_empty() { out.put_be32(0) }
+    for processor in shown.processors { out.put_be32(processor) }
   })
 }
 

@@ -150,6 +150,20 @@ pub fn Model.holders(self, processor: Int, end: Size) -> List<Holder> {
   holders.first_items(end)
 }
 
+pub fn Model.processor_row(self, processor: Int, view: View, width: Size) -> List<Column> {
+  holders = @holders(processor, view.to)
+  List.filled_by(width, i => {
+    size = view.to - view.from
+    inside = holders[view.from + size * i / width..view.from + size * (i + 1) / width]
+    Column {
+      running: inside.count(holder => holder is :task(_)),
+      waiting: 0,
+      unknown: inside.count(holder => holder is :unknown),
+      has_stall: false,
+    }
+  })
+}
+
 // Each processor that a run record names, and the time that it was held.
 pub fn Model.held_times(self) -> List<(Int, Int)> {
   runs = @records.filter_map(held => held).filter(record => record.event is :run)

@@ -8,21 +8,21 @@ import ./columns { Column, View, Width }
 import ./history { History }
 import ./lanes { Lane }
 import ./messages
-import ./timeline { Timeline }
+import ./timeline
 import ./trace { Status, Trace }
 
-// A view and its width, and the columns that the viewer has for each of its tasks.
+// A view and its width, and the columns that the viewer has for each of its rows.
 type Grid { view: View, width: Width, rows: List<List<Column?>> }
 
 // Whether this row's columns before `end` are right for these records.
 spec fn Grid.has_row(self, row: Int, history: History, end: Int) -> Bool {
   0 <= row < @rows.size
-    and row < @view.tasks.size
-    and @view.is_drawn_in(@rows[row], @width, Timeline { history, task: @view.tasks[row] }, end)
+    and row < @view.row_count()
+    and @view.is_drawn_in(@rows[row], @width, @view.timeline(row, history), end)
 }
 
 spec fn Grid.shows(self, history: History, end: Int) -> Bool {
-  every row in 0..@view.tasks.size { @has_row(row, history, end) }
+  every row in 0..@view.row_count() { @has_row(row, history, end) }
 }
 
 // `status` is the trace as it was last drawn, or none if the view is new.
@@ -46,9 +46,8 @@ pub spec fn Picture.shows(self, history: History) -> Bool {
 pub data Snapshot { status: Status, lanes: List<Lane>, history: ProofOnly<History> }
 
 spec fn Snapshot.has_lanes_for(self, view: View) -> Bool {
-  @lanes.size == view.tasks.size and every row, task in view.tasks {
-    Timeline { history: @history, task }.matches(@lanes[row].spans())
-  }
+  @lanes.size == view.row_count()
+    and every row, lane in @lanes { view.timeline(row, @history).matches(lane.spans()) }
 }
 
 pub spec fn Snapshot.is_for(self, picture: Picture) -> Bool {
@@ -62,8 +61,13 @@ pub fn Picture.snapshot(self, source: Trace) -> Snapshot {
     and result.status.late_batches == source.late_batches
   claim if source.is_valid() { result.is_for(self) }
 
-  lanes = if @grid is some(grid) { grid.view.tasks.map(task => source.lane(task)) } else { [] }
+  lanes = if @grid is some(grid) { lanes_for(grid.view, source) } else { [] }
   Snapshot { status: source.status(), lanes, history: proof_only(source.history()) }
+}
+
+fn lanes_for(view: View, source: Trace) -> List<Lane> {
+  view.tasks.map(task => source.lane(task))
+    + view.processors.map(processor => source.processor_lane(processor))
 }
 
 pub fn Picture.set_view(edit self, edit connection: listener.Connection, view: View, width: Width) {
@@ -73,7 +77,8 @@ pub fn Picture.set_view(edit self, edit connection: listener.Connection, view: V
   }
 
   if @grid is some(grid) and grid.view == view and grid.width == width { return }
-  @grid = Grid { view, width, rows: view.tasks.map(_ => List<Column?>.filled(width, none)) }
+  rows = List.filled_by(view.row_count(), _ => List<Column?>.filled(width, none))
+  @grid = Grid { view, width, rows }
   @status = none
   connection.send(messages.view(view, width))
 }
@@ -135,7 +140,7 @@ fn Grid.redraw(edit self, edit connection: listener.Connection, now: Snapshot, f
 
   for row, lane in now.lanes {
     invariant if is_sound {
-      every other in 0..@view.tasks.size {
+      every other in 0..@view.row_count() {
         @has_row(other, now.history, if other < row { @width } else { first })
       }
     }
@@ -152,7 +157,7 @@ fn Grid.redraw(edit self, edit connection: listener.Connection, now: Snapshot, f
         before[row],
         @rows[row],
         @width,
-        Timeline { history: now.history, task: @view.tasks[row] },
+        @view.timeline(row, now.history),
         lane.spans(),
         first,
         fresh,

@@ -106,11 +106,25 @@ fn read_view(edit input: Cursor) -> View {
   from = read_time(edit input)
   to = read_time(edit input)
   stall_limit = read_time(edit input)
-  var tasks = List<TaskId>()
-  while not input.is_at_end() { tasks.push(read_task(edit input)) }
+  var tasks = List<TaskId>(), processors = List<Processor>()
+  while not input.is_at_end() {
+    match TaskId.of(input.be32()) {
+      some(task) => tasks.push(task)
+      none => processors = read_processors(edit input)
+    }
+  }
 
-  if from >= to or tasks.size > columns.max_rows { fail Refusal.malformed }
-  View { from, to, stall_limit, tasks }
+  if from >= to or tasks.size + processors.size > columns.max_rows { fail Refusal.malformed }
+  View { from, to, stall_limit, tasks, processors }
+}
+
+// Reads the rest of a view, after the 0 that ends its tasks.
+fn read_processors(edit input: Cursor) -> List<Processor> {
+  var processors = List<Processor>()
+  loop {
+    processors.push(Processor.of(input.be32()) else fail Refusal.malformed)
+    if input.is_at_end() { return processors }
+  }
 }
 
 fn read_mark(edit input: Cursor) -> Mark {

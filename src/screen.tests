@@ -17,10 +17,11 @@ pub fn Screen.apply(edit self, messages: [Message]) -> List<Message> {
   var replies = List<Message>()
   for message in messages {
     match message {
-      :view(width, _, _, _, tasks) => {
+      :view(width, _, _, _, rows) => {
         expect @view != message
         @view = message
-        @rows = tasks.map(_ => List<Column?>.filled(width, none))
+        row_count = if rows.has(0) { rows.size - 1 } else { rows.size }
+        @rows = List.filled_by(row_count, _ => List<Column?>.filled(width, none))
       }
       :row(row, cells) => for (index, (running, waiting, unknown, has_stall)) in cells {
         column = Column { running, waiting, unknown, has_stall }

@@ -12,14 +12,13 @@ proof fn settled_rows_stay(grid: Grid, was: History, now: History, settled: Size
 
   claim grid.shows(now, settled)
 
-  prove every row in 0..grid.view.tasks.size { grid.has_row(row, now, settled) } by {
-    task = grid.view.tasks[row]
+  prove every row in 0..grid.view.row_count() { grid.has_row(row, now, settled) } by {
     columns.settled_columns_stay(
       grid.view,
       grid.rows[row],
       grid.width,
-      Timeline { history: was, task },
-      Timeline { history: now, task },
+      grid.view.timeline(row, was),
+      grid.view.timeline(row, now),
       settled,
     )
   }
@@ -29,9 +28,9 @@ proof fn nothing_is_new(grid: Grid, was: History, now: History) {
   require grid.shows(was, grid.width) and now.extends(was) and now.highest() == was.highest()
   claim grid.shows(now, grid.width)
 
-  prove every row in 0..grid.view.tasks.size { grid.has_row(row, now, grid.width) } by {
-    a = Timeline { history: was, task: grid.view.tasks[row] }
-    b = Timeline { history: now, task: grid.view.tasks[row] }
+  prove every row in 0..grid.view.row_count() { grid.has_row(row, now, grid.width) } by {
+    a = grid.view.timeline(row, was)
+    b = grid.view.timeline(row, now)
     timeline.order_of_arrival_is_ignored(a, a.spans(), b, b.spans())
   }
 }
