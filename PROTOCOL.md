@@ -57,12 +57,17 @@ A gap is the `number`s of its first and last missing records, and the `time`s of
 |-|-|-|
 | `T` tasks | A `u32` task, or 0 for the first page. | `t`: up to 1,000 later tasks that have records. Each is a `task`, its total running `time`, and its name as `text`, which is empty if it has none. |
 | `P` processors | None. | `p`: each processor that a run record names, in order. Each is a `u8` and its total held `time`. |
+| `O` report | A `u8` processor, and the `time`s from and to. From has to be before to. | `o`: a report of that stretch |
 | `V` view | A `u16` width from 1 to 4,096, the `time`s from and to, a `time` for the stall limit, and the `task`s, one for each row. Those, if any, may be followed by a `u32` 0 and one or more processors as `u32`s from 0 to 255, whose rows follow the tasks'. There are 64 rows at most in all. From has to be before to. | `k` |
 | `L` lead | As in `V`. It also takes the lead, from anyone. While you have it, each `V` moves your followers too. | `k` |
 | `D` step down | None. It does nothing unless you lead. | `k` |
 | `F` follow | A `u16` width. Until your next `V` or `L`, you see the time, limit, tasks and processors of whoever leads, or led last. If you lead, you step down. | `k` |
 | `M` mark | A `task`, the `time`s from and to, and a note as `text`. It marks the task's longest wait that reaches into that time, so you can send a flagged column's edges. | `i`: the marker's `u64` id |
 | `U` unmark | A marker's `u64` id. | `k` |
+
+A report says who held a processor, and accounts for every nanosecond of its stretch once. It's:
+- three `time`s: idle, unknown, and held by tasks that aren't listed
+- up to eight tasks that held it longest, each a `task` and its total `time`, which is above 0. The longest comes first, and on a tie the lower id.
 
 Updates come between the replies, and their letters are different from any reply's.
 

@@ -9,6 +9,9 @@ pub type Cell = (Int, Int, Int, Bool)
 // A marker's wait. Each link is a time, the woken task and its waker.
 pub data Stall { from: Int, to: Int, chain_end: Int, links: List<(Int, Int, Int)> }
 
+// The time that was idle, unknown and unlisted, and each listed task with its time.
+pub type Report = (Int, Int, Int, List<(Int, Int)>)
+
 // A view's `rows` are its tasks, and then a 0 and its processors if it has any.
 pub type Message =
   | done
@@ -25,6 +28,7 @@ pub type Message =
   | no_leader
   | tasks(List<(Int, Int, Text)>)
   | processors(List<(Int, Int)>)
+  | report(Report)
   | closed
 
 pub fn frame(kind: u8, fields: [List<u8>]) -> List<u8> {
@@ -65,6 +69,10 @@ pub fn name_task(task: Int, name: Str) -> List<u8> { frame('N', [int32(task), te
 pub fn list_tasks(after: Int) -> List<u8> { frame('T', [int32(after)]) }
 
 pub fn list_processors() -> List<u8> { frame('P', []) }
+
+pub fn report(processor: Int, from: Int, to: Int) -> List<u8> {
+  frame('O', [[u8(processor)], int64(from), int64(to)])
+}
 
 pub fn look(width: Int, from: Int, to: Int, limit: Int, rows: [Int]) -> List<u8> {
   frame('V', view_fields(width, from, to, limit, rows))
@@ -154,6 +162,7 @@ fn read_message(edit body: Cursor) -> Message {
       read_rest(edit body, item => (Int(item.be32()), read_int(edit item), read_text(edit item)))
     )
     'p' => :processors(read_rest(edit body, item => (Int(item.u8()), read_int(edit item))))
+    'o' => :report(read_report(edit body))
     else => panic("the server sent an unknown kind of message")
   }
 }
@@ -176,6 +185,15 @@ fn read_stall(edit body: Cursor) -> Stall {
     chain_end: body.u8(),
     links: read_rest(edit body, item => (read_int(edit item), Int(item.be32()), Int(item.be32()))),
   }
+}
+
+fn read_report(edit body: Cursor) -> Report {
+  (
+    read_int(edit body),
+    read_int(edit body),
+    read_int(edit body),
+    read_rest(edit body, item => (Int(item.be32()), read_int(edit item))),
+  )
 }
 
 fn read_rest<T: Owned>(

@@ -1,7 +1,7 @@
-// A lane is one task's spans, in order, with summaries at many scales. It's a B-tree whose every
-// node is a Lane that knows its own summary, so a window of any size takes a few steps at each
-// level. Nodes never change, and an edit shares all but one path with the lane before it. That
-// makes a late record as cheap as a new one, and lets a viewer draw while records arrive.
+// A lane is one task's or processor's spans, in order, with summaries at many scales. It's a B-tree
+// whose every node is a Lane that knows its own summary, so a window of any size takes a few steps
+// at each level. Nodes never change, and an edit shares all but one path with the lane before it.
+// That makes a late record as cheap as a new one, and lets a viewer draw while records arrive.
 part proofs/lanes
 
 import ./records { Number, Time }
@@ -10,7 +10,7 @@ import ./spans { all_time, in_order, End, Span, Summary, Window }
 const max_spans_per_node = 64
 const max_parts_per_node = 16
 
-type Content = spans(List<Span>) | parts(List<Lane>)
+pub type Content = spans(List<Span>) | parts(List<Lane>)
 
 pub type Lane {
   first: Number,
@@ -18,7 +18,7 @@ pub type Lane {
   to: End,
   whole: Summary,
   has_wake_or_sleep: Bool,
-  content: Frozen<Content>,
+  pub readonly content: Frozen<Content>,
 
   // Every span below this node. A spec function that recursed to find them would be simpler, but
   // Stet 55 then can't prove anything about reading a lane from a store.Table.

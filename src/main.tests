@@ -3,7 +3,7 @@ import random
 import tasks
 import server/scenarios
 import ./client {
-  add_records, add_records_on, record_on, follow, frame, hello, int32, lead, list_gaps,
+  add_records, add_records_on, record_on, report, follow, frame, hello, int32, lead, list_gaps,
   list_processors, list_tasks, look, mark, name_task, receive, record, send, step_down, unmark,
   Message, Stall,
 }
@@ -334,6 +334,7 @@ test "a viewer that applies each update has the model's picture, however the rec
 type Action =
   | send_records
   | list_processors
+  | report
   | look
   | lead
   | step_down
@@ -347,7 +348,7 @@ type Action =
 table weight(action: Action) -> Size {
   :send_records                       => 5
   :look or :mark                      => 3
-  :lead or :follow                    => 2
+  :lead or :follow or :report         => 2
   :step_down or :unmark or :reconnect => 1
   :restart or :list_processors        => 1
 }
@@ -425,6 +426,10 @@ fn draw_request(
   shown = meeting.rows_of(view)
   match action {
     :list_processors => (list_processors(), expected.list_processors())
+    :report => {
+      processor = rng.below(model.processor_count + 1)
+      (report(processor, from, to), expected.report(processor, from, to))
+    }
     :look => {
       expected.look(name, view, width)
       (look(width, from, to, limit, shown), :done)
@@ -462,6 +467,8 @@ test "a viewer's malformed request closes its connection" {
     mark(7, 40, 40, ""),
     mark(7, 0, 40, "\x1b[2J"),
     look(4, 0, 40, 5, List.filled(65, 7)),
+    report(0, 40, 40),
+    report(0, 0, (1 << 61) + 1),
     look(4, 0, 40, 5, [7, 0]),
     look(4, 0, 40, 5, [7, 0, 256]),
     look(4, 0, 40, 5, List.filled(60, 7) + [0, 0, 1, 2, 3, 4]),
@@ -837,5 +844,42 @@ test "a view may have 64 processors and no tasks" {
     expect shown.apply(send("ann", look(2, 0, 900, 250, rows))) == [:done]
     expect shown.view == :view(2, 0, 900, 250, rows)
     expect shown.signs() == List<Text>.filled(64, "??")
+  })
+}
+
+test "a report says who held a processor, and how long it was idle and unknown" {
+  with_server(() => {
+    rig_sends_on(1, two_processors())
+    _ = connect_viewer("ann")
+    expect send("ann", report(0, 0, 900)) == [:report((200, 200, 0, [(1, 300), (4, 200)]))]
+    expect send("ann", report(1, 150, 650)) == [:report((100, 0, 0, [(2, 350), (3, 50)]))]
+    expect send("ann", report(2, 0, 900)) == [:report((0, 900, 0, []))]
+  })
+}
+
+test "a hold ends when another task runs there, or at its task's next record, whatever that names" {
+  with_server(() => {
+    rig_sends_on(1, [
+      record_on(0, 100, 1, 'R'),
+      record_on(0, 200, 2, 'R'),
+      record_on(0, 300, 1, 'S'),
+      record_on(1, 400, 2, 'W'),
+      record_on(1, 500, 2, 'R'),
+    ])
+    rig_sends(6, [record(600, 3, 'R'), record(700, 2, 'S'), record(800, 3, 'S')])
+    _ = connect_viewer("ann")
+    expect send("ann", report(0, 0, 900)) == [:report((300, 200, 0, [(2, 300), (1, 100)]))]
+    expect send("ann", report(1, 0, 900)) == [:report((100, 600, 0, [(2, 200)]))]
+    expect send("ann", list_tasks(0)) == [:tasks([(1, 200, ""), (2, 500, ""), (3, 200, "")])]
+  })
+}
+
+test "a report lists eight tasks at most, with the lower id first on a tie" {
+  with_server(() => {
+    rig_sends_on(1, List.filled_by(10, i => record_on(255, 100 * i, 10 - i, 'R')))
+    rig_sends_on(11, [record_on(255, 1_100, 1, 'S')])
+    _ = connect_viewer("ann")
+    listed = [(1, 200)] + List.filled_by(7, i => (i + 2, 100))
+    expect send("ann", report(255, 0, 1_100)) == [:report((0, 0, 200, listed))]
   })
 }

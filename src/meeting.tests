@@ -80,6 +80,10 @@ pub fn Meeting.unmark(edit self, id: Int) -> Message {
 
 pub fn Meeting.list_processors(self) -> Message { :processors(@trace.held_times()) }
 
+pub fn Meeting.report(self, processor: Int, from: Size, to: Size) -> Message {
+  :report(@trace.report(processor, from, to))
+}
+
 pub fn Meeting.screen_of(self, name: Str) -> Screen {
   (start, end, arrived, missing) = @trace.status()
   var expected = Screen { status: Message.status(start, end, arrived, missing) }

@@ -5,6 +5,7 @@ import ./frames
 import ./markers { Marker, MarkerId, News }
 import ./records { Number }
 import ./refusal { Refusal }
+import ./reports { Report }
 import ./room { Leader, SeatId }
 import ./state { TaskListing }
 import ./trace { HeldTime, Status }
@@ -48,6 +49,16 @@ pub fn processor_list(held_times: [HeldTime]) -> List<u8> {
       put_numbers(edit out, [held.time])
     }
   })
+}
+
+pub fn report(found: Report) -> List<u8> { frames.build('o', out => put_report(edit out, found)) }
+
+fn put_report(edit out: List<u8>, found: Report) {
+  put_numbers(edit out, [found.idle, found.unknown, found.unlisted])
+  for share in found.listed {
+    out.put_be32(share.task)
+    put_numbers(edit out, [share.time])
+  }
 }
 
 pub fn status(trace: Status) -> List<u8> {

@@ -1,5 +1,6 @@
 // A slow, plain model of the trace, written from README.md. It calls none of the server's logic.
 import random
+import ./client { Report }
 import ./columns { Column, View }
 import ./records { Batch, Event, Record }
 
@@ -170,6 +171,23 @@ pub fn Model.held_times(self) -> List<(Int, Int)> {
   Set.of(runs.filter_map(run => run.processor)).keys().sorted().map(processor => {
     (Int(processor), @holders(processor, @status().1).count(holder => holder is :task(_)))
   })
+}
+
+pub fn Model.report(self, processor: Int, from: Size, to: Size) -> Report {
+  inside = @holders(processor, to)[from..]
+  var left = Map<Int, Int>(), listed = List<(Int, Int)>()
+  for holder in inside {
+    if holder is :task(task) { left.increment(task) }
+  }
+
+  while listed.size < 8 and left.values().max() is some(longest) {
+    task = left.filter((_, time) => time == longest).keys().min() else panic("one has that time")
+    listed.push((task, longest))
+    left.swap_remove(task)
+  }
+
+  idle = inside.count(holder => holder is :idle)
+  (idle, inside.count(holder => holder is :unknown), left.values().sum(), listed)
 }
 
 pub const task_count = 3

@@ -5,7 +5,7 @@ import cursor { Cursor }
 import ./columns { View, Width }
 import ./frames { read_number, read_task, read_text, read_time }
 import ./markers { Mark, MarkerId, Note }
-import ./records { Batch, Event, Name, Number, Processor, Record, TaskId }
+import ./records { Batch, Event, Name, Number, Processor, Record, TaskId, Time }
 import ./refusal { Refusal }
 
 const protocol_version = 1
@@ -79,6 +79,7 @@ fn read_task_name(edit input: Cursor) -> Name {
 pub type ViewerRequest =
   | list_tasks(after: u32)
   | list_processors
+  | report(processor: Processor, from: Time, to: Time)
   | look(width: Width, view: View)
   | lead(width: Width, view: View)
   | step_down
@@ -90,6 +91,7 @@ pub fn parse_viewer_request(body: [u8]) -> ViewerRequest {
   frames.parse(body, (kind, input) => match kind {
     'T' => ViewerRequest.list_tasks(input.be32())
     'P' => ViewerRequest.list_processors
+    'O' => read_report_request(edit input)
     'V' => ViewerRequest.look(read_width(edit input), read_view(edit input))
     'L' => ViewerRequest.lead(read_width(edit input), read_view(edit input))
     'D' => ViewerRequest.step_down
@@ -98,6 +100,14 @@ pub fn parse_viewer_request(body: [u8]) -> ViewerRequest {
     'U' => ViewerRequest.unmark(read_number(edit input))
     else => fail Refusal.malformed
   })
+}
+
+fn read_report_request(edit input: Cursor) -> ViewerRequest {
+  processor = input.u8()
+  from = read_time(edit input)
+  to = read_time(edit input)
+  if from >= to { fail Refusal.malformed }
+  :report(processor, from, to)
 }
 
 fn read_width(edit input: Cursor) -> Width { Width.of(input.be16()) else fail Refusal.malformed }

@@ -1,4 +1,5 @@
 // Serves a viewer. Each request gets one reply, and updates are pushed between the replies.
+import cores
 import tasks
 import server/listener
 import server/saved_state
@@ -8,6 +9,8 @@ import ./markers { Seen }
 import ./messages
 import ./picture { Picture, Snapshot }
 import ./records { Name }
+import ./refusal { Refusal }
+import ./reports
 import ./requests { ViewerRequest }
 import ./room { Leader, Seat }
 import ./state
@@ -65,6 +68,12 @@ fn Session.respond(edit self, request: ViewerRequest) -> List<u8> {
     :list_tasks(after) =>
       return messages.task_list(state.current().list_tasks(after, tasks_per_page))
     :list_processors => return messages.processor_list(state.current().trace.held_times())
+    :report(processor, from, to) => {
+      // A long stretch takes a while, and mustn't hold up the rig or the other viewers.
+      source = state.current().trace
+      found = cores.compute(() => reports.report(source, processor, from, to))
+      return messages.report(found else fail Refusal.unavailable)
+    }
     :look(width, view) => {
       @focus = :own(view, width)
       room.move_view(@seat.id, view)
