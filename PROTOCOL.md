@@ -77,14 +77,17 @@ Updates come between the replies, and their letters are different from any reply
 | `c` columns | A `u8` row, counted from 0, and each of its columns that changed. |
 | `s` status | The `time`s of the first and last records, and `u64` counts of the records that have arrived and that are missing. |
 | `l` leader | None if nobody leads. Otherwise a `u8` that's 1 if it's this connection, and the leader's name as `text`. |
-| `m` marker | Its `u64` id, the `time` that it's pinned to, the `task`, its author and note as `text`s, and its stall. It replaces any marker with that id. |
+| `m` marker | Its `u64` id, the `time` that it's pinned to, the `task`, its author and note as `text`s, and its stall. It replaces any marker with that id, and any earlier `h` for it. |
+| `h` holders | The marker's `u64` id, the `u8` processor of its wait, and the report for the wait's times in `m`. The report is left out while the task is still waiting. |
 | `u` unmarked | The `u64` id of a marker that's gone. |
 
 `s` comes on arrival and after each round of `c`, and then your picture is that of the trace at one moment. A viewer that reads slowly gets fewer rounds.
 
 Column `i` begins at `from + (to - from) * i / width`, rounded down, and ends where the next begins. It's sent as a `u16` `i`, the nanoseconds that the task was running, waiting and unknown as three `u64`s, and a `u8` that's 1 if a stall reaches into it. The task was asleep for the rest. In a processor's column, running is the time that it was held, waiting is 0, and there's no flag. It was idle for the rest.
 
-A viewer gets every marker on arrival, and again whenever records change it. A marker's stall is left out if late records have shown that the task wasn't waiting. Otherwise it's:
+A viewer gets every marker on arrival, and again whenever records change its `m` or its `h`. A marker's stall is left out if late records have shown that the task wasn't waiting. Otherwise it's:
 - the `time`s when the wait began and ended. The end is 0 while the task is still waiting, and the start of the gap if missing records cut it short.
 - a `u8` for why the chain goes no further: 0 for an interrupt, 1 if the trace has no earlier wake, 2 for missing records, and 3 if it has reached 64 links.
 - the links, each a `time`, the `task` that was woken, and its waker as a `u32`. The first is the stalled task's own wake, and each of the rest woke the waker before it.
+
+A wait's processor is the one named by the record that began it. If a marker's wait has one, each `m` for it is directly followed by an `h`.

@@ -1,6 +1,6 @@
 // Explains a stall by the chain of tasks that woke one another before it.
 import ./history { History }
-import ./records { Number, Record, TaskId, Time }
+import ./records { Number, Processor, TaskId, Time }
 import ./spans { open_end, Span, Window }
 import ./timeline
 import ./trace { Trace }
@@ -12,7 +12,10 @@ const max_links = 64
 pub data Link { time: Time, woken: TaskId, waker: TaskId? }
 
 spec fn Link.is_record(self, history: History, number: Int) -> Bool {
-  history.record(number) == Record { time: @time, task: @woken, event: :wake(@waker) }
+  history.record(number) is some(record)
+    and record.time == @time
+    and record.task == @woken
+    and record.event == :wake(@waker)
 }
 
 // Why a chain goes no further back.
@@ -37,8 +40,9 @@ spec fn lead_back(links: [Link], history: History, task: TaskId, time: Time) -> 
     }
 }
 
-// `to` is none while the task is still waiting.
-pub data Stall { from: Time, to: Time?, chain: Chain }
+// `to` is none while the task is still waiting. The processor is the one named by the record that
+// began the wait.
+pub data Stall { from: Time, to: Time?, chain: Chain, processor: Processor? = none }
 
 pub spec fn Stall.is_recorded(self, history: History, task: TaskId) -> Bool {
   lead_back(@chain.links, history, task, @from)
@@ -90,6 +94,7 @@ pub fn find_stall(source: Trace, task: TaskId, from: Time, to: Time) -> Stall? {
     from: span.from,
     to: if span.to == open_end { none } else { span.to },
     chain: follow_wakes(source, task, span.number),
+    processor: source.archive.record(span.number).processor,
   }
 }
 

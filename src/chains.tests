@@ -62,7 +62,7 @@ test "stalls and their chains agree with the model in lanes of many nodes" {
 
 fn compare_stalls_with_model(seed: u64, scale: Size) {
   var rng = random.new(seed)
-  all = model.random_records(edit rng, 40 * scale)
+  all = model.random_records_on(edit rng, 40 * scale)
   var source = Trace(), expected = Model(all.size)
   for batch in model.random_batches(edit rng, all, scale) {
     _ = source.add(batch)
@@ -76,6 +76,7 @@ fn compare_stalls_with_model(seed: u64, scale: Size) {
         link => (Int(link.time), Int(link.woken), Int(link.waker else 0))
       ),
       end: stall.chain.end.name,
+      processor: stall.processor,
     })
 
     expect found == expected.explain(task, from, to)

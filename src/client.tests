@@ -23,6 +23,7 @@ pub type Message =
   | row(row: Int, cells: List<(Int, Cell)>)
   | marked(id: Int)
   | marker(id: Int, at: Int, task: Int, author: Text, note: Text, stall: Stall?)
+  | holders(id: Int, processor: Int, report: Report?)
   | unmarked(id: Int)
   | leader(name: Text, is_you: Bool)
   | no_leader
@@ -151,6 +152,11 @@ fn read_message(edit body: Cursor) -> Message {
       read_text(edit body),
       read_text(edit body),
       if body.is_at_end() { none } else { read_stall(edit body) },
+    )
+    'h' => :holders(
+      read_int(edit body),
+      body.u8(),
+      if body.is_at_end() { none } else { read_report(edit body) },
     )
     'u' => :unmarked(read_int(edit body))
     'l' if body.is_at_end() => :no_leader

@@ -883,3 +883,99 @@ test "a report lists eight tasks at most, with the lower id first on a tie" {
     expect send("ann", report(255, 0, 1_100)) == [:report((0, 0, 200, listed))]
   })
 }
+
+// Task 3's marker, for a wait that ends at this time.
+fn marker_until(to: Int) -> Message {
+  :marker(1, 200, 3, "ann", "", Stall { from: 200, to, chain_end: 0, links: [(200, 3, 0)] })
+}
+
+fn whole_marker() -> List<Message> {
+  [marker_until(600), :holders(1, 0, (100, 0, 0, [(4, 200), (1, 100)]))]
+}
+
+test "a marker reports on the processor where its wait began, to every viewer, after a restart too" {
+  with_server(() => {
+    rig_sends_on(1, two_processors())
+    _ = connect_viewer("ann")
+    expect send("ann", mark(3, 200, 300, "")) == [Message.marked(1)] + whole_marker()
+
+    preempted: List<Message> = [
+      :marker(2, 300, 1, "ann", "", Stall { from: 300, to: 700, chain_end: 1, links: [] }),
+      :holders(2, 0, (200, 0, 0, [(4, 200)])),
+    ]
+    expect send("ann", mark(1, 300, 400, "")) == [Message.marked(2)] + preempted
+
+    on_arrival = whole_marker() + preempted + [:status(100, 800, 10, 0)]
+    expect connect_viewer("bo") == on_arrival
+    restart()
+    expect connect_viewer("cy") == on_arrival
+  })
+}
+
+test "a late run record repairs a processor's columns, and a report whose wait it leaves alone" {
+  with_server(() => {
+    rig_sends_on(2, two_processors()[1..])
+    expect view_processors("ann").signs()[1] == "???##..#?"
+
+    // The chain is whole, since an interrupt woke the task.
+    expect send("ann", mark(3, 200, 300, ""))
+      == [:marked(1), marker_until(600), :holders(1, 0, (100, 100, 0, [(4, 200)]))]
+    _ = connect_viewer("bo")
+
+    rig_sends_on(1, two_processors()[..1])
+    held = (100, 0, 0, false)
+    status = Message.status(100, 800, 10, 0)
+    expect receive("ann") == whole_marker() + [:row(1, [(1, held), (2, held)]), status]
+    expect receive("bo") == whole_marker() + [status]
+  })
+}
+
+test "a marker has no report while its task waits, and a short one if a gap cuts the wait" {
+  with_server(() => {
+    rig_sends_on(1, two_processors()[..4])
+    var shown = view_processors("ann")
+    expect shown.apply(send("ann", mark(3, 200, 300, ""))) == [:marked(1)]
+    expect shown.markers[1] == [marker_until(0), :holders(1, 0, none)]
+
+    rig_sends_on(6, two_processors()[5..])
+    _ = shown.apply(receive("ann"))
+    expect shown.signs() == ["??w???##?", "?##????#?", "?##???##?", "?????????"]
+    expect shown.markers[1] == [marker_until(300), :holders(1, 0, (0, 0, 0, [(1, 100)]))]
+
+    rig_sends_on(5, two_processors()[4..5])
+    _ = shown.apply(receive("ann"))
+    expect shown.signs() == processor_rows and shown.markers[1] == whole_marker()
+  })
+}
+
+test "records that name no processor leave them all unknown, and a marker without a report" {
+  with_server(() => {
+    rig_sends(1, two_processors().map(sent => copy sent[..17]))
+    expect view_processors("ann").signs() == ["??!!!!##?", "?????????", "?????????", "?????????"]
+    expect send("ann", list_processors()) == [:processors([])]
+    expect send("ann", mark(3, 200, 300, "")) == [:marked(1), marker_until(600)]
+  })
+}
+
+test "a report that's asked for as a late record arrives is of the trace before it or after it" {
+  with_server(() => {
+    rig_sends_on(2, two_processors()[1..])
+    for name in ["ann", "bo"] { _ = connect_viewer(name) }
+    (reported, marked, _) = simulate(
+      only: [],
+      () => tasks.all(
+        () => send("bo", report(0, 200, 600)),
+        () => send("ann", mark(3, 200, 300, "")),
+        () => rig_sends_on(1, two_processors()[..1]),
+      ),
+    )
+
+    expect reported.has(:report((100, 100, 0, [(4, 200)])))
+      or reported.has(:report((100, 0, 0, [(4, 200), (1, 100)])))
+    for messages in [reported + receive("bo"), marked + receive("ann")] {
+      var shown = Screen {}
+      _ = shown.apply(messages)
+      expect shown.markers[1] == whole_marker()
+    }
+  })
+}

@@ -1,9 +1,11 @@
-// The stalls that viewers have marked. The server keeps each one's chain in step with the trace.
+// The stalls that viewers have marked. The server keeps each one's chain and report in step with
+// the trace.
 import server/store
 import ./chains { Stall }
 import ./history { History }
 import ./records { Name, TaskId, Time }
 import ./refusal { Refusal }
+import ./reports { Report }
 import ./trace { Trace }
 
 const max_markers = 1_000
@@ -14,8 +16,16 @@ pub type MarkerId = Int where it >= 0
 pub type Note = Text where it.size <= 255 and records.is_printable(it)
 
 // The marker is pinned to the instant `at`, and `stall` is the wait that includes it. That's none
-// if late records have shown that the task wasn't waiting after all.
-pub data Marker { author: Name, note: Note, task: TaskId, at: Time, stall: Stall? }
+// if late records have shown that the task wasn't waiting after all. `report` says who held the
+// wait's processor, if it has one and has ended.
+pub data Marker {
+  author: Name,
+  note: Note,
+  task: TaskId,
+  at: Time,
+  stall: Stall?,
+  report: Report? = none,
+}
 
 // `revision` is the board's as of the marker's last change.
 data Row { marker: Marker, revision: Int }
@@ -96,7 +106,8 @@ pub fn Board.add(edit self, source: Trace, author: Name, mark: Mark) -> MarkerId
 
   @last_id += 1
   at = max(stall.from, mark.from)
-  @put(@last_id, Marker { author, note: mark.note, task: mark.task, at, stall })
+  report = report_on(source, stall)
+  @put(@last_id, Marker { author, note: mark.note, task: mark.task, at, stall, report })
   @last_id
 }
 
@@ -119,7 +130,7 @@ pub fn Board.refresh(edit self, source: Trace, from: Time, to: Time) {
   claim @follows(old self)
   claim if is_sound { @is_valid(source.history()) }
 
-  // Only stalls change.
+  // Only stalls and their reports change.
   claim @has_pins_of(old self)
 
   for (id, row) in @rows.all().to_list() {
@@ -128,14 +139,34 @@ pub fn Board.refresh(edit self, source: Trace, from: Time, to: Time) {
     if ended_earlier or marker.at >= to { continue }
 
     stall = chains.find_stall(source, marker.task, marker.at, marker.at + 1)
-    if stall != marker.stall { @put(id, Marker { ..marker, stall }) }
+    report = if stall is some(wait) { marker.report_for(source, wait) } else { none }
+    if stall != marker.stall or report != marker.report {
+      @put(id, Marker { ..marker, stall, report })
+    }
   }
+}
+
+fn report_on(source: Trace, wait: Stall) -> Report? {
+  reports.report(source, try wait.processor, wait.from, try wait.to)
+}
+
+// Records only fill in time that was unknown, so a report stands while its wait is the same and as
+// much of that is unknown. That saves going through a long wait again for each late batch.
+fn Marker.report_for(self, source: Trace, wait: Stall) -> Report? {
+  (processor, to) = (try wait.processor, try wait.to)
+  if @stall is some(was)
+      and (was.from, was.to, was.processor) == (wait.from, wait.to, wait.processor)
+      and @report?.unknown == reports.unknown_time(source, processor, wait.from, to) {
+    return @report
+  }
+
+  report_on(source, wait)
 }
 
 spec fn Board.has_pins_of(self, earlier: Board) -> Bool {
   every id: Int {
     if earlier.marker(id) is some(was) {
-      @marker(id) is some(now) and now == Marker { ..was, stall: now.stall }
+      @marker(id) is some(now) and now == Marker { ..was, stall: now.stall, report: now.report }
     } else {
       @marker(id) is none
     }

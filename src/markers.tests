@@ -44,3 +44,39 @@ test "the board has room for 1,000 markers, and doesn't use an id again" {
   saved.board.remove(1_000)
   expect saved.mark("ann", mark) == 1_001
 }
+
+// A marker is added at each instant as soon as it can be, so that late records meet many of them.
+test "each marker's report is that of its wait, as records arrive a few at a time" (seed: u64) {
+  set_time_limit(120s)
+  var rng = random.new(seed), saved = State.new(), marked = Set<(Int, Int)>()
+  all = model.random_records_on(edit rng, 30)
+  var firsts = List.filled_by(all.size, i => i), expected = model.Model(all.size)
+  rng.shuffle(edit firsts)
+  for first in firsts {
+    batch = Batch { first: first + 1, records: all[first..].first_items(1 + rng.below(3)) }
+    _ = saved.add_records(batch)
+    expected.add(batch)
+    for row in saved.board.rows.all().values() {
+      Marker { task, at, report, .. } = row.marker
+      if expected.explain(task, at, at + 1) is some(wait)
+          and wait.processor is some(processor)
+          and wait.to is some(to) {
+        expect report is some(found)
+          and model.plain(found) == expected.report(processor, wait.from, to)
+      } else {
+        expect report is none
+      }
+    }
+
+    for task in 1..=model.task_count {
+      for at in 0..saved.trace.end() by 3 {
+        if marked.has((task, at)) { continue }
+        _ = saved.mark("ann", Mark { task: u32(task), from: at, to: at + 1, note: "" }) catch _ {
+          continue
+        }
+
+        marked.add((task, at))
+      }
+    }
+  }
+}

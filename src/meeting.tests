@@ -89,7 +89,12 @@ pub fn Meeting.screen_of(self, name: Str) -> Screen {
   var expected = Screen { status: Message.status(start, end, arrived, missing) }
   if @leader is some(leader) { expected.leader = :leader(leader, leader == name) }
   for id, pin in @pins {
-    expected.markers[id] = :marker(id, pin.at, pin.task, pin.author, "", @stall_at(pin))
+    marker = Message.marker(id, pin.at, pin.task, pin.author, "", @stall_at(pin))
+    expected.markers[id] = if @holders_at(id, pin) is some(holders) {
+      [marker, holders]
+    } else {
+      [marker]
+    }
   }
 
   viewer = @viewers[name]
@@ -119,4 +124,10 @@ fn Meeting.stall_at(self, pin: Pin) -> Stall? {
   wait = try @trace.explain(pin.task, pin.at, pin.at + 1)
   chain_end = chain_ends.find(wait.end) else panic("the model's chains end in those ways")
   Stall { from: wait.from, to: wait.to else 0, chain_end, links: wait.links }
+}
+
+fn Meeting.holders_at(self, id: Int, pin: Pin) -> Message? {
+  wait = try @trace.explain(pin.task, pin.at, pin.at + 1)
+  processor = try wait.processor
+  :holders(id, processor, wait.to.map(to => @trace.report(processor, wait.from, to)))
 }

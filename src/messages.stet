@@ -101,9 +101,20 @@ pub fn marked(id: MarkerId) -> List<u8> { frames.build('i', out => put_numbers(e
 
 pub fn marker_news(news: News) -> List<u8> {
   match news {
-    :changed(id, marker) => frames.build('m', out => put_marker(edit out, id, marker))
+    :changed(id, marker) =>
+      frames.build('m', out => put_marker(edit out, id, marker)) + holders(id, marker)
     :removed(id) => frames.build('u', out => put_numbers(edit out, [id]))
   }
+}
+
+// Returns no frame at all unless the marker's wait has a processor.
+fn holders(id: MarkerId, marker: Marker) -> List<u8> {
+  processor = marker.stall?.processor else return []
+  frames.build('h', out => {
+    put_numbers(edit out, [id])
+    out.push(processor)
+    if marker.report is some(found) { put_report(edit out, found) }
+  })
 }
 
 fn put_marker(edit out: List<u8>, id: MarkerId, marker: Marker) {

@@ -3,6 +3,7 @@ import random
 import ./client { Report }
 import ./columns { Column, View }
 import ./records { Batch, Event, Record }
+import ./reports
 
 pub type Instant = unknown | running | asleep | waiting(length: Int)
 
@@ -94,7 +95,13 @@ pub fn Model.row(self, task: Int, view: View, width: Size) -> List<Column> {
 
 // `to` is none while the task is still waiting. Each link is a time, the woken task, and its waker
 // or 0.
-pub data Explanation { from: Int, to: Int?, links: List<(Int, Int, Int)>, end: Text }
+pub data Explanation {
+  from: Int,
+  to: Int?,
+  links: List<(Int, Int, Int)>,
+  end: Text,
+  processor: u8?,
+}
 
 // Finds the task's longest wait in this time, and the chain that led to it.
 pub fn Model.explain(self, task: Int, from: Size, to: Size) -> Explanation? {
@@ -106,7 +113,8 @@ pub fn Model.explain(self, task: Int, from: Size, to: Size) -> Explanation? {
   start = try history.find(wait)
 
   end: Int? = if wait == latest { none } else { start + longest }
-  var found = Explanation { from: start, to: end, links: [], end: "no_wake" }
+  processor = @records[since_record]?.processor
+  var found = Explanation { from: start, to: end, links: [], end: "no_wake", processor }
   var woken = task
   for index in reverse 0..since_record + 1 {
     record = @records[index] else return Explanation { ..found, end: "missing_records" }
@@ -188,6 +196,12 @@ pub fn Model.report(self, processor: Int, from: Size, to: Size) -> Report {
 
   idle = inside.count(holder => holder is :idle)
   (idle, inside.count(holder => holder is :unknown), left.values().sum(), listed)
+}
+
+// The server's report, in the model's form.
+pub fn plain(found: reports.Report) -> Report {
+  listed = found.listed.map(share => (Int(share.task), share.time))
+  (found.idle, found.unknown, found.unlisted, listed)
 }
 
 pub const task_count = 3

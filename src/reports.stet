@@ -27,10 +27,18 @@ pub fn report(source: Trace, processor: Processor, from: Time, to: Time) -> Repo
   listed = shares.sorted_by(share => (-share.time, share.task)).first_items(max_listed)
   Report {
     idle: summary.asleep,
-    unknown: to - from - summary.running - summary.asleep,
+    unknown: unknown_time(source, processor, from, to),
     unlisted: summary.running - listed.sum(share => share.time),
     listed,
   }
+}
+
+// This is quick, however long the stretch is.
+pub fn unknown_time(source: Trace, processor: Processor, from: Time, to: Time) -> Int {
+  require from <= to
+
+  summary = source.processor_lane(processor).summary(Window(from, to, source.end()))
+  to - from - summary.running - summary.asleep
 }
 
 fn add_holds(edit totals: Map<TaskId, Int>, source: Archive, lane: Lane, window: Window) {

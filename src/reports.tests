@@ -1,11 +1,6 @@
 import random
-import ./client
-import ./model { Model }
+import ./model { plain, Model }
 import ./records { max_time, Batch, Record }
-
-fn Report.plain(self) -> client.Report {
-  (@idle, @unknown, @unlisted, @listed.map(share => (Int(share.task), share.time)))
-}
 
 // There are more tasks than a report lists, and their times often tie.
 fn compare_with_model(seed: u64, scale: Size) {
@@ -20,8 +15,8 @@ fn compare_with_model(seed: u64, scale: Size) {
     from = rng.below(100 * scale)
     to = from + 1 + rng.below(60 * scale)
     for processor in 0..=model.processor_count {
-      expect report(source, u8(processor), from, to).plain() == expected.report(processor, from, to)
-      expect report(source, u8(processor), 0, to).plain() == expected.report(processor, 0, to)
+      expect plain(report(source, u8(processor), from, to)) == expected.report(processor, from, to)
+      expect plain(report(source, u8(processor), 0, to)) == expected.report(processor, 0, to)
     }
   }
 }
@@ -38,12 +33,12 @@ test "reports agree with the model in lanes of many nodes" {
 
 test "a report can span all of time, and leaves out a hold that took none" {
   var source = Trace()
-  expect report(source, 0, 0, max_time).plain() == (0, max_time, 0, [])
+  expect plain(report(source, 0, 0, max_time)) == (0, max_time, 0, [])
 
   runs = [(0, u32(1)), (0, 2), (max_time, 3)].map(((time, task)) => {
     Record { time, task, event: :run, processor: 0 }
   })
 
   _ = source.add(Batch { first: 1, records: runs })
-  expect report(source, 0, 0, max_time).plain() == (0, 0, 0, [(2, max_time)])
+  expect plain(report(source, 0, 0, max_time)) == (0, 0, 0, [(2, max_time)])
 }

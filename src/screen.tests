@@ -8,14 +8,14 @@ pub data Screen {
   rows: List<List<Column?>> = [],
   status: Message? = none,
   leader: Message = :no_leader,
-  markers: Map<Int, Message> = Map(),
+  markers: Map<Int, List<Message>> = Map(),  // Each is an `m`, and any `h` that followed it.
 }
 
 // Applies the updates, and returns the replies among them. It fails the test if a column, a view, a
 // leader or a marker is sent that the viewer already has.
 pub fn Screen.apply(edit self, messages: [Message]) -> List<Message> {
   var replies = List<Message>()
-  for message in messages {
+  for at, message in messages {
     match message {
       :view(width, _, _, _, rows) => {
         expect @view != message
@@ -33,7 +33,14 @@ pub fn Screen.apply(edit self, messages: [Message]) -> List<Message> {
         expect @leader != message
         @leader = message
       }
-      :marker(id, ..) => { expect @markers.put(id, message) != message }
+      :marker(id, ..) => {
+        size = if messages.get(at + 1) is some(:holders(..)) { 2 } else { 1 }
+        marker = copy messages[at..at + size]
+        expect @markers.put(id, marker) != marker
+      }
+      :holders(id, ..) => {
+        expect messages.get(at - 1) is some(:marker(marked, ..)) and marked == id
+      }
       :unmarked(id) => { expect @markers.swap_remove(id) is not none }
       else => replies.push(message)
     }
