@@ -4,13 +4,15 @@ import struct
 from collections import namedtuple
 
 RECORD = struct.Struct(">QIcI")  # time, task, event, waker
+RECORD_ON = struct.Struct(">QIcIB")  # and then a processor
 CHAIN_ENDS = ["an interrupt", "no earlier wake", "missing records", "the longest chain"]
 
 Status = namedtuple("Status", "start end records missing")
-View = namedtuple("View", "width start end limit tasks")
+View = namedtuple("View", "width start end limit tasks processors", defaults=[()])
 Column = namedtuple("Column", "running waiting unknown has_stall")
-Marker = namedtuple("Marker", "task author note stall")
+Marker = namedtuple("Marker", "task author note stall processor report", defaults=[None, None])
 Stall = namedtuple("Stall", "start end chain_end links")
+Report = namedtuple("Report", "idle unknown unlisted listed")
 
 
 class Refused(Exception):
@@ -24,6 +26,10 @@ def pack_text(text):
 
 def split_text(data):
     return data[1:1 + data[0]].decode(), data[1 + data[0]:]
+
+
+def unpack_report(data):
+    return Report(*struct.unpack_from(">QQQ", data), list(struct.iter_unpack(">IQ", data[24:])))
 
 
 class Connection:
@@ -48,7 +54,7 @@ class Connection:
             kind, fields = self.read_frame()
             if kind == "e":
                 raise Refused(fields[0])
-            if kind in "kagit":
+            if kind in "kagitpo":
                 return fields
             self.apply(kind, fields)
 
@@ -61,9 +67,11 @@ class Rig(Connection):
         self.request(b"N" + struct.pack(">I", task) + pack_text(name))
 
     def send(self, first, records):
-        """Returns how many were new, and the number up to which none is missing."""
-        packed = b"".join(RECORD.pack(*record) for record in records)
-        return struct.unpack(">IQ", self.request(b"R" + struct.pack(">Q", first) + packed))
+        """Either all of the records name a processor, or none does. Returns how many were new, and
+        the number up to which none is missing."""
+        kind, layout = (b"C", RECORD_ON) if len(records[0]) == 5 else (b"R", RECORD)
+        packed = b"".join(layout.pack(*record) for record in records)
+        return struct.unpack(">IQ", self.request(kind + struct.pack(">Q", first) + packed))
 
 
 class Viewer(Connection):
@@ -73,7 +81,8 @@ class Viewer(Connection):
         super().__init__(address, b"V", token)
 
     def look(self, view, lead=False):
-        fields = struct.pack(f">HQQQ{len(view.tasks)}I", *view[:4], *view.tasks)
+        rows = (*view.tasks, 0, *view.processors) if view.processors else view.tasks
+        fields = struct.pack(f">HQQQ{len(rows)}I", *view[:4], *rows)
         self.request((b"L" if lead else b"V") + fields)
         self.wait_until(lambda: self.view == view and self.status)
 
@@ -94,6 +103,13 @@ class Viewer(Connection):
                 found[task] = (name, running)
         return found
 
+    def processors(self):
+        """Returns each processor's total held time."""
+        return dict(struct.iter_unpack(">BQ", self.request(b"P")))
+
+    def report(self, processor, start, end):
+        return unpack_report(self.request(b"O" + struct.pack(">BQQ", processor, start, end)))
+
     def wait_until(self, test):
         while not test():
             self.apply(*self.read_frame())
@@ -105,8 +121,10 @@ class Viewer(Connection):
         """`status` is None while the picture is partway through an update."""
         if kind == "v":
             numbers = struct.unpack(f">HQQQ{(len(fields) - 26) // 4}I", fields)
-            self.view, self.status = View(*numbers[:4], numbers[4:]), None
-            self.rows = [[None] * self.view.width for _ in self.view.tasks]
+            rows = numbers[4:]
+            split = rows.index(0) if 0 in rows else len(rows)
+            self.view, self.status = View(*numbers[:4], rows[:split], rows[split + 1:]), None
+            self.rows = [[None] * self.view.width for _ in self.view.tasks + self.view.processors]
         elif kind == "c":
             self.status = None
             for index, *column in struct.iter_unpack(">HQQQ?", fields[1:]):
@@ -123,5 +141,10 @@ class Viewer(Connection):
             links = list(struct.iter_unpack(">QII", rest[17:]))
             stall = Stall(*struct.unpack_from(">QQB", rest), links) if rest else None
             self.markers[marker_id] = Marker(task, author, note, stall)
+        elif kind == "h":
+            marker_id, processor = struct.unpack_from(">QB", fields)
+            report = unpack_report(fields[9:]) if fields[9:] else None
+            marker = self.markers[marker_id]
+            self.markers[marker_id] = marker._replace(processor=processor, report=report)
         elif kind == "u":
             del self.markers[struct.unpack(">Q", fields)[0]]

@@ -10,15 +10,18 @@ from client import CHAIN_ENDS, Rig, View, Viewer
 MS = 1_000_000
 TOUCH, UI, RENDER, GC = 310, 2001, 2014, 2020
 NAMES = {TOUCH: "InputReader", UI: "ui", RENDER: "RenderThread", GC: "HeapTaskDaemon"}
+PROCESSORS = {TOUCH: 0, UI: 1, RENDER: 2, GC: 2}
 
 
 def record_frames():
     """Twelve frames. In the eighth, the collector keeps the render thread from its processor."""
-    records = [(0, task, b"S", 0) for task in NAMES]  # This settles how each task began.
+    # These settle how each task began.
+    records = [(0, task, b"S", 0, PROCESSORS[task]) for task in NAMES]
 
     def work(task, waker, woken_at, runs_at, sleeps_at):
         for at, event in [(woken_at, b"W"), (runs_at, b"R"), (sleeps_at, b"S")]:
-            records.append((round(at * MS), task, event, waker if event == b"W" else 0))
+            woken_by = waker if event == b"W" else 0
+            records.append((round(at * MS), task, event, woken_by, PROCESSORS[task]))
 
     for frame in range(12):
         at = 16 * frame
@@ -43,9 +46,10 @@ def show(title, viewer):
     print(f"\n{title} ({view.start // MS} to {view.end // MS} ms, "
           f"{viewer.columns_received} columns sent)")
     viewer.columns_received = 0
-    for task, row in zip(view.tasks, viewer.rows):
+    labels = [NAMES[task] for task in view.tasks] + [f"processor {n}" for n in view.processors]
+    for label, row in zip(labels, viewer.rows):
         picture = "".join(symbol(column, (view.end - view.start) / view.width) for column in row)
-        print(f"  {NAMES[task]:15}{picture} {sum(column.running for column in row) / MS:5.1f} ms")
+        print(f"  {label:15}{picture} {sum(column.running for column in row) / MS:5.1f} ms")
 
     for marker in viewer.markers.values():
         stall = marker.stall
@@ -54,6 +58,11 @@ def show(title, viewer):
         for time, woken, waker in stall.links:
             print(f"    {time / MS} ms: {NAMES.get(waker, 'an interrupt')} woke {NAMES[woken]}")
         print(f"    The chain ends at {CHAIN_ENDS[stall.chain_end]}.")
+        report = marker.report
+        print(f"    It waited for processor {marker.processor}, which was idle for "
+              f"{report.idle / MS} ms and unknown for {report.unknown / MS} ms.")
+        for task, time in report.listed:
+            print(f"    {NAMES[task]} held it for {time / MS} ms.")
 
 
 def main(host, port, rig_token, leader_token, follower_token):
@@ -68,9 +77,9 @@ def main(host, port, rig_token, leader_token, follower_token):
     rig.send(1, records[:49])
     rig.send(71, records[70:])
     leader.wait_for_records(len(records) - 21)
-    leader.look(View(60, 0, 180 * MS, 4 * MS, tuple(NAMES)), lead=True)
+    leader.look(View(60, 0, 180 * MS, 4 * MS, tuple(NAMES), (PROCESSORS[RENDER],)), lead=True)
     marker_id = leader.mark(RENDER, 0, 180 * MS, "dropped frame")
-    leader.wait_until(lambda: marker_id in leader.markers)
+    leader.wait_until(lambda: marker_id in leader.markers and leader.markers[marker_id].report)
     show("The leader, while 21 records are missing", leader)
 
     rig.send(50, records[49:70])
