@@ -1,5 +1,5 @@
 #!/usr/bin/env python3
-"""Opens a data folder to which the build of commit 2596606 saved opening.py's records."""
+"""Opens data folders that earlier builds saved."""
 import os
 import subprocess
 import sys
@@ -7,9 +7,39 @@ import sys
 sys.dont_write_bytecode = True
 sys.path.insert(0, os.path.join(os.path.dirname(__file__), "..", "demo"))
 import opening
-from built import ADDRESS, VIEWER_TOKEN, running_server
-from client import Viewer
+from built import ADDRESS, RIG_TOKEN, VIEWER_TOKEN, running_server
+from client import Refused, Rig, Stall, View, Viewer
 
-subprocess.run(["tar", "xzf", os.path.join(os.path.dirname(__file__), "old_data.tgz")], check=True)
-with running_server("old_data"):
+CONFLICT = 6
+
+
+def server_on(name):
+    packed = os.path.join(os.path.dirname(__file__), f"{name}.tgz")
+    subprocess.run(["tar", "xzf", packed], check=True)
+    return running_server(name)
+
+
+# The build of commit 2596606 saved opening.py's records here.
+with server_on("old_data"):
     opening.check_view(Viewer(ADDRESS, VIEWER_TOKEN))
+
+# The build of commit 833386d knew nothing of processors. It saved main.tests' `two_processors`
+# without them, and a marker on task 3.
+with server_on("old_markers"):
+    rig, viewer = Rig(ADDRESS, RIG_TOKEN), Viewer(ADDRESS, VIEWER_TOKEN)
+    added = viewer.mark(3, 200, 300, "jank")
+    viewer.look(View(9, 0, 900, 250, (3,), (0, 1, 2)))
+    rows = ["".join(opening.SIGNS[column] for column in row) for row in viewer.rows]
+    assert rows == ["??!!!!##?", "?????????", "?????????", "?????????"], rows
+    assert viewer.processors() == {}
+    marker = (3, "ann", "jank", Stall(200, 600, 0, [(200, 3, 0)]), None, None)
+    assert viewer.markers == {1: marker, added: marker}
+
+    assert rig.send(1, [(100, 1, b"R", 0)]) == (0, 10)
+    try:
+        rig.send(1, [(100, 1, b"R", 0, 0)])
+        raise AssertionError("a saved record was given a processor")
+    except Refused as refused:
+        assert refused.args == (CONFLICT,)
+    assert rig.send(11, [(800, 2, b"R", 0, 1), (900, 2, b"S", 0, 1)]) == (2, 12)
+    assert viewer.report(1, 0, 900) == (0, 800, 0, [(2, 100)])
