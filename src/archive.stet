@@ -163,8 +163,12 @@ pub fn Archive.batch_after(self, number: Number) -> Batch? {
 
 // Returns a record that has arrived.
 pub fn Archive.record(self, number: Number) -> Record {
+  claim if @is_valid() and @history().record(number) is some(record) { result == record }
+
   var earlier = @blocks.all().through(number).reversed()
   row = earlier.next() else panic("the record has arrived")
+  prove row.key() <= number and @blocks.row(row.key()) == row.value()
+  prove every later in row.key() + 1..number + 1 { @blocks.row(later) is none }
   at = number - row.key()
   row.read(block => block.record(at))
 }

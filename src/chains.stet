@@ -72,6 +72,7 @@ pub fn find_stall(source: Trace, task: TaskId, from: Time, to: Time) -> Stall? {
     if result is some(stall) {
       any wait in spans {
         stall.is_of(wait)
+          and stall.processor == source.history().record(wait.number)?.processor
           and wait.wait_in(window) > 0
           and every other in spans { other.wait_in(window) <= wait.wait_in(window) }
       }

@@ -28,6 +28,9 @@ pub fn View.row_count(self) -> Size { @tasks.size + @processors.size }
 
 // What this row shows. The processors' rows follow the tasks'.
 pub spec fn View.timeline(self, row: Int, history: History) -> Timeline {
+  claim result.history.highest() == history.highest() and result.history.end() == history.end()
+  claim result.history.is_in_time_order() == history.is_in_time_order()
+
   if 0 <= row < @tasks.size { return Timeline { history, task: @tasks[row] } }
   Holding { history, processor: @processors.get(row - @tasks.size) else 0 }.timeline()
 }

@@ -1,20 +1,36 @@
 // Turns a batch's records into a processor's spans. It has a lane like a task's, in which a hold
 // counts as running and idle time as asleep. A hold's task is that of the record that began it.
+part proofs/holds
+
 import ./archive { Archive }
 import ./holding { stand_in, Holding }
 import ./lanes { Lane }
 import ./records { Batch, Processor, TaskId }
 import ./spans { Span }
 import ./trace { Trace }
-import ./weaving { Placement }
+import ./weaving { is_run_of, Placement }
 
 // Returns the processor of each run record that names one.
 pub fn processors_taken(batch: Batch) -> List<Processor> {
+  claim every processor: Processor {
+    result.has(processor)
+      == any record in batch.records { record.event is :run and record.processor == processor }
+  }
+
   batch.records.filter_map(record => if record.event is :run { record.processor } else { none })
 }
 
-// Returns the processor's lane with the batch in it, or none if that changes nothing. The batch has
-// to be in the archive and the tasks' lanes already.
+// Whether the batch is in the archive, and also in the tasks' lanes if any record follows it.
+pub spec fn is_ready(source: Trace, batch: Batch, placement: Placement) -> Bool {
+  placement.is_right()
+    and placement.now.adds(batch, placement.was)
+    and source.archive.is_valid()
+    and source.history().includes(placement.now)
+    and (placement.last == placement.stretch.last
+      or (source.has_valid_tasks() and identical(source.history(), placement.now)))
+}
+
+// Returns the processor's lane with the batch in it, or none if that changes nothing.
 pub fn weave(
   source: Trace,
   lane: Lane,
@@ -22,9 +38,25 @@ pub fn weave(
   batch: Batch,
   placement: Placement,
 ) -> Lane? {
+  proved require placement.first == batch.first and placement.last == batch.last()
+  spec was = Holding { history: placement.was, processor }
+  spec now = Holding { history: placement.now, processor }
+  spec is_sound = is_ready(source, batch, placement) and was.timeline().matches(lane.spans())
+
+  // **Repairs.** A lane that was right for the earlier records is right for them all.
+  claim if is_sound {
+    now.timeline().matches(if result is some(edited) { edited.spans() } else { lane.spans() })
+  }
+
   var holder = holder_before(source.archive, lane, placement), arrived = List<Span>()
+  proof if is_sound { holding.same_through(was, now, placement.first - 1) }
   to = placement.known_until()
   for i, record in batch.records {
+    invariant is_run_of(arrived, batch.first, batch.first + i - 1)
+    invariant if is_sound { holder == now.holder_after(batch.first + i - 1) }
+    invariant if is_sound { are_arrivals(arrived, now, placement, batch.first + i - 1) }
+
+    prove if is_sound { placement.now.record(batch.first + i) == record }
     if record.event is :run and record.processor == processor {
       holder = record.task
       arrived.push(Span { number: batch.first + i, event: :run, from: record.time, to })
@@ -36,6 +68,7 @@ pub fn weave(
 
   var last = placement.last
   if holder is some(task) and later_release(source, lane, task, placement) is some(release) {
+    proof if is_sound { release_is_next(release.number, task, processor, placement) }
     arrived.push(release)
     last = release.number
   }
@@ -43,15 +76,47 @@ pub fn weave(
   translated = Placement {
     ..placement,
     last,
-    was: proof_only(Holding { history: placement.was, processor }.translated()),
-    now: proof_only(Holding { history: placement.now, processor }.translated()),
+    was: proof_only(was.translated()),
+    now: proof_only(now.translated()),
+  }
+
+  proof if is_sound {
+    translation_is_right(arrived, processor, placement, translated)
   }
 
   weaving.weave(lane, stand_in, translated, arrived)
 }
 
 fn holder_before(source: Archive, lane: Lane, placement: Placement) -> TaskId? {
+  spec is_sound =
+    placement.is_right() and source.is_valid() and source.history().includes(placement.now)
+  claim every processor: Processor {
+    was = Holding { history: placement.was, processor }
+    if is_sound and was.timeline().matches(lane.spans()) {
+      result == was.holder_after(placement.first - 1)
+    }
+  }
+
   span = lane.span_before(placement.first) else panic("every lane begins with record 0")
+  prove every processor: Processor {
+    was = Holding { history: placement.was, processor }
+    if is_sound and was.timeline().matches(lane.spans()) {
+      was.holder_after(placement.first - 1)
+          == if span.event is :run and span.began_since(placement.stretch.first) {
+            placement.was.record(span.number)?.task
+          } else {
+            none
+          }
+        and placement.was.has(span.number)
+    }
+  } by {
+    was = Holding { history: placement.was, processor }
+    if is_sound and was.timeline().matches(lane.spans()) {
+      holding.spans_begin(was)
+      holding.holder_in_span(was, span.number, placement.first - 1)
+    }
+  }
+
   if span.event is not :run or not span.began_since(placement.stretch.first) { return none }
   source.record(span.number).task
 }
@@ -59,6 +124,24 @@ fn holder_before(source: Archive, lane: Lane, placement: Placement) -> TaskId? {
 // A batch that fills a gap may leave a task holding the processor. Then a record from beyond the
 // gap can turn out to have ended that hold, and this returns the idle span that it begins.
 fn later_release(source: Trace, lane: Lane, holder: TaskId, placement: Placement) -> Span? {
+  spec is_sound = placement.last == placement.stretch.last
+    or (source.has_valid_tasks() and identical(source.history(), placement.now))
+  claim if result is some(span) {
+    placement.last < span.number <= placement.stretch.last
+      and span.event is :sleep
+      and span.to == placement.known_until()
+      and if is_sound { span.from == placement.now.time(span.number) }
+  }
+
+  claim every processor: Processor {
+    if is_sound and Holding { history: placement.was, processor }.timeline().matches(lane.spans()) {
+      every number: Int {
+        is_later_release(number, holder, processor, placement)
+          == (result is some(span) and span.number == number)
+      }
+    }
+  }
+
   if placement.last == placement.stretch.last { return none }
   next = try source.lane(holder).span_after(placement.last)
   if next.number > placement.stretch.last { return none }

@@ -36,7 +36,7 @@ pub type Lane {
 
 pub spec fn Lane.spans(self) -> [Span] { @held }
 
-spec fn spans_of(parts: [Lane]) -> [Span] { parts.flat_map(part => part.held) }
+pub spec fn spans_of(parts: [Lane]) -> [Span] { parts.flat_map(part => part.held) }
 
 pub fn Lane.new(span: Span) -> Lane {
   claim result.spans() == [span]

@@ -101,6 +101,12 @@ pub fn Board.add(edit self, source: Trace, author: Name, mark: Mark) -> MarkerId
       and result > old @last_id
   }
 
+  claim if succeeds and source.is_valid() {
+    @marker(result) is some(added)
+      and added.stall is some(wait)
+      and is_report_on(added.report, source, wait)
+  }
+
   stall = chains.find_stall(source, mark.task, mark.from, mark.to) else fail Refusal.not_found
   if @rows.size() >= max_markers { fail Refusal.full }
 
@@ -146,7 +152,17 @@ pub fn Board.refresh(edit self, source: Trace, from: Time, to: Time) {
   }
 }
 
+spec fn is_report_on(report: Report?, source: Trace, wait: Stall) -> Bool {
+  if wait.processor is some(processor) and wait.to is some(to) {
+    report is some(found) and found.is_of(source.holding(processor), wait.from, to)
+  } else {
+    report is none
+  }
+}
+
 fn report_on(source: Trace, wait: Stall) -> Report? {
+  claim if source.is_valid() { is_report_on(result, source, wait) }
+
   reports.report(source, try wait.processor, wait.from, try wait.to)
 }
 

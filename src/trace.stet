@@ -4,6 +4,7 @@ part proofs/trace
 import server/store
 import ./archive { Archive, Stretch }
 import ./history { History }
+import ./holding { Holding }
 import ./holds
 import ./lanes { Lane }
 import ./records { max_number, Batch, Number, Processor, TaskId, Time }
@@ -23,7 +24,7 @@ pub type Trace {
   pub readonly archive: Archive = Archive(),
   pub readonly late_batches: Int = 0,  // While this stays the same, the trace has only grown.
   lanes: store.Table<u32, Lane, store.Unsaved> = store.Table(),
-  processor_lanes: store.Table<Processor, Lane, store.Unsaved> = store.Table(),
+  processor_lanes: store.Table<u32, Lane, store.Unsaved> = store.Table(),
   // It has one row at most. Only a table can be left unsaved, as the lanes are.
   slack_row: store.Table<u8, Slack, store.Unsaved> = store.Table(),
 }
@@ -36,8 +37,16 @@ pub spec fn Trace.history(self) -> History { @archive.history() }
 
 pub spec fn Trace.timeline(self, task: u32) -> Timeline { Timeline { history: @history(), task } }
 
-// Every task's lane has just the spans that the records call for, once it's tied.
+pub spec fn Trace.holding(self, processor: Processor) -> Holding {
+  Holding { history: @history(), processor }
+}
+
+// Every lane has just the spans that the records call for, once it's tied.
 pub spec fn Trace.is_valid(self) -> Bool {
+  @has_valid_tasks() and are_processors_of(@processor_lanes, @history())
+}
+
+pub spec fn Trace.has_valid_tasks(self) -> Bool {
   @archive.is_valid()
     and @history().has(@loose_record())
     and are_lanes_of(@lanes, @history(), @loose_stretch())
@@ -60,6 +69,7 @@ pub proof fn starts_valid() {
 
   archive.starts_empty()
   no_lanes_yet(Trace().lanes, Trace().history(), Trace().loose_stretch())
+  no_processors_yet(Trace().processor_lanes, Trace().history())
 }
 
 // The time of the last record. Everything after it is unknown.
@@ -91,7 +101,7 @@ pub fn Trace.status(self) -> Status {
 }
 
 pub fn Trace.lane(self, task: u32) -> Lane {
-  claim if @is_valid() { @timeline(task).matches(result.spans()) }
+  claim if @has_valid_tasks() { @timeline(task).matches(result.spans()) }
 
   @loose_end().tie(@loose_lane(task))
 }
@@ -151,14 +161,43 @@ pub fn Trace.running_time(self, task: u32) -> Int {
 }
 
 pub fn Trace.processor_lane(self, processor: Processor) -> Lane {
+  claim result.spans() == spans_in(@processor_lanes, processor)
+  claim if @is_valid() { result.spans() == @holding(processor).timeline().spans() }
+
+  proof if @is_valid() {
+    line = @holding(processor).timeline()
+    timeline.same_spans(line, spans_in(@processor_lanes, processor), line.spans())
+  }
+
   @processor_lanes.get(processor) else weaving.blank_lane()
+}
+
+fn Trace.processors(self) -> List<Processor> {
+  claim every processor: Processor {
+    result.has(processor) == (@processor_lanes.row(processor) is not none)
+  }
+
+  @processor_lanes.all().keys().map(key => Processor(key))
 }
 
 pub data HeldTime { processor: Processor, time: Int }
 
 // Lists each processor that a run record names, in order.
 pub fn Trace.held_times(self) -> List<HeldTime> {
-  @processor_lanes.all().keys().map(processor => HeldTime {
+  claim if @is_valid() {
+    every processor: Processor {
+      @holding(processor).is_never_taken() == every held in result { held.processor != processor }
+    }
+  }
+
+  claim if @is_valid() {
+    every held in result {
+      held.time
+        == time_in(@holding(held.processor).timeline().spans(), :running, 0, @history().end())
+    }
+  }
+
+  @processors().map(processor => HeldTime {
     processor,
     time: @processor_lane(processor).summary(Window(0, @end(), @end())).running,
   })
@@ -189,6 +228,7 @@ pub fn Trace.add(edit self, batch: Batch) -> Int {
     proof if is_valid {
       history.count_of_run(was, batch.first, batch.last() + 1)
       same_records(@lanes, was, @history(), loose.stretch)
+      same_processors(@processor_lanes, was, @history())
       prove @loose_stretch() == loose.stretch
     }
 
@@ -228,6 +268,7 @@ pub fn Trace.add(edit self, batch: Batch) -> Int {
     )
   }
 
+  prove if is_valid { holds.is_ready(self, batch, placement) }
   @update_processors(batch, placement)
   if @lanes.size() > max_tasks { fail Refusal.full }
   added
@@ -240,12 +281,18 @@ pub fn Trace.rebuilt(self) -> Trace {
 
   var fresh = Trace { archive: copy @archive, late_batches: @late_batches }
   var last: Number = 0, end: Time = 0
+  proof no_processors_yet(fresh.processor_lanes, @history().through(0))
   while @archive.batch_after(last) is some(batch) {
     invariant if @archive.is_valid() {
       @archive.splits_after(last)
         and @history().has(last)
         and end == @history().time(last)
         and are_lanes_of(fresh.lanes, @history().through(last), no_run)
+    }
+
+    invariant identical(fresh.archive, @archive)
+    invariant if @archive.is_valid() {
+      are_processors_of(fresh.processor_lanes, @history().through(last))
     }
 
     whole = @archive.stretch_at(batch.first)
@@ -274,19 +321,21 @@ pub fn Trace.rebuilt(self) -> Trace {
       all_lanes_are_right(before, fresh.lanes, others, placement, before_gap, no_run, no_run)
     }
 
+    prove if @archive.is_valid() { holds.is_ready(fresh, batch, placement) }
     fresh.update_processors(batch, placement)
     (last, end) = (batch.last(), batch.end())
   }
 
   proof if @archive.is_valid() {
     same_records(fresh.lanes, @history().through(last), @history(), no_run)
+    same_processors(fresh.processor_lanes, @history().through(last), @history())
     any_end_may_be_loose(fresh.lanes, @history(), fresh.loose_stretch())
   }
 
   fresh
 }
 
-pub fn Trace.has_lanes(self) -> Bool { @lanes.size() > 0 }
+pub fn Trace.has_lanes(self) -> Bool { @lanes.size() > 0 or @processor_lanes.size() > 0 }
 
 // Copies the lanes of a trace with the same records. A change can't replace a whole table.
 pub fn Trace.restore_lanes(edit self, rebuilt: Trace) {
@@ -296,26 +345,27 @@ pub fn Trace.restore_lanes(edit self, rebuilt: Trace) {
   }
 
   @slack_row.put(0, rebuilt.slack())
-  for (processor, lane) in rebuilt.processor_lanes.all().to_list() {
-    @processor_lanes.insert(processor, lane)
+  copy_lanes(edit @lanes, rebuilt.lanes)
+  copy_lanes(edit @processor_lanes, rebuilt.processor_lanes)
+}
+
+fn copy_lanes(edit target: Lanes, source: Lanes) {
+  claim if (old target).size() == 0 {
+    every key: u32 { identical(target.row(key), source.row(key)) }
   }
 
-  rows = rebuilt.lanes.all().to_list()
+  rows = source.all().to_list()
   for at, row in rows {
-    invariant if not old @has_lanes() {
-      every task: u32 {
+    invariant if (old target).size() == 0 {
+      every key: u32 {
         identical(
-          @lanes.row(task),
-          if any done in rows[..at] { done.0 == task } { rebuilt.lanes.row(task) } else { none },
+          target.row(key),
+          if any done in rows[..at] { done.0 == key } { source.row(key) } else { none },
         )
       }
     }
 
-    @lanes.insert(row.0, row.1)
-  }
-
-  prove if not old @has_lanes() {
-    every task: u32 { identical(@lanes.row(task), rebuilt.lanes.row(task)) }
+    target.insert(row.0, row.1)
   }
 }
 
@@ -387,7 +437,11 @@ fn Trace.update_lanes(
     }
 
     prove not tasks[..at].has(task)
-    proof if is_sound { arrivals_are_right(arrived, task, batch, placement) }
+    proof if is_sound {
+      arrivals_are_right(arrived, task, batch, placement)
+      weaving.is_right_for_any_task(placement, task)
+    }
+
     prove if is_sound {
       nearly_matches(placement.before(task), spans_in(@lanes, task), loose.stretch)
     } by {
@@ -410,8 +464,48 @@ fn Trace.update_lanes(
 
 // Any task's record may end a hold, and there are few processors, so this visits them all.
 fn Trace.update_processors(edit self, batch: Batch, placement: Placement) {
-  for processor in Set.of(@processor_lanes.all().keys() + holds.processors_taken(batch)).keys() {
+  proved require placement.first == batch.first and placement.last == batch.last()
+  spec is_sound = holds.is_ready(old self, batch, placement)
+    and are_processors_of(old @processor_lanes, placement.was)
+  claim identical(self, Trace { ..old self, processor_lanes: @processor_lanes })
+  claim if is_sound { are_processors_of(@processor_lanes, placement.now) }
+
+  processors = Set.of(@processors() + holds.processors_taken(batch)).keys()
+  for at, processor in processors {
+    invariant identical(self, Trace { ..old self, processor_lanes: @processor_lanes })
+    invariant every other: Processor {
+      if processors[..at].has(other) {
+        @processor_lanes.row(other) is some(woven)
+          and if is_sound {
+            Holding { history: placement.now, processor: other }.timeline().matches(woven.spans())
+          }
+      } else {
+        identical(@processor_lanes.row(other), (old @processor_lanes).row(other))
+      }
+    }
+
+    prove not processors[..at].has(processor)
     lane = @processor_lane(processor)
+    prove if is_sound {
+      Holding { history: placement.was, processor }.timeline().matches(lane.spans())
+    }
+
+    prove if is_sound { holds.is_ready(self, batch, placement) }
     @processor_lanes.put(processor, holds.weave(self, lane, processor, batch, placement) else lane)
+  }
+
+  prove every processor: Processor {
+    if is_sound {
+      is_processor_of(@processor_lanes, Holding { history: placement.now, processor })
+    }
+  } by {
+    now = Holding { history: placement.now, processor }
+    if is_sound and not processors.has(processor) {
+      prove Holding { history: placement.was, processor }.is_never_taken()
+      prove now.is_never_taken()
+      never_taken(now)
+    } else if is_sound {
+      prove not now.is_never_taken()
+    }
   }
 }

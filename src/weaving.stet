@@ -25,9 +25,18 @@ pub data Placement {
 } where first <= last <= stretch.last
 
 // Whether the other fields are true of `was` and `now`.
-pub spec fn Placement.is_right(self) -> Bool {
-  @now.includes(@was)
-    and @now.is_same_through(@was, @first - 1)
+pub spec fn Placement.is_right(self) -> Bool { @now.includes(@was) and @is_in_place() }
+
+// All that weaving needs. A processor's stand-in gets no more, since a late batch can change what a
+// record means for it.
+pub spec fn Placement.is_right_for(self, task: u32) -> Bool {
+  @is_in_place() and every number: Int {
+    if number > @last and @after(task).begins_span(number) { @before(task).begins_span(number) }
+  }
+}
+
+spec fn Placement.is_in_place(self) -> Bool {
+  @now.is_same_through(@was, @first - 1)
     and @now.is_same_from(@was, @last + 1)
     and @was.is_in_time_order()
     and @stretch.is_in(@now)
@@ -107,7 +116,7 @@ pub fn spans_by_task(batch: Batch, placement: Placement) -> Map<u32, List<Span>>
 // part of the batch. Even if it's empty, the batch may open or fill a gap.
 pub fn weave(lane: Lane, task: u32, placement: Placement, arrived: [Span]) -> Lane? {
   proved require is_run_of(arrived, placement.first, placement.last)
-  spec is_sound = placement.is_right()
+  spec is_sound = placement.is_right_for(task)
     and placement.brings(task, arrived)
     and placement.before(task).matches(lane.spans())
 
@@ -164,7 +173,7 @@ fn woven_spans(affected: [Span], task: u32, placement: Placement, arrived: [Span
   proved require placement.borders(affected)
   proved require is_run_of(arrived, placement.first, placement.last)
   spec line = placement.after(task)
-  spec is_sound = placement.is_right()
+  spec is_sound = placement.is_right_for(task)
     and placement.brings(task, arrived)
     and placement.has_right_borders(task, affected)
   claim is_run_of(result, affected[0].number, placement.reach(affected))

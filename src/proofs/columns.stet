@@ -129,3 +129,17 @@ proof fn settled_spans_stay(
     prove if now.begins_span(number) { now.span_at(number).overlap(from, to) == 0 }
   }
 }
+
+// If the trace has only grown, so has each row's.
+pub proof fn row_extends(view: View, row: Int, was: History, now: History) {
+  require now.extends(was)
+  claim view.timeline(row, now).history.extends(view.timeline(row, was).history)
+  claim view.timeline(row, now).task == view.timeline(row, was).task
+
+  processor = view.processors.get(row - view.tasks.size) else 0
+  holding.same_through(
+    Holding { history: was, processor },
+    Holding { history: now, processor },
+    was.highest(),
+  )
+}

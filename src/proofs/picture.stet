@@ -13,6 +13,7 @@ proof fn settled_rows_stay(grid: Grid, was: History, now: History, settled: Size
   claim grid.shows(now, settled)
 
   prove every row in 0..grid.view.row_count() { grid.has_row(row, now, settled) } by {
+    columns.row_extends(grid.view, row, was, now)
     columns.settled_columns_stay(
       grid.view,
       grid.rows[row],
@@ -31,6 +32,7 @@ proof fn nothing_is_new(grid: Grid, was: History, now: History) {
   prove every row in 0..grid.view.row_count() { grid.has_row(row, now, grid.width) } by {
     a = grid.view.timeline(row, was)
     b = grid.view.timeline(row, now)
+    columns.row_extends(grid.view, row, was, now)
     timeline.order_of_arrival_is_ignored(a, a.spans(), b, b.spans())
   }
 }

@@ -137,3 +137,49 @@ proof fn all_lanes_are_right(
     }
   }
 }
+
+// ## Processors
+
+// Each processor's spans are right, and it has a lane just if a run record names it.
+spec fn are_processors_of(lanes: Lanes, history: History) -> Bool {
+  every processor: Processor { is_processor_of(lanes, Holding { history, processor }) }
+}
+
+spec fn is_processor_of(lanes: Lanes, held: Holding) -> Bool {
+  held.timeline().matches(spans_in(lanes, held.processor))
+    and (lanes.row(held.processor) is none) == held.is_never_taken()
+}
+
+proof fn never_taken(held: Holding) {
+  require held.is_never_taken()
+  claim held.timeline().matches([blank_span])
+
+  holding.spans_begin(held)
+  prove every number: Int { held.holder_after(number) is none } by {
+    holding.never_held(held, number)
+  }
+}
+
+proof fn no_processors_yet(lanes: Lanes, history: History) {
+  require history.has_none(1, max_number) and every key: u32 { lanes.row(key) is none }
+  claim are_processors_of(lanes, history)
+
+  prove every processor: Processor { is_processor_of(lanes, Holding { history, processor }) } by {
+    never_taken(Holding { history, processor })
+  }
+}
+
+proof fn same_processors(lanes: Lanes, was: History, now: History) {
+  require are_processors_of(lanes, was)
+    and every number: Int { now.record(number) == was.record(number) }
+  claim are_processors_of(lanes, now)
+
+  prove every processor: Processor {
+    is_processor_of(lanes, Holding { history: now, processor })
+  } by {
+    (before, after) = (Holding { history: was, processor }, Holding { history: now, processor })
+    holding.same_through(before, after, max_number)
+    prove is_processor_of(lanes, before)
+    timeline.quiet_task(before.timeline(), after.timeline(), spans_in(lanes, processor))
+  }
+}

@@ -34,6 +34,18 @@ pub proof fn arrivals_are_right(
   claim placement.brings(task, arrived.get(task) else [])
 }
 
+pub proof fn is_right_for_any_task(placement: Placement, task: u32) {
+  require placement.is_right()
+  claim placement.is_right_for(task)
+
+  (was, now) = (placement.before(task), placement.after(task))
+  prove every number: Int {
+    if number > placement.last and now.begins_span(number) { was.begins_span(number) }
+  } by {
+    timeline.stays_awake(was, now, number)
+  }
+}
+
 // ## The affected spans
 
 // The highest number that weaving can touch.
@@ -92,7 +104,7 @@ spec fn is_record(line: Timeline, span: Span) -> Bool {
 }
 
 proof fn borders_are_right(spans: [Span], affected: [Span], task: u32, placement: Placement) {
-  require placement.is_right()
+  require placement.is_right_for(task)
     and placement.before(task).matches(spans)
     and placement.affects(spans, affected)
   claim placement.has_right_borders(task, affected)
@@ -110,8 +122,6 @@ proof fn borders_are_right(spans: [Span], affected: [Span], task: u32, placement
 
   prove every number in placement.last + 1..placement.stretch.last + 1 {
     if now.begins_span(number) { after.number > placement.last and number >= after.number }
-  } by {
-    timeline.stays_awake(was, now, number)
   }
 
   if before.number < placement.stretch.first {
@@ -204,7 +214,7 @@ proof fn append_is_right(
 proof fn open_to_the_end(woven: [Span], first: Int, through: Int, task: u32, placement: Placement) {
   spec line = placement.after(task)
 
-  require placement.is_right()
+  require placement.is_right_for(task)
     and is_woven(line, woven, first, through)
     and through <= placement.last
   require placement.leaves_open(task, woven[woven.size - 1])
@@ -243,7 +253,7 @@ proof fn exchange_is_right(
   task: u32,
   placement: Placement,
 ) {
-  require placement.is_right()
+  require placement.is_right_for(task)
     and placement.before(task).matches(spans)
     and placement.affects(spans, affected)
 
@@ -283,7 +293,7 @@ proof fn others_stay(
   placement: Placement,
   number: Number,
 ) {
-  require placement.is_right()
+  require placement.is_right_for(task)
     and placement.before(task).matches(spans)
     and placement.affects(spans, affected)
   require number < affected[0].number or number > placement.reach(affected)
@@ -297,9 +307,7 @@ proof fn others_stay(
   if number < before.number {
     timeline.same_start(was, now, number)
     timeline.same_end(was, now, number, before.number)
-  } else if after.number <= placement.last and number <= placement.stretch.last + 1 {
-    timeline.stays_awake(was, now, number)
-  } else {
+  } else if after.number > placement.last or number > placement.stretch.last + 1 {
     fresh = if after.number > placement.last { after.number } else { placement.stretch.last + 1 }
     timeline.same_later_start(was, now, fresh, number)
     if was.begins_span(number) { timeline.same_later_end(was, now, fresh, number) }
