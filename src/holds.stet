@@ -112,7 +112,6 @@ fn holder_before(source: Archive, lane: Lane, placement: Placement) -> TaskId? {
   } by {
     was = Holding { history: placement.was, processor }
     if is_sound and was.timeline().matches(lane.spans()) {
-      holding.spans_begin(was)
       holding.holder_in_span(was, span.number, placement.first - 1)
     }
   }

@@ -281,7 +281,6 @@ pub fn Trace.rebuilt(self) -> Trace {
 
   var fresh = Trace { archive: copy @archive, late_batches: @late_batches }
   var last: Number = 0, end: Time = 0
-  proof no_processors_yet(fresh.processor_lanes, @history().through(0))
   while @archive.batch_after(last) is some(batch) {
     invariant if @archive.is_valid() {
       @archive.splits_after(last)
@@ -290,7 +289,6 @@ pub fn Trace.rebuilt(self) -> Trace {
         and are_lanes_of(fresh.lanes, @history().through(last), no_run)
     }
 
-    invariant identical(fresh.archive, @archive)
     invariant if @archive.is_valid() {
       are_processors_of(fresh.processor_lanes, @history().through(last))
     }
@@ -321,7 +319,6 @@ pub fn Trace.rebuilt(self) -> Trace {
       all_lanes_are_right(before, fresh.lanes, others, placement, before_gap, no_run, no_run)
     }
 
-    prove if @archive.is_valid() { holds.is_ready(fresh, batch, placement) }
     fresh.update_processors(batch, placement)
     (last, end) = (batch.last(), batch.end())
   }

@@ -25,7 +25,6 @@ pub proof fn holder_in_span(holding: Holding, start: Int, number: Int) {
 
   decreases number - start
 
-  spans_begin(holding)
   if start < number { holder_in_span(holding, start, number - 1) }
 }
 
@@ -71,10 +70,7 @@ pub proof fn holder_carries(holding: Holding, task: TaskId, first: Int, last: In
   claim every number in first..last + 1 { holding.holder_after(number) == task }
   decreases last - first
 
-  if first < last {
-    holder_carries(holding, task, first, last - 1)
-    holder_lets_go(holding, task, last)
-  }
+  if first < last { holder_carries(holding, task, first, last - 1) }
 }
 
 proof fn hold_ends_first(holding: Holding, task: TaskId, number: Int) {
@@ -82,7 +78,6 @@ proof fn hold_ends_first(holding: Holding, task: TaskId, number: Int) {
   claim holding.timeline().end_after(number) <= holding.timeline_of(task).end_after(number)
   decreases holding.history.highest() - number
 
-  spans_begin(holding)
   if holding.history.has(number + 1) {
     timeline.end_is_later(holding.timeline_of(task), number + 1)
     if not holding.is_taken_at(number + 1) { holder_lets_go(holding, task, number + 1) }
@@ -92,14 +87,6 @@ proof fn hold_ends_first(holding: Holding, task: TaskId, number: Int) {
 
 // ## Earlier and later records
 
-proof fn same_holder(was: Holding, now: Holding, number: Int) {
-  require was.processor == now.processor and now.history.is_same_through(was.history, number)
-  claim now.holder_after(number) == was.holder_after(number)
-  decreases number
-
-  if number > 0 { same_holder(was, now, number - 1) }
-}
-
 // Later records have no bearing on earlier ones.
 pub proof fn same_through(was: Holding, now: Holding, last: Int) {
   require was.processor == now.processor and now.history.is_same_through(was.history, last)
@@ -108,8 +95,6 @@ pub proof fn same_through(was: Holding, now: Holding, last: Int) {
 
   prove every number: Int {
     if number <= last { now.holder_after(number) == was.holder_after(number) }
-  } by {
-    if number <= last { same_holder(was, now, number) }
   }
 }
 

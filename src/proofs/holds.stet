@@ -48,7 +48,6 @@ proof fn release_is_next(number: Int, holder: TaskId, processor: Processor, plac
   }
 
   holding.spans_begin(Holding { history: placement.was, processor })
-  prove every other in placement.last + 1..number + 1 { not now.is_taken_at(other) }
   holding.holder_carries(now, holder, placement.last, number - 1)
   holding.holder_lets_go(now, holder, number)
 }
@@ -70,7 +69,6 @@ proof fn rest_is_the_same(number: Int, processor: Processor, placement: Placemen
     prove now.holder_after(number - 1) != was.holder_after(number - 1)
     if now.holder_after(placement.last) is some(holder) {
       holding.holder_lets_go(now, holder, number)
-      prove placement.now.has_all(placement.last, number)
       prove number <= placement.stretch.last
     }
   }

@@ -56,7 +56,6 @@ proof fn held_or_idle(held: Holding, from: Int, to: Int) {
   claim known_time(all, from, to) <= to - from
 
   holding.spans_begin(held)
-  prove every span in all { span.event is :run | :sleep }
   timeline.spans_never_overlap(held.timeline(), all)
   spans.known_time_fits(all, from, to)
 }

@@ -154,7 +154,6 @@ proof fn never_taken(held: Holding) {
   require held.is_never_taken()
   claim held.timeline().matches([blank_span])
 
-  holding.spans_begin(held)
   prove every number: Int { held.holder_after(number) is none } by {
     holding.never_held(held, number)
   }
@@ -163,10 +162,6 @@ proof fn never_taken(held: Holding) {
 proof fn no_processors_yet(lanes: Lanes, history: History) {
   require history.has_none(1, max_number) and every key: u32 { lanes.row(key) is none }
   claim are_processors_of(lanes, history)
-
-  prove every processor: Processor { is_processor_of(lanes, Holding { history, processor }) } by {
-    never_taken(Holding { history, processor })
-  }
 }
 
 proof fn same_processors(lanes: Lanes, was: History, now: History) {
@@ -179,7 +174,6 @@ proof fn same_processors(lanes: Lanes, was: History, now: History) {
   } by {
     (before, after) = (Holding { history: was, processor }, Holding { history: now, processor })
     holding.same_through(before, after, max_number)
-    prove is_processor_of(lanes, before)
     timeline.quiet_task(before.timeline(), after.timeline(), spans_in(lanes, processor))
   }
 }
