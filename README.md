@@ -1,6 +1,6 @@
 # Shared Scheduler Timeline
 
-A TCP server for kernel engineers who hunt a phone's stutter together. A test rig streams records of tasks waking, running and sleeping, in any order. Each viewer asks for a span of time and a width in columns, and from then on gets only the columns that change. Anyone can mark a stall, and everybody sees the chain of wakes that led to it. Anyone can lead, and the others follow at their own widths.
+A TCP server for kernel engineers who hunt a phone's stutter together. A test rig streams records of tasks waking, running and sleeping, in any order. Each viewer asks for a span of time and a width in columns, and from then on gets only the columns that change. Anyone can mark a stall, and everybody sees the chain of wakes that led to it, and who held the processor meanwhile. Anyone can lead, and the others follow at their own widths.
 
 The protocol is binary, and [PROTOCOL.md](PROTOCOL.md) has all of it. demo/client.py is a client to start from.
 
@@ -19,15 +19,21 @@ It begins like this, and demo/stutter.txt has the rest:
 
     # busy   + ran a little   . didn't run   ! stall   ? unknown
 
-    The leader, while 21 records are missing (0 to 180 ms, 240 columns sent)
+    The leader, while 21 records are missing (0 to 180 ms, 300 columns sent)
       InputReader    +....+....+.....+....+..??????????????....+.....+....+....+.   8.1 ms
       ui             ##...+#....#+...##...+#.??????????????#....#+...##...+#....#  39.0 ms
       RenderThread   .+#+..+##...##...+#+..+#??????????????!!!#+.##...+#+..+##...  42.3 ms
       HeapTaskDaemon ........................??????????????###...................   8.7 ms
+      processor 2    ??#+..+##...##...+#+..+#???????????????###+.##...+#+..+##...  51.0 ms
+      ann marked "dropped frame": RenderThread waited 6.0 ms
+        116.8 ms: ui woke RenderThread
+        The chain ends at missing records.
+        It waited for processor 2, which was idle for 0.0 ms and unknown for 0.0 ms.
+        HeapTaskDaemon held it for 6.0 ms.
 
 A data folder holds one trace and its markers, so use a new one for each test run. Use random tokens for real work. Nothing is encrypted, so keep the server on a network that you trust.
 
-The trace is kept in memory too, at about 65 bytes a record. In full batches, one rig can send several hundred thousand records a second, and a start takes under a second for each million. In batches of 100, sending takes about eight times as long, and a start three to five times. The server refuses new records, names and markers when its memory or disk is full, and viewers can still look.
+The trace is kept in memory too, at about 65 bytes a record. Records that name processors take about 95 bytes each if a third of them are runs, and 105 if half are. In full batches, one rig can send several hundred thousand records a second, and a start takes under a second for each million. In batches of 100, sending takes about eight times as long, and a start three to five times. The server refuses new records, names and markers when its memory or disk is full, and viewers can still look.
 
 Set the memory limit with `STET_MEMORY`, as in `STET_MEMORY=300M`. Otherwise it's the container's or the machine's. The server has one place for each 24 MB of it, and keeps two of them for rigs, since a rig's old connection may linger after its link has dropped. A viewer that would take one of those is refused as full, and nobody is dropped to make room. Further rigs may use any place that's free.
 
@@ -37,9 +43,9 @@ Set the memory limit with `STET_MEMORY`, as in `STET_MEMORY=300M`. Otherwise it'
 
 72 MB is the least for which all this holds, and below that only rigs get in. Allow three open files for each place, and 100 more, or fewer may fit.
 
-The viewers' pictures share memory with the trace. 300 MB holds about 4.1 million records with nobody looking, and 3.1 million while ten viewers each have the largest view. Past that the rig is refused as full. Once the trace has filled its memory, a viewer that asks for a very large view may be disconnected.
+The viewers' pictures share memory with the trace. 300 MB holds about 4.1 million records with nobody looking, and 3.1 million while ten viewers each have the largest view. It holds about two thirds as many that name processors. Past that the rig is refused as full, since viewers don't give way. With 100 MB or less, and batches of many thousands of tasks, it may be disconnected instead. Once the trace has filled its memory, a viewer that asks for a very large view may be disconnected.
 
-Late and missing records cost about as much as those that come in order, with two exceptions. Taking turns between gaps that each follow a long run of records costs about 3 ms a batch for each 1,000 tasks. And a late batch costs up to 17 ms more if a full board of markers lies between it and the next gap.
+Late and missing records cost about as much as those that come in order, with three exceptions. Taking turns between gaps that each follow a long run of records costs about 3 ms a batch for each 1,000 tasks. A late batch costs up to 17 ms more if a full board of markers lies between it and the next gap. And a batch that changes a marker's wait, or fills in some of its report, has to work that report out again. A report takes 0.2 to 0.5 ms for each 1,000 holds in it. That comes to 40 ms for 1,000 markers on waits of 1,000 records, but to 7 s if each wait spans a million records of 8 processors.
 
 ## What the columns mean
 - A task is **running** from when it gets a processor, **waiting** from when it's woken or preempted, and asleep from when it sleeps. Waking a task that's already awake changes nothing.
@@ -51,8 +57,17 @@ Two limits follow:
 - A wake that's a task's first record, or its first after a gap, is believed. If the task was really running, viewers see a stall that never happened.
 - A record that's lost for good leaves each task unknown until its own next record. A wait that reaches the gap is measured only up to there, so a long stall can go unflagged.
 
+## Who held the processor
+A rig can name a processor in each record. Viewers can then see processors as rows, and ask who held one during any stretch. A marker says who held the processor that its task was waiting for.
+- A task **holds** a processor from a run record that names it, until its own next run, sleep or preempt, or until another task runs there. If nobody holds it, it's **idle**.
+- A processor is **unknown** from time 0, and from the start of each gap, until a run record names it. It's also unknown after the last record.
+
+There are two limits:
+- A marker reports only the processor on which the wait began, even if the task then ran on another.
+- A run record that names no processor takes none, so one may look idle when it wasn't.
+
 ## What's proved
-The server turns each task's records into spans of running, waiting and sleeping. src/timeline.stet says what those spans have to be for any set of records, and the claims are judged against it. The numbers here are those of the rules in NOTES.md.
+The server turns each task's records into spans of running, waiting and sleeping. src/timeline.stet says what those spans have to be for any set of records, and src/holding.stet does the same for a processor's. The claims are judged against those. The numbers here are those of the rules in NOTES.md.
 
 **Records (7)**
 - A batch that contradicts another record, or whose times are out of order, is refused. Any other is accepted, unless it's over the quota of tasks or the store can't save it.
@@ -72,11 +87,19 @@ The server turns each task's records into spans of running, waiting and sleeping
 - So a row's running times add up to exactly the task's running time in that view, at any width, and no width hides a stall. The running time in the list of tasks is that of the same spans.
 - Of the columns that are redrawn, those that differ from what the viewer has are chosen to be sent, and no others.
 
+**Processors and reports (10 and 11)**
+- After any batch, however late or repeated, and at a start, every processor has exactly the holds and idle time that the records call for. What's proved of a viewer's columns is true of a processor's too.
+- Each hold begins with a run record that names the processor, and lasts no longer than that task's own row shows it running.
+- A report's idle, unknown, unlisted and listed times add up to exactly its stretch, and none is below zero. Each listed task has just the time of its own holds, which is above zero.
+- It lists the eight tasks that held the processor longest, or all if there are fewer, longest first and with the lower id first on a tie.
+- A processor's row adds up to the held time of a report on the same stretch, at any width. The list of processors has just those that a run record names, each with the held time of the same spans.
+
 **Markers (5)**
 - Any wait can be marked while there's room, and the wait that's found is a longest one in the marked time.
 - Each link of a saved chain is a wake that the rig recorded. The first woke the stalled task, and each of the rest woke the waker before it, no later than that link.
 - If a wait began with a wake, the chain that's found for it begins with that wake.
-- Adding or removing a marker leaves the others alone, and bringing markers up to date changes only their stalls.
+- A wait's processor is that of the record that began it. A new marker has the report for that processor and the wait's times, if it has one and the wait has ended. Keeping that report up to date is only tested.
+- Adding or removing a marker leaves the others alone, and bringing markers up to date changes only their stalls and reports.
 - The news that's worked out for a viewer has every marker that changed or went since it last heard, and nothing false.
 
 **Leading and following (6)**
@@ -97,10 +120,10 @@ The server turns each task's records into spans of running, waiting and sleeping
 - They're about calls that return, so they don't rule out a panic.
 
 ## What's only tested
-- Against a slow model, with records late, repeated and missing: that a chain has the latest wake at each step and stops for the right reason, and that the earliest of equal waits is taken. The model also checks the spans again, in traces of up to 4,800 records, in case src/timeline.stet has the wrong rule.
+- Against a slow model, with records late, repeated and missing: that a chain has the latest wake at each step and stops for the right reason, and that the earliest of equal waits is taken. The model also checks the spans again, in traces of up to 4,800 records, in case src/timeline.stet has the wrong rule. It checks processors and reports in the same way, and that each marker's report is still right after every batch.
 - Against a model of the whole server, as three viewers look, lead, follow, mark, reconnect and go through restarts: each reply, and everything that each viewer has after every step. This is what checks that a marker holds the wait that was found for it, and is brought up to date when records change that.
 - On a simulated network and disk: the bytes of the protocol, tokens, pages of gaps and of tasks, a leader that disconnects, clients that act at once or stop reading, and that confirmed records and markers survive crashes and power failures.
 - On the built server, with crowds that come and go: how many places fit in memory, that a place is held until its connection ends and no longer, and that connections without one don't keep a rig's hello from being heard.
 - That the largest view fits beside two rigs in 72 MB.
 - The quotas of tasks, names and markers.
-- On the built server: a million records, the largest batch and view, 1,000 markers, what ten orders of arrival cost, a data folder from an earlier build, and filling gaps near the memory limit after a restart.
+- On the built server: a million records, the largest batch and view, 1,000 markers, what ten orders of arrival cost, data folders from earlier builds, how long reports and late batches take with a million records of 8 processors, and filling gaps near the memory limit after a restart.
