@@ -1,7 +1,7 @@
 # Notes
 
 ## Open questions about the spec
-None.
+- May one `B` have the same number twice? The ticket doesn't say. For now it's treated like a record that's sent again: the same record counts once, and two different ones are a conflict.
 
 ## Rules that must always hold
 1. A task's total running time is exactly the same at every zoom.
@@ -15,6 +15,8 @@ None.
 9. However many viewers are connected, the rig can connect, and it can send while there's memory for both the trace and their pictures. Viewers don't give way.
 10. A report accounts for every nanosecond exactly once, and never blames a task for time when it wasn't running on that processor.
 11. A processor's held time is exactly the same at every zoom, and in a report of the same stretch.
+12. A batch is accepted or refused whole, and a viewer never sees just a part of one.
+13. It makes no difference to what I see whether a record came by `B` or by `C`.
 
 ## Other rules
 - A stall is one unbroken wait for a processor, from a task's wake or preemption until it runs. A long sleep, as on a lock, isn't flagged, since the records can't tell it from idling. The chain of the wait that follows shows who ended that sleep.
