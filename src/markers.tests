@@ -9,7 +9,7 @@ test "a viewer that catches up now and then has every marker, with its chain up 
   var rng = random.new(seed), saved = State.new(), seen = Seen()
   var shown = Map<Int, Marker>(), live_ids = Set<Int>()
   for batch in model.random_batches(edit rng, model.random_records(edit rng, 40)) {
-    _ = saved.add_records(batch)
+    _ = saved.add_records([batch])
     from = rng.below(60)
     mark = Mark { task: u32(1 + rng.below(model.task_count)), from, to: from + 20, note: "" }
     _ = live_ids.add(saved.mark("ann", mark) catch _ { continue })
@@ -36,7 +36,7 @@ test "a viewer that catches up now and then has every marker, with its chain up 
 test "the board has room for 1,000 markers, and doesn't use an id again" {
   var saved = State.new()
   wait = [Record { time: 0, task: 1, event: :preempt }, Record { time: 9, task: 1, event: :run }]
-  _ = saved.add_records(Batch { first: 1, records: wait })
+  _ = saved.add_records([Batch { first: 1, records: wait }])
   mark = Mark { task: 1, from: 0, to: 9, note: "" }
   for id in 1..=1_000 { expect saved.mark("ann", mark) == id }
 
@@ -45,19 +45,33 @@ test "the board has room for 1,000 markers, and doesn't use an id again" {
   expect saved.mark("ann", mark) == 1_001
 }
 
-// A marker is added at each instant as soon as it can be, so that late records meet many of them.
 test "each marker's report is that of its wait, as records arrive a few at a time" (seed: u64) {
   set_time_limit(120s)
+  compare_markers_with_model(seed, batches_at_once: 1)
+}
+
+test "each marker is up to date after several batches that arrive together" (seed: u64) {
+  set_time_limit(120s)
+  compare_markers_with_model(seed, batches_at_once: 4)
+}
+
+// A marker is added at each instant as soon as it can be, so that late records meet many of them.
+fn compare_markers_with_model(seed: u64, batches_at_once: Size) {
   var rng = random.new(seed), saved = State.new(), marked = Set<(Int, Int)>()
   all = model.random_records_on(edit rng, 30)
   var firsts = List.filled_by(all.size, i => i), expected = model.Model(all.size)
   rng.shuffle(edit firsts)
-  for first in firsts {
-    batch = Batch { first: first + 1, records: all[first..].first_items(1 + rng.below(3)) }
-    _ = saved.add_records(batch)
-    expected.add(batch)
+  for group in firsts.chunks(batches_at_once) {
+    batches = group.map(first => Batch {
+      first: first + 1,
+      records: all[first..].first_items(1 + rng.below(3)),
+    })
+
+    _ = saved.add_records(batches)
+    for batch in batches { expected.add(batch) }
     for row in saved.board.rows.all().values() {
-      Marker { task, at, report, .. } = row.marker
+      Marker { task, at, stall, report, .. } = row.marker
+      expect stall == chains.find_stall(saved.trace, task, at, at + 1)
       if expected.explain(task, at, at + 1) is some(wait)
           and wait.processor is some(processor)
           and wait.to is some(to) {

@@ -28,7 +28,7 @@ fn respond(request: RigRequest) -> List<u8> {
 
   match request {
     :add_records(batch) => state.change(draft => {
-      added = draft.add_records(batch)
+      added = draft.add_records([batch])
       messages.accepted(added, draft.trace.archive.complete_through())
     })
     :list_gaps(after) => {

@@ -94,19 +94,21 @@ pub fn change<T: Copy + Owned>(apply: pure fn(edit State) -> T fails Refusal) ->
 // This goes up with each change that viewers have to hear of.
 pub fn State.revision(self) -> Int { @trace.archive.record_count + @board.revision }
 
-// Returns how many of the records were new.
-pub fn State.add_records(edit self, batch: Batch) -> Int {
+// Adds all that one request has brought, and returns how many of the records were new.
+pub fn State.add_records(edit self, batches: [Batch]) -> Int {
+  require not batches.is_empty()
   claim @board.follows(old @board)
   claim if old @is_valid() and succeeds { @is_valid() and @trace.follows(old @trace) }
 
-  // The batch can change the time from the start of its gap until the start of the next.
-  known_until = @trace.archive.stretch_at(batch.first).end
-  added = @trace.add(batch)
+  // A batch can change the time from the start of its gap until the start of the next.
+  firsts = batches.map(batch => batch.first).sorted()
+  known_until = @trace.archive.stretch_at(firsts[0]).end
+  added = @trace.add_all(batches)
   proof if old @is_valid() {
     markers.stays_valid(@board, (old @trace).history(), @trace.history())
   }
 
-  @board.refresh(@trace, known_until, @trace.archive.stretch_at(batch.first).end)
+  @board.refresh(@trace, known_until, @trace.archive.stretch_at(firsts[firsts.size - 1]).end)
   added
 }
 

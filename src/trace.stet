@@ -203,6 +203,14 @@ pub fn Trace.held_times(self) -> List<HeldTime> {
   })
 }
 
+// Adds the batches' new records, and returns how many there were. The batches may overlap, and come
+// in any order. If this fails, discard the trace.
+pub fn Trace.add_all(edit self, batches: [Batch]) -> Int {
+  var added = 0
+  for batch in batches { added += @add(batch) }
+  added
+}
+
 // Adds the batch's new records, and returns how many there were. If this fails, discard the trace.
 pub fn Trace.add(edit self, batch: Batch) -> Int {
   spec was = old @history()
