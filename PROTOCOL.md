@@ -32,6 +32,7 @@ If the token is right but the server has no place for that role, the reply is `f
 |-|-|-|
 | `R` records | The first one's `number`, and 1 to 16,384 records with consecutive numbers. | `a`: a `u32` count of those that were new, and the `number` up to which none is missing |
 | `C` records with processors | As in `R`, but each record ends with a `u8` processor. | `a` |
+| `B` buffer | 1 to 16,384 records, in any order. Each is its own `number`, from 1 up, and then a record as in `C`. | `a` |
 | `G` gaps | A `number`. | `g`: the highest `number` so far, and up to 1,000 gaps that end after the given one |
 | `N` name a task | `task`, `text` of 1 to 64 bytes. It replaces any earlier name. | `k` done |
 
@@ -44,7 +45,9 @@ A record is a `time`, a `task`, a `u8` event and a `u32` waker. The waker is 0 e
 | `S` | went to sleep or exited |
 | `P` | was preempted, and is still ready to run |
 
-Number the records from 1, in order of time, across all processors. Leave numbers free for records that are lost or late. Batches may come in any order and may overlap, so after `unavailable` or a lost connection, just send them again. A batch is accepted or refused whole.
+Number the records from 1, in order of time, across all processors. Leave numbers free for records that are lost or late. Batches may come in any order and may overlap, so after `unavailable` or a lost connection, just send them again. A batch is accepted or refused whole, and a viewer never sees just a part of one.
+
+A `B` is one batch, however many numbers it skips, so a processor's buffer can be sent as it is. Its records are no different from those sent by `C`. If it has the same record twice, that counts once, and if it has two different records with one number, that's a conflict. A batch that can be refused for several reasons gets any one of them.
 
 Every task is unknown from time 0 until its own first record, whatever that record's event is, and a task with no records is unknown throughout. That isn't a gap. To settle the start, begin with an `R`, `P` or `S` record for each task that exists.
 

@@ -5,6 +5,7 @@ from collections import namedtuple
 
 RECORD = struct.Struct(">QIcI")  # time, task, event, waker
 RECORD_ON = struct.Struct(">QIcIB")  # and then a processor
+NUMBERED = struct.Struct(">QQIcIB")  # with a number first
 CHAIN_ENDS = ["an interrupt", "no earlier wake", "missing records", "the longest chain"]
 
 Status = namedtuple("Status", "start end records missing")
@@ -72,6 +73,12 @@ class Rig(Connection):
         kind, layout = (b"C", RECORD_ON) if len(records[0]) == 5 else (b"R", RECORD)
         packed = b"".join(layout.pack(*record) for record in records)
         return struct.unpack(">IQ", self.request(kind + struct.pack(">Q", first) + packed))
+
+    def send_buffer(self, buffer):
+        """Sends pairs of a number and a record that names a processor, in any order. Returns the
+        same as `send`."""
+        packed = b"".join(NUMBERED.pack(number, *record) for number, record in buffer)
+        return struct.unpack(">IQ", self.request(b"B" + packed))
 
 
 class Viewer(Connection):

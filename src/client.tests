@@ -63,6 +63,11 @@ pub fn add_records_on(first: Int, records: [List<u8>]) -> List<u8> {
   frame('C', [int64(first), records.join([])])
 }
 
+// Each entry is a number, and a record that names a processor.
+pub fn add_buffer(entries: [(Int, List<u8>)]) -> List<u8> {
+  frame('B', entries.map(((number, sent)) => int64(number) + sent))
+}
+
 pub fn list_gaps(after: Int) -> List<u8> { frame('G', [int64(after)]) }
 
 pub fn name_task(task: Int, name: Str) -> List<u8> { frame('N', [int32(task), text(name)]) }

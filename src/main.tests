@@ -3,9 +3,9 @@ import random
 import tasks
 import server/scenarios
 import ./client {
-  add_records, add_records_on, record_on, report, follow, frame, hello, int32, lead, list_gaps,
-  list_processors, list_tasks, look, mark, name_task, receive, record, send, step_down, unmark,
-  Message, Stall,
+  add_buffer, add_records, add_records_on, record_on, report, follow, frame, hello, int32, lead,
+  list_gaps, list_processors, list_tasks, look, mark, name_task, receive, record, send, step_down,
+  unmark, Message, Stall,
 }
 import ./columns { View }
 import ./meeting { Meeting }
@@ -99,6 +99,11 @@ test "a malformed frame closes the connection, and the frames after it aren't ru
     add_records_on(0, [record_on(0, 5, 7, 'R')]),
     add_records_on(1, [record(5, 7, 'R')]),
     add_records(1, [record_on(0, 5, 7, 'R')]),
+    add_buffer([]),
+    add_buffer([(0, record_on(0, 5, 7, 'R'))]),
+    add_buffer([((1 << 61) + 1, record_on(0, 5, 7, 'R'))]),
+    add_buffer([(1, record_on(0, 5, 7, 'R')), (2, record(5, 7, 'S'))]),
+    add_buffer([(1, record_on(0, 5, 7, 'X'))]),
     name_task(0, "idle"),
     name_task(7, ""),
     name_task(7, "\x1b[2J"),
@@ -473,6 +478,7 @@ test "a viewer's malformed request closes its connection" {
     look(4, 0, 40, 5, [7, 0, 256]),
     look(4, 0, 40, 5, List.filled(60, 7) + [0, 0, 1, 2, 3, 4]),
     add_records(1, [record(5, 7, 'R')]),
+    add_buffer([(1, record_on(0, 5, 7, 'R'))]),
   )
   with_server(() => {
     _ = connect_viewer("ann")
@@ -977,5 +983,94 @@ test "a report that's asked for as a late record arrives is of the trace before 
       _ = shown.apply(messages)
       expect shown.markers[1] == whole_marker()
     }
+  })
+}
+
+// ## Buffers
+
+// Picks records of `two_processors` by their numbers.
+fn entries(numbers: [Int]) -> List<(Int, List<u8>)> {
+  numbers.map(number => (number, copy two_processors()[number - 1]))
+}
+
+fn send_buffer(numbers: [Int]) -> List<Message> { send("rig", add_buffer(entries(numbers))) }
+
+test "each processor's buffer is one batch, and reaches a viewer in one round" {
+  with_server(() => {
+    expect send_buffer([1, 3, 4, 5, 7, 9]) == [:accepted(6, 1)]
+    expect send("rig", list_gaps(0))
+      == [:gaps(9, [(2, 2, 100, 200), (6, 6, 300, 500), (8, 8, 500, 700)])]
+
+    var shown = view_processors("ann")
+    expect shown.signs() == ["??w??????", "?????????", "?????????", "?????????"]
+    expect shown.apply(send("ann", mark(3, 200, 300, ""))) == [:marked(1)]
+    expect shown.markers[1] == [marker_until(300), :holders(1, 0, (0, 100, 0, []))]
+
+    expect send_buffer([2, 6, 8, 10]) == [:accepted(4, 10)]
+    updates = receive("ann")
+    expect updates.filter(update => update is :status(..)) == [:status(100, 800, 10, 0)]
+    _ = shown.apply(updates)
+    expect shown.signs() == processor_rows and shown.markers[1] == whole_marker()
+
+    restart()
+    restarted = view_processors("bo")
+    expect restarted.rows == shown.rows and restarted.markers == shown.markers
+  })
+}
+
+test "a buffer's records may be in any order, and are the same as those sent by C" {
+  with_server(() => {
+    expect send_buffer([2, 6, 8, 10, 1, 3, 4, 5, 7, 9]) == [:accepted(10, 10)]
+    expect view_processors("ann").signs() == processor_rows
+    expect send("rig", add_records_on(1, two_processors())) == [:accepted(0, 10)]
+    expect send("rig", add_records(1, [record(100, 1, 'R')])) == [:refused(6)]
+  })
+}
+
+test "a buffer counts only its new records, and one that's refused leaves nothing behind" {
+  (buffer, code) = each(
+    (entries([6]) + [(9, record_on(1, 700, 1, 'R'))] + entries([10]), 6),
+    (entries([6]) + [(8, record_on(1, 750, 3, 'R'))], 5),
+    ([(8, record_on(1, 400, 3, 'R'))] + entries([6]), 5),
+    (entries([6, 8, 10]) + [(8, record_on(0, 600, 3, 'R'))], 6),
+  )
+  with_server(() => {
+    rig_sends_on(1, two_processors()[..4])
+    expect send_buffer([9, 4, 5, 2]) == [:accepted(2, 5)]
+    gaps = Message.gaps(9, [(6, 8, 300, 700)])
+    expect send("rig", list_gaps(0)) == [gaps]
+    shown = view_processors("ann")
+
+    expect send("rig", add_buffer(buffer)) == [:refused(code)]
+    expect send("rig", list_gaps(0)) == [gaps]
+    expect receive("ann").is_empty()
+    expect view_processors("bo").rows == shown.rows
+  })
+}
+
+test "a record that's in a buffer twice counts once" {
+  with_server(() => {
+    expect send_buffer([2, 1, 2, 3, 2, 5, 5]) == [:accepted(4, 3)]
+    expect connect_viewer("ann") == [:status(100, 300, 4, 1)]
+  })
+}
+
+test "a late buffer can give a marker's wait another processor, and leave its times alone" {
+  with_server(() => {
+    second = [
+      (3, record_on(1, 100, 2, 'R')),
+      (4, record_on(1, 100, 3, 'W')),
+      (5, record_on(1, 200, 3, 'R')),
+    ]
+    expect send("rig", add_buffer(second)) == [:accepted(3, 0)]
+    _ = connect_viewer("ann")
+    stall = Stall { from: 100, to: 200, chain_end: 0, links: [(100, 3, 0)] }
+    marker = Message.marker(1, 100, 3, "ann", "", stall)
+    expect send("ann", mark(3, 100, 200, ""))
+      == [:marked(1), marker, :holders(1, 1, (0, 0, 0, [(2, 100)]))]
+
+    first = [(1, record_on(0, 50, 1, 'R')), (2, record_on(0, 100, 3, 'W'))]
+    expect send("rig", add_buffer(first)) == [:accepted(2, 5)]
+    expect receive("ann") == [marker, :holders(1, 0, (0, 0, 0, [(1, 100)])), :status(50, 200, 5, 0)]
   })
 }

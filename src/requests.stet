@@ -2,6 +2,7 @@
 must only panic explicitly
 
 import cursor { Cursor }
+import ./buffers { Entry }
 import ./columns { View, Width }
 import ./frames { read_number, read_task, read_text, read_time }
 import ./markers { Mark, MarkerId, Note }
@@ -9,10 +10,10 @@ import ./records { Batch, Event, Name, Number, Processor, Record, TaskId, Time }
 import ./refusal { Refusal }
 
 const protocol_version = 1
-const max_record_size = 18
+const buffer_entry_size = 26
 
 pub const max_hello_size = 512
-pub const max_rig_request_size = 9 + max_record_size * records.max_batch_size
+pub const max_rig_request_size = 1 + buffer_entry_size * records.max_batch_size
 pub const max_viewer_request_size = 512
 
 pub type Role = rig | viewer
@@ -33,12 +34,14 @@ pub fn parse_hello(body: [u8]) -> Hello {
 
 pub type RigRequest =
   | add_records(batch: Batch)
+  | add_buffer(buffer: List<Entry>)
   | list_gaps(after: Number)
   | name_task(task: TaskId, name: Name)
 
 pub fn parse_rig_request(body: [u8]) -> RigRequest {
   frames.parse(body, (kind, input) => match kind {
     'R' | 'C' => RigRequest.add_records(read_batch(edit input, has_processors: kind == 'C'))
+    'B' => RigRequest.add_buffer(read_buffer(edit input))
     'G' => RigRequest.list_gaps(read_number(edit input))
     'N' => RigRequest.name_task(read_task(edit input), read_task_name(edit input))
     else => fail Refusal.malformed
@@ -48,18 +51,32 @@ pub fn parse_rig_request(body: [u8]) -> RigRequest {
 fn read_batch(edit input: Cursor, has_processors: Bool) -> Batch {
   first = read_number(edit input)
   var batch = List<Record>()
-  while not input.is_at_end() {
-    time = read_time(edit input)
-    task = read_task(edit input)
-    event = read_event(edit input)
-    processor: Processor? = if has_processors { input.u8() } else { none }
-    batch.push(Record { time, task, event, processor })
-  }
+  while not input.is_at_end() { batch.push(read_record(edit input, has_processors)) }
 
   if not (1 <= batch.size <= records.max_batch_size) { fail Refusal.malformed }
   if first == 0 or first + batch.size - 1 > records.max_number { fail Refusal.malformed }
 
   Batch { first, records: batch }
+}
+
+fn read_buffer(edit input: Cursor) -> List<Entry> {
+  var buffer = List<Entry>()
+  while not input.is_at_end() {
+    number = read_number(edit input)
+    if number == 0 { fail Refusal.malformed }
+    buffer.push(Entry { number, record: read_record(edit input, has_processor: true) })
+  }
+
+  if not (1 <= buffer.size <= records.max_batch_size) { fail Refusal.malformed }
+  buffer
+}
+
+fn read_record(edit input: Cursor, has_processor: Bool) -> Record {
+  time = read_time(edit input)
+  task = read_task(edit input)
+  event = read_event(edit input)
+  processor: Processor? = if has_processor { input.u8() } else { none }
+  Record { time, task, event, processor }
 }
 
 fn read_event(edit input: Cursor) -> Event {

@@ -1,8 +1,10 @@
 // Serves a test rig. Each request gets one reply, once what it sent is on disk.
 import server/listener
 import server/saved_state
+import ./buffers
 import ./frames
 import ./messages
+import ./records { Batch }
 import ./requests { RigRequest }
 import ./state
 
@@ -27,10 +29,8 @@ fn respond(request: RigRequest) -> List<u8> {
   claim if succeeds and request is not :list_gaps(_) { saved_state.Database.change returned _ }
 
   match request {
-    :add_records(batch) => state.change(draft => {
-      added = draft.add_records([batch])
-      messages.accepted(added, draft.trace.archive.complete_through())
-    })
+    :add_records(batch) => add_records([batch])
+    :add_buffer(buffer) => add_records(buffers.cut(buffer))
     :list_gaps(after) => {
       saved = state.current()
       highest = saved.trace.archive.last_stretch().last
@@ -41,4 +41,12 @@ fn respond(request: RigRequest) -> List<u8> {
       messages.done()
     }
   }
+}
+
+// It's all one change, so that it's saved and shown whole or not at all.
+fn add_records(batches: [Batch]) -> List<u8> {
+  state.change(draft => {
+    added = draft.add_records(batches)
+    messages.accepted(added, draft.trace.archive.complete_through())
+  })
 }
