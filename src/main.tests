@@ -281,12 +281,14 @@ test "a rig settles the start by beginning with a record for each task" {
 }
 
 fn encode(sent: Record) -> List<u8> {
-  match sent.event {
+  fields = match sent.event {
     :wake(waker) => record(sent.time, sent.task, 'W', waker else 0)
     :run => record(sent.time, sent.task, 'R')
     :sleep => record(sent.time, sent.task, 'S')
     :preempt => record(sent.time, sent.task, 'P')
   }
+
+  if sent.processor is some(on) { fields + [on] } else { fields }
 }
 
 // Cuts a batch wherever its records start or stop naming processors.
@@ -301,8 +303,7 @@ fn cut_by_kind(batch: Batch) -> List<Batch> {
 }
 
 fn encode_batch(batch: Batch) -> List<u8> {
-  encoded =
-    batch.records.map(sent => encode(sent) + if sent.processor is some(on) { [on] } else { [] })
+  encoded = batch.records.map(encode)
   if batch.records[0].processor is none {
     add_records(batch.first, encoded)
   } else {
@@ -338,6 +339,7 @@ test "a viewer that applies each update has the model's picture, however the rec
 
 type Action =
   | send_records
+  | send_buffer
   | list_processors
   | report
   | look
@@ -352,7 +354,7 @@ type Action =
 // How often each action is drawn.
 table weight(action: Action) -> Size {
   :send_records                       => 5
-  :look or :mark                      => 3
+  :send_buffer or :look or :mark      => 3
   :lead or :follow or :report         => 2
   :step_down or :unmark or :reconnect => 1
   :restart or :list_processors        => 1
@@ -365,8 +367,8 @@ test "three viewers agree with the model as they lead, follow and mark, and acro
 ) {
   set_time_limit(120s)
   var rng = random.new(seed)
-  batches =
-    model.random_batches(edit rng, model.random_records_on(edit rng, 40)).flat_map(cut_by_kind)
+  all = model.random_records_on(edit rng, 40)
+  batches = model.random_batches(edit rng, all).flat_map(cut_by_kind)
   actions = Action.all.flat_map(action => List.filled(weight(action), action))
   with_server(() => {
     var expected = Meeting(40), screens = Map<Text, Screen>(), sent = 0
@@ -379,6 +381,7 @@ test "three viewers agree with the model as they lead, follow and mark, and acro
           sent += 1
           expect send("rig", encode_batch(batch)) == [expected.add_records(batch)]
         }
+        :send_buffer => compare_buffer(model.random_buffer(edit rng, all), edit expected)
         :reconnect => {
           scenarios.close(name)
           join(name, edit expected, edit screens)
@@ -403,6 +406,14 @@ test "three viewers agree with the model as they lead, follow and mark, and acro
       }
     }
   })
+}
+
+// Sends the buffer, unless it's empty, to both the server and the model.
+fn compare_buffer(buffer: [(Int, Record)], edit expected: Meeting) {
+  if buffer.is_empty() { return }
+  replies = send("rig", add_buffer(buffer.map(((number, sent)) => (number, encode(sent)))))
+  right = expected.add_buffer(buffer)
+  expect replies[..] is [reply] and right.has(reply)
 }
 
 fn join(name: Str, edit expected: Meeting, edit screens: Map<Text, Screen>) {
@@ -459,7 +470,7 @@ fn draw_request(
       id = rng.below(4)
       (unmark(id), expected.unmark(id))
     }
-    :send_records | :reconnect | :restart => panic("that isn't a viewer's request")
+    :send_records | :send_buffer | :reconnect | :restart => panic("that isn't a viewer's request")
   }
 }
 
@@ -1072,5 +1083,66 @@ test "a late buffer can give a marker's wait another processor, and leave its ti
     first = [(1, record_on(0, 50, 1, 'R')), (2, record_on(0, 100, 3, 'W'))]
     expect send("rig", add_buffer(first)) == [:accepted(2, 5)]
     expect receive("ann") == [marker, :holders(1, 0, (0, 0, 0, [(1, 100)])), :status(50, 200, 5, 0)]
+  })
+}
+
+// Each record is made up by itself, so many tie with others, conflict or are out of order.
+test "buffers are refused just when the model refuses them, and then change nothing" (seed: u64) {
+  set_time_limit(120s)
+  var rng = random.new(seed)
+  with_server(() => {
+    var expected = Meeting(24), screens = Map<Text, Screen>()
+    join("ann", edit expected, edit screens)
+    view = View { from: 0, to: 30, stall_limit: 2, tasks: [1, 2], processors: [0] }
+    expected.look("ann", view, 30)
+    _ = screens["ann"].apply(send("ann", look(30, 0, 30, 2, meeting.rows_of(view))))
+    usual = model.random_records(edit rng, 24)
+    for _ in 0..20 {
+      buffer = List.filled_by(1 + rng.below(5), _ => {
+        index = rng.below(usual.size)
+        time = index + if rng.below(4) == 0 { rng.below(5) } else { 2 }
+        (index + 1, Record { ..usual[index], time, processor: u8(0) })
+      })
+
+      compare_buffer(buffer, edit expected)
+      expect screens["ann"].apply(receive("ann")).is_empty()
+      expect screens["ann"] == expected.screen_of("ann")
+    }
+  })
+}
+
+test "of two buffers that conflict and are sent at once, a viewer sees one whole and none of the other" {
+  with_server(() => {
+    connect_rig("spare")
+    _ = connect_viewer("ann")
+    rival = add_buffer(entries([2, 6, 8]) + [(9, record_on(1, 700, 1, 'R'))])
+    (to_rig, to_spare, to_ann) = simulate(
+      only: [],
+      () => tasks.all(
+        () => send_buffer([1, 3, 4, 5, 7, 9]),
+        () => send("spare", rival),
+        () => send("ann", list_processors()),
+      ),
+    )
+
+    (count, processor) = if to_rig == [:refused(6)] { (4, 1) } else { (6, 0) }
+    expect (to_rig, to_spare) == ([:accepted(6, 1)], [:refused(6)])
+      or (to_rig, to_spare) == ([:refused(6)], [:accepted(4, 0)])
+    seen = to_ann + receive("ann")
+    expect seen.filter(message => message is :status(..)) == [:status(100, 700, count, 9 - count)]
+    expect seen.has(:processors([])) or seen.has(:processors([(processor, 0)]))
+  })
+}
+
+test "whatever fails, a buffer is kept whole or not at all, and is kept if it was confirmed" {
+  with_server(() => {
+    expect send_buffer([1, 3, 4, 5, 7, 9]) == [:accepted(6, 1)]
+    reply = simulate(() => send_buffer([2, 6, 8, 10]))
+
+    connect_rig("spare")
+    retry = send("spare", add_buffer(entries([2, 6, 8, 10])))
+    expect retry == [:accepted(0, 10)]
+      or (retry == [:accepted(4, 10)] and not reply.has(:accepted(4, 10)))
+    expect view_processors("ann").signs() == processor_rows
   })
 }

@@ -3,7 +3,7 @@
 import ./client { Message, Stall }
 import ./columns { Column, View }
 import ./model { Model }
-import ./records { Batch }
+import ./records { Batch, Record }
 import ./screen { Screen }
 
 data Viewer { view: View? = none, width: Size = 0, following_at: Size? = none }
@@ -24,6 +24,14 @@ pub fn Meeting.add_records(edit self, batch: Batch) -> Message {
   count_before = @trace.count()
   @trace.add(batch)
   :accepted(@trace.count() - count_before, @trace.complete_through())
+}
+
+// Returns each reply that would be right.
+pub fn Meeting.add_buffer(edit self, buffer: [(Int, Record)]) -> List<Message> {
+  count_before = @trace.count()
+  refusals = @trace.add_buffer(buffer)
+  if not refusals.is_empty() { return refusals.map(code => Message.refused(code)) }
+  [:accepted(@trace.count() - count_before, @trace.complete_through())]
 }
 
 // A viewer that was already connected has dropped its old connection.

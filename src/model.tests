@@ -16,6 +16,28 @@ pub fn Model.add(edit self, batch: Batch) {
   for i, record in batch.records { @records[batch.first + i - 1] = record }
 }
 
+// Adds records that have their own numbers. If they have to be refused, it adds none, and returns
+// the code of each refusal that fits.
+pub fn Model.add_buffer(edit self, buffer: [(Int, Record)]) -> List<Int> {
+  var all = copy buffer, refusals = List<Int>()
+  for index, held in @records {
+    if held is some(record) { all.push((index + 1, record)) }
+  }
+
+  for (number, record) in all {
+    for (other_number, other) in all {
+      if other_number < number and record.time < other.time { refusals.push_unique(5) }
+      if other_number == number and record != other { refusals.push_unique(6) }
+    }
+  }
+
+  if refusals.is_empty() {
+    for (number, record) in buffer { @records[number - 1] = record }
+  }
+
+  refusals
+}
+
 pub fn Model.count(self) -> Int { @records.count(held => held is not none) }
 
 fn Model.highest(self) -> Size {
@@ -246,4 +268,24 @@ pub fn random_batches(edit rng: random.Rng, all: [Record], scale: Size = 1) -> L
   }
 
   batches + [Batch { first: 1, records: all }]
+}
+
+// Picks up to 12 of the records that name processors, in any order and perhaps twice. Now and then
+// it repeats one with a wrong time or processor, so that the buffer has to be refused.
+pub fn random_buffer(edit rng: random.Rng, all: [Record]) -> List<(Int, Record)> {
+  var buffer = List
+    .filled_by(1 + rng.below(12), _ => rng.below(all.size))
+    .filter(index => all[index].processor is not none)
+    .map(index => (index + 1, all[index]))
+  if rng.below(4) == 0 and rng.choice(buffer) is some((number, record)) {
+    wrong = if rng.below(2) == 0 {
+      Record { ..record, time: record.time + 1 + rng.below(9) }
+    } else {
+      Record { ..record, processor: u8(processor_count) }
+    }
+
+    buffer.insert(rng.below(buffer.size + 1), (number, wrong))
+  }
+
+  buffer
 }
