@@ -1,10 +1,12 @@
 // Serves a test rig. Each request gets one reply, once what it sent is on disk.
+import tasks
 import server/listener
 import server/saved_state
-import ./buffers
+import ./buffers { Entry }
 import ./frames
 import ./messages
 import ./records { Batch }
+import ./refusal { Refusal }
 import ./requests { RigRequest }
 import ./state
 
@@ -30,7 +32,7 @@ fn respond(request: RigRequest) -> List<u8> {
 
   match request {
     :add_records(batch) => add_records([batch])
-    :add_buffer(buffer) => add_records(buffers.cut(buffer))
+    :add_buffer(buffer) => add_buffer(buffer)
     :list_gaps(after) => {
       saved = state.current()
       highest = saved.trace.archive.last_stretch().last
@@ -49,4 +51,16 @@ fn add_records(batches: [Batch]) -> List<u8> {
     added = draft.add_records(batches)
     messages.accepted(added, draft.trace.archive.complete_through())
   })
+}
+
+// A buffer may edit so many rows that memory runs out before the store can refuse it. The runtime
+// then stops the task that made the change, so that mustn't be the connection's own.
+fn add_buffer(buffer: [Entry]) -> List<u8> {
+  tasks.isolated(() => add_records(buffers.cut(buffer))) catch tasks.StopReport(stop) {
+    fail if stop.reason is :memory and not stop.had_side_effect {
+      Refusal.full
+    } else {
+      Refusal.unavailable
+    }
+  }
 }
