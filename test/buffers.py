@@ -3,15 +3,16 @@
 import os
 import random
 import sys
+import time
 
 sys.dont_write_bytecode = True
 sys.path.insert(0, os.path.join(os.path.dirname(__file__), "..", "demo"))
 from built import ADDRESS, RIG_TOKEN, VIEWER_TOKEN, running_server
-from client import Refused, Rig, Viewer
+from client import NUMBERED, Refused, Rig, View, Viewer
 
 BATCH_SIZE, PROCESSORS = 16_384, tuple(range(8))
 STEP = 10_000  # Nanoseconds between records.
-FULL = 2
+MALFORMED, FULL = 1, 2
 
 
 def make_buffers(first, count, tasks):
@@ -22,6 +23,65 @@ def make_buffers(first, count, tasks):
         record = (number * STEP, rng.randint(1, tasks), event, 0, processor)
         buffers[processor].append((number, record))
     return buffers
+
+
+def cut_at_skips(buffer):
+    batches, previous = [], None
+    for number, record in buffer:
+        if number - 1 != previous:
+            batches.append((number, []))
+        batches[-1][1].append(record)
+        previous = number
+    return batches
+
+
+def look_at_everything(end):
+    viewer = Viewer(ADDRESS, VIEWER_TOKEN)
+    viewer.look(View(1_000, 0, end, 1_000 * STEP, tuple(range(1, 57)), PROCESSORS))
+    reports = [viewer.report(processor, 0, end) for processor in PROCESSORS]
+    return viewer.status, viewer.rows, viewer.tasks(), viewer.processors(), reports
+
+
+def check_one_second():
+    """Whole buffers are faster than the same ones cut up for `C`, and give the same trace."""
+    count = 72_000
+    buffers = make_buffers(1, count, tasks=1_500)
+    batches = [batch for buffer in buffers for batch in cut_at_skips(buffer)]
+    with running_server("cut"):
+        rig, start = Rig(ADDRESS, RIG_TOKEN), time.monotonic()
+        for first, records in batches:
+            rig.send(first, records)
+        cut_time = time.monotonic() - start
+        expected = look_at_everything(count * STEP)
+
+    with running_server("whole"):
+        rig, start = Rig(ADDRESS, RIG_TOKEN), time.monotonic()
+        replies = [rig.send_buffer(buffer) for buffer in buffers]
+        whole_time = time.monotonic() - start
+        assert [added for added, _ in replies] == [len(buffer) for buffer in buffers]
+        assert replies[-1][1] == count
+        assert look_at_everything(count * STEP) == expected
+    with running_server("whole"):
+        assert look_at_everything(count * STEP) == expected
+
+    print(f"8 buffers: {whole_time:.2f} s, {len(batches)} batches: {cut_time:.2f} s")
+    assert whole_time < cut_time
+
+
+def check_largest_buffers():
+    """One opens a gap before each of its records, and the next fills them all."""
+    def buffer_of(numbers):
+        return [(number, (number, number, b"R", 0, number % 8)) for number in numbers]
+
+    highest = 2 * BATCH_SIZE
+    with running_server("largest", STET_MEMORY="72M"):
+        rig = Rig(ADDRESS, RIG_TOKEN)
+        assert rig.send_buffer(buffer_of(range(highest, 0, -2))) == (BATCH_SIZE, 0)
+        assert rig.send_buffer(buffer_of(range(1, highest, 2))) == (BATCH_SIZE, highest)
+
+        # A frame with room for one more record is refused as soon as its size is known.
+        rig.socket.sendall((1 + (BATCH_SIZE + 1) * NUMBERED.size).to_bytes(4, "big"))
+        assert rig.read_frame() == ("e", bytes([MALFORMED]))
 
 
 def record_count():
@@ -47,4 +107,6 @@ def check_full_memory():
         assert record_count() == added
 
 
+check_one_second()
+check_largest_buffers()
 check_full_memory()
