@@ -134,20 +134,45 @@ pub spec fn Archive.splits_after(self, number: Number) -> Bool {
   @blocks.row(number + 1) is not none or not @history().has(number + 1)
 }
 
-// Returns the first records that were saved together and begin after this number.
-pub fn Archive.batch_after(self, number: Number) -> Batch? {
-  claim if @is_valid() and @splits_after(number) {
-    if result is some(batch) {
-      batch.first > number
-        and @splits_after(batch.last())
-        and @history().has_none(number + 1, batch.first - 1)
-        and every held in batch.first..batch.last() + 1 {
-          @history().record(held) == batch.record(held)
-        }
-    } else {
-      @history().has_none(number + 1, max_number)
-    }
+// Whether the batch has the first records after this number and ends where a block does, or is none
+// because there are no more.
+pub spec fn Archive.has_next(self, number: Number, next: Batch?) -> Bool {
+  if next is some(batch) {
+    batch.first > number
+      and @splits_after(batch.last())
+      and @history().has_none(number + 1, batch.first - 1)
+      and every held in batch.first..batch.last() + 1 {
+        @history().record(held) == batch.record(held)
+      }
+  } else {
+    @history().has_none(number + 1, max_number)
   }
+}
+
+// More would make a start a little faster, but leave it holding more memory.
+const enough_to_join = 2_048
+
+// Returns the first records after this number. It joins up small blocks, since processors' buffers
+// leave one for nearly every record, and a start would be slow to take those one at a time.
+pub fn Archive.batch_after(self, number: Number) -> Batch? {
+  spec is_sound = @is_valid() and @splits_after(number)
+  claim if is_sound { @has_next(number, result) }
+
+  var batch = try @block_after(number)
+  while batch.records.size < enough_to_join {
+    invariant if is_sound { @has_next(number, batch) }
+
+    next = @block_after(batch.last()) else break
+    if next.first != batch.last() + 1 { break }
+    batch.records.extend(next.records)
+  }
+
+  batch
+}
+
+// Returns the first records that were saved together and begin after this number.
+fn Archive.block_after(self, number: Number) -> Batch? {
+  claim if @is_valid() and @splits_after(number) { @has_next(number, result) }
 
   var later = @blocks.all().after(number)
   next = later.next()

@@ -64,3 +64,15 @@ test "the store's rule allows new records, but not a change to old ones" {
   after.blocks.put(1, Block(numbered(1, 2).records))
   expect not after.keeps_records_of(before)
 }
+
+test "small blocks are read back together, up to a gap or 2,048 records" {
+  var archive = Archive()
+  for (first, last) in [(3, 3), (1, 2), (4, 4), (6, 6), (7, 2_053), (2_054, 2_055)] {
+    _ = archive.add(numbered(first, last))
+  }
+
+  expect archive.batch_after(0) == numbered(1, 4)
+  expect archive.batch_after(4) == numbered(6, 2_053)
+  expect archive.batch_after(2_053) == numbered(2_054, 2_055)
+  expect archive.batch_after(2_055) is none
+}
