@@ -141,6 +141,23 @@ pub spec fn History.adds(self, batch: Batch, was: History) -> Bool {
   }
 }
 
+pub spec fn History.holds(self, batch: Batch) -> Bool {
+  every number in batch.first..batch.last() + 1 { @record(number) == batch.record(number) }
+}
+
+// Whether this has the batches' records and all those that `was` had.
+pub spec fn History.merges(self, batches: [Batch], was: History) -> Bool {
+  @includes(was) and every batch in batches { @holds(batch) }
+}
+
+// Whether it has those, and no others.
+pub spec fn History.adds_all(self, batches: [Batch], was: History) -> Bool {
+  @merges(batches, was) and every number: Int {
+    @record(number) == was.record(number)
+      or any batch in batches { batch.first <= number <= batch.last() }
+  }
+}
+
 // ## Lemmas
 
 pub proof fn count_splits(history: History, first: Int, middle: Int, end: Int) {
@@ -178,4 +195,9 @@ pub proof fn count_after_adding(now: History, batch: Batch, was: History) {
 pub proof fn adding_keeps_time_order(now: History, batch: Batch, was: History) {
   require now.adds(batch, was) and was.is_in_time_order() and was.has_time_for(batch)
   claim now.is_in_time_order()
+}
+
+pub proof fn part_has_room(whole: History, earlier: History, batch: Batch) {
+  require whole.is_in_time_order() and whole.includes(earlier) and whole.holds(batch)
+  claim earlier.agrees_with(batch) and earlier.has_time_for(batch)
 }

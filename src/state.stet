@@ -99,6 +99,7 @@ pub fn State.add_records(edit self, batches: [Batch]) -> Int {
   require not batches.is_empty()
   claim @board.follows(old @board)
   claim if old @is_valid() and succeeds { @is_valid() and @trace.follows(old @trace) }
+  claim if old @is_valid() and succeeds { @trace.history().adds_all(batches, old @trace.history()) }
 
   // A batch can change the time from the start of its gap until the start of the next.
   firsts = batches.map(batch => batch.first).sorted()

@@ -206,8 +206,46 @@ pub fn Trace.held_times(self) -> List<HeldTime> {
 // Adds the batches' new records, and returns how many there were. The batches may overlap, and come
 // in any order. If this fails, discard the trace.
 pub fn Trace.add_all(edit self, batches: [Batch]) -> Int {
+  spec was = old @history()
+  spec is_valid = old @is_valid()
+
+  // **Buffers.** Every record is added, and nothing else. One that's repeated counts once.
+  claim if is_valid and succeeds {
+    @is_valid()
+      and @follows(old self)
+      and @history().adds_all(batches, was)
+      and result == @history().count(1, max_number + 1) - was.count(1, max_number + 1)
+  }
+
+  // Only the quota can refuse batches that could be part of one trace with the other records.
+  claim every whole: History {
+    if is_valid and whole.is_in_time_order() and whole.merges(batches, was) {
+      succeeds or @lanes.size() > max_tasks
+    }
+  }
+
   var added = 0
-  for batch in batches { added += @add(batch) }
+  for at, batch in batches {
+    invariant if is_valid {
+      @is_valid()
+        and @follows(old self)
+        and @history().adds_all(batches[..at], was)
+        and added == @archive.record_count - old @archive.record_count
+    }
+
+    spec before = @history()
+    prove every whole: History {
+      if is_valid and whole.is_in_time_order() and whole.merges(batches, was) {
+        before.agrees_with(batch) and before.has_time_for(batch)
+      }
+    } by {
+      history.part_has_room(whole, before, batch)
+    }
+
+    added += @add(batch)
+    proof if is_valid { history.count_after_adding(@history(), batch, before) }
+  }
+
   added
 }
 
