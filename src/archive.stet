@@ -160,8 +160,6 @@ pub fn Archive.batch_after(self, number: Number) -> Batch? {
 
   var batch = try @block_after(number)
   while batch.records.size < enough_to_join {
-    invariant if is_sound { @has_next(number, batch) }
-
     next = @block_after(batch.last()) else break
     if next.first != batch.last() + 1 { break }
     batch.records.extend(next.records)

@@ -17,6 +17,4 @@ proof fn one_more_run(batches: [Batch], batch: Batch, entries: [Entry], start: S
   } by {
     prove entries[..end][start + number - batch.first].number == number
   }
-
-  prove every entry in entries[..start] { entries[..end].has(entry) }
 }

@@ -154,6 +154,7 @@ proof fn never_taken(held: Holding) {
   require held.is_never_taken()
   claim held.timeline().matches([blank_span])
 
+  // Nobody ever holds it, so nobody releases it either.
   prove every number: Int { held.holder_after(number) is none } by {
     holding.never_held(held, number)
   }
