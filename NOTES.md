@@ -1,6 +1,7 @@
 # Notes
 
 ## Open questions about the spec
+- Does a rig have to keep up with 72,000 records a second while it sends each buffer as its own `B`? The ticket only asks that it's faster than `C`. Today a rig keeps up only if its buffers share a `B`, and README.md has the rates.
 - May one `B` have the same number twice? The ticket doesn't say. For now it's treated like a record that's sent again: the same record counts once, and two different ones are a conflict.
 
 ## Rules that must always hold

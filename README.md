@@ -33,7 +33,7 @@ It begins like this, and demo/stutter.txt has the rest:
 
 A data folder holds one trace and its markers, so use a new one for each test run. Use random tokens for real work. Nothing is encrypted, so keep the server on a network that you trust.
 
-The trace is kept in memory too, at about 65 bytes a record. Records that name processors take about 95 bytes each if a third of them are runs, and 105 if half are. In full batches, one rig can send several hundred thousand records a second, and a start takes under a second for each million. In batches of 100, sending takes about eight times as long, and a start three to five times. The server refuses new records, names and markers when its memory or disk is full, and viewers can still look.
+The trace is kept in memory too, at about 65 bytes a record. Records that name processors take about 95 bytes each if a third of them are runs, and 105 if half are. In full batches of consecutive records, one rig can send several hundred thousand records a second, and a start takes under a second for each million. In batches of 100, sending takes about eight times as long, and a start up to three times. The server refuses new records, names and markers when its memory or disk is full, and viewers can still look.
 
 Set the memory limit with `STET_MEMORY`, as in `STET_MEMORY=300M`. Otherwise it's the container's or the machine's. The server has one place for each 24 MB of it, and keeps two of them for rigs, since a rig's old connection may linger after its link has dropped. A viewer that would take one of those is refused as full, and nobody is dropped to make room. Further rigs may use any place that's free.
 
@@ -43,9 +43,24 @@ Set the memory limit with `STET_MEMORY`, as in `STET_MEMORY=300M`. Otherwise it'
 
 72 MB is the least for which all this holds, and below that only rigs get in. Allow three open files for each place, and 100 more, or fewer may fit.
 
-The viewers' pictures share memory with the trace. 300 MB holds about 4.1 million records with nobody looking, and 3.1 million while ten viewers each have the largest view. It holds about two thirds as many that name processors. Past that the rig is refused as full, since viewers don't give way. With 100 MB or less, and batches of many thousands of tasks, it may be disconnected instead. Once the trace has filled its memory, a viewer that asks for a very large view may be disconnected.
+The viewers' pictures share memory with the trace. 300 MB holds about 4.1 million records with nobody looking, and 3.1 million while ten viewers each have the largest view. It holds about two thirds as many that name processors. Past that the rig is refused as full, since viewers don't give way. With 100 MB or less, and `R` or `C` batches of many thousands of tasks, it may be disconnected instead. Once the trace has filled its memory, a viewer that asks for a very large view may be disconnected.
 
 Late and missing records cost about as much as those that come in order, with three exceptions. Taking turns between gaps that each follow a long run of records costs about 3 ms a batch for each 1,000 tasks. A late batch costs up to 17 ms more if a full board of markers lies between it and the next gap. And a batch that changes a marker's wait, or fills in some of its report, has to work that report out again. A report takes 0.2 to 0.5 ms for each 1,000 holds in it. That comes to 40 ms for 1,000 markers on waits of 1,000 records, but to 7 s if each wait spans a million records of 8 processors.
+
+## Sending buffers as they are
+A kernel has a buffer for each processor, so the numbers in one aren't consecutive. `B` takes up to 16,384 records in any order. What it costs depends on how often their numbers skip, once they're sorted. These rates are for 1,500 tasks, with each record on one of 8 processors at random:
+
+| The rig sends | Records a second |
+|-|-|
+| What's in all eight buffers, one after another in one `B` | Over 500,000 |
+| Each buffer as its own `B` | 45,000 at first, 25,000 after a million records, and 20,000 after three million |
+| Each buffer by `C`, cut at each skipped number | 9,000 at first |
+
+So 72,000 records take 1.6 to 3.6 s as eight batches. **A rig that makes that many each second only keeps up if it puts all of its buffers in each `B`,** which means emptying them at least five times a second.
+
+Records take about as much memory by `B` as by `C`, and each gap takes about 40 bytes until it's filled. A start takes about 2 s for each million that came a buffer at a time.
+
+Other changes, such as new markers, wait while a batch is added, but viewers can still look. One of those eight buffers takes 0.1 to 1 s or so, and the log has a line about each such large change. A full batch in which every record fills a gap took 8 s when it was spread over a million records. With 256 processors it took 10 s over 32,768 records, and 50 s over two million.
 
 ## What the columns mean
 - A task is **running** from when it gets a processor, **waiting** from when it's woken or preempted, and asleep from when it sleeps. Waking a task that's already awake changes nothing.
@@ -69,10 +84,11 @@ There are two limits:
 ## What's proved
 The server turns each task's records into spans of running, waiting and sleeping. src/timeline.stet says what those spans have to be for any set of records, and src/holding.stet does the same for a processor's. The claims are judged against those. The numbers here are those of the rules in NOTES.md.
 
-**Records (7)**
+**Records (7, 12 and 13)**
 - A batch that contradicts another record, or whose times are out of order, is refused. Any other is accepted, unless it's over the quota of tasks or the store can't save it.
 - Accepting it adds just its records. One that's sent twice counts once, in the count of new records and in the status.
-- No request changes or removes a record. That's also checked at every save.
+- A `B` is cut into runs of consecutive numbers, which have just its records. Both points above are true of those runs together, and so is all that's proved below of "any batch". That a refused one leaves nothing behind, and that no viewer sees part of one, is only tested.
+ a record. That's also checked at every save.
 - Records, names and markers are confirmed only after the store has said that they're saved.
 
 **Spans and unknown time (3 and 8)**
@@ -122,8 +138,10 @@ The server turns each task's records into spans of running, waiting and sleeping
 ## What's only tested
 - Against a slow model, with records late, repeated and missing: that a chain has the latest wake at each step and stops for the right reason, and that the earliest of equal waits is taken. The model also checks the spans again, in traces of up to 4,800 records, in case src/timeline.stet has the wrong rule. It checks processors and reports in the same way, and that each marker's report is still right after every batch.
 - Against a model of the whole server, as three viewers look, lead, follow, mark, reconnect and go through restarts: each reply, and everything that each viewer has after every step. This is what checks that a marker holds the wait that was found for it, and is brought up to date when records change that.
+- Against the same model, with `B` among `R` and `C`: which refusal a batch gets, and that it then changes nothing. Also that a `B` is saved and shown whole or not at all, through crashes and when two rigs send at once.
 - On a simulated network and disk: the bytes of the protocol, tokens, pages of gaps and of tasks, a leader that disconnects, clients that act at once or stop reading, and that confirmed records and markers survive crashes and power failures.
 - On the built server, with crowds that come and go: how many places fit in memory, that a place is held until its connection ends and no longer, and that connections without one don't keep a rig's hello from being heard.
 - That the largest view fits beside two rigs in 72 MB.
 - The quotas of tasks, names and markers.
 - On the built server: a million records, the largest batch and view, 1,000 markers, what ten orders of arrival cost, data folders from earlier builds, how long reports and late batches take with a million records of 8 processors, and filling gaps near the memory limit after a restart.
+- On the built server: that whole buffers are faster than cut ones and give the same trace, the largest buffers, and that one is refused as full if memory runs out partway through it.
