@@ -82,18 +82,17 @@ There are two limits:
 - A run record that names no processor takes none, so one may look idle when it wasn't.
 
 ## What's proved
-The server turns each task's records into spans of running, waiting and sleeping. src/timeline.stet says what those spans have to be for any set of records, and src/holding.stet does the same for a processor's. The claims are judged against those. The numbers here are those of the rules in NOTES.md.
+The server turns each task's records into spans of running, waiting and sleeping. src/timeline.stet says what those spans have to be for any set of records, and src/holding.stet does the same for a processor's. The claims are judged against those. The numbers here are those of the rules in NOTES.md, and a batch is any `R`, `C` or `B`.
 
-**Records (7, 12 and 13)**
-- A batch that contradicts another record, or whose times are out of order, is refused. Any other is accepted, unless it's over the quota of tasks or the store can't save it.
+**Records (7 and 13)**
+- A batch is refused if it contradicts another record, or its times are out of order. Any other is accepted, unless it's over the quota of tasks, memory runs out, or the store can't save it.
 - Accepting it adds just its records. One that's sent twice counts once, in the count of new records and in the status.
-- A `B` is cut into runs of consecutive numbers, which have just its records. Both points above are true of those runs together, and so is all that's proved below of "any batch". That a refused one leaves nothing behind, and that no viewer sees part of one, is only tested.
- a record. That's also checked at every save.
+- No request changes or removes a record. That's also checked at every save.
 - Records, names and markers are confirmed only after the store has said that they're saved.
 
 **Spans and unknown time (3 and 8)**
 - After any batch, however late or repeated, every task has exactly the spans that the records call for. So the order of arrival makes no difference. The same goes for the spans that are rebuilt at a start.
-- A task's spans are in order and never overlap, and an edit keeps the others.
+- A task's spans are in order and never overlap.
 - A column's times are never below zero, and never add up to more than its length.
 - A task is unknown until its first record, and from the start of a gap until its own next record. It isn't unknown from a record of its own until the next gap or the last record.
 
@@ -114,14 +113,14 @@ The server turns each task's records into spans of running, waiting and sleeping
 - Any wait can be marked while there's room, and the wait that's found is a longest one in the marked time.
 - Each link of a saved chain is a wake that the rig recorded. The first woke the stalled task, and each of the rest woke the waker before it, no later than that link.
 - If a wait began with a wake, the chain that's found for it begins with that wake.
-- A wait's processor is that of the record that began it. A new marker has the report for that processor and the wait's times, if it has one and the wait has ended. Keeping that report up to date is only tested.
+- A wait's processor is that of the record that began it. If the wait has a processor and has ended, a new marker has the report for that processor and the wait's times.
 - Adding or removing a marker leaves the others alone, and bringing markers up to date changes only their stalls and reports.
 - The news that's worked out for a viewer has every marker that changed or went since it last heard, and nothing false.
 
 **Leading and following (6)**
 - Taking the lead sets the leader and the followers' view. Only the leader can move that view or step down, and stepping down leaves the view.
-- Each new view that a viewer takes up is passed on, in case it leads, and a viewer that starts to follow steps down.
-- Each update of a follower is for the followers' view as it was just read, at the follower's own width.
+- When the leader's view changes, the followers' view changes with it. A leader that starts to follow steps down.
+- Once somebody has led, each update of a follower is for the followers' view, at the follower's own width.
 
 **Who gets in (9)**
 - A connection is served as a rig or a viewer only after a token for that role has been accepted, and it has been given a place.
@@ -129,11 +128,14 @@ The server turns each task's records into spans of running, waiting and sleeping
 - Giving out a place takes nobody else's, and giving one back frees just that one.
 
 ### Where the proofs stop
-- They start from a parsed request, and end before anything is turned into bytes and sent.
-- They take the word of Stet's store for what its tables hold, and for what survives a crash.
-- Most rest on the saved data being valid. A new data folder is proved to be, and every request is proved to keep it so, except for the first change after a start. That one takes over the rebuilt spans. Rebuilding and copying them are each proved, but that the server hands over the right ones is only tested. As a data folder is opened, the store refuses damaged bytes, but nothing checks the records themselves. A file that was cut short opens without its last changes, and only the log says so.
-- Updates are proved one at a time, given that each is drawn from a valid trace that's no older than the last. That a viewer's connection feeds them so, and wakes up for each change, is only tested.
-- They're about calls that return, so they don't rule out a panic.
+- Reading a request, handing it to the proved code, and sending that code's answer are only tested.
+- A refused batch leaves nothing behind, and a viewer never sees just a part of a batch (rule 12). Both are only tested.
+- A marker keeps the wait that was found for it, and its wait, chain and report are brought up to date as records arrive. That's only tested, and so is that a chain goes back as far as it should.
+- The proofs take the word of Stet's store for what its tables hold, and for what survives a crash.
+- Most proofs rest on the saved data being valid. A new data folder is proved to be valid, and so is the data after every change except the first after a start. The spans that a start rebuilds are proved right, but that viewers and that first change then get those spans is only tested.
+- As a data folder is opened, the store refuses damaged bytes, but nothing checks the records themselves. A file that's cut short after a clean stop is refused. After a crash it opens without the changes that were cut off, and only the log says so.
+- Updates are proved one at a time, given that each is drawn from a valid trace that's no older than the last. That a viewer's connection always draws from such a trace, and hears of each change, is only tested.
+- The proofs don't rule out a panic, or running out of memory. So of rule 9, it's proved that the rig gets a place, but not that it can then send. REVIEWS.md has two cases in which it can't.
 
 ## What's only tested
 - Against a slow model, with records late, repeated and missing: that a chain has the latest wake at each step and stops for the right reason, and that the earliest of equal waits is taken. The model also checks the spans again, in traces of up to 4,800 records, in case src/timeline.stet has the wrong rule. It checks processors and reports in the same way, and that each marker's report is still right after every batch.
