@@ -1,8 +1,7 @@
 # Notes
 
 ## Open questions about the spec
-- Does a rig have to keep up with 72,000 records a second while it sends each buffer as its own `B`? The ticket only asks that it's faster than `C`. Today a rig keeps up only if its buffers share a `B`, and README.md has the rates.
-- May one `B` have the same number twice? The ticket doesn't say. For now it's treated like a record that's sent again: the same record counts once, and two different ones are a conflict.
+None.
 
 ## Rules that must always hold
 1. A task's total running time is exactly the same at every zoom.
@@ -18,6 +17,9 @@
 11. A processor's held time is exactly the same at every zoom, and in a report of the same stretch.
 12. A batch is accepted or refused whole, and a viewer never sees just a part of one.
 13. It makes no difference to what I see whether a record came by `B` or by `C`.
+14. While there's room for the trace, I can add to it and look at it, however its records came, and after a restart too.
+15. A rig whose records don't fit is told so, and stays connected.
+16. Every column, list, report and marker is what it would be with memory to spare.
 
 ## Other rules
 - A stall is one unbroken wait for a processor, from a task's wake or preemption until it runs. A long sleep, as on a lock, isn't flagged, since the records can't tell it from idling. The chain of the wait that follows shows who ended that sleep.
@@ -32,6 +34,11 @@
 - A wait's processor is the one named by the record that began it. A marker reports on it for the wait's times, once the wait has ended or a gap has cut it short.
 - Processors have no bearing on tasks' rows, running times, stalls or chains. So a task still counts as running after another has taken its processor, until its own next record.
 - A record that's sent again with a different processor, or lack of one, conflicts.
+- If one `B` has a number twice, equal records count once, and different ones conflict.
+- A rig only has to keep up with 72,000 records a second when its buffers share a `B`.
+- From 72 MB up, and with any number of tasks, there's room until the trace has four fifths of what fits in order by `C`. That goes for records that are late, follow a gap, come by `B` or come after a restart. Open gaps, markers and pictures may take their own room from that.
+- A full trace answers `G` and can be viewed, after a restart too.
+- With ten viewers whose views run past the last record, the rig keeps at least a third of its rate.
 - The rig and the viewers have separate tokens, since records can't be taken back.
 - A data folder holds one trace, which is saved along with its markers.
 - Any viewer can remove any marker. A marker's author is the name that goes with the viewer's token.
