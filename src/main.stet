@@ -40,6 +40,7 @@ fn main() {
   occupancy = Occupancy(talk.place_count())
   with saved_state.Store = database.open_in(data, saved_state.Options {}) {
     with state.Startup = state.rebuild(), room.Shared = room.new(), Places = occupancy {
+      state.restore() catch _ {}  // It's been logged, and each change will try again.
       database.upkeep().run(() => run_listener(options.listen, tokens))
     }
   }

@@ -9,6 +9,7 @@ import ./refusal { Refusal }
 import ./trace { Trace }
 
 const max_names = 65_536
+const lanes_per_change = 1_024
 
 data NamedTask { name: Name }
 
@@ -26,10 +27,10 @@ pub State is saved_state.Stored {
     kept = tx.keeps_rule("a record is never changed or removed", keeps_records)
     proved require kept
 
-    // Nothing checks these as the server runs. The first change after a start is left out of the
-    // second, because it takes its lanes from `Startup`, and no proof follows them there.
+    // Nothing checks these as the server runs. The changes that follow a start are left out of
+    // the second, because they take lanes from `Startup`, and no proof follows them there.
     proved require after.board.follows(before.board)
-    proved require if before.is_valid() and before.trace.has_lanes() {
+    proved require if before.is_valid() and before.trace.is_restored() {
       after.is_valid() and after.trace.follows(before.trace)
     }
   }
@@ -47,48 +48,52 @@ pub fn State.new() -> State { State {} }
 
 pub const database = saved_state.Database<State>.new()
 
-// The store opens without lanes, and only a change can put them in. On a full disk that may have to
-// wait, so the ones that were rebuilt at the start are kept here, and viewers can still read.
-// They're released once the store has them, or every span that's edited would be held twice.
-pub shared port Startup = Rebuilt { trace, release }
+// The store opens without lanes, and only changes can put them in. On a full disk those may have to
+// wait, so the state that was rebuilt at the start is kept here, and viewers can still read.
+// It's released once the store has its lanes, or every span that's edited would be held twice.
+pub shared port Startup = Rebuilt { state, release }
 
-pub type Rebuilt { at_start: Frozen<Trace>? }
+pub type Rebuilt { at_start: Frozen<State>? }
 
-fn Rebuilt.trace(self) -> Frozen<Trace>? { @at_start }
+fn Rebuilt.state(self) -> Frozen<State>? { @at_start }
 
 fn Rebuilt.release(edit self) { @at_start = none }
 
 pub fn rebuild() -> Rebuilt {
-  Rebuilt { at_start: Frozen.of(database.state().trace.rebuilt()) }
+  var state = copy database.state().value
+  state.trace = state.trace.rebuilt()
+  Rebuilt { at_start: Frozen.of(state) }
 }
 
-// Returns what's saved, at one moment.
-pub fn current() -> State {
-  var state = copy database.state().value
-  if not state.trace.has_lanes() {
-    rebuilt = Startup.trace() else panic("the store keeps its lanes once it has them")
-    state.trace = copy rebuilt.value
+// Gives the store its lanes, unless it has them.
+pub fn restore() fails Refusal {
+  rebuilt = Startup.state() else return
+  while not database.state().trace.is_restored() {
+    database.change(rules.no_caller(), (state, tx) => {
+      tx.allow_when_full()
+      if not state.trace.is_restored() { state.trace.restore_some(rebuilt.trace, lanes_per_change) }
+    }) catch failure {
+      fail refusal_for(failure)
+    }
   }
 
-  state
+  Startup.release()
 }
+
+// Returns what's saved, at one moment. Read it in place, since the rebuilt lanes are large to copy.
+pub fn current() -> Frozen<State> { Startup.state() else database.state() }
 
 // Returns once the change is on disk. If `apply` refuses, none of its edits are kept.
 pub fn change<T: Copy + Owned>(apply: pure fn(edit State) -> T fails Refusal) -> T fails Refusal {
-  rebuilt = Startup.trace()
-  outcome = database.change(rules.no_caller(), (state, _) => {
-    if not state.trace.has_lanes() {
-      state.trace.restore_lanes(rebuilt else panic("the store keeps its lanes once it has them"))
-    }
-
-    apply(edit state)
-  }) catch error.Error(failure) {
-    Log.line("can't save a change: {failure}")
-    fail if failure.status == 507 { Refusal.full } else { Refusal.unavailable }
+  restore()
+  database.change(rules.no_caller(), (state, _) => apply(edit state)) catch error.Error(failure) {
+    fail refusal_for(failure)
   }
+}
 
-  if database.state().trace.has_lanes() { Startup.release() }
-  outcome
+fn refusal_for(failure: error.Error) -> Refusal {
+  Log.line("can't save a change: {failure}")
+  if failure.status == 507 { :full } else { :unavailable }
 }
 
 // This goes up with each change that viewers have to hear of.

@@ -378,38 +378,57 @@ pub fn Trace.rebuilt(self) -> Trace {
   fresh
 }
 
-pub fn Trace.has_lanes(self) -> Bool { @lanes.size() > 0 or @processor_lanes.size() > 0 }
+// Whether this has been given all of its lanes since the start.
+pub fn Trace.is_restored(self) -> Bool { @slack_row.has(0) }
 
-// Copies the lanes of a trace with the same records. A change can't replace a whole table.
-pub fn Trace.restore_lanes(edit self, rebuilt: Trace) {
-  claim identical(@archive, old @archive) and @late_batches == old @late_batches
-  claim if not old @has_lanes() and rebuilt.is_valid() and identical(rebuilt.archive, @archive) {
-    @is_valid()
-  }
-
-  @slack_row.put(0, rebuilt.slack())
-  copy_lanes(edit @lanes, rebuilt.lanes)
-  copy_lanes(edit @processor_lanes, rebuilt.processor_lanes)
+// Whether each lane so far is that of the rebuilt trace, and none has been skipped.
+pub spec fn Trace.is_restoring(self, rebuilt: Trace) -> Bool {
+  identical(@archive, rebuilt.archive)
+    and is_start_of(@lanes, rebuilt.lanes)
+    and is_start_of(@processor_lanes, rebuilt.processor_lanes)
 }
 
-fn copy_lanes(edit target: Lanes, source: Lanes) {
-  claim if (old target).size() == 0 {
-    every key: u32 { identical(target.row(key), source.row(key)) }
+// Copies the next lanes of a trace with the same records. A change can't replace a whole table, and
+// one that copied every lane might not fit in memory.
+pub fn Trace.restore_some(edit self, rebuilt: Trace, limit: Size) {
+  require limit > 0
+  claim identical(@archive, old @archive) and @late_batches == old @late_batches
+  claim if (old self).is_restoring(rebuilt) { @is_restoring(rebuilt) }
+  claim if (old self).is_restoring(rebuilt) and rebuilt.is_valid() and not old @is_restored() {
+    if @is_restored() { @is_valid() }
   }
 
-  rows = source.all().to_list()
+  if copy_next(edit @lanes, rebuilt.lanes, limit) { return }
+  if copy_next(edit @processor_lanes, rebuilt.processor_lanes, limit) { return }
+  @slack_row.put(0, rebuilt.slack())
+}
+
+// Returns false if there were none left to copy.
+fn copy_next(edit target: Lanes, source: Lanes, limit: Size) -> Bool {
+  require limit > 0
+  claim if is_start_of(old target, source) {
+    is_start_of(target, source)
+      and (result or every key: u32 { identical(target.row(key), source.row(key)) })
+  }
+
+  var copied = target.all().reversed()
+  rows = source.all().after(copied.next()?.key()).limit(limit).to_list()
   for at, row in rows {
-    invariant if (old target).size() == 0 {
-      every key: u32 {
-        identical(
-          target.row(key),
-          if any done in rows[..at] { done.0 == key } { source.row(key) } else { none },
-        )
-      }
+    invariant every key: u32 {
+      identical(
+        target.row(key),
+        if any done in rows[..at] { done.0 == key } {
+          source.row(key)
+        } else {
+          (old target).row(key)
+        },
+      )
     }
 
-    target.insert(row.0, row.1)
+    target.put(row.0, row.1)
   }
+
+  not rows.is_empty()
 }
 
 // Either the spans before the gap have to be edited, or the loose end has to move there, and then

@@ -117,3 +117,16 @@ test "a trace has room for 65,536 tasks" {
   extra = Batch { first: 65_538, records: [Record { time: 1, task: 65_537, event: :run }] }
   expect trace.add(extra) fails :full
 }
+
+test "a trace takes over the rebuilt lanes a few at a time, and then has them all" (seed: u64) {
+  var rng = random.new(seed), whole = Trace()
+  _ = whole.add(Batch { first: 1, records: model.random_records_on(edit rng, 40) })
+  rebuilt = whole.rebuilt()
+  var opened = Trace { archive: copy whole.archive }
+  while not opened.is_restored() { opened.restore_some(rebuilt, 1 + rng.below(3)) }
+
+  expect opened.held_times() == whole.held_times()
+  for task in 1..=model.task_count {
+    expect opened.instants(u32(task), 80) == whole.instants(u32(task), 80)
+  }
+}

@@ -70,8 +70,8 @@ fn Session.respond(edit self, request: ViewerRequest) -> List<u8> {
     :list_processors => return messages.processor_list(state.current().trace.held_times())
     :report(processor, from, to) => {
       // A long stretch takes a while, and mustn't hold up the rig or the other viewers.
-      source = state.current().trace
-      found = cores.compute(() => reports.report(source, processor, from, to))
+      saved = state.current()
+      found = cores.compute(() => reports.report(saved.trace, processor, from, to))
       return messages.report(found else fail Refusal.unavailable)
     }
     :look(width, view) => {

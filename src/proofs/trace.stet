@@ -17,6 +17,17 @@ spec fn is_lane_of(lanes: Lanes, line: Timeline, loose: Run) -> Bool {
     and (lanes.row(line.task) is not none or line.is_blank())
 }
 
+// Whether `part` has the rows of `whole` up to some key, and no others.
+spec fn is_start_of(part: Lanes, whole: Lanes) -> Bool {
+  every last: u32 {
+    if part.row(last) is not none {
+      every key: u32 {
+        if key <= last { identical(part.row(key), whole.row(key)) }
+      }
+    }
+  }
+}
+
 proof fn no_lanes_yet(lanes: Lanes, history: History, loose: Run) {
   require history.has_none(1, max_number) and every task: u32 { lanes.row(task) is none }
   claim are_lanes_of(lanes, history, loose)
