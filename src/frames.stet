@@ -2,14 +2,39 @@
 // size and then a body, whose first byte says what kind of message it is.
 import cursor { Cursor }
 import server/listener
+import ./memory
 import ./records { Number, TaskId, Time }
 import ./refusal { Refusal }
 
+const always_fits = 1_024
+
 // Returns the next frame's body.
 pub fn read(edit connection: listener.Connection, max_size: Size) -> List<u8> {
+  size = read_size(edit connection, max_size)
+  connection.read_exact(size)
+}
+
+// Passes over the frame and returns none if there's no memory for it, where `read` would wait for
+// some and then end the connection.
+pub fn read_if_room(edit connection: listener.Connection, max_size: Size) -> List<u8>? {
+  var left = read_size(edit connection, max_size), body = List<u8>()
+  is_kept = left <= always_fits or memory.has_room_for(left)
+  if is_kept { body.reserve(left) }
+  while left > 0 {
+    if connection.buffered_size() == 0 { connection.fill_buffer() }
+    count = min(left, connection.buffered_size())
+    if is_kept { body.extend(connection.buffered()[..count]) }
+    connection.skip(count)
+    left -= count
+  }
+
+  if is_kept { body } else { none }
+}
+
+fn read_size(edit connection: listener.Connection, max_size: Size) -> Size {
   size = connection.read_exact(4).be32(0) else panic("four bytes were read")
   if size > max_size { fail listener.EndReason.too_long }
-  connection.read_exact(size)
+  size
 }
 
 // Reads a connection's first frame, but takes none of it until it's whole. A full listener only

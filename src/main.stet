@@ -39,7 +39,7 @@ fn main() {
   data: Path = options.data?.path() else "data"
   occupancy = Occupancy(talk.place_count())
   with saved_state.Store = database.open_in(data, saved_state.Options {}) {
-    with state.Startup = state.rebuild(), room.Shared = room.new(), Places = occupancy {
+    with state.Startup = state.rebuild(), room.Shared = room.Room(), Places = occupancy {
       state.restore() catch _ {}  // It's been logged, and each change will try again.
       database.upkeep().run(() => run_listener(options.listen, tokens))
     }

@@ -1,9 +1,9 @@
 // Serves a test rig. Each request gets one reply, once what it sent is on disk.
-import tasks
 import server/listener
 import server/saved_state
-import ./buffers { Entry }
+import ./buffers
 import ./frames
+import ./memory
 import ./messages
 import ./records { Batch }
 import ./refusal { Refusal }
@@ -15,14 +15,16 @@ const gaps_per_page = 1_000
 pub fn serve(edit connection: listener.Connection) {
   loop {
     connection.mark_idle()
-    body = frames.read(edit connection, requests.max_rig_request_size)
-
-    // The client may be speaking another protocol, so nothing after a malformed frame is run.
-    request = requests.parse_rig_request(body) catch refusal {
-      return connection.send(messages.refused(refusal))
+    body = frames.read_if_room(edit connection, requests.max_rig_request_size)
+    reply = memory.or_refuse(() => {
+      respond(requests.parse_rig_request(body else fail Refusal.full))
+    }) catch refusal {
+      // The client may be speaking another protocol, so nothing after a malformed frame is run.
+      if refusal is :malformed { return connection.send(messages.refused(refusal)) }
+      messages.refused(refusal)
     }
 
-    connection.send(respond(request) catch refusal { messages.refused(refusal) })
+    connection.send(reply)
   }
 }
 
@@ -32,7 +34,7 @@ fn respond(request: RigRequest) -> List<u8> {
 
   match request {
     :add_records(batch) => add_records([batch])
-    :add_buffer(buffer) => add_buffer(buffer)
+    :add_buffer(buffer) => add_records(buffers.cut(buffer))
     :list_gaps(after) => {
       saved = state.current()
       highest = saved.trace.archive.last_stretch().last
@@ -51,16 +53,4 @@ fn add_records(batches: [Batch]) -> List<u8> {
     added = draft.add_records(batches)
     messages.accepted(added, draft.trace.archive.complete_through())
   })
-}
-
-// A buffer may edit so many rows that memory runs out before the store can refuse it. The runtime
-// then stops the task that made the change, so that mustn't be the connection's own.
-fn add_buffer(buffer: [Entry]) -> List<u8> {
-  tasks.isolated(() => add_records(buffers.cut(buffer))) catch tasks.StopReport(stop) {
-    fail if stop.reason is :memory and not stop.had_side_effect {
-      Refusal.full
-    } else {
-      Refusal.unavailable
-    }
-  }
 }

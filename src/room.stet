@@ -1,5 +1,6 @@
 // Who leads the viewers, and how they hear that something has changed. None of it is saved.
-import shared_state { SharedState, Tx }
+must only panic explicitly
+
 import tasks
 import ./columns { View }
 import ./records { Name }
@@ -10,7 +11,17 @@ const update_interval = 50ms
 
 pub const news = tasks.Notify.new()
 
-pub shared port Shared = SharedState<Room>
+// This isn't a `shared_state`, whose changes panic when memory is nearly full. In the task that
+// announces changes, that would end the server.
+pub shared port Shared = Room {
+  current,
+  latest_version,
+  add_seat,
+  lead,
+  move_view,
+  step_down,
+  announce,
+}
 
 // A seat stands for one connection, since the same person may have several.
 pub type SeatId = distinct Int
@@ -30,46 +41,42 @@ pub type Room {
     if @leader != old @leader or @view != old @view { @version > old @version }
   }
 
-pub fn new() -> SharedState<Room> { shared_state.new(Room {}) }
+pub fn Room.new() -> Room { Room {} }
 
-pub fn version() -> Int { shared_state.read(Shared, room => room.version) }
+pub fn version() -> Int { Shared.latest_version() }
 
-pub fn current() -> Room { shared_state.read(Shared, room => copy room) }
+pub fn current() -> Room { Shared.current() }
 
 // However a connection ends, its seat is dropped, and it's no longer the leader.
 pub unique type Seat { pub readonly id: SeatId } cleanup step_down(id)
 
-pub fn take_seat() -> Seat {
-  id = shared_state.change(Shared, (room, _) => {
-    room.seat_count += 1
-    SeatId(room.seat_count)
-  })
+pub fn take_seat() -> Seat { Seat { id: Shared.add_seat() } }
 
-  Seat { id }
+pub fn lead(leader: Leader, view: View) { Shared.lead(leader, view) }
+
+pub fn move_view(seat: SeatId, view: View) { Shared.move_view(seat, view) }
+
+pub fn step_down(seat: SeatId) { Shared.step_down(seat) }
+
+fn Room.current(self) -> Room { self }
+
+fn Room.latest_version(self) -> Int { @version }
+
+fn Room.add_seat(edit self) -> SeatId {
+  @seat_count += 1
+  SeatId(@seat_count)
 }
 
-pub fn lead(leader: Leader, view: View) {
-  shared_state.change(Shared, (room, tx) => room.lead(edit tx, leader, view))
-}
-
-pub fn move_view(seat: SeatId, view: View) {
-  shared_state.change(Shared, (room, tx) => room.move_view(edit tx, seat, view))
-}
-
-pub fn step_down(seat: SeatId) {
-  shared_state.change(Shared, (room, tx) => room.step_down(edit tx, seat))
-}
-
-fn Room.lead(edit self, edit tx: Tx, leader: Leader, view: View) {
+fn Room.lead(edit self, leader: Leader, view: View) {
   // Anyone may take the lead, so a leader who has walked away can't hold on to it.
   claim @leader == leader and @view == view
 
   @leader = leader
   @view = view
-  @announce(edit tx)
+  @announce()
 }
 
-fn Room.move_view(edit self, edit tx: Tx, seat: SeatId, view: View) {
+fn Room.move_view(edit self, seat: SeatId, view: View) {
   // Followers go wherever the leader looks, and nobody else can move them.
   claim if old @leader is some(leader) and leader.seat == seat {
     @view == view
@@ -81,10 +88,10 @@ fn Room.move_view(edit self, edit tx: Tx, seat: SeatId, view: View) {
 
   if @leader?.seat != seat { return }
   @view = view
-  @announce(edit tx)
+  @announce()
 }
 
-fn Room.step_down(edit self, edit tx: Tx, seat: SeatId) {
+fn Room.step_down(edit self, seat: SeatId) {
   // Only the leader can step down, and its followers stay where they are.
   claim if old @leader is some(leader) and leader.seat == seat {
     @leader is none
@@ -96,12 +103,12 @@ fn Room.step_down(edit self, edit tx: Tx, seat: SeatId) {
 
   if @leader?.seat != seat { return }
   @leader = none
-  @announce(edit tx)
+  @announce()
 }
 
-fn Room.announce(edit self, edit tx: Tx) {
+fn Room.announce(edit self) {
   @version += 1
-  tx.wake_all(news)
+  news.wake_all()
 }
 
 // Runs until it's canceled. It watches the store itself, because a writer may be stopped between
@@ -109,7 +116,7 @@ fn Room.announce(edit self, edit tx: Tx) {
 pub fn announce_saved_changes() {
   loop {
     revision = database.state().revision()
-    shared_state.change(Shared, (room, tx) => room.announce(edit tx))
+    Shared.announce()
     if tasks.sleep(update_interval) is not :woke { return }
 
     change = database.watch(saved => saved.revision() != revision) catch e {

@@ -6,6 +6,7 @@ import server/saved_state
 import ./columns { View, Width }
 import ./frames
 import ./markers { Seen }
+import ./memory
 import ./messages
 import ./picture { Picture, Snapshot }
 import ./records { Name }
@@ -13,7 +14,7 @@ import ./refusal { Refusal }
 import ./reports
 import ./requests { ViewerRequest }
 import ./room { Leader, Seat }
-import ./state
+import ./state { State }
 import ./trace { Trace }
 
 const tasks_per_page = 1_000
@@ -66,14 +67,10 @@ fn Session.respond(edit self, request: ViewerRequest) -> List<u8> {
 
   match request {
     :list_tasks(after) =>
-      return messages.task_list(state.current().list_tasks(after, tasks_per_page))
-    :list_processors => return messages.processor_list(state.current().trace.held_times())
-    :report(processor, from, to) => {
-      // A long stretch takes a while, and mustn't hold up the rig or the other viewers.
-      saved = state.current()
-      found = cores.compute(() => reports.report(saved.trace, processor, from, to))
-      return messages.report(found else fail Refusal.unavailable)
-    }
+      return read(saved => messages.task_list(saved.list_tasks(after, tasks_per_page)))
+    :list_processors => return read(saved => messages.processor_list(saved.trace.held_times()))
+    :report(processor, from, to) =>
+      return read(saved => messages.report(reports.report(saved.trace, processor, from, to)))
     :look(width, view) => {
       @focus = :own(view, width)
       room.move_view(@seat.id, view)
@@ -87,11 +84,20 @@ fn Session.respond(edit self, request: ViewerRequest) -> List<u8> {
       @focus = :following(width)
       room.step_down(@seat.id)
     }
-    :mark(mark) => return messages.marked(state.change(draft => draft.mark(@name, mark)))
+    :mark(mark) =>
+      return messages.marked(memory.or_refuse(() => state.change(draft => draft.mark(@name, mark))))
     :unmark(id) => state.change(draft => draft.board.remove(id))
   }
 
   messages.done()
+}
+
+// Working out a reply can take a while, and mustn't hold up the rig or the other viewers.
+fn read(reply_from: pure fn(State) -> List<u8>) -> List<u8> {
+  memory.or_refuse(() => {
+    saved = state.current()
+    cores.compute(() => reply_from(saved)) else fail Refusal.unavailable
+  })
 }
 
 fn Session.send_updates(edit self, edit connection: listener.Connection) {
