@@ -11,7 +11,7 @@ sys.dont_write_bytecode = True
 sys.path.insert(0, os.path.join(os.path.dirname(__file__), "..", "demo"))
 from built import ADDRESS, RIG_TOKEN, VIEWER_TOKEN, running_server
 from client import Rig, View, Viewer
-from traces import STEP, everything, fill, gaps, send
+from traces import STEP, everything, fill, gaps, in_order, send
 
 MEMORY = "72M"
 
@@ -57,9 +57,7 @@ def check_capacity(tasks):
 
 def check(rng, tasks):
     count = check_capacity(tasks) * 4 // 5
-    with running_server(tempfile.mkdtemp(dir=".")):
-        send(Rig(ADDRESS, RIG_TOKEN), tasks, 1, count)
-        expected = everything(tasks, count)
+    expected = in_order(tasks, count)
     for way in WAYS:
         print(f"{count} records of {tasks} tasks, {way.__name__}", flush=True)
         check_way(way(rng, tasks, count), tasks, count, expected)

@@ -1,8 +1,9 @@
 """Traces in which the tasks take turns, for the scripts beside this file."""
 import struct
+import tempfile
 
-from built import ADDRESS, VIEWER_TOKEN
-from client import Refused, View, Viewer
+from built import ADDRESS, RIG_TOKEN, VIEWER_TOKEN, running_server
+from client import Refused, Rig, View, Viewer
 
 X, Y = 60_000, 1_500  # A trace is known by its number of tasks.
 STEP = 1_000  # Nanoseconds between records.
@@ -54,3 +55,10 @@ def everything(tasks, count):
     seen = viewer.status, viewer.rows, viewer.tasks(), viewer.processors(), reports
     viewer.close()
     return seen
+
+
+def in_order(tasks, count):
+    """Returns `everything` of a server that gets the records in order, with memory to spare."""
+    with running_server(tempfile.mkdtemp(dir=".")):
+        send(Rig(ADDRESS, RIG_TOKEN), tasks, 1, count)
+        return everything(tasks, count)
