@@ -11,7 +11,7 @@ sys.dont_write_bytecode = True
 sys.path.insert(0, os.path.join(os.path.dirname(__file__), "..", "demo"))
 from built import ADDRESS, RIG_TOKEN, VIEWER_TOKEN, running_server
 from client import Rig, View, Viewer
-from traces import STEP, everything, fill, gaps, in_order, send
+from traces import MAX_BATCH, STEP, everything, fill, gaps, in_order, send, send_buffer
 
 MEMORY = "72M"
 
@@ -29,7 +29,44 @@ def with_restarts(rng, tasks, count):
     send(Rig(ADDRESS, RIG_TOKEN), tasks, first, count)
 
 
-WAYS = [with_restarts]
+def with_late_records(rng, tasks, count):
+    rig, first, late = Rig(ADDRESS, RIG_TOKEN), 1, rng.sample(range(2, count, 2), 6)
+    for number in [*sorted(late), count + 1]:
+        send(rig, tasks, first, number - 1)
+        first = number + 1
+    for number in late[:3]:
+        send(rig, tasks, number, number)
+    yield
+    send_buffer(Rig(ADDRESS, RIG_TOKEN), tasks, late[3:])
+
+
+def in_shuffled_batches(rng, tasks, count):
+    rig = Rig(ADDRESS, RIG_TOKEN)
+    starts = range(1, count + 1, MAX_BATCH)
+    for first in rng.sample(starts, len(starts)):
+        send(rig, tasks, first, min(first + MAX_BATCH - 1, count), MAX_BATCH)
+    yield
+
+
+def by_processor(rng, tasks, count):
+    rig, window = Rig(ADDRESS, RIG_TOKEN), 8 * rng.choice([9_000, MAX_BATCH])
+    for first in range(1, count + 1, window):
+        for start in rng.sample(range(first, first + 8), 8):
+            if numbers := range(start, min(first + window, count + 1), 8):
+                send_buffer(rig, tasks, numbers)
+    yield
+
+
+def with_a_quiet_processor(rng, tasks, count):
+    rig, quiet = Rig(ADDRESS, RIG_TOKEN), set(rng.sample(range(1, count + 1), MAX_BATCH))
+    for first in range(1, count + 1, MAX_BATCH):
+        numbers = range(first, min(first + MAX_BATCH, count + 1))
+        send_buffer(rig, tasks, [number for number in numbers if number not in quiet])
+    send_buffer(rig, tasks, quiet)
+    yield
+
+
+WAYS = [with_restarts, with_late_records, in_shuffled_batches, by_processor, with_a_quiet_processor]
 
 
 def check_way(steps, tasks, count, expected):
