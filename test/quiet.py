@@ -1,0 +1,41 @@
+#!/usr/bin/env python3
+"""Checks what the built server takes for a buffer that's spread over the whole trace. It compares
+that with a start, which works everything out afresh, so a slow machine makes no difference."""
+import os
+import sys
+import time
+
+sys.dont_write_bytecode = True
+sys.path.insert(0, os.path.join(os.path.dirname(__file__), "..", "demo"))
+from built import ADDRESS, RIG_TOKEN, running_server
+from client import Rig
+from traces import MAX_BATCH, Y, everything, record
+
+
+def check_quiet_processor(tasks, count, spacing):
+    quiet = range(spacing // 2, spacing * MAX_BATCH, spacing)
+
+    def entry(number):
+        return number, (*record(tasks, number)[:4], 7 if number in quiet else number % 7)
+
+    data, others = f"{tasks}_{count}", [n for n in range(1, count + 1) if n not in quiet]
+    with running_server(data):
+        rig = Rig(ADDRESS, RIG_TOKEN)
+        for at in range(0, len(others), MAX_BATCH):
+            rig.send_buffer(map(entry, others[at:at + MAX_BATCH]))
+        began = time.monotonic()
+        assert rig.send_buffer(map(entry, quiet)) == (MAX_BATCH, count)
+        batch_time = time.monotonic() - began
+        seen = everything(tasks, count)
+
+    # A start takes the records in order.
+    began = time.monotonic()
+    with running_server(data):
+        start_time = time.monotonic() - began
+        assert everything(tasks, count) == seen
+
+    print(f"{count} records of {tasks} tasks: {batch_time:.2f} s, and a start {start_time:.2f} s")
+    assert batch_time < 2.5 * start_time
+
+
+check_quiet_processor(Y, 4_000_000, 244)
