@@ -39,3 +39,5 @@ def check_quiet_processor(tasks, count, spacing):
 
 
 check_quiet_processor(Y, 4_000_000, 244)
+check_quiet_processor(50, 1_000_000, 61)
+check_quiet_processor(20_000, 1_000_000, 61)
