@@ -197,36 +197,60 @@ pub fn Lane.span_after(self, number: Int) -> Span? {
   }
 }
 
-// ## Editing
+// Returns the spans whose numbers are from `first` through `last`.
+pub fn Lane.spans_between(self, first: Int, last: Int) -> List<Span> {
+  claim every span: Span {
+    result.has(span) == (@spans().has(span) and first <= span.number <= last)
+  }
 
-// Whether the replacement can stand where the span with this number is, and keep the order.
-pub spec fn fits(spans: [Span], number: Int, replacement: [Span]) -> Bool {
-  in_order(replacement) and every span in spans {
-    every new in replacement {
-      (span.number >= number or span.number < new.number)
-        and (span.number <= number or span.number > new.number)
+  match @content {
+    :spans(spans) => spans.filter(span => first <= span.number <= last)
+    :parts(parts) => {
+      var found = List<Span>()
+      for at, part in parts {
+        is_earlier = parts.get(at + 1) is some(next) and next.first <= first
+        if not is_earlier and part.first <= last { found.append(part.spans_between(first, last)) }
+      }
+
+      found
     }
   }
 }
 
-pub spec fn replacing(spans: [Span], number: Int, replacement: [Span]) -> [Span] {
-  spans.filter(span => span.number < number)
-    + replacement
-    + spans.filter(span => span.number > number)
+// Returns a later span's number, with at most a thousand or so spans from here to there. It's none
+// if that's all there are.
+pub fn Lane.number_beyond(self, number: Int) -> Number? {
+  :parts(parts) = @content else return none
+  if parts[0].content is :spans(_) { return none }
+  at = parts.find_last_where(part => part.first <= number) else 0
+  parts[at].number_beyond(number) else parts.get(at + 1)?.first
 }
 
-// Puts `replacement` in the place of the span with this number. The lane has to keep at least one
-// span.
-pub fn Lane.replace(edit self, number: Number, replacement: [Span]) {
-  proved require fits(@spans(), number, replacement)
+// ## Editing
+
+// Whether the replacement can stand where the spans with these numbers are, and keep the order.
+pub spec fn fits(first: Int, last: Int, replacement: [Span]) -> Bool {
+  first <= last
+    and in_order(replacement)
+    and every span in replacement { first <= span.number <= last }
+}
+
+pub spec fn replacing(spans: [Span], first: Int, last: Int, replacement: [Span]) -> [Span] {
+  spans.filter(span => span.number < first) + replacement + spans.filter(span => span.number > last)
+}
+
+// Puts `replacement` in the place of the spans whose numbers are from `first` through `last`. The
+// lane has to keep at least one span.
+pub fn Lane.replace(edit self, first: Number, last: Number, replacement: [Span]) {
+  proved require fits(first, last, replacement)
 
   // **Editing.** Every other span stays as it was.
-  claim @spans() == replacing(old @spans(), number, replacement)
+  claim @spans() == replacing(old @spans(), first, last, replacement)
 
-  proof replacing_keeps_order(@spans(), number, replacement)
-  var nodes = @replaced(number, replacement)
+  proof replacing_keeps_order(@spans(), first, last, replacement)
+  var nodes = @replaced(first, last, replacement)
   while nodes.size > 1 {
-    invariant spans_of(nodes) == replacing(@spans(), number, replacement)
+    invariant spans_of(nodes) == replacing(@spans(), first, last, replacement)
 
     nodes = pack_parts(nodes)
   }
@@ -235,41 +259,33 @@ pub fn Lane.replace(edit self, number: Number, replacement: [Span]) {
 }
 
 // Returns the nodes that take this one's place, which are as deep as it is.
-fn Lane.replaced(self, number: Number, replacement: [Span]) -> List<Lane> {
-  proved require fits(@spans(), number, replacement)
-  claim spans_of(result) == replacing(@spans(), number, replacement)
+fn Lane.replaced(self, first: Number, last: Number, replacement: [Span]) -> List<Lane> {
+  proved require fits(first, last, replacement)
+  claim spans_of(result) == replacing(@spans(), first, last, replacement)
 
-  proof replacing_keeps_order(@spans(), number, replacement)
+  proof replacing_keeps_order(@spans(), first, last, replacement)
   match @content {
     :spans(spans) => {
-      at = spans.find_where(span => span.number == number) else panic("the lane has that span")
-      proof replacing_inside(spans[..at], [spans[at]], spans[at + 1..], number, replacement)
-      pack_spans(spliced(spans, at, replacement))
+      start = spans.partition_point(span => span.number < first)
+      end = spans.partition_point(span => span.number <= last)
+      pack_spans(spliced(spans, start, end, replacement))
     }
     :parts(parts) => {
-      at = parts.find_last_where(part => part.first <= number) else panic("the lane has that span")
-      proof split_at(parts, at)
-      proof replacing_inside(
-        spans_of(parts[..at]),
-        parts[at].spans(),
-        spans_of(parts[at + 1..]),
-        number,
-        replacement,
-      )
-      nodes = parts[at].replaced(number, replacement)
-      edited = spliced(parts, at, nodes)
-      prove spans_of(edited) == spans_of(parts[..at]) + spans_of(nodes) + spans_of(parts[at + 1..])
-      pack_parts(edited)
+      start = parts.find_last_where(part => part.first <= first) else 0
+      end = parts.find_last_where(part => part.first <= last) else 0
+      var nodes = parts[start].replaced(first, last, replacement)
+      if end > start { nodes.append(parts[end].replaced(first, last, [])) }
+      pack_parts(spliced(parts, start, end + 1, nodes))
     }
   }
 }
 
-fn spliced<T: Copy + Owned>(items: [T], at: Size, replacement: [T]) -> List<T> {
+fn spliced<T: Copy + Owned>(items: [T], start: Size, end: Size, replacement: [T]) -> List<T> {
   var result = List<T>()
   result.reserve(items.size + replacement.size)
-  result.extend(items[..at])
+  result.extend(items[..start])
   result.extend(replacement)
-  result.extend(items[at + 1..])
+  result.extend(items[end..])
   result
 }
 

@@ -51,11 +51,10 @@ test "a lane of several levels agrees with a plain list, through edits anywhere 
         model[added] = span
       }
 
-      lane.replace(before.number, spans)
+      lane.replace(before.number, spans[spans.size - 1].number, spans)
     } else if rng.below(4) == 0 {
-      for removed in number..end {
-        if model[removed].take() is not none { lane.replace(removed, []) }
-      }
+      for removed in number..end { model[removed] = none }
+      if end > number { lane.replace(number, end - 1, []) }
     }
 
     held = model.filter_map(span => span)
@@ -63,6 +62,9 @@ test "a lane of several levels agrees with a plain list, through edits anywhere 
     expect lane.wake_or_sleep_before(number)
       == held.last_where(span => span.number < number and span.event is :wake(_) | :sleep)
     expect lane.span_after(number) == held.first_where(span => span.number > number)
+    expect lane.spans_between(number, end) == held.filter(span => number <= span.number <= end)
+    beyond = lane.number_beyond(number) else size
+    expect beyond > number and lane.spans_between(number, beyond - 1).size <= 1_024
 
     (from, trace_end) = (rng.below(10 * size), rng.below(10 * size))
     to = min(from + rng.below(1 << rng.below(16)), 10 * size)
@@ -79,7 +81,7 @@ test "a lane stays shallow whether it's filled forward or backward" {
   for i in 1..10_000 {
     number = if is_backward { 10_000 - i } else { i }
     before = lane.span_before(number) else panic("span 0 is never removed")
-    lane.replace(before.number, [before, span_of(number, edit rng)])
+    lane.replace(before.number, number, [before, span_of(number, edit rng)])
   }
 
   expect lane.depth() == 4

@@ -41,7 +41,7 @@ pub fn LooseEnd.tie(self, lane: Lane) -> Lane {
   last = lane.span_before(@stretch.last + 1) else panic("every lane begins with record 0")
   var tied = lane
   if last.began_since(@stretch.first) and last.to != @to {
-    tied.replace(last.number, [Span { ..last, to: @to }])
+    tied.replace(last.number, last.number, [Span { ..last, to: @to }])
   }
 
   prove @ties(lane.spans(), last, tied.spans())

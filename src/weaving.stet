@@ -127,7 +127,7 @@ pub fn weave(lane: Lane, task: u32, placement: Placement, arrived: [Span]) -> La
   }
 
   affected = affected_spans(lane, placement)
-  spec through = placement.reach(affected)
+  through = placement.reach(affected)
   proof if is_sound { borders_are_right(lane.spans(), affected, task, placement) }
   woven = woven_spans(affected, task, placement, arrived)
   if woven == affected {
@@ -138,7 +138,8 @@ pub fn weave(lane: Lane, task: u32, placement: Placement, arrived: [Span]) -> La
     return none
   }
 
-  edited = exchanged(lane, affected, woven, proof_only(through))
+  var edited = lane
+  edited.replace(affected[0].number, through, woven)
   proof if is_sound {
     exchange_is_right(lane.spans(), edited.spans(), affected, woven, task, placement)
   }
@@ -166,6 +167,11 @@ fn affected_spans(lane: Lane, placement: Placement) -> List<Span> {
   }
 
   affected
+}
+
+// The highest number that weaving can touch.
+fn Placement.reach(self, affected: [Span]) -> Number {
+  if affected.last() is some(span) and span.number > @last { span.number } else { @last }
 }
 
 // Returns the spans that take the place of the affected ones.
@@ -220,26 +226,6 @@ fn woven_spans(affected: [Span], task: u32, placement: Placement, arrived: [Span
   }
 
   woven
-}
-
-fn exchanged(lane: Lane, affected: [Span], woven: [Span], through: ProofOnly<Int>) -> Lane {
-  proved require is_cut_from(lane.spans(), affected, through)
-  proved require is_run_of(woven, affected[0].number, through)
-  claim is_exchange(lane.spans(), result.spans(), woven, affected[0].number, through)
-
-  var edited = lane
-  for at in 1..affected.size {
-    invariant every span: Span {
-      edited.spans().has(span)
-        == (lane.spans().has(span)
-          and not (affected[0].number < span.number <= affected[at - 1].number))
-    }
-
-    edited.replace(affected[at].number, [])
-  }
-
-  edited.replace(affected[0].number, woven)
-  edited
 }
 
 fn append(edit woven: List<Span>, span: Span, stretch: Stretch) {

@@ -29,20 +29,7 @@ proof fn finds_part(parts: [Lane], at: Int, number: Int) {
   claim every span in spans_of(parts[at + 1..]) { span.number > number }
 }
 
-proof fn replacing_keeps_order(spans: [Span], number: Int, replacement: [Span]) {
-  require in_order(spans) and fits(spans, number, replacement)
-  claim in_order(replacing(spans, number, replacement))
-}
-
-proof fn replacing_inside(
-  left: [Span],
-  middle: [Span],
-  right: [Span],
-  number: Int,
-  replacement: [Span],
-) {
-  require every span in left { span.number < number }
-  require every span in right { span.number > number }
-  claim replacing(left + middle + right, number, replacement)
-    == left + replacing(middle, number, replacement) + right
+proof fn replacing_keeps_order(spans: [Span], first: Int, last: Int, replacement: [Span]) {
+  require in_order(spans) and fits(first, last, replacement)
+  claim in_order(replacing(spans, first, last, replacement))
 }

@@ -48,11 +48,6 @@ pub proof fn is_right_for_any_task(placement: Placement, task: u32) {
 
 // ## The affected spans
 
-// The highest number that weaving can touch.
-spec fn Placement.reach(self, affected: [Span]) -> Number {
-  if affected.last() is some(span) and span.number > @last { span.number } else { @last }
-}
-
 // Whether `affected` is all of these spans from its first one through this number.
 spec fn is_cut_from(spans: [Span], affected: [Span], through: Int) -> Bool {
   affected.size > 0
