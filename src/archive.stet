@@ -196,6 +196,40 @@ pub fn Archive.record(self, number: Number) -> Record {
   row.read(block => block.record(at))
 }
 
+// Returns the number of the first record that has arrived from this one on.
+pub fn Archive.first_from(self, number: Number) -> Number? {
+  claim if @is_valid() {
+    @history().has_none(number, (result else max_number + 1) - 1)
+  }
+
+  if @stretch_at(number).last >= number { return number }
+  var later = @stretches.all().after(number)
+  row = later.next()
+  spec key = row?.key() else max_number + 1
+  prove if row is some(found) { key > number and @stretches.row(key) == found.value() }
+  prove every other in number + 1..key { @stretches.row(other) is none }
+  proof if @is_valid() { no_records_between(@stretches, @history(), number, key - 1) }
+  (try row).value().first
+}
+
+// Returns each record from `first` through `last`, or none in the place of one that's missing.
+pub fn Archive.records_between(self, first: Number, last: Number) -> List<Record?> {
+  require first <= last
+  claim result.size == last - first + 1
+  claim if @is_valid() {
+    every at, found in result { found == @history().record(first + at) }
+  }
+
+  var found = List<Record?>.filled(last - first + 1, none)
+  for (key, block) in blocks_touching(@blocks, first, last) {
+    for number in max(key, first)..min(key + block.records.size, last + 1) {
+      found[number - first] = block.record(number - key)
+    }
+  }
+
+  found
+}
+
 // Returns the task of each record from `first` through `last`.
 pub fn Archive.tasks_between(self, first: Number, last: Number) -> List<TaskId> {
   claim every number in first..last + 1 {
