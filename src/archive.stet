@@ -315,6 +315,13 @@ pub fn Archive.add(edit self, batch: Batch) -> Int {
   added
 }
 
+// Returns the stretch that the batch would be part of.
+pub fn Archive.stretch_with(self, batch: Batch) -> Stretch {
+  var joined = stretch_of(batch)
+  for stretch in @stretches_touching(batch) { joined = join(joined, stretch) }
+  joined
+}
+
 // Returns the stretches that overlap the batch or are right beside it.
 fn Archive.stretches_touching(self, batch: Batch) -> List<Stretch> {
   claim if @is_valid() { are_touching(result, batch, @history()) }
@@ -419,13 +426,7 @@ fn join_up(
     and now.is_in_time_order()
   claim if is_sound { are_stretches_of(stretches, now) }
 
-  var joined = Stretch {
-    first: batch.first,
-    last: batch.last(),
-    start: batch.start(),
-    end: batch.end(),
-  }
-
+  var joined = stretch_of(batch)
   for at, stretch in touching {
     invariant every key: Int {
       stretches.row(key)
@@ -454,6 +455,10 @@ fn join_up(
   proof if is_sound {
     stretches_joined(old stretches, stretches, joined, touching, batch, was, now)
   }
+}
+
+fn stretch_of(batch: Batch) -> Stretch {
+  Stretch { first: batch.first, last: batch.last(), start: batch.start(), end: batch.end() }
 }
 
 fn join(a: Stretch, b: Stretch) -> Stretch {

@@ -22,3 +22,9 @@ pub fn has_room_for(bytes: Size) -> Bool {
   used = runtime.read(:memory) else return true
   2 * bytes <= serving.may_hold(used, limit)
 }
+
+// How many more bytes can be in use before the runtime holds every task to very little.
+pub fn room() -> Int {
+  limit = runtime.read(:memory_limit) else return Size.max_items()
+  serving.Split.large.of(limit) - (runtime.read(:memory) else 0)
+}

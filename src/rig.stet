@@ -24,6 +24,8 @@ pub fn serve(edit connection: listener.Connection) {
       messages.refused(refusal)
     }
 
+    // The reply stands even if this fails, and the next batch will try again.
+    memory.or_refuse(state.catch_up) catch _ {}
     connection.send(reply)
   }
 }
@@ -49,8 +51,15 @@ fn respond(request: RigRequest) -> List<u8> {
 
 // It's all one change, so that it's saved and shown whole or not at all.
 fn add_records(batches: [Batch]) -> List<u8> {
-  state.change(draft => {
-    added = draft.add_records(batches)
-    messages.accepted(added, draft.trace.archive.complete_through())
-  })
+  loop {
+    state.catch_up()
+    room = memory.room()
+    reply = state.change(draft => {
+      if not draft.trace.is_caught_up() { return none }  // Another rig has just left a backlog.
+      added = draft.add_records(batches, room)
+      some(messages.accepted(added, draft.trace.archive.complete_through()))
+    })
+
+    return reply else continue
+  }
 }

@@ -4,10 +4,13 @@ must only panic explicitly
 import tasks
 import ./columns { View }
 import ./records { Name }
-import ./state { database }
+import ./state { database, State }
 
 // Viewers hear of saved changes no more often than this, however fast the rig sends.
 const update_interval = 50ms
+
+// If the trace hasn't caught up by then, viewers hear of its records anyway.
+const longest_backlog = 2s
 
 pub const news = tasks.Notify.new()
 
@@ -119,10 +122,18 @@ pub fn announce_saved_changes() {
     Shared.announce()
     if tasks.sleep(update_interval) is not :woke { return }
 
-    change = database.watch(saved => saved.revision() != revision) catch e {
-      panic("a test that reads only memory failed: {e}")
-    }
+    wait_for(forever, saved => saved.revision() != revision)
 
-    if not change.key.wait_until(forever, () => change.is_due()) { return }
+    // Each viewer would otherwise redo its own lanes, and hold up the changes that do them all.
+    wait_for(longest_backlog, saved => saved.trace.is_caught_up())
+    if tasks.is_canceled() { return }
   }
+}
+
+fn wait_for(timeout: Duration, test: pure fn(State) -> Bool) {
+  change = database.watch(saved => test(saved)) catch e {
+    panic("a test that reads only memory failed: {e}")
+  }
+
+  _ = change.key.wait_until(timeout, () => change.is_due())
 }

@@ -4,6 +4,7 @@ import server/rules
 import server/saved_state
 import server/store
 import ./markers { Board, Mark, MarkerId }
+import ./memory
 import ./records { Batch, Name, TaskId }
 import ./refusal { Refusal }
 import ./trace { Trace }
@@ -91,6 +92,19 @@ pub fn change<T: Copy + Owned>(apply: pure fn(edit State) -> T fails Refusal) ->
   }
 }
 
+// Works through the trace's backlog, if it has one. Each change frees the lanes that it replaces.
+pub fn catch_up() fails Refusal {
+  while not database.state().trace.is_caught_up() {
+    room = memory.room()
+    database.change(rules.no_caller(), (state, tx) => {
+      tx.allow_when_full()
+      state.trace.catch_up(room)
+    }) catch failure {
+      fail refusal_for(failure)
+    }
+  }
+}
+
 fn refusal_for(failure: error.Error) -> Refusal {
   Log.line("can't save a change: {failure}")
   if failure.status == 507 { :full } else { :unavailable }
@@ -100,8 +114,8 @@ fn refusal_for(failure: error.Error) -> Refusal {
 pub fn State.revision(self) -> Int { @trace.archive.record_count + @board.revision }
 
 // Adds all that one request has brought, and returns how many of the records were new.
-pub fn State.add_records(edit self, batches: [Batch]) -> Int {
-  require not batches.is_empty()
+pub fn State.add_records(edit self, batches: [Batch], room: Int) -> Int {
+  require not batches.is_empty() and @trace.is_caught_up()
   claim @board.follows(old @board)
   claim if old @is_valid() and succeeds { @is_valid() and @trace.follows(old @trace) }
   claim if old @is_valid() and succeeds { @trace.history().adds_all(batches, old @trace.history()) }
@@ -109,7 +123,7 @@ pub fn State.add_records(edit self, batches: [Batch]) -> Int {
   // A batch can change the time from the start of its gap until the start of the next.
   firsts = batches.map(batch => batch.first).sorted()
   known_until = @trace.archive.stretch_at(firsts[0]).end
-  added = @trace.add_all(batches)
+  added = @trace.add_all(batches, room)
   proof if old @is_valid() {
     markers.stays_valid(@board, (old @trace).history(), @trace.history())
   }

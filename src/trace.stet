@@ -1,8 +1,9 @@
 // The trace: the saved records, and a lane for each task and processor that's worked out from them.
-part proofs/trace
+part catching_up, proofs/trace
 
 import server/store
 import ./archive { Archive, Stretch }
+import ./backlog { Backlog, Sweep }
 import ./history { History }
 import ./holding { Holding }
 import ./holds
@@ -25,8 +26,9 @@ pub type Trace {
   pub readonly late_batches: Int = 0,  // While this stays the same, the trace has only grown.
   lanes: store.Table<u32, Lane, store.Unsaved> = store.Table(),
   processor_lanes: store.Table<u32, Lane, store.Unsaved> = store.Table(),
-  // It has one row at most. Only a table can be left unsaved, as the lanes are.
+  // These have one row at most. Only a table can be left unsaved, as the lanes are.
   slack_row: store.Table<u8, Slack, store.Unsaved> = store.Table(),
+  backlog_row: store.Table<u8, Backlog, store.Unsaved> = store.Table(),
 }
 
 pub Trace is store.Tables
@@ -103,6 +105,7 @@ pub fn Trace.status(self) -> Status {
 pub fn Trace.lane(self, task: u32) -> Lane {
   claim if @has_valid_tasks() { @timeline(task).matches(result.spans()) }
 
+  if @backlog_row.get(0) is some(pending) { return @redone_lane(pending, task) }
   @loose_end().tie(@loose_lane(task))
 }
 
@@ -119,7 +122,8 @@ pub fn Trace.wake_or_sleep_before(self, task: u32, number: Int) -> Span {
     }
   }
 
-  @loose_lane(task).wake_or_sleep_before(number) else panic("record 0 counts as a sleep")
+  lane = if @is_caught_up() { @loose_lane(task) } else { @lane(task) }
+  lane.wake_or_sleep_before(number) else panic("record 0 counts as a sleep")
 }
 
 fn Trace.loose_lane(self, task: u32) -> Lane {
@@ -161,13 +165,24 @@ pub fn Trace.running_time(self, task: u32) -> Int {
 }
 
 pub fn Trace.processor_lane(self, processor: Processor) -> Lane {
-  claim result.spans() == spans_in(@processor_lanes, processor)
   claim if @is_valid() { result.spans() == @holding(processor).timeline().spans() }
+
+  lane = if @backlog_row.get(0) is some(pending) {
+    @redone_processor_lane(pending, processor)
+  } else {
+    @stored_processor_lane(processor)
+  }
 
   proof if @is_valid() {
     line = @holding(processor).timeline()
-    timeline.same_spans(line, spans_in(@processor_lanes, processor), line.spans())
+    timeline.same_spans(line, lane.spans(), line.spans())
   }
+
+  lane
+}
+
+fn Trace.stored_processor_lane(self, processor: Processor) -> Lane {
+  claim result.spans() == spans_in(@processor_lanes, processor)
 
   @processor_lanes.get(processor) else weaving.blank_lane()
 }
@@ -204,8 +219,10 @@ pub fn Trace.held_times(self) -> List<HeldTime> {
 }
 
 // Adds the batches' new records, and returns how many there were. The batches may overlap, and come
-// in any order. If this fails, discard the trace.
-pub fn Trace.add_all(edit self, batches: [Batch]) -> Int {
+// in any order. If their lanes take more than about `room` bytes to edit, some are left as a
+// backlog. If this fails, discard the trace.
+pub fn Trace.add_all(edit self, batches: [Batch], room: Int) -> Int {
+  require @is_caught_up()
   spec was = old @history()
   spec is_valid = old @is_valid()
 
@@ -224,7 +241,7 @@ pub fn Trace.add_all(edit self, batches: [Batch]) -> Int {
     }
   }
 
-  var added = 0
+  var added = 0, edits = 0
   for at, batch in batches {
     invariant if is_valid {
       @is_valid()
@@ -240,6 +257,15 @@ pub fn Trace.add_all(edit self, batches: [Batch]) -> Int {
       }
     } by {
       history.part_has_room(whole, before, batch)
+    }
+
+    // Redoing the lanes takes less memory than weaving, and less time too if there are many gaps.
+    is_slow = edits > @time_to_redo(batches[at..])
+    edits += @edits_for(batch)
+    if is_slow or edits > max(@edits_in(room), always_affordable) {
+      added += @put_off(batches[at..])
+      if is_slow { @catch_up(room / 2) }
+      return added
     }
 
     added += @add(batch)
@@ -547,7 +573,7 @@ fn Trace.update_processors(edit self, batch: Batch, placement: Placement) {
     }
 
     prove not processors[..at].has(processor)
-    lane = @processor_lane(processor)
+    lane = @stored_processor_lane(processor)
     prove if is_sound {
       Holding { history: placement.was, processor }.timeline().matches(lane.spans())
     }

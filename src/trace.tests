@@ -2,6 +2,7 @@ import random
 import ./model { Instant, Model }
 import ./records { Event, Record }
 import ./spans { Summary }
+import ./chains
 
 fn Trace.instants(self, task: u32, end: Size) -> List<Instant> {
   lane = @lane(task)
@@ -129,4 +130,70 @@ test "a trace takes over the rebuilt lanes a few at a time, and then has them al
   for task in 1..=model.task_count {
     expect opened.instants(u32(task), 80) == whole.instants(u32(task), 80)
   }
+}
+
+// ## Backlogs
+
+// All that a viewer can learn of the first few tasks and processors.
+fn Trace.expect_same_as(self, woven: Trace) {
+  expect @status() == Status { ..woven.status(), late_batches: @late_batches }
+  expect @tasks_after(0, 100) == woven.tasks_after(0, 100) and @held_times() == woven.held_times()
+  for task in 1..=model.task_count + 1 {
+    expect @lane(u32(task)).spans_between(0, max_number)
+      == woven.lane(u32(task)).spans_between(0, max_number)
+    expect chains.find_stall(self, u32(task), 0, @end())
+      == chains.find_stall(woven, u32(task), 0, @end())
+  }
+
+  for processor in 0..=model.processor_count {
+    expect @processor_lane(u8(processor)).spans_between(0, max_number)
+      == woven.processor_lane(u8(processor)).spans_between(0, max_number)
+  }
+}
+
+fn compare_backlogs_with_weaving(seed: u64, scale: Size) {
+  var rng = random.new(seed), trace = Trace(), woven = Trace()
+  all = model.random_records_on(edit rng, 40 * scale)
+  for batches in model.random_batches(edit rng, all, scale).chunks(1 + rng.below(3)) {
+    added = batches.sum(batch => woven.add(batch))
+    (late_batches, highest) = (trace.late_batches, trace.archive.last_stretch().last)
+    is_woven = rng.below(3) == 0
+    expect added
+      == if is_woven { batches.sum(batch => trace.add(batch)) } else { trace.put_off(batches) }
+    expect trace.late_batches > late_batches or added == trace.archive.count_after(highest)
+
+    trace.expect_same_as(woven)
+    while not trace.is_caught_up() {
+      trace.redo_next(1 + rng.below(3))
+      trace.expect_same_as(woven)
+    }
+  }
+}
+
+fn Archive.count_after(self, number: Number) -> Int {
+  @records_between(number, @last_stretch().last)[1..].count(record => record is not none)
+}
+
+test "a trace reads the same with a backlog, partway through it and afterward" (seed: u64) {
+  set_time_limit(120s)
+  compare_backlogs_with_weaving(seed, scale: 1)
+}
+
+test "so does one whose lanes are redone in several pieces" {
+  set_time_limit(120s)
+  compare_backlogs_with_weaving(u64(each(0..3)), scale: 300)
+}
+
+test "a large request leaves a backlog only when memory is short, and the quota holds for it" {
+  room = each(0, 1 << 40)
+  var trace = Trace()
+  for first in 1..=65_536 by 16_384 {
+    batch = List.filled_by(16_384, i => Record { time: 0, task: u32(first + i), event: :run })
+    expect trace.add_all([Batch { first, records: batch }], room) == 16_384
+    expect trace.is_caught_up() == (room > 0)
+    while not trace.is_caught_up() { trace.catch_up(room) }
+  }
+
+  extra = List.filled_by(2_000, i => Record { time: 1, task: u32(65_537 - i), event: :run })
+  expect trace.add_all([Batch { first: 65_537, records: extra }], room) fails :full
 }
