@@ -153,7 +153,7 @@ pub spec fn Archive.has_next(self, number: Number, next: Batch?) -> Bool {
 const enough_to_join = 2_048
 
 // Returns the first records after this number. It joins up small blocks, since processors' buffers
-// leave one for nearly every record, and a start would be slow to take those one at a time.
+// leave many, and a start would be slow to take those one at a time.
 pub fn Archive.batch_after(self, number: Number) -> Batch? {
   spec is_sound = @is_valid() and @splits_after(number)
   claim if is_sound { @has_next(number, result) }
@@ -277,8 +277,45 @@ pub fn Archive.gaps_after(self, number: Number, limit: Size) -> List<Gap> {
   gaps
 }
 
+// Whether each block that has been replaced or removed still has its records here.
 pub fn Archive.keeps_records_of(self, earlier: Archive) -> Bool {
-  @blocks.all_old_rows(earlier.blocks, _ => false)
+  @blocks.all_changes(earlier.blocks, (first, was, _) => {
+    block = was else return true
+    @records_between(first, first + block.records.size - 1)
+      == List.filled_by(block.records.size, at => some(block.record(at)))
+  })
+}
+
+// Processors' buffers leave a block for nearly every record, which then takes two thirds more
+// memory. So once a group of this many numbers has all its records, its blocks are joined up.
+const group_size = 32
+const too_many_blocks = 8
+
+// Returns the first number of each group where a batch begins or ends, and that's worth joining up.
+pub fn Archive.scattered_groups(self, batches: [Batch]) -> List<Number> {
+  var groups = Set<Number>()
+  for batch in batches {
+    for number in [batch.first, batch.last()] { groups.add(number - number % group_size) }
+  }
+
+  groups.keys().filter(group => @scattered_keys(group) is not none)
+}
+
+// Returns where each of the group's blocks begins, if there are many and no record is missing.
+fn Archive.scattered_keys(self, group: Number) -> List<Int>? {
+  last = group + group_size - 1
+  if @stretch_at(group).last < last { return none }
+  keys = @blocks.all().from(group).through(last).keys()
+  if keys.size < too_many_blocks { none } else { keys }
+}
+
+// Makes one block of those that begin in the group, but for the last, which may be large.
+pub fn Archive.join_blocks(edit self, group: Number) {
+  keys = @scattered_keys(group) else return
+  (first, end) = (keys[0], keys[keys.size - 1])
+  held = @records_between(first, end - 1).map(found => found else panic("none is missing"))
+  for key in keys[..keys.size - 1] { @blocks.remove(key) }
+  @blocks.insert(first, Block(held))
 }
 
 // Adds the batch's new records, and returns how many there were. A batch that contradicts the

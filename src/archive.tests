@@ -1,3 +1,5 @@
+import random
+
 // In these tests, record n is at time 10 * n unless it says otherwise.
 fn record_at(time: Int) -> Record { Record { time, task: 1, event: :run } }
 
@@ -75,4 +77,40 @@ test "small blocks are read back together, up to a gap or 2,048 records" {
   expect archive.batch_after(4) == numbered(6, 2_053)
   expect archive.batch_after(2_053) == numbered(2_054, 2_055)
   expect archive.batch_after(2_055) is none
+}
+
+test "joining up blocks keeps every record, and leaves few blocks where none is missing" (
+  seed: u64,
+) {
+  var rng = random.new(seed), archive = Archive(), batches = List<Batch>(), first = 1
+  while first < 300 {
+    last = first + if rng.below(40) == 0 { rng.below(50) } else { rng.below(2) }
+    if rng.below(100) > 0 { batches.push(numbered(first, last)) }
+    first = last + 1
+  }
+
+  rng.shuffle(edit batches)
+  for request in batches.chunks(1 + rng.below(50)) {
+    for batch in request { _ = archive.add(batch) }
+    before = archive.records_between(1, 400)
+    for group in archive.scattered_groups(request) { archive.join_blocks(group) }
+    expect archive.records_between(1, 400) == before
+  }
+
+  for group in 0..400 by 32 {
+    if archive.stretch_at(group).last >= group + 31 {
+      expect archive.blocks.all().from(group).before(group + 32).count() < 8
+    }
+  }
+}
+
+test "the store's rule allows blocks to be joined up, but not removed" {
+  var before = Archive()
+  for number in 1..=40 { _ = before.add(numbered(number, number)) }
+  var after = copy before
+  after.join_blocks(0)
+  expect after.blocks.size() == 11 and after.keeps_records_of(before)
+
+  after.blocks.remove(35)
+  expect not after.keeps_records_of(before)
 }

@@ -57,6 +57,7 @@ fn Trace.put_off(edit self, batches: [Batch]) -> Int {
 
   backlog = Backlog(batches, @loose_end(), proof_only(@history()))
   old_last = @archive.last_stretch()
+  @add_blank_lanes(batches)
   var added = 0
   for batch in batches { added += @archive.add(batch) }
   if added == 0 { return 0 }
@@ -69,7 +70,6 @@ fn Trace.put_off(edit self, batches: [Batch]) -> Int {
     @slack_row.put(0, Slack { record: first })
   }
 
-  @add_blank_lanes(batches)
   @backlog_row.put(0, backlog)
   if @lanes.size() > max_tasks { fail Refusal.full }
   added

@@ -33,15 +33,14 @@ pub fn parse_hello(body: [u8]) -> Hello {
 }
 
 pub type RigRequest =
-  | add_records(batch: Batch)
-  | add_buffer(buffer: List<Entry>)
+  | add_records(batches: List<Batch>)
   | list_gaps(after: Number)
   | name_task(task: TaskId, name: Name)
 
 pub fn parse_rig_request(body: [u8]) -> RigRequest {
   frames.parse(body, (kind, input) => match kind {
-    'R' | 'C' => RigRequest.add_records(read_batch(edit input, has_processors: kind == 'C'))
-    'B' => RigRequest.add_buffer(read_buffer(edit input))
+    'R' | 'C' => RigRequest.add_records([read_batch(edit input, has_processors: kind == 'C')])
+    'B' => RigRequest.add_records(buffers.cut(read_buffer(edit input)))
     'G' => RigRequest.list_gaps(read_number(edit input))
     'N' => RigRequest.name_task(read_task(edit input), read_task_name(edit input))
     else => fail Refusal.malformed

@@ -10,7 +10,7 @@ fn largest_batches(extra: Int) -> [List<u8>; 2] {
 test "a batch has 16,384 records at most, with processors or without" {
   for frame in largest_batches(0) {
     expect frame[4..].size <= max_rig_request_size
-    expect parse_rig_request(frame[4..]) is :add_records(batch) and batch.records.size == 16_384
+    expect parse_rig_request(frame[4..]) is :add_records([batch]) and batch.records.size == 16_384
   }
 
   for frame in largest_batches(1) { expect parse_rig_request(frame[4..]) fails :malformed }
@@ -20,6 +20,7 @@ test "a buffer has 16,384 records at most" {
   entry = (1, record_on(255, 5, 7, 'R'))
   largest = add_buffer(List.filled(16_384, entry))
   expect largest[4..].size <= max_rig_request_size
-  expect parse_rig_request(largest[4..]) is :add_buffer(buffer) and buffer.size == 16_384
+  expect parse_rig_request(largest[4..]) is :add_records(batches)
+    and batches.sum(batch => batch.records.size) == 16_384
   expect parse_rig_request(add_buffer(List.filled(16_385, entry))[4..]) fails :malformed
 }

@@ -1,7 +1,6 @@
 // Serves a test rig. Each request gets one reply, once what it sent is on disk.
 import server/listener
 import server/saved_state
-import ./buffers
 import ./frames
 import ./memory
 import ./messages
@@ -16,9 +15,7 @@ pub fn serve(edit connection: listener.Connection) {
   loop {
     connection.mark_idle()
     body = frames.read_if_room(edit connection, requests.max_rig_request_size)
-    reply = memory.or_refuse(() => {
-      respond(requests.parse_rig_request(body else fail Refusal.full))
-    }) catch refusal {
+    reply = memory.or_refuse(() => respond(parse(body else fail Refusal.full))) catch refusal {
       // The client may be speaking another protocol, so nothing after a malformed frame is run.
       if refusal is :malformed { return connection.send(messages.refused(refusal)) }
       messages.refused(refusal)
@@ -30,13 +27,15 @@ pub fn serve(edit connection: listener.Connection) {
   }
 }
 
+// Sorting a buffer takes megabytes, which are only given back when the task that took them ends.
+fn parse(body: [u8]) -> RigRequest { memory.or_refuse(() => requests.parse_rig_request(body)) }
+
 fn respond(request: RigRequest) -> List<u8> {
   // Records and names are confirmed only once the store has said that they're on disk.
   claim if succeeds and request is not :list_gaps(_) { saved_state.Database.change returned _ }
 
   match request {
-    :add_records(batch) => add_records([batch])
-    :add_buffer(buffer) => add_records(buffers.cut(buffer))
+    :add_records(batches) => add_records(batches)
     :list_gaps(after) => {
       saved = state.current()
       highest = saved.trace.archive.last_stretch().last
@@ -60,6 +59,9 @@ fn add_records(batches: [Batch]) -> List<u8> {
       some(messages.accepted(added, draft.trace.archive.complete_through()))
     })
 
-    return reply else continue
+    if reply is some(accepted) {
+      memory.or_refuse(() => state.join_blocks(batches)) catch _ {}  // They're saved either way.
+      return accepted
+    }
   }
 }

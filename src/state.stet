@@ -11,6 +11,7 @@ import ./trace { Trace }
 
 const max_names = 65_536
 const lanes_per_change = 1_024
+const groups_per_change = 128
 
 data NamedTask { name: Name }
 
@@ -70,12 +71,9 @@ pub fn rebuild() -> Rebuilt {
 pub fn restore() fails Refusal {
   rebuilt = Startup.state() else return
   while not database.state().trace.is_restored() {
-    database.change(rules.no_caller(), (state, tx) => {
-      tx.allow_when_full()
-      if not state.trace.is_restored() { state.trace.restore_some(rebuilt.trace, lanes_per_change) }
-    }) catch failure {
-      fail refusal_for(failure)
-    }
+    tidy(draft => {
+      if not draft.trace.is_restored() { draft.trace.restore_some(rebuilt.trace, lanes_per_change) }
+    })
   }
 
   Startup.release()
@@ -96,12 +94,25 @@ pub fn change<T: Copy + Owned>(apply: pure fn(edit State) -> T fails Refusal) ->
 pub fn catch_up() fails Refusal {
   while not database.state().trace.is_caught_up() {
     room = memory.room()
-    database.change(rules.no_caller(), (state, tx) => {
-      tx.allow_when_full()
-      state.trace.catch_up(room)
-    }) catch failure {
-      fail refusal_for(failure)
-    }
+    tidy(draft => draft.trace.catch_up(room))
+  }
+}
+
+// Call this once the batches have been saved.
+pub fn join_blocks(batches: [Batch]) fails Refusal {
+  scattered = current().trace.archive.scattered_groups(batches)
+  for groups in scattered.chunks(groups_per_change) {
+    tidy(draft => draft.trace.join_blocks(groups))
+  }
+}
+
+// Makes a small change that viewers can't see, and that has to go on when memory is full.
+fn tidy(apply: pure fn(edit State)) fails Refusal {
+  database.change(rules.no_caller(), (state, tx) => {
+    tx.allow_when_full()
+    apply(edit state)
+  }) catch failure {
+    fail refusal_for(failure)
   }
 }
 

@@ -260,11 +260,12 @@ pub fn Trace.add_all(edit self, batches: [Batch], room: Int) -> Int {
     }
 
     // Redoing the lanes takes less memory than weaving, and less time too if there are many gaps.
-    is_slow = edits > @time_to_redo(batches[at..])
+    to_come = (batches.size - at - 1) * (1 + @processor_lanes.size())
+    is_slow = edits + to_come > @time_to_redo(batches[at..])
     edits += @edits_for(batch)
-    if is_slow or edits > max(@edits_in(room), always_affordable) {
+    if is_slow or edits + to_come > max(@edits_in(room), always_affordable) {
       added += @put_off(batches[at..])
-      if is_slow { @catch_up(room / 2) }
+      if is_slow { @redo_next(@edits_in(room - 2_048 * batches.size)) }
       return added
     }
 
@@ -344,6 +345,11 @@ pub fn Trace.add(edit self, batch: Batch) -> Int {
   @update_processors(batch, placement)
   if @lanes.size() > max_tasks { fail Refusal.full }
   added
+}
+
+// This only changes how the records are stored.
+pub fn Trace.join_blocks(edit self, groups: [Number]) {
+  for group in groups { @archive.join_blocks(group) }
 }
 
 // Returns this trace with its lanes worked out from the records, as is needed after a start.
