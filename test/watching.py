@@ -1,0 +1,58 @@
+#!/usr/bin/env python3
+"""Checks that viewers of the growing trace don't slow the built server's rig by much."""
+import os
+import sys
+import tempfile
+import time
+
+sys.dont_write_bytecode = True
+sys.path.insert(0, os.path.join(os.path.dirname(__file__), "..", "demo"))
+from built import ADDRESS, RIG_TOKEN, VIEWER_TOKEN, running_server
+from client import NUMBERED, Rig, View, Viewer
+from traces import Y, record, send
+
+EARLIER, ADDED, MAX_SLOWDOWN = 1_000_000, 288_000, 3
+
+
+def requests(first):
+    def packed(numbers):
+        return b"B" + b"".join(NUMBERED.pack(number, *record(Y, number)) for number in numbers)
+
+    return [packed(range(start, start + 1_000)) for start in range(first, first + ADDED, 1_000)]
+
+
+def time_with(rig, first, view, viewer_count):
+    """The viewers read afterward, so as to take no time from the rig. The updates are small."""
+    viewers, bodies = [Viewer(ADDRESS, VIEWER_TOKEN) for _ in range(viewer_count)], requests(first)
+    for viewer in viewers:
+        viewer.look(view)
+
+    began = time.monotonic()
+    for body in bodies:
+        rig.request(body)
+    taken = time.monotonic() - began
+
+    fresh = Viewer(ADDRESS, VIEWER_TOKEN)
+    fresh.look(view)
+    for viewer in viewers:
+        viewer.wait_for_records(first + ADDED - 1)
+        assert viewer.rows == fresh.rows
+    for viewer in [*viewers, fresh]:
+        viewer.close()
+    return taken
+
+
+def check(view):
+    """Other scripts share the machine, so this allows three tries."""
+    with running_server(tempfile.mkdtemp(dir=".")):
+        rig = Rig(ADDRESS, RIG_TOKEN)
+        send(rig, Y, 1, EARLIER, 16_000)
+        for first in range(EARLIER + 1, EARLIER + 6 * ADDED, 2 * ADDED):
+            watched, alone = time_with(rig, first, view, 10), time_with(rig, first + ADDED, view, 0)
+            print(f"{view.width} columns: {watched:.2f} s, and {alone:.2f} s with nobody looking")
+            if watched <= MAX_SLOWDOWN * alone:
+                return
+    raise AssertionError("the viewers slowed the rig")
+
+
+check(View(1_920, 0, 10**10, 1_000_000, tuple(range(1, 33))))
