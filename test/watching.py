@@ -9,7 +9,7 @@ sys.dont_write_bytecode = True
 sys.path.insert(0, os.path.join(os.path.dirname(__file__), "..", "demo"))
 from built import ADDRESS, RIG_TOKEN, VIEWER_TOKEN, running_server
 from client import NUMBERED, Rig, View, Viewer
-from traces import Y, record, send
+from traces import PROCESSORS, Y, record, send
 
 EARLIER, ADDED, MAX_SLOWDOWN = 1_000_000, 288_000, 3
 
@@ -56,3 +56,7 @@ def check(view):
 
 
 check(View(1_920, 0, 10**10, 1_000_000, tuple(range(1, 33))))
+
+# Only the part of a view that new records can change should cost anything.
+check(View(1_024, 10**12, 10**13, 10**12, tuple(range(1, 57)), PROCESSORS))
+check(View(4_096, 0, 10**11, 1_000_000, tuple(range(1, 57)), PROCESSORS))
