@@ -164,12 +164,21 @@ fn draw_column(lane: Lane, trace_end: Time, from: Time, to: Time, stall_limit: T
   }
 }
 
-// Returns a row's columns from `first` on.
-pub fn draw(lane: Lane, trace_end: Time, view: View, width: Width, first: Size) -> List<Column> {
-  require first <= width
-  claim result.size == width - first
-  claim every index in first..width {
-    result[index - first].shows(
+// The columns from `first` up to `end`.
+pub data Range { first: Size, end: Size } where first <= end
+
+pub spec fn Range.has(self, index: Int) -> Bool { @first <= index < @end }
+
+pub const no_columns = Range { first: 0, end: 0 }
+
+pub fn all_columns(width: Width) -> Range { Range { first: 0, end: width } }
+
+// Returns these columns of a row.
+pub fn draw(lane: Lane, trace_end: Time, view: View, width: Width, range: Range) -> List<Column> {
+  require range.end <= width
+  claim result.size == range.end - range.first
+  claim every index in range.first..range.end {
+    result[index - range.first].shows(
       lane.spans(),
       trace_end,
       view.edge(width, index),
@@ -179,13 +188,13 @@ pub fn draw(lane: Lane, trace_end: Time, view: View, width: Width, first: Size) 
   }
 
   // **Zooming.** A whole row's running time doesn't depend on its width.
-  claim if first == 0 {
+  claim if range == all_columns(width) {
     result.sum(column => column.running)
       == time_in(lane.spans(), :running, min(view.from, trace_end), min(view.to, trace_end))
   }
 
   // **Stalls.** No width hides a stall that's in view.
-  claim if first == 0 {
+  claim if range == all_columns(width) {
     every span in lane.spans() {
       if span.wait_reaching(min(view.from, trace_end), min(view.to, trace_end), trace_end)
           > view.stall_limit {
@@ -195,8 +204,8 @@ pub fn draw(lane: Lane, trace_end: Time, view: View, width: Width, first: Size) 
   }
 
   var columns = List<Column>()
-  spec start = min(view.edge(width, first), trace_end)
-  for index in first..width {
+  spec start = min(view.edge(width, range.first), trace_end)
+  for index in range.first..range.end {
     invariant columns.sum(column => column.running)
       == time_in(lane.spans(), :running, start, min(view.edge(width, index), trace_end))
     invariant every span in lane.spans() {
@@ -226,53 +235,87 @@ pub fn View.first_unsettled(self, width: Width, trace_end: Time) -> Size {
   settled
 }
 
-// Whether a viewer has each of a row's columns before `end`, and each is right by the records.
-pub spec fn View.is_drawn_in(self, row: [Column?], width: Width, line: Timeline, end: Int) -> Bool {
-  row.size == width and every index in 0..min(end, width) {
-    row[index] is some(column)
-      and column.is_of(line, @edge(width, index), @edge(width, index + 1), @stall_limit)
+// Returns the columns from `first` on that begin before the trace ends. The later ones are unknown
+// throughout, as they always have been.
+pub fn View.reached_from(self, width: Width, first: Size, trace_end: Time) -> Range {
+  require first <= width
+  claim result.first == first and result.end <= width
+  claim every index in first..width { result.has(index) == (@edge(width, index) < trace_end) }
+
+  var end = first
+  while end < width and @edge(width, end) < trace_end { end += 1 }
+  Range { first, end }
+}
+
+// Whether a viewer has each of a row's columns but the stale ones, and each is right by the
+// records.
+pub spec fn View.is_drawn_in(
+  self,
+  row: [Column?],
+  width: Width,
+  line: Timeline,
+  stale: Range,
+) -> Bool {
+  row.size == width and every index in 0..width {
+    stale.has(index)
+      or (row[index] is some(column)
+        and column.is_of(line, @edge(width, index), @edge(width, index + 1), @stall_limit))
+  }
+}
+
+// Whether these include every column that can differ between the two histories.
+pub spec fn View.can_only_change(
+  self,
+  width: Width,
+  stale: Range,
+  was: History,
+  now: History,
+) -> Bool {
+  was.end() <= now.end() and every index in 0..width {
+    stale.has(index)
+      or @edge(width, index) >= now.end()
+      or (now.extends(was) and @edge(width, index + 1) <= was.end() - @stall_limit)
   }
 }
 
 // **Growth.** The columns that aren't redrawn are still right.
-pub proof fn settled_columns_stay(
+pub proof fn other_columns_stay(
   view: View,
   row: [Column?],
   width: Width,
   was: Timeline,
   now: Timeline,
-  settled: Size,
+  stale: Range,
 ) {
-  require view.is_drawn_in(row, width, was, width) and settled <= width
-  require was.task == now.task
-    and now.history.extends(was.history)
-    and now.history.is_in_time_order()
-  require every index in 0..settled {
-    view.edge(width, index + 1) <= was.history.end() - view.stall_limit
-  }
+  require view.is_drawn_in(row, width, was, no_columns)
+  require was.task == now.task and now.history.is_in_time_order()
+  require view.can_only_change(width, stale, was.history, now.history)
+  claim view.is_drawn_in(row, width, now, stale)
 
-  claim view.is_drawn_in(row, width, now, settled)
-
-  prove every index in 0..settled {
-    row[index] is some(column)
-      and column.is_of(now, view.edge(width, index), view.edge(width, index + 1), view.stall_limit)
+  prove every index in 0..width {
+    stale.has(index)
+      or (row[index] is some(column)
+        and column.is_of(
+          now,
+          view.edge(width, index),
+          view.edge(width, index + 1),
+          view.stall_limit,
+        ))
   } by {
-    if row[index] is some(held) {
-      settled_column_stays(
-        held,
-        was,
-        now,
-        view.edge(width, index),
-        view.edge(width, index + 1),
-        view.stall_limit,
-      )
+    (from, to) = (view.edge(width, index), view.edge(width, index + 1))
+    if not stale.has(index) and row[index] is some(held) {
+      if from >= now.history.end() {
+        later_column_stays(held, was, now, from, to, view.stall_limit)
+      } else {
+        settled_column_stays(held, was, now, from, to, view.stall_limit)
+      }
     }
   }
 }
 
 // **Zooming and stalls,** for a row that a viewer has, however many updates it's made of.
 pub proof fn whole_row_is_right(view: View, row: [Column?], width: Width, line: Timeline) {
-  require view.is_drawn_in(row, width, line, width)
+  require view.is_drawn_in(row, width, line, no_columns)
 
   spec end = line.history.end()
   spec from = min(view.from, end)
@@ -286,10 +329,12 @@ pub proof fn whole_row_is_right(view: View, row: [Column?], width: Width, line: 
 
 pub data Change { index: Size, column: Column }
 
-// Brings what a viewer has of a row up to date from column `first` on, and returns what to send.
+// Brings what a viewer has of a row up to date with these columns from `first` on, and returns what
+// to send.
 pub fn update(edit shown: List<Column?>, first: Size, fresh: [Column]) -> List<Change> {
-  require first + fresh.size == shown.size
+  require first + fresh.size <= shown.size
   claim shown.size == old shown.size and shown[..first] == (old shown)[..first]
+  claim shown[first + fresh.size..] == (old shown)[first + fresh.size..]
   claim every offset, column in fresh { shown[first + offset] == column }
 
   // **Updates.** Each column that's sent has changed, and each that has changed is sent.

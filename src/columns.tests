@@ -11,7 +11,7 @@ fn trace_of(sent: [(Int, Event)]) -> Trace {
 }
 
 fn row(from: Trace, view: View, width: Width) -> List<Column> {
-  draw(from.lane(view.tasks[0]), from.end(), view, width, 0)
+  draw(from.lane(view.tasks[0]), from.end(), view, width, all_columns(width))
 }
 
 test "a stall is flagged when it's narrower than a column, or split among columns" {
@@ -37,7 +37,9 @@ test "running time adds up at any width, in the longest and shortest views" {
   expect row(recorded, View { ..widest, to: 5 }, width).sum(column => column.running) == 2
 }
 
-test "rows agree with the model, and a growing trace leaves the settled columns alone" (seed: u64) {
+test "rows agree with the model, and new records leave settled and unreached columns alone" (
+  seed: u64,
+) {
   var rng = random.new(seed)
   all = model.random_records(edit rng, 40)
   from = rng.below(40)
@@ -53,6 +55,8 @@ test "rows agree with the model, and a growing trace leaves the settled columns 
 
     after = row(recorded, view, width)
     expect after == expected.row(1, view, width)
+    reached = view.reached_from(width, 0, recorded.end()).end
+    expect after[reached..] == before[reached..]
     if recorded.late_batches == late_batches { expect after[..settled] == before[..settled] }
   }
 }

@@ -4,7 +4,7 @@ part proofs/picture
 
 import cores
 import server/listener
-import ./columns { Column, View, Width }
+import ./columns { all_columns, no_columns, Column, Range, View, Width }
 import ./history { History }
 import ./lanes { Lane }
 import ./messages
@@ -14,15 +14,15 @@ import ./trace { Status, Trace }
 // A view and its width, and the columns that the viewer has for each of its rows.
 type Grid { view: View, width: Width, rows: List<List<Column?>> }
 
-// Whether this row's columns before `end` are right for these records.
-spec fn Grid.has_row(self, row: Int, history: History, end: Int) -> Bool {
+// Whether this row's columns are right for these records, but for the stale ones.
+spec fn Grid.has_row(self, row: Int, history: History, stale: Range) -> Bool {
   0 <= row < @rows.size
     and row < @view.row_count()
-    and @view.is_drawn_in(@rows[row], @width, @view.timeline(row, history), end)
+    and @view.is_drawn_in(@rows[row], @width, @view.timeline(row, history), stale)
 }
 
-spec fn Grid.shows(self, history: History, end: Int) -> Bool {
-  every row in 0..@view.row_count() { @has_row(row, history, end) }
+spec fn Grid.shows(self, history: History, stale: Range) -> Bool {
+  every row in 0..@view.row_count() { @has_row(row, history, stale) }
 }
 
 // `status` is the trace as it was last drawn, or none if the view is new.
@@ -38,7 +38,7 @@ pub spec fn Picture.is_of(self, view: View, width: Width) -> Bool {
 pub spec fn Picture.shows(self, history: History) -> Bool {
   (if @status is some(drawn) { drawn.is_of(history) })
     and if @grid is some(grid) {
-      grid.shows(history, if @status is none { 0 } else { grid.width })
+      grid.shows(history, if @status is none { all_columns(grid.width) } else { no_columns })
     }
 }
 
@@ -83,10 +83,11 @@ pub fn Picture.set_view(edit self, edit connection: listener.Connection, view: V
   connection.send(messages.view(view, width))
 }
 
-// Whether the trace has only grown since the picture was drawn, or else has counted a late batch.
+// Whether the trace has lost no record since the picture was drawn, and has either only grown or
+// counted a late batch.
 pub spec fn Snapshot.follows(self, picture: Picture, was: History) -> Bool {
-  if picture.status is some(drawn) and drawn.late_batches == @status.late_batches {
-    @history.extends(was)
+  if picture.status is some(drawn) {
+    @history.includes(was) and (drawn.late_batches != @status.late_batches or @history.extends(was))
   }
 }
 
@@ -110,47 +111,54 @@ pub fn Picture.update(edit self, edit connection: listener.Connection, now: Snap
   }
 
   if edit @grid is some(grid) {
-    first = if @status is some(drawn) and drawn.late_batches == now.status.late_batches {
-      grid.view.first_unsettled(grid.width, drawn.end)
-    } else {
-      0
-    }
-
+    stale = grid.stale_columns(@status, now.status)
     prove every was: History {
       if (old self).shows(was) and now.is_for(old self) and now.follows(old self, was) {
-        grid.shows(now.history, first)
+        grid.shows(now.history, stale)
       }
     } by {
-      if first > 0 { settled_rows_stay(grid, was, now.history, first) }
+      if @status is not none { other_rows_stay(grid, was, now.history, stale) }
     }
 
-    if first < grid.width { grid.redraw(edit connection, now, first) }
+    if stale.first < stale.end { grid.redraw(edit connection, now, stale) }
   }
 
   @status = now.status
   connection.send(messages.status(now.status))
 }
 
-fn Grid.redraw(edit self, edit connection: listener.Connection, now: Snapshot, first: Size) {
-  spec is_sound = (old self).shows(now.history, first)
+// Returns the columns that can have changed since the grid was drawn, if it has been.
+fn Grid.stale_columns(self, drawn: Status?, now: Status) -> Range {
+  was = drawn else return all_columns(@width)
+  first = if was.late_batches == now.late_batches {
+    @view.first_unsettled(@width, was.end)
+  } else {
+    0
+  }
+
+  @view.reached_from(@width, first, now.end)
+}
+
+fn Grid.redraw(edit self, edit connection: listener.Connection, now: Snapshot, stale: Range) {
+  spec is_sound = (old self).shows(now.history, stale)
     and now.has_lanes_for(old @view)
     and now.status.is_of(now.history)
   claim @view == old @view and @width == old @width
-  claim if is_sound and succeeds { @shows(now.history, @width) }
+  claim if is_sound and succeeds { @shows(now.history, no_columns) }
 
   for row, lane in now.lanes {
     invariant if is_sound {
       every other in 0..@view.row_count() {
-        @has_row(other, now.history, if other < row { @width } else { first })
+        @has_row(other, now.history, if other < row { no_columns } else { stale })
       }
     }
 
     // A large view takes a while, and mustn't hold up the rig or the other viewers.
-    fresh = cores.compute(() => columns.draw(lane, now.status.end, @view, @width, first))
+    fresh = cores.compute(() => columns.draw(lane, now.status.end, @view, @width, stale))
       else fail listener.EndReason.aborted
     spec before = @rows
-    prove fresh.size == @width - first
-    changes = columns.update(edit @rows[row], first, fresh)
+    prove fresh.size == stale.end - stale.first
+    changes = columns.update(edit @rows[row], stale.first, fresh)
     proof if is_sound {
       columns.row_is_redrawn(
         @view,
@@ -159,7 +167,7 @@ fn Grid.redraw(edit self, edit connection: listener.Connection, now: Snapshot, f
         @width,
         @view.timeline(row, now.history),
         lane.spans(),
-        first,
+        stale,
         fresh,
       )
     }

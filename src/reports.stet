@@ -147,7 +147,7 @@ pub proof fn row_agrees_with_report(
   holding: Holding,
   found: Report,
 ) {
-  require view.is_drawn_in(row, width, holding.timeline(), width)
+  require view.is_drawn_in(row, width, holding.timeline(), columns.no_columns)
   require found.is_of(holding, view.from, view.to)
   claim row.sum(column => column?.running else 0) == found.held()
 

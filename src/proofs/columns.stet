@@ -22,13 +22,16 @@ pub proof fn row_is_redrawn(
   width: Width,
   line: Timeline,
   spans: [Span],
-  first: Size,
+  stale: Range,
   fresh: [Column],
 ) {
-  require view.is_drawn_in(before, width, line, first) and line.matches(spans)
-  require first + fresh.size == width and after.size == width and after[..first] == before[..first]
+  spec first = stale.first
+
+  require view.is_drawn_in(before, width, line, stale) and line.matches(spans)
+  require first + fresh.size == stale.end <= width and after.size == width
+  require after[..first] == before[..first] and after[stale.end..] == before[stale.end..]
   require every offset, column in fresh { after[first + offset] == column }
-  require every index in first..width {
+  require every index in first..stale.end {
     fresh[index - first].shows(
       spans,
       line.history.end(),
@@ -38,13 +41,13 @@ pub proof fn row_is_redrawn(
     )
   }
 
-  claim view.is_drawn_in(after, width, line, width)
+  claim view.is_drawn_in(after, width, line, no_columns)
 
   timeline.same_spans(line, spans, line.spans())
 }
 
 proof fn row_so_far(view: View, row: [Column?], width: Width, line: Timeline, count: Size) {
-  require view.is_drawn_in(row, width, line, width) and count <= width
+  require view.is_drawn_in(row, width, line, no_columns) and count <= width
 
   spec end = line.history.end()
   spec from = min(view.from, end)
@@ -66,6 +69,19 @@ proof fn row_so_far(view: View, row: [Column?], width: Width, line: Timeline, co
           or span.wait_reaching(middle, to, end) > view.stall_limit)
     }
   }
+}
+
+proof fn later_column_stays(
+  column: Column,
+  was: Timeline,
+  now: Timeline,
+  from: Time,
+  to: Time,
+  limit: Time,
+) {
+  require column.is_of(was, from, to, limit)
+    and was.history.end() <= now.history.end() <= from <= to
+  claim column.is_of(now, from, to, limit)
 }
 
 proof fn settled_column_stays(
@@ -132,14 +148,18 @@ proof fn settled_spans_stay(
 
 // If the trace has only grown, so has each row's.
 pub proof fn row_extends(view: View, row: Int, was: History, now: History) {
-  require now.extends(was)
-  claim view.timeline(row, now).history.extends(view.timeline(row, was).history)
+  claim if now.extends(was) {
+    view.timeline(row, now).history.extends(view.timeline(row, was).history)
+  }
+
   claim view.timeline(row, now).task == view.timeline(row, was).task
 
   processor = view.processors.get(row - view.tasks.size) else 0
-  holding.same_through(
-    Holding { history: was, processor },
-    Holding { history: now, processor },
-    was.highest(),
-  )
+  if now.extends(was) {
+    holding.same_through(
+      Holding { history: was, processor },
+      Holding { history: now, processor },
+      was.highest(),
+    )
+  }
 }

@@ -1,35 +1,29 @@
 // Why the columns that aren't redrawn are still right.
 part of picture
 
-proof fn settled_rows_stay(grid: Grid, was: History, now: History, settled: Size) {
-  require grid.shows(was, grid.width)
-    and now.extends(was)
-    and now.is_in_time_order()
-    and settled <= grid.width
-  require every index in 0..settled {
-    grid.view.edge(grid.width, index + 1) <= was.end() - grid.view.stall_limit
-  }
+proof fn other_rows_stay(grid: Grid, was: History, now: History, stale: Range) {
+  require grid.shows(was, no_columns) and now.is_in_time_order()
+  require grid.view.can_only_change(grid.width, stale, was, now)
+  claim grid.shows(now, stale)
 
-  claim grid.shows(now, settled)
-
-  prove every row in 0..grid.view.row_count() { grid.has_row(row, now, settled) } by {
+  prove every row in 0..grid.view.row_count() { grid.has_row(row, now, stale) } by {
     columns.row_extends(grid.view, row, was, now)
-    columns.settled_columns_stay(
+    columns.other_columns_stay(
       grid.view,
       grid.rows[row],
       grid.width,
       grid.view.timeline(row, was),
       grid.view.timeline(row, now),
-      settled,
+      stale,
     )
   }
 }
 
 proof fn nothing_is_new(grid: Grid, was: History, now: History) {
-  require grid.shows(was, grid.width) and now.extends(was) and now.highest() == was.highest()
-  claim grid.shows(now, grid.width)
+  require grid.shows(was, no_columns) and now.extends(was) and now.highest() == was.highest()
+  claim grid.shows(now, no_columns)
 
-  prove every row in 0..grid.view.row_count() { grid.has_row(row, now, grid.width) } by {
+  prove every row in 0..grid.view.row_count() { grid.has_row(row, now, no_columns) } by {
     a = grid.view.timeline(row, was)
     b = grid.view.timeline(row, now)
     columns.row_extends(grid.view, row, was, now)
