@@ -221,13 +221,37 @@ pub fn Archive.records_between(self, first: Number, last: Number) -> List<Record
   }
 
   var found = List<Record?>.filled(last - first + 1, none)
-  for (key, block) in blocks_touching(@blocks, first, last) {
-    for number in max(key, first)..min(key + block.records.size, last + 1) {
-      found[number - first] = block.record(number - key)
+  rows = blocks_touching(@blocks, first, last)
+  for at, row in rows {
+    invariant found.size == last - first + 1
+    invariant if @is_valid() {
+      every number in first..last + 1 {
+        found[number - first]
+          == if any done in rows[..at] { done.1.has(done.0, number) } {
+            @history().record(number)
+          } else {
+            none
+          }
+      }
     }
+
+    proof if @is_valid() { block_is_held(@blocks, row.0, row.1) }
+    row.1.copy_to(edit found, row.0, first)
   }
 
   found
+}
+
+// `found` begins with record `first`, and the block with record `key`.
+fn Block.copy_to(self, edit found: List<Record?>, key: Int, first: Number) {
+  claim found.size == old found.size and every at in 0..found.size {
+    found[at]
+      == if @has(key, first + at) { some(@record(first + at - key)) } else { (old found)[at] }
+  }
+
+  for number in max(key, first)..min(key + @records.size, first + found.size) {
+    found[number - first] = @record(number - key)
+  }
 }
 
 // Returns the task of each record from `first` through `last`.
@@ -279,6 +303,8 @@ pub fn Archive.gaps_after(self, number: Number, limit: Size) -> List<Gap> {
 
 // Whether each block that has been replaced or removed still has its records here.
 pub fn Archive.keeps_records_of(self, earlier: Archive) -> Bool {
+  claim if @is_valid() and earlier.is_valid() and @history().includes(earlier.history()) { result }
+
   @blocks.all_changes(earlier.blocks, (first, was, _) => {
     block = was else return true
     @records_between(first, first + block.records.size - 1)
@@ -298,24 +324,42 @@ pub fn Archive.scattered_groups(self, batches: [Batch]) -> List<Number> {
     for number in [batch.first, batch.last()] { groups.add(number - number % group_size) }
   }
 
-  groups.keys().filter(group => @scattered_keys(group) is not none)
+  groups.keys().filter(group => @scattered_run(group) is not none)
 }
 
-// Returns where each of the group's blocks begins, if there are many and no record is missing.
-fn Archive.scattered_keys(self, group: Number) -> List<Int>? {
+// Returns the first records of the group's first and last blocks, if it has many blocks and all of
+// its records.
+fn Archive.scattered_run(self, group: Number) -> (Number, Number)? {
+  claim if result is some((first, end)) {
+    @blocks.row(first) is not none and @blocks.row(end) is not none
+  }
+
   last = group + group_size - 1
   if @stretch_at(group).last < last { return none }
   keys = @blocks.all().from(group).through(last).keys()
-  if keys.size < too_many_blocks { none } else { keys }
+  if keys.size < too_many_blocks { return none }
+  (Number(keys[0]), Number(keys[keys.size - 1]))
 }
 
 // Makes one block of those that begin in the group, but for the last, which may be large.
 pub fn Archive.join_blocks(edit self, group: Number) {
-  keys = @scattered_keys(group) else return
-  (first, end) = (keys[0], keys[keys.size - 1])
+  claim if old @is_valid() { @is_valid() and identical(@history(), old @history()) }
+
+  (first, end) = @scattered_run(group) else return
   held = @records_between(first, end - 1).map(found => found else panic("none is missing"))
-  for key in keys[..keys.size - 1] { @blocks.remove(key) }
-  @blocks.insert(first, Block(held))
+  batch = Batch { first, records: held }
+  prove if @is_valid() { @history().holds(batch) }
+  for key in first..end {
+    invariant every other: Int {
+      @blocks.row(other) == if first <= other < key { none } else { (old @blocks).row(other) }
+    }
+
+    @blocks.remove(key)
+  }
+
+  proof if old @is_valid() { blocks_removed(old @blocks, @blocks, first, end) }
+  _ = add_block(edit @blocks, batch, first, end)
+  proof if old @is_valid() { same_history(old @blocks, @blocks) }
 }
 
 // Adds the batch's new records, and returns how many there were. A batch that contradicts the
@@ -347,6 +391,48 @@ pub fn Archive.add(edit self, batch: Batch) -> Int {
   proof if is_valid {
     history.adding_keeps_time_order(@history(), batch, was)
     history.count_after_adding(@history(), batch, was)
+  }
+
+  added
+}
+
+// Adds the batches' new records, and returns how many there were. If this fails, discard the
+// archive.
+pub fn Archive.add_all(edit self, batches: [Batch]) -> Int {
+  spec was = old @history()
+  spec is_valid = old @is_valid()
+  claim if is_valid and succeeds {
+    @is_valid()
+      and @history().adds_all(batches, was)
+      and result == @record_count - old @record_count
+      and (result > 0 or @history().is_same_from(was, 0))
+  }
+
+  claim every whole: History {
+    if is_valid and whole.is_in_time_order() and whole.merges(batches, was) { succeeds }
+  }
+
+  var added = 0
+  for at, batch in batches {
+    invariant if is_valid {
+      @is_valid()
+        and @history().adds_all(batches[..at], was)
+        and added == @record_count - old @record_count
+        and (added > 0 or (added == 0 and @history().is_same_from(was, 0)))
+    }
+
+    spec before = @history()
+    prove every whole: History {
+      if is_valid and whole.is_in_time_order() and whole.merges(batches, was) {
+        before.agrees_with(batch) and before.has_time_for(batch)
+      }
+    } by {
+      history.part_has_room(whole, before, batch)
+    }
+
+    added += @add(batch)
+    proof history.count_of_run(before, batch.first, batch.last() + 1)
+    proof if is_valid { history.count_after_adding(@history(), batch, before) }
   }
 
   added

@@ -6,11 +6,11 @@
 part proofs/backlog
 
 import ./archive { Archive }
-import ./drafts { has_starts, is_draft, reaches, Draft }
+import ./drafts { are_new, has_old_starts, is_draft, is_local, reaches, Draft }
 import ./history { History }
 import ./holding { Holding }
 import ./lanes { Lane }
-import ./records { Batch, Number }
+import ./records { Batch, Number, Processor }
 import ./repairs { nearly_matches, no_loose_end, no_run, LooseEnd, Run }
 import ./spans { Span }
 import ./timeline { Timeline }
@@ -19,7 +19,7 @@ import ./timeline { Timeline }
 // is what's left of that one if it's been begun. The others are as they were before the request.
 pub data Sweep { changed: Run, loose: LooseEnd, next: Int = 0, rest: Run? = none }
 
-pub fn Sweep.draft(self, key: u32, lane: Lane, source: Archive) -> Draft {
+fn Sweep.draft(self, key: u32, lane: Lane, source: Archive) -> Draft {
   if key < @next { return Draft { lane, stale: no_run } }
   if key == @next and @rest is some(stale) { return Draft { lane, stale } }
   Draft(@loose.tie(lane), @changed, source)
@@ -46,26 +46,97 @@ pub type Backlog {
 // `loose` is the loose end as it was before the batches.
 pub fn Backlog.new(batches: [Batch], loose: LooseEnd, was: ProofOnly<History>) -> Backlog {
   require not batches.is_empty()
-
-  var arrivals = List<Arrival>(), changed = Run { first: batches[0].first, last: 0 }
-  for batch in batches {
-    changed = Run { first: min(changed.first, batch.first), last: max(changed.last, batch.last()) }
-    for at, record in batch.records {
-      arrivals.push(Arrival { task: record.task, number: batch.first + at })
-    }
+  claim identical(result.was, was)
+    and result.tasks.is_new(loose)
+    and result.processors.is_new(no_loose_end)
+  claim every batch in batches { result.tasks.changed.first <= batch.first }
+  claim every now: History {
+    if now.adds_all(batches, was) and loose.is_in(was) { result.is_for(now) }
   }
 
+  changed = run_around(batches)
+  var arrivals = arrivals_in(batches)
+  spec unsorted = arrivals
+  arrivals.sort_by(arrival => arrival.task)
+  prove every arrival in arrivals { unsorted.has(arrival) }
+  prove every arrival in unsorted { arrivals.has(arrival) }
   Backlog {
     tasks: Sweep { changed, loose },
     processors: Sweep { changed, loose: no_loose_end },
-    arrivals: Frozen.of(arrivals.sorted_by(arrival => arrival.task)),
+    arrivals: Frozen.of(arrivals),
     was,
   }
 }
 
+fn run_around(batches: [Batch]) -> Run {
+  require not batches.is_empty()
+  claim every batch in batches { result.first <= batch.first and batch.last() <= result.last }
+  claim result.first >= 1 and any batch in batches { batch.last() == result.last }
+
+  var around = Run { first: batches[0].first, last: batches[0].last() }
+  for batch in batches {
+    around = Run { first: min(around.first, batch.first), last: max(around.last, batch.last()) }
+  }
+
+  around
+}
+
+fn arrivals_in(batches: [Batch]) -> List<Arrival> {
+  claim are_arrivals(result, batches)
+
+  var arrivals = List<Arrival>()
+  for at, batch in batches {
+    invariant are_arrivals(arrivals, batches[..at])
+
+    spec earlier = arrivals
+    arrived = List.filled_by(batch.records.size, i => Arrival {
+      task: batch.records[i].task,
+      number: batch.first + i,
+    })
+
+    arrivals.extend(arrived)
+    proof one_more_batch(earlier, arrived, batches, at)
+  }
+
+  arrivals
+}
+
 // Returns the numbers of the task's records in the request.
 pub fn Backlog.arrived(self, task: u32) -> List<Number> {
+  claim every now: History {
+    if @is_for(now) { are_new(result, Timeline { history: now, task }, @was) }
+  }
+
   start = @arrivals.partition_point(arrival => arrival.task < task)
   end = @arrivals.partition_point(arrival => arrival.task <= task)
+  prove if are_by_task(@arrivals) {
+    every at, arrival in @arrivals { (arrival.task == task) == (start <= at < end) }
+  }
+
   @arrivals[start..end].map(arrival => arrival.number)
+}
+
+// Returns what's left to redo of the lane that the trace has for this task.
+pub fn Backlog.task_draft(self, task: u32, lane: Lane, source: Archive) -> Draft {
+  spec now = source.history()
+  spec is_sound = source.is_valid() and @is_for(now) and @has_task(task, lane.spans(), now)
+  claim if is_sound { result.is_of_task(Timeline { history: now, task }, @was) }
+
+  draft = @tasks.draft(task, lane, source)
+  proof if is_sound and @tasks.is_yet_to_begin(task) { task_starts_right(self, task, draft, now) }
+  draft
+}
+
+pub fn Backlog.processor_draft(self, processor: Processor, lane: Lane, source: Archive) -> Draft {
+  spec now = source.history()
+  spec is_sound =
+    source.is_valid() and @is_for(now) and @has_processor(processor, lane.spans(), now)
+  claim if is_sound { result.is_of(Holding { history: now, processor }.timeline()) }
+
+  draft = @processors.draft(processor, lane, source)
+  proof if is_sound and @processors.is_yet_to_begin(processor) {
+    processor_starts_right(self, processor, draft, now)
+  }
+
+  draft
 }

@@ -53,38 +53,82 @@ fn Trace.time_to_redo(self, batches: [Batch]) -> Int {
 // Adds the batches' new records to the archive, and leaves their lanes as a backlog. Returns how
 // many there were.
 fn Trace.put_off(edit self, batches: [Batch]) -> Int {
-  require not batches.is_empty()
+  require not batches.is_empty() and @is_caught_up()
+  spec was = old @history()
+  spec is_valid = old @is_valid()
 
-  backlog = Backlog(batches, @loose_end(), proof_only(@history()))
-  old_last = @archive.last_stretch()
+  // **Room.** The trace is as valid with a backlog as it would be with the batches woven in.
+  claim if is_valid and succeeds {
+    @is_valid()
+      and @follows(old self)
+      and @history().adds_all(batches, was)
+      and result == @archive.record_count - old @archive.record_count
+  }
+
+  claim every whole: History {
+    if is_valid and whole.is_in_time_order() and whole.merges(batches, was) {
+      succeeds or @lanes.size() > max_tasks
+    }
+  }
+
+  // The runtime may copy all of a task's memory when it makes a node, so these come first.
+  pending = Backlog(batches, @loose_end(), proof_only(was))
   @add_blank_lanes(batches)
-  var added = 0
-  for batch in batches { added += @archive.add(batch) }
-  if added == 0 { return 0 }
 
-  first = backlog.tasks.changed.first
+  old_last = @archive.last_stretch()
+  added = @archive.add_all(batches)
+  if added == 0 {
+    proof if is_valid { nothing_is_new(old self, self, batches) }
+    return 0
+  }
+
+  first = pending.tasks.changed.first
   if first < old_last.first {
     @late_batches += 1
 
     // Every lane is going to be tied, so the loose end can move to where a gap is being filled.
-    @slack_row.put(0, Slack { record: first })
+    @slack_row.put(0, Slack { record: @archive.stretch_at(first).first })
   }
 
-  @backlog_row.put(0, backlog)
+  proof if is_valid { backlog_is_right(old self, self, pending, batches) }
+  @backlog_row.put(0, pending)
   if @lanes.size() > max_tasks { fail Refusal.full }
   added
 }
 
+// Gives each new task and processor a lane, so that it's listed and gets its turn.
 fn Trace.add_blank_lanes(edit self, batches: [Batch]) {
-  blank = weaving.blank_lane()
-  for batch in batches {
-    for record in batch.records {
-      if not @lanes.has(record.task) { @lanes.put(record.task, blank) }
-    }
+  claim identical(self, Trace { ..old self, lanes: @lanes, processor_lanes: @processor_lanes })
+  claim @has_blanks_for(batches, old self)
 
-    for processor in holds.processors_taken(batch) {
-      if not @processor_lanes.has(processor) { @processor_lanes.put(processor, blank) }
-    }
+  blank = weaving.blank_lane()
+  for at, batch in batches {
+    invariant identical(self, Trace {
+      ..old self,
+      lanes: @lanes,
+      processor_lanes: @processor_lanes,
+    })
+
+    invariant @has_blanks_for(batches[..at], old self)
+
+    add_missing(edit @lanes, batch.records.map(record => u32(record.task)), blank)
+    add_missing(
+      edit @processor_lanes,
+      holds.processors_taken(batch).map(taken => u32(taken)),
+      blank,
+    )
+  }
+}
+
+fn add_missing(edit lanes: Lanes, keys: [u32], blank: Lane) {
+  proved require blank.spans() == [blank_span]
+  claim every key: u32 {
+    spans_in(lanes, key) == spans_in(old lanes, key)
+      and (lanes.row(key) is not none) == ((old lanes).row(key) is not none or keys.has(key))
+  }
+
+  for key in keys {
+    if not lanes.has(key) { lanes.put(key, blank) }
   }
 }
 
@@ -92,53 +136,114 @@ fn Trace.add_blank_lanes(edit self, batches: [Batch]) {
 pub fn Trace.catch_up(edit self, room: Int) { @redo_next(max(@edits_in(room), least_progress)) }
 
 fn Trace.redo_next(edit self, edits: Int) {
-  var backlog = @backlog_row.get(0) else return
+  spec is_valid = old @is_valid()
+  claim identical(@archive, old @archive) and @late_batches == old @late_batches
+  claim if is_valid { @is_valid() }
+
+  var pending = @backlog_row.get(0) else return
   var left = edits
   while left > 0 {
-    spans = if next_key(@processor_lanes, backlog.processors) is some(key) {
-      @redo_processor(edit backlog, Processor(key))
-    } else if next_key(@lanes, backlog.tasks) is some(task) {
-      @redo_task(edit backlog, task)
+    invariant identical(self, Trace {
+      ..old self,
+      lanes: @lanes,
+      processor_lanes: @processor_lanes,
+    })
+
+    invariant if is_valid { @has_lanes_for(pending) }
+
+    spans = if next_key(@processor_lanes, pending.processors) is some(key) {
+      @redo_processor(edit pending, Processor(key))
+    } else if next_key(@lanes, pending.tasks) is some(task) {
+      @redo_task(edit pending, task)
     } else {
+      proof if is_valid { all_done(self, pending) }
       return @backlog_row.remove(0)
     }
 
     left -= 1 + spans / 128
   }
 
-  @backlog_row.put(0, backlog)
+  @backlog_row.put(0, pending)
 }
 
 fn next_key(lanes: Lanes, sweep: Sweep) -> u32? {
-  var later = lanes.all().from(try u32.of(sweep.next))
+  claim is_next(result, lanes, sweep)
+
+  var later = lanes.all().from(try u32.of(max(sweep.next, 0)))
   later.next()?.key()
 }
 
-fn Trace.redo_task(edit self, edit backlog: Backlog, task: u32) -> Size {
-  var draft = backlog.tasks.draft(task, @loose_lane(task), @archive)
-  spans = draft.redo_task(@archive, backlog.arrived(task))
-  backlog.tasks = backlog.tasks.past(task, draft)
+fn Trace.redo_task(edit self, edit pending: Backlog, task: u32) -> Size {
+  spec is_sound =
+    (old self).has_lanes_for(old pending) and is_next(task, old @lanes, (old pending).tasks)
+  claim identical(self, Trace { ..old self, lanes: @lanes })
+  claim identical(pending.processors, (old pending).processors)
+  claim if is_sound { @has_lanes_for(pending) }
+
+  var draft = pending.task_draft(task, @loose_lane(task), @archive)
+  spans = draft.redo_task(@archive, task, pending.arrived(task))
+  pending.tasks = pending.tasks.past(task, draft)
+  spec redone = draft
   @lanes.put(task, draft.lane)
+  proof if is_sound {
+    task_is_redone(old @lanes, @lanes, old pending, pending, task, redone, @history())
+  }
+
   spans
 }
 
-fn Trace.redo_processor(edit self, edit backlog: Backlog, processor: Processor) -> Size {
-  var draft = backlog.processors.draft(processor, @stored_processor_lane(processor), @archive)
+fn Trace.redo_processor(edit self, edit pending: Backlog, processor: Processor) -> Size {
+  spec is_sound = (old self).has_lanes_for(old pending)
+    and is_next(processor, old @processor_lanes, (old pending).processors)
+  claim identical(self, Trace { ..old self, processor_lanes: @processor_lanes })
+  claim if is_sound { @has_lanes_for(pending) }
+
+  var draft = pending.processor_draft(processor, @stored_processor_lane(processor), @archive)
   spans = draft.redo_processor(@archive, processor)
-  backlog.processors = backlog.processors.past(processor, draft)
+  pending.processors = pending.processors.past(processor, draft)
+  spec redone = draft
   @processor_lanes.put(processor, draft.lane)
+  proof if is_sound {
+    processor_is_redone(
+      old @processor_lanes,
+      @processor_lanes,
+      old pending,
+      pending,
+      processor,
+      redone,
+      @history(),
+    )
+  }
+
   spans
 }
 
-fn Trace.redone_lane(self, backlog: Backlog, task: u32) -> Lane {
-  var draft = backlog.tasks.draft(task, @loose_lane(task), @archive)
-  arrived = backlog.arrived(task)
-  while not draft.is_done() { _ = draft.redo_task(@archive, arrived) }
+// ## Reading a lane that's still in the backlog
+
+fn Trace.redone_lane(self, pending: Backlog, task: u32) -> Lane {
+  claim if @has_lanes_for(pending) { @timeline(task).matches(result.spans()) }
+
+  var draft = pending.task_draft(task, @loose_lane(task), @archive)
+  arrived = pending.arrived(task)
+  while not draft.is_done() {
+    invariant if @has_lanes_for(pending) { draft.is_of_task(@timeline(task), pending.was) }
+
+    _ = draft.redo_task(@archive, task, arrived)
+  }
+
   draft.lane
 }
 
-fn Trace.redone_processor_lane(self, backlog: Backlog, processor: Processor) -> Lane {
-  var draft = backlog.processors.draft(processor, @stored_processor_lane(processor), @archive)
-  while not draft.is_done() { _ = draft.redo_processor(@archive, processor) }
+fn Trace.redone_processor_lane(self, pending: Backlog, processor: Processor) -> Lane {
+  spec line = @holding(processor).timeline()
+  claim if @has_lanes_for(pending) { line.matches(result.spans()) }
+
+  var draft = pending.processor_draft(processor, @stored_processor_lane(processor), @archive)
+  while not draft.is_done() {
+    invariant if @has_lanes_for(pending) { draft.is_of(line) }
+
+    _ = draft.redo_processor(@archive, processor)
+  }
+
   draft.lane
 }

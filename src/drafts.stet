@@ -10,6 +10,7 @@ import ./records { Number, Processor, TaskId }
 import ./repairs { no_run, Run }
 import ./spans { in_order, open_end, End, Span }
 import ./timeline { Timeline }
+import ./weaving { is_run_of }
 
 const records_per_piece = 4_096
 
@@ -34,10 +35,12 @@ pub fn Draft.is_done(self) -> Bool { @stale.size() == 0 }
 
 // Redoes a task's next piece, from the spans that it has and the numbers of its new records.
 // Returns how many spans that piece has.
-pub fn Draft.redo_task(edit self, source: Archive, arrived: [Number]) -> Size {
-  claim every task: u32 {
-    line = Timeline { history: source.history(), task }
-    if source.is_valid() and (old self).is_of_task(line, arrived) { @is_of_task(line, arrived) }
+pub fn Draft.redo_task(edit self, source: Archive, task: u32, arrived: [Number]) -> Size {
+  spec line = Timeline { history: source.history(), task }
+  claim every was: History {
+    if source.is_valid() and (old self).is_of_task(line, was) and are_new(arrived, line, was) {
+      @is_of_task(line, was)
+    }
   }
 
   if @is_done() { return 0 }
@@ -48,27 +51,83 @@ pub fn Draft.redo_task(edit self, source: Archive, arrived: [Number]) -> Size {
     @stale.last
   }
 
-  fresh = arrived.filter(number => first <= number <= last).map(number => span_at(source, number))
-  starts = (@lane.spans_between(first, last) + fresh).sorted_by(span => span.number)
-  @redo(source, last, starts)
+  starts = @task_starts(source, last, arrived, proof_only(task))
+  count = @redo(source, last, starts, proof_only(line))
+  prove every span in (old @lane).spans() { span.number <= last or @lane.spans().has(span) }
+  count
 }
 
-fn span_at(source: Archive, number: Number) -> Span {
-  record = source.record(number)
-  Span { number, event: record.event, from: record.time, to: open_end }
+// Returns the task's stale spans through record `last` and its new records among them, in order.
+fn Draft.task_starts(
+  self,
+  source: Archive,
+  last: Number,
+  arrived: [Number],
+  task: ProofOnly<u32>,
+) -> List<Span> {
+  spec line = Timeline { history: source.history(), task }
+  claim every span in result { span.number <= last }
+  claim every was: History {
+    if source.is_valid()
+        and last <= @stale.last
+        and @stale.first >= 1
+        and has_old_starts(line, @lane.spans(), @stale, was)
+        and are_new(arrived, line, was) {
+      are_starts(result, line, @stale.first, last)
+    }
+  }
+
+  var starts = @lane.spans_between(@stale.first, last)
+  spec held = starts
+  for at, number in arrived {
+    invariant every span in starts { span.number <= last }
+    invariant every span in starts {
+      held.has(span)
+        or (arrived.has(span.number)
+          and if source.is_valid() and line.has_record(span.number) { is_record(line, span) })
+    }
+
+    invariant every span in held { starts.has(span) }
+    invariant every done in arrived[..at] {
+      if @stale.first <= done <= last {
+        any span in starts { span.number == done }
+      }
+    }
+
+    if number < @stale.first or number > last { continue }
+    record = source.record(number)
+    starts.push(Span { number, event: record.event, from: record.time, to: open_end })
+  }
+
+  spec known = starts
+  starts.sort_by(span => span.number)
+  prove every span in starts { known.has(span) }
+  prove every span in known { starts.has(span) }
+  prove every span in @lane.spans() {
+    if @stale.first <= span.number <= last { starts.has(span) }
+  }
+
+  starts
 }
 
 // Redoes a processor's next piece. Any task's record may end a hold, so this reads them all.
 // Returns how many spans that piece has.
 pub fn Draft.redo_processor(edit self, source: Archive, processor: Processor) -> Size {
-  spec line = Holding { history: source.history(), processor }.timeline()
-  claim if source.is_valid() and (old self).is_of(line) { @is_of(line) }
+  spec held = Holding { history: source.history(), processor }
+  spec line = held.timeline()
+  spec is_sound = source.is_valid() and (old self).is_of(line)
+  claim if is_sound { @is_of(line) }
 
   if @is_done() { return 0 }
-  first = min(source.first_from(@stale.first) else @stale.last, @stale.last)
+  first = (source.first_from(@stale.first) else @stale.last).clamp(@stale.first, @stale.last)
   last = min(first + records_per_piece - 1, @stale.last)
-  var holder = @holder_before(source, first), starts = List<Span>()
+  var holder = @holder_before(source, first, proof_only(held)), starts = List<Span>()
+  proof holding.spans_begin(held)
   for at, found in source.records_between(first, last) {
+    invariant every span in starts { first <= span.number < first + at }
+    invariant if is_sound { holder == held.holder_after(first + at - 1) }
+    invariant if is_sound { are_starts(starts, line, @stale.first, first + at - 1) }
+
     number = first + at
     record = found else {
       holder = none
@@ -84,22 +143,65 @@ pub fn Draft.redo_processor(edit self, source: Archive, processor: Processor) ->
     }
   }
 
-  @redo(source, last, starts)
+  @redo(source, last, starts, proof_only(line))
 }
 
-fn Draft.holder_before(self, source: Archive, number: Number) -> TaskId? {
+// Returns who holds the processor just before this record, which is the first that's stale.
+fn Draft.holder_before(self, source: Archive, number: Number, held: ProofOnly<Holding>) -> TaskId? {
+  spec is_sound = source.is_valid()
+    and identical(held.history, source.history())
+    and @is_of(held.timeline())
+    and @stale.first <= number <= @stale.last
+    and source.history().has_none(@stale.first, number - 1)
+  claim if is_sound { result == held.holder_after(number - 1) }
+
   span = @lane.span_before(@stale.first) else panic("every lane begins with record 0")
+  proof holding.spans_begin(held)
+  proof if is_sound { holding.holder_in_span(held, span.number, number - 1) }
   if span.event is not :run or source.stretch_at(span.number).last < number - 1 { return none }
   source.record(span.number).task
 }
 
 // Redoes the stale spans through record `last`. `starts` are the lane's records among those, in
 // order. They may be repeated, and may leave out wakes that begin no span.
-fn Draft.redo(edit self, source: Archive, last: Number, starts: [Span]) -> Size {
+fn Draft.redo(
+  edit self,
+  source: Archive,
+  last: Number,
+  starts: [Span],
+  line: ProofOnly<Timeline>,
+) -> Size {
+  proved require @stale.first <= last <= @stale.last
+  proved require every span in starts { span.number <= last }
+  spec is_sound = source.is_valid()
+    and has_same_times(line.history, source.history())
+    and (old self).is_of(line)
+    and are_starts(starts, line, old @stale.first, last)
+
+  // **Repairs.** The piece is now right, and the spans after it are as they were.
+  claim if is_sound { @is_of(line) }
+  claim @is_done() or (@stale.first == last + 1 and @stale.last == old @stale.last)
+  claim every span: Span {
+    if span.number > last { @lane.spans().has(span) == (old @lane).spans().has(span) }
+  }
+
   before = @lane.span_before(@stale.first) else panic("every lane begins with record 0")
   var open = before, stretch = source.stretch_at(before.number), redone = List<Span>()
-  for span in starts {
+  for at, span in starts {
+    invariant before.number <= open.number <= last
+      and is_run_of(redone, before.number, open.number - 1)
+    invariant if is_sound { is_open(open, stretch, line) }
+    invariant if is_sound { are_spans(redone, line, before.number, open.number - 1) }
+    invariant if is_sound {
+      every number in open.number + 1..last + 1 {
+        if line.begins_span(number) {
+          any i in at..starts.size { starts[i].number == number }
+        }
+      }
+    }
+
     if span.number <= open.number { continue }
+    proof if is_sound { next_record(line, open, stretch, span) }
 
     // A kernel may wake a task that's already awake, which changes nothing.
     is_awake = open.event is not :sleep and span.number <= stretch.last
@@ -110,20 +212,44 @@ fn Draft.redo(edit self, source: Archive, last: Number, starts: [Span]) -> Size 
     if span.number > stretch.last { stretch = source.stretch_at(span.number) }
   }
 
-  redone.push(match @lane.span_after(last) {
-    some(next) => ended(open, stretch, next)
+  next = @lane.span_after(last)
+  closed = match next {
+    some(later) => ended(open, stretch, later)
     none => if open.number > 0 and stretch.last == source.last_stretch().last {
       Span { ..open, to: open_end }
     } else {
       cut_off(open, stretch)
     }
-  })
+  }
 
+  prove if is_sound and last == @stale.last { line.has_span(closed) } by {
+    if next is some(later) {
+      next_record(line, open, stretch, later)
+    } else {
+      last_in_stretch(line, open, stretch)
+    }
+  }
+
+  spec earlier = redone
+  redone.push(closed)
   if redone != @lane.spans_between(before.number, last) {
     @lane.replace(before.number, last, redone)
   }
 
+  prove every span: Span {
+    @lane.spans().has(span)
+      == if before.number <= span.number <= last {
+        earlier.has(span) or span == closed
+      } else {
+        (old @lane).spans().has(span)
+      }
+  }
+
   @stale = if last < @stale.last { Run { first: last + 1, last: @stale.last } } else { no_run }
+  proof if is_sound {
+    piece_is_right(line, old self, self, earlier, closed, before.number, last)
+  }
+
   redone.size
 }
 

@@ -29,7 +29,7 @@ fn compare_with_weaving(seed: u64, size: Size) {
   for task in 1..=model.task_count + 1 {
     arrived = late.filter(batch => batch.records[0].task == task).map(batch => batch.first)
     var draft = Draft(before.lane(u32(task)), changed, after.archive)
-    while not draft.is_done() { _ = draft.redo_task(after.archive, arrived) }
+    while not draft.is_done() { _ = draft.redo_task(after.archive, u32(task), arrived) }
     expect draft.lane.all_spans() == after.lane(u32(task)).all_spans()
   }
 

@@ -201,3 +201,15 @@ pub proof fn part_has_room(whole: History, earlier: History, batch: Batch) {
   require whole.is_in_time_order() and whole.includes(earlier) and whole.holds(batch)
   claim earlier.agrees_with(batch) and earlier.has_time_for(batch)
 }
+
+pub proof fn adding_the_rest(
+  now: History,
+  before: History,
+  was: History,
+  batches: [Batch],
+  at: Int,
+) {
+  require 0 <= at <= batches.size
+  require before.adds_all(batches[..at], was) and now.adds_all(batches[at..], before)
+  claim now.adds_all(batches, was)
+}

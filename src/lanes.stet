@@ -208,6 +208,13 @@ pub fn Lane.spans_between(self, first: Int, last: Int) -> List<Span> {
     :parts(parts) => {
       var found = List<Span>()
       for at, part in parts {
+        invariant every span: Span {
+          found.has(span) == (spans_of(parts[..at]).has(span) and first <= span.number <= last)
+        }
+
+        proof split_at(parts, at)
+        proof around_part(parts, at)
+        proof if at + 1 < parts.size { around_part(parts, at + 1) }
         is_earlier = parts.get(at + 1) is some(next) and next.first <= first
         if not is_earlier and part.first <= last { found.append(part.spans_between(first, last)) }
       }
@@ -268,6 +275,15 @@ fn Lane.replaced(self, first: Number, last: Number, replacement: [Span]) -> List
     :spans(spans) => {
       start = spans.partition_point(span => span.number < first)
       end = spans.partition_point(span => span.number <= last)
+      proof replacing_inside(
+        spans[..start],
+        spans[start..end],
+        spans[end..],
+        first,
+        last,
+        replacement,
+      )
+      proof replacing_all(spans[start..end], first, last, replacement)
       pack_spans(spliced(spans, start, end, replacement))
     }
     :parts(parts) => {
@@ -275,7 +291,11 @@ fn Lane.replaced(self, first: Number, last: Number, replacement: [Span]) -> List
       end = parts.find_last_where(part => part.first <= last) else 0
       var nodes = parts[start].replaced(first, last, replacement)
       if end > start { nodes.append(parts[end].replaced(first, last, [])) }
-      pack_parts(spliced(parts, start, end + 1, nodes))
+      proof replacing_parts(parts, start, end, first, last, replacement)
+      edited = spliced(parts, start, end + 1, nodes)
+      prove spans_of(edited)
+        == spans_of(parts[..start]) + spans_of(nodes) + spans_of(parts[end + 1..])
+      pack_parts(edited)
     }
   }
 }

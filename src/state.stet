@@ -26,14 +26,13 @@ pub State is store.Tables
 pub State is saved_state.Stored {
   fn rules(before: State, after: State, edit tx: saved_state.Tx) {
     keeps_records = after.trace.archive.keeps_records_of(before.trace.archive)
-    kept = tx.keeps_rule("a record is never changed or removed", keeps_records)
-    proved require kept
+    tx.guard_rule("a record is never changed or removed", keeps_records)
 
-    // Nothing checks these as the server runs. The changes that follow a start are left out of
-    // the second, because they take lanes from `Startup`, and no proof follows them there.
+    // Nothing checks these as the server runs. The changes that follow a start are left out of the
+    // second, because they take lanes from `Startup`, and no proof follows them there.
     proved require after.board.follows(before.board)
     proved require if before.is_valid() and before.trace.is_restored() {
-      after.is_valid() and after.trace.follows(before.trace)
+      after.is_valid() and after.trace.follows(before.trace) and keeps_records
     }
   }
 }

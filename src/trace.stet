@@ -1,9 +1,10 @@
 // The trace: the saved records, and a lane for each task and processor that's worked out from them.
-part catching_up, proofs/trace
+part catching_up, proofs/catching_up, proofs/trace
 
 import server/store
 import ./archive { Archive, Stretch }
 import ./backlog { Backlog, Sweep }
+import ./drafts { Draft }
 import ./history { History }
 import ./holding { Holding }
 import ./holds
@@ -43,13 +44,18 @@ pub spec fn Trace.holding(self, processor: Processor) -> Holding {
   Holding { history: @history(), processor }
 }
 
-// Every lane has just the spans that the records call for, once it's tied.
+// Every lane has just the spans that the records call for, once it's tied or redone.
 pub spec fn Trace.is_valid(self) -> Bool {
+  if @backlog_row.row(0) is some(pending) {
+    return @has_lanes_for(pending) and @history().has(@loose_record())
+  }
+
   @has_valid_tasks() and are_processors_of(@processor_lanes, @history())
 }
 
 pub spec fn Trace.has_valid_tasks(self) -> Bool {
   @archive.is_valid()
+    and @backlog_row.row(0) is none
     and @history().has(@loose_record())
     and are_lanes_of(@lanes, @history(), @loose_stretch())
 }
@@ -103,7 +109,7 @@ pub fn Trace.status(self) -> Status {
 }
 
 pub fn Trace.lane(self, task: u32) -> Lane {
-  claim if @has_valid_tasks() { @timeline(task).matches(result.spans()) }
+  claim if @is_valid() or @has_valid_tasks() { @timeline(task).matches(result.spans()) }
 
   if @backlog_row.get(0) is some(pending) { return @redone_lane(pending, task) }
   @loose_end().tie(@loose_lane(task))
@@ -243,6 +249,7 @@ pub fn Trace.add_all(edit self, batches: [Batch], room: Int) -> Int {
 
   var added = 0, edits = 0
   for at, batch in batches {
+    invariant @is_caught_up()
     invariant if is_valid {
       @is_valid()
         and @follows(old self)
@@ -253,7 +260,9 @@ pub fn Trace.add_all(edit self, batches: [Batch], room: Int) -> Int {
     spec before = @history()
     prove every whole: History {
       if is_valid and whole.is_in_time_order() and whole.merges(batches, was) {
-        before.agrees_with(batch) and before.has_time_for(batch)
+        before.agrees_with(batch)
+          and before.has_time_for(batch)
+          and whole.merges(batches[at..], before)
       }
     } by {
       history.part_has_room(whole, before, batch)
@@ -265,6 +274,10 @@ pub fn Trace.add_all(edit self, batches: [Batch], room: Int) -> Int {
     edits += @edits_for(batch)
     if is_slow or edits + to_come > max(@edits_in(room), always_affordable) {
       added += @put_off(batches[at..])
+      proof if is_valid {
+        history.adding_the_rest(@history(), before, was, batches, at)
+      }
+
       if is_slow { @redo_next(@edits_in(room - 2_048 * batches.size)) }
       return added
     }
@@ -278,7 +291,9 @@ pub fn Trace.add_all(edit self, batches: [Batch], room: Int) -> Int {
 
 // Adds the batch's new records, and returns how many there were. If this fails, discard the trace.
 pub fn Trace.add(edit self, batch: Batch) -> Int {
+  require @is_caught_up()
   spec was = old @history()
+  claim @is_caught_up()
 
   // **Late records.** The lanes are right after any batch, wherever it lands.
   claim if old @is_valid() and succeeds { @is_valid() and @history().adds(batch, was) }
@@ -349,13 +364,22 @@ pub fn Trace.add(edit self, batch: Batch) -> Int {
 
 // This only changes how the records are stored.
 pub fn Trace.join_blocks(edit self, groups: [Number]) {
-  for group in groups { @archive.join_blocks(group) }
+  claim identical(self, Trace { ..old self, archive: @archive })
+  claim if old @is_valid() { @is_valid() and identical(@history(), old @history()) }
+
+  for group in groups {
+    invariant if old @is_valid() {
+      @archive.is_valid() and identical(@history(), old @history())
+    }
+
+    @archive.join_blocks(group)
+  }
 }
 
 // Returns this trace with its lanes worked out from the records, as is needed after a start.
 pub fn Trace.rebuilt(self) -> Trace {
   claim identical(result.archive, @archive) and result.late_batches == @late_batches
-  claim if @archive.is_valid() { result.is_valid() }
+  claim result.is_caught_up() and if @archive.is_valid() { result.is_valid() }
 
   var fresh = Trace { archive: copy @archive, late_batches: @late_batches }
   var last: Number = 0, end: Time = 0
@@ -416,6 +440,8 @@ pub fn Trace.is_restored(self) -> Bool { @slack_row.has(0) }
 // Whether each lane so far is that of the rebuilt trace, and none has been skipped.
 pub spec fn Trace.is_restoring(self, rebuilt: Trace) -> Bool {
   identical(@archive, rebuilt.archive)
+    and @is_caught_up()
+    and rebuilt.is_caught_up()
     and is_start_of(@lanes, rebuilt.lanes)
     and is_start_of(@processor_lanes, rebuilt.processor_lanes)
 }
@@ -443,8 +469,15 @@ fn copy_next(edit target: Lanes, source: Lanes, limit: Size) -> Bool {
       and (result or every key: u32 { identical(target.row(key), source.row(key)) })
   }
 
-  var copied = target.all().reversed()
-  rows = source.all().after(copied.next()?.key()).limit(limit).to_list()
+  last = last_key(target)
+  rows = source.all().after(last).limit(limit).to_list()
+  prove every (key, lane) in rows { identical(source.row(key), some(lane)) }
+  prove every key: u32 {
+    if source.row(key) is not none and (last is none or last is some(copied) and key > copied) {
+      rows.size > 0 and (key > rows[rows.size - 1].0 or any row in rows { row.0 == key })
+    }
+  }
+
   for at, row in rows {
     invariant every key: u32 {
       identical(
@@ -461,6 +494,16 @@ fn copy_next(edit target: Lanes, source: Lanes, limit: Size) -> Bool {
   }
 
   not rows.is_empty()
+}
+
+fn last_key(lanes: Lanes) -> u32? {
+  claim if result is some(last) { lanes.row(last) is not none }
+  claim every key: u32 {
+    if lanes.row(key) is not none { result is some(last) and key <= last }
+  }
+
+  var backward = lanes.all().reversed()
+  backward.next()?.key()
 }
 
 // Either the spans before the gap have to be edited, or the loose end has to move there, and then

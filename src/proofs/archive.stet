@@ -39,6 +39,8 @@ spec fn are_apart(blocks: Blocks) -> Bool {
   }
 }
 
+spec fn Block.has(self, key: Int, number: Int) -> Bool { key <= number < key + @records.size }
+
 spec fn Block.agrees_with(self, first: Int, batch: Batch) -> Bool {
   every number in max(first, batch.first)..min(first + @records.size, batch.last() + 1) {
     @record(number - first) == batch.records[number - batch.first]
@@ -93,6 +95,30 @@ proof fn block_added(before: Blocks, after: Blocks, first: Number, block: Block)
   }
 
   block_is_held(after, first, block)
+}
+
+proof fn blocks_removed(before: Blocks, after: Blocks, first: Number, end: Number) {
+  require are_apart(before) and before.row(first) is not none and before.row(end) is not none
+  require every key: Int {
+    after.row(key) == if first <= key < end { none } else { before.row(key) }
+  }
+
+  claim are_apart(after)
+  claim every number: Int {
+    history_of(after).record(number)
+      == if first <= number < end { none } else { history_of(before).record(number) }
+  }
+}
+
+proof fn same_history(a: Blocks, b: Blocks) {
+  require every number: Int { history_of(a).record(number) == history_of(b).record(number) }
+  claim identical(history_of(a), history_of(b))
+
+  prove every number: Int { record_in(a, number) == record_in(b, number) }
+  prove identical(history_of(a), history_of(b)) by {
+    unfold history_of(a)
+    unfold history_of(b)
+  }
 }
 
 // ## Stretches

@@ -128,3 +128,27 @@ pub proof fn only_one_hold_is_new(was: Holding, now: Holding, last: Int, number:
     if now.holder_after(last) is some(task) { holder_lets_go(now, task, number) }
   }
 }
+
+// Earlier records have no bearing from where the processor is known to be taken or released.
+pub proof fn same_from_span(was: Holding, now: Holding, start: Int) {
+  require was.processor == now.processor and now.history.includes(was.history)
+  require now.history.is_same_from(was.history, start) and was.timeline().has_record(start)
+  claim now.translated().is_same_from(was.translated(), start)
+
+  spans_begin(was)
+  holder_stays(was, now, start - 1)
+  prove every number: Int {
+    if number >= start { now.holder_after(number) == was.holder_after(number) }
+  } by {
+    same_holder_from(was, now, start, number)
+  }
+}
+
+proof fn same_holder_from(was: Holding, now: Holding, start: Int, number: Int) {
+  require was.processor == now.processor and now.history.is_same_from(was.history, start)
+  require start <= number and now.holder_after(start) == was.holder_after(start)
+  claim now.holder_after(number) == was.holder_after(number)
+  decreases number - start
+
+  if number > start { same_holder_from(was, now, start, number - 1) }
+}
