@@ -38,7 +38,8 @@ fn Trace.edits_for(self, batch: Batch) -> Int {
     loose
   }
 
-  batch.records.size
+  // Each record takes some room, and may be a new task's.
+  min(batch.records.size, @lanes.size() + batch.records.size / 8)
     + @cost_of(to_edit)
     + @cost_of(repairs.run_beside_join(placement))
     + @processor_lanes.size()

@@ -97,12 +97,12 @@ fn compare_markers_with_model(seed: u64, batches_at_once: Size) {
 
 test "a request that leaves a backlog brings the markers up to date all the same" {
   var rng = random.new(u64(each(0..3))), spare = State.new()
-  all = model.random_records_on(edit rng, 3_000)
-  for first in [1, 2_501] {
+  all = model.random_records_on(edit rng, 13_000)
+  for first in [1, 12_501] {
     _ = spare.add_records([Batch { first, records: all[first - 1..][..500] }], room: 1 << 30)
   }
 
-  for at in [480, 490, 499, 2_500, 2_505, 2_510] {
+  for at in [480, 490, 499, 12_500, 12_505, 12_510] {
     for task in 1..=model.task_count {
       mark = Mark { task: u32(task), from: all[at].time - 5, to: all[at].time + 5, note: "" }
       _ = spare.mark("ann", mark) catch _ {}
@@ -111,7 +111,7 @@ test "a request that leaves a backlog brings the markers up to date all the same
 
   var short = copy spare
   revision = spare.board.revision
-  late = [Batch { first: 501, records: all[500..2_500] }]
+  late = [Batch { first: 501, records: all[500..12_500] }]
   expect short.add_records(late, room: 0) == spare.add_records(late, room: 1 << 30)
   expect spare.trace.is_caught_up() and not short.trace.is_caught_up()
   expect short.board.revision > revision
