@@ -1,0 +1,14 @@
+#!/usr/bin/env python3
+"""Runs test/room.py's checks for each number of tasks, which takes about two minutes. Start it in an
+empty folder, with the built program's path in PROGRAM and a free port in PORT. A seed on the
+command line draws other cases."""
+import os
+import random
+import sys
+
+sys.dont_write_bytecode = True
+sys.path.insert(0, os.path.join(os.path.dirname(__file__), "..", "test"))
+import room
+
+for tasks in room.FITTED:
+    room.check(random.Random(f"{tasks} {sys.argv[1:]}"), tasks)
