@@ -1125,12 +1125,12 @@ test "of two buffers that conflict and are sent at once, a viewer sees one whole
       ),
     )
 
-    (count, processor) = if to_rig == [:refused(6)] { (4, 1) } else { (6, 0) }
+    (count, processor, held) = if to_rig == [:refused(6)] { (4, 1, 100) } else { (6, 0, 0) }
     expect (to_rig, to_spare) == ([:accepted(6, 1)], [:refused(6)])
       or (to_rig, to_spare) == ([:refused(6)], [:accepted(4, 0)])
     seen = to_ann + receive("ann")
     expect seen.filter(message => message is :status(..)) == [:status(100, 700, count, 9 - count)]
-    expect seen.has(:processors([])) or seen.has(:processors([(processor, 0)]))
+    expect seen.has(:processors([])) or seen.has(:processors([(processor, held)]))
   })
 }
 
