@@ -348,14 +348,7 @@ pub fn Archive.join_blocks(edit self, group: Number) {
   (first, end) = @scattered_run(group) else return
   held = @records_between(first, end - 1).map(found => found else panic("none is missing"))
   batch = Batch { first, records: held }
-  prove if @is_valid() { @history().holds(batch) }
-  for key in first..end {
-    invariant every other: Int {
-      @blocks.row(other) == if first <= other < key { none } else { (old @blocks).row(other) }
-    }
-
-    @blocks.remove(key)
-  }
+  for key in first..end { @blocks.remove(key) }
 
   proof if old @is_valid() { blocks_removed(old @blocks, @blocks, first, end) }
   _ = add_block(edit @blocks, batch, first, end)

@@ -56,10 +56,7 @@ pub fn Backlog.new(batches: [Batch], loose: LooseEnd, was: ProofOnly<History>) -
 
   changed = run_around(batches)
   var arrivals = arrivals_in(batches)
-  spec unsorted = arrivals
   arrivals.sort_by(arrival => arrival.task)
-  prove every arrival in arrivals { unsorted.has(arrival) }
-  prove every arrival in unsorted { arrivals.has(arrival) }
   Backlog {
     tasks: Sweep { changed, loose },
     processors: Sweep { changed, loose: no_loose_end },
@@ -85,17 +82,13 @@ fn arrivals_in(batches: [Batch]) -> List<Arrival> {
   claim are_arrivals(result, batches)
 
   var arrivals = List<Arrival>()
-  for at, batch in batches {
-    invariant are_arrivals(arrivals, batches[..at])
-
-    spec earlier = arrivals
+  for batch in batches {
     arrived = List.filled_by(batch.records.size, i => Arrival {
       task: batch.records[i].task,
       number: batch.first + i,
     })
 
     arrivals.extend(arrived)
-    proof one_more_batch(earlier, arrived, batches, at)
   }
 
   arrivals
@@ -109,10 +102,6 @@ pub fn Backlog.arrived(self, task: u32) -> List<Number> {
 
   start = @arrivals.partition_point(arrival => arrival.task < task)
   end = @arrivals.partition_point(arrival => arrival.task <= task)
-  prove if are_by_task(@arrivals) {
-    every at, arrival in @arrivals { (arrival.task == task) == (start <= at < end) }
-  }
-
   @arrivals[start..end].map(arrival => arrival.number)
 }
 

@@ -104,12 +104,6 @@ fn Trace.add_blank_lanes(edit self, batches: [Batch]) {
 
   blank = weaving.blank_lane()
   for at, batch in batches {
-    invariant identical(self, Trace {
-      ..old self,
-      lanes: @lanes,
-      processor_lanes: @processor_lanes,
-    })
-
     invariant @has_blanks_for(batches[..at], old self)
 
     add_missing(edit @lanes, batch.records.map(record => u32(record.task)), blank)
@@ -144,12 +138,6 @@ fn Trace.redo_next(edit self, edits: Int) {
   var pending = @backlog_row.get(0) else return
   var left = edits
   while left > 0 {
-    invariant identical(self, Trace {
-      ..old self,
-      lanes: @lanes,
-      processor_lanes: @processor_lanes,
-    })
-
     invariant if is_valid { @has_lanes_for(pending) }
 
     spans = if next_key(@processor_lanes, pending.processors) is some(key) {

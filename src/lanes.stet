@@ -213,8 +213,6 @@ pub fn Lane.spans_between(self, first: Int, last: Int) -> List<Span> {
         }
 
         proof split_at(parts, at)
-        proof around_part(parts, at)
-        proof if at + 1 < parts.size { around_part(parts, at + 1) }
         is_earlier = parts.get(at + 1) is some(next) and next.first <= first
         if not is_earlier and part.first <= last { found.append(part.spans_between(first, last)) }
       }

@@ -367,13 +367,7 @@ pub fn Trace.join_blocks(edit self, groups: [Number]) {
   claim identical(self, Trace { ..old self, archive: @archive })
   claim if old @is_valid() { @is_valid() and identical(@history(), old @history()) }
 
-  for group in groups {
-    invariant if old @is_valid() {
-      @archive.is_valid() and identical(@history(), old @history())
-    }
-
-    @archive.join_blocks(group)
-  }
+  for group in groups { @archive.join_blocks(group) }
 }
 
 // Returns this trace with its lanes worked out from the records, as is needed after a start.

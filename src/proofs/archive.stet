@@ -113,12 +113,6 @@ proof fn blocks_removed(before: Blocks, after: Blocks, first: Number, end: Numbe
 proof fn same_history(a: Blocks, b: Blocks) {
   require every number: Int { history_of(a).record(number) == history_of(b).record(number) }
   claim identical(history_of(a), history_of(b))
-
-  prove every number: Int { record_in(a, number) == record_in(b, number) }
-  prove identical(history_of(a), history_of(b)) by {
-    unfold history_of(a)
-    unfold history_of(b)
-  }
 }
 
 // ## Stretches

@@ -66,22 +66,6 @@ spec fn are_arrivals(arrivals: [Arrival], batches: [Batch]) -> Bool {
     }
 }
 
-proof fn one_more_batch(earlier: [Arrival], arrived: [Arrival], batches: [Batch], at: Int) {
-  require 0 <= at < batches.size and are_arrivals(earlier, batches[..at])
-
-  spec batch = batches[at]
-
-  require arrived.size == batch.records.size and every i, arrival in arrived {
-    arrival.task == batch.records[i].task and arrival.number == batch.first + i
-  }
-
-  claim are_arrivals(earlier + arrived, batches[..at + 1])
-
-  prove every number in batch.first..batch.last() + 1 {
-    arrived[number - batch.first].number == number
-  }
-}
-
 proof fn task_starts_right(backlog: Backlog, task: u32, draft: Draft, history: History) {
   spec was = Timeline { history: backlog.was, task }
   spec now = Timeline { history, task }
@@ -123,6 +107,5 @@ proof fn processor_starts_right(
     holding.same_from_span(was, now, number)
   }
 
-  prove is_local(changed, was.timeline(), now.timeline())
   drafts.starts_right(draft, changed, was.timeline(), now.timeline())
 }

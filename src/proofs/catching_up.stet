@@ -129,6 +129,7 @@ proof fn task_is_redone(
   require after.differs_only_at(before, task) and identical(after.row(task), some(draft.lane))
   claim are_pending_tasks(after, now, history)
 
+  // The tasks that the sweep has skipped have no lanes, and so no records.
   prove every other: u32 { now.has_task(other, spans_in(after, other), history) } by {
     if was.tasks.next <= other < task { blank_task(Timeline { history, task: other }) }
   }

@@ -165,6 +165,7 @@ proof fn next_record(line: Timeline, open: Span, stretch: Stretch, next: Span) {
     == not (open.event is not :sleep and next.number <= stretch.last and next.event is :wake(_))
   claim if line.begins_span(next.number) { line.has_span(ended(open, stretch, next)) }
 
+  // No span begins between the two records, so what was true at the first is still true.
   timeline.awake_carries(line, open.number, next.number)
   if next.number > stretch.last {
     last_in_stretch(line, open, stretch)

@@ -135,7 +135,6 @@ pub proof fn same_from_span(was: Holding, now: Holding, start: Int) {
   require now.history.is_same_from(was.history, start) and was.timeline().has_record(start)
   claim now.translated().is_same_from(was.translated(), start)
 
-  spans_begin(was)
   holder_stays(was, now, start - 1)
   prove every number: Int {
     if number >= start { now.holder_after(number) == was.holder_after(number) }

@@ -95,22 +95,16 @@ proof fn replacing_parts(
       + spans_of(parts[end + 1..])
 
   (left, right) = (spans_of(parts[..start]), spans_of(parts[end + 1..]))
-  around_part(parts, start)
-  prove every span in left { span.number < first }
   prove every span in right { span.number > last }
   if end == start {
-    split_at(parts, start)
     replacing_inside(left, parts[start].spans(), right, first, last, replacement)
   } else {
     middle = spans_of(parts[start + 1..end])
     around_part(parts, end)
-    split_at(parts, end)
     split_at(parts[..end], start)
-    prove spans_of(parts[..end]) == left + parts[start].spans() + middle
     prove every span in middle + parts[end].spans() { span.number > first }
     replacing_across(parts[start].spans(), middle, parts[end].spans(), first, last, replacement)
     run = parts[start].spans() + middle + parts[end].spans()
-    prove spans_of(parts) == left + run + right
     replacing_inside(left, run, right, first, last, replacement)
   }
 }
