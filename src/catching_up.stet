@@ -54,7 +54,8 @@ fn Trace.time_to_redo(self, batches: [Batch]) -> Int {
 // Adds the batches' new records to the archive, and leaves their lanes as a backlog. Returns how
 // many there were.
 fn Trace.put_off(edit self, batches: [Batch]) -> Int {
-  require not batches.is_empty() and @is_caught_up()
+  require not batches.is_empty()
+  proved require @is_caught_up()
   spec was = old @history()
   spec is_valid = old @is_valid()
 

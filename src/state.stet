@@ -125,7 +125,8 @@ pub fn State.revision(self) -> Int { @trace.archive.record_count + @board.revisi
 
 // Adds all that one request has brought, and returns how many of the records were new.
 pub fn State.add_records(edit self, batches: [Batch], room: Int) -> Int {
-  require not batches.is_empty() and @trace.is_caught_up()
+  require not batches.is_empty()
+  proved require @trace.is_caught_up()
   claim @board.follows(old @board)
   claim if old @is_valid() and succeeds { @is_valid() and @trace.follows(old @trace) }
   claim if old @is_valid() and succeeds { @trace.history().adds_all(batches, old @trace.history()) }

@@ -228,7 +228,7 @@ pub fn Trace.held_times(self) -> List<HeldTime> {
 // in any order. If their lanes take more than about `room` bytes to edit, some are left as a
 // backlog. If this fails, discard the trace.
 pub fn Trace.add_all(edit self, batches: [Batch], room: Int) -> Int {
-  require @is_caught_up()
+  proved require @is_caught_up()
   spec was = old @history()
   spec is_valid = old @is_valid()
 
@@ -291,7 +291,7 @@ pub fn Trace.add_all(edit self, batches: [Batch], room: Int) -> Int {
 
 // Adds the batch's new records, and returns how many there were. If this fails, discard the trace.
 pub fn Trace.add(edit self, batch: Batch) -> Int {
-  require @is_caught_up()
+  proved require @is_caught_up()
   spec was = old @history()
   claim @is_caught_up()
 
