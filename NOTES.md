@@ -37,11 +37,12 @@ None.
 - If one `B` has a number twice, equal records count once, and different ones conflict.
 - A rig only has to keep up with 72,000 records a second when its buffers share a `B`.
 - From 72 MB up, and with any number of tasks, there's room until the trace has four fifths of what fits in order by `C`. That goes for records that are late, follow a gap, come by `B` or come after a restart. Open gaps, markers and pictures may take their own room from that.
+- A rig's frame that there's no memory to read is refused as full, even if it's malformed. A viewer's mark, list or report that runs out of memory is refused as full too.
 - A full trace answers `G` and can be viewed, after a restart too.
 - With ten viewers whose views run past the last record, the rig keeps at least a third of its rate.
 - The rig and the viewers have separate tokens, since records can't be taken back.
 - A data folder holds one trace, which is saved along with its markers.
 - Any viewer can remove any marker. A marker's author is the name that goes with the viewer's token.
 - The leader and the followers' view aren't saved, so nobody leads after a restart. Until somebody has led, a follower keeps the view that it had.
-- Viewers hear of new records at most 20 times a second. New tasks, processors and names aren't pushed, so a viewer lists them again.
+- Viewers hear of new records at most 20 times a second, and up to 2 s late while a large batch's spans are being brought up to date. New tasks, processors and names aren't pushed, so a viewer lists them again.
 - The quotas are 65,536 tasks with records, 65,536 names and 1,000 markers. A batch that would go over is refused whole.

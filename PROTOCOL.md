@@ -15,7 +15,7 @@ Any request may be answered by `e`, with a `u8` code.
 | Code | Name | Meaning |
 |-|-|-|
 | 1 | malformed | It isn't a request, or a field is out of range. The server closes the connection. |
-| 2 | full | A quota has been reached, or the server is out of memory, disk or connections. |
+| 2 | full | A quota has been reached, or the server is out of memory, disk or connections. A rig's frame that there's no memory to read gets this, whatever is in it. |
 | 3 | unavailable | Try again later. A change may or may not have been saved. |
 | 4 | denied | The token isn't one for that role. The server closes the connection. |
 | 5 | out of order | A record's time is before that of a record with a lower number. |

@@ -33,7 +33,7 @@ It begins like this, and demo/stutter.txt has the rest:
 
 A data folder holds one trace and its markers, so use a new one for each test run. Use random tokens for real work. Nothing is encrypted, so keep the server on a network that you trust.
 
-The trace is kept in memory too, at about 65 bytes a record. Records that name processors take about 95 bytes each if a third of them are runs, and 105 if half are. In full batches of consecutive records, one rig can send several hundred thousand records a second, and a start takes under a second for each million. In batches of 100, sending takes about eight times as long, and a start up to three times. The server refuses new records, names and markers when its memory or disk is full, and viewers can still look.
+The trace is kept in memory too, at about 65 bytes a record. Records that name processors take about 95 bytes each if a third of them are runs, and 105 if half are. In full batches of consecutive records, one rig can send several hundred thousand records a second, and a start takes under a second for each million. In batches of 100, sending takes up to ten times as long, and a start up to three times. The server refuses new records, names and markers when its memory or disk is full. The rig stays connected and can list its gaps, and viewers can still look, after a restart too.
 
 Set the memory limit with `STET_MEMORY`, as in `STET_MEMORY=300M`. Otherwise it's the container's or the machine's. The server has one place for each 24 MB of it, and keeps two of them for rigs, since a rig's old connection may linger after its link has dropped. A viewer that would take one of those is refused as full, and nobody is dropped to make room. Further rigs may use any place that's free.
 
@@ -43,9 +43,15 @@ Set the memory limit with `STET_MEMORY`, as in `STET_MEMORY=300M`. Otherwise it'
 
 72 MB is the least for which all this holds, and below that only rigs get in. Allow three open files for each place, and 100 more, or fewer may fit.
 
-The viewers' pictures share memory with the trace. 300 MB holds about 4.1 million records with nobody looking, and 3.1 million while ten viewers each have the largest view. It holds about two thirds as many that name processors. Past that the rig is refused as full, since viewers don't give way. With 100 MB or less, and `R` or `C` batches of many thousands of tasks, it may be disconnected instead. Once the trace has filled its memory, a viewer that asks for a very large view may be disconnected.
+The viewers' pictures share memory with the trace. 300 MB holds about 4 million records with nobody looking, and a little over 3 million while ten viewers each have the largest view. It holds about three quarters as many that name processors. Past that the rig is refused as full, since viewers don't give way. Once the trace has filled its memory, a viewer that asks for a very large view may be disconnected, and a long list or report may be refused as full.
 
-Late and missing records cost about as much as those that come in order, with three exceptions. Taking turns between gaps that each follow a long run of records costs about 3 ms a batch for each 1,000 tasks. A late batch costs up to 17 ms more if a full board of markers lies between it and the next gap. And a batch that changes a marker's wait, or fills in some of its report, has to work that report out again. A report takes 0.2 to 0.5 ms for each 1,000 holds in it. That comes to 40 ms for 1,000 markers on waits of 1,000 records, but to 7 s if each wait spans a million records of 8 processors.
+With nobody looking, 72 MB holds about 640,000 records that name processors if there are up to 10,000 tasks, and 490,000 if there are 65,536. At least four fifths as many fit if they're late, follow a gap, come by `B` or come after a restart. Open gaps take their own room from that, which matters below 100 MB: see the next section.
+
+Ten viewers whose views run past the last record slow the rig by a fifth or less, on four cores.
+
+Late and missing records cost about as much as those that come in order, with four exceptions. Taking turns between gaps that each follow a long run of records costs about 3 ms a batch for each 1,000 tasks. A late batch costs up to 17 ms more if a full board of markers lies between it and the next gap. A batch that changes a marker's wait, or fills in some of its report, has to work that report out again. A report takes 0.2 to 0.5 ms for each 1,000 holds in it. That comes to 40 ms for 1,000 markers on waits of 1,000 records, but to 7 s if each wait spans a million records of 8 processors.
+
+The fourth is a batch that reaches more tasks than there's memory to update at once. Its records are saved first, and the tasks' spans are brought up to date in small steps before the rig has its reply. Whatever is read meanwhile is right, but takes longer, so viewers hear of such a batch up to 2 s late. With 72 MB, 60,000 tasks and 1,000 markers among its records, one took 9 s.
 
 ## Sending buffers as they are
 A kernel has a buffer for each processor, so the numbers in one aren't consecutive. `B` takes up to 16,384 records in any order. What it costs depends on how often their numbers skip, once they're sorted. These rates are for 1,500 tasks, with each record on one of 8 processors at random:
@@ -53,14 +59,14 @@ A kernel has a buffer for each processor, so the numbers in one aren't consecuti
 | The rig sends | Records a second |
 |-|-|
 | What's in all eight buffers, one after another in one `B` | Over 500,000 |
-| Each buffer as its own `B` | 45,000 at first, 25,000 after a million records, and 20,000 after three million |
+| Each buffer as its own `B` | 70,000 at first, 60,000 after a million records, and 50,000 after three million |
 | Each buffer by `C`, cut at each skipped number | 9,000 at first |
 
-So 72,000 records take 1.6 to 3.6 s as eight batches. **A rig that makes that many each second only keeps up if it puts all of its buffers in each `B`,** which means emptying them at least five times a second.
+So 72,000 records take 1 to 1.5 s as eight batches, or up to 4 s with 60,000 tasks. **A rig that makes that many each second only keeps up if it puts all of its buffers in each `B`,** which means emptying them at least five times a second.
 
-Records take about as much memory by `B` as by `C`, and each gap takes about 40 bytes until it's filled. A start takes about 2 s for each million that came a buffer at a time.
+Records take about as much memory by `B` as by `C`, once the gaps between them are filled. A gap takes about 40 bytes until then, but up to 600 while the batch that opens or fills it is being saved. That's 10 MB for a full batch in which every number skips. **So with 72 MB, such batches may be refused as full at about two thirds of what fits in order,** and so may buffers that come out of turn and leave 30,000 gaps open. Buffers of 9,000 that come in turn reach four fifths, and with 100 MB full ones do too. A start takes 1 to 1.5 s for each million records that came a buffer at a time.
 
-Other changes, such as new markers, wait while a batch is added, but viewers can still look. One of those eight buffers takes 0.1 to 1 s or so, and the log has a line about each such large change. A full batch in which every record fills a gap took 8 s when it was spread over a million records. With 256 processors it took 10 s over 32,768 records, and 50 s over two million.
+Other changes, such as new markers, wait while a batch is added, but viewers can still look. One of those eight buffers takes 0.1 to 0.7 s or so, and the log has a line about each such large change. A full batch in which every record fills a gap took 0.5 s when it was spread over a million records, and 1 s over four million. With 256 processors it took 0.8 s over 32,768 records, and 7 s over two million.
 
 ## What the columns mean
 - A task is **running** from when it gets a processor, **waiting** from when it's woken or preempted, and asleep from when it sleeps. Waking a task that's already awake changes nothing.
@@ -87,11 +93,12 @@ The server turns each task's records into spans of running, waiting and sleeping
 **Records (7 and 13)**
 - A batch is refused if it contradicts another record, or its times are out of order. Any other is accepted, unless it's over the quota of tasks, memory runs out, or the store can't save it.
 - Accepting it adds just its records. One that's sent twice counts once, in the count of new records and in the status.
-- No request changes or removes a record. That's also checked at every save.
+- No request changes or removes a record, and nor does joining up the small blocks that buffers leave. That's also checked at every save.
 - Records, names and markers are confirmed only after the store has said that they're saved.
 
-**Spans and unknown time (3 and 8)**
+**Spans and unknown time (3, 8 and 16)**
 - After any batch, however late or repeated, every task has exactly the spans that the records call for. So the order of arrival makes no difference. The same goes for the spans that are rebuilt at a start.
+- That holds however little memory there is, and at every step while the spans are being brought up to date. It does for processors too.
 - A task's spans are in order and never overlap.
 - A column's times are never below zero, and never add up to more than its length.
 - A task is unknown until its first record, and from the start of a gap until its own next record. It isn't unknown from a record of its own until the next gap or the last record.
@@ -132,10 +139,10 @@ The server turns each task's records into spans of running, waiting and sleeping
 - A refused batch leaves nothing behind, and a viewer never sees just a part of a batch (rule 12). Both are only tested.
 - A marker keeps the wait that was found for it, and its wait, chain and report are brought up to date as records arrive. That's only tested, and so is that a chain goes back as far as it should.
 - The proofs take the word of Stet's store for what its tables hold, and for what survives a crash.
-- Most proofs rest on the saved data being valid. A new data folder is proved to be valid, and so is the data after every change except the first after a start. The spans that a start rebuilds are proved right, but that viewers and that first change then get those spans is only tested.
+- Most proofs rest on the saved data being valid. A new data folder is proved to be valid, and so is the data after every change, except those that hand the rebuilt spans to the store at a start. The rebuilt spans are proved right, and so is each step of handing them over. That the server takes those steps in turn, and that viewers get the rebuilt spans meanwhile, is only tested.
 - As a data folder is opened, the store refuses damaged bytes, but nothing checks the records themselves. A file that's cut short after a clean stop is refused. After a crash it opens without the changes that were cut off, and only the log says so.
 - Updates are proved one at a time, given that each is drawn from a valid trace that's no older than the last. That a viewer's connection always draws from such a trace, and hears of each change, is only tested.
-- The proofs don't rule out a panic, or running out of memory. So of rule 9, it's proved that the rig gets a place, but not that it can then send. REVIEWS.md has two cases in which it can't.
+- The proofs don't rule out a panic, or running out of memory. So of rule 9, it's proved that the rig gets a place, but not that it can then send. Rules 14 and 15, about room and staying connected, are only tested.
 
 ## What's only tested
 - Against a slow model, with records late, repeated and missing: that a chain has the latest wake at each step and stops for the right reason, and that the earliest of equal waits is taken. The model also checks the spans again, in traces of up to 4,800 records, in case src/timeline.stet has the wrong rule. It checks processors and reports in the same way, and that each marker's report is still right after every batch.
@@ -147,3 +154,5 @@ The server turns each task's records into spans of running, waiting and sleeping
 - The quotas of tasks, names and markers.
 - On the built server: a million records, the largest batch and view, 1,000 markers, what ten orders of arrival cost, data folders from earlier builds, how long reports and late batches take with a million records of 8 processors, and filling gaps near the memory limit after a restart.
 - On the built server: that whole buffers are faster than cut ones and give the same trace, the largest buffers, and that one is refused as full if memory runs out partway through it.
+- On the built server, in 72 and 300 MB: how many records fit in order, late, shuffled, by processor and across restarts, and that they give the same rows, lists and reports as with memory to spare. Also that a full server refuses each kind of request and keeps the connection, and that two rigs and a viewer can work at once while spans are being brought up to date.
+- On the built server: what a quiet processor's late buffer costs, and how much ten viewers slow the rig.
