@@ -18,8 +18,9 @@ None.
 12. A batch is accepted or refused whole, and a viewer never sees just a part of one.
 13. It makes no difference to what I see whether a record came by `B` or by `C`.
 14. While there's room for the trace, I can add to it and look at it, however its records came, and after a restart too.
-15. A rig whose records don't fit is told so, and stays connected.
+15. A rig whose records don't fit is told so and stays connected, whatever the viewers are looking at.
 16. Every column, list, report and marker is what it would be with memory to spare.
+17. When the trace is full, we can still look, zoom, lead and follow with ordinary views, and nobody is disconnected for it.
 
 ## Other rules
 - A stall is one unbroken wait for a processor, from a task's wake or preemption until it runs. A long sleep, as on a lock, isn't flagged, since the records can't tell it from idling. The chain of the wait that follows shows who ended that sleep.
@@ -36,9 +37,9 @@ None.
 - A record that's sent again with a different processor, or lack of one, conflicts.
 - If one `B` has a number twice, equal records count once, and different ones conflict.
 - A rig only has to keep up with 72,000 records a second when its buffers share a `B`.
-- From 72 MB up, and with any number of tasks, there's room until the trace has four fifths of what fits in order by `C`. That goes for records that are late, follow a gap, come by `B` or come after a restart. Open gaps, markers and pictures may take their own room from that.
+- From 72 MB up, and with any number of tasks, there's room until the trace has four fifths of what fits in order by `C`. That goes for records that are late, follow a gap, come by `B` or come after a restart. Open gaps, markers and pictures may take their own room from that, and what a batch's gaps take while it's being saved counts as theirs.
 - A rig's frame that there's no memory to read is refused as full, even if it's malformed. A viewer's mark, list or report that runs out of memory is refused as full too.
-- A full trace answers `G` and can be viewed, after a restart too.
+- A full trace answers `G` and can be viewed, after a restart too. From 72 MB up, every viewer that has a place can have an ordinary view, which is one of up to 32 rows by 1,920 columns. With 300 MB, ten viewers can each have 64 rows by 1,920 columns, or a lone viewer the largest view. One that asks for more may be disconnected.
 - With ten viewers whose views run past the last record, the rig keeps at least a third of its rate.
 - The rig and the viewers have separate tokens, since records can't be taken back.
 - A data folder holds one trace, which is saved along with its markers.

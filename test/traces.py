@@ -29,8 +29,8 @@ def send_buffer(rig, tasks, numbers):
 
 
 def fill(rig, tasks, size=1_000):
-    """Sends records until they're refused as full, and returns the last that was confirmed."""
-    last = 0
+    """Sends the next records until they're refused as full, and returns the last one confirmed."""
+    last, _ = gaps(rig)
     try:
         while True:
             _, last = send(rig, tasks, last + 1, last + size, size)

@@ -1,0 +1,37 @@
+#!/usr/bin/env python3
+"""A leader and its followers stay while the trace fills the built server's memory, and then zoom."""
+import os
+import sys
+
+sys.dont_write_bytecode = True
+sys.path.insert(0, os.path.join(os.path.dirname(__file__), "..", "demo"))
+from built import ADDRESS, RIG_TOKEN, VIEWER_TOKEN, running_server
+from client import Rig, Viewer
+from looking import END, Y_IN_1920, check_everybody_stays, check_picture, view_of
+from traces import Y, fill
+
+# What fitted beside these viewers in the build of commit 7027bfd.
+FITTED = {"300M": 3_071_000, "72M": 628_000}
+
+
+def check_zooming(memory, follower_count):
+    with running_server(f"zooming_{memory}", STET_MEMORY=memory):
+        viewers = [Viewer(ADDRESS, VIEWER_TOKEN) for _ in range(1 + follower_count)]
+        rig, (leader, *followers) = Rig(ADDRESS, RIG_TOKEN), viewers
+        leader.look(view_of(32, end=END // 4), lead=True)
+        for follower in followers:
+            follower.follow(1_920)
+            follower.wait_until(lambda: follower.view and follower.status)
+        assert fill(rig, Y) >= 0.95 * FITTED[memory]
+        for quarters in [2, 3, 4]:
+            leader.look(view_of(32, end=END * quarters // 4))
+            for follower in followers:
+                follower.wait_until(lambda: follower.view == leader.view and follower.status)
+                assert follower.rows == leader.rows
+            assert all(None not in row for row in leader.rows)
+        check_picture(leader, Y_IN_1920)
+        check_everybody_stays(rig, Y, viewers)
+
+
+check_zooming("300M", 9)
+check_zooming("72M", 0)
