@@ -328,34 +328,3 @@ pub proof fn whole_row_is_right(view: View, row: [Column?], width: Width, line: 
 }
 
 pub data Change { index: Size, column: Column }
-
-// Brings what a viewer has of a row up to date with these columns from `first` on, and returns what
-// to send.
-pub fn update(edit shown: List<Column?>, first: Size, fresh: [Column]) -> List<Change> {
-  require first + fresh.size <= shown.size
-  claim shown.size == old shown.size and shown[..first] == (old shown)[..first]
-  claim shown[first + fresh.size..] == (old shown)[first + fresh.size..]
-  claim every offset, column in fresh { shown[first + offset] == column }
-
-  // **Updates.** Each column that's sent has changed, and each that has changed is sent.
-  claim every change in result {
-    first <= change.index < shown.size
-      and shown[change.index] == change.column
-      and (old shown)[change.index] != change.column
-  }
-
-  claim every index, column in shown {
-    column == (old shown)[index] or any change in result { change.index == index }
-  }
-
-  var changes = List<Change>()
-  for offset, column in fresh {
-    index = first + offset
-    if shown[index] != column {
-      shown[index] = column
-      changes.push(Change { index, column })
-    }
-  }
-
-  changes
-}

@@ -60,12 +60,3 @@ test "rows agree with the model, and new records leave settled and unreached col
     if recorded.late_batches == late_batches { expect after[..settled] == before[..settled] }
   }
 }
-
-test "only the columns that differ are sent" {
-  idle = Column { running: 0, waiting: 0, unknown: 0, has_stall: false }
-  stalled = Column { ..idle, has_stall: true }
-  var shown: List<Column?> = [idle, idle, idle, none]
-  expect update(edit shown, 1, [idle, stalled, idle])
-    == [Change { index: 2, column: stalled }, Change { index: 3, column: idle }]
-  expect update(edit shown, 0, [idle, idle, stalled, idle]).is_empty()
-}

@@ -5,7 +5,9 @@ pub type Natural = Int where it >= 0
 // `bytes` has the lowest byte of each number, then the next byte of each, and so on.
 pub type Packed { pub readonly size: Size, bytes: List<u8> }
 
-pub spec fn Packed.number(self, at: Int) -> Int { number_in(@bytes, @size, at) }
+pub spec fn Packed.number(self, at: Int) -> Natural {
+  Natural.of(number_in(@bytes, @size, at)) else 0
+}
 
 spec fn number_in(bytes: [u8], size: Int, at: Int) -> Int {
   decreases bytes.size

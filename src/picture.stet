@@ -4,21 +4,22 @@ part proofs/picture
 
 import cores
 import server/listener
-import ./columns { all_columns, no_columns, Column, Range, View, Width }
+import ./columns { all_columns, no_columns, Change, Range, View, Width }
 import ./history { History }
 import ./lanes { Lane }
 import ./messages
+import ./rows { Row }
 import ./timeline
 import ./trace { Status, Trace }
 
 // A view and its width, and the columns that the viewer has for each of its rows.
-type Grid { view: View, width: Width, rows: List<List<Column?>> }
+type Grid { view: View, width: Width, rows: List<Row> }
 
 // Whether this row's columns are right for these records, but for the stale ones.
 spec fn Grid.has_row(self, row: Int, history: History, stale: Range) -> Bool {
   0 <= row < @rows.size
     and row < @view.row_count()
-    and @view.is_drawn_in(@rows[row], @width, @view.timeline(row, history), stale)
+    and @view.is_drawn_in(@rows[row].columns(), @width, @view.timeline(row, history), stale)
 }
 
 spec fn Grid.shows(self, history: History, stale: Range) -> Bool {
@@ -77,8 +78,7 @@ pub fn Picture.set_view(edit self, edit connection: listener.Connection, view: V
   }
 
   if @grid is some(grid) and grid.view == view and grid.width == width { return }
-  rows = List.filled_by(view.row_count(), _ => List<Column?>.filled(width, none))
-  @grid = Grid { view, width, rows }
+  @grid = Grid { view, width, rows: List.filled(view.row_count(), Row(width)) }
   @status = none
   connection.send(messages.view(view, width))
 }
@@ -146,7 +146,7 @@ fn Grid.redraw(edit self, edit connection: listener.Connection, now: Snapshot, s
   claim @view == old @view and @width == old @width
   claim if is_sound and succeeds { @shows(now.history, no_columns) }
 
-  for row, lane in now.lanes {
+  for row in 0..now.lanes.size {
     invariant if is_sound {
       every other in 0..@view.row_count() {
         @has_row(other, now.history, if other < row { no_columns } else { stale })
@@ -154,24 +154,38 @@ fn Grid.redraw(edit self, edit connection: listener.Connection, now: Snapshot, s
     }
 
     // A large view takes a while, and mustn't hold up the rig or the other viewers.
-    fresh = cores.compute(() => columns.draw(lane, now.status.end, @view, @width, stale))
-      else fail listener.EndReason.aborted
-    spec before = @rows
-    prove fresh.size == stale.end - stale.first
-    changes = columns.update(edit @rows[row], stale.first, fresh)
-    proof if is_sound {
-      columns.row_is_redrawn(
-        @view,
-        before[row],
-        @rows[row],
-        @width,
-        @view.timeline(row, now.history),
-        lane.spans(),
-        stale,
-        fresh,
-      )
-    }
-
+    (redrawn, changes) =
+      cores.compute(() => @redrawn_row(row, now, stale)) else fail listener.EndReason.aborted
+    @rows[row] = redrawn
     if not changes.is_empty() { connection.send(messages.row(row, changes)) }
   }
+}
+
+// Returns the row with its stale columns drawn again, and those of them that changed.
+fn Grid.redrawn_row(self, row: Size, now: Snapshot, stale: Range) -> (Row, List<Change>) {
+  spec line = @view.timeline(row, now.history)
+  spec is_sound =
+    @has_row(row, now.history, stale) and now.has_lanes_for(@view) and now.status.is_of(now.history)
+  claim if is_sound {
+    @view.is_drawn_in(result.0.columns(), @width, line, no_columns)
+  }
+
+  lane = now.lanes[row]
+  fresh = columns.draw(lane, now.status.end, @view, @width, stale)
+  var redrawn = @rows[row]
+  changes = redrawn.update(stale.first, fresh)
+  proof if is_sound {
+    columns.row_is_redrawn(
+      @view,
+      @rows[row].columns(),
+      redrawn.columns(),
+      @width,
+      line,
+      lane.spans(),
+      stale,
+      fresh,
+    )
+  }
+
+  (redrawn, changes)
 }

@@ -10,7 +10,7 @@ proof fn other_rows_stay(grid: Grid, was: History, now: History, stale: Range) {
     columns.row_extends(grid.view, row, was, now)
     columns.other_columns_stay(
       grid.view,
-      grid.rows[row],
+      grid.rows[row].columns(),
       grid.width,
       grid.view.timeline(row, was),
       grid.view.timeline(row, now),
