@@ -206,55 +206,32 @@ pub spec fn Seen.is_of(self, board: Board) -> Bool {
     and every id: MarkerId { @ids.has(id) == (board.marker(id) is not none) }
 }
 
-spec fn News.is_true_of(self, board: Board) -> Bool {
-  match self {
-    :changed(id, marker) => board.marker(id) == marker
-    :removed(id) => board.marker(id) is none
-  }
+// Returns what to tell a viewer of this marker.
+pub fn Board.news_of(self, id: MarkerId) -> News {
+  // **Markers.** A viewer is told nothing false.
+  claim result
+    == if @marker(id) is some(marker) { News.changed(id, marker) } else { News.removed(id) }
+
+  row = @rows.get(id) else return :removed(id)
+  :changed(id, row.marker)
 }
 
-spec fn tells_of(news: [News], board: Board, id: MarkerId) -> Bool {
-  news.has(
-    if board.marker(id) is some(marker) { News.changed(id, marker) } else { News.removed(id) }
-  )
-}
-
-// Returns what the viewer has to be sent, and takes it as sent.
-pub fn Seen.catch_up(edit self, board: Board) -> List<News> {
-  // **Markers.** A viewer that had an earlier board is told of every difference, and nothing false.
-  claim every item in result { item.is_true_of(board) }
+// Returns the ids of the markers that the viewer has to be told of, and takes it as told. A full
+// board is more than a viewer's task may hold when memory is short, so this keeps no marker.
+pub fn Seen.catch_up(edit self, board: Board) -> List<MarkerId> {
+  // **Markers.** A viewer that had an earlier board is told of every difference.
   claim every earlier: Board {
     if (old self).is_of(earlier) and board.follows(earlier) {
-      @is_of(board) and every id: MarkerId {
-        board.marker(id) == earlier.marker(id) or tells_of(result, board, id)
-      }
+      @is_of(board)
+        and every id: MarkerId { board.marker(id) == earlier.marker(id) or result.has(id) }
     }
   }
 
   if @revision == board.revision { return [] }
 
-  var news = @ids.filter(id => not board.rows.has(id)).map(id => News.removed(id))
-  @ids.clear()
-  rows = board.rows.all().to_list()
-  for at, entry in rows {
-    invariant every id in old @ids { board.marker(id) is not none or news.has(:removed(id)) }
-    invariant every id: MarkerId {
-      @ids.has(id) == any done in rows[..at] { done.0 == id }
-    }
-
-    invariant every (id, row) in rows[..at] {
-      id >= 0 and (row.revision <= @revision or news.has(:changed(id, row.marker)))
-    }
-
-    (id, row) = entry
-    @ids.push(id)
-    if row.revision > @revision { news.push(:changed(id, row.marker)) }
-  }
-
-  prove every id: MarkerId {
-    if board.rows.row(id) is some(row) { rows.has((id, row)) }
-  }
-
+  removed = @ids.filter(id => not board.rows.has(id))
+  @ids = board.rows.all().keys().map(id => MarkerId(id))
+  changed = @ids.filter(id => board.rows.get(id) is some(row) and row.revision > @revision)
   @revision = board.revision
-  news
+  removed + changed
 }

@@ -121,12 +121,12 @@ fn Session.send_updates(edit self, edit connection: listener.Connection) {
   }
 
   // Take what's needed and let the state go, since a send may wait a long time.
-  (snapshot, marker_news) = {
+  (snapshot, board) = {
     saved = state.current()
-    (take_snapshot(@picture, saved.trace), @markers.catch_up(saved.board))
+    (take_snapshot(@picture, saved.trace), copy saved.board)
   }
 
-  for news in marker_news { connection.send(messages.marker_news(news)) }
+  for id in @markers.catch_up(board) { connection.send(messages.marker_news(board.news_of(id))) }
   @picture.update(edit connection, snapshot)
 }
 
