@@ -87,10 +87,13 @@ class Viewer(Connection):
         self.rows, self.markers, self.columns_received = [], {}, 0
         super().__init__(address, b"V", token)
 
-    def look(self, view, lead=False):
+    def ask_for(self, view, lead=False):
         rows = (*view.tasks, 0, *view.processors) if view.processors else view.tasks
         fields = struct.pack(f">HQQQ{len(rows)}I", *view[:4], *rows)
         self.request((b"L" if lead else b"V") + fields)
+
+    def look(self, view, lead=False):
+        self.ask_for(view, lead)
         self.wait_until(lambda: self.view == view and self.status)
 
     def follow(self, width):

@@ -45,5 +45,6 @@ fn unpack(bytes: [u8], size: Size, at: Size) -> Natural {
   claim result == number_in(bytes, size, at)
   decreases bytes.size
 
+  // allow(deep-input): a number has eight bytes at most.
   if bytes.size < size { 0 } else { bytes[at] + 256 * unpack(bytes[size..], size, at) }
 }

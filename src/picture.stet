@@ -4,7 +4,7 @@ part proofs/picture
 
 import cores
 import server/listener
-import ./columns { all_columns, no_columns, Change, Range, View, Width }
+import ./columns { all_columns, no_columns, Range, View, Width }
 import ./history { History }
 import ./lanes { Lane }
 import ./messages
@@ -91,8 +91,7 @@ pub spec fn Snapshot.follows(self, picture: Picture, was: History) -> Bool {
   }
 }
 
-// Sends the columns that have changed, and then the status, which tells the viewer that's all.
-pub fn Picture.update(edit self, edit connection: listener.Connection, now: Snapshot) {
+pub fn Picture.redraw(edit self, now: Snapshot) {
   // **Updates.** Afterward every column is right, including those that weren't redrawn.
   claim every was: History {
     if succeeds and (old self).shows(was) and now.is_for(old self) and now.follows(old self, was) {
@@ -120,11 +119,10 @@ pub fn Picture.update(edit self, edit connection: listener.Connection, now: Snap
       if @status is not none { other_rows_stay(grid, was, now.history, stale) }
     }
 
-    if stale.first < stale.end { grid.redraw(edit connection, now, stale) }
+    if stale.first < stale.end { grid.redraw(now, stale) }
   }
 
   @status = now.status
-  connection.send(messages.status(now.status))
 }
 
 // Returns the columns that can have changed since the grid was drawn, if it has been.
@@ -139,7 +137,7 @@ fn Grid.stale_columns(self, drawn: Status?, now: Status) -> Range {
   @view.reached_from(@width, first, now.end)
 }
 
-fn Grid.redraw(edit self, edit connection: listener.Connection, now: Snapshot, stale: Range) {
+fn Grid.redraw(edit self, now: Snapshot, stale: Range) {
   spec is_sound = (old self).shows(now.history, stale)
     and now.has_lanes_for(old @view)
     and now.status.is_of(now.history)
@@ -154,26 +152,23 @@ fn Grid.redraw(edit self, edit connection: listener.Connection, now: Snapshot, s
     }
 
     // A large view takes a while, and mustn't hold up the rig or the other viewers.
-    (redrawn, changes) =
+    @rows[row] =
       cores.compute(() => @redrawn_row(row, now, stale)) else fail listener.EndReason.aborted
-    @rows[row] = redrawn
-    if not changes.is_empty() { connection.send(messages.row(row, changes)) }
   }
 }
 
-// Returns the row with its stale columns drawn again, and those of them that changed.
-fn Grid.redrawn_row(self, row: Size, now: Snapshot, stale: Range) -> (Row, List<Change>) {
+fn Grid.redrawn_row(self, row: Size, now: Snapshot, stale: Range) -> Row {
   spec line = @view.timeline(row, now.history)
   spec is_sound =
     @has_row(row, now.history, stale) and now.has_lanes_for(@view) and now.status.is_of(now.history)
   claim if is_sound {
-    @view.is_drawn_in(result.0.columns(), @width, line, no_columns)
+    @view.is_drawn_in(result.columns(), @width, line, no_columns)
   }
 
   lane = now.lanes[row]
   fresh = columns.draw(lane, now.status.end, @view, @width, stale)
   var redrawn = @rows[row]
-  changes = redrawn.update(stale.first, fresh)
+  redrawn.put(stale.first, fresh)
   proof if is_sound {
     columns.row_is_redrawn(
       @view,
@@ -187,5 +182,32 @@ fn Grid.redrawn_row(self, row: Size, now: Snapshot, stale: Range) -> (Row, List<
     )
   }
 
-  (redrawn, changes)
+  redrawn
+}
+
+// Takes up a copy of this picture that's been redrawn. It sends the columns that have changed, and
+// then the status, which tells the viewer that's all.
+pub fn Picture.send_changes(edit self, edit connection: listener.Connection, redrawn: Picture) {
+  claim if succeeds { identical(self, redrawn) }
+
+  if redrawn.status is some(status) and status != @status {
+    if @grid is some(was) and redrawn.grid is some(now) {
+      stale = was.stale_columns(@status, status)
+      for row, fresh in now.rows {
+        if fresh != was.rows[row] { connection.send(row_frame(row, fresh, was.rows[row], stale)) }
+      }
+    }
+
+    connection.send(messages.status(status))
+  }
+
+  self = redrawn
+}
+
+// Returns no frame at all if no column has changed.
+fn row_frame(index: Size, now: Row, was: Row, stale: Range) -> List<u8> {
+  cores.compute(() => {
+    changes = now.changes_since(was, stale)
+    if changes.is_empty() { List<u8>() } else { messages.row(index, changes) }
+  }) else fail listener.EndReason.aborted
 }

@@ -3,7 +3,7 @@
 // Once the trace is full, the runtime lets a viewer's task hold very little. So the columns are
 // frozen, which counts them with the trace and not with the task. They're packed too, so that they
 // take little of the trace's room.
-import ./columns { Change, Column, Width }
+import ./columns { Change, Column, Range, Width }
 import ./packed { Natural, Packed }
 
 // An update packs whole pieces again, and most updates redraw only a column or two. With fewer than
@@ -90,52 +90,24 @@ pub fn Row.new(width: Width) -> Row {
   Row { width, pieces: List.filled(width.ceil_div(piece_size), blank) }
 }
 
-// Brings the row up to date with these columns from `first` on, and returns what to send.
-pub fn Row.update(edit self, first: Size, fresh: [Column]) -> List<Change> {
-  require first + fresh.size <= @width
-  spec was = old @columns()
-  claim @columns().size == was.size and @columns()[..first] == was[..first]
-  claim @columns()[first + fresh.size..] == was[first + fresh.size..]
-  claim every offset, column in fresh { @columns()[first + offset] == column }
-
-  // **Updates.** Each column that's sent has changed, and each that has changed is sent.
-  claim every change in result {
-    first <= change.index < was.size
-      and @columns()[change.index] == change.column
-      and was[change.index] != change.column
-  }
-
-  claim every index, column in @columns() {
-    column == was[index] or any change in result { change.index == index }
-  }
-
-  var changes = List<Change>()
-  for offset, column in fresh {
-    invariant every change in changes {
-      first <= change.index < first + offset
-        and change.column == fresh[change.index - first]
-        and @column(change.index) != change.column
-    }
-
-    invariant every done in first..first + offset {
-      @column(done) == fresh[done - first] or any change in changes { change.index == done }
-    }
-
-    index = first + offset
-    if @get(index) != column { changes.push(Change { index, column }) }
-  }
-
-  if not changes.is_empty() { @put(first, fresh) }
-  changes
-}
-
 fn Row.get(self, index: Size) -> Column? {
   claim result == @column(index)
 
   @pieces[index / piece_size].get(index % piece_size)
 }
 
-fn Row.put(edit self, first: Size, fresh: [Column]) {
+// Replaces the columns from `first` on with these.
+pub fn Row.put(edit self, first: Size, fresh: [Column]) {
+  require first + fresh.size <= @width
+  spec was = old @columns()
+  claim @columns().size == was.size and @columns()[..first] == was[..first]
+  claim @columns()[first + fresh.size..] == was[first + fresh.size..]
+  claim every offset, column in fresh { @columns()[first + offset] == column }
+
+  @repack(first, fresh)
+}
+
+fn Row.repack(edit self, first: Size, fresh: [Column]) {
   claim @width == old @width
   claim every index in 0..@width {
     @column(index) == (fresh.get(index - first) else (old self).column(index))
@@ -153,4 +125,38 @@ fn Row.put(edit self, first: Size, fresh: [Column]) {
     held = List.filled_by(size, i => copy fresh.get(start + i - first) else @get(start + i))
     @pieces[at] = Frozen.of(Piece(held))
   }
+}
+
+// Returns what to send a viewer that has the earlier row, for this range of it.
+pub fn Row.changes_since(self, earlier: Row, range: Range) -> List<Change> {
+  require range.end <= @width and range.end <= earlier.width
+
+  // **Updates.** Each column that's sent has changed, and each that has changed is sent.
+  claim every change in result {
+    range.has(change.index)
+      and @columns()[change.index] == change.column
+      and earlier.columns()[change.index] != change.column
+  }
+
+  claim every index in range.first..range.end {
+    @columns()[index] == earlier.columns()[index] or any change in result { change.index == index }
+  }
+
+  var changes = List<Change>()
+  for index in range.first..range.end {
+    invariant every change in changes {
+      range.has(change.index)
+        and @column(change.index) == change.column
+        and earlier.column(change.index) != change.column
+    }
+
+    invariant every done in range.first..index {
+      @column(done) == earlier.column(done) or any change in changes { change.index == done }
+    }
+
+    column = @get(index) else panic("the range has been drawn")
+    if earlier.get(index) != column { changes.push(Change { index, column }) }
+  }
+
+  changes
 }

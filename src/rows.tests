@@ -1,6 +1,12 @@
 import random
 import ./records { max_time }
 
+fn Row.update(edit self, first: Size, fresh: [Column]) -> List<Change> {
+  earlier = copy self
+  @put(first, fresh)
+  @changes_since(earlier, Range { first, end: first + fresh.size })
+}
+
 test "only the columns that differ are sent" {
   idle = Column { running: 0, waiting: 0, unknown: 0, has_stall: false }
   stalled = Column { ..idle, has_stall: true }

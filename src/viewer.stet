@@ -5,17 +5,16 @@ import server/listener
 import server/saved_state
 import ./columns { View, Width }
 import ./frames
-import ./markers { Seen }
+import ./markers { Board, Seen }
 import ./memory
 import ./messages
-import ./picture { Picture, Snapshot }
+import ./picture { Picture }
 import ./records { Name }
 import ./refusal { Refusal }
 import ./reports
 import ./requests { ViewerRequest }
 import ./room { Leader, Seat }
 import ./state { State }
-import ./trace { Trace }
 
 const tasks_per_page = 1_000
 
@@ -120,20 +119,25 @@ fn Session.send_updates(edit self, edit connection: listener.Connection) {
     }
   }
 
-  // Take what's needed and let the state go, since a send may wait a long time.
-  (snapshot, board) = {
-    saved = state.current()
-    (take_snapshot(@picture, saved.trace), copy saved.board)
-  }
-
+  (redrawn, board) = draw_update(@picture)
   for id in @markers.catch_up(board) { connection.send(messages.marker_news(board.news_of(id))) }
-  @picture.update(edit connection, snapshot)
+  @picture.send_changes(edit connection, redrawn)
 }
 
-// Reading a lane may build a node. If the viewer's own task did that, the runtime would now and
-// then copy all of the task's memory, picture and all, and stop it if there's no room for the copy.
-fn take_snapshot(shown: Picture, source: Trace) -> Snapshot {
-  tasks.isolated(() => shown.snapshot(source)) catch tasks.StopReport(_) {
+// Returns the picture and the markers as they are now. It's all drawn before any is sent, since a
+// send may wait a long time, and lanes that have been replaced take memory while they're held.
+// They're only sure to be let go when the task that read them ends.
+fn draw_update(shown: Picture) -> (Picture, Board) {
+  tasks.isolated(() => {
+    (snapshot, board) = {
+      saved = state.current()
+      (shown.snapshot(saved.trace), copy saved.board)
+    }
+
+    var redrawn = shown
+    redrawn.redraw(snapshot)
+    (redrawn, board)
+  }) catch tasks.StopReport(_) {
     fail listener.EndReason.aborted
   }
 }
