@@ -3,7 +3,10 @@
 import runtime
 import serving
 import tasks
+import server/listener { EndReason }
 import ./refusal { Refusal }
+
+const pause = 25ms
 
 // Does a request's work in a task of its own, and refuses the request if that's stopped.
 pub fn or_refuse<T: Copy + Owned>(work: concurrent fn() -> T fails Refusal) -> T fails Refusal {
@@ -16,6 +19,44 @@ pub fn or_refuse<T: Copy + Owned>(work: concurrent fn() -> T fails Refusal) -> T
   }
 }
 
+// Does a viewer's work in a task of its own, and fails as full if that runs out of memory.
+pub fn or_full<T: Copy + Owned>(
+  max_bytes: Int = Size.max_items(),
+  work: concurrent fn() -> T fails EndReason,
+) -> T fails EndReason {
+  tasks.isolated(tasks.Limits { memory: max_bytes }, work) catch tasks.StopReport(stop) {
+    fail if stop.reason is :memory { EndReason.full } else { EndReason.aborted }
+  }
+}
+
+// Tries again, after longer and longer pauses, since others may only have taken the memory for a
+// moment. `work` is told whether it's been tried before.
+pub fn retrying<T: Copy + Owned>(
+  max_tries: Size = 20,
+  work: concurrent fn(Bool) -> T fails EndReason,
+) -> T fails EndReason {
+  for tries in 1..=max_tries {
+    return or_full(() => work(tries > 1)) catch :full {
+      if tasks.sleep(pause * tries) is :woke { continue }
+      break
+    }
+  }
+
+  fail EndReason.aborted
+}
+
+// Waits while so little memory is left that an ordinary view might not be drawn. Returns false if
+// that's still so after two seconds.
+pub fn outlast_shortage() -> Bool {
+  limit = runtime.read(:memory_limit) else return true
+  deadline = Clock.monotonic() + 2s
+  while left() < max(3 << 20, limit / 100) {
+    if Clock.monotonic() >= deadline or tasks.sleep(pause) is not :woke { return false }
+  }
+
+  true
+}
+
 // Whether this task may hold that many bytes now. The runtime sometimes copies what a task holds.
 pub fn has_room_for(bytes: Size) -> Bool {
   limit = runtime.read(:memory_limit) else return true
@@ -24,7 +65,12 @@ pub fn has_room_for(bytes: Size) -> Bool {
 }
 
 // How many more bytes can be in use before the runtime holds every task to very little.
-pub fn room() -> Int {
+pub fn room() -> Int { bytes_until(:large) }
+
+// How many more bytes can be in use before the runtime stops all but the smallest tasks.
+pub fn left() -> Int { bytes_until(:calls) }
+
+fn bytes_until(split: serving.Split) -> Int {
   limit = runtime.read(:memory_limit) else return Size.max_items()
-  serving.Split.large.of(limit) - (runtime.read(:memory) else 0)
+  split.of(limit) - (runtime.read(:memory) else 0)
 }

@@ -7,6 +7,7 @@ import server/listener
 import ./columns { all_columns, no_columns, Range, View, Width }
 import ./history { History }
 import ./lanes { Lane }
+import ./memory
 import ./messages
 import ./rows { Row }
 import ./timeline
@@ -194,7 +195,9 @@ pub fn Picture.send_changes(edit self, edit connection: listener.Connection, red
     if @grid is some(was) and redrawn.grid is some(now) {
       stale = was.stale_columns(@status, status)
       for row, fresh in now.rows {
-        if fresh != was.rows[row] { connection.send(row_frame(row, fresh, was.rows[row], stale)) }
+        if fresh != was.rows[row] {
+          connection.send(memory.retrying(_ => row_frame(row, fresh, was.rows[row], stale)))
+        }
       }
     }
 

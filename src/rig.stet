@@ -22,7 +22,7 @@ pub fn serve(edit connection: listener.Connection) {
     }
 
     // The reply stands even if this fails, and the next batch will try again.
-    memory.or_refuse(state.catch_up) catch _ {}
+    memory.or_refuse(() => state.catch_up()) catch _ {}
     connection.send(reply)
   }
 }

@@ -89,10 +89,13 @@ pub fn change<T: Copy + Owned>(apply: pure fn(edit State) -> T fails Refusal) ->
   }
 }
 
-// Works through the trace's backlog, if it has one. Each change frees the lanes that it replaces.
-pub fn catch_up() fails Refusal {
+// Works through the trace's backlog, if it has one. Each change frees the lanes that it replaces,
+// unless viewers are drawing them. So if memory gets short, this gives them time to finish.
+pub fn catch_up(max_room: Int = Int.max_value()) fails Refusal {
+  var is_worth_waiting = true
   while not database.state().trace.is_caught_up() {
-    room = memory.room()
+    if is_worth_waiting { is_worth_waiting = memory.outlast_shortage() }
+    room = min(memory.room(), max_room)
     tidy(draft => draft.trace.catch_up(room))
   }
 }

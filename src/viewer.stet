@@ -1,6 +1,5 @@
 // Serves a viewer. Each request gets one reply, and updates are pushed between the replies.
 import cores
-import tasks
 import server/listener
 import server/saved_state
 import ./columns { View, Width }
@@ -8,15 +7,19 @@ import ./frames
 import ./markers { Board, Seen }
 import ./memory
 import ./messages
-import ./picture { Picture }
+import ./picture { Picture, Snapshot }
 import ./records { Name }
 import ./refusal { Refusal }
 import ./reports
 import ./requests { ViewerRequest }
 import ./room { Leader, Seat }
 import ./state { State }
+import ./trace { Trace }
 
 const tasks_per_page = 1_000
+
+// A viewer may copy this many bytes of lanes however full the trace is.
+const small_copy = 512 << 10
 
 type Focus = nothing | own(view: View, width: Width) | following(Width)
 
@@ -126,18 +129,27 @@ fn Session.send_updates(edit self, edit connection: listener.Connection) {
 
 // Returns the picture and the markers as they are now. It's all drawn before any is sent, since a
 // send may wait a long time, and lanes that have been replaced take memory while they're held.
-// They're only sure to be let go when the task that read them ends.
 fn draw_update(shown: Picture) -> (Picture, Board) {
-  tasks.isolated(() => {
+  memory.retrying(is_retry => {
+    // Without a backlog, no lane is copied. Many viewers may be here, so they take small steps.
+    if is_retry {
+      state.catch_up(max_room: 0) catch _ {}
+    }
+
     (snapshot, board) = {
       saved = state.current()
-      (shown.snapshot(saved.trace), copy saved.board)
+      (take_snapshot(shown, saved.trace), copy saved.board)
     }
 
     var redrawn = shown
     redrawn.redraw(snapshot)
     (redrawn, board)
-  }) catch tasks.StopReport(_) {
-    fail listener.EndReason.aborted
-  }
+  })
+}
+
+// Reading a lane that's in the backlog makes a copy of it, which may be a large part of the trace.
+// So this fails as full before those take the room that others need.
+fn take_snapshot(shown: Picture, source: Trace) -> Snapshot {
+  if source.is_caught_up() { return shown.snapshot(source) }
+  memory.or_full(max(memory.room() / 4, small_copy), () => shown.snapshot(source))
 }
