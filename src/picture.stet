@@ -9,6 +9,7 @@ import ./history { History }
 import ./lanes { Lane }
 import ./memory
 import ./messages
+import ./records { Time }
 import ./rows { Row }
 import ./timeline
 import ./trace { Status, Trace }
@@ -45,11 +46,17 @@ pub spec fn Picture.shows(self, history: History) -> Bool {
 }
 
 // All that an update needs of the trace, from one moment.
-pub data Snapshot { status: Status, lanes: List<Lane>, history: ProofOnly<History> }
+pub data Snapshot { status: Status, lanes: Lanes, history: ProofOnly<History> }
+
+// Either the lane of each row, or the trace to read them from one at a time.
+pub type Lanes = taken(List<Lane>) | left_in(Trace)
 
 spec fn Snapshot.has_lanes_for(self, view: View) -> Bool {
-  @lanes.size == view.row_count()
-    and every row, lane in @lanes { view.timeline(row, @history).matches(lane.spans()) }
+  match @lanes {
+    :taken(lanes) => lanes.size == view.row_count()
+      and every row, lane in lanes { view.timeline(row, @history).matches(lane.spans()) }
+    :left_in(source) => source.is_valid() and identical(@history, source.history())
+  }
 }
 
 pub spec fn Snapshot.is_for(self, picture: Picture) -> Bool {
@@ -63,13 +70,36 @@ pub fn Picture.snapshot(self, source: Trace) -> Snapshot {
     and result.status.late_batches == source.late_batches
   claim if source.is_valid() { result.is_for(self) }
 
-  lanes = if @grid is some(grid) { lanes_for(grid.view, source) } else { [] }
-  Snapshot { status: source.status(), lanes, history: proof_only(source.history()) }
+  lanes = if @grid is some(grid) {
+    List.filled_by(grid.view.row_count(), row => lane_of(grid.view, row, source))
+  } else {
+    []
+  }
+
+  Snapshot { status: source.status(), lanes: :taken(lanes), history: proof_only(source.history()) }
 }
 
-fn lanes_for(view: View, source: Trace) -> List<Lane> {
-  view.tasks.map(task => source.lane(task))
-    + view.processors.map(processor => source.processor_lane(processor))
+// This is for a trace with a backlog that it can't work through, since it saves copying every row's
+// lane at once. Of a trace that's changing, it would hold all the lanes that get replaced.
+pub fn whole_snapshot(source: Trace) -> Snapshot {
+  claim identical(result.history, source.history())
+    and result.status.late_batches == source.late_batches
+  claim if source.is_valid() {
+    every shown: Picture { result.is_for(shown) }
+  }
+
+  Snapshot {
+    status: source.status(),
+    lanes: :left_in(copy source),
+    history: proof_only(source.history()),
+  }
+}
+
+fn lane_of(view: View, row: Size, source: Trace) -> Lane {
+  claim if source.is_valid() { view.timeline(row, source.history()).matches(result.spans()) }
+
+  if row < view.tasks.size { return source.lane(view.tasks[row]) }
+  source.processor_lane(view.processors[row - view.tasks.size])
 }
 
 pub fn Picture.set_view(edit self, edit connection: listener.Connection, view: View, width: Width) {
@@ -145,29 +175,43 @@ fn Grid.redraw(edit self, now: Snapshot, stale: Range) {
   claim @view == old @view and @width == old @width
   claim if is_sound and succeeds { @shows(now.history, no_columns) }
 
-  for row in 0..now.lanes.size {
+  (end, history) = (now.status.end, now.history)
+  for row in 0..@view.row_count() {
     invariant if is_sound {
       every other in 0..@view.row_count() {
         @has_row(other, now.history, if other < row { no_columns } else { stale })
       }
     }
 
-    // A large view takes a while, and mustn't hold up the rig or the other viewers.
-    @rows[row] =
-      cores.compute(() => @redrawn_row(row, now, stale)) else fail listener.EndReason.aborted
+    @rows[row] = match now.lanes {
+      // A large view takes a while, and mustn't hold up the rig or the other viewers.
+      :taken(lanes) => cores.compute(() => @redrawn_row(row, lanes[row], end, stale, history))
+        else fail listener.EndReason.aborted
+
+      // This doesn't wait, so only one viewer at a time has a copy of a lane.
+      :left_in(source) => memory.or_full(max(memory.left() * 3 / 4, 0), () => {
+        @redrawn_row(row, lane_of(@view, row, source), end, stale, history)
+      })
+    }
   }
 }
 
-fn Grid.redrawn_row(self, row: Size, now: Snapshot, stale: Range) -> Row {
-  spec line = @view.timeline(row, now.history)
+fn Grid.redrawn_row(
+  self,
+  row: Size,
+  lane: Lane,
+  trace_end: Time,
+  stale: Range,
+  history: ProofOnly<History>,
+) -> Row {
+  spec line = @view.timeline(row, history)
   spec is_sound =
-    @has_row(row, now.history, stale) and now.has_lanes_for(@view) and now.status.is_of(now.history)
+    @has_row(row, history, stale) and line.matches(lane.spans()) and trace_end == history.end()
   claim if is_sound {
     @view.is_drawn_in(result.columns(), @width, line, no_columns)
   }
 
-  lane = now.lanes[row]
-  fresh = columns.draw(lane, now.status.end, @view, @width, stale)
+  fresh = columns.draw(lane, trace_end, @view, @width, stale)
   var redrawn = @rows[row]
   redrawn.put(stale.first, fresh)
   proof if is_sound {

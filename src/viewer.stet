@@ -131,14 +131,11 @@ fn Session.send_updates(edit self, edit connection: listener.Connection) {
 // send may wait a long time, and lanes that have been replaced take memory while they're held.
 fn draw_update(shown: Picture) -> (Picture, Board) {
   memory.retrying(is_retry => {
-    // Without a backlog, no lane is copied. Many viewers may be here, so they take small steps.
-    if is_retry {
-      state.catch_up(max_room: 0) catch _ {}
-    }
+    is_stuck = is_retry and not help_to_catch_up()
 
     (snapshot, board) = {
       saved = state.current()
-      (take_snapshot(shown, saved.trace), copy saved.board)
+      (take_snapshot(shown, saved.trace, is_stuck), copy saved.board)
     }
 
     var redrawn = shown
@@ -147,9 +144,16 @@ fn draw_update(shown: Picture) -> (Picture, Board) {
   })
 }
 
+// Returns false if the store is too full. Many viewers may be here, so they take small steps.
+fn help_to_catch_up() -> Bool {
+  state.catch_up(max_room: 0) catch _ { return false }
+  true
+}
+
 // Reading a lane that's in the backlog makes a copy of it, which may be a large part of the trace.
 // So this fails as full before those take the room that others need.
-fn take_snapshot(shown: Picture, source: Trace) -> Snapshot {
+fn take_snapshot(shown: Picture, source: Trace, is_stuck: Bool) -> Snapshot {
   if source.is_caught_up() { return shown.snapshot(source) }
+  if is_stuck { return picture.whole_snapshot(source) }
   memory.or_full(max(memory.room() / 4, small_copy), () => shown.snapshot(source))
 }
