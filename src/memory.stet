@@ -7,6 +7,7 @@ import server/listener { EndReason }
 import ./refusal { Refusal }
 
 const pause = 25ms
+const max_tries = 20  // The pauses between them come to 5 s.
 
 // Does a request's work in a task of its own, and refuses the request if that's stopped.
 pub fn or_refuse<T: Copy + Owned>(work: concurrent fn() -> T fails Refusal) -> T fails Refusal {
@@ -31,10 +32,8 @@ pub fn or_full<T: Copy + Owned>(
 
 // Tries again, after longer and longer pauses, since others may only have taken the memory for a
 // moment. `work` is told whether it's been tried before.
-pub fn retrying<T: Copy + Owned>(
-  max_tries: Size = 20,
-  work: concurrent fn(Bool) -> T fails EndReason,
-) -> T fails EndReason {
+pub fn retrying<T: Copy + Owned>(work: concurrent fn(Bool) -> T fails EndReason) -> T
+    fails EndReason {
   for tries in 1..=max_tries {
     return or_full(() => work(tries > 1)) catch :full {
       if tasks.sleep(pause * tries) is :woke { continue }

@@ -14,6 +14,9 @@ import ./rows { Row }
 import ./timeline
 import ./trace { Status, Trace }
 
+// Even when the trace is full, there's room for this many columns for each place.
+const max_ordinary_columns = 32 * 1_920
+
 // A view and its width, and the columns that the viewer has for each of its rows.
 type Grid { view: View, width: Width, rows: List<Row> }
 
@@ -32,6 +35,10 @@ spec fn Grid.shows(self, history: History, stale: Range) -> Bool {
 pub type Picture { grid: Grid? = none, status: Status? = none }
 
 pub fn Picture.new() -> Picture { Picture {} }
+
+pub fn Picture.is_large(self) -> Bool {
+  @grid is some(grid) and grid.view.row_count() * grid.width > max_ordinary_columns
+}
 
 pub spec fn Picture.is_of(self, view: View, width: Width) -> Bool {
   @grid is some(grid) and grid.view == view and grid.width == width

@@ -61,6 +61,8 @@ pub fn move_view(seat: SeatId, view: View) { Shared.move_view(seat, view) }
 
 pub fn step_down(seat: SeatId) { Shared.step_down(seat) }
 
+pub fn wake_viewers() { Shared.announce() }
+
 fn Room.current(self) -> Room { self }
 
 fn Room.latest_version(self) -> Int { @version }

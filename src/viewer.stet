@@ -122,15 +122,25 @@ fn Session.send_updates(edit self, edit connection: listener.Connection) {
     }
   }
 
+  give_way(@picture)
   (redrawn, board) = draw_update(@picture)
   for id in @markers.catch_up(board) { connection.send(messages.marker_news(board.news_of(id))) }
   @picture.send_changes(edit connection, redrawn)
+}
+
+// Disconnects a viewer with a large picture, if others may have no room for ordinary ones.
+fn give_way(shown: Picture) {
+  if shown.is_large() and not memory.outlast_shortage() {
+    Log.line("disconnecting a viewer, since there's no memory for its large view")
+    fail listener.EndReason.aborted
+  }
 }
 
 // Returns the picture and the markers as they are now. It's all drawn before any is sent, since a
 // send may wait a long time, and lanes that have been replaced take memory while they're held.
 fn draw_update(shown: Picture) -> (Picture, Board) {
   memory.retrying(is_retry => {
+    if is_retry and not shown.is_large() { room.wake_viewers() }  // They may have to give way.
     is_stuck = is_retry and not help_to_catch_up()
 
     (snapshot, board) = {

@@ -74,6 +74,7 @@ def any_view(rng, end, rows, width):
 
 
 def act(rng, viewer, end):
+    viewer.look(View(1_920, 0, end, 0, tuple(range(1, 33))))
     for _ in range(4):
         if rng.random() < 0.3:
             viewer.follow(1_920)
@@ -179,7 +180,7 @@ def check_late_buffer(rng, case, delay):
 if __name__ == "__main__":
     check(random.Random(0), Case(72, Y, LONGEST_STEP))
     check(random.Random(1), Case(72, X, markers=1_000, restarts=True))
-    check(random.Random(2), Case(168, 64, LONGEST_STEP, greedy=3))
+    check(random.Random(2), Case(264, 64, LONGEST_STEP // 2, greedy=6))
 
     # The buffer comes just before the viewers read the lanes that it replaces, or just after.
     for seconds in [0, 0.01]:
