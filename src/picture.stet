@@ -44,6 +44,10 @@ pub spec fn Picture.is_of(self, view: View, width: Width) -> Bool {
   @grid is some(grid) and grid.view == view and grid.width == width
 }
 
+pub spec fn Picture.has_view_of(self, other: Picture) -> Bool {
+  if other.grid is some(grid) { @is_of(grid.view, grid.width) }
+}
+
 // Whether every column that the viewer has is right for these records. A new view has none yet.
 pub spec fn Picture.shows(self, history: History) -> Bool {
   (if @status is some(drawn) { drawn.is_of(history) })
@@ -130,6 +134,8 @@ pub spec fn Snapshot.follows(self, picture: Picture, was: History) -> Bool {
 }
 
 pub fn Picture.redraw(edit self, now: Snapshot) {
+  claim @has_view_of(old self)
+
   // **Updates.** Afterward every column is right, including those that weren't redrawn.
   claim every was: History {
     if succeeds and (old self).shows(was) and now.is_for(old self) and now.follows(old self, was) {

@@ -139,6 +139,8 @@ fn give_way(shown: Picture) {
 // Returns the picture and the markers as they are now. It's all drawn before any is sent, since a
 // send may wait a long time, and lanes that have been replaced take memory while they're held.
 fn draw_update(shown: Picture) -> (Picture, Board) {
+  claim if succeeds { result.0.has_view_of(shown) }
+
   memory.retrying(is_retry => {
     if is_retry and not shown.is_large() { room.wake_viewers() }  // They may have to give way.
     is_stuck = is_retry and not help_to_catch_up()
