@@ -84,6 +84,20 @@ pub spec fn Archive.is_valid(self) -> Bool {
     and @record_count == @history().count(1, max_number + 1)
 }
 
+pub spec fn Archive.keeps_blocks_of(self, earlier: Archive) -> Bool {
+  are_kept(earlier.blocks, @blocks)
+}
+
+// Whether records have only been added. This doesn't depend on the lanes, which a start leaves out.
+pub spec fn Archive.has_grown_from(self, earlier: Archive) -> Bool {
+  @keeps_blocks_of(earlier)
+    and if earlier.is_valid() { @is_valid() and @history().includes(earlier.history()) }
+}
+
+pub spec fn Archive.differs_only_in_blocks(self, earlier: Archive) -> Bool {
+  identical(self, Archive { ..earlier, blocks: @blocks })
+}
+
 pub proof fn starts_empty() {
   claim Archive().is_valid() and Archive().history().has_none(1, max_number)
 
@@ -364,6 +378,7 @@ pub fn Archive.add(edit self, batch: Batch) -> Int {
   }
 
   claim if fails { identical(self, old self) }
+  claim @has_grown_from(old self)
 
   // **Records.** None is lost or changed, and one that's sent twice counts once.
   claim if old @is_valid() and succeeds {
@@ -394,6 +409,7 @@ pub fn Archive.add(edit self, batch: Batch) -> Int {
 pub fn Archive.add_all(edit self, batches: [Batch]) -> Int {
   spec was = old @history()
   spec is_valid = old @is_valid()
+  claim if succeeds { @has_grown_from(old self) }
   claim if is_valid and succeeds {
     @is_valid()
       and @history().adds_all(batches, was)
@@ -407,6 +423,7 @@ pub fn Archive.add_all(edit self, batches: [Batch]) -> Int {
 
   var added = 0
   for at, batch in batches {
+    invariant @has_grown_from(old self)
     invariant if is_valid {
       @is_valid()
         and @history().adds_all(batches[..at], was)
@@ -480,6 +497,7 @@ fn fill_in(edit blocks: Blocks, batch: Batch, touching: [Stretch]) -> Int {
   spec was = history_of(old blocks)
   spec is_sound =
     are_apart(old blocks) and are_touching(touching, batch, was) and was.agrees_with(batch)
+  claim are_kept(old blocks, blocks)
   claim if is_sound {
     are_apart(blocks)
       and history_of(blocks).adds(batch, was)
@@ -488,6 +506,7 @@ fn fill_in(edit blocks: Blocks, batch: Batch, touching: [Stretch]) -> Int {
 
   var next: Int = batch.first, added = 0
   for at, stretch in touching {
+    invariant are_kept(old blocks, blocks)
     invariant next == if at == 0 { batch.first } else { touching[at - 1].last + 1 }
     invariant if is_sound {
       next >= batch.first
@@ -509,7 +528,7 @@ fn fill_in(edit blocks: Blocks, batch: Batch, touching: [Stretch]) -> Int {
 // Saves the batch's records from `first` up to `end`, if there are any, and returns their count.
 fn add_block(edit blocks: Blocks, batch: Batch, first: Int, end: Int) -> Int {
   spec was = history_of(old blocks)
-  claim result == max(end - first, 0)
+  claim result == max(end - first, 0) and are_kept(old blocks, blocks)
   claim if are_apart(old blocks) and was.has_none(first, end - 1) {
     are_apart(blocks) and every number: Int {
       history_of(blocks).record(number)

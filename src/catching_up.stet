@@ -58,6 +58,7 @@ fn Trace.put_off(edit self, batches: [Batch]) -> Int {
   proved require @is_caught_up()
   spec was = old @history()
   spec is_valid = old @is_valid()
+  claim if succeeds { @archive.has_grown_from(old @archive) }
 
   // **Room.** The trace is as valid with a backlog as it would be with the batches woven in.
   claim if is_valid and succeeds {

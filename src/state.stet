@@ -28,16 +28,33 @@ pub State is saved_state.Stored {
     keeps_records = after.trace.archive.keeps_records_of(before.trace.archive)
     tx.guard_rule("a record is never changed or removed", keeps_records)
 
-    // Nothing checks these as the server runs. The changes that follow a start are left out of the
-    // second, because they take lanes from `Startup`, and no proof follows them there.
+    // Nothing checks the rest as the server runs.
     proved require after.board.follows(before.board)
+
+    // **Records.** Whatever the data, a save leaves each block of records as it is, unless all that
+    // it does is to join blocks. And if the archive is valid, every save keeps it so, and loses and
+    // changes no record.
+    spec was = before.trace.archive
+    spec now = after.trace.archive
+    proved require now.keeps_blocks_of(was) or after.differs_only_in_blocks(before)
+    proved require if was.is_valid() {
+      now.is_valid() and now.history().includes(was.history()) and keeps_records
+    }
+
+    // The changes that follow a start are left out of this one, because they take lanes from
+    // `Startup`, and no proof follows them there.
     proved require if before.is_valid() and before.trace.is_restored() {
-      after.is_valid() and after.trace.follows(before.trace) and keeps_records
+      after.is_valid() and after.trace.follows(before.trace)
     }
   }
 }
 
 pub spec fn State.is_valid(self) -> Bool { @trace.is_valid() and @board.is_valid(@trace.history()) }
+
+spec fn State.differs_only_in_blocks(self, earlier: State) -> Bool {
+  identical(self, State { ..earlier, trace: @trace })
+    and @trace.differs_only_in_blocks(earlier.trace)
+}
 
 pub proof fn starts_valid() {
   claim State.new().is_valid()
@@ -131,6 +148,7 @@ pub fn State.add_records(edit self, batches: [Batch], room: Int) -> Int {
   require not batches.is_empty()
   proved require @trace.is_caught_up()
   claim @board.follows(old @board)
+  claim if succeeds { @trace.archive.has_grown_from(old @trace.archive) }
   claim if old @is_valid() and succeeds { @is_valid() and @trace.follows(old @trace) }
   claim if old @is_valid() and succeeds { @trace.history().adds_all(batches, old @trace.history()) }
 

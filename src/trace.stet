@@ -72,6 +72,11 @@ pub spec fn Trace.follows(self, earlier: Trace) -> Bool {
     and (@late_batches > earlier.late_batches or @history().extends(earlier.history()))
 }
 
+pub spec fn Trace.differs_only_in_blocks(self, earlier: Trace) -> Bool {
+  identical(self, Trace { ..earlier, archive: @archive })
+    and @archive.differs_only_in_blocks(earlier.archive)
+}
+
 pub proof fn starts_valid() {
   claim Trace().is_valid()
 
@@ -231,6 +236,7 @@ pub fn Trace.add_all(edit self, batches: [Batch], room: Int) -> Int {
   proved require @is_caught_up()
   spec was = old @history()
   spec is_valid = old @is_valid()
+  claim if succeeds { @archive.has_grown_from(old @archive) }
 
   // **Buffers.** Every record is added, and nothing else. One that's repeated counts once.
   claim if is_valid and succeeds {
@@ -249,7 +255,7 @@ pub fn Trace.add_all(edit self, batches: [Batch], room: Int) -> Int {
 
   var added = 0, edits = 0
   for at, batch in batches {
-    invariant @is_caught_up()
+    invariant @is_caught_up() and @archive.has_grown_from(old @archive)
     invariant if is_valid {
       @is_valid()
         and @follows(old self)
@@ -293,7 +299,7 @@ pub fn Trace.add_all(edit self, batches: [Batch], room: Int) -> Int {
 pub fn Trace.add(edit self, batch: Batch) -> Int {
   proved require @is_caught_up()
   spec was = old @history()
-  claim @is_caught_up()
+  claim @is_caught_up() and @archive.has_grown_from(old @archive)
 
   // **Late records.** The lanes are right after any batch, wherever it lands.
   claim if old @is_valid() and succeeds { @is_valid() and @history().adds(batch, was) }
@@ -364,8 +370,12 @@ pub fn Trace.add(edit self, batch: Batch) -> Int {
 
 // This only changes how the records are stored.
 pub fn Trace.join_blocks(edit self, groups: [Number]) {
-  claim identical(self, Trace { ..old self, archive: @archive })
-  claim if old @is_valid() { @is_valid() and identical(@history(), old @history()) }
+  claim @differs_only_in_blocks(old self)
+  claim if old @archive.is_valid() {
+    @archive.is_valid() and identical(@history(), old @history())
+  }
+
+  claim if old @is_valid() { @is_valid() }
 
   for group in groups { @archive.join_blocks(group) }
 }

@@ -39,6 +39,12 @@ spec fn are_apart(blocks: Blocks) -> Bool {
   }
 }
 
+spec fn are_kept(before: Blocks, after: Blocks) -> Bool {
+  every key: Int {
+    before.row(key) is none or identical(after.row(key), before.row(key))
+  }
+}
+
 spec fn Block.has(self, key: Int, number: Int) -> Bool { key <= number < key + @records.size }
 
 spec fn Block.agrees_with(self, first: Int, batch: Batch) -> Bool {
