@@ -123,7 +123,10 @@ fn Row.repack(edit self, first: Size, fresh: [Column]) {
     start = at * piece_size
     size = min(piece_size, @width - start)
     held = List.filled_by(size, i => copy fresh.get(start + i - first) else @get(start + i))
-    @pieces[at] = Frozen.of(Piece(held))
+
+    // The earlier row is held until the changes have been sent, so the two share what they can.
+    piece = Piece(held)
+    if piece != @pieces[at].value { @pieces[at] = Frozen.of(piece) }
   }
 }
 
