@@ -12,7 +12,7 @@ None.
 6. While I follow, I see the stretch, the tasks and the processors that the leader sees.
 7. A record or a marker that the server confirmed isn't lost in a crash, and a record that's sent twice counts once.
 8. I'm never told that a task was running, waiting or asleep before its first record.
-9. However many viewers are connected, the rig can connect, and it can send while there's memory for both the trace and their pictures. Viewers don't give way.
+9. However many viewers are connected, the rig can connect, and it can send while there's memory for both the trace and their pictures. Viewers don't give way to it.
 10. A report accounts for every nanosecond exactly once, and never blames a task for time when it wasn't running on that processor.
 11. A processor's held time is exactly the same at every zoom, and in a report of the same stretch.
 12. A batch is accepted or refused whole, and a viewer never sees just a part of one.
@@ -39,11 +39,11 @@ None.
 - A rig only has to keep up with 72,000 records a second when its buffers share a `B`.
 - From 72 MB up, and with any number of tasks, there's room until the trace has four fifths of what fits in order by `C`. That goes for records that are late, follow a gap, come by `B` or come after a restart. Open gaps, markers and pictures may take their own room from that, and what a batch's gaps take while it's being saved counts as theirs.
 - A rig's frame that there's no memory to read is refused as full, even if it's malformed. A viewer's mark, list or report that runs out of memory is refused as full too.
-- A full trace answers `G` and can be viewed, after a restart too. From 72 MB up, every viewer that has a place can have an ordinary view, which is one of up to 32 rows by 1,920 columns. With 300 MB, ten viewers can each have 64 rows by 1,920 columns, or a lone viewer the largest view. One that asks for more may be disconnected.
+- A full trace answers `G` and can be viewed, after a restart too. From 72 MB up, every viewer that has a place can have an ordinary view, which is one of up to 32 rows by 1,920 columns. With 300 MB, ten viewers can each have 64 rows by 1,920 columns, or a lone viewer the largest view. A viewer with a larger view than an ordinary one is disconnected if it leaves others no room for theirs.
 - With ten viewers whose views run past the last record, the rig keeps at least a third of its rate.
 - The rig and the viewers have separate tokens, since records can't be taken back.
 - A data folder holds one trace, which is saved along with its markers.
 - Any viewer can remove any marker. A marker's author is the name that goes with the viewer's token.
 - The leader and the followers' view aren't saved, so nobody leads after a restart. Until somebody has led, a follower keeps the view that it had.
-- Viewers hear of new records at most 20 times a second, and up to 2 s late while a large batch's spans are being brought up to date. New tasks, processors and names aren't pushed, so a viewer lists them again.
+- Viewers hear of new records at most 20 times a second, and up to 2 s late while a large batch's spans are being brought up to date, or only afterward if there's no memory to work out their rows meanwhile. New tasks, processors and names aren't pushed, so a viewer lists them again.
 - The quotas are 65,536 tasks with records, 65,536 names and 1,000 markers. A batch that would go over is refused whole.

@@ -84,7 +84,7 @@ Updates come between the replies, and their letters are different from any reply
 | `h` holders | The marker's `u64` id, the `u8` processor of its wait, and the report for the wait's times in `m`. The report is left out while the task is still waiting. |
 | `u` unmarked | The `u64` id of a marker that's gone. |
 
-`s` comes on arrival and after each round of `c`, and then your picture is that of the trace at one moment. A viewer that reads slowly gets fewer rounds.
+`s` comes on arrival and after each round of `c`, and then your picture is that of the trace at one moment. A viewer that reads slowly gets fewer rounds. When memory is full, one with a large view may be disconnected, and README.md has the limits.
 
 Column `i` begins at `from + (to - from) * i / width`, rounded down, and ends where the next begins. It's sent as a `u16` `i`, the nanoseconds that the task was running, waiting and unknown as three `u64`s, and a `u8` that's 1 if a stall reaches into it. The task was asleep for the rest. In a processor's column, running is the time that it was held, waiting is 0, and there's no flag. It was idle for the rest.
 

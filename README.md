@@ -43,15 +43,30 @@ Set the memory limit with `STET_MEMORY`, as in `STET_MEMORY=300M`. Otherwise it'
 
 72 MB is the least for which all this holds, and below that only rigs get in. Allow three open files for each place, and 100 more, or fewer may fit.
 
-The viewers' pictures share memory with the trace. 300 MB holds about 4 million records with nobody looking, and a little over 3 million while ten viewers each have the largest view. It holds about three quarters as many that name processors. Past that the rig is refused as full, since viewers don't give way. Once the trace has filled its memory, a viewer that asks for a very large view may be disconnected, and a long list or report may be refused as full.
+The viewers' pictures share memory with the trace. With nobody looking, 300 MB holds about 4 million records, or 3 million that name processors. Of those, 1 to 2% fewer fitted beside ten views of 32 rows by 1,920 columns, 2 to 3% fewer with 64 rows, and 3 to 9% fewer with the largest view. Rows that are busy throughout, at irregular times, can cost two or three times as much. Past that the rig is refused as full, since viewers don't give way to it.
 
-With nobody looking, 72 MB holds about 640,000 records that name processors if there are up to 10,000 tasks, and 490,000 if there are 65,536. At least four fifths as many fit if they're late, follow a gap, come by `B` or come after a restart. Open gaps take their own room from that, which matters below 100 MB: see the next section.
+With nobody looking, 72 MB holds about 640,000 records that name processors if there are up to 10,000 tasks, and 490,000 if there are 65,536. At least four fifths as many fit if they're late, follow a gap, come by `B` or come after a restart. Open gaps take their own room from that, which matters below 100 MB: see "Sending buffers as they are".
 
 Ten viewers whose views run past the last record slow the rig by a fifth or less, on four cores.
 
 Late and missing records cost about as much as those that come in order, with four exceptions. Taking turns between gaps that each follow a long run of records costs about 3 ms a batch for each 1,000 tasks. A late batch costs up to 17 ms more if a full board of markers lies between it and the next gap. A batch that changes a marker's wait, or fills in some of its report, has to work that report out again. A report takes 0.2 to 0.5 ms for each 1,000 holds in it. That comes to 40 ms for 1,000 markers on waits of 1,000 records, but to 7 s if each wait spans a million records of 8 processors.
 
-The fourth is a batch that reaches more tasks than there's memory to update at once. Its records are saved first, and the tasks' spans are brought up to date in small steps before the rig has its reply. Whatever is read meanwhile is right, but takes longer, so viewers hear of such a batch up to 2 s late. With 72 MB, 60,000 tasks and 1,000 markers among its records, one took 9 s.
+The fourth is a batch that reaches more tasks than there's memory to update at once. Its records are saved first, and the tasks' spans are brought up to date in small steps before the rig has its reply. Whatever is read meanwhile is right, but takes longer, so viewers hear of such a batch up to 2 s late. If there's no room to work out a viewer's rows meanwhile, it waits until the spans are up to date. When memory is nearly gone, the steps pause for up to 2 s, so that viewers can finish drawing. With 72 MB, 60,000 tasks and 1,000 markers among its records, one took 9 s.
+
+## Looking at a full trace
+The trace is full at three quarters of the memory limit, and pictures can then use another eighth. Viewers can look, zoom, lead and follow with these views, after a restart too:
+
+| Memory limit | Viewers | Rows by columns |
+|-|-|-|
+| 72 MB or more | All that have a place | 32 by 1,920 |
+| 300 MB | Ten | 64 by 1,920 |
+| 300 MB | One | 64 by 4,096, the largest |
+
+Larger views are drawn while they fit, and in 300 MB ten of the largest usually do. A column takes 1 to 13 bytes if it's under 2 s long, and at most 24. **A viewer with more than 61,440 columns in all is disconnected if less than 3 MB of that eighth stays free for 2 s,** or less than 1% of the limit if that's more. That keeps room for the others. The table's 64 rows met this only in a trace that spanned decades, while late records were still being accepted.
+
+Pictures that are drawn on a full trace can take the last of its room, so that a marker or a name is refused as full. A long list or report may be too.
+
+One limit applies to any view. If the last batch that fits repairs the whole of a trace of a few hundred tasks or fewer, the store can go on holding the spans that it replaced, which took 8 MB in 72. Memory may then fill before all the spans are up to date. Views are still right, but a zoom can take seconds. A viewer is disconnected after 5 s of trying if even one of its rows can't be worked out in the memory that's left, as when one task or processor has a large share of the records. A restart brings the spans up to date.
 
 ## Sending buffers as they are
 A kernel has a buffer for each processor, so the numbers in one aren't consecutive. `B` takes up to 16,384 records in any order. What it costs depends on how often their numbers skip, once they're sorted. These rates are for 1,500 tasks, with each record on one of 8 processors at random:
@@ -93,7 +108,7 @@ The server turns each task's records into spans of running, waiting and sleeping
 **Records (7 and 13)**
 - A batch is refused if it contradicts another record, or its times are out of order. Any other is accepted, unless it's over the quota of tasks, memory runs out, or the store can't save it.
 - Accepting it adds just its records. One that's sent twice counts once, in the count of new records and in the status.
-- No request changes or removes a record, and nor does joining up the small blocks that buffers leave. That's also checked at every save.
+- No save changes or removes a record, and that includes the saves that follow a start. Of joining up the small blocks that buffers leave, that's proved only if the saved records are valid. Every other save leaves each block of records as it is, whatever the data. The rule is also checked at every save.
 - Records, names and markers are confirmed only after the store has said that they're saved.
 
 **Spans and unknown time (3, 8 and 16)**
@@ -105,7 +120,7 @@ The server turns each task's records into spans of running, waiting and sleeping
 
 **A viewer's picture (1, 2 and 4)**
 - Each column's running, waiting and unknown times are what adding up the spans one by one would give, and it's flagged exactly when a stall reaches into it.
-- After each update that's true of every column that the server keeps for the viewer, including those that weren't redrawn.
+- After each update that's true of every column that the server keeps for the viewer, including those that weren't redrawn. They're kept packed, and each comes back as it was.
 - So a row's running times add up to exactly the task's running time in that view, at any width, and no width hides a stall. The running time in the list of tasks is that of the same spans.
 - Of the columns that are redrawn, those that differ from what the viewer has are chosen to be sent, and no others.
 
@@ -142,7 +157,7 @@ The server turns each task's records into spans of running, waiting and sleeping
 - Most proofs rest on the saved data being valid. A new data folder is proved to be valid, and so is the data after every change, except those that hand the rebuilt spans to the store at a start. The rebuilt spans are proved right, and so is each step of handing them over. That the server takes those steps in turn, and that viewers get the rebuilt spans meanwhile, is only tested.
 - As a data folder is opened, the store refuses damaged bytes, but nothing checks the records themselves. A file that's cut short after a clean stop is refused. After a crash it opens without the changes that were cut off, and only the log says so.
 - Updates are proved one at a time, given that each is drawn from a valid trace that's no older than the last. That a viewer's connection always draws from such a trace, and hears of each change, is only tested.
-- The proofs don't rule out a panic, or running out of memory. So of rule 9, it's proved that the rig gets a place, but not that it can then send. Rules 14 and 15, about room and staying connected, are only tested.
+- The proofs don't rule out a panic, or running out of memory. So of rule 9, it's proved that the rig gets a place, but not that it can then send. Rules 14, 15 and 17, about room and staying connected, are only tested.
 
 ## What's only tested
 - Against a slow model, with records late, repeated and missing: that a chain has the latest wake at each step and stops for the right reason, and that the earliest of equal waits is taken. The model also checks the spans again, in traces of up to 4,800 records, in case src/timeline.stet has the wrong rule. It checks processors and reports in the same way, and that each marker's report is still right after every batch.
@@ -155,4 +170,5 @@ The server turns each task's records into spans of running, waiting and sleeping
 - On the built server: a million records, the largest batch and view, 1,000 markers, what ten orders of arrival cost, data folders from earlier builds, how long reports and late batches take with a million records of 8 processors, and filling gaps near the memory limit after a restart.
 - On the built server: that whole buffers are faster than cut ones and give the same trace, the largest buffers, and that one is refused as full if memory runs out partway through it.
 - On the built server, in 72 and 300 MB: how many records fit in order, late, shuffled, by processor and across restarts, and that they give the same rows, lists and reports as with memory to spare. Also that a full server refuses each kind of request and keeps the connection, and that two rigs and a viewer can work at once while spans are being brought up to date.
+- On the built server, once the trace is full: the views in the table above, and that the rig is still refused as full beside them. Also random views, leading and following while the rig keeps trying, with very long times, 1,000 markers, a late buffer, or other viewers that take all they can.
 - On the built server: what a quiet processor's late buffer costs, and how much ten viewers slow the rig.
