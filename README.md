@@ -62,7 +62,7 @@ The trace is full at three quarters of the memory limit, and pictures can then u
 | 300 MB | Ten | 64 by 1,920 |
 | 300 MB | One | 64 by 4,096, the largest |
 
-Larger views are drawn while they fit, and in 300 MB ten of the largest usually do. A column takes 1 to 13 bytes if it's under 2 s long, and at most 24. **A viewer with more than 61,440 columns in all is disconnected if less than 3 MB of that eighth stays free for 2 s,** or less than 1% of the limit if that's more. That keeps room for the others. The table's 64 rows met this only in a trace that spanned decades, while late records were still being accepted.
+Larger views are drawn while they fit, and in 300 MB ten of the largest usually do. A column takes 1 to 13 bytes if it's under 2 s long, and at most 24. **A viewer with more than 61,440 columns in all is disconnected if what's left of that eighth stays under 3 MB for 2 s,** or under 1% of the limit if that's more. That keeps room for the others. The table's 64 rows met this only in a trace that spanned decades, while late records were still being accepted.
 
 Pictures that are drawn on a full trace can take the last of its room, so that a marker or a name is refused as full. A long list or report may be too.
 

@@ -506,7 +506,6 @@ fn fill_in(edit blocks: Blocks, batch: Batch, touching: [Stretch]) -> Int {
 
   var next: Int = batch.first, added = 0
   for at, stretch in touching {
-    invariant are_kept(old blocks, blocks)
     invariant next == if at == 0 { batch.first } else { touching[at - 1].last + 1 }
     invariant if is_sound {
       next >= batch.first

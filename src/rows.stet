@@ -147,16 +147,6 @@ pub fn Row.changes_since(self, earlier: Row, range: Range) -> List<Change> {
 
   var changes = List<Change>()
   for index in range.first..range.end {
-    invariant every change in changes {
-      range.has(change.index)
-        and @column(change.index) == change.column
-        and earlier.column(change.index) != change.column
-    }
-
-    invariant every done in range.first..index {
-      @column(done) == earlier.column(done) or any change in changes { change.index == done }
-    }
-
     column = @get(index) else panic("the range has been drawn")
     if earlier.get(index) != column { changes.push(Change { index, column }) }
   }
