@@ -1,5 +1,5 @@
 #!/usr/bin/env python3
-"""A leader and its followers stay while the trace fills the built server's memory, and then zoom."""
+"""A leader and its followers stay while the trace fills the built server's memory, then zoom."""
 import os
 import sys
 
