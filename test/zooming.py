@@ -2,6 +2,7 @@
 """A leader and its followers stay while the trace fills the built server's memory, then zoom."""
 import os
 import sys
+from concurrent.futures import ThreadPoolExecutor, wait
 
 sys.dont_write_bytecode = True
 sys.path.insert(0, os.path.join(os.path.dirname(__file__), "..", "demo"))
@@ -14,6 +15,16 @@ from traces import Y, fill
 FITTED = {"300M": 3_071_000, "72M": 628_000}
 
 
+def fill_while_reading(rig, viewers):
+    """A viewer that reads nothing for a minute is disconnected, and filling may take that long."""
+    with ThreadPoolExecutor() as pool:
+        filled = pool.submit(fill, rig, Y)
+        while wait([filled], timeout=5).not_done:
+            for viewer in viewers:
+                viewer.processors()
+        return filled.result()
+
+
 def check_zooming(memory, follower_count):
     with running_server(f"zooming_{memory}", STET_MEMORY=memory):
         viewers = [Viewer(ADDRESS, VIEWER_TOKEN) for _ in range(1 + follower_count)]
@@ -22,7 +33,7 @@ def check_zooming(memory, follower_count):
         for follower in followers:
             follower.follow(1_920)
             follower.wait_until(lambda: follower.view and follower.status)
-        assert fill(rig, Y) >= 0.95 * FITTED[memory]
+        assert fill_while_reading(rig, viewers) >= 0.95 * FITTED[memory]
         for quarters in [2, 3, 4]:
             leader.look(view_of(32, end=END * quarters // 4))
             for follower in followers:
