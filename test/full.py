@@ -8,7 +8,7 @@ sys.dont_write_bytecode = True
 sys.path.insert(0, os.path.join(os.path.dirname(__file__), "..", "demo"))
 from built import ADDRESS, RIG_TOKEN, VIEWER_TOKEN, running_server
 from client import Refused, Rig, View, Viewer
-from traces import FULL, MAX_BATCH, STEP, X, Y, fill, gaps, record, send, send_buffer
+from traces import FULL, MAX_BATCH, PROCESSORS, STEP, X, Y, fill, gaps, record, send, send_buffer
 
 
 def check_largest_batches():
@@ -16,6 +16,12 @@ def check_largest_batches():
         rig = Rig(ADDRESS, RIG_TOKEN)
         confirmed = fill(rig, X, MAX_BATCH)
         assert gaps(rig) == (confirmed, [])
+
+
+def check_ordinary_view(highest):
+    viewer = Viewer(ADDRESS, VIEWER_TOKEN)
+    viewer.look(View(1_920, 0, highest * STEP, STEP, tuple(range(1, 25)), PROCESSORS))
+    assert viewer.status.end == highest * STEP
 
 
 def send_bare(rig, tasks, numbers):
@@ -52,6 +58,8 @@ def check_every_request(rng, tasks, has_viewer):
                 assert refused.args == (FULL,) and gaps(rig)[0] == highest
                 refusals += 1
         assert refusals > 0
+        if not has_viewer:
+            check_ordinary_view(highest)
 
 
 check_largest_batches()
