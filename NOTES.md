@@ -1,7 +1,7 @@
 # Notes
 
 ## Open questions about the spec
-None.
+- Do the spans that the store keeps after hundreds of gaps are filled count as the gaps' own room? In 72 MB they can stop the rig short of four fifths, until a restart. README.md has the details.
 
 ## Rules that must always hold
 1. A task's total running time is exactly the same at every zoom.

@@ -45,13 +45,13 @@ Set the memory limit with `STET_MEMORY`, as in `STET_MEMORY=300M`. Otherwise it'
 
 The viewers' pictures share memory with the trace. With nobody looking, 300 MB holds about 4 million records, or 3 million that name processors. Of those, 1 to 2% fewer fitted beside ten views of 32 rows by 1,920 columns, 2 to 3% fewer with 64 rows, and 3 to 9% fewer with the largest view. Rows that are busy throughout, at irregular times, can cost two or three times as much. Past that the rig is refused as full, since viewers don't give way to it.
 
-With nobody looking, 72 MB holds about 640,000 records that name processors if there are up to 10,000 tasks, and 490,000 if there are 65,536. At least four fifths as many fit if they're late, follow a gap, come by `B` or come after a restart. Open gaps take their own room from that, which matters below 100 MB: see "Sending buffers as they are".
+With nobody looking, 72 MB holds about 640,000 records that name processors if there are up to 10,000 tasks, and 490,000 if there are 65,536. At least four fifths as many fit if they're late, follow a gap, come by `B` or come after a restart. Open gaps take their own room from that, which matters below 100 MB: see the next two sections.
 
 Ten viewers whose views run past the last record slow the rig by a fifth or less, on four cores.
 
 Late and missing records cost about as much as those that come in order, with four exceptions. Taking turns between gaps that each follow a long run of records costs about 3 ms a batch for each 1,000 tasks. A late batch costs up to 17 ms more if a full board of markers lies between it and the next gap. A batch that changes a marker's wait, or fills in some of its report, has to work that report out again. A report takes 0.2 to 0.5 ms for each 1,000 holds in it. That comes to 40 ms for 1,000 markers on waits of 1,000 records, but to 7 s if each wait spans a million records of 8 processors.
 
-The fourth is a batch that reaches more tasks than there's memory to update at once. Its records are saved first, and the tasks' spans are brought up to date in small steps before the rig has its reply. Whatever is read meanwhile is right, but takes longer, so viewers hear of such a batch up to 2 s late. If there's no room to work out a viewer's rows meanwhile, it waits until the spans are up to date. When memory is nearly gone, the steps pause for up to 2 s, so that viewers can finish drawing. With 72 MB, 60,000 tasks and 1,000 markers among its records, one took 9 s.
+The fourth is a batch that reaches more tasks than there's memory to update at once. Its records are saved first, and the tasks' spans are brought up to date in small steps before the rig has its reply. Whatever is read meanwhile is right, but takes longer, so viewers hear of such a batch up to 2 s late. If there's no room to work out a viewer's rows meanwhile, it waits until the spans are up to date. With eight tasks or fewer and hardly any memory left, the steps pause for up to 2 s, so that viewers can finish drawing. With 72 MB, 60,000 tasks and 1,000 markers among its records, one took 9 s.
 
 ## Looking at a full trace
 The trace is full at three quarters of the memory limit, and pictures can then use another eighth. Viewers can look, zoom, lead and follow with these views, after a restart too:
@@ -66,7 +66,7 @@ Larger views are drawn while they fit, and in 300 MB ten of the largest usually 
 
 Pictures that are drawn on a full trace can take the last of its room, so that a marker or a name is refused as full. A long list or report may be too.
 
-One limit applies to any view. If the last batch that fits repairs the whole of a trace of a few hundred tasks or fewer, the store can go on holding the spans that it replaced, which took 8 MB in 72. Memory may then fill before all the spans are up to date. Views are still right, but a zoom can take seconds. A viewer is disconnected after 5 s of trying if even one of its rows can't be worked out in the memory that's left, as when one task or processor has a large share of the records. A restart brings the spans up to date.
+One limit applies to any view. After a batch that opens or fills hundreds of gaps, the store can go on holding the spans that were replaced, which took up to 10 MB in 72. Memory may then fill before all the spans are up to date, and the rig is refused as full. **In 72 MB that can happen before the trace reaches four fifths of what fits in order.** Views are still right, but a zoom can take seconds. A viewer is disconnected after 5 s of trying if even one of its rows can't be worked out in the memory that's left, as when one task or processor has a large share of the records. A restart brings the spans up to date, and gives the room back.
 
 ## Sending buffers as they are
 A kernel has a buffer for each processor, so the numbers in one aren't consecutive. `B` takes up to 16,384 records in any order. What it costs depends on how often their numbers skip, once they're sorted. These rates are for 1,500 tasks, with each record on one of 8 processors at random:

@@ -9,6 +9,8 @@ const least_progress = 128
 
 pub fn Trace.is_caught_up(self) -> Bool { not @backlog_row.has(0) }
 
+pub fn Trace.has_few_tasks(self) -> Bool { @lanes.size() <= 8 }
+
 // About how many lanes one change can edit in this many bytes. An edit replaces the lane's row, a
 // node of spans and the nodes above it, and the runtime may copy what's new.
 fn Trace.edits_in(self, room: Int) -> Int {

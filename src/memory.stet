@@ -56,6 +56,9 @@ pub fn outlast_shortage() -> Bool {
   true
 }
 
+// Whether the trace and the pictures have gone past the 75% of memory at which the store is full.
+pub fn is_overfull() -> Bool { serving.lasts_past(76, pages: 0) }
+
 // Whether this task may hold that many bytes now. The runtime sometimes copies what a task holds.
 pub fn has_room_for(bytes: Size) -> Bool {
   limit = runtime.read(:memory_limit) else return true

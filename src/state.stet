@@ -106,12 +106,19 @@ pub fn change<T: Copy + Owned>(apply: pure fn(edit State) -> T fails Refusal) ->
   }
 }
 
-// Works through the trace's backlog, if it has one. Each change frees the lanes that it replaces,
-// unless viewers are drawing them. So if memory gets short, this gives them time to finish.
+// Works through the trace's backlog, if it has one. The lanes that a change replaces aren't always
+// freed at once, since the store keeps some for a while and viewers may be drawing them. So this
+// stops as full before it takes the room that viewers need. With few tasks, even one lane may be
+// too large for a viewer to copy, so it then waits for the viewers and tries to finish.
 pub fn catch_up(max_room: Int = Int.max_value()) fails Refusal {
   var is_worth_waiting = true
   while not database.state().trace.is_caught_up() {
-    if is_worth_waiting { is_worth_waiting = memory.outlast_shortage() }
+    if database.state().trace.has_few_tasks() {
+      if is_worth_waiting { is_worth_waiting = memory.outlast_shortage() }
+    } else if memory.is_overfull() {
+      fail Refusal.full
+    }
+
     room = min(memory.room(), max_room)
     tidy(draft => draft.trace.catch_up(room))
   }
