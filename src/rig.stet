@@ -51,7 +51,7 @@ fn respond(request: RigRequest) -> List<u8> {
 // It's all one change, so that it's saved and shown whole or not at all.
 fn add_records(batches: [Batch]) -> List<u8> {
   loop {
-    state.catch_up()
+    state.catch_up_first()
     room = memory.room()
     reply = state.change(draft => {
       if not draft.trace.is_caught_up() { return none }  // Another rig has just left a backlog.

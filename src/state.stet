@@ -1,5 +1,7 @@
 // The saved state, and the one way to change it.
 import error
+import serving
+import tasks
 import server/rules
 import server/saved_state
 import server/store
@@ -122,6 +124,16 @@ pub fn catch_up(max_room: Int = Int.max_value()) fails Refusal {
     room = min(memory.room(), max_room)
     tidy(draft => draft.trace.catch_up(room))
   }
+}
+
+// Catches up at the start of a request. That saves nothing of the request's, so if memory then runs
+// out, it's still to be refused as full and not as unavailable.
+pub fn catch_up_first() fails Refusal {
+  tasks.isolated(() => catch_up()) catch tasks.StopReport(stop) {
+    fail if stop.reason is :memory { Refusal.full } else { Refusal.unavailable }
+  }
+
+  serving.restart_side_effects()
 }
 
 // Call this once the batches have been saved.
