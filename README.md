@@ -105,13 +105,13 @@ There are two limits:
 ## What's proved
 The server turns each task's records into spans of running, waiting and sleeping. src/timeline.stet says what those spans have to be for any set of records, and src/holding.stet does the same for a processor's. The claims are judged against those. The numbers here are those of the rules in NOTES.md, and a batch is any `R`, `C` or `B`.
 
-**Records (7 and 13)**
+**Records (7 and 8)**
 - A batch is refused if it contradicts another record, or its times are out of order. Any other is accepted, unless it's over the quota of tasks, memory runs out, or the store can't save it.
 - Accepting it adds just its records. One that's sent twice counts once, in the count of new records and in the status.
 - No save changes or removes a record, and that includes the saves that follow a start. Of joining up the small blocks that buffers leave, that's proved only if the saved records are valid. Every other save leaves each block of records as it is, whatever the data. The rule is also checked at every save.
 - Records, names and markers are confirmed only after the store has said that they're saved.
 
-**Spans and unknown time (3, 8 and 16)**
+**Spans and unknown time (3 and 8)**
 - After any batch, however late or repeated, every task has exactly the spans that the records call for. So the order of arrival makes no difference. The same goes for the spans that are rebuilt at a start.
 - That holds however little memory there is, and at every step while the spans are being brought up to date. It does for processors too.
 - A task's spans are in order and never overlap.
@@ -124,7 +124,7 @@ The server turns each task's records into spans of running, waiting and sleeping
 - So a row's running times add up to exactly the task's running time in that view, at any width, and no width hides a stall. The running time in the list of tasks is that of the same spans.
 - Of the columns that are redrawn, those that differ from what the viewer has are chosen to be sent, and no others.
 
-**Processors and reports (10 and 11)**
+**Processors and reports (1 and 10)**
 - After any batch, however late or repeated, and at a start, every processor has exactly the holds and idle time that the records call for. What's proved of a viewer's columns is true of a processor's too.
 - Each hold begins with a run record that names the processor, and lasts no longer than that task's own row shows it running.
 - A report's idle, unknown, unlisted and listed times add up to exactly its stretch, and none is below zero. Each listed task has just the time of its own holds, which is above zero.
@@ -151,13 +151,13 @@ The server turns each task's records into spans of running, waiting and sleeping
 
 ### Where the proofs stop
 - Reading a request, handing it to the proved code, and sending that code's answer are only tested.
-- A refused batch leaves nothing behind, and a viewer never sees just a part of a batch (rule 12). Both are only tested.
+- A refused batch leaves nothing behind, and a viewer never sees just a part of a batch (rule 11). Both are only tested.
 - A marker keeps the wait that was found for it, and its wait, chain and report are brought up to date as records arrive. That's only tested, and so is that a chain goes back as far as it should.
 - The proofs take the word of Stet's store for what its tables hold, and for what survives a crash.
 - Most proofs rest on the saved data being valid. A new data folder is proved to be valid, and so is the data after every change, except those that hand the rebuilt spans to the store at a start. The rebuilt spans are proved right, and so is each step of handing them over. That the server takes those steps in turn, and that viewers get the rebuilt spans meanwhile, is only tested.
 - As a data folder is opened, the store refuses damaged bytes, but nothing checks the records themselves. A file that's cut short after a clean stop is refused. After a crash it opens without the changes that were cut off, and only the log says so.
 - Updates are proved one at a time, given that each is drawn from a valid trace that's no older than the last. That a viewer's connection always draws from such a trace, and hears of each change, is only tested.
-- The proofs don't rule out a panic, or running out of memory. So of rule 9, it's proved that the rig gets a place, but not that it can then send. Rules 14, 15 and 17, about room and staying connected, are only tested.
+- The proofs don't rule out a panic, or running out of memory. So of rule 9, it's proved that the rig gets a place, but not that it can then send. Rules 12 and 13, about room and staying connected, are only tested.
 
 ## What's only tested
 - Against a slow model, with records late, repeated and missing: that a chain has the latest wake at each step and stops for the right reason, and that the earliest of equal waits is taken. The model also checks the spans again, in traces of up to 4,800 records, in case src/timeline.stet has the wrong rule. It checks processors and reports in the same way, and that each marker's report is still right after every batch.
