@@ -15,15 +15,15 @@ import ./screen { Screen }
 
 with scenarios
 
+fn with_tokens(rigs: Str, viewers: Str, scenario: fn()) {
+  settings = ["--listen", "127.0.0.1:8090", "RIG_TOKENS={rigs}", "VIEWER_TOKENS={viewers}"]
+  scenarios.run(main, settings: settings, () => scenario())
+}
+
+// Runs the scenario with a rig on the connection "rig". The viewers ann, bo and cy have tokens.
 fn with_server(scenario: fn()) {
   viewers = ["ann", "bo", "cy"].map(name => "{name}:{token_of(name)}").join(",")
-  settings = [
-    "--listen",
-    "127.0.0.1:8090",
-    "RIG_TOKENS=rig:{token_of("rig")}",
-    "VIEWER_TOKENS={viewers}",
-  ]
-  scenarios.run(main, settings: settings, () => {
+  with_tokens("rig:{token_of("rig")}", viewers, () => {
     connect_rig("rig")
     scenario()
   })
@@ -1144,5 +1144,110 @@ test "whatever fails, a buffer is kept whole or not at all, and is kept if it wa
     expect retry == [:accepted(0, 10)]
       or (retry == [:accepted(4, 10)] and not reply.has(:accepted(4, 10)))
     expect view_processors("ann").signs() == processor_rows
+  })
+}
+
+// ## Limits that README.md gives
+
+test "one record with a far too high time shuts out those after it, even after a restart" {
+  with_server(() => {
+    expect send("rig", add_records(1, [record(100, 1, 'R')])) == [:accepted(1, 1)]
+    expect send("rig", add_records(2, [record(1 << 61, 1, 'S')])) == [:accepted(1, 2)]
+
+    next = add_records(3, [record(300, 1, 'R')])
+    expect send("rig", next) == [:refused(5)]
+    restart()
+    expect send("rig", next) == [:refused(5)]
+    expect send("rig", list_gaps(0)) == [:gaps(2, [])]
+  })
+}
+
+test "one record with a far too high number shuts out those with later times" {
+  with_server(() => {
+    rig_sends(1, [record(100, 1, 'R')])
+    rig_sends(1 << 40, [record(200, 1, 'S')])
+    expect send("rig", add_records(2, [record(300, 2, 'R')])) == [:refused(5)]
+    expect send("rig", add_records(2, [record(150, 2, 'R')])) == [:accepted(1, 2)]
+    expect send("rig", list_gaps(0)) == [:gaps(1 << 40, [(3, (1 << 40) - 1, 150, 200)])]
+  })
+}
+
+test "a missing record hides a stall until it arrives, even if it's another task's" {
+  with_server(() => {
+    rig_sends(1, [record(100, 1, 'W')])
+    rig_sends(3, [record(900, 1, 'R')])
+    _ = connect_viewer("ann")
+    expect send("ann", look(1, 100, 900, 500, [1])) == [
+      :done,
+      :view(1, 100, 900, 500, [1]),
+      :row(0, [(0, (0, 0, 800, false))]),
+      :status(100, 900, 2, 1),
+    ]
+    expect send("ann", mark(1, 0, 1_000, "")) == [:refused(7)]
+
+    rig_sends(2, [record(500, 2, 'R')])
+    expect receive("ann") == [:row(0, [(0, (0, 800, 0, true))]), :status(100, 900, 3, 0)]
+    stall = Stall { from: 100, to: 900, chain_end: 0, links: [(100, 1, 0)] }
+    expect send("ann", mark(1, 0, 1_000, "")) == [:marked(1), :marker(1, 100, 1, "ann", "", stall)]
+  })
+}
+
+test "a marker reports an idle processor if its task waited for that one and ran on a busy one" {
+  with_server(() => {
+    rig_sends_on(1, [
+      record_on(0, 10, 2, 'R'),
+      record_on(1, 10, 3, 'R'),
+      record_on(0, 50, 2, 'S'),
+      record_on(0, 100, 1, 'W'),
+      record_on(1, 900, 1, 'R'),
+    ])
+    _ = connect_viewer("ann")
+    stall = Stall { from: 100, to: 900, chain_end: 0, links: [(100, 1, 0)] }
+    expect send("ann", mark(1, 0, 1_000, ""))
+      == [:marked(1), :marker(1, 100, 1, "ann", "", stall), :holders(1, 0, (800, 0, 0, []))]
+    expect send("ann", report(1, 100, 900)) == [:report((0, 0, 0, [(3, 800)]))]
+  })
+}
+
+test "a note with a line break disconnects the leader, and its follower keeps the view" {
+  with_server(() => {
+    rig_sends(1, [record(100, 1, 'W'), record(900, 1, 'R')])
+    _ = connect_viewer("ann")
+    _ = send("ann", lead(4, 0, 1_000, 500, [1]))
+    _ = connect_viewer("bo")
+    expect steering(send("bo", follow(2))) == [:view(2, 0, 1_000, 500, [1])]
+
+    expect send("ann", mark(1, 0, 1_000, "a\nb")) == [:refused(1), :closed]
+    expect receive("bo") == [:no_leader]
+
+    rig_sends(3, [record(1_000, 1, 'S')])
+    expect receive("bo") == [:row(0, [(1, (100, 400, 0, true))]), :status(100, 1_000, 3, 0)]
+  })
+}
+
+test "a record of task 0 disconnects the rig, and none of its batch is kept" {
+  (first, second) = (record_on(0, 100, 1, 'R'), record_on(0, 200, 0, 'R'))
+  batch = each(
+    add_records(1, [record(100, 1, 'R'), record(200, 0, 'R')]),
+    add_records_on(1, [first, second]),
+    add_buffer([(1, first), (2, second)]),
+  )
+  with_server(() => {
+    expect send("rig", batch) == [:refused(1), :closed]
+    connect_rig("spare")
+    expect send("spare", list_gaps(0)) == [:gaps(0, [])]
+  })
+}
+
+test "a token that's in both lists lets in both a rig and a viewer" {
+  token = token_of("ann")
+  with_tokens("rig:{token}", "ann:{token}", () => {
+    expect send("rig", hello('R', token)) == [:done]
+    wait = add_records(1, [record(100, 1, 'W'), record(900, 1, 'R')])
+    expect send("rig", wait) == [:accepted(2, 2)]
+
+    _ = connect_viewer("ann")
+    stall = Stall { from: 100, to: 900, chain_end: 0, links: [(100, 1, 0)] }
+    expect send("ann", mark(1, 0, 1_000, "")) == [:marked(1), :marker(1, 100, 1, "ann", "", stall)]
   })
 }
