@@ -1,4 +1,4 @@
-// A client for the scenes in main.tests. It's written from PROTOCOL.md, and shares no code with the
+// A client for the tests in scenes/. It's written from PROTOCOL.md, and shares no code with the
 // server's parser or its messages.
 import cursor { Cursor }
 import server/scenarios { write_bytes }

@@ -23,7 +23,7 @@ def server_on(name):
 with server_on("old_data"):
     opening.check_view(Viewer(ADDRESS, VIEWER_TOKEN))
 
-# The build of commit 833386d knew nothing of processors. It saved main.tests' `two_processors`
+# The build of commit 833386d knew nothing of processors. It saved the scenes' `two_processors`
 # without them, and a marker on task 3.
 with server_on("old_markers"):
     rig, viewer = Rig(ADDRESS, RIG_TOKEN), Viewer(ADDRESS, VIEWER_TOKEN)
