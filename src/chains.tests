@@ -1,21 +1,23 @@
 import random
 import ./model { Model }
-import ./records { Batch, Event, Record }
-
-fn Trace.send(edit self, first: Int, sent: [(Int, u32, Event)]) {
-  batch = sent.map(((time, task, event)) => Record { time, task, event })
-  expect @add(Batch { first, records: batch }) == sent.size
-}
+import ./records { Event }
+import ./trace { send }
 
 test "a chain stops at missing records, and goes on once they arrive" {
   var source = Trace()
-  source.send(1, [(1, 3, :wake(none)), (2, 3, :run)])
-  source.send(4, [(4, 2, :run), (5, 1, :wake(2)), (6, 2, :sleep), (7, 2, :wake(3)), (9, 1, :run)])
+  send(edit source, 1, [(1, 3, :wake(none)), (2, 3, :run)])
+  send(edit source, 4, [
+    (4, 2, :run),
+    (5, 1, :wake(2)),
+    (6, 2, :sleep),
+    (7, 2, :wake(3)),
+    (9, 1, :run),
+  ])
   own_wake = Link { time: 5, woken: 1, waker: 2 }
   expect find_stall(source, 1, 0, 99)
     == Stall { from: 5, to: 9, chain: Chain { links: [own_wake], end: :missing_records } }
 
-  source.send(3, [(3, 2, :wake(3))])
+  send(edit source, 3, [(3, 2, :wake(3))])
   expect find_stall(source, 1, 0, 99)?.chain == Chain {
     links: [
       own_wake,
@@ -28,12 +30,13 @@ test "a chain stops at missing records, and goes on once they arrive" {
 
 test "a preempted task's chain begins with its last wake, however long ago that was" {
   var source = Trace()
-  source.send(1, [(0, 1, :wake(2))])
-  source.send(
+  send(edit source, 1, [(0, 1, :wake(2))])
+  send(
+    edit source,
     2,
     List.filled_by(5_001, i => (i, u32(1), if i % 2 == 0 { Event.run } else { :preempt })),
   )
-  source.send(5_003, [(6_000, 1, :preempt), (6_009, 2, :run)])
+  send(edit source, 5_003, [(6_000, 1, :preempt), (6_009, 2, :run)])
   chain = Chain { links: [Link { time: 0, woken: 1, waker: 2 }], end: :no_wake }
   expect find_stall(source, 1, 0, 9_999) == Stall { from: 6_000, to: none, chain }
   expect find_stall(source, 1, 2_000, 5_000) == Stall { from: 2_001, to: 2_002, chain }
@@ -44,10 +47,10 @@ test "a chain of tasks that take turns is cut off, even if every time ties" {
   var source = Trace()
   for turn in 0..100 {
     (task, other) = (u32(1 + turn % 2), u32(2 - turn % 2))
-    source.send(3 * turn + 1, [(0, task, :run), (0, other, :wake(task)), (0, task, :sleep)])
+    send(edit source, 3 * turn + 1, [(0, task, :run), (0, other, :wake(task)), (0, task, :sleep)])
   }
 
-  source.send(301, [(5, 1, :run)])
+  send(edit source, 301, [(5, 1, :run)])
   chain = find_stall(source, 1, 0, 5)?.chain else panic("task 1 waited")
   expect chain.links.size == 64 and chain.end == :too_long
 }
@@ -85,6 +88,6 @@ fn compare_stalls_with_model(seed: u64, scale: Size) {
 
 test "a wait that ends at the last possible time has ended" {
   var source = Trace()
-  source.send(1, [(0, 1, :preempt), (records.max_time, 1, :run)])
+  send(edit source, 1, [(0, 1, :preempt), (records.max_time, 1, :run)])
   expect find_stall(source, 1, 0, 1)?.to == records.max_time
 }

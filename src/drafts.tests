@@ -44,7 +44,7 @@ test "redoing a run gives the spans that weaving in its records one by one does"
   compare_with_weaving(seed, size: 40)
 }
 
-test "so does redoing a run of many pieces" {
+test "redoing a run of many pieces gives the spans that weaving in its records does" {
   set_time_limit(120s)
   compare_with_weaving(u64(each(0..3)), size: 12_000)
 }

@@ -30,22 +30,23 @@ fn Trace.picture(self, task: u32, end: Size) -> Text {
     .join("")
 }
 
-fn Trace.send(edit self, first: Int, sent: [(Int, u32, Event)]) {
+// Adds new records, each of which is given as a time, a task and an event.
+pub fn send(edit target: Trace, first: Int, sent: [(Int, u32, Event)]) {
   batch = sent.map(((time, task, event)) => Record { time, task, event })
-  expect @add(Batch { first, records: batch }) == sent.size
+  expect target.add(Batch { first, records: batch }) == sent.size
 }
 
 test "after missing records, a task is unknown until its next record or until they arrive" {
   var trace = Trace()
-  trace.send(1, [(1, 1, :wake(none)), (2, 1, :run), (4, 2, :wake(1))])
+  send(edit trace, 1, [(1, 1, :wake(none)), (2, 1, :run), (4, 2, :wake(1))])
   expect trace.picture(1, 12) == "?w##????????"
 
-  trace.send(5, [(7, 2, :run), (9, 1, :wake(2)), (11, 2, :sleep)])
+  send(edit trace, 5, [(7, 2, :run), (9, 1, :wake(2)), (11, 2, :sleep)])
   expect trace.picture(1, 12) == "?w##?????ww?"
   expect trace.picture(2, 12) == "???????####?"
   expect trace.picture(3, 12) == "????????????"
 
-  trace.send(4, [(5, 1, :sleep)])
+  send(edit trace, 4, [(5, 1, :sleep)])
   expect trace.picture(1, 12) == "?w###....ww?"
   expect trace.picture(2, 12) == "????www####?"
   expect trace.picture(3, 12) == "????????????"
@@ -53,8 +54,8 @@ test "after missing records, a task is unknown until its next record or until th
 
 test "waking a task that's awake neither ends its run nor splits its wait" {
   var trace = Trace()
-  trace.send(1, [(0, 1, :wake(none)), (1, 1, :wake(2)), (2, 1, :run), (3, 1, :wake(2))])
-  trace.send(5, [(4, 1, :sleep)])
+  send(edit trace, 1, [(0, 1, :wake(none)), (1, 1, :wake(2)), (2, 1, :run), (3, 1, :wake(2))])
+  send(edit trace, 5, [(4, 1, :sleep)])
   expect trace.instants(1, 4) == [:waiting(2), :waiting(2), :running, :running]
 }
 
@@ -111,10 +112,10 @@ test "the lanes of quiet tasks agree with the model after each batch" (seed: u64
 test "a trace has room for 65,536 tasks" {
   var trace = Trace()
   for first in 1..=65_536 by 16_384 {
-    trace.send(first, List.filled_by(16_384, i => (0, u32(first + i), Event.run)))
+    send(edit trace, first, List.filled_by(16_384, i => (0, u32(first + i), Event.run)))
   }
 
-  trace.send(65_537, [(1, 65_536, :sleep)])
+  send(edit trace, 65_537, [(1, 65_536, :sleep)])
   extra = Batch { first: 65_538, records: [Record { time: 1, task: 65_537, event: :run }] }
   expect trace.add(extra) fails :full
 }
@@ -179,7 +180,7 @@ test "a trace reads the same with a backlog, partway through it and afterward" (
   compare_backlogs_with_weaving(seed, scale: 1)
 }
 
-test "so does one whose lanes are redone in several pieces" {
+test "a trace reads the same throughout a backlog whose lanes are redone in several pieces" {
   set_time_limit(120s)
   compare_backlogs_with_weaving(u64(each(0..3)), scale: 300)
 }
