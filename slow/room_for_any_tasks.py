@@ -6,7 +6,6 @@ import os
 import random
 import sys
 
-sys.dont_write_bytecode = True
 sys.path.insert(0, os.path.join(os.path.dirname(__file__), "..", "test"))
 import room
 

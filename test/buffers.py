@@ -1,14 +1,10 @@
 #!/usr/bin/env python3
 """Sends the built server processors' buffers by `B`, at their real sizes."""
-import os
 import random
-import sys
 import time
 
-sys.dont_write_bytecode = True
-sys.path.insert(0, os.path.join(os.path.dirname(__file__), "..", "demo"))
-from built import ADDRESS, RIG_TOKEN, VIEWER_TOKEN, running_server
-from client import NUMBERED, Refused, Rig, View, Viewer
+from support import NUMBERED, Refused, View
+from support.server import new_rig, new_viewer, running_server
 
 BATCH_SIZE, PROCESSORS = 16_384, tuple(range(8))
 STEP = 10_000  # Nanoseconds between records.
@@ -36,7 +32,7 @@ def cut_at_skips(buffer):
 
 
 def look_at_everything(end):
-    viewer = Viewer(ADDRESS, VIEWER_TOKEN)
+    viewer = new_viewer()
     viewer.look(View(1_000, 0, end, 1_000 * STEP, tuple(range(1, 57)), PROCESSORS))
     reports = [viewer.report(processor, 0, end) for processor in PROCESSORS]
     return viewer.status, viewer.rows, viewer.tasks(), viewer.processors(), reports
@@ -48,14 +44,14 @@ def check_one_second():
     buffers = make_buffers(1, count, tasks=1_500)
     batches = [batch for buffer in buffers for batch in cut_at_skips(buffer)]
     with running_server("cut"):
-        rig, start = Rig(ADDRESS, RIG_TOKEN), time.monotonic()
+        rig, start = new_rig(), time.monotonic()
         for first, records in batches:
             rig.send(first, records)
         cut_time = time.monotonic() - start
         expected = look_at_everything(count * STEP)
 
     with running_server("whole"):
-        rig, start = Rig(ADDRESS, RIG_TOKEN), time.monotonic()
+        rig, start = new_rig(), time.monotonic()
         replies = [rig.send_buffer(buffer) for buffer in buffers]
         whole_time = time.monotonic() - start
         assert [added for added, _ in replies] == [len(buffer) for buffer in buffers]
@@ -75,7 +71,7 @@ def check_largest_buffers():
 
     highest = 2 * BATCH_SIZE
     with running_server("largest", STET_MEMORY="72M"):
-        rig = Rig(ADDRESS, RIG_TOKEN)
+        rig = new_rig()
         assert rig.send_buffer(buffer_of(range(highest, 0, -2))) == (BATCH_SIZE, 0)
         assert rig.send_buffer(buffer_of(range(1, highest, 2))) == (BATCH_SIZE, highest)
 
@@ -85,7 +81,7 @@ def check_largest_buffers():
 
 
 def record_count():
-    viewer = Viewer(ADDRESS, VIEWER_TOKEN)
+    viewer = new_viewer()
     viewer.wait_until(lambda: viewer.status)
     return viewer.status.records
 
@@ -94,7 +90,7 @@ def check_full_memory():
     """Memory runs out partway through a buffer. The rig is told, and none of that one is kept."""
     count, added = 120_000, 0
     with running_server("full_memory", STET_MEMORY="72M"):
-        rig = Rig(ADDRESS, RIG_TOKEN)
+        rig = new_rig()
         try:
             for first in range(1, 10 * count, count):
                 for buffer in make_buffers(first, count, tasks=60_000):

@@ -2,21 +2,17 @@
 """Fills the built server's memory to the last record, and its places with viewers. They then look,
 lead and follow while the rig keeps trying. Whatever the trace is like, nobody with an ordinary view
 may be disconnected, and each has to end up with what it would have with memory to spare."""
-import os
 import random
 import struct
-import sys
 import tempfile
 import threading
 from collections import namedtuple
 from concurrent.futures import ThreadPoolExecutor
 from contextlib import ExitStack, suppress
 
-sys.dont_write_bytecode = True
-sys.path.insert(0, os.path.join(os.path.dirname(__file__), "..", "demo"))
-from built import ADDRESS, RIG_TOKEN, VIEWER_TOKEN, running_server
-from client import Refused, Rig, View, Viewer
-from traces import FULL, MAX_BATCH, PROCESSORS, STEP, X, Y, gaps
+from support import Refused, View
+from support.server import new_rig, new_viewer, running_server
+from support.traces import FULL, MAX_BATCH, PROCESSORS, STEP, X, Y, gaps
 
 # `step` is the time between records. The `greedy` viewers take the largest views they can.
 Case = namedtuple(
@@ -84,7 +80,7 @@ def act(rng, viewer, end):
 def take_what_fits(end):
     """Returns a viewer with the most rows for which it wasn't disconnected."""
     for rows in [64, 48, 32, 24, 16, 8]:
-        viewer = Viewer(ADDRESS, VIEWER_TOKEN)
+        viewer = new_viewer()
         with suppress(ConnectionError, struct.error):
             viewer.look(View(4_096, 0, end, 0, tuple(range(1, rows + 1))))
             return viewer
@@ -105,7 +101,7 @@ def settled(viewers):
 def check_with_memory_to_spare(data, case, seen):
     with running_server(data):
         for view, *shown in seen:
-            viewer = Viewer(ADDRESS, VIEWER_TOKEN)
+            viewer = new_viewer()
             viewer.look(view)
             assert shown == [viewer.status, viewer.rows, viewer.markers]
             assert len(viewer.markers) == case.markers
@@ -116,7 +112,7 @@ def check(rng, case):
     data, limit = tempfile.mkdtemp(dir="."), f"{case.megabytes}M"
     with ExitStack() as server, ThreadPoolExecutor(50) as pool:
         server.enter_context(running_server(data, STET_MEMORY=limit))
-        rig, viewers = Rig(ADDRESS, RIG_TOKEN), [Viewer(ADDRESS, VIEWER_TOKEN)]
+        rig, viewers = new_rig(), [new_viewer()]
         assert is_accepted(rig, case, next_numbers(rig, 1_000))
         for _ in range(case.markers):
             viewers[0].mark(min(case.tasks, 100), 0, 1_000 * case.step, "long " * 51)
@@ -124,13 +120,13 @@ def check(rng, case):
         if case.restarts:
             server.close()
             server.enter_context(running_server(data, STET_MEMORY=limit))
-            rig, viewers = Rig(ADDRESS, RIG_TOKEN), []
+            rig, viewers = new_rig(), []
             fill(rig, case)
 
         end = gaps(rig)[0] * case.step
         _greedy = [take_what_fits(end) for _ in range(case.greedy)]
         while len(viewers) + case.greedy < viewer_places(case):
-            viewers.append(Viewer(ADDRESS, VIEWER_TOKEN))
+            viewers.append(new_viewer())
 
         is_over = threading.Event()
         trying = pool.submit(keep_trying, fork(rng), rig, case, is_over)

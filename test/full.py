@@ -1,25 +1,23 @@
 #!/usr/bin/env python3
 """Checks that the built server tells a rig when its memory is full, and keeps it connected."""
-import os
 import random
-import sys
 
-sys.dont_write_bytecode = True
-sys.path.insert(0, os.path.join(os.path.dirname(__file__), "..", "demo"))
-from built import ADDRESS, RIG_TOKEN, VIEWER_TOKEN, running_server
-from client import Refused, Rig, View, Viewer
-from traces import FULL, MAX_BATCH, PROCESSORS, STEP, X, Y, fill, gaps, record, send, send_buffer
+from support import Refused, View
+from support.server import new_rig, new_viewer, running_server
+from support.traces import (
+    FULL, MAX_BATCH, PROCESSORS, STEP, X, Y, fill, gaps, record, send, send_buffer,
+)
 
 
 def check_largest_batches():
     with running_server("largest", STET_MEMORY="72M"):
-        rig = Rig(ADDRESS, RIG_TOKEN)
+        rig = new_rig()
         confirmed = fill(rig, X, MAX_BATCH)
         assert gaps(rig) == (confirmed, [])
 
 
 def check_ordinary_view(highest):
-    viewer = Viewer(ADDRESS, VIEWER_TOKEN)
+    viewer = new_viewer()
     viewer.look(View(1_920, 0, highest * STEP, STEP, tuple(range(1, 25)), PROCESSORS))
     assert viewer.status.end == highest * STEP
 
@@ -43,9 +41,9 @@ def send_name(rig, _tasks, numbers):
 def check_every_request(rng, tasks, has_viewer):
     """However full memory gets, each request is answered, and one that's refused adds nothing."""
     with running_server(f"{tasks}_{has_viewer}", STET_MEMORY="72M"):
-        rig = Rig(ADDRESS, RIG_TOKEN)
+        rig = new_rig()
         if has_viewer:
-            viewer = Viewer(ADDRESS, VIEWER_TOKEN)
+            viewer = new_viewer()
             viewer.look(View(4_096, 0, STEP, STEP, tuple(range(1, 65))))
         highest, refusals = fill(rig, tasks), 0
         for _ in range(100):

@@ -2,17 +2,12 @@
 """Checks that late and missing records cost the built server about as much as those that come in
 order, however many quiet tasks and markers they have no bearing on. It compares processor times, so
 that a slow or busy machine makes no difference."""
-import os
 import random
 import resource
 import socket
-import sys
 import tempfile
 
-sys.dont_write_bytecode = True
-sys.path.insert(0, os.path.join(os.path.dirname(__file__), "..", "demo"))
-from built import ADDRESS, RIG_TOKEN, VIEWER_TOKEN, running_server
-from client import Rig, Viewer
+from support.server import new_rig, new_viewer, running_server
 
 BUSY_TASKS, QUIET_TASKS = 7, 16_000
 QUIET_SIZE = QUIET_TASKS + 240
@@ -40,7 +35,7 @@ def busy_batch(index):
 
 
 def mark_last_turn(records, count):
-    viewer, woken_at = Viewer(ADDRESS, VIEWER_TOKEN), records[-5][0]
+    viewer, woken_at = new_viewer(), records[-5][0]
     for _ in range(count):
         viewer.mark(99, woken_at, woken_at + 1, "")
     viewer.socket.shutdown(socket.SHUT_RDWR)
@@ -65,7 +60,7 @@ def cost_of(batches, markers):
     data, start, half = tempfile.mkdtemp(dir="."), processor_time(), len(batches) // 2
     for part in [batches[:half], batches[half:]]:
         with running_server(data):
-            rig = Rig(ADDRESS, RIG_TOKEN)
+            rig = new_rig()
             for first, records in part:
                 assert rig.send(first, records)[0] == len(records)
                 if len(records) == QUIET_SIZE:

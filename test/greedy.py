@@ -1,11 +1,7 @@
 #!/usr/bin/env python3
 """Checks that ordinary views fit on a full server, even after others have taken all they can."""
-import os
 import random
-import sys
 
-sys.dont_write_bytecode = True
-sys.path.insert(0, os.path.join(os.path.dirname(__file__), "..", "demo"))
 from crowded import LONGEST_STEP, Case, check
 
 check(random.Random(2), Case(264, 64, LONGEST_STEP // 2, greedy=6))

@@ -1,13 +1,7 @@
 #!/usr/bin/env python3
 """Sends the built server late records, lost ones and buffers, with many tasks and little memory."""
-import os
-import sys
-
-sys.dont_write_bytecode = True
-sys.path.insert(0, os.path.join(os.path.dirname(__file__), "..", "demo"))
-from built import ADDRESS, RIG_TOKEN, VIEWER_TOKEN, running_server
-from client import Rig, Viewer
-from traces import PROCESSORS, X, everything, gaps, in_order, send, send_buffer
+from support.server import new_rig, new_viewer, running_server
+from support.traces import PROCESSORS, X, everything, gaps, in_order, send, send_buffer
 
 
 def check_late_record():
@@ -15,7 +9,7 @@ def check_late_record():
     expected = in_order(X, count)
     for kind in "CB":
         with running_server(kind, STET_MEMORY="300M"):
-            rig = Rig(ADDRESS, RIG_TOKEN)
+            rig = new_rig()
             send(rig, X, 1, late - 1)
             send(rig, X, late + 1, count)
             reply = send(rig, X, late, late) if kind == "C" else send_buffer(rig, X, [late])
@@ -25,13 +19,13 @@ def check_late_record():
 
 def check_lost_records():
     with running_server("lost", STET_MEMORY="300M"):
-        rig = Rig(ADDRESS, RIG_TOKEN)
+        rig = new_rig()
         send(rig, X, 1, 100_000)
         lost = range(100_001, 2_300_000, 100_000)
         for number in lost:
             send(rig, X, number + 1, number + 99_999)
         assert gaps(rig) == (2_300_000, [(number, number) for number in lost])
-        viewer = Viewer(ADDRESS, VIEWER_TOKEN)
+        viewer = new_viewer()
         viewer.wait_until(lambda: viewer.status)
         assert viewer.status[2:] == (2_299_978, 22)
 
@@ -40,7 +34,7 @@ def check_buffers():
     count, second = 432_000, 72_000
     expected = in_order(X, count)
     with running_server("buffers", STET_MEMORY="72M"):
-        rig = Rig(ADDRESS, RIG_TOKEN)
+        rig = new_rig()
         for first in range(1, count, second):
             for processor in PROCESSORS:
                 numbers = [n for n in range(first, first + second) if n % 8 == processor]

@@ -3,16 +3,13 @@
 longest chains, and a restart after a kill. Set BATCHES for a longer trace."""
 import os
 import random
-import sys
 import time
 from collections import Counter
 from concurrent.futures import ThreadPoolExecutor
 from contextlib import contextmanager
 
-sys.dont_write_bytecode = True
-sys.path.insert(0, os.path.join(os.path.dirname(__file__), "..", "demo"))
-from built import ADDRESS, RIG_TOKEN, VIEWER_TOKEN, running_server
-from client import Rig, View, Viewer
+from support import View
+from support.server import new_rig, new_viewer, running_server
 
 BATCH_SIZE, BATCHES = 16_384, int(os.environ.get("BATCHES", 64))
 RECORDS = BATCH_SIZE * BATCHES
@@ -68,7 +65,7 @@ def check_picture(viewer, starts, running, stalls):
 
 
 def open_view(width):
-    viewer = Viewer(ADDRESS, VIEWER_TOKEN)
+    viewer = new_viewer()
     viewer.look(View(width, 0, END, STALL_LIMIT, ROWS))
     return viewer
 
@@ -85,7 +82,7 @@ def main():
     late = range(BATCHES - 3, 0, -4)
 
     with running_server(), ThreadPoolExecutor(8) as pool:
-        rig, marker = Rig(ADDRESS, RIG_TOKEN), Viewer(ADDRESS, VIEWER_TOKEN)
+        rig, marker = new_rig(), new_viewer()
         viewers = [open_view(width) for width in [1, 7, 64, 333, 1_000, 4_096]]
         watching = [pool.submit(viewer.wait_for_records, RECORDS) for viewer in viewers]
         with timed("sending the records that are on time"):

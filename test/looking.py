@@ -1,13 +1,8 @@
 #!/usr/bin/env python3
 """Viewers connect and look once the trace has filled the built server's memory."""
-import os
-import sys
-
-sys.dont_write_bytecode = True
-sys.path.insert(0, os.path.join(os.path.dirname(__file__), "..", "demo"))
-from built import ADDRESS, RIG_TOKEN, VIEWER_TOKEN, running_server
-from client import Rig, View, Viewer
-from traces import MAX_BATCH, X, Y, fill, gaps
+from support import View
+from support.server import new_rig, new_viewer, running_server
+from support.traces import MAX_BATCH, X, Y, fill, gaps
 
 END = 384_000_000
 
@@ -26,7 +21,7 @@ def check_picture(viewer, totals):
 
 
 def look_in_turn(count, view, totals):
-    viewers = [Viewer(ADDRESS, VIEWER_TOKEN) for _ in range(count)]
+    viewers = [new_viewer() for _ in range(count)]
     for viewer in viewers:
         viewer.look(view)
         check_picture(viewer, totals)
@@ -42,16 +37,16 @@ def check_everybody_stays(rig, tasks, viewers):
 
 def check_newcomers(memory, tasks, count, view, totals):
     with running_server(f"newcomers_{memory}_{tasks}", STET_MEMORY=memory):
-        rig = Rig(ADDRESS, RIG_TOKEN)
+        rig = new_rig()
         fill(rig, tasks)
         check_everybody_stays(rig, tasks, look_in_turn(count, view, totals))
 
 
 def check_restart():
     with running_server("restart", STET_MEMORY="72M"):
-        fill(Rig(ADDRESS, RIG_TOKEN), Y)
+        fill(new_rig(), Y)
     with running_server("restart", STET_MEMORY="72M"):
-        rig = Rig(ADDRESS, RIG_TOKEN)
+        rig = new_rig()
         fill(rig, Y)
         check_everybody_stays(rig, Y, look_in_turn(1, view_of(32), Y_IN_1920))
 

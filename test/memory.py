@@ -1,13 +1,7 @@
 #!/usr/bin/env python3
 """Checks that a trace which fits in the built server's memory still fits if the server is restarted
 before its gaps are filled."""
-import os
-import sys
-
-sys.dont_write_bytecode = True
-sys.path.insert(0, os.path.join(os.path.dirname(__file__), "..", "demo"))
-from built import ADDRESS, RIG_TOKEN, running_server
-from client import Rig
+from support.server import new_rig, running_server
 
 # The trace takes about 65 MB, and the server refuses records from three quarters of its limit.
 MEMORY = "116M"
@@ -15,7 +9,7 @@ BATCH_SIZE, BATCHES = 10_000, 100
 
 
 def send_trace(batch_size):
-    rig = Rig(ADDRESS, RIG_TOKEN)
+    rig = new_rig()
     for first in range(1, BATCHES * BATCH_SIZE, BATCH_SIZE):
         numbers = range(first, first + batch_size)
         _, complete = rig.send(first, [(n, 1 + n % 7, [b"R", b"S"][n % 2], 0) for n in numbers])

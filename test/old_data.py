@@ -2,13 +2,9 @@
 """Opens data folders that earlier builds saved."""
 import os
 import subprocess
-import sys
 
-sys.dont_write_bytecode = True
-sys.path.insert(0, os.path.join(os.path.dirname(__file__), "..", "demo"))
-import opening
-from built import ADDRESS, RIG_TOKEN, VIEWER_TOKEN, running_server
-from client import Refused, Rig, Stall, View, Viewer
+from support import Refused, Stall, View, opening
+from support.server import new_rig, new_viewer, running_server
 
 CONFLICT = 6
 
@@ -21,12 +17,12 @@ def server_on(name):
 
 # The build of commit 2596606 saved opening.py's records here.
 with server_on("old_data"):
-    opening.check_view(Viewer(ADDRESS, VIEWER_TOKEN))
+    opening.check_view(new_viewer())
 
 # The build of commit 833386d knew nothing of processors. It saved the scenes' `two_processors`
 # without them, and a marker on task 3.
 with server_on("old_markers"):
-    rig, viewer = Rig(ADDRESS, RIG_TOKEN), Viewer(ADDRESS, VIEWER_TOKEN)
+    rig, viewer = new_rig(), new_viewer()
     added = viewer.mark(3, 200, 300, "jank")
     viewer.look(View(9, 0, 900, 250, (3,), (0, 1, 2)))
     rows = ["".join(opening.SIGNS[column] for column in row) for row in viewer.rows]

@@ -1,21 +1,16 @@
 #!/usr/bin/env python3
 """Checks that viewers can't shut the rig out. Only the built server has a memory limit to fill."""
-import os
 import random
 import socket
 import struct
-import sys
 import tempfile
 import threading
 import time
 from collections import Counter
 from concurrent.futures import ThreadPoolExecutor
 
-sys.dont_write_bytecode = True
-sys.path.insert(0, os.path.join(os.path.dirname(__file__), "..", "demo"))
-import opening
-from built import ADDRESS, RIG_TOKEN, VIEWER_TOKEN, running_server
-from client import Refused, Rig, View, Viewer, pack_text
+from support import Refused, Rig, View, Viewer, opening, pack_text
+from support.server import ADDRESS, RIG_TOKEN, VIEWER_TOKEN, new_rig, new_viewer, running_server
 
 MALFORMED, FULL, DENIED = 1, 2, 4
 
@@ -86,7 +81,7 @@ def send_malformed(client):
 
 def two_rigs_fit_beside_all_the_viewers():
     viewers = fill_with_viewers()
-    first, second = Rig(ADDRESS, RIG_TOKEN), Rig(ADDRESS, RIG_TOKEN)
+    first, second = new_rig(), new_rig()
     assert all_sent_for(hello(b"V", VIEWER_TOKEN)) == refusal(FULL)
     assert all_sent_for(hello(b"V", RIG_TOKEN)) == refusal(DENIED)
     assert first.send(1, opening.RECORDS[:3]) == (3, 3)
@@ -106,7 +101,7 @@ def viewers_that_keep_trying_do_no_harm():
         trying = [pool.submit(keep_trying) for _ in range(5)]
         try:
             for number in range(1, 21):
-                rig = Rig(ADDRESS, RIG_TOKEN)
+                rig = new_rig()
                 assert rig.send(number, [(number, 1, b"R", 0)]) == (1, number)
                 rig.close()
                 time.sleep(0.1)
@@ -137,10 +132,10 @@ def a_rush_fills_just_the_places():
 
 def unfinished_hellos_give_way_to_the_rig():
     """There are more of them than the listener has slots."""
-    viewers, first = fill_with_viewers(), Rig(ADDRESS, RIG_TOKEN)
+    viewers, first = fill_with_viewers(), new_rig()
     stalled = [connect(hello(b"V", VIEWER_TOKEN)[:9]) for _ in range(700)]
     time.sleep(0.2)
-    assert Rig(ADDRESS, RIG_TOKEN).send(1, opening.RECORDS[:3]) == (3, 3)
+    assert new_rig().send(1, opening.RECORDS[:3]) == (3, 3)
     assert first.send(4, opening.RECORDS[3:]) == (4, 7)
     for viewer in viewers:
         opening.check_view(viewer)
@@ -151,7 +146,7 @@ def unfinished_hellos_give_way_to_the_rig():
 def the_least_memory_holds_the_largest_view():
     """The trace fills over half of it. Reading a lane has to build one if its task has no records,
     as the last has, or if a record is missing."""
-    viewer, rigs = Viewer(ADDRESS, VIEWER_TOKEN), [join(Rig), join(Rig)]
+    viewer, rigs = new_viewer(), [join(Rig), join(Rig)]
     viewer.look(View(4_096, 0, 10_000_000, 5, tuple(range(1, 65))))
     for batch in range(40):
         first = 16_384 * batch + (2 if batch else 1)

@@ -3,15 +3,12 @@
 full board of markers after it. Set BATCH_SIZE for smaller batches."""
 import os
 import random
-import sys
 import time
 from collections import Counter, deque
 from contextlib import contextmanager
 
-sys.dont_write_bytecode = True
-sys.path.insert(0, os.path.join(os.path.dirname(__file__), "..", "demo"))
-from built import ADDRESS, RIG_TOKEN, VIEWER_TOKEN, running_server
-from client import Report, Rig, View, Viewer
+from support import Report, View
+from support.server import new_rig, new_viewer, running_server
 
 RECORDS, BATCH_SIZE = 1_000_000, int(os.environ.get("BATCH_SIZE", 16_384))
 TASKS, PROCESSORS = 1_500, tuple(range(8))
@@ -66,7 +63,7 @@ def whole_report(holds):
 
 def look_at_everything():
     """Returns a new viewer and each processor's report, once it has checked that they agree."""
-    viewer = Viewer(ADDRESS, VIEWER_TOKEN)
+    viewer = new_viewer()
     with within(1, "a report of the whole trace"):
         viewer.report(0, 0, END)
     with within(1, "a view of every processor"):
@@ -87,7 +84,7 @@ def check_large_trace():
     marked = [wait for wait in waits if wait[2] >= (late + BATCH_SIZE) * STEP][:100_000:100]
 
     with running_server():
-        rig, marker = Rig(ADDRESS, RIG_TOKEN), Viewer(ADDRESS, VIEWER_TOKEN)
+        rig, marker = new_rig(), new_viewer()
         for first in range(0, RECORDS, BATCH_SIZE):
             if first != late:
                 rig.send(first + 1, records[first:first + BATCH_SIZE])
@@ -118,7 +115,7 @@ def check_long_waits():
     records[first] = (first, 9, b"W", 0, 0)
     records[-1] = (len(records) - 1, 9, b"R", 0, 0)
     with running_server("long_waits"):
-        rig, marker = Rig(ADDRESS, RIG_TOKEN), Viewer(ADDRESS, VIEWER_TOKEN)
+        rig, marker = new_rig(), new_viewer()
         for at in range(count, len(records), 10_000):
             rig.send(at + 1, records[at:at + 10_000])
         for _ in range(count):

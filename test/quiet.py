@@ -1,15 +1,10 @@
 #!/usr/bin/env python3
 """Checks what the built server takes for a buffer that's spread over the whole trace. It compares
 that with a start, which works everything out afresh, so a slow machine makes no difference."""
-import os
-import sys
 import time
 
-sys.dont_write_bytecode = True
-sys.path.insert(0, os.path.join(os.path.dirname(__file__), "..", "demo"))
-from built import ADDRESS, RIG_TOKEN, running_server
-from client import Rig
-from traces import MAX_BATCH, Y, everything, record
+from support.server import new_rig, running_server
+from support.traces import MAX_BATCH, Y, everything, record
 
 
 def check_quiet_processor(tasks, count, spacing):
@@ -20,7 +15,7 @@ def check_quiet_processor(tasks, count, spacing):
 
     data, others = f"{tasks}_{count}", [n for n in range(1, count + 1) if n not in quiet]
     with running_server(data):
-        rig = Rig(ADDRESS, RIG_TOKEN)
+        rig = new_rig()
         for at in range(0, len(others), MAX_BATCH):
             rig.send_buffer(map(entry, others[at:at + MAX_BATCH]))
         began = time.monotonic()

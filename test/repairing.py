@@ -1,28 +1,24 @@
 #!/usr/bin/env python3
 """The last buffer that fits in the built server is spread over the whole trace, and the viewers
 zoom while its spans are being brought up to date. They may be slow to read their pictures."""
-import os
 import random
-import sys
 import tempfile
 import time
 from concurrent.futures import ThreadPoolExecutor
 
-sys.dont_write_bytecode = True
-sys.path.insert(0, os.path.join(os.path.dirname(__file__), "..", "demo"))
-from built import ADDRESS, RIG_TOKEN, VIEWER_TOKEN, running_server
-from client import Rig, View, Viewer
+from support import View
+from support.server import new_rig, new_viewer, running_server
+from support.traces import PROCESSORS, gaps
 from crowded import LOST_EVERY, Case, check_with_memory_to_spare, fork, is_accepted, next_numbers
 from crowded import settled, viewer_places
-from traces import PROCESSORS, gaps
 
 
 def check_late_buffer(rng, case, delay):
     print(case, "with a late buffer", flush=True)
     data, limit = tempfile.mkdtemp(dir="."), f"{case.megabytes}M"
     with running_server(data, STET_MEMORY=limit), ThreadPoolExecutor(50) as pool:
-        rig, highest = Rig(ADDRESS, RIG_TOKEN), 0
-        viewers = [Viewer(ADDRESS, VIEWER_TOKEN) for _ in range(viewer_places(case))]
+        rig, highest = new_rig(), 0
+        viewers = [new_viewer() for _ in range(viewer_places(case))]
         while highest < 8_500 * case.megabytes:
             assert is_accepted(rig, case, next_numbers(rig, LOST_EVERY))
             highest, lost = gaps(rig)

@@ -1,20 +1,15 @@
 #!/usr/bin/env python3
 """Restarts the built server on traces of many tasks that take much of its memory."""
-import os
-import sys
-
-sys.dont_write_bytecode = True
-sys.path.insert(0, os.path.join(os.path.dirname(__file__), "..", "demo"))
-from built import ADDRESS, RIG_TOKEN, VIEWER_TOKEN, running_server
-from client import Rig, Stall, View, Viewer
-from traces import X, fill, gaps, send, send_buffer
+from support import Stall, View
+from support.server import new_rig, new_viewer, running_server
+from support.traces import X, fill, gaps, send, send_buffer
 
 
 def check_adding():
     with running_server("half", STET_MEMORY="72M"):
-        send(Rig(ADDRESS, RIG_TOKEN), X, 1, 250_000)
+        send(new_rig(), X, 1, 250_000)
     with running_server("half", STET_MEMORY="72M"):
-        rig, viewer = Rig(ADDRESS, RIG_TOKEN), Viewer(ADDRESS, VIEWER_TOKEN)
+        rig, viewer = new_rig(), new_viewer()
         added = viewer.mark(1, 0, 10**9, "")
         viewer.wait_until(lambda: added in viewer.markers and viewer.markers[added].report)
         stall = Stall(180_000_000, 240_000_000, 0, [(180_000_000, 1, 0)])
@@ -25,10 +20,10 @@ def check_adding():
 
 
 def check_looking(count):
-    viewer, turn = Viewer(ADDRESS, VIEWER_TOKEN), 60_000_000
+    viewer, turn = new_viewer(), 60_000_000
     viewer.wait_until(lambda: viewer.status)
     assert viewer.status == (1_000, 1_000 * count, count, 0)
-    assert gaps(Rig(ADDRESS, RIG_TOKEN)) == (count, [])
+    assert gaps(new_rig()) == (count, [])
     viewer.look(View(4, turn, 5 * turn, 50_000_000, (1,)))
     running, asleep, stalled = (turn, 0, 0, False), (0, 0, 0, False), (0, turn, 0, True)
     assert viewer.rows == [[running, asleep, stalled, running]]
@@ -37,11 +32,11 @@ def check_looking(count):
 check_adding()
 
 with running_server("most", STET_MEMORY="72M"):
-    send(Rig(ADDRESS, RIG_TOKEN), X, 1, 500_000)
+    send(new_rig(), X, 1, 500_000)
 with running_server("most", STET_MEMORY="72M"):
     check_looking(500_000)
 
 with running_server("full", STET_MEMORY="300M"):
-    confirmed = fill(Rig(ADDRESS, RIG_TOKEN), X)
+    confirmed = fill(new_rig(), X)
 with running_server("full", STET_MEMORY="300M"):
     check_looking(confirmed)

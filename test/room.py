@@ -2,16 +2,12 @@
 """Checks that in the least memory, whether there's room for a trace depends on its size and not on
 how it came. Each way of sending has to reach four fifths of what fits in order, and give the same
 trace. This takes the most tasks, and slow/room_for_any_tasks.py takes fewer too."""
-import os
 import random
-import sys
 import tempfile
 
-sys.dont_write_bytecode = True
-sys.path.insert(0, os.path.join(os.path.dirname(__file__), "..", "demo"))
-from built import ADDRESS, RIG_TOKEN, VIEWER_TOKEN, running_server
-from client import Rig, View, Viewer
-from traces import MAX_BATCH, STEP, everything, fill, gaps, in_order, send, send_buffer
+from support import View
+from support.server import new_rig, new_viewer, running_server
+from support.traces import MAX_BATCH, STEP, everything, fill, gaps, in_order, send, send_buffer
 
 MEMORY = "72M"
 
@@ -26,25 +22,25 @@ def with_restarts(rng, tasks, count):
     """Like each way of sending, this yields wherever the server is to be restarted."""
     first = 1
     for last in sorted(rng.sample(range(1, count), 2)):
-        send(Rig(ADDRESS, RIG_TOKEN), tasks, first, last)
+        send(new_rig(), tasks, first, last)
         first = last + 1
         yield
-    send(Rig(ADDRESS, RIG_TOKEN), tasks, first, count)
+    send(new_rig(), tasks, first, count)
 
 
 def with_late_records(rng, tasks, count):
-    rig, first, late = Rig(ADDRESS, RIG_TOKEN), 1, rng.sample(range(2, count, 2), 6)
+    rig, first, late = new_rig(), 1, rng.sample(range(2, count, 2), 6)
     for number in [*sorted(late), count + 1]:
         send(rig, tasks, first, number - 1)
         first = number + 1
     for number in late[:3]:
         send(rig, tasks, number, number)
     yield
-    send_buffer(Rig(ADDRESS, RIG_TOKEN), tasks, late[3:])
+    send_buffer(new_rig(), tasks, late[3:])
 
 
 def in_shuffled_batches(rng, tasks, count):
-    rig = Rig(ADDRESS, RIG_TOKEN)
+    rig = new_rig()
     starts = range(1, count + 1, MAX_BATCH)
     for first in rng.sample(starts, len(starts)):
         send(rig, tasks, first, min(first + MAX_BATCH - 1, count), MAX_BATCH)
@@ -52,7 +48,7 @@ def in_shuffled_batches(rng, tasks, count):
 
 
 def by_processor(rng, tasks, count, size=9_000, order=list):
-    rig, window = Rig(ADDRESS, RIG_TOKEN), 8 * size
+    rig, window = new_rig(), 8 * size
     for first in range(1, count + 1, window):
         for start in order(range(first, first + 8)):
             if numbers := range(start, min(first + window, count + 1), 8):
@@ -66,7 +62,7 @@ def by_shuffled_processors(rng, tasks, count):
 
 
 def with_a_quiet_processor(rng, tasks, count):
-    rig, quiet = Rig(ADDRESS, RIG_TOKEN), set(rng.sample(range(1, count + 1), MAX_BATCH))
+    rig, quiet = new_rig(), set(rng.sample(range(1, count + 1), MAX_BATCH))
     for first in range(1, count + 1, MAX_BATCH):
         numbers = range(first, min(first + MAX_BATCH, count + 1))
         send_buffer(rig, tasks, [number for number in numbers if number not in quiet])
@@ -94,11 +90,11 @@ def check_capacity(tasks):
     """Returns how many records fit in order, having looked at them all after a restart."""
     data = tempfile.mkdtemp(dir=".")
     with running_server(data, STET_MEMORY=MEMORY):
-        fitted = fill(Rig(ADDRESS, RIG_TOKEN), tasks)
+        fitted = fill(new_rig(), tasks)
     assert fitted >= 0.95 * FITTED[tasks], fitted
     with running_server(data, STET_MEMORY=MEMORY):
-        assert gaps(Rig(ADDRESS, RIG_TOKEN)) == (fitted, [])
-        viewer = Viewer(ADDRESS, VIEWER_TOKEN)
+        assert gaps(new_rig()) == (fitted, [])
+        viewer = new_viewer()
         viewer.look(View(100, 0, fitted * STEP, STEP, (1, 2), (0,)))
         assert viewer.status.records == fitted and len(viewer.tasks()) == tasks
     return fitted

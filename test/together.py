@@ -1,15 +1,11 @@
 #!/usr/bin/env python3
 """Two rigs send buffers at once, in so little memory that each buffer leaves a backlog. Meanwhile a
 viewer watches and marks. It has to end up with what it would have if the records came in order."""
-import os
-import sys
 from concurrent.futures import ThreadPoolExecutor
 
-sys.dont_write_bytecode = True
-sys.path.insert(0, os.path.join(os.path.dirname(__file__), "..", "demo"))
-from built import ADDRESS, RIG_TOKEN, VIEWER_TOKEN, running_server
-from client import Rig, View, Viewer
-from traces import PROCESSORS, STEP, X, send, send_buffer
+from support import View
+from support.server import new_rig, new_viewer, running_server
+from support.traces import PROCESSORS, STEP, X, send, send_buffer
 
 EARLIER, COUNT, SECOND = 72_000, 216_000, 72_000
 TASKS = tuple(range(2, 10))
@@ -37,13 +33,13 @@ def watch(viewer):
 
 
 with running_server("in_order"):
-    send(Rig(ADDRESS, RIG_TOKEN), X, 1, COUNT)
-    expected = watch(Viewer(ADDRESS, VIEWER_TOKEN))
+    send(new_rig(), X, 1, COUNT)
+    expected = watch(new_viewer())
 
 with running_server("together", STET_MEMORY="72M"), ThreadPoolExecutor() as pool:
-    rigs = [Rig(ADDRESS, RIG_TOKEN) for _ in range(2)]
+    rigs = [new_rig() for _ in range(2)]
     send(rigs[0], X, 1, EARLIER)
     sent = pool.map(send_buffers, rigs, [PROCESSORS[:4], PROCESSORS[4:]])
-    seen = pool.submit(watch, Viewer(ADDRESS, VIEWER_TOKEN))
+    seen = pool.submit(watch, new_viewer())
     assert sum(sent) == COUNT - EARLIER
     assert seen.result() == expected

@@ -1,15 +1,11 @@
 #!/usr/bin/env python3
 """Checks that viewers of the growing trace don't slow the built server's rig by much."""
-import os
-import sys
 import tempfile
 import time
 
-sys.dont_write_bytecode = True
-sys.path.insert(0, os.path.join(os.path.dirname(__file__), "..", "demo"))
-from built import ADDRESS, RIG_TOKEN, VIEWER_TOKEN, running_server
-from client import NUMBERED, Rig, View, Viewer
-from traces import PROCESSORS, Y, record, send
+from support import NUMBERED, View
+from support.server import new_rig, new_viewer, running_server
+from support.traces import PROCESSORS, Y, record, send
 
 EARLIER, ADDED, MAX_SLOWDOWN = 1_000_000, 288_000, 3
 
@@ -23,7 +19,7 @@ def requests(first):
 
 def time_with(rig, first, view, viewer_count):
     """The viewers read afterward, so as to take no time from the rig. The updates are small."""
-    viewers, bodies = [Viewer(ADDRESS, VIEWER_TOKEN) for _ in range(viewer_count)], requests(first)
+    viewers, bodies = [new_viewer() for _ in range(viewer_count)], requests(first)
     for viewer in viewers:
         viewer.look(view)
 
@@ -32,7 +28,7 @@ def time_with(rig, first, view, viewer_count):
         rig.request(body)
     taken = time.monotonic() - began
 
-    fresh = Viewer(ADDRESS, VIEWER_TOKEN)
+    fresh = new_viewer()
     fresh.look(view)
     for viewer in viewers:
         viewer.wait_for_records(first + ADDED - 1)
@@ -45,7 +41,7 @@ def time_with(rig, first, view, viewer_count):
 def check(view):
     """Other scripts share the machine, so this allows three tries."""
     with running_server(tempfile.mkdtemp(dir=".")):
-        rig = Rig(ADDRESS, RIG_TOKEN)
+        rig = new_rig()
         send(rig, Y, 1, EARLIER, 16_000)
         for first in range(EARLIER + 1, EARLIER + 6 * ADDED, 2 * ADDED):
             watched, alone = time_with(rig, first, view, 10), time_with(rig, first + ADDED, view, 0)

@@ -1,15 +1,10 @@
 #!/usr/bin/env python3
 """A leader and its followers stay while the trace fills the built server's memory, then zoom."""
-import os
-import sys
 from concurrent.futures import ThreadPoolExecutor, wait
 
-sys.dont_write_bytecode = True
-sys.path.insert(0, os.path.join(os.path.dirname(__file__), "..", "demo"))
-from built import ADDRESS, RIG_TOKEN, VIEWER_TOKEN, running_server
-from client import Rig, Viewer
+from support.server import new_rig, new_viewer, running_server
+from support.traces import Y, fill
 from looking import END, Y_IN_1920, check_everybody_stays, check_picture, view_of
-from traces import Y, fill
 
 # What fitted beside these viewers in the build of commit 7027bfd.
 FITTED = {"300M": 3_071_000, "72M": 628_000}
@@ -27,8 +22,8 @@ def fill_while_reading(rig, viewers):
 
 def check_zooming(memory, follower_count):
     with running_server(f"zooming_{memory}", STET_MEMORY=memory):
-        viewers = [Viewer(ADDRESS, VIEWER_TOKEN) for _ in range(1 + follower_count)]
-        rig, (leader, *followers) = Rig(ADDRESS, RIG_TOKEN), viewers
+        viewers = [new_viewer() for _ in range(1 + follower_count)]
+        rig, (leader, *followers) = new_rig(), viewers
         leader.look(view_of(32, end=END // 4), lead=True)
         for follower in followers:
             follower.follow(1_920)

@@ -1,9 +1,9 @@
-"""Traces in which the tasks take turns, for the scripts beside this file."""
+"""Traces in which the tasks take turns."""
 import struct
 import tempfile
 
-from built import ADDRESS, RIG_TOKEN, VIEWER_TOKEN, running_server
-from client import Refused, Rig, View, Viewer
+from support import Refused, View
+from support.server import new_rig, new_viewer, running_server
 
 X, Y = 60_000, 1_500  # A trace is known by its number of tasks.
 STEP = 1_000  # Nanoseconds between records.
@@ -48,7 +48,7 @@ def gaps(rig):
 
 def everything(tasks, count):
     """Returns the status, rows, lists and reports that a new viewer gets for this many records."""
-    viewer, end = Viewer(ADDRESS, VIEWER_TOKEN), count * STEP
+    viewer, end = new_viewer(), count * STEP
     shown = tuple(1 + row * tasks // 24 for row in range(24))
     viewer.look(View(200, 0, end, tasks * STEP // 2, shown, PROCESSORS))
     reports = [viewer.report(processor, 0, end) for processor in PROCESSORS]
@@ -60,5 +60,5 @@ def everything(tasks, count):
 def in_order(tasks, count):
     """Returns `everything` of a server that gets the records in order, with memory to spare."""
     with running_server(tempfile.mkdtemp(dir=".")):
-        send(Rig(ADDRESS, RIG_TOKEN), tasks, 1, count)
+        send(new_rig(), tasks, 1, count)
         return everything(tasks, count)

@@ -1,7 +1,9 @@
-"""Runs the built server for the scripts beside this file."""
+"""Runs the built server."""
 import os
 import subprocess
 from contextlib import contextmanager
+
+from support import Rig, Viewer
 
 ADDRESS = ("127.0.0.1", int(os.environ["PORT"]))
 RIG_TOKEN, VIEWER_TOKEN = "the-rigs-test-token", "anns-own-test-token"
@@ -19,3 +21,11 @@ def running_server(data="data", **settings):
             yield
         finally:
             server.kill()
+
+
+def new_rig():
+    return Rig(ADDRESS, RIG_TOKEN)
+
+
+def new_viewer():
+    return Viewer(ADDRESS, VIEWER_TOKEN)

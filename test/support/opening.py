@@ -1,5 +1,5 @@
-"""A short trace in which each task begins in its own way, for the scripts beside this file."""
-from client import Column, View
+"""A short trace in which each task begins in its own way."""
+from support import Column, View
 
 RECORDS = [
     (100, 1, b"W", 0),
