@@ -7,7 +7,7 @@ import random
 import sys
 
 sys.path.insert(0, os.path.join(os.path.dirname(__file__), "..", "test"))
-import room
+from support.orders import FITTED, check_any_order
 
-for tasks in room.FITTED:
-    room.check(random.Random(f"{tasks} {sys.argv[1:]}"), tasks)
+for tasks in FITTED:
+    check_any_order(random.Random(f"{tasks} {sys.argv[1:]}"), tasks)

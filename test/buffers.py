@@ -3,12 +3,9 @@
 import random
 import time
 
-from support import NUMBERED, Refused, View
+from support import FULL, MALFORMED, MAX_BATCH, NUMBERED, Refused, View
 from support.server import new_rig, new_viewer, running_server
-
-BATCH_SIZE, PROCESSORS = 16_384, tuple(range(8))
-STEP = 10_000  # Nanoseconds between records.
-MALFORMED, FULL = 1, 2
+from support.traces import LONG_STEP, PROCESSORS, everything
 
 
 def make_buffers(first, count, tasks):
@@ -16,7 +13,7 @@ def make_buffers(first, count, tasks):
     rng, buffers = random.Random(first), [[] for _ in PROCESSORS]
     for number in range(first, first + count):
         event, processor = rng.choice([b"W", b"R", b"S", b"P"]), rng.choice(PROCESSORS)
-        record = (number * STEP, rng.randint(1, tasks), event, 0, processor)
+        record = (number * LONG_STEP, rng.randint(1, tasks), event, 0, processor)
         buffers[processor].append((number, record))
     return buffers
 
@@ -31,16 +28,10 @@ def cut_at_skips(buffer):
     return batches
 
 
-def look_at_everything(end):
-    viewer = new_viewer()
-    viewer.look(View(1_000, 0, end, 1_000 * STEP, tuple(range(1, 57)), PROCESSORS))
-    reports = [viewer.report(processor, 0, end) for processor in PROCESSORS]
-    return viewer.status, viewer.rows, viewer.tasks(), viewer.processors(), reports
-
-
 def check_one_second():
     """Whole buffers are faster than the same ones cut up for `C`, and give the same trace."""
     count = 72_000
+    view = View(1_000, 0, count * LONG_STEP, 1_000 * LONG_STEP, tuple(range(1, 57)), PROCESSORS)
     buffers = make_buffers(1, count, tasks=1_500)
     batches = [batch for buffer in buffers for batch in cut_at_skips(buffer)]
     with running_server("cut"):
@@ -48,7 +39,7 @@ def check_one_second():
         for first, records in batches:
             rig.send(first, records)
         cut_time = time.monotonic() - start
-        expected = look_at_everything(count * STEP)
+        expected = everything(view)
 
     with running_server("whole"):
         rig, start = new_rig(), time.monotonic()
@@ -56,9 +47,9 @@ def check_one_second():
         whole_time = time.monotonic() - start
         assert [added for added, _ in replies] == [len(buffer) for buffer in buffers]
         assert replies[-1][1] == count
-        assert look_at_everything(count * STEP) == expected
+        assert everything(view) == expected
     with running_server("whole"):
-        assert look_at_everything(count * STEP) == expected
+        assert everything(view) == expected
 
     print(f"8 buffers: {whole_time:.2f} s, {len(batches)} batches: {cut_time:.2f} s")
     assert whole_time < cut_time
@@ -69,14 +60,14 @@ def check_largest_buffers():
     def buffer_of(numbers):
         return [(number, (number, number, b"R", 0, number % 8)) for number in numbers]
 
-    highest = 2 * BATCH_SIZE
+    highest = 2 * MAX_BATCH
     with running_server("largest", STET_MEMORY="72M"):
         rig = new_rig()
-        assert rig.send_buffer(buffer_of(range(highest, 0, -2))) == (BATCH_SIZE, 0)
-        assert rig.send_buffer(buffer_of(range(1, highest, 2))) == (BATCH_SIZE, highest)
+        assert rig.send_buffer(buffer_of(range(highest, 0, -2))) == (MAX_BATCH, 0)
+        assert rig.send_buffer(buffer_of(range(1, highest, 2))) == (MAX_BATCH, highest)
 
         # A frame with room for one more record is refused as soon as its size is known.
-        rig.socket.sendall((1 + (BATCH_SIZE + 1) * NUMBERED.size).to_bytes(4, "big"))
+        rig.socket.sendall((1 + (MAX_BATCH + 1) * NUMBERED.size).to_bytes(4, "big"))
         assert rig.read_frame() == ("e", bytes([MALFORMED]))
 
 

@@ -3,144 +3,9 @@
 lead and follow while the rig keeps trying. Whatever the trace is like, nobody with an ordinary view
 may be disconnected, and each has to end up with what it would have with memory to spare."""
 import random
-import struct
-import tempfile
-import threading
-from collections import namedtuple
-from concurrent.futures import ThreadPoolExecutor
-from contextlib import ExitStack, suppress
 
-from support import Refused, View
-from support.server import new_rig, new_viewer, running_server
-from support.traces import FULL, MAX_BATCH, PROCESSORS, STEP, X, Y, gaps
+from support.crowds import Case, check_crowd
+from support.traces import LONGEST_STEP, X, Y
 
-# `step` is the time between records. The `greedy` viewers take the largest views they can.
-Case = namedtuple(
-    "Case", "megabytes tasks step markers greedy restarts", defaults=[STEP, 0, 0, False]
-)
-
-LOST_EVERY = 2_000
-LONGEST_STEP = 1 << 40  # A full trace then takes up much of the time that the protocol allows.
-
-
-def fork(rng):
-    return random.Random(rng.random())
-
-
-def record(case, number):
-    """Each task is woken by the one before, so chains are as long as they can be."""
-    task, event = 1 + number % case.tasks, (b"W", b"R", b"S")[number // case.tasks % 3]
-    return case.step * number, task, event, task - 1 if event == b"W" else 0, number % 8
-
-
-def is_accepted(rig, case, numbers):
-    try:
-        rig.send_buffer([(number, record(case, number)) for number in numbers])
-        return True
-    except Refused as refused:
-        assert refused.args == (FULL,), refused
-        return False
-
-
-def next_numbers(rig, count):
-    first = gaps(rig)[0] + 1
-    return [number for number in range(first, first + count) if number % LOST_EVERY]
-
-
-def fill(rig, case):
-    for count in [LOST_EVERY, 100, 2]:
-        while is_accepted(rig, case, next_numbers(rig, count)):
-            pass
-
-
-def keep_trying(rng, rig, case, is_over):
-    while not is_over.is_set():
-        lost = range(LOST_EVERY, gaps(rig)[0], LOST_EVERY)
-        late = rng.sample(lost, rng.choice([1, 2, len(lost) // 2]))
-        new = next_numbers(rig, rng.choice([2, 1_000, MAX_BATCH]))
-        is_accepted(rig, case, rng.choice([late, new]))
-
-
-def any_view(rng, end, rows, width):
-    processors = rng.choice([(), PROCESSORS])
-    tasks = tuple(rng.sample(range(1, 65), rows - len(processors)))
-    start = rng.randrange(end // 4)
-    return View(width, start, rng.choice([end // 2, end, 1 << 61]), end >> 12, tasks, processors)
-
-
-def act(rng, viewer, end):
-    viewer.look(View(1_920, 0, end, 0, tuple(range(1, 33))))
-    for _ in range(4):
-        if rng.random() < 0.3:
-            viewer.follow(1_920)
-        else:
-            viewer.look(any_view(rng, end, 32, 1_920), lead=rng.random() < 0.5)
-
-
-def take_what_fits(end):
-    """Returns a viewer with the most rows for which it wasn't disconnected."""
-    for rows in [64, 48, 32, 24, 16, 8]:
-        viewer = new_viewer()
-        with suppress(ConnectionError, struct.error):
-            viewer.look(View(4_096, 0, end, 0, tuple(range(1, rows + 1))))
-            return viewer
-    raise AssertionError("an ordinary view was refused")
-
-
-def viewer_places(case):
-    return case.megabytes // 24 - 2
-
-
-def settled(viewers):
-    """Returns what each viewer has, once nothing more is changing."""
-    for viewer in viewers * 2:  # An update follows each request.
-        viewer.request(b"D")
-    return [(viewer.view, viewer.status, viewer.rows, viewer.markers) for viewer in viewers]
-
-
-def check_with_memory_to_spare(data, case, seen):
-    with running_server(data):
-        for view, *shown in seen:
-            viewer = new_viewer()
-            viewer.look(view)
-            assert shown == [viewer.status, viewer.rows, viewer.markers]
-            assert len(viewer.markers) == case.markers
-
-
-def check(rng, case):
-    print(case, flush=True)
-    data, limit = tempfile.mkdtemp(dir="."), f"{case.megabytes}M"
-    with ExitStack() as server, ThreadPoolExecutor(50) as pool:
-        server.enter_context(running_server(data, STET_MEMORY=limit))
-        rig, viewers = new_rig(), [new_viewer()]
-        assert is_accepted(rig, case, next_numbers(rig, 1_000))
-        for _ in range(case.markers):
-            viewers[0].mark(min(case.tasks, 100), 0, 1_000 * case.step, "long " * 51)
-        fill(rig, case)
-        if case.restarts:
-            server.close()
-            server.enter_context(running_server(data, STET_MEMORY=limit))
-            rig, viewers = new_rig(), []
-            fill(rig, case)
-
-        end = gaps(rig)[0] * case.step
-        _greedy = [take_what_fits(end) for _ in range(case.greedy)]
-        while len(viewers) + case.greedy < viewer_places(case):
-            viewers.append(new_viewer())
-
-        is_over = threading.Event()
-        trying = pool.submit(keep_trying, fork(rng), rig, case, is_over)
-        try:
-            viewers[0].look(any_view(rng, end, 32, 1_920), lead=True)
-            for acts in [pool.submit(act, fork(rng), viewer, end) for viewer in viewers]:
-                acts.result()
-        finally:
-            is_over.set()
-        trying.result()
-        seen = settled(viewers)
-    check_with_memory_to_spare(data, case, seen)
-
-
-if __name__ == "__main__":
-    check(random.Random(0), Case(72, Y, LONGEST_STEP))
-    check(random.Random(1), Case(72, X, markers=1_000, restarts=True))
+check_crowd(random.Random(0), Case(72, Y, LONGEST_STEP))
+check_crowd(random.Random(1), Case(72, X, markers=1_000, restarts=True))

@@ -2,11 +2,9 @@
 """Checks that the built server tells a rig when its memory is full, and keeps it connected."""
 import random
 
-from support import Refused, View
+from support import FULL, MAX_BATCH, Refused, View
 from support.server import new_rig, new_viewer, running_server
-from support.traces import (
-    FULL, MAX_BATCH, PROCESSORS, STEP, X, Y, fill, gaps, record, send, send_buffer,
-)
+from support.traces import PROCESSORS, STEP, X, Y, fill, gaps, record, send, send_buffer
 
 
 def check_largest_batches():

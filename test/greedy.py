@@ -2,6 +2,7 @@
 """Checks that ordinary views fit on a full server, even after others have taken all they can."""
 import random
 
-from crowded import LONGEST_STEP, Case, check
+from support.crowds import Case, check_crowd
+from support.traces import LONGEST_STEP
 
-check(random.Random(2), Case(264, 64, LONGEST_STEP // 2, greedy=6))
+check_crowd(random.Random(2), Case(264, 64, LONGEST_STEP // 2, greedy=6))

@@ -1,7 +1,7 @@
 #!/usr/bin/env python3
 """Sends the built server late records, lost ones and buffers, with many tasks and little memory."""
 from support.server import new_rig, new_viewer, running_server
-from support.traces import PROCESSORS, X, everything, gaps, in_order, send, send_buffer
+from support.traces import PROCESSORS, X, everything, gaps, in_order, send, send_buffer, whole_view
 
 
 def check_late_record():
@@ -14,7 +14,7 @@ def check_late_record():
             send(rig, X, late + 1, count)
             reply = send(rig, X, late, late) if kind == "C" else send_buffer(rig, X, [late])
             assert reply == (1, count)
-            assert everything(X, count) == expected
+            assert everything(whole_view(X, count)) == expected
 
 
 def check_lost_records():
@@ -40,7 +40,7 @@ def check_buffers():
                 numbers = [n for n in range(first, first + second) if n % 8 == processor]
                 reply = send_buffer(rig, X, numbers)
         assert reply == (9_000, count)
-        assert everything(X, count) == expected
+        assert everything(whole_view(X, count)) == expected
 
 
 check_late_record()

@@ -3,26 +3,18 @@
 longest chains, and a restart after a kill. Set BATCHES for a longer trace."""
 import os
 import random
-import time
 from collections import Counter
 from concurrent.futures import ThreadPoolExecutor
-from contextlib import contextmanager
 
-from support import View
+from support import MAX_BATCH, View
 from support.server import new_rig, new_viewer, running_server
+from support.timing import timed
+from support.traces import LONG_STEP
 
-BATCH_SIZE, BATCHES = 16_384, int(os.environ.get("BATCHES", 64))
-RECORDS = BATCH_SIZE * BATCHES
+BATCHES = int(os.environ.get("BATCHES", 64))
+RECORDS = MAX_BATCH * BATCHES
 TASKS, ROWS = 3_000, tuple(range(1, 65))
-STEP = 10_000  # Nanoseconds between records.
-END, STALL_LIMIT = (RECORDS - 1) * STEP, 4_000 * STEP
-
-
-@contextmanager
-def timed(what):
-    start = time.monotonic()
-    yield
-    print(f"{what}: {time.monotonic() - start:.2f} s")
+END, STALL_LIMIT = (RECORDS - 1) * LONG_STEP, 4_000 * LONG_STEP
 
 
 def make_trace():
@@ -38,7 +30,7 @@ def make_trace():
             stalls.append((task, since, now))
         return {b"S": b"W", b"W": b"R", b"R": b"S"}[event]
 
-    for now in range(0, END + 1, STEP):
+    for now in range(0, END + 1, LONG_STEP):
         task = int(TASKS ** rng.random())  # A few tasks are busy, and most are quiet.
         event = end_span(task, now)
         latest[task] = (now, event)
@@ -71,8 +63,8 @@ def open_view(width):
 
 
 def send_batches(rig, records, batches):
-    for first in (batch * BATCH_SIZE for batch in batches):
-        assert rig.send(first + 1, records[first:first + BATCH_SIZE])[0] == BATCH_SIZE
+    for first in (batch * MAX_BATCH for batch in batches):
+        assert rig.send(first + 1, records[first:first + MAX_BATCH])[0] == MAX_BATCH
 
 
 def main():
@@ -89,8 +81,8 @@ def main():
             send_batches(rig, records, (batch for batch in range(BATCHES) if batch not in late))
         with timed("marking 1,000 stalls"):
             for i in range(1_000):
-                end = END - i * 10 * STEP
-                marker.mark(1, end - 500 * STEP, end, "n" * 255)
+                end = END - i * 10 * LONG_STEP
+                marker.mark(1, end - 500 * LONG_STEP, end, "n" * 255)
         watching.append(pool.submit(marker.wait_for_records, RECORDS))
         with timed("sending the late records"):
             send_batches(rig, records, late)

@@ -3,10 +3,8 @@
 import os
 import subprocess
 
-from support import Refused, Stall, View, opening
+from support import CONFLICT, Refused, Stall, View, opening
 from support.server import new_rig, new_viewer, running_server
-
-CONFLICT = 6
 
 
 def server_on(name):

@@ -9,10 +9,10 @@ import time
 from collections import Counter
 from concurrent.futures import ThreadPoolExecutor
 
-from support import Refused, Rig, View, Viewer, opening, pack_text
+from support import (
+    DENIED, FULL, MALFORMED, MAX_BATCH, Refused, Rig, View, Viewer, opening, pack_text,
+)
 from support.server import ADDRESS, RIG_TOKEN, VIEWER_TOKEN, new_rig, new_viewer, running_server
-
-MALFORMED, FULL, DENIED = 1, 2, 4
 
 
 def new_server(megabytes):
@@ -149,10 +149,10 @@ def the_least_memory_holds_the_largest_view():
     viewer, rigs = new_viewer(), [join(Rig), join(Rig)]
     viewer.look(View(4_096, 0, 10_000_000, 5, tuple(range(1, 65))))
     for batch in range(40):
-        first = 16_384 * batch + (2 if batch else 1)
-        numbers = range(first, first + 16_384)
+        first = MAX_BATCH * batch + (2 if batch else 1)
+        numbers = range(first, first + MAX_BATCH)
         rigs[batch % 2].send(first, [(n, 1 + n % 63, [b"R", b"S"][n % 2], 0) for n in numbers])
-        viewer.wait_for_records(16_384 * (batch + 1))
+        viewer.wait_for_records(MAX_BATCH * (batch + 1))
 
 
 def hang_up(client):

@@ -3,27 +3,18 @@
 full board of markers after it. Set BATCH_SIZE for smaller batches."""
 import os
 import random
-import time
 from collections import Counter, deque
-from contextlib import contextmanager
 
-from support import Report, View
+from support import MAX_BATCH, Report, View
 from support.server import new_rig, new_viewer, running_server
+from support.timing import timed
+from support.traces import LONG_STEP, PROCESSORS, everything
 
-RECORDS, BATCH_SIZE = 1_000_000, int(os.environ.get("BATCH_SIZE", 16_384))
-TASKS, PROCESSORS = 1_500, tuple(range(8))
-STEP = 10_000  # Nanoseconds between records.
-END = (RECORDS - 1) * STEP
+RECORDS, BATCH_SIZE = 1_000_000, int(os.environ.get("BATCH_SIZE", MAX_BATCH))
+TASKS = 1_500
+END = (RECORDS - 1) * LONG_STEP
+VIEW = View(4_096, 0, END, 0, (), PROCESSORS)
 WAITING = 333  # A turn takes three records, so each wait spans about 1,000.
-
-
-@contextmanager
-def within(seconds, what):
-    start = time.monotonic()
-    yield
-    taken = time.monotonic() - start
-    print(f"{what}: {taken:.2f} s")
-    assert taken < seconds
 
 
 def make_trace():
@@ -33,7 +24,7 @@ def make_trace():
     running, holds = {}, {processor: [] for processor in PROCESSORS}
 
     def add(task, event, processor):
-        records.append((len(records) * STEP, task, event, 0, processor))
+        records.append((len(records) * LONG_STEP, task, event, 0, processor))
         return records[-1][0]
 
     while len(records) < RECORDS:
@@ -61,27 +52,31 @@ def whole_report(holds):
     return Report(idle, unknown, sum(held for _, held in shares[8:]), shares[:8])
 
 
-def look_at_everything():
-    """Returns a new viewer and each processor's report, once it has checked that they agree."""
+def look_quickly():
+    """Returns a new viewer of every processor."""
     viewer = new_viewer()
-    with within(1, "a report of the whole trace"):
+    with timed("a report of the whole trace", max_seconds=1):
         viewer.report(0, 0, END)
-    with within(1, "a view of every processor"):
-        viewer.look(View(4_096, 0, END, 0, (), PROCESSORS))
+    with timed("a view of every processor", max_seconds=1):
+        viewer.look(VIEW)
+    return viewer
 
-    reports, totals = [viewer.report(n, 0, END) for n in PROCESSORS], viewer.processors()
-    for processor, row, report in zip(PROCESSORS, viewer.rows, reports):
+
+def checked_reports(viewer):
+    """Returns each processor's report, once it has checked that against the viewer's row."""
+    seen = everything(VIEW)
+    for processor, row, report in zip(PROCESSORS, viewer.rows, seen.reports):
         held = report.unlisted + sum(held for _, held in report.listed)
-        assert held == sum(column.running for column in row) == totals[processor]
+        assert held == sum(column.running for column in row) == seen.held_times[processor]
         assert report.unknown == sum(column.unknown for column in row)
         assert report.idle + report.unknown + held == END
-    return viewer, reports
+    return seen.reports
 
 
 def check_large_trace():
     records, waits, holds = make_trace()
     late = RECORDS // 2 // BATCH_SIZE * BATCH_SIZE
-    marked = [wait for wait in waits if wait[2] >= (late + BATCH_SIZE) * STEP][:100_000:100]
+    marked = [wait for wait in waits if wait[2] >= (late + BATCH_SIZE) * LONG_STEP][:100_000:100]
 
     with running_server():
         rig, marker = new_rig(), new_viewer()
@@ -89,22 +84,23 @@ def check_large_trace():
             if first != late:
                 rig.send(first + 1, records[first:first + BATCH_SIZE])
         ids = [marker.mark(task, start, start + 1, "") for task, _, start, _ in marked]
-        viewer, _ = look_at_everything()
+        viewer = look_quickly()
+        checked_reports(viewer)
         assert len(viewer.markers) == 1_000 and viewer.markers[ids[0]].report.unknown > 0
 
-        with within(2, "the late batch"):
+        with timed("the late batch", max_seconds=2):
             assert rig.send(late + 1, records[late:late + BATCH_SIZE]) == (BATCH_SIZE, RECORDS)
         viewer.wait_for_records(RECORDS)
         for marker_id, (_, processor, start, end) in zip(ids, marked):
             found = viewer.markers[marker_id]
             assert (found.stall.start, found.stall.end, found.processor) == (start, end, processor)
             assert found.report == viewer.report(processor, start, end)
-        assert look_at_everything()[1] == [whole_report(holds[n]) for n in PROCESSORS]
+        assert checked_reports(look_quickly()) == [whole_report(holds[n]) for n in PROCESSORS]
 
     with running_server():
-        restarted, reports = look_at_everything()
+        restarted = look_quickly()
         assert restarted.rows == viewer.rows and restarted.markers == viewer.markers
-        assert reports == [whole_report(holds[n]) for n in PROCESSORS]
+        assert checked_reports(restarted) == [whole_report(holds[n]) for n in PROCESSORS]
 
 
 def check_long_waits():
@@ -120,7 +116,7 @@ def check_long_waits():
             rig.send(at + 1, records[at:at + 10_000])
         for _ in range(count):
             marker.mark(9, first, first + 1, "")
-        with within(30, "late batches before long waits"):
+        with timed("late batches before long waits", max_seconds=30):
             for at in reversed(range(count)):
                 rig.send(at + 1, records[at:at + 1])
 

@@ -3,8 +3,9 @@
 that with a start, which works everything out afresh, so a slow machine makes no difference."""
 import time
 
+from support import MAX_BATCH
 from support.server import new_rig, running_server
-from support.traces import MAX_BATCH, Y, everything, record
+from support.traces import Y, everything, record, whole_view
 
 
 def check_quiet_processor(tasks, count, spacing):
@@ -21,13 +22,13 @@ def check_quiet_processor(tasks, count, spacing):
         began = time.monotonic()
         assert rig.send_buffer(map(entry, quiet)) == (MAX_BATCH, count)
         batch_time = time.monotonic() - began
-        seen = everything(tasks, count)
+        seen = everything(whole_view(tasks, count))
 
     # A start takes the records in order.
     began = time.monotonic()
     with running_server(data):
         start_time = time.monotonic() - began
-        assert everything(tasks, count) == seen
+        assert everything(whole_view(tasks, count)) == seen
 
     print(f"{count} records of {tasks} tasks: {batch_time:.2f} s, and a start {start_time:.2f} s")
     assert batch_time < 2.5 * start_time

@@ -7,10 +7,12 @@ import time
 from concurrent.futures import ThreadPoolExecutor
 
 from support import View
+from support.crowds import (
+    LOST_EVERY, Case, check_with_memory_to_spare, fork, is_accepted, next_numbers, settled,
+    viewer_places,
+)
 from support.server import new_rig, new_viewer, running_server
 from support.traces import PROCESSORS, gaps
-from crowded import LOST_EVERY, Case, check_with_memory_to_spare, fork, is_accepted, next_numbers
-from crowded import settled, viewer_places
 
 
 def check_late_buffer(rng, case, delay):

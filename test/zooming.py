@@ -4,7 +4,7 @@ from concurrent.futures import ThreadPoolExecutor, wait
 
 from support.server import new_rig, new_viewer, running_server
 from support.traces import Y, fill
-from looking import END, Y_IN_1920, check_everybody_stays, check_picture, view_of
+from support.views import END, Y_IN_1920, check_everybody_stays, check_picture, view_of
 
 # What fitted beside these viewers in the build of commit 7027bfd.
 FITTED = {"300M": 3_071_000, "72M": 628_000}

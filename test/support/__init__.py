@@ -5,3 +5,7 @@ import sys
 
 sys.path.insert(0, os.path.join(os.path.dirname(__file__), "..", "..", "demo"))
 from client import NUMBERED, Column, Refused, Report, Rig, Stall, View, Viewer, pack_text
+
+# These are from PROTOCOL.md.
+MALFORMED, FULL, DENIED, CONFLICT = 1, 2, 4, 6
+MAX_BATCH = 16_384

@@ -1,19 +1,27 @@
 """Traces in which the tasks take turns."""
 import struct
 import tempfile
+from collections import namedtuple
 
-from support import Refused, View
+from support import FULL, Refused, View
 from support.server import new_rig, new_viewer, running_server
 
 X, Y = 60_000, 1_500  # A trace is known by its number of tasks.
-STEP = 1_000  # Nanoseconds between records.
 PROCESSORS = tuple(range(8))
-MAX_BATCH, FULL = 16_384, 2
+
+# Nanoseconds between records. With the longest, a full trace takes up much of the time that the
+# protocol allows.
+STEP, LONG_STEP, LONGEST_STEP = 1_000, 10_000, 1 << 40
+
+Everything = namedtuple("Everything", "status rows tasks held_times reports")
 
 
-def record(tasks, number):
-    event = (b"W", b"R", b"S")[number // tasks % 3]
-    return STEP * number, 1 + number % tasks, event, 0, number % 8
+def record(tasks, number, step=STEP, is_chained=False):
+    """Wakes are by interrupts. In a chained trace they're by the task before, so that chains are as
+    long as they can be."""
+    task, event = 1 + number % tasks, (b"W", b"R", b"S")[number // tasks % 3]
+    waker = task - 1 if is_chained and event == b"W" else 0
+    return step * number, task, event, waker, number % 8
 
 
 def send(rig, tasks, first, last, size=1_000):
@@ -28,15 +36,21 @@ def send_buffer(rig, tasks, numbers):
     return rig.send_buffer([(number, record(tasks, number)) for number in numbers])
 
 
+def unless_full(request, *args):
+    """Returns the request's result, or None if it's refused as full."""
+    try:
+        return request(*args)
+    except Refused as refused:
+        assert refused.args == (FULL,), refused
+        return None
+
+
 def fill(rig, tasks, size=1_000):
     """Sends the next records until they're refused as full, and returns the last one confirmed."""
     last, _ = gaps(rig)
-    try:
-        while True:
-            _, last = send(rig, tasks, last + 1, last + size, size)
-    except Refused as refused:
-        assert refused.args == (FULL,)
-        return last
+    while reply := unless_full(send, rig, tasks, last + 1, last + size, size):
+        _, last = reply
+    return last
 
 
 def gaps(rig):
@@ -46,13 +60,17 @@ def gaps(rig):
     return int.from_bytes(reply[:8], "big"), found
 
 
-def everything(tasks, count):
-    """Returns the status, rows, lists and reports that a new viewer gets for this many records."""
-    viewer, end = new_viewer(), count * STEP
+def whole_view(tasks, count):
     shown = tuple(1 + row * tasks // 24 for row in range(24))
-    viewer.look(View(200, 0, end, tasks * STEP // 2, shown, PROCESSORS))
-    reports = [viewer.report(processor, 0, end) for processor in PROCESSORS]
-    seen = viewer.status, viewer.rows, viewer.tasks(), viewer.processors(), reports
+    return View(200, 0, count * STEP, tasks * STEP // 2, shown, PROCESSORS)
+
+
+def everything(view):
+    """Returns what a new viewer gets for this view, with the lists and each processor's report."""
+    viewer = new_viewer()
+    viewer.look(view)
+    reports = [viewer.report(processor, view.start, view.end) for processor in PROCESSORS]
+    seen = Everything(viewer.status, viewer.rows, viewer.tasks(), viewer.processors(), reports)
     viewer.close()
     return seen
 
@@ -61,4 +79,4 @@ def in_order(tasks, count):
     """Returns `everything` of a server that gets the records in order, with memory to spare."""
     with running_server(tempfile.mkdtemp(dir=".")):
         send(new_rig(), tasks, 1, count)
-        return everything(tasks, count)
+        return everything(whole_view(tasks, count))
