@@ -1,7 +1,7 @@
 #!/usr/bin/env python3
-"""Runs test/room.py's checks for each number of tasks, which takes about two minutes. Start it in an
-empty folder, with the built program's path in PROGRAM and a free port in PORT. A seed on the
-command line draws other cases."""
+"""Runs test/fits_in_any_order.py's checks for each number of tasks, which takes about two minutes.
+Start it in an empty folder, with the built program's path in PROGRAM and a free port in PORT. A
+seed on the command line draws other cases."""
 import os
 import random
 import sys
