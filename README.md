@@ -108,7 +108,7 @@ The server turns each task's records into spans of running, waiting and sleeping
 **Records (7 and 8)**
 - A batch is refused if it contradicts another record, or its times are out of order. Any other is accepted, unless it's over the quota of tasks, memory runs out, or the store can't save it.
 - Accepting it adds just its records. One that's sent twice counts once, in the count of new records and in the status.
-- No save changes or removes a record, and that includes the saves that follow a start. Of joining up the small blocks that buffers leave, that's proved only if the saved records are valid. Every other save leaves each block of records as it is, whatever the data. The rule is also checked at every save.
+- No save changes or removes a record, and that includes the saves that follow a start. Of compacting the small blocks that buffers leave, that's proved only if the saved records are valid. Every other save leaves each block of records as it is, whatever the data. The rule is also checked at every save.
 - Records, names and markers are confirmed only after the store has said that they're saved.
 
 **Spans and unknown time (3 and 8)**

@@ -83,7 +83,7 @@ pub fn Archive.add(edit self, batch: Batch) -> Int {
 
   touching = @stretches_touching(batch)
   added = fill_in(edit @blocks, batch, touching)
-  join_up(edit @stretches, batch, touching, proof_only(was), proof_only(@history()))
+  join_stretches(edit @stretches, batch, touching, proof_only(was), proof_only(@history()))
   @start = if @record_count == 0 { batch.start() } else { min(@start, batch.start()) }
   @record_count += added
   proof if is_valid {

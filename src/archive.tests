@@ -79,7 +79,7 @@ test "small blocks are read back together, up to a gap or 2,048 records" {
   expect archive.batch_after(2_055) is none
 }
 
-test "joining up blocks keeps every record, and leaves few blocks where none is missing" (
+test "compacting blocks keeps every record, and leaves few blocks where none is missing" (
   seed: u64,
 ) {
   var rng = random.new(seed), archive = Archive(), batches = List<Batch>(), first = 1
@@ -93,7 +93,7 @@ test "joining up blocks keeps every record, and leaves few blocks where none is 
   for request in batches.chunks(1 + rng.below(50)) {
     for batch in request { _ = archive.add(batch) }
     before = archive.records_between(1, 400)
-    for group in archive.scattered_groups(request) { archive.join_blocks(group) }
+    for group in archive.scattered_groups(request) { archive.compact_blocks(group) }
     expect archive.records_between(1, 400) == before
   }
 
@@ -104,11 +104,11 @@ test "joining up blocks keeps every record, and leaves few blocks where none is 
   }
 }
 
-test "the store's rule allows blocks to be joined up, but not removed" {
+test "the store's rule allows blocks to be compacted, but not removed" {
   var before = Archive()
   for number in 1..=40 { _ = before.add(numbered(number, number)) }
   var after = copy before
-  after.join_blocks(0)
+  after.compact_blocks(0)
   expect after.blocks.size() == 11 and after.keeps_records_of(before)
 
   after.blocks.remove(35)

@@ -60,7 +60,7 @@ fn add_records(batches: [Batch]) -> List<u8> {
     })
 
     if reply is some(accepted) {
-      memory.or_refuse(() => state.join_blocks(batches)) catch _ {}  // They're saved either way.
+      memory.or_refuse(() => state.compact_blocks(batches)) catch _ {}  // They're saved either way.
       return accepted
     }
   }

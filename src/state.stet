@@ -34,8 +34,8 @@ pub State is saved_state.Stored {
     proved require after.board.follows(before.board)
 
     // **Records.** Whatever the data, a save leaves each block of records as it is, unless all that
-    // it does is to join blocks. And if the archive is valid, every save keeps it so, and loses and
-    // changes no record.
+    // it does is to compact blocks. And if the archive is valid, every save keeps it so, and loses
+    // and changes no record.
     spec was = before.trace.archive
     spec now = after.trace.archive
     proved require now.keeps_blocks_of(was) or after.differs_only_in_blocks(before)
@@ -137,10 +137,10 @@ pub fn catch_up_first() fails Refusal {
 }
 
 // Call this once the batches have been saved.
-pub fn join_blocks(batches: [Batch]) fails Refusal {
+pub fn compact_blocks(batches: [Batch]) fails Refusal {
   scattered = current().trace.archive.scattered_groups(batches)
   for groups in scattered.chunks(groups_per_change) {
-    tidy(draft => draft.trace.join_blocks(groups))
+    tidy(draft => draft.trace.compact_blocks(groups))
   }
 }
 

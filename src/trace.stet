@@ -129,7 +129,7 @@ fn Trace.loose_end(self) -> LooseEnd {
 }
 
 // This only changes how the records are stored.
-pub fn Trace.join_blocks(edit self, groups: [Number]) {
+pub fn Trace.compact_blocks(edit self, groups: [Number]) {
   claim @differs_only_in_blocks(old self)
   claim if old @archive.is_valid() {
     @archive.is_valid() and identical(@history(), old @history())
@@ -137,5 +137,5 @@ pub fn Trace.join_blocks(edit self, groups: [Number]) {
 
   claim if old @is_valid() { @is_valid() }
 
-  for group in groups { @archive.join_blocks(group) }
+  for group in groups { @archive.compact_blocks(group) }
 }

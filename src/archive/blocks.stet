@@ -165,16 +165,16 @@ pub spec fn Archive.has_next(self, number: Number, next: Batch?) -> Bool {
 }
 
 // More would make a start a little faster, but leave it holding more memory.
-const enough_to_join = 2_048
+const replay_batch_size = 2_048
 
-// Returns the first records after this number. It joins up small blocks, since processors' buffers
-// leave many, and a start would be slow to take those one at a time.
+// Returns the first records after this number. It reads small blocks together, since processors'
+// buffers leave many, and a start would be slow to take those one at a time.
 pub fn Archive.batch_after(self, number: Number) -> Batch? {
   spec is_sound = @is_valid() and @splits_after(number)
   claim if is_sound { @has_next(number, result) }
 
   var batch = try @block_after(number)
-  while batch.records.size < enough_to_join {
+  while batch.records.size < replay_batch_size {
     next = @block_after(batch.last()) else break
     if next.first != batch.last() + 1 { break }
     batch.records.extend(next.records)
@@ -275,11 +275,11 @@ fn add_block(edit blocks: Blocks, batch: Batch, first: Int, end: Int) -> Int {
 // ## Compacting
 
 // Processors' buffers leave a block for nearly every record, which then takes two thirds more
-// memory. So once a group of this many numbers has all its records, its blocks are joined up.
+// memory. So once a group of this many numbers has all its records, its blocks are compacted.
 const group_size = 32
 const too_many_blocks = 8
 
-// Returns the first number of each group where a batch begins or ends, and that's worth joining up.
+// Returns the first number of each group where a batch begins or ends, and that's worth compacting.
 pub fn Archive.scattered_groups(self, batches: [Batch]) -> List<Number> {
   var groups = Set<Number>()
   for batch in batches {
@@ -304,7 +304,7 @@ fn Archive.scattered_run(self, group: Number) -> (Number, Number)? {
 }
 
 // Makes one block of those that begin in the group, but for the last, which may be large.
-pub fn Archive.join_blocks(edit self, group: Number) {
+pub fn Archive.compact_blocks(edit self, group: Number) {
   claim if old @is_valid() { @is_valid() and identical(@history(), old @history()) }
 
   (first, end) = @scattered_run(group) else return

@@ -168,7 +168,7 @@ fn stretches_between(stretches: Stretches, after: Int, through: Int) -> List<Str
 }
 
 // Puts one stretch in the place of the batch and those that touch it.
-fn join_up(
+fn join_stretches(
   edit stretches: Stretches,
   batch: Batch,
   touching: [Stretch],
