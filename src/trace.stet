@@ -23,6 +23,8 @@ pub const max_tasks = 65_536
 // it moved there.
 data Slack { record: Number = 0, cost: Int = 0 }
 
+type Lanes = store.Table<u32, Lane, store.Unsaved>
+
 pub type Trace {
   pub readonly archive: Archive = Archive(),
   pub readonly late_batches: Int = 0,  // While this stays the same, the trace has only grown.

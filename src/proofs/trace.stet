@@ -1,8 +1,6 @@
 // Why the table of lanes keeps up with the archive.
 part of trace
 
-type Lanes = store.Table<u32, Lane, store.Unsaved>
-
 spec fn spans_in(lanes: Lanes, task: u32) -> [Span] {
   if lanes.row(task) is some(lane) { lane.spans() } else { [blank_span] }
 }

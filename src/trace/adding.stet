@@ -219,7 +219,7 @@ fn Trace.update_lanes(
       prove spans_in(@lanes, task) == spans_in(old @lanes, task)
     }
 
-    lane = loose.tie(@loose_lane(task))
+    lane = loose.tie(stored_lane(@lanes, task))
     prove if is_sound { placement.before(task).matches(lane.spans()) }
     @lanes.put(task, weaving.weave(lane, task, placement, arrived.get(task) else []) else lane)
   }
@@ -256,7 +256,7 @@ fn Trace.update_processors(edit self, batch: Batch, placement: Placement) {
     }
 
     prove not processors[..at].has(processor)
-    lane = @stored_processor_lane(processor)
+    lane = stored_lane(@processor_lanes, processor)
     prove if is_sound {
       Holding { history: placement.was, processor }.timeline().matches(lane.spans())
     }

@@ -173,7 +173,7 @@ fn Trace.redo_task(edit self, edit pending: Backlog, task: u32) -> Size {
   claim identical(pending.processors, (old pending).processors)
   claim if is_sound { @has_lanes_for(pending) }
 
-  var draft = pending.task_draft(task, @loose_lane(task), @archive)
+  var draft = pending.task_draft(task, stored_lane(@lanes, task), @archive)
   spans = draft.redo_task(@archive, task, pending.arrived(task))
   pending.tasks = pending.tasks.past(task, draft)
   spec redone = draft
@@ -191,7 +191,7 @@ fn Trace.redo_processor(edit self, edit pending: Backlog, processor: Processor) 
   claim identical(self, Trace { ..old self, processor_lanes: @processor_lanes })
   claim if is_sound { @has_lanes_for(pending) }
 
-  var draft = pending.processor_draft(processor, @stored_processor_lane(processor), @archive)
+  var draft = pending.processor_draft(processor, stored_lane(@processor_lanes, processor), @archive)
   spans = draft.redo_processor(@archive, processor)
   pending.processors = pending.processors.past(processor, draft)
   spec redone = draft
@@ -216,7 +216,7 @@ fn Trace.redo_processor(edit self, edit pending: Backlog, processor: Processor) 
 fn Trace.redone_lane(self, pending: Backlog, task: u32) -> Lane {
   claim if @has_lanes_for(pending) { @timeline(task).matches(result.spans()) }
 
-  var draft = pending.task_draft(task, @loose_lane(task), @archive)
+  var draft = pending.task_draft(task, stored_lane(@lanes, task), @archive)
   arrived = pending.arrived(task)
   while not draft.is_done() {
     invariant if @has_lanes_for(pending) { draft.is_of_task(@timeline(task), pending.was) }
@@ -231,7 +231,7 @@ fn Trace.redone_processor_lane(self, pending: Backlog, processor: Processor) -> 
   spec line = @holding(processor).timeline()
   claim if @has_lanes_for(pending) { line.matches(result.spans()) }
 
-  var draft = pending.processor_draft(processor, @stored_processor_lane(processor), @archive)
+  var draft = pending.processor_draft(processor, stored_lane(@processor_lanes, processor), @archive)
   while not draft.is_done() {
     invariant if @has_lanes_for(pending) { draft.is_of(line) }
 

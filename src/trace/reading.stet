@@ -1,19 +1,20 @@
 // Reads a task's or a processor's lane, which is right even if the stored one isn't yet.
 part of trace
 
+// Returns the lane as its table has it, which may still have to be tied or redone.
+fn stored_lane(lanes: Lanes, key: u32) -> Lane {
+  claim result.spans() == spans_in(lanes, key)
+
+  lanes.get(key) else weaving.blank_lane()
+}
+
 // ## Tasks
 
 pub fn Trace.lane(self, task: u32) -> Lane {
   claim if @is_valid() or @has_valid_tasks() { @timeline(task).matches(result.spans()) }
 
   if @backlog_row.get(0) is some(pending) { return @redone_lane(pending, task) }
-  @loose_end().tie(@loose_lane(task))
-}
-
-fn Trace.loose_lane(self, task: u32) -> Lane {
-  claim result.spans() == spans_in(@lanes, task)
-
-  @lanes.get(task) else weaving.blank_lane()
+  @loose_end().tie(stored_lane(@lanes, task))
 }
 
 // Returns the task's last span before this record that began with a wake or a sleep. Only its start
@@ -29,7 +30,7 @@ pub fn Trace.wake_or_sleep_before(self, task: u32, number: Int) -> Span {
     }
   }
 
-  lane = if @is_caught_up() { @loose_lane(task) } else { @lane(task) }
+  lane = if @is_caught_up() { stored_lane(@lanes, task) } else { @lane(task) }
   lane.wake_or_sleep_before(number) else panic("record 0 counts as a sleep")
 }
 
@@ -59,7 +60,7 @@ pub fn Trace.processor_lane(self, processor: Processor) -> Lane {
   lane = if @backlog_row.get(0) is some(pending) {
     @redone_processor_lane(pending, processor)
   } else {
-    @stored_processor_lane(processor)
+    stored_lane(@processor_lanes, processor)
   }
 
   proof if @is_valid() {
@@ -68,12 +69,6 @@ pub fn Trace.processor_lane(self, processor: Processor) -> Lane {
   }
 
   lane
-}
-
-fn Trace.stored_processor_lane(self, processor: Processor) -> Lane {
-  claim result.spans() == spans_in(@processor_lanes, processor)
-
-  @processor_lanes.get(processor) else weaving.blank_lane()
 }
 
 fn Trace.processors(self) -> List<Processor> {

@@ -59,7 +59,9 @@ pub fn Trace.rebuilt(self) -> Trace {
   fresh
 }
 
-// Whether this has been given all of its lanes since the start.
+// Whether this has been given all of its lanes since the start. The lanes themselves can't tell,
+// since a trace may have none. But the slack isn't saved either, `restore_some` puts it in last,
+// and it's never removed.
 pub fn Trace.is_restored(self) -> Bool { @slack_row.has(0) }
 
 // Whether each lane so far is that of the rebuilt trace, and none has been skipped.
