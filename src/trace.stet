@@ -48,19 +48,28 @@ pub spec fn Trace.holding(self, processor: Processor) -> Holding {
 }
 
 // Every lane has just the spans that the records call for, once it's tied or redone.
-pub spec fn Trace.is_valid(self) -> Bool {
-  if @backlog_row.row(0) is some(pending) {
-    return @has_lanes_for(pending) and @history().has(@loose_record())
-  }
-
-  @has_valid_tasks() and are_processors_of(@processor_lanes, @history())
-}
+pub spec fn Trace.is_valid(self) -> Bool { @has_valid_tasks() and @has_valid_processors() }
 
 pub spec fn Trace.has_valid_tasks(self) -> Bool {
-  @archive.is_valid()
-    and @backlog_row.row(0) is none
-    and @history().has(@loose_record())
-    and are_lanes_of(@lanes, @history(), @loose_stretch())
+  @history().has(@loose_record()) and @has_tasks_for(@backlog_row.row(0))
+}
+
+spec fn Trace.has_valid_processors(self) -> Bool { @has_processors_for(@backlog_row.row(0)) }
+
+// Whether each task's lane is as far along as the backlog says, or up to date if there's none.
+spec fn Trace.has_tasks_for(self, unfinished: Backlog?) -> Bool {
+  @archive.is_valid() and match unfinished {
+    none => are_lanes_of(@lanes, @history(), @loose_stretch())
+    some(pending) => pending.is_for(@history()) and are_pending_tasks(@lanes, pending, @history())
+  }
+}
+
+spec fn Trace.has_processors_for(self, unfinished: Backlog?) -> Bool {
+  @archive.is_valid() and match unfinished {
+    none => are_processors_of(@processor_lanes, @history())
+    some(pending) =>
+      pending.is_for(@history()) and are_pending_processors(@processor_lanes, pending, @history())
+  }
 }
 
 spec fn Trace.loose_record(self) -> Number { @slack_row.row(0)?.record else 0 }

@@ -3,10 +3,7 @@ part of trace
 
 // Whether each lane is as far along as the backlog says.
 spec fn Trace.has_lanes_for(self, pending: Backlog) -> Bool {
-  @archive.is_valid()
-    and pending.is_for(@history())
-    and are_pending_tasks(@lanes, pending, @history())
-    and are_pending_processors(@processor_lanes, pending, @history())
+  @has_tasks_for(pending) and @has_processors_for(pending)
 }
 
 spec fn are_pending_tasks(lanes: Lanes, pending: Backlog, history: History) -> Bool {

@@ -214,12 +214,12 @@ fn Trace.redo_processor(edit self, edit pending: Backlog, processor: Processor) 
 // ## Reading a lane that's still in the backlog
 
 fn Trace.redone_lane(self, pending: Backlog, task: u32) -> Lane {
-  claim if @has_lanes_for(pending) { @timeline(task).matches(result.spans()) }
+  claim if @has_tasks_for(pending) { @timeline(task).matches(result.spans()) }
 
   var draft = pending.task_draft(task, stored_lane(@lanes, task), @archive)
   arrived = pending.arrived(task)
   while not draft.is_done() {
-    invariant if @has_lanes_for(pending) { draft.is_of_task(@timeline(task), pending.was) }
+    invariant if @has_tasks_for(pending) { draft.is_of_task(@timeline(task), pending.was) }
 
     _ = draft.redo_task(@archive, task, arrived)
   }
@@ -229,11 +229,11 @@ fn Trace.redone_lane(self, pending: Backlog, task: u32) -> Lane {
 
 fn Trace.redone_processor_lane(self, pending: Backlog, processor: Processor) -> Lane {
   spec line = @holding(processor).timeline()
-  claim if @has_lanes_for(pending) { line.matches(result.spans()) }
+  claim if @has_processors_for(pending) { line.matches(result.spans()) }
 
   var draft = pending.processor_draft(processor, stored_lane(@processor_lanes, processor), @archive)
   while not draft.is_done() {
-    invariant if @has_lanes_for(pending) { draft.is_of(line) }
+    invariant if @has_processors_for(pending) { draft.is_of(line) }
 
     _ = draft.redo_processor(@archive, processor)
   }

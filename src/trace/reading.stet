@@ -11,7 +11,7 @@ fn stored_lane(lanes: Lanes, key: u32) -> Lane {
 // ## Tasks
 
 pub fn Trace.lane(self, task: u32) -> Lane {
-  claim if @is_valid() or @has_valid_tasks() { @timeline(task).matches(result.spans()) }
+  claim if @has_valid_tasks() { @timeline(task).matches(result.spans()) }
 
   if @backlog_row.get(0) is some(pending) { return @redone_lane(pending, task) }
   @loose_end().tie(stored_lane(@lanes, task))
