@@ -10,7 +10,7 @@ part proofs/repairs
 import ./archive { Stretch }
 import ./history { History }
 import ./lanes { Lane }
-import ./records { Number }
+import ./records { Batch, Number }
 import ./spans { in_order, open_end, End, Span }
 import ./timeline { Timeline }
 import ./weaving { Placement }
@@ -56,12 +56,13 @@ pub fn LooseEnd.tie(self, lane: Lane) -> Lane {
   tied
 }
 
-// Returns the records before the gap that the batch opens, moves or fills.
-pub fn run_before_gap(placement: Placement, old_last: Stretch) -> Run {
-  if placement.stretch.first > old_last.last {
+// Returns the records before the gap that the batch opens, moves or fills. `stretch` is the one
+// that the batch ends up in, and `old_last` is the last stretch without the batch.
+pub fn run_before_gap(batch: Batch, stretch: Stretch, old_last: Stretch) -> Run {
+  if stretch.first > old_last.last {
     Run { first: old_last.first, last: old_last.last }
-  } else if placement.first < old_last.first {
-    Run { first: placement.stretch.first, last: placement.first - 1 }
+  } else if batch.first < old_last.first {
+    Run { first: stretch.first, last: batch.first - 1 }
   } else {
     no_run
   }
@@ -69,16 +70,14 @@ pub fn run_before_gap(placement: Placement, old_last: Stretch) -> Run {
 
 // A batch that fills a gap joins up the spans of each task that's on both sides of it. Either side
 // has all of those tasks, so this returns the shorter one.
-pub fn run_beside_join(placement: Placement) -> Run {
-  claim every task: u32 {
-    line = placement.after(task)
-    if result.misses(line) and Run { first: placement.first, last: placement.last }.misses(line) {
-      is_on_one_side(placement, task)
-    }
+pub fn run_beside_join(batch: Batch, stretch: Stretch) -> Run {
+  spec own = Run { first: batch.first, last: batch.last() }
+  claim every line: Timeline {
+    if result.misses(line) and own.misses(line) { is_on_one_side(line, own, stretch) }
   }
 
-  if placement.last == placement.stretch.last { return no_run }
-  before = Run { first: placement.stretch.first, last: placement.first - 1 }
-  after = Run { first: placement.last + 1, last: placement.stretch.last }
+  if batch.last() == stretch.last { return no_run }
+  before = Run { first: stretch.first, last: batch.first - 1 }
+  after = Run { first: batch.last() + 1, last: stretch.last }
   if before.size() < after.size() { before } else { after }
 }

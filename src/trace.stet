@@ -1,5 +1,5 @@
 // The trace: the saved records, and a lane for each task and processor that's worked out from them.
-part trace/adding, trace/catching_up, trace/reading, trace/starting
+part trace/adding, trace/catching_up, trace/planning, trace/reading, trace/starting
 part proofs/catching_up, proofs/trace
 
 import server/store
@@ -126,6 +126,13 @@ pub fn Trace.status(self) -> Status {
 }
 
 fn Trace.slack(self) -> Slack { @slack_row.get(0) else Slack {} }
+
+fn Trace.loose_run(self) -> Run {
+  claim if @archive.is_valid() and @history().has(@loose_record()) { result == @loose_stretch() }
+
+  stretch = @archive.stretch_at(@slack().record)
+  Run { first: stretch.first, last: stretch.last }
+}
 
 fn Trace.loose_end(self) -> LooseEnd {
   claim if @archive.is_valid() and @history().has(@loose_record()) {

@@ -119,10 +119,9 @@ pub spec fn Run.is_before_gap(self, placement: Placement) -> Bool {
 }
 
 // Whether the task has no record in the batch, and none on one side of it in its stretch.
-pub spec fn is_on_one_side(placement: Placement, task: u32) -> Bool {
-  (line, stretch) = (placement.after(task), placement.stretch)
-  Run { first: stretch.first, last: placement.last }.misses(line)
-    or Run { first: placement.first, last: stretch.last }.misses(line)
+pub spec fn is_on_one_side(line: Timeline, batch: Run, stretch: Stretch) -> Bool {
+  Run { first: stretch.first, last: batch.last }.misses(line)
+    or Run { first: batch.first, last: stretch.last }.misses(line)
 }
 
 // Whether the task can be left alone, as the loose stretch goes from `was_loose` to `loose`.
@@ -133,11 +132,12 @@ pub spec fn is_spared(
   was_loose: Run,
   loose: Run,
 ) -> Bool {
+  batch = Run { first: placement.first, last: placement.last }
   placement.is_right()
     and before_gap.is_before_gap(placement)
     and was_loose.is_none_or_stretch_of(placement.was)
     and loose.is_none_or_stretch_of(placement.now)
-    and is_on_one_side(placement, task)
+    and is_on_one_side(placement.after(task), batch, placement.stretch)
     and (loose.covers(before_gap) or before_gap.misses(placement.after(task)))
     and (loose.covers(was_loose) or was_loose.misses(placement.after(task)))
 }
@@ -168,7 +168,9 @@ pub proof fn spared_lane_stays(
 }
 
 proof fn start_stays(placement: Placement, task: u32, number: Int) {
-  require placement.is_right() and is_on_one_side(placement, task)
+  spec batch = Run { first: placement.first, last: placement.last }
+
+  require placement.is_right() and is_on_one_side(placement.after(task), batch, placement.stretch)
 
   spec was = placement.before(task)
   spec now = placement.after(task)

@@ -114,13 +114,13 @@ pub fn Trace.add(edit self, batch: Batch) -> Int {
 
   if batch.first < old_last.first { @late_batches += 1 }
   proof if is_valid { placed_right(placement, batch, old_last) }
-  before_gap = repairs.run_before_gap(placement, old_last)
+  before_gap = repairs.run_before_gap(batch, stretch, old_last)
   prove if is_valid {
     @history().has_all(before_gap.first, before_gap.last) and @loose_stretch().covers(loose.stretch)
   }
 
   to_edit = @choose_run_to_edit(before_gap, loose)
-  others = @tasks_in(to_edit) + @tasks_in(repairs.run_beside_join(placement))
+  others = @tasks_in(to_edit) + @tasks_in(repairs.run_beside_join(batch, stretch))
   @update_lanes(batch, placement, loose, others)
   proof if is_valid {
     all_lanes_are_right(
@@ -140,9 +140,7 @@ pub fn Trace.add(edit self, batch: Batch) -> Int {
   added
 }
 
-// Either the spans before the gap have to be edited, or the loose end has to move there, and then
-// those of its old stretch do. It moves once leaving it has cost as much as moving it would, so the
-// moves never cost more than the edits that led to them.
+// Chooses a repair, keeps its slack, and returns the run whose tasks have to be edited.
 fn Trace.choose_run_to_edit(edit self, before_gap: Run, loose: LooseEnd) -> Run {
   claim identical(self, Trace { ..old self, slack_row: @slack_row })
   claim if @archive.is_valid()
@@ -154,20 +152,10 @@ fn Trace.choose_run_to_edit(edit self, before_gap: Run, loose: LooseEnd) -> Run 
       and (@loose_stretch().covers(loose.stretch) or result == loose.stretch)
   }
 
-  if @loose_end().stretch.covers(before_gap) { return no_run }
-
-  cost = @slack().cost + @cost_of(before_gap)
-  if cost < @cost_of(loose.stretch) {
-    @slack_row.put(0, Slack { ..@slack(), cost })
-    before_gap
-  } else {
-    @slack_row.put(0, Slack { record: before_gap.first })
-    loose.stretch
-  }
+  repair = @repair_for(before_gap, loose.stretch) else return no_run
+  @slack_row.put(0, repair.slack)
+  repair.to_edit
 }
-
-// About how many steps it takes to visit the tasks that have a record in this run.
-fn Trace.cost_of(self, run: Run) -> Int { min(run.size(), @lanes.size()) }
 
 // Returns every task that has a record in this run, and perhaps others.
 fn Trace.tasks_in(self, run: Run) -> List<u32> {

@@ -18,35 +18,6 @@ fn Trace.edits_in(self, room: Int) -> Int {
   room / (2 * (512 + 40 * min(records_per_lane, 100)))
 }
 
-// About how many lanes `add` would edit for this batch.
-fn Trace.edits_for(self, batch: Batch) -> Int {
-  placement = Placement {
-    first: batch.first,
-    last: batch.last(),
-    stretch: @archive.stretch_with(batch),
-    is_at_end: false,
-    old_trace_end: 0,
-    was: proof_only(@history()),
-    now: proof_only(@history()),
-  }
-
-  before_gap = repairs.run_before_gap(placement, @archive.last_stretch())
-  loose = @loose_end().stretch
-  to_edit = if loose.first == before_gap.first or before_gap.size() == 0 {
-    no_run
-  } else if @slack().cost + @cost_of(before_gap) < @cost_of(loose) {
-    before_gap
-  } else {
-    loose
-  }
-
-  // Each record takes some room, and may be a new task's.
-  min(batch.records.size, @lanes.size() + batch.records.size / 8)
-    + @cost_of(to_edit)
-    + @cost_of(repairs.run_beside_join(placement))
-    + @processor_lanes.size()
-}
-
 // About how many edits take as long as working through a backlog of these batches.
 fn Trace.time_to_redo(self, batches: [Batch]) -> Int {
   reach = min(batches[batches.size - 1].last() - batches[0].first, @archive.record_count)
