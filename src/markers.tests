@@ -9,7 +9,7 @@ test "a viewer that catches up now and then has every marker, with its chain up 
   var rng = random.new(seed), saved = State.new(), seen = Seen()
   var shown = Map<Int, Marker>(), live_ids = Set<Int>()
   for batch in model.random_batches(edit rng, model.random_records(edit rng, 40)) {
-    _ = saved.add_records([batch], room: 1 << 30)
+    _ = saved.add_records([batch], budget: 1 << 30)
     from = rng.below(60)
     mark = Mark { task: u32(1 + rng.below(model.task_count)), from, to: from + 20, note: "" }
     _ = live_ids.add(saved.mark("ann", mark) catch _ { continue })
@@ -36,7 +36,7 @@ test "a viewer that catches up now and then has every marker, with its chain up 
 test "the board has room for 1,000 markers, and doesn't use an id again" {
   var saved = State.new()
   wait = [Record { time: 0, task: 1, event: :preempt }, Record { time: 9, task: 1, event: :run }]
-  _ = saved.add_records([Batch { first: 1, records: wait }], room: 1 << 30)
+  _ = saved.add_records([Batch { first: 1, records: wait }], budget: 1 << 30)
   mark = Mark { task: 1, from: 0, to: 9, note: "" }
   for id in 1..=1_000 { expect saved.mark("ann", mark) == id }
 
@@ -67,7 +67,7 @@ fn compare_markers_with_model(seed: u64, batches_at_once: Size) {
       records: all[first..].first_items(1 + rng.below(3)),
     })
 
-    _ = saved.add_records(batches, room: 1 << 30)
+    _ = saved.add_records(batches, budget: 1 << 30)
     for batch in batches { expected.add(batch) }
     for row in saved.board.rows.all().values() {
       Marker { task, at, stall, report, .. } = row.marker
@@ -99,7 +99,7 @@ test "a request that leaves a backlog brings the markers up to date all the same
   var rng = random.new(u64(each(0..3))), spare = State.new()
   all = model.random_records_on(edit rng, 13_000)
   for first in [1, 12_501] {
-    _ = spare.add_records([Batch { first, records: all[first - 1..][..500] }], room: 1 << 30)
+    _ = spare.add_records([Batch { first, records: all[first - 1..][..500] }], budget: 1 << 30)
   }
 
   for at in [480, 490, 499, 12_500, 12_505, 12_510] {
@@ -112,7 +112,7 @@ test "a request that leaves a backlog brings the markers up to date all the same
   var short = copy spare
   revision = spare.board.revision
   late = [Batch { first: 501, records: all[500..12_500] }]
-  expect short.add_records(late, room: 0) == spare.add_records(late, room: 1 << 30)
+  expect short.add_records(late, budget: 0) == spare.add_records(late, budget: 1 << 30)
   expect spare.trace.is_caught_up() and not short.trace.is_caught_up()
   expect short.board.revision > revision
   expect short.board.rows.all().to_list() == spare.board.rows.all().to_list()

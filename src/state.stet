@@ -163,7 +163,7 @@ fn refusal_for(failure: error.Error) -> Refusal {
 pub fn State.revision(self) -> Int { @trace.archive.record_count + @board.revision }
 
 // Adds all that one request has brought, and returns how many of the records were new.
-pub fn State.add_records(edit self, batches: [Batch], room: Int) -> Int {
+pub fn State.add_records(edit self, batches: [Batch], budget: Int) -> Int {
   require not batches.is_empty()
   proved require @trace.is_caught_up()
   claim @board.follows(old @board)
@@ -174,7 +174,7 @@ pub fn State.add_records(edit self, batches: [Batch], room: Int) -> Int {
   // A batch can change the time from the start of its gap until the start of the next.
   firsts = batches.map(batch => batch.first).sorted()
   known_until = @trace.archive.stretch_at(firsts[0]).end
-  added = @trace.add_all(batches, room)
+  added = @trace.add_all(batches, budget)
   proof if old @is_valid() {
     markers.stays_valid(@board, (old @trace).history(), @trace.history())
   }

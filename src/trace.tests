@@ -186,15 +186,15 @@ test "a trace reads the same throughout a backlog whose lanes are redone in seve
 }
 
 test "a large request leaves a backlog only when memory is short, and the quota holds for it" {
-  room = each(0, 1 << 40)
+  budget = each(0, 1 << 40)
   var trace = Trace()
   for first in 1..=65_536 by 16_384 {
     batch = List.filled_by(16_384, i => Record { time: 0, task: u32(first + i), event: :run })
-    expect trace.add_all([Batch { first, records: batch }], room) == 16_384
-    expect trace.is_caught_up() == (room > 0)
-    while not trace.is_caught_up() { trace.catch_up(room) }
+    expect trace.add_all([Batch { first, records: batch }], budget) == 16_384
+    expect trace.is_caught_up() == (budget > 0)
+    while not trace.is_caught_up() { trace.catch_up(budget) }
   }
 
   extra = List.filled_by(2_000, i => Record { time: 1, task: u32(65_537 - i), event: :run })
-  expect trace.add_all([Batch { first: 65_537, records: extra }], room) fails :full
+  expect trace.add_all([Batch { first: 65_537, records: extra }], budget) fails :full
 }

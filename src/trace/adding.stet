@@ -2,9 +2,9 @@
 part of trace
 
 // Adds the batches' new records, and returns how many there were. The batches may overlap, and come
-// in any order. If their lanes take more than about `room` bytes to edit, some are left as a
+// in any order. If their lanes take more than about `budget` bytes to edit, some are left as a
 // backlog. If this fails, discard the trace.
-pub fn Trace.add_all(edit self, batches: [Batch], room: Int) -> Int {
+pub fn Trace.add_all(edit self, batches: [Batch], budget: Int) -> Int {
   proved require @is_caught_up()
   spec was = old @history()
   spec is_valid = old @is_valid()
@@ -25,7 +25,7 @@ pub fn Trace.add_all(edit self, batches: [Batch], room: Int) -> Int {
     }
   }
 
-  var added = 0, edits = 0
+  var added = 0, planner = Planner { budget }
   for at, batch in batches {
     invariant @is_caught_up() and @archive.has_grown_from(old @archive)
     invariant if is_valid {
@@ -46,17 +46,14 @@ pub fn Trace.add_all(edit self, batches: [Batch], room: Int) -> Int {
       history.part_has_room(whole, before, batch)
     }
 
-    // Redoing the lanes takes less memory than weaving, and less time too if there are many gaps.
-    to_come = (batches.size - at - 1) * (1 + @processor_lanes.size())
-    is_slow = edits + to_come > @time_to_redo(batches[at..])
-    edits += @edits_for(batch)
-    if is_slow or edits + to_come > max(@edits_in(room), always_affordable) {
+    plan = planner.next_plan(self, batches[at..])
+    if plan is not :weave {
       added += @put_off(batches[at..])
       proof if is_valid {
         history.adding_the_rest(@history(), before, was, batches, at)
       }
 
-      if is_slow { @redo_next(@edits_in(room - 2_048 * batches.size)) }
+      if plan is :redo_now { @redo_next(planner.edits_to_redo(self, batches)) }
       return added
     }
 

@@ -1,28 +1,9 @@
 // How the trace puts off a large request's lanes, and then works through them.
 part of trace
 
-// Requests this small are woven in however short memory is, which is quicker than a backlog.
-const always_affordable = 1_280
-
-// Catching up goes on by this many lanes a change however short memory is.
-const least_progress = 128
-
 pub fn Trace.is_caught_up(self) -> Bool { not @backlog_row.has(0) }
 
 pub fn Trace.has_few_tasks(self) -> Bool { @lanes.size() <= 8 }
-
-// About how many lanes one change can edit in this many bytes. An edit replaces the lane's row, a
-// node of spans and the nodes above it, and the runtime may copy what's new.
-fn Trace.edits_in(self, room: Int) -> Int {
-  records_per_lane = @archive.record_count / max(@lanes.size(), 1)
-  room / (2 * (512 + 40 * min(records_per_lane, 100)))
-}
-
-// About how many edits take as long as working through a backlog of these batches.
-fn Trace.time_to_redo(self, batches: [Batch]) -> Int {
-  reach = min(batches[batches.size - 1].last() - batches[0].first, @archive.record_count)
-  @lanes.size() + reach * (8 + @processor_lanes.size()) / 1_000
-}
 
 // Adds the batches' new records to the archive, and leaves their lanes as a backlog. Returns how
 // many there were.
@@ -33,7 +14,7 @@ fn Trace.put_off(edit self, batches: [Batch]) -> Int {
   spec is_valid = old @is_valid()
   claim if succeeds { @archive.has_grown_from(old @archive) }
 
-  // **Room.** The trace is as valid with a backlog as it would be with the batches woven in.
+  // **Backlogs.** The trace is as valid with a backlog as it would be with the batches woven in.
   claim if is_valid and succeeds {
     @is_valid()
       and @follows(old self)
@@ -102,8 +83,14 @@ fn add_missing(edit lanes: Lanes, keys: [u32], blank: Lane) {
   }
 }
 
+// Catching up goes on by this many edits a change however short memory is.
+const least_progress = 128
+
+// A long piece replaces many of a lane's nodes, so each two full ones count as another edit.
+const spans_per_edit = 128
+
 // Works through as much of the backlog as one change can in this many bytes.
-pub fn Trace.catch_up(edit self, room: Int) { @redo_next(max(@edits_in(room), least_progress)) }
+pub fn Trace.catch_up(edit self, budget: Int) { @redo_next(max(@edits_in(budget), least_progress)) }
 
 fn Trace.redo_next(edit self, edits: Int) {
   spec is_valid = old @is_valid()
@@ -124,7 +111,7 @@ fn Trace.redo_next(edit self, edits: Int) {
       return @backlog_row.remove(0)
     }
 
-    left -= 1 + spans / 128
+    left -= 1 + spans / spans_per_edit
   }
 
   @backlog_row.put(0, pending)
