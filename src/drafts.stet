@@ -4,6 +4,7 @@ part proofs/drafts
 
 import ./archive { Archive, Stretch }
 import ./history { History }
+import ./holders { holder_before }
 import ./holding { Holding }
 import ./lanes { Lane }
 import ./records { Number, Processor, TaskId }
@@ -121,45 +122,26 @@ pub fn Draft.redo_processor(edit self, source: Archive, processor: Processor) ->
   if @is_done() { return 0 }
   first = (source.first_from(@stale.first) else @stale.last).clamp(@stale.first, @stale.last)
   last = min(first + records_per_piece - 1, @stale.last)
-  var holder = @holder_before(source, first, proof_only(held)), starts = List<Span>()
+  latest = @lane.span_before(@stale.first) else panic("every lane begins with record 0")
+  held_by = holder_before(source, first, latest, source.stretch_at(first), proof_only(held))
+  var holder = holders.Holder { processor, task: held_by }, starts = List<Span>()
   proof holding.spans_begin(held)
   for at, found in source.records_between(first, last) {
     invariant every span in starts { first <= span.number < first + at }
-    invariant if is_sound { holder == held.holder_after(first + at - 1) }
+    invariant if is_sound { holder.task == held.holder_after(first + at - 1) }
     invariant if is_sound { are_starts(starts, line, @stale.first, first + at - 1) }
 
-    number = first + at
     record = found else {
-      holder = none
+      holder.task = none
       continue
     }
 
-    if record.event is :run and record.processor == processor {
-      holder = record.task
-      starts.push(Span { number, event: :run, from: record.time, to: open_end })
-    } else if holder == record.task and record.event is not :wake(_) {
-      holder = none
-      starts.push(Span { number, event: :sleep, from: record.time, to: open_end })
+    if holder.pass(record) is some(event) {
+      starts.push(Span { number: first + at, event, from: record.time, to: open_end })
     }
   }
 
   @redo(source, last, starts, proof_only(line))
-}
-
-// Returns who holds the processor just before this record, which is the first that's stale.
-fn Draft.holder_before(self, source: Archive, number: Number, held: ProofOnly<Holding>) -> TaskId? {
-  spec is_sound = source.is_valid()
-    and identical(held.history, source.history())
-    and @is_of(held.timeline())
-    and @stale.first <= number <= @stale.last
-    and source.history().has_none(@stale.first, number - 1)
-  claim if is_sound { result == held.holder_after(number - 1) }
-
-  span = @lane.span_before(@stale.first) else panic("every lane begins with record 0")
-  proof holding.spans_begin(held)
-  proof if is_sound { holding.holder_in_span(held, span.number, number - 1) }
-  if span.event is not :run or source.stretch_at(span.number).last < number - 1 { return none }
-  source.record(span.number).task
 }
 
 // Redoes the stale spans through record `last`. `starts` are the lane's records among those, in

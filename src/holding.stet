@@ -1,5 +1,5 @@
 // Who holds a processor, given the records that have arrived. Only claims use this, and it shares
-// no code with holds.stet.
+// no code with holders.stet or holds.stet.
 //
 // A processor's spans are those of a stand-in task, which runs whenever any task takes the
 // processor, and sleeps when its holder lets go. Like any task, the stand-in is unknown until its

@@ -2,7 +2,7 @@
 // counts as running and idle time as asleep. A hold's task is that of the record that began it.
 part proofs/holds
 
-import ./archive { Archive }
+import ./holders { holder_before }
 import ./holding { stand_in, Holding }
 import ./lanes { Lane }
 import ./records { Batch, Processor, TaskId }
@@ -48,26 +48,24 @@ pub fn weave(
     now.timeline().matches(if result is some(edited) { edited.spans() } else { lane.spans() })
   }
 
-  var holder = holder_before(source.archive, lane, placement), arrived = List<Span>()
+  latest = lane.span_before(batch.first) else panic("every lane begins with record 0")
+  held_by = holder_before(source.archive, batch.first, latest, placement.stretch, proof_only(was))
+  var holder = holders.Holder { processor, task: held_by }, arrived = List<Span>()
   proof if is_sound { holding.same_through(was, now, placement.first - 1) }
   to = placement.known_until()
   for i, record in batch.records {
     invariant is_run_of(arrived, batch.first, batch.first + i - 1)
-    invariant if is_sound { holder == now.holder_after(batch.first + i - 1) }
+    invariant if is_sound { holder.task == now.holder_after(batch.first + i - 1) }
     invariant if is_sound { are_arrivals(arrived, now, placement, batch.first + i - 1) }
 
     prove if is_sound { placement.now.record(batch.first + i) == record }
-    if record.event is :run and record.processor == processor {
-      holder = record.task
-      arrived.push(Span { number: batch.first + i, event: :run, from: record.time, to })
-    } else if holder == record.task and record.event is not :wake(_) {
-      holder = none
-      arrived.push(Span { number: batch.first + i, event: :sleep, from: record.time, to })
+    if holder.pass(record) is some(event) {
+      arrived.push(Span { number: batch.first + i, event, from: record.time, to })
     }
   }
 
   var last = placement.last
-  if holder is some(task) and later_release(source, lane, task, placement) is some(release) {
+  if holder.task is some(task) and later_release(source, lane, task, placement) is some(release) {
     proof if is_sound { release_is_next(release.number, task, processor, placement) }
     arrived.push(release)
     last = release.number
@@ -85,39 +83,6 @@ pub fn weave(
   }
 
   weaving.weave(lane, stand_in, translated, arrived)
-}
-
-fn holder_before(source: Archive, lane: Lane, placement: Placement) -> TaskId? {
-  spec is_sound =
-    placement.is_right() and source.is_valid() and source.history().includes(placement.now)
-  claim every processor: Processor {
-    was = Holding { history: placement.was, processor }
-    if is_sound and was.timeline().matches(lane.spans()) {
-      result == was.holder_after(placement.first - 1)
-    }
-  }
-
-  span = lane.span_before(placement.first) else panic("every lane begins with record 0")
-  prove every processor: Processor {
-    was = Holding { history: placement.was, processor }
-    if is_sound and was.timeline().matches(lane.spans()) {
-      was.holder_after(placement.first - 1)
-          == if span.event is :run and span.began_since(placement.stretch.first) {
-            placement.was.record(span.number)?.task
-          } else {
-            none
-          }
-        and placement.was.has(span.number)
-    }
-  } by {
-    was = Holding { history: placement.was, processor }
-    if is_sound and was.timeline().matches(lane.spans()) {
-      holding.holder_in_span(was, span.number, placement.first - 1)
-    }
-  }
-
-  if span.event is not :run or not span.began_since(placement.stretch.first) { return none }
-  source.record(span.number).task
 }
 
 // A batch that fills a gap may leave a task holding the processor. Then a record from beyond the
