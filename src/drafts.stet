@@ -184,10 +184,7 @@ fn Draft.redo(
 
     if span.number <= open.number { continue }
     proof if is_sound { next_record(line, open, stretch, span) }
-
-    // A kernel may wake a task that's already awake, which changes nothing.
-    is_awake = open.event is not :sleep and span.number <= stretch.last
-    if is_awake and span.event is :wake(_) { continue }
+    if span.number <= stretch.last and weaving.is_needless_wake(open, span) { continue }
 
     redone.push(ended(open, stretch, span))
     open = span

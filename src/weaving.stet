@@ -233,9 +233,7 @@ fn append(edit woven: List<Span>, span: Span, stretch: Stretch) {
 
   edit previous = woven[woven.size - 1]
   if previous.began_since(stretch.first) {
-    // A kernel may wake a task that's already awake. That mustn't end a run, or split a stall into
-    // two waits that are both under the limit.
-    if span.event is :wake(_) and previous.activity() is not :asleep {
+    if is_needless_wake(previous, span) {
       previous.to = span.to
       return
     }
@@ -244,4 +242,11 @@ fn append(edit woven: List<Span>, span: Span, stretch: Stretch) {
   }
 
   woven.push(span)
+}
+
+// A kernel may wake a task that's already awake. That mustn't end a run, or split a stall into two
+// waits that are both under the limit. The spans have to be of one stretch, since nothing is known
+// past a gap.
+pub fn is_needless_wake(previous: Span, next: Span) -> Bool {
+  next.event is :wake(_) and previous.activity() is not :asleep
 }
