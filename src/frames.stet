@@ -16,9 +16,9 @@ pub fn read(edit connection: listener.Connection, max_size: Size) -> List<u8> {
 
 // Passes over the frame and returns none if there's no memory for it, where `read` would wait for
 // some and then end the connection.
-pub fn read_if_room(edit connection: listener.Connection, max_size: Size) -> List<u8>? {
+pub fn read_if_fits(edit connection: listener.Connection, max_size: Size) -> List<u8>? {
   var left = read_size(edit connection, max_size), body = List<u8>()
-  is_kept = left <= always_fits or memory.has_room_for(left)
+  is_kept = left <= always_fits or memory.can_hold(left)
   if is_kept { body.reserve(left) }
   while left > 0 {
     if connection.buffered_size() == 0 { connection.fill_buffer() }

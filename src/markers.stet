@@ -218,7 +218,7 @@ pub fn Board.news_of(self, id: MarkerId) -> News {
 
 // Returns the ids of the markers that the viewer has to be told of, and takes it as told. A full
 // board is more than a viewer's task may hold when memory is short, so this keeps no marker.
-pub fn Seen.catch_up(edit self, board: Board) -> List<MarkerId> {
+pub fn Seen.take_news(edit self, board: Board) -> List<MarkerId> {
   // **Markers.** A viewer that had an earlier board is told of every difference.
   claim every earlier: Board {
     if (old self).is_of(earlier) and board.follows(earlier) {

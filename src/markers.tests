@@ -19,7 +19,7 @@ test "a viewer that catches up now and then has every marker, with its chain up 
     }
 
     if rng.below(2) == 0 { continue }
-    for told in seen.catch_up(saved.board) {
+    for told in seen.take_news(saved.board) {
       match saved.board.news_of(told) {
         :changed(id, marker) => shown[id] = marker
         :removed(id) => { expect shown.swap_remove(id) is not none }

@@ -49,28 +49,34 @@ pub fn retrying<T: Copy + Owned>(work: concurrent fn(Bool) -> T fails EndReason)
 pub fn outlast_shortage() -> Bool {
   limit = runtime.read(:memory_limit) else return true
   deadline = Clock.monotonic() + 2s
-  while left() < max(3 << 20, limit / 100) {
+  while bytes_for_drawing() < max(3 << 20, limit / 100) {
     if Clock.monotonic() >= deadline or tasks.sleep(pause) is not :woke { return false }
   }
 
   true
 }
 
-// Whether the trace and the pictures have gone past the 75% of memory at which the store is full.
-pub fn is_overfull() -> Bool { serving.lasts_past(76, pages: 0) }
+// This is one more than the 75% at which the store is full, so that a batch that only just fitted
+// can still have its backlog worked through.
+const overfull_percent = 76
+
+// Whether the trace and the pictures have begun to take what a full store leaves for drawing.
+pub fn is_overfull() -> Bool { serving.lasts_past(overfull_percent, pages: 0) }
 
 // Whether this task may hold that many bytes now. The runtime sometimes copies what a task holds.
-pub fn has_room_for(bytes: Size) -> Bool {
+pub fn can_hold(bytes: Size) -> Bool {
   limit = runtime.read(:memory_limit) else return true
   used = runtime.read(:memory) else return true
   2 * bytes <= serving.may_hold(used, limit)
 }
 
-// How many more bytes can be in use before the runtime holds every task to very little.
-pub fn room() -> Int { bytes_until(:large) }
+// How many more bytes can be in use before the store is full, at three quarters of the limit. From
+// there the runtime holds every task to very little.
+pub fn bytes_until_full() -> Int { bytes_until(:large) }
 
-// How many more bytes can be in use before the runtime stops all but the smallest tasks.
-pub fn left() -> Int { bytes_until(:calls) }
+// How many more bytes can be in use before the runtime stops all but the smallest tasks. That's
+// an eighth of the limit further, which only viewers can use.
+pub fn bytes_for_drawing() -> Int { bytes_until(:calls) }
 
 fn bytes_until(split: serving.Split) -> Int {
   limit = runtime.read(:memory_limit) else return Size.max_items()

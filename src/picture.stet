@@ -202,7 +202,7 @@ fn Grid.redraw(edit self, now: Snapshot, stale: Range) {
         else fail listener.EndReason.aborted
 
       // This doesn't wait, so only one viewer at a time has a copy of a lane.
-      :left_in(source) => memory.or_full(max(memory.left() * 3 / 4, 0), () => {
+      :left_in(source) => memory.or_full(max(memory.bytes_for_drawing() * 3 / 4, 0), () => {
         @redrawn_row(row, lane_of(@view, row, source), end, stale, history)
       })
     }

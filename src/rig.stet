@@ -14,7 +14,7 @@ const gaps_per_page = 1_000
 pub fn serve(edit connection: listener.Connection) {
   loop {
     connection.mark_idle()
-    body = frames.read_if_room(edit connection, requests.max_rig_request_size)
+    body = frames.read_if_fits(edit connection, requests.max_rig_request_size)
     reply = memory.or_refuse(() => respond(parse(body else fail Refusal.full))) catch refusal {
       // The client may be speaking another protocol, so nothing after a malformed frame is run.
       if refusal is :malformed { return connection.send(messages.refused(refusal)) }
@@ -52,7 +52,7 @@ fn respond(request: RigRequest) -> List<u8> {
 fn add_records(batches: [Batch]) -> List<u8> {
   loop {
     state.catch_up_first()
-    room = memory.room()
+    room = memory.bytes_until_full()
     reply = state.change(draft => {
       if not draft.trace.is_caught_up() { return none }  // Another rig has just left a backlog.
       added = draft.add_records(batches, room)

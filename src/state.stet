@@ -121,7 +121,7 @@ pub fn catch_up(max_room: Int = Int.max_value()) fails Refusal {
       fail Refusal.full
     }
 
-    room = min(memory.room(), max_room)
+    room = min(memory.bytes_until_full(), max_room)
     tidy(draft => draft.trace.catch_up(room))
   }
 }

@@ -124,7 +124,7 @@ fn Session.send_updates(edit self, edit connection: listener.Connection) {
 
   give_way(@picture)
   (redrawn, board) = draw_update(@picture)
-  for id in @markers.catch_up(board) { connection.send(messages.marker_news(board.news_of(id))) }
+  for id in @markers.take_news(board) { connection.send(messages.marker_news(board.news_of(id))) }
   @picture.send_changes(edit connection, redrawn)
 }
 
@@ -167,5 +167,5 @@ fn help_to_catch_up() -> Bool {
 fn take_snapshot(shown: Picture, source: Trace, is_stuck: Bool) -> Snapshot {
   if source.is_caught_up() { return shown.snapshot(source) }
   if is_stuck { return picture.whole_snapshot(source) }
-  memory.or_full(max(memory.room() / 4, small_copy), () => shown.snapshot(source))
+  memory.or_full(max(memory.bytes_until_full() / 4, small_copy), () => shown.snapshot(source))
 }
