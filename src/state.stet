@@ -103,8 +103,23 @@ pub fn current() -> Frozen<State> { Startup.state() else database.state() }
 // Returns once the change is on disk. If `apply` refuses, none of its edits are kept.
 pub fn change<T: Copy + Owned>(apply: pure fn(edit State) -> T fails Refusal) -> T fails Refusal {
   restore()
-  database.change(rules.no_caller(), (state, _) => apply(edit state)) catch error.Error(failure) {
-    fail refusal_for(failure)
+  save((state, _) => apply(edit state))
+}
+
+// Makes a small change that viewers can't see, and that has to go on when memory is full.
+fn tidy(apply: pure fn(edit State)) fails Refusal {
+  save((state, tx) => {
+    tx.allow_when_full()
+    apply(edit state)
+  })
+}
+
+fn save<T: Copy + Owned>(apply: pure fn(edit State, edit saved_state.Tx) -> T fails Refusal) -> T
+    fails Refusal {
+  caller = rules.no_caller()
+  database.change(caller, (state, tx) => apply(edit state, edit tx)) catch error.Error(failure) {
+    Log.line("can't save a change: {failure}")
+    fail if failure.status == 507 { Refusal.full } else { Refusal.unavailable }
   }
 }
 
@@ -142,21 +157,6 @@ pub fn compact_blocks(batches: [Batch]) fails Refusal {
   for groups in scattered.chunks(groups_per_change) {
     tidy(draft => draft.trace.compact_blocks(groups))
   }
-}
-
-// Makes a small change that viewers can't see, and that has to go on when memory is full.
-fn tidy(apply: pure fn(edit State)) fails Refusal {
-  database.change(rules.no_caller(), (state, tx) => {
-    tx.allow_when_full()
-    apply(edit state)
-  }) catch failure {
-    fail refusal_for(failure)
-  }
-}
-
-fn refusal_for(failure: error.Error) -> Refusal {
-  Log.line("can't save a change: {failure}")
-  if failure.status == 507 { :full } else { :unavailable }
 }
 
 // This goes up with each change that viewers have to hear of.
