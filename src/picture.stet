@@ -7,10 +7,10 @@ import server/listener
 import ./columns { all_columns, no_columns, Range, View, Width }
 import ./history { History }
 import ./lanes { Lane }
-import ./memory
 import ./messages
 import ./records { Time }
 import ./rows { Row }
+import ./shortage
 import ./timeline
 import ./trace { Status, Trace }
 
@@ -200,9 +200,7 @@ fn Grid.redraw(edit self, now: Snapshot, stale: Range) {
       // A large view takes a while, and mustn't hold up the rig or the other viewers.
       :taken(lanes) => cores.compute(() => @redrawn_row(row, lanes[row], end, stale, history))
         else fail listener.EndReason.aborted
-
-      // This doesn't wait, so only one viewer at a time has a copy of a lane.
-      :left_in(source) => memory.or_full(max(memory.bytes_for_drawing() * 3 / 4, 0), () => {
+      :left_in(source) => shortage.draw_alone(() => {
         @redrawn_row(row, lane_of(@view, row, source), end, stale, history)
       })
     }
@@ -253,7 +251,7 @@ pub fn Picture.send_changes(edit self, edit connection: listener.Connection, red
       stale = was.stale_columns(@status, status)
       for row, fresh in now.rows {
         if fresh != was.rows[row] {
-          connection.send(memory.retrying(_ => row_frame(row, fresh, was.rows[row], stale)))
+          connection.send(shortage.retrying(() => row_frame(row, fresh, was.rows[row], stale)))
         }
       }
     }

@@ -7,6 +7,7 @@ import ./messages
 import ./records { Batch }
 import ./refusal { Refusal }
 import ./requests { RigRequest }
+import ./shortage
 import ./state
 
 const gaps_per_page = 1_000
@@ -15,20 +16,19 @@ pub fn serve(edit connection: listener.Connection) {
   loop {
     connection.mark_idle()
     body = frames.read_if_fits(edit connection, requests.max_rig_request_size)
-    reply = memory.or_refuse(() => respond(parse(body else fail Refusal.full))) catch refusal {
+    reply = shortage.or_refuse(() => respond(parse(body else fail Refusal.full))) catch refusal {
       // The client may be speaking another protocol, so nothing after a malformed frame is run.
       if refusal is :malformed { return connection.send(messages.refused(refusal)) }
       messages.refused(refusal)
     }
 
-    // The reply stands even if this fails, and the next batch will try again.
-    memory.or_refuse(() => state.catch_up()) catch _ {}
+    shortage.catch_up_before_replying()
     connection.send(reply)
   }
 }
 
 // Sorting a buffer takes megabytes, which are only given back when the task that took them ends.
-fn parse(body: [u8]) -> RigRequest { memory.or_refuse(() => requests.parse_rig_request(body)) }
+fn parse(body: [u8]) -> RigRequest { shortage.or_refuse(() => requests.parse_rig_request(body)) }
 
 fn respond(request: RigRequest) -> List<u8> {
   // Records and names are confirmed only once the store has said that they're on disk.
@@ -51,16 +51,17 @@ fn respond(request: RigRequest) -> List<u8> {
 // It's all one change, so that it's saved and shown whole or not at all.
 fn add_records(batches: [Batch]) -> List<u8> {
   loop {
-    state.catch_up_first()
-    room = memory.bytes_until_full()
+    shortage.catch_up_before_adding()
+    budget = memory.bytes_until_full()
     reply = state.change(draft => {
       if not draft.trace.is_caught_up() { return none }  // Another rig has just left a backlog.
-      added = draft.add_records(batches, room)
+      added = draft.add_records(batches, budget)
       some(messages.accepted(added, draft.trace.archive.complete_through()))
     })
 
     if reply is some(accepted) {
-      memory.or_refuse(() => state.compact_blocks(batches)) catch _ {}  // They're saved either way.
+      // They're saved either way.
+      shortage.or_refuse(() => state.compact_blocks(batches)) catch _ {}
       return accepted
     }
   }

@@ -1,12 +1,9 @@
 // The saved state, and the one way to change it.
 import error
-import serving
-import tasks
 import server/rules
 import server/saved_state
 import server/store
 import ./markers { Board, Mark, MarkerId }
-import ./memory
 import ./records { Batch, Name, TaskId }
 import ./refusal { Refusal }
 import ./trace { Trace }
@@ -123,33 +120,10 @@ fn save<T: Copy + Owned>(apply: pure fn(edit State, edit saved_state.Tx) -> T fa
   }
 }
 
-// Works through the trace's backlog, if it has one. The lanes that a change replaces aren't always
-// freed at once, since the store keeps some for a while and viewers may be drawing them. So this
-// stops as full before it takes the room that viewers need. With few tasks, even one lane may be
-// too large for a viewer to copy, so it then waits for the viewers and tries to finish.
-pub fn catch_up(max_room: Int = Int.max_value()) fails Refusal {
-  var is_worth_waiting = true
-  while not database.state().trace.is_caught_up() {
-    if database.state().trace.has_few_tasks() {
-      if is_worth_waiting { is_worth_waiting = memory.outlast_shortage() }
-    } else if memory.is_overfull() {
-      fail Refusal.full
-    }
+// Works through as much of the trace's backlog as one change can in this many bytes.
+pub fn take_step(budget: Int) fails Refusal { tidy(draft => draft.trace.catch_up(budget)) }
 
-    room = min(memory.bytes_until_full(), max_room)
-    tidy(draft => draft.trace.catch_up(room))
-  }
-}
-
-// Catches up at the start of a request. That saves nothing of the request's, so if memory then runs
-// out, it's still to be refused as full and not as unavailable.
-pub fn catch_up_first() fails Refusal {
-  tasks.isolated(() => catch_up()) catch tasks.StopReport(stop) {
-    fail if stop.reason is :memory { Refusal.full } else { Refusal.unavailable }
-  }
-
-  serving.restart_side_effects()
-}
+pub fn take_small_step() fails Refusal { tidy(draft => draft.trace.catch_up_a_little()) }
 
 // Call this once the batches have been saved.
 pub fn compact_blocks(batches: [Batch]) fails Refusal {

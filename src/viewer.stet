@@ -5,21 +5,17 @@ import server/saved_state
 import ./columns { View, Width }
 import ./frames
 import ./markers { Board, Seen }
-import ./memory
 import ./messages
-import ./picture { Picture, Snapshot }
+import ./picture { Picture }
 import ./records { Name }
 import ./refusal { Refusal }
 import ./reports
 import ./requests { ViewerRequest }
 import ./room { Leader, Seat }
+import ./shortage
 import ./state { State }
-import ./trace { Trace }
 
 const tasks_per_page = 1_000
-
-// A viewer may copy this many bytes of lanes however full the trace is.
-const small_copy = 512 << 10
 
 type Focus = nothing | own(view: View, width: Width) | following(Width)
 
@@ -86,8 +82,10 @@ fn Session.respond(edit self, request: ViewerRequest) -> List<u8> {
       @focus = :following(width)
       room.step_down(@seat.id)
     }
-    :mark(mark) =>
-      return messages.marked(memory.or_refuse(() => state.change(draft => draft.mark(@name, mark))))
+    :mark(mark) => {
+      id = shortage.or_refuse(() => state.change(draft => draft.mark(@name, mark)))
+      return messages.marked(id)
+    }
     :unmark(id) => state.change(draft => draft.board.remove(id))
   }
 
@@ -96,7 +94,7 @@ fn Session.respond(edit self, request: ViewerRequest) -> List<u8> {
 
 // Working out a reply can take a while, and mustn't hold up the rig or the other viewers.
 fn read(reply_from: pure fn(State) -> List<u8>) -> List<u8> {
-  memory.or_refuse(() => {
+  shortage.or_refuse(() => {
     saved = state.current()
     cores.compute(() => reply_from(saved)) else fail Refusal.unavailable
   })
@@ -122,18 +120,10 @@ fn Session.send_updates(edit self, edit connection: listener.Connection) {
     }
   }
 
-  give_way(@picture)
+  shortage.give_way(@picture)
   (redrawn, board) = draw_update(@picture)
   for id in @markers.take_news(board) { connection.send(messages.marker_news(board.news_of(id))) }
   @picture.send_changes(edit connection, redrawn)
-}
-
-// Disconnects a viewer with a large picture, if others may have no room for ordinary ones.
-fn give_way(shown: Picture) {
-  if shown.is_large() and not memory.outlast_shortage() {
-    Log.line("disconnecting a viewer, since there's no memory for its large view")
-    fail listener.EndReason.aborted
-  }
 }
 
 // Returns the picture and the markers as they are now. It's all drawn before any is sent, since a
@@ -141,31 +131,19 @@ fn give_way(shown: Picture) {
 fn draw_update(shown: Picture) -> (Picture, Board) {
   claim if succeeds { result.0.has_view_of(shown) }
 
-  memory.retrying(is_retry => {
-    if is_retry and not shown.is_large() { room.wake_viewers() }  // They may have to give way.
-    is_stuck = is_retry and not help_to_catch_up()
-
-    (snapshot, board) = {
-      saved = state.current()
-      (take_snapshot(shown, saved.trace, is_stuck), copy saved.board)
-    }
-
-    var redrawn = shown
-    redrawn.redraw(snapshot)
-    (redrawn, board)
-  })
+  shortage.try_and_retry(
+    () => draw(shown, :all_at_once),
+    () => draw(shown, shortage.make_way_for(shown)),
+  )
 }
 
-// Returns false if the store is too full. Many viewers may be here, so they take small steps.
-fn help_to_catch_up() -> Bool {
-  state.catch_up(max_room: 0) catch _ { return false }
-  true
-}
+fn draw(shown: Picture, reading: shortage.Reading) -> (Picture, Board) {
+  (snapshot, board) = {
+    saved = state.current()
+    (shortage.take_snapshot(shown, saved.trace, reading), copy saved.board)
+  }
 
-// Reading a lane that's in the backlog makes a copy of it, which may be a large part of the trace.
-// So this fails as full before those take the room that others need.
-fn take_snapshot(shown: Picture, source: Trace, is_stuck: Bool) -> Snapshot {
-  if source.is_caught_up() { return shown.snapshot(source) }
-  if is_stuck { return picture.whole_snapshot(source) }
-  memory.or_full(max(memory.bytes_until_full() / 4, small_copy), () => shown.snapshot(source))
+  var redrawn = shown
+  redrawn.redraw(snapshot)
+  (redrawn, board)
 }

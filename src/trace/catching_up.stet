@@ -3,8 +3,6 @@ part of trace
 
 pub fn Trace.is_caught_up(self) -> Bool { not @backlog_row.has(0) }
 
-pub fn Trace.has_few_tasks(self) -> Bool { @lanes.size() <= 8 }
-
 // Adds the batches' new records to the archive, and leaves their lanes as a backlog. Returns how
 // many there were.
 fn Trace.put_off(edit self, batches: [Batch]) -> Int {
@@ -91,6 +89,8 @@ const spans_per_edit = 128
 
 // Works through as much of the backlog as one change can in this many bytes.
 pub fn Trace.catch_up(edit self, budget: Int) { @redo_next(max(@edits_in(budget), least_progress)) }
+
+pub fn Trace.catch_up_a_little(edit self) { @redo_next(least_progress) }
 
 fn Trace.redo_next(edit self, edits: Int) {
   spec is_valid = old @is_valid()

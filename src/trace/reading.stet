@@ -34,6 +34,8 @@ pub fn Trace.wake_or_sleep_before(self, task: u32, number: Int) -> Span {
   lane.wake_or_sleep_before(number) else panic("record 0 counts as a sleep")
 }
 
+pub fn Trace.task_count(self) -> Int { @lanes.size() }
+
 // Returns the first tasks after this one that have records.
 pub fn Trace.tasks_after(self, task: u32, limit: Size) -> List<TaskId> {
   @lanes.all().after(task).limit(limit).keys().map(key => TaskId(key))
