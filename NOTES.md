@@ -13,12 +13,11 @@
 10. A report accounts for every nanosecond exactly once, and never blames a task for time when it wasn't running on that processor.
 11. A batch is accepted or refused whole, and a viewer never sees just a part of one.
 12. While there's room for the trace, I can add to it and look at it, however its records came, and after a restart too.
-13. When the trace is full, the rig is told so and stays connected, whatever the viewers are looking at. We can still look, zoom, lead and follow with ordinary views, and nobody is disconnected for it.
+13. When the trace is full, the rig is told so and stays connected, whatever the viewers are looking at. We can still look, zoom, lead and follow with ordinary views, of up to 32 rows by 1,920 columns, and nobody is disconnected for it.
 
 ## Other rules
 - A long sleep, as on a lock, isn't flagged, since the records can't tell it from idling. The chain of the wait that follows shows who ended that sleep.
 - Each viewer chooses the stall limit, as part of the view. A follower gets the leader's.
-- The rig numbers its records 1, 2, 3 and so on, in order of time, across all processors. A number that's skipped is a missing record, and if it's lost for good, its gap stays.
 - Apart from a wake of a task that's awake, a record is believed whatever came before it. So a preempt always begins a new wait.
 - Any wait can be marked, even one under its author's limit, and it can be marked more than once. Of equal waits in the marked time, the earliest is taken.
 - The chain of a preempted task begins with its last wake. It's the marker's report that says who took the processor.
@@ -28,9 +27,7 @@
 - A record that's sent again with a different processor, or lack of one, conflicts. If one `B` has a number twice, equal records count once, and different ones conflict.
 - From 72 MB up, and with any number of tasks, there's room until the trace has four fifths of what fits in order by `C`. Open gaps, markers and pictures may take their own room from that. What a batch's gaps take while it's being saved counts as theirs, and so do the spans that the store keeps after they're filled.
 - A rig's frame that there's no memory to read is refused as full, even if it's malformed. A viewer's mark, list or report that runs out of memory is refused as full too.
-- An ordinary view is one of up to 32 rows by 1,920 columns.
 - With ten viewers whose views run past the last record, the rig keeps at least a third of its rate.
 - The rig and the viewers have separate lists of tokens, since records can't be taken back.
 - The leader and the followers' view aren't saved, so nobody leads after a restart. Until somebody has led, a follower keeps the view that it had.
 - Viewers hear of new records at most 20 times a second. New tasks, processors and names aren't pushed, so a viewer lists them again.
-- The quotas are 65,536 tasks with records, 65,536 names and 1,000 markers. A batch that would go over is refused whole.
