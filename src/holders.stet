@@ -41,7 +41,6 @@ pub fn holder_before(
     and held.history.has_none(stretch.last + 1, number - 1)
   claim if is_sound { result == held.holder_after(number - 1) }
 
-  proof holding.spans_begin(held)
   proof if is_sound { holding.holder_in_span(held, latest.number, number - 1) }
   is_unbroken = latest.began_since(stretch.first) and stretch.last >= number - 1
   if latest.event is not :run or not is_unbroken { return none }

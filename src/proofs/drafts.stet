@@ -83,6 +83,7 @@ pub proof fn starts_right(draft: Draft, changed: Run, was: Timeline, now: Timeli
       now.begins_span(number) == was.begins_span(number)
     }
   } by {
+    // Before the stale run the records are the same, and after it they are from an old span on.
     if number < stale.first {
       timeline.same_start(was, now, number)
     } else if stale.last != now.history.highest() {
@@ -155,6 +156,7 @@ proof fn last_in_stretch(line: Timeline, open: Span, stretch: Stretch) {
       stretch.end
     }
 
+  // The span lasts past each later record of its stretch.
   if open.number > 0 { timeline.end_carries(line, open.number, stretch.last) }
 }
 
@@ -167,6 +169,8 @@ proof fn next_record(line: Timeline, open: Span, stretch: Stretch, next: Span) {
 
   // No span begins between the two records, so what was true at the first is still true.
   timeline.awake_carries(line, open.number, next.number)
+
+  // The span ends at the next record, unless a gap comes first.
   if next.number > stretch.last {
     last_in_stretch(line, open, stretch)
   } else if open.number > 0 {

@@ -100,6 +100,7 @@ fn Trace.redo_next(edit self, edits: Int) {
   var pending = @backlog_row.get(0) else return
   var left = edits
   while left > 0 {
+    // The work can stop after any piece, and the trace is then valid with what's left.
     invariant if is_valid { @has_lanes_for(pending) }
 
     spans = if next_key(@processor_lanes, pending.processors) is some(key) {
